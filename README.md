@@ -1,0 +1,3 @@
+# Customer Name Intake
+
+A full-screen terminal form that records a customer's name as its owner uses it.
