@@ -1,22 +1,82 @@
-// The screen, and the keys that work on every page.
+// The frame around every page, and the keys that work on all of them.
+import unicode
 import extra/term_ui as ui
-import ./app { App }
+import extra/tui { Run, Style }
+import ./app { App, Page }
+import ./name { Part, Role }
+
+part view_name
+
+const strong = Style { bold: true }
+const caution = Style { color: :yellow, bold: true }
 
 pub fn show(edit app: App) {
-  ui.column(height: :fill, padding: (1, 0), () => name_page(edit app))
-  if ui.is_pressed(:char('q'), mods: :ctrl, help: "quit") { ui.quit() }
+  ui.intercept_keys(_ => {
+    app.notice.clear()
+    false
+  })
+
+  page_bar(app.page)
+  ui.column(height: :fill, () => ui.component(app.page.name, () => match app.page {
+    :full_name => name_page(edit app)
+    :parts => parts_page(edit app)
+  }))
+
+  if not app.notice.is_empty() { ui.text(app.notice, style: caution) }
   ui.key_help()
+
+  page_keys(edit app)
+  if ui.is_pressed(:char('q'), mods: :ctrl, help: "quit") { ui.quit() }
+  if app.dialog is some(dialog) {
+    match dialog {
+      :split(after) => split_dialog(edit app, after)
+      :own_spelling(typed) => own_spelling_dialog(edit app, typed)
+    }
+  }
 }
 
-fn name_page(edit app: App) {
-  ui.panel("Full name, exactly as the customer writes it", padding: (1, 0), () => {
-    if ui.text_input("full name", edit app.typed_name, placeholder: "One name is enough") {
-      app.name.set_full(app.typed_name)
-      ui.focus("greeting")
-    }
+fn page_bar(current: Page) {
+  runs = Page.all.map(page => Run {
+    text: " F{Int(page) + 1} {page.title} ",
+    style: Style { bold: page == current, reverse: page == current },
   })
 
-  ui.panel("Preferred greeting", padding: (1, 0), () => {
-    _ = ui.text_input("greeting", edit app.name.greeting, placeholder: "The full name")
+  ui.styled_text(runs, wraps: false)
+}
+
+// Digits and arrows do as well as function keys, except in a text field.
+fn page_keys(edit app: App) {
+  for index, page in Page.all {
+    number = u8(index + 1)
+    if ui.is_pressed(:function(number)) { app.go_to(page) }
+    if ui.is_pressed(:char(Char('0' + number))) { app.go_to(page) }
+  }
+
+  if Page.all.get(Int(app.page) + 1) is some(next) and ui.is_pressed(:right, help: "next page") {
+    app.go_to(next)
+  }
+
+  if Page.all.get(Int(app.page) - 1) is some(previous) {
+    if ui.is_pressed(:left) { app.go_to(previous) }
+    if ui.is_pressed(:escape) { app.go_to(previous) }
+  }
+}
+
+fn dialog(edit app: App, title: Str, children: fn(edit App)) {
+  ui.dialog(title, title, width: :percent(90), () => {
+    children(edit app)
+    if ui.is_pressed(:escape, help: "close") { app.dialog = none }
+    ui.spacer()
+    ui.key_help()
   })
+}
+
+// Returns true when Enter is pressed in the field.
+fn field(title: Str, edit value: Text, hint: Str) -> Bool {
+  var is_entered = false
+  ui.panel(title, padding: (1, 0), () => {
+    is_entered = ui.text_input(title, edit value, placeholder: hint)
+  })
+
+  is_entered
 }

@@ -1,17 +1,56 @@
 // A Session runs the view with no terminal.
-fn after_typing(keys: Str) -> App {
-  var app = App {}, session = ui.Session.new((80, 24))
-  session.send_keys(keys)
-  _ = session.render((edit provider) => with ui.View = edit provider { show(edit app) })
-  app
+const down = "\x1b[B"
+const right = "\x1b[C"
+const escape = "\x1b"
+
+type Desk { app: App, session: ui.Session }
+
+fn Desk.new() -> Desk { Desk { app: App {}, session: ui.Session.new((80, 24)) } }
+
+// Types the keys, and returns the text on the screen.
+fn Desk.press(edit self, keys: Str) -> Text {
+  @session.send_keys(keys, uses_alt: false)
+  edit app = @app
+  @session.render((edit provider) => with ui.View = edit provider { show(edit app) }).text()
 }
+
+fn after_typing(keys: Str) -> App {
+  var desk = Desk.new()
+  _ = desk.press(keys)
+  desk.app
+}
+
+fn screen_after(keys: Str) -> Text { Desk.new().press(keys) }
 
 test "the full name is kept exactly as it's typed" {
   typed = each(" de la  Cruz ", "Rene\u{301}e", "Renée", "王秀英", "علی\u{200c}رضا", "k.d. lang")
-  expect after_typing("{typed}\r").name.full == typed
+  expect after_typing("{typed}\r\r").name.full == typed
 }
 
 test "the greeting is the full name unless the customer gives one" {
-  expect after_typing("Sukarno\r").name.greeting_or_full() == "Sukarno"
-  expect after_typing("Sukarno\rBung Karno").name.greeting_or_full() == "Bung Karno"
+  expect after_typing("Sukarno\r\r").name.greeting_or_full() == "Sukarno"
+  expect after_typing("Sukarno\rBung Karno\r").name.greeting_or_full() == "Bung Karno"
+}
+
+test "the form doesn't go on without a name" {
+  expect screen_after("  \r\r").contains("Enter the customer's name first.")
+}
+
+test "parts are labeled, joined and moved by single keys" {
+  app = after_typing("Ana de la Cruz\r\rge{down}jjf<")
+  expect app.name.parts == [
+    Part { text: "de la Cruz", role: :family },
+    Part { text: "Ana", role: :given, is_essential: false },
+  ]
+  expect app.name.full == "Ana de la Cruz" and app.row == 0
+}
+
+test "a part is split, and given the customer's own spelling" {
+  expect after_typing("欧阳修\r\rx{right}{right}\roOuyang\r").name.parts
+    == [Part { text: "欧阳", own_spelling: "Ouyang" }, Part { text: "修" }]
+}
+
+test "Esc closes a dialog and changes nothing" {
+  app = after_typing("王\r\roWang{escape}")
+  expect app.name.parts == [Part { text: "王" }] and app.dialog is none and app.page is :parts
 }

@@ -1,0 +1,118 @@
+// The pages for the full name and for its parts.
+part of view
+
+const greeting_title = "Preferred greeting"
+
+fn name_page(edit app: App) {
+  ui.column(
+    padding: (1, 1),
+    () => ui.text(
+      "Type the name as the customer writes it, in their own script and order. "
+        + "It's kept exactly as entered. Enter goes on."
+    ),
+  )
+
+  if field("Full name", edit app.typed_name, "One name is enough") { ui.focus(greeting_title) }
+  if field(greeting_title, edit app.name.greeting, "Leave it empty to use the full name") {
+    app.go_to(:parts)
+  }
+}
+
+const part_columns = [
+  ui.TableColumn { title: "Part" },
+  ui.TableColumn { title: "What it is", width: :fixed(16) },
+  ui.TableColumn { title: "Shortening", width: :fixed(17) },
+  ui.TableColumn { title: "Own spelling" },
+]
+
+table role_key(role: Role) -> (Char, Str) {
+  :given    => ('g', "given")
+  :middle   => ('m', "middle")
+  :family   => ('f', "family")
+  :parental => ('p', "parent's")
+  :other    => ('t', "title")
+  :unstated => ('n', "just a name")
+}
+
+fn parts_page(edit app: App) {
+  ui.panel("Parts of {app.name.full}", height: :fill, padding: (1, 0), () => {
+    parts = app.name.parts
+    app.row = ui.table_list("parts", part_columns, parts.size, app.row, (row, column) => {
+      ui.label(part_cell(parts[row], column))
+    })
+
+    part_keys(edit app)
+  })
+}
+
+fn part_cell(part: Part, column: Size) -> Str {
+  match column {
+    0 => part.text
+    1 => part.role.label
+    2 => if part.is_essential { "essential" } else { "may be shortened" }
+    else => part.own_spelling
+  }
+}
+
+fn part_keys(edit app: App) {
+  row = app.row
+  part = app.name.parts[row]
+  has_next = row + 1 < app.name.parts.size
+  for role in Role.all {
+    (key, help) = role_key(role)
+    if ui.is_pressed(:char(key), help: help) { app.name.set_role(row, role) }
+  }
+
+  if ui.is_pressed(:char('e'), help: "essential") {
+    app.name.set_essential(row, not part.is_essential)
+  }
+
+  if ui.is_pressed(:char('o'), help: "own spelling") {
+    app.dialog = :own_spelling(part.own_spelling)
+  }
+
+  if unicode.grapheme_count(part.text) > 1 and ui.is_pressed(:char('x'), help: "split") {
+    app.dialog = :split(1)
+  }
+
+  if has_next and ui.is_pressed(:char('j'), help: "join next") { app.name.join_with_next(row) }
+
+  if row > 0 and ui.is_pressed(:char('<'), help: "earlier") {
+    app.name.swap_with_next(row - 1)
+    app.row = row - 1
+  }
+
+  if has_next and ui.is_pressed(:char('>'), help: "later") {
+    app.name.swap_with_next(row)
+    app.row = row + 1
+  }
+}
+
+fn split_dialog(edit state: App, after: Size) {
+  dialog(edit state, "Where does the first part end?", (edit app) => {
+    part = app.name.parts[app.row]
+    (before, rest) = part.halves(after)
+    ui.text("{before} │ {rest}", style: strong, align: :center)
+    if ui.is_pressed(:left, help: "earlier") and after > 1 { app.dialog = :split(after - 1) }
+    if ui.is_pressed(:right, help: "later") and after + 1 < unicode.grapheme_count(part.text) {
+      app.dialog = :split(after + 1)
+    }
+
+    if ui.is_pressed(:enter, help: "split") {
+      app.name.split(app.row, after)
+      app.dialog = none
+    }
+  })
+}
+
+fn own_spelling_dialog(edit state: App, so_far: Str) {
+  dialog(edit state, "The customer's own spelling", (edit app) => {
+    ui.text(
+      "How do they spell “{app.name.parts[app.row].text}” where it can't be written that way?"
+    )
+    var typed: Text = so_far
+    is_entered = field("Spelling", edit typed, "Leave it empty to use the spelling tables")
+    if is_entered { app.name.set_own_spelling(app.row, typed) }
+    app.dialog = if is_entered { none } else { :own_spelling(typed) }
+  })
+}
