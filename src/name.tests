@@ -1,8 +1,4 @@
-fn named(full: Str) -> Name {
-  var name = Name.new()
-  name.set_full(full)
-  name
-}
+import ./samples { named }
 
 fn Name.texts(self) -> List<Text> { @parts.map(part => part.text) }
 

@@ -1,0 +1,23 @@
+// What the tests of several modules start from.
+import ./formats { Format }
+import ./name { Name }
+import ./spelling { Tables }
+
+pub fn tables() -> Tables {
+  Tables.decode(spelling.standard_json) catch _ { panic("no tables") }
+}
+
+pub fn all_formats() -> List<Format> {
+  formats.decode(formats.standard_json) catch _ { panic("no formats") }
+}
+
+pub fn letter() -> Format { all_formats()[0] }
+pub fn statement() -> Format { all_formats()[1] }
+pub fn card() -> Format { all_formats()[2] }
+pub fn older_system() -> Format { all_formats()[3] }
+
+pub fn named(full: Str) -> Name {
+  var name = Name.new()
+  name.set_full(full)
+  name
+}

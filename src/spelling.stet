@@ -1,0 +1,121 @@
+// Spelling tables, which say what to write for letters that a system doesn't have.
+import json
+import unicode
+import ./formats { Format }
+
+// This table is used for everyone, after the one for the customer's language.
+pub const general = "General"
+
+// The keys are in small letters, as `key` gives them.
+pub type Table = Map<Text, Text>
+
+pub type Tables { pub readonly by_title: Map<Text, Table> }
+
+pub const standard_json: [u8] = embed "../defaults/spelling.json"
+
+pub data BadEntry { table: Text, letters: Text }
+
+// A file may have been edited by hand, so its entries may be in capitals, blank or repeated.
+pub fn Tables.decode(source: [u8]) -> Tables {
+  var by_title = Map<Text, Table>()
+  by_title[general] = Map()
+  for title, written in json.decode_strict<Map<Text, Table>>(source) {
+    var entries = Map<Text, Text>()
+    for letters, spelling in written {
+      if key(letters).is_empty() or entries.has(key(letters)) {
+        fail BadEntry { table: title, letters }
+      }
+
+      entries[key(letters)] = spelling
+    }
+
+    by_title[title] = entries
+  }
+
+  Tables { by_title }
+}
+
+fn key(letters: Str) -> Text { unicode.lower_simple(unicode.nfc(unicode.trim(letters))) }
+
+// Writes the text in the format's characters, as far as the tables say how. A character that they
+// don't cover is left in place and never guessed at, so the result may still not fit the format.
+pub fn Tables.spell(self, text: Str, language: Str, format: Format) -> Text {
+  var chars = tidy(text).char_list()
+  if @by_title.get(language) is some(entries) { chars = respell(chars, entries, format) }
+
+  // Twice, since ’ becomes ', which some systems don't have either.
+  if @by_title.get(general) is some(entries) {
+    chars = respell(respell(chars, entries, format), entries, format)
+  }
+
+  tidy(Text.from_chars(chars.flat_map(char => without_accents(char, format))))
+}
+
+// The text as it would be written if the format had every character.
+pub fn unchanged(text: Str, format: Format) -> Text {
+  Text.from_chars(tidy(text).char_list().map(char => in_case(char, format)))
+}
+
+fn tidy(text: Str) -> Text { unicode.nfc(unicode.words(text).join(" ")) }
+
+fn in_case(char: Char, format: Format) -> Char {
+  if format.is_in_capitals { unicode.upper_char(char) } else { char }
+}
+
+fn can_write(char: Char, format: Format) -> Bool { format.allows(in_case(char, format)) }
+
+// At each place the longest entry wins, but none is used for letters that the format has.
+fn respell(chars: [Char], entries: Table, format: Format) -> List<Char> {
+  if chars.all(char => can_write(char, format)) { return copy chars }
+  longest = entries.map((letters, _) => letters.char_count()).max() else return copy chars
+  is_all_capitals = chars.count(unicode.is_upper) > 1 and not chars.any(unicode.is_lower)
+  var out = List<Char>(), at = 0
+  while at < chars.size {
+    if longest_entry(chars[at..].first_items(longest), entries, format) is some((size, spelling)) {
+      is_capital = unicode.is_upper(chars[at])
+      for index, char in spelling.char_list() {
+        out.push(
+          if is_capital and (index == 0 or is_all_capitals) {
+            unicode.upper_char(char)
+          } else {
+            char
+          }
+        )
+      }
+
+      at += size
+    } else {
+      out.push(chars[at])
+      at += 1
+    }
+  }
+
+  out
+}
+
+fn longest_entry(ahead: [Char], entries: Table, format: Format) -> (Size, Text)? {
+  for size in reverse 1..=ahead.size {
+    letters = ahead[..size]
+    if letters.all(char => can_write(char, format)) { return none }
+    if entries.get(Text.from_chars(letters.map(unicode.lower_char))) is some(spelling) {
+      return (size, spelling)
+    }
+  }
+
+  none
+}
+
+// Only the accents of alphabets such as Latin. In Indic scripts a mark may be a whole vowel.
+pub fn is_accent(char: Char) -> Bool { char is '\u{300}'..='\u{36f}' }
+
+// Also drops marks that can't be seen, if the format doesn't have them.
+fn without_accents(char: Char, format: Format) -> List<Char> {
+  if can_write(char, format) { return [in_case(char, format)] }
+  if unicode.is_default_ignorable(char) { return [] }
+  bare = unicode.nfd("{char}").char_list().filter(each => not is_accent(each))
+  if bare.all(each => can_write(each, format)) {
+    bare.map(each => in_case(each, format))
+  } else {
+    [char]
+  }
+}
