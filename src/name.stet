@@ -3,6 +3,7 @@
 // The full name is only ever copied. Its parts begin as its words, and can be joined, split and
 // moved but not retyped, so they can't gain a letter that the customer didn't write, or lose one.
 import unicode
+import ./spelling
 
 // What a part is to its owner. The form never guesses that.
 pub table Role | label: Str {
@@ -14,6 +15,9 @@ pub table Role | label: Str {
   other        | "title or suffix"
 }
 
+// How the customer has chosen to have a part written in one format.
+pub type Choice = whole | initial | left_out | written(Text)
+
 pub data Part {
   text: Text,
   role: Role = :unstated,
@@ -21,12 +25,16 @@ pub data Part {
   is_essential: Bool = true,
   // The customer's own spelling, for systems that can't write `text`. It's empty if there's none.
   own_spelling: Text = "",
+  // By the title of the format. A part that's joined, split or respelled in the full name has none.
+  choices: Map<Text, Choice> = Map(),
 }
 
 pub type Name {
   pub readonly full: Text = "",
   pub readonly parts: List<Part> = [],
   pub greeting: Text = "",
+  // The title of the spelling table that suits this name.
+  pub language: Text = spelling.general,
 }
 
 pub fn Name.new() -> Name { Name {} }
@@ -85,6 +93,18 @@ pub fn Name.set_own_spelling(edit self, index: Size, spelling: Str) {
   require index < @parts.size
 
   @parts[index].own_spelling = unicode.trim(spelling)
+}
+
+// With none, the part is left to the form again.
+pub fn Name.choose(edit self, index: Size, format_title: Str, choice: Choice?) {
+  require index < @parts.size
+
+  edit choices = @parts[index].choices
+  if choice is some(chosen) {
+    choices[format_title] = chosen
+  } else {
+    _ = choices.swap_remove(format_title)
+  }
 }
 
 pub fn Name.swap_with_next(edit self, index: Size) {
