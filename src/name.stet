@@ -77,6 +77,13 @@ fn begins_with(words: [Str], part: Part) -> Bool {
   not wanted.is_empty() and words.first_items(wanted.size) == wanted
 }
 
+// Whether these parts come in the same order as in the full name.
+pub fn Name.is_written_order(self, parts: [Part]) -> Bool {
+  parts.flat_map(part => letters(part.text)) == letters(@full)
+}
+
+fn letters(text: Str) -> List<Char> { text.char_list().filter(char => not char.is_space()) }
+
 pub fn Name.set_role(edit self, index: Size, role: Role) {
   require index < @parts.size
 

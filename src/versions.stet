@@ -159,7 +159,7 @@ fn explain(name: Name, format: Format, parts: [Part], slots: [Slot], words: [Wor
     }
   }
 
-  if parts.flat_map(part => letters(part.text)) != letters(name.full) {
+  if not name.is_written_order(parts) {
     differences.push(
       if parts == name.parts {
         "The parts are in a different order from the full name."
@@ -175,8 +175,6 @@ fn explain(name: Name, format: Format, parts: [Part], slots: [Slot], words: [Wor
 
   differences
 }
-
-fn letters(text: Str) -> List<Char> { text.char_list().filter(char => not char.is_space()) }
 
 fn explain_part(part: Part, format: Format, slot: Slot, word: [Char]) -> Text? {
   shown = Text.from_chars(word)

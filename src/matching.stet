@@ -1,0 +1,171 @@
+// Finds which words of a document stand for which parts of a name.
+import spelling as typos
+import unicode
+import ./formats { Format }
+import ./name { Name, Part }
+import ./spelling { Tables }
+
+// A word's range includes the punctuation after it.
+pub data Word { start: Size, end: Size, key: Text }
+
+// One way to spell every part of the name, with a key for each part.
+pub data Way { source: Source, keys: List<Text> }
+pub type Source = as_written | own_spelling | table(Text)
+
+pub type Likeness = same(Source) | shortened | similar | initial
+
+// Parts from `part` up to `part_end` are shown as the words from `word` up to `word_end`.
+pub data Match { part: Size, part_end: Size, word: Size, word_end: Size, likeness: Likeness }
+
+const latin = Format {
+  title: "Latin",
+  max_length: 1,
+  characters: "ABCDEFGHIJKLMNOPQRSTUVWXYZabcdefghijklmnopqrstuvwxyz ",
+}
+
+// Passports write < for a space, and tickets write /.
+pub fn is_separator(char: Char) -> Bool { char is ',' | '.' | '/' | '<' | '-' | '‐' | '–' | '·' }
+
+pub fn words_of(shown: Str) -> List<Word> {
+  var words = List<Word>(), previous = ' '
+  for (at, char) in unicode.char_indices(shown) {
+    if not char.is_space() {
+      if previous.is_space() or (is_separator(previous) and not is_separator(char)) {
+        words.push(Word { start: at, end: at, key: "" })
+      }
+
+      words[words.size - 1].end = at + char.utf8_size()
+    }
+
+    previous = char
+  }
+
+  for edit word in words { word.key = key_of(shown[word.start..word.end]) }
+  words
+}
+
+pub fn without_accents(text: Str) -> Text {
+  Text.from_chars(unicode.nfd(text).char_list().filter(char => not spelling.is_accent(char)))
+}
+
+pub fn is_spelling(char: Char) -> Bool {
+  not (char.is_space()
+    or unicode.is_punctuation_or_symbol(char)
+    or unicode.is_default_ignorable(char))
+}
+
+// Two texts have the same key if they differ only in capitals, accents, spaces and punctuation.
+pub fn key_of(text: Str) -> Text {
+  kept = unicode.fold_simple(without_accents(text)).char_list().filter(is_spelling)
+  if kept.is_empty() { text } else { Text.from_chars(kept) }
+}
+
+// The likeliest ways come first. A document may follow any table, and not just the customer's.
+pub fn ways_to_spell(name: Name, parts: [Part], tables: Tables) -> List<Way> {
+  var ways: List<Way> = [
+    Way { source: :as_written, keys: parts.map(part => key_of(part.text)) },
+    Way { source: :own_spelling, keys: parts.map(part => key_of(part.other_spelling())) },
+  ]
+  for title in tables.by_title.keys().sorted_by(each => each != name.language) {
+    keys = parts.map(part => key_of(tables.spell(part.text, title, latin)))
+    if not ways.any(way => way.keys == keys) { ways.push(Way { source: :table(title), keys }) }
+  }
+
+  ways
+}
+
+type Search { matches: List<Match>, is_part_free: List<Bool>, is_word_free: List<Bool> }
+
+// No part or word is in two matches. The surest are made first, and they come back in the parts'
+// order.
+pub fn find(parts: [Part], ways: [Way], words: [Word]) -> List<Match> {
+  var search = Search {
+    matches: [],
+    is_part_free: List.filled(parts.size, true),
+    is_word_free: List.filled(words.size, true),
+  }
+
+  for way in ways {
+    search.add_each((now, part, word) => now.same_letters(way, words, part, word))
+  }
+
+  search.add_each((now, part, word) => now.shortened(parts[part], ways, words, part, word))
+  search.add_each((_, part, word) => single(part, word, :similar, ways.any(way => {
+    is_similar(way.keys[part], words[word].key)
+  })))
+
+  search.add_each((_, part, word) => single(part, word, :initial, ways.any(way => {
+    way.keys[part].starts_with(words[word].key) and words[word].key.char_count() == 1
+  })))
+
+  search.matches.sorted_by(found => found.part)
+}
+
+fn Search.add_each(edit self, attempt: fn(Search, Size, Size) -> Match?) {
+  for part in 0..@is_part_free.size {
+    for word in 0..@is_word_free.size {
+      if not @is_part_free[part] { break }
+      if not @is_word_free[word] { continue }
+      found = attempt(self, part, word) else continue
+      for index in found.part..found.part_end { @is_part_free[index] = false }
+      for index in found.word..found.word_end { @is_word_free[index] = false }
+      @matches.push(found)
+    }
+  }
+}
+
+fn single(part: Size, word: Size, likeness: Likeness, is_alike: Bool) -> Match? {
+  if is_alike {
+    Match { part, part_end: part + 1, word, word_end: word + 1, likeness }
+  } else {
+    none
+  }
+}
+
+// A document may run parts together or break one up, so whichever side is shorter takes in its next
+// neighbor, until they're the same or can't be.
+fn Search.same_letters(self, way: Way, words: [Word], part: Size, word: Size) -> Match? {
+  var ours = copy way.keys[part], theirs = copy words[word].key
+  var part_end = part + 1, word_end = word + 1
+  while ours != theirs {
+    if theirs.starts_with(ours) and @is_part_free.get(part_end) == true {
+      ours.add(way.keys[part_end])
+      part_end += 1
+    } else if ours.starts_with(theirs) and @is_word_free.get(word_end) == true {
+      theirs.add(words[word_end].key)
+      word_end += 1
+    } else {
+      return none
+    }
+  }
+
+  Match { part, part_end, word, word_end, likeness: :same(way.source) }
+}
+
+// The words are the part's beginning, or some of its own words, as Cruz is of de la Cruz.
+fn Search.shortened(
+  self,
+  whole: Part,
+  ways: [Way],
+  words: [Word],
+  part: Size,
+  word: Size,
+) -> Match? {
+  var theirs = copy words[word].key, word_end = word + 1
+  if theirs.char_count() == 1 { return none }
+  is_inner = words_of(whole.text).any(inner => inner.key == theirs)
+  way = try ways.first_where(each => is_inner or each.keys[part].starts_with(theirs))
+  while @is_word_free.get(word_end) == true
+      and way.keys[part].contains(theirs + words[word_end].key) {
+    theirs.add(words[word_end].key)
+    word_end += 1
+  }
+
+  Match { part, part_end: part + 1, word, word_end, likeness: :shortened }
+}
+
+// A third of the letters may differ, as in Mohammed and Muhammad.
+fn is_similar(ours: Str, theirs: Str) -> Bool {
+  longer = max(ours.char_count(), theirs.char_count())
+  typos.distance(ours, theirs, longer / 3) is not none
+}
