@@ -1,0 +1,110 @@
+// Explains how the name on a document differs from the customer's full name.
+import unicode
+import ./matching { Match }
+import ./name { Name, Part }
+import ./spelling { Tables }
+
+// `shown` is the name exactly as the document has it.
+pub data Document { title: Text, shown: Text }
+
+pub fn differences(name: Name, shown: Str, tables: Tables) -> List<Text> {
+  claim result.is_empty() == (shown == name.full)
+
+  if shown == name.full { return [] }
+  found = explain(name, shown, tables)
+  if found.is_empty() {
+    ["Only the spacing, or the way that accents are stored, is different."]
+  } else {
+    found
+  }
+}
+
+fn explain(name: Name, shown: Str, tables: Tables) -> List<Text> {
+  parts = in_written_order(name)
+  words = matching.words_of(shown)
+  matches = matching.find(parts, matching.ways_to_spell(name, parts, tables), words)
+  is_in_capitals = shown.chars.any(unicode.is_upper)
+    and not shown.chars.any(unicode.is_lower)
+    and name.full.chars.any(unicode.is_lower)
+
+  var sentences = List<Text>()
+  for found in matches {
+    ours = parts[found.part..found.part_end].map(part => part.text).join(" ")
+    theirs = shown[words[found.word].start..words[found.word_end - 1].end]
+    sentences.append(explain_match(found, ours, theirs, is_in_capitals))
+  }
+
+  for index, part in parts {
+    if not matches.any(found => found.part <= index < found.part_end) {
+      sentences.push("“{part.text}” doesn't appear.")
+    }
+  }
+
+  for index, word in words {
+    if not matches.any(found => found.word <= index < found.word_end) {
+      sentences.push("It has “{shown[word.start..word.end]}”, which matches no part of the name.")
+    }
+  }
+
+  if not matches.map(found => found.word).is_sorted() {
+    sentences.push("The parts are in a different order from the full name.")
+  }
+
+  if is_in_capitals { sentences.push("It's written in capitals.") }
+  sentences
+}
+
+fn in_written_order(name: Name) -> List<Part> {
+  if name.is_written_order(name.parts) { return name.parts }
+
+  // Parts that were moved and then joined may be nowhere in the full name, and come last.
+  name.parts.sorted_by(part => name.full.bytes.find_bytes(part.text) else name.full.size)
+}
+
+fn explain_match(found: Match, part: Str, words: Str, is_in_capitals: Bool) -> List<Text> {
+  (ours, our_ending) = split_ending(part)
+  (theirs, their_ending) = split_ending(words)
+  change: Text? = match found.likeness {
+    :same(:as_written) => small_change(ours, theirs, is_in_capitals)
+    :same(:own_spelling) => "is spelled “{theirs}”, which matches the customer's own spelling"
+    :same(:table(title)) => "is spelled “{theirs}”, as in the {title} table"
+    :similar => "seems to be spelled “{theirs}”"
+    :shortened => "is shortened to “{theirs}”"
+    :initial => "is only the initial “{theirs}”"
+  }
+
+  var sentences = List<Text>()
+  if change is some(how) { sentences.push("“{ours}” {how}.") }
+  if our_ending != their_ending {
+    sentences.push(
+      if their_ending.is_empty() {
+        "“{ours}” has no “{our_ending}” after it."
+      } else {
+        "“{theirs}” has “{their_ending}” after it."
+      }
+    )
+  }
+
+  sentences
+}
+
+// Takes off the punctuation at the end, unless that's all there is.
+fn split_ending(text: Str) -> (Str, Str) {
+  (before, ending) = unicode.split_suffix_where(text, matching.is_separator)
+  if before.is_empty() { (text, "") } else { (before, ending) }
+}
+
+// The two have the same letters.
+fn small_change(ours: Str, theirs: Str, is_in_capitals: Bool) -> Text? {
+  (bare_ours, bare_theirs) = (matching.without_accents(ours), matching.without_accents(theirs))
+  var kinds = List<Str>()
+  if not unicode.equals_no_case(letters(ours), letters(theirs)) { kinds.push("accents") }
+  if not is_in_capitals and letters(bare_ours) != letters(bare_theirs) { kinds.push("capitals") }
+  if not unicode.equals_no_case(bare_ours, bare_theirs) { kinds.push("spacing or punctuation") }
+  if kinds.is_empty() { return none }
+  "is “{theirs}”, with different {kinds.join(", and different ")}"
+}
+
+fn letters(text: Str) -> Text {
+  Text.from_chars(unicode.nfd(text).char_list().filter(matching.is_spelling))
+}
