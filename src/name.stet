@@ -114,6 +114,10 @@ pub fn Name.choose(edit self, index: Size, format_title: Str, choice: Choice?) {
   }
 }
 
+pub fn Name.without_choices(self) -> Name {
+  Name { ..self, parts: @parts.map(part => Part { ..part, choices: Map() }) }
+}
+
 pub fn Name.swap_with_next(edit self, index: Size) {
   require index < @parts.size - 1
 

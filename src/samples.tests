@@ -1,4 +1,5 @@
 // What the tests of several modules start from.
+import ./form { Form, Setup }
 import ./formats { Format }
 import ./name { Name }
 import ./spelling { Tables }
@@ -20,4 +21,12 @@ pub fn named(full: Str) -> Name {
   var name = Name.new()
   name.set_full(full)
   name
+}
+
+pub fn setup() -> Setup { Setup { formats: all_formats(), tables: tables() } }
+
+pub fn accept_all(edit customer: Form) {
+  for row in customer.rows(setup()) {
+    if row is :ready(item) { customer.accept(item) }
+  }
 }

@@ -28,15 +28,7 @@ table rank(role: Role) -> Int {
 
 pub fn derive(name: Name, format: Format, tables: Tables) -> Version {
   claim if succeeds { result.format == format }
-
-  // An essential part is there in full, unless the customer has chosen otherwise for this format.
-  claim if succeeds {
-    every part in name.parts {
-      if must_be_whole(part, format) {
-        holds_run(result.text.char_list(), spelled(part, name.language, format, tables))
-      }
-    }
-  }
+  claim if succeeds { keeps_essentials(result, name, tables) }
 
   // No version differs from the full name without saying so.
   claim if succeeds and result.text != name.full { result.differences.size > 0 }
@@ -63,7 +55,16 @@ pub fn derive(name: Name, format: Format, tables: Tables) -> Version {
   Version { format, text, differences }
 }
 
-pub spec fn must_be_whole(part: Part, format: Format) -> Bool {
+// Each essential part is there in full, unless the customer has chosen otherwise for this format.
+pub spec fn keeps_essentials(version: Version, name: Name, tables: Tables) -> Bool {
+  every part in name.parts {
+    if must_be_whole(part, version.format) {
+      holds_run(version.text.char_list(), spelled(part, name.language, version.format, tables))
+    }
+  }
+}
+
+spec fn must_be_whole(part: Part, format: Format) -> Bool {
   part.is_essential and not part.choices.has(format.title)
 }
 
@@ -81,7 +82,7 @@ fn arranged(parts: [Part], format: Format) -> List<Part> {
 }
 
 // The part in full, as near as the format's characters allow.
-pub fn spelled(part: Part, language: Str, format: Format, tables: Tables) -> Word {
+fn spelled(part: Part, language: Str, format: Format, tables: Tables) -> Word {
   as_it_is = spelling.unchanged(part.text, format).char_list()
   if as_it_is.all(char => format.allows(char)) { return as_it_is }
   tables.spell(part.other_spelling(), language, format).char_list()

@@ -1,0 +1,126 @@
+// One customer's form: what they review, what they've accepted, and the record that comes of it.
+import ./documents { Document }
+import ./formats { Format }
+import ./name { Name }
+import ./spelling { Tables }
+import ./versions { Obstacle, Version }
+
+// What the branch has set up for all of its customers.
+pub data Setup { formats: List<Format>, tables: Tables }
+
+pub data Comparison { document: Document, differences: List<Text> }
+
+// Something for the customer to look over.
+pub type Item = details(Name) | document(Comparison) | version(Version)
+
+pub type Row = ready(Item) | blocked(Format, Obstacle)
+
+pub data Form {
+  name: Name = Name.new(),
+  documents: List<Document> = [],
+  // Each item just as it was shown. So if it comes out differently later, it's no longer accepted.
+  accepted: List<Item> = [],
+}
+
+// Only `Form.finish` makes one.
+pub type Record {
+  pub readonly name: Name,
+  pub readonly documents: List<Comparison>,
+  pub readonly versions: List<Version>,
+  pub readonly accepted_differences: List<Text>,
+}
+
+pub data NotAccepted {}
+
+pub fn Form.rows(self, setup: Setup) -> List<Row> {
+  var rows: List<Row> = [:ready(@details())]
+  for document in @documents {
+    rows.push(:ready(:document(@compare(document, setup.tables))))
+  }
+
+  for format in setup.formats { rows.push(@version_row(format, setup.tables)) }
+  rows
+}
+
+pub fn Form.version_row(self, format: Format, tables: Tables) -> Row {
+  version = versions.derive(@name, format, tables) catch obstacle {
+    return :blocked(format, obstacle)
+  }
+
+  :ready(:version(version))
+}
+
+// The choices are reviewed in the versions that they lead to.
+fn Form.details(self) -> Item { :details(@name.without_choices()) }
+
+pub fn Form.compare(self, document: Document, tables: Tables) -> Comparison {
+  Comparison { document, differences: documents.differences(@name, document.shown, tables) }
+}
+
+pub fn Form.is_accepted(self, row: Row) -> Bool { row is :ready(item) and @accepted.has(item) }
+
+pub fn Form.accept(edit self, item: Item) { @accepted.push_unique(item) }
+
+pub fn Form.withdraw(edit self, item: Item) { @accepted.retain(each => each != item) }
+
+// Fails unless the customer has accepted everything as it now stands.
+pub fn Form.finish(self, setup: Setup) -> Record {
+  claim if succeeds { identical(result.name, @name) and @accepted.has(@details()) }
+
+  // The record has every document and every format, just as the customer saw them.
+  claim if succeeds {
+    result.documents.map(each => each.document) == @documents
+      and every each in result.documents { @accepted.has(:document(each)) }
+  }
+
+  claim if succeeds {
+    result.versions.map(each => each.format) == setup.formats
+      and every each in result.versions { @accepted.has(:version(each)) }
+  }
+
+  // No essential part was shortened behind the customer's back.
+  claim if succeeds {
+    every version in result.versions { versions.keeps_essentials(version, @name, setup.tables) }
+  }
+
+  // The note leaves out none of their differences.
+  claim if succeeds {
+    every each in result.documents {
+      result.notes_all(noted(each.document.title, each.differences))
+    }
+  }
+
+  claim if succeeds {
+    every each in result.versions { result.notes_all(noted(each.format.title, each.differences)) }
+  }
+
+  if not @accepted.has(@details()) { fail NotAccepted {} }
+
+  comparisons = @documents.map(document => @compare(document, setup.tables))
+  if not comparisons.all(each => @accepted.has(:document(each))) { fail NotAccepted {} }
+
+  var derived = List<Version>()
+  for format in setup.formats {
+    version = versions.derive(@name, format, setup.tables) catch _ { fail NotAccepted {} }
+    if not @accepted.has(:version(version)) { fail NotAccepted {} }
+    derived.push(version)
+  }
+
+  Record {
+    name: @name,
+    documents: comparisons,
+    versions: derived,
+    accepted_differences: comparisons.flat_map(each => noted(each.document.title, each.differences))
+      + derived.flat_map(each => noted(each.format.title, each.differences)),
+  }
+}
+
+spec fn Record.notes_all(self, lines: [Text]) -> Bool {
+  every line in lines { @accepted_differences.has(line) }
+}
+
+fn noted(title: Str, differences: [Text]) -> List<Text> {
+  claim result.size == differences.size
+
+  differences.map(difference => "{title}: {difference}")
+}
