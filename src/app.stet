@@ -1,16 +1,20 @@
 // The state of the interface, and what the user can do to it.
-import ./name { Name }
+import unicode
+import ./documents { Document }
+import ./form { Form, Setup }
 
-pub table Page | title: Str {
-  full_name    | "Name"
-  parts        | "Parts"
+pub table Page | title: Str  | needs_name: Bool {
+  full_name    | "Name"      | false
+  parts        | "Parts"     | true
+  documents    | "Documents" | true
 }
 
 // A dialog is about the row that's selected on its page, and holds what has been entered so far.
-pub type Dialog = split(after: Size) | own_spelling(Text)
+pub type Dialog = split(after: Size) | own_spelling(Text) | document(Document, is_new: Bool)
 
 pub data App {
-  name: Name = Name.new(),
+  setup: Setup,
+  form: Form = Form {},
   // The full name as it's being typed. It's divided into parts when its page is left.
   typed_name: Text = "",
   page: Page = :full_name,
@@ -21,12 +25,35 @@ pub data App {
 }
 
 pub fn App.go_to(edit self, page: Page) {
-  @name.set_full(@typed_name)
+  @form.name.set_full(@typed_name)
   @row = 0
-  if page is :parts and @name.parts.is_empty() {
+  if page.needs_name and @form.name.parts.is_empty() {
     @page = :full_name
     @notice = "Enter the customer's name first."
   } else {
     @page = page
   }
+}
+
+// Gives the customer the next spelling table, and after the last the first again.
+pub fn App.next_language(edit self) {
+  titles = @setup.tables.by_title.keys()
+  next = if titles.find(@form.name.language) is some(at) { at + 1 } else { 0 }
+  @form.name.language = titles[next % titles.size]
+}
+
+pub fn App.enter_document(edit self, document: Document, is_new: Bool) {
+  if unicode.trim(document.title).is_empty() or unicode.trim(document.shown).is_empty() {
+    @notice = "Say which document it is, and the name that it shows."
+    return
+  }
+
+  if is_new {
+    @row = @form.documents.size
+    @form.documents.push(document)
+  } else {
+    @form.documents[@row] = document
+  }
+
+  @dialog = none
 }

@@ -7,6 +7,9 @@ import screen_io { ScreenIo }
 import terminal
 import extra/term_ui as ui
 import ./app { App }
+import ./form { Setup }
+import ./formats
+import ./spelling { Tables }
 import ./view
 
 // Records customers' names as their owners use them.
@@ -30,7 +33,13 @@ fn run_on_screen(edit app: App) -> ui.Ending {
 
 fn main() -> u8 {
   _ = cli.read<Options>("intake") catch e { return cli.report(e) }
-  var app = App {}
+  var app = App {
+    setup: Setup {
+      formats: formats.decode(formats.standard_json),
+      tables: Tables.decode(spelling.standard_json),
+    },
+  }
+
   ending = run_on_screen(edit app) catch e {
     return io.report(1, "intake: can't use the terminal: {e}")
   }

@@ -3,10 +3,14 @@ import unicode
 import extra/term_ui as ui
 import extra/tui { Run, Style }
 import ./app { App, Page }
+import ./documents { Document }
+import ./form { Row }
+import ./versions { Obstacle }
 import ./name { Part, Role }
 
-part view_name
+part view_documents, view_name
 
+const muted = Style { dim: true }
 const strong = Style { bold: true }
 const caution = Style { color: :yellow, bold: true }
 
@@ -20,19 +24,25 @@ pub fn show(edit app: App) {
   ui.column(height: :fill, () => ui.component(app.page.name, () => match app.page {
     :full_name => name_page(edit app)
     :parts => parts_page(edit app)
+    :documents => documents_page(edit app)
   }))
 
-  if not app.notice.is_empty() { ui.text(app.notice, style: caution) }
-  ui.key_help()
+  if app.dialog is none { footer(app) }
 
   page_keys(edit app)
   if ui.is_pressed(:char('q'), mods: :ctrl, help: "quit") { ui.quit() }
   if app.dialog is some(dialog) {
     match dialog {
+      :document(document, is_new) => document_dialog(edit app, document, is_new)
       :split(after) => split_dialog(edit app, after)
       :own_spelling(typed) => own_spelling_dialog(edit app, typed)
     }
   }
+}
+
+fn footer(app: App) {
+  if not app.notice.is_empty() { ui.text(app.notice, style: caution) }
+  ui.key_help()
 }
 
 fn page_bar(current: Page) {
@@ -66,9 +76,23 @@ fn dialog(edit app: App, title: Str, children: fn(edit App)) {
   ui.dialog(title, title, width: :percent(90), () => {
     children(edit app)
     if ui.is_pressed(:escape, help: "close") { app.dialog = none }
-    ui.spacer()
-    ui.key_help()
+    footer(app)
   })
+}
+
+// A panel about the selected row. If it's too long, Tab and the arrows scroll it.
+fn detail_panel(title: Str, row: Size, children: fn()) {
+  ui.panel(title, height: :fill, padding: (1, 0), () => ui.scroll("detail {row}", children))
+}
+
+fn list_differences(differences: [Text]) {
+  if differences.is_empty() { ui.text("It's the same as the full name.") }
+  for difference in differences {
+    ui.row(gap: 1, () => {
+      ui.label("•", width: :fixed(1))
+      ui.text(difference, width: :fill)
+    })
+  }
 }
 
 // Returns true when Enter is pressed in the field.

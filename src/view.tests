@@ -1,11 +1,16 @@
 // A Session runs the view with no terminal.
+import ./samples { setup }
+
 const down = "\x1b[B"
 const right = "\x1b[C"
+const delete = "\x1b[3~"
 const escape = "\x1b"
 
 type Desk { app: App, session: ui.Session }
 
-fn Desk.new() -> Desk { Desk { app: App {}, session: ui.Session.new((80, 24)) } }
+fn Desk.new() -> Desk {
+  Desk { app: App { setup: setup() }, session: ui.Session.new((80, 24)) }
+}
 
 // Types the keys, and returns the text on the screen.
 fn Desk.press(edit self, keys: Str) -> Text {
@@ -24,12 +29,12 @@ fn screen_after(keys: Str) -> Text { Desk.new().press(keys) }
 
 test "the full name is kept exactly as it's typed" {
   typed = each(" de la  Cruz ", "Rene\u{301}e", "Renée", "王秀英", "علی\u{200c}رضا", "k.d. lang")
-  expect after_typing("{typed}\r\r").name.full == typed
+  expect after_typing("{typed}\r\r").form.name.full == typed
 }
 
 test "the greeting is the full name unless the customer gives one" {
-  expect after_typing("Sukarno\r\r").name.greeting_or_full() == "Sukarno"
-  expect after_typing("Sukarno\rBung Karno\r").name.greeting_or_full() == "Bung Karno"
+  expect after_typing("Sukarno\r\r").form.name.greeting_or_full() == "Sukarno"
+  expect after_typing("Sukarno\rBung Karno\r").form.name.greeting_or_full() == "Bung Karno"
 }
 
 test "the form doesn't go on without a name" {
@@ -38,19 +43,41 @@ test "the form doesn't go on without a name" {
 
 test "parts are labeled, joined and moved by single keys" {
   app = after_typing("Ana de la Cruz\r\rge{down}jjf<")
-  expect app.name.parts == [
+  expect app.form.name.parts == [
     Part { text: "de la Cruz", role: :family },
     Part { text: "Ana", role: :given, is_essential: false },
   ]
-  expect app.name.full == "Ana de la Cruz" and app.row == 0
+  expect app.form.name.full == "Ana de la Cruz" and app.row == 0
 }
 
 test "a part is split, and given the customer's own spelling" {
-  expect after_typing("欧阳修\r\rx{right}{right}\roOuyang\r").name.parts
+  expect after_typing("欧阳修\r\rx{right}{right}\roOuyang\r").form.name.parts
     == [Part { text: "欧阳", own_spelling: "Ouyang" }, Part { text: "修" }]
 }
 
 test "Esc closes a dialog and changes nothing" {
   app = after_typing("王\r\roWang{escape}")
-  expect app.name.parts == [Part { text: "王" }] and app.dialog is none and app.page is :parts
+  expect app.form.name.parts == [Part { text: "王" }] and app.dialog is none and app.page is :parts
+}
+
+test "the parts page shows the versions, with the table that's chosen" {
+  expect screen_after("Müller\r\r").contains("MULLER")
+  expect screen_after("Müller\r\rl").contains("MUELLER")
+  expect screen_after("Müller\r\rllllll").contains("with the General spelling table")
+}
+
+test "a document is added, explained, corrected and removed" {
+  var desk = Desk.new()
+  expect desk.press("Ana Ruiz\r\r3aPassport\rAna Rui\r").contains("“Ruiz” is shortened to “Rui”.")
+  expect desk.press("\r\rz\r").contains("It's the same as the full name.")
+  expect desk.press("aLicence\rA Ruiz\r").contains("“Ana” is only the initial “A”.")
+  expect desk.press(delete).contains("It's the same as the full name.")
+  expect desk.app.form.documents == [Document { title: "Passport", shown: "Ana Ruiz" }]
+  expect desk.press(delete).contains("There are none yet")
+}
+
+test "a document needs a title and a name" {
+  var desk = Desk.new()
+  expect desk.press("Ana\r\r3aPassport\r\r").contains("Say which document it is")
+  expect desk.app.form.documents.is_empty()
 }

@@ -13,7 +13,7 @@ fn name_page(edit app: App) {
   )
 
   if field("Full name", edit app.typed_name, "One name is enough") { ui.focus(greeting_title) }
-  if field(greeting_title, edit app.name.greeting, "Leave it empty to use the full name") {
+  if field(greeting_title, edit app.form.name.greeting, "Leave it empty to use the full name") {
     app.go_to(:parts)
   }
 }
@@ -31,18 +31,54 @@ table role_key(role: Role) -> (Char, Str) {
   :family   => ('f', "family")
   :parental => ('p', "parent's")
   :other    => ('t', "title")
-  :unstated => ('n', "just a name")
+  :unstated => ('n', "name")
 }
 
 fn parts_page(edit app: App) {
-  ui.panel("Parts of {app.name.full}", height: :fill, padding: (1, 0), () => {
-    parts = app.name.parts
+  ui.panel("Parts of {app.form.name.full}", height: :fill, padding: (1, 0), () => {
+    parts = app.form.name.parts
     app.row = ui.table_list("parts", part_columns, parts.size, app.row, (row, column) => {
       ui.label(part_cell(parts[row], column))
     })
 
+    ui.text(
+      "Say what it is:  "
+        + Role.all.map(role => "{role_key(role).0} {role_key(role).1}").join("  "),
+      style: muted,
+    )
     part_keys(edit app)
+    if ui.is_pressed(:char('l'), help: "spelling table") { app.next_language() }
   })
+
+  title = "Versions so far, with the {app.form.name.language} spelling table"
+  ui.panel(
+    title,
+    height: :at_most(8),
+    padding: (1, 0),
+    () => for format in app.setup.formats {
+      ui.row(gap: 1, () => {
+        ui.label(format.title, width: :fixed(16))
+        row_text(app.form.version_row(format, app.setup.tables))
+      })
+    },
+  )
+}
+
+fn row_text(row: Row) {
+  match row {
+    :ready(:details(details)) => ui.label(details.full)
+    :ready(:document(comparison)) => ui.label(comparison.document.shown)
+    :ready(:version(version)) => ui.label(version.text)
+    :blocked(_, obstacle) => ui.label(describe(obstacle), style: caution)
+  }
+}
+
+fn describe(obstacle: Obstacle) -> Text {
+  match obstacle {
+    :no_spelling(part) => "No spelling for “{part}”"
+    :too_long(excess) => "Too long by {excess.with_noun("character", "characters")}"
+    :nothing_left => "Every part is left out"
+  }
 }
 
 fn part_cell(part: Part, column: Size) -> Str {
@@ -56,15 +92,14 @@ fn part_cell(part: Part, column: Size) -> Str {
 
 fn part_keys(edit app: App) {
   row = app.row
-  part = app.name.parts[row]
-  has_next = row + 1 < app.name.parts.size
+  part = app.form.name.parts[row]
+  has_next = row + 1 < app.form.name.parts.size
   for role in Role.all {
-    (key, help) = role_key(role)
-    if ui.is_pressed(:char(key), help: help) { app.name.set_role(row, role) }
+    if ui.is_pressed(:char(role_key(role).0)) { app.form.name.set_role(row, role) }
   }
 
   if ui.is_pressed(:char('e'), help: "essential") {
-    app.name.set_essential(row, not part.is_essential)
+    app.form.name.set_essential(row, not part.is_essential)
   }
 
   if ui.is_pressed(:char('o'), help: "own spelling") {
@@ -75,22 +110,22 @@ fn part_keys(edit app: App) {
     app.dialog = :split(1)
   }
 
-  if has_next and ui.is_pressed(:char('j'), help: "join next") { app.name.join_with_next(row) }
+  if has_next and ui.is_pressed(:char('j'), help: "join next") { app.form.name.join_with_next(row) }
 
   if row > 0 and ui.is_pressed(:char('<'), help: "earlier") {
-    app.name.swap_with_next(row - 1)
+    app.form.name.swap_with_next(row - 1)
     app.row = row - 1
   }
 
   if has_next and ui.is_pressed(:char('>'), help: "later") {
-    app.name.swap_with_next(row)
+    app.form.name.swap_with_next(row)
     app.row = row + 1
   }
 }
 
 fn split_dialog(edit state: App, after: Size) {
   dialog(edit state, "Where does the first part end?", (edit app) => {
-    part = app.name.parts[app.row]
+    part = app.form.name.parts[app.row]
     (before, rest) = part.halves(after)
     ui.text("{before} │ {rest}", style: strong, align: :center)
     if ui.is_pressed(:left, help: "earlier") and after > 1 { app.dialog = :split(after - 1) }
@@ -99,7 +134,7 @@ fn split_dialog(edit state: App, after: Size) {
     }
 
     if ui.is_pressed(:enter, help: "split") {
-      app.name.split(app.row, after)
+      app.form.name.split(app.row, after)
       app.dialog = none
     }
   })
@@ -108,11 +143,11 @@ fn split_dialog(edit state: App, after: Size) {
 fn own_spelling_dialog(edit state: App, so_far: Str) {
   dialog(edit state, "The customer's own spelling", (edit app) => {
     ui.text(
-      "How do they spell “{app.name.parts[app.row].text}” where it can't be written that way?"
+      "How do they spell “{app.form.name.parts[app.row].text}” where it can't be written that way?"
     )
     var typed: Text = so_far
     is_entered = field("Spelling", edit typed, "Leave it empty to use the spelling tables")
-    if is_entered { app.name.set_own_spelling(app.row, typed) }
+    if is_entered { app.form.name.set_own_spelling(app.row, typed) }
     app.dialog = if is_entered { none } else { :own_spelling(typed) }
   })
 }
