@@ -1,16 +1,23 @@
 // The state of the interface, and what the user can do to it.
 import unicode
 import ./documents { Document }
-import ./form { Form, Setup }
+import ./form { Form, Item, Setup }
+import ./formats { Format }
 
 pub table Page | title: Str  | needs_name: Bool {
   full_name    | "Name"      | false
   parts        | "Parts"     | true
   documents    | "Documents" | true
+  review       | "Review"    | true
 }
 
 // A dialog is about the row that's selected on its page, and holds what has been entered so far.
-pub type Dialog = split(after: Size) | own_spelling(Text) | document(Document, is_new: Bool)
+pub type Dialog =
+  | split(after: Size)
+  | own_spelling(Text)
+  | document(Document, is_new: Bool)
+  | choices(Format, part: Size)
+  | written_form(Format, part: Size, Text)
 
 pub data App {
   setup: Setup,
@@ -56,4 +63,17 @@ pub fn App.enter_document(edit self, document: Document, is_new: Bool) {
   }
 
   @dialog = none
+}
+
+// Accepts an item, and moves on to the next row that still needs the customer.
+pub fn App.accept(edit self, item: Item) {
+  @form.accept(item)
+  rows = @form.rows(@setup)
+  waiting = range_after(@row, rows.size).first_where(index => not @form.is_accepted(rows[index]))
+  if waiting is some(index) { @row = index }
+}
+
+// The positions after `start`, and then those before it.
+fn range_after(start: Size, count: Size) -> List<Size> {
+  List.filled_by(count, step => Size((start + 1 + step) % count))
 }

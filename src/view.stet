@@ -4,14 +4,16 @@ import extra/term_ui as ui
 import extra/tui { Run, Style }
 import ./app { App, Page }
 import ./documents { Document }
-import ./form { Row }
+import ./form { Item, Row }
+import ./formats { Format }
 import ./versions { Obstacle }
-import ./name { Part, Role }
+import ./name { Choice, Name, Part, Role }
 
-part view_documents, view_name
+part view_documents, view_name, view_review
 
 const muted = Style { dim: true }
 const strong = Style { bold: true }
+const good = Style { color: :green }
 const caution = Style { color: :yellow, bold: true }
 
 pub fn show(edit app: App) {
@@ -25,6 +27,7 @@ pub fn show(edit app: App) {
     :full_name => name_page(edit app)
     :parts => parts_page(edit app)
     :documents => documents_page(edit app)
+    :review => review_page(edit app)
   }))
 
   if app.dialog is none { footer(app) }
@@ -34,6 +37,8 @@ pub fn show(edit app: App) {
   if app.dialog is some(dialog) {
     match dialog {
       :document(document, is_new) => document_dialog(edit app, document, is_new)
+      :choices(format, part) => choices_dialog(edit app, format, part)
+      :written_form(format, part, typed) => written_form_dialog(edit app, format, part, typed)
       :split(after) => split_dialog(edit app, after)
       :own_spelling(typed) => own_spelling_dialog(edit app, typed)
     }

@@ -2,6 +2,7 @@
 import ./samples { setup }
 
 const down = "\x1b[B"
+const up = "\x1b[A"
 const right = "\x1b[C"
 const delete = "\x1b[3~"
 const escape = "\x1b"
@@ -80,4 +81,29 @@ test "a document needs a title and a name" {
   var desk = Desk.new()
   expect desk.press("Ana\r\r3aPassport\r\r").contains("Say which document it is")
   expect desk.app.form.documents.is_empty()
+}
+
+test "the customer sees each row's differences, and accepts it with one key" {
+  var desk = Desk.new()
+  expect desk.press("Zoë Núñez\rZo\r4").contains("Greeting: Zo")
+  expect desk.press("aa").contains("“Núñez” is spelled “Nunez”.")
+  expect desk.press("aaa").contains("5 of 5 accepted")
+  expect desk.press("{up}u").contains("4 of 5 accepted")
+}
+
+test "a version that's too long can't be accepted until the customer has chosen" {
+  var desk = Desk.new()
+  screen = desk.press("Venkatanarasimha Subramaniam\r\r4aaaaaa")
+  expect screen.contains("3 of 5 accepted") and screen.contains("Too long by 7 characters")
+  expect desk.press("ci").contains("V SUBRAMANIAM  (13 of 21 characters)")
+  expect desk.press("t\x15Venkat\r").contains("VENKAT SUBRAMANIAM  (18 of 21 characters)")
+  expect desk.press("\r").contains("is written “VENKAT”, as the customer chose")
+  expect desk.press("ac{down}l\ra").contains("5 of 5 accepted")
+  expect desk.app.form.finish(setup()).versions[3].text == "VENKATANARASIMHA"
+}
+
+test "going back to correct the name takes back what was accepted" {
+  expect screen_after("Ana\r\r4aaaaa1").contains("Preferred greeting")
+  expect screen_after("Ana\r\r4aaaaa1\r\r4").contains("5 of 5 accepted")
+  expect screen_after("Ana\r\r4aaaaa1s\r\r4").contains("0 of 5 accepted")
 }

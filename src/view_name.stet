@@ -64,30 +64,17 @@ fn parts_page(edit app: App) {
   )
 }
 
-fn row_text(row: Row) {
-  match row {
-    :ready(:details(details)) => ui.label(details.full)
-    :ready(:document(comparison)) => ui.label(comparison.document.shown)
-    :ready(:version(version)) => ui.label(version.text)
-    :blocked(_, obstacle) => ui.label(describe(obstacle), style: caution)
-  }
-}
-
-fn describe(obstacle: Obstacle) -> Text {
-  match obstacle {
-    :no_spelling(part) => "No spelling for “{part}”"
-    :too_long(excess) => "Too long by {excess.with_noun("character", "characters")}"
-    :nothing_left => "Every part is left out"
-  }
-}
-
 fn part_cell(part: Part, column: Size) -> Str {
   match column {
     0 => part.text
     1 => part.role.label
-    2 => if part.is_essential { "essential" } else { "may be shortened" }
+    2 => shortening(part)
     else => part.own_spelling
   }
+}
+
+fn shortening(part: Part) -> Str {
+  if part.is_essential { "essential" } else { "may be shortened" }
 }
 
 fn part_keys(edit app: App) {
