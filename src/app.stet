@@ -3,6 +3,7 @@ import unicode
 import ./documents { Document }
 import ./form { Form, Item, Setup }
 import ./formats { Format }
+import ./storage
 
 pub table Page | title: Str  | needs_name: Bool {
   full_name    | "Name"      | false
@@ -18,10 +19,13 @@ pub type Dialog =
   | document(Document, is_new: Bool)
   | choices(Format, part: Size)
   | written_form(Format, part: Size, Text)
+  | discard(then_quit: Bool)
 
 pub data App {
   setup: Setup,
   form: Form = Form {},
+  // It's chosen before any try to save, since a panic in a save would undo what that event stored.
+  record_id: Text? = none,
   // The full name as it's being typed. It's divided into parts when its page is left.
   typed_name: Text = "",
   page: Page = :full_name,
@@ -40,6 +44,30 @@ pub fn App.go_to(edit self, page: Page) {
   } else {
     @page = page
   }
+}
+
+pub fn App.has_unsaved_work(self) -> Bool {
+  not (@typed_name.is_empty() and @form.name.greeting.is_empty() and @form.documents.is_empty())
+}
+
+// Leaves nothing of the last customer.
+pub fn App.start_again(edit self) { self = App { setup: @setup } }
+
+// The form is cleared only once its record is on the disk.
+pub fn App.save(edit self, folder: Path) {
+  record = @form.finish(@setup) catch _ {
+    @notice = "Not saved: the customer has to accept every row first."
+    return
+  }
+
+  id = @record_id else panic("a row was accepted, so there's an id")
+  storage.save_record(folder, id, record) catch e {
+    @notice = "Saving failed, so press s to try again: {e}"
+    return
+  }
+
+  @start_again()
+  @notice = "Saved as {id}. Ready for the next customer."
 }
 
 // Gives the customer the next spelling table, and after the last the first again.
@@ -68,6 +96,7 @@ pub fn App.enter_document(edit self, document: Document, is_new: Bool) {
 // Accepts an item, and moves on to the next row that still needs the customer.
 pub fn App.accept(edit self, item: Item) {
   @form.accept(item)
+  if @record_id is none { @record_id = storage.new_id() }
   rows = @form.rows(@setup)
   waiting = range_after(@row, rows.size).first_where(index => not @form.is_accepted(rows[index]))
   if waiting is some(index) { @row = index }

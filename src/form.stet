@@ -1,4 +1,5 @@
 // One customer's form: what they review, what they've accepted, and the record that comes of it.
+import json { Json }
 import ./documents { Document }
 import ./formats { Format }
 import ./name { Name }
@@ -22,13 +23,15 @@ pub data Form {
   accepted: List<Item> = [],
 }
 
-// Only `Form.finish` makes one.
+// One is made only by `Form.finish`, or by reading one that was saved.
 pub type Record {
   pub readonly name: Name,
   pub readonly documents: List<Comparison>,
   pub readonly versions: List<Version>,
   pub readonly accepted_differences: List<Text>,
 }
+
+pub Record is Json
 
 pub data NotAccepted {}
 

@@ -1,28 +1,31 @@
-// intake
+// intake [FOLDER]
 //
 // A full-screen form that records customers' names.
 import cli
 import io
 import screen_io { ScreenIo }
+import system
 import terminal
 import extra/term_ui as ui
 import ./app { App }
-import ./form { Setup }
-import ./formats
-import ./spelling { Tables }
+import ./storage
 import ./view
 
 // Records customers' names as their owners use them.
-data Options is cli.Cli {}
+data Options {
+  folder: cli.File?,  // where the records, formats and spelling tables are kept (default: data)
+}
+
+Options is cli.Cli { folder as "FOLDER" }
 
 // How long the program has to finish after a signal such as SIGTERM.
 const time_to_stop = 5s
 
 // Takes over the terminal, runs the view until it ends, and then puts the terminal back.
-fn run_on_screen(edit app: App) -> ui.Ending {
+fn run_on_screen(edit app: App, folder: Path) -> ui.Ending {
   (ending, received) = terminal.full_screen(time_to_stop, screen => with ScreenIo = screen.io() {
     ui.run(edit app, (edit draft, edit provider) => with ui.View = edit provider {
-      view.show(edit draft)
+      view.show(edit draft, folder)
     })
   })
 
@@ -32,15 +35,14 @@ fn run_on_screen(edit app: App) -> ui.Ending {
 }
 
 fn main() -> u8 {
-  _ = cli.read<Options>("intake") catch e { return cli.report(e) }
-  var app = App {
-    setup: Setup {
-      formats: formats.decode(formats.standard_json),
-      tables: Tables.decode(spelling.standard_json),
-    },
+  options = cli.read<Options>("intake") catch e { return cli.report(e) }
+  folder: Path = options.folder?.path() else "data"
+  setup = storage.open(folder) catch e {
+    return io.report(1, "intake: {system.unquoted_line("{e}")}")
   }
 
-  ending = run_on_screen(edit app) catch e {
+  var app = App { setup }
+  ending = run_on_screen(edit app, folder) catch e {
     return io.report(1, "intake: can't use the terminal: {e}")
   }
 

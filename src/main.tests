@@ -1,37 +1,154 @@
-// These tests run the real main on a fake terminal. Time is simulated, so waiting takes no time.
-import sockets { FakeSignals }
-import system { FakeEnv, FakeLog, FakeStdin, FakeStdout }
-import unix { FakeTerminal }
+// These tests run the real main on a simulated machine, with a terminal.
+import json
+import extra/tui
+import server/scenarios {
+  HostProcess, becomes_true, main_host, read_file, run_command, start_command, write_file,
+}
+import ./storage { Saved }
 
-with Env = FakeEnv.new(),
-  Log = FakeLog.new(),
-  Signals = FakeSignals.new(),
-  Stdin = FakeStdin { input: [], stays_open: true },
-  Stdout, Console = FakeStdout.new(),
-  Terminal = FakeTerminal.new()
+const quit = "\x11"
 
-test "Ctrl-Q quits, and the terminal is put back" {
-  // If the key were lost, the program would rightly keep running.
-  run_as_written()
-  Stdin.after(2s, "\x11")
-  expect main() == 0 and Terminal.mode is :normal
-  expect Stdout.out.contains("Full name")
+fn with_branch(scene: fn()) { scenarios.run(main, autostart: false, scene) }
+
+fn screen(app: HostProcess) -> Text {
+  var pane = tui.Pane.new(80, 24, 0)
+  _ = pane.push(app.terminal_output().bytes)
+  pane.frame(0).text()
 }
 
-test "Ctrl-C isn't a success" {
-  run_as_written()
-  Stdin.after(1s, "\x03")
-  expect main() == 130
+// Types the keys, and waits for the screen to show the text.
+fn press(app: HostProcess, keys: Str, expected: Str) {
+  app.type_text(keys)
+  expect becomes_true(5s, () => screen(app).contains(expected))
 }
 
-test "the terminal is put back after SIGTERM" {
-  run_as_written()  // If the signal were lost, the program would rightly keep running.
-  Signals.after(1s, :term)
-  _ = main()
-  expect Terminal.mode is :normal and Signals.exit_signal == :term
+fn start() -> HostProcess {
+  app = start_command("", has_terminal: true)
+  press(app, "", "Full name")
+  app
 }
 
-test "it says so if there's no terminal" {
-  Terminal.attached = false
-  expect main() == 1 and Log.lines.any(line => line.contains("can't use the terminal"))
+fn review(app: HostProcess, full: Str) { press(app, "{full}\r\r4aaaaa", "5 of 5 accepted") }
+
+fn records() -> List<Saved> {
+  var found = List<Saved>()
+  main_host().edit_disk(
+    disk => for path, contents in disk.files {
+      if path.contains("records/2") and path.ends_with(".json") {
+        found.push(json.decode_saved<Saved>(contents) catch e { panic("{path} is damaged: {e}") })
+      }
+    }
+  )
+  found
+}
+
+fn saved_names() -> List<Text> { records().map(saved => saved.record.name.full).sorted() }
+
+test "a record is saved with its note, and the form is cleared" with scenarios {
+  with_branch(() => {
+    app = start()
+    review(app, " Zoe\u{308}  Roy")
+    press(app, "s", "Ready for the next customer.")
+    expect not screen(app).contains("Roy")
+    expect saved_names() == [" Zoe\u{308}  Roy"]
+    expect records()[0].record.accepted_differences.has("Card: “Zoe\u{308}” is spelled “ZOE”.")
+    app.type_text(quit)
+    expect app.wait_for_exit(1s) == 0
+  })
+}
+
+test "nothing is saved before every row is accepted" with scenarios {
+  with_branch(() => {
+    press(start(), "Sukarno\r\r4aaaas", "the customer has to accept every row first")
+    expect records().is_empty()
+  })
+}
+
+test "two terminals can start at once, and save the same name at once" with scenarios {
+  with_branch(() => {
+    apps = [start_command("", has_terminal: true), start_command("", has_terminal: true)]
+    for app in apps { press(app, "", "Full name") }
+    for app in apps { review(app, "Li Wei") }
+    for app in apps { app.type_text("s") }
+    for app in apps { press(app, "", "Saved as") }
+    expect saved_names() == ["Li Wei", "Li Wei"]
+  })
+}
+
+test "a full disk loses nothing, and the save can be tried again" with scenarios {
+  with_branch(() => {
+    app = start()
+    review(app, "Sukarno")
+    main_host().edit_disk(disk => disk.free_bytes = 0)
+    press(app, "s", "Saving failed")
+    main_host().edit_disk(disk => disk.free_bytes = 1 << 30)
+    press(app, "s", "Saved as")
+    expect saved_names() == ["Sukarno"]
+  })
+}
+
+test "whatever fails during a save, there's one whole record or none" with scenarios {
+  with_branch(() => {
+    app = start()
+    review(app, "Ana")
+    press(app, "s", "Saved as")
+    review(app, "Sukarno")
+    simulate(() => {
+      app.type_text("s")
+      _ = becomes_true(1m, () => app.exit_code() is not none or screen(app).contains("Sav"))
+    })
+
+    // After a failure or a panic, the form is still there to be saved again.
+    if app.exit_code() is none and not screen(app).contains("Saved as") {
+      press(app, "s", "Saved as")
+    }
+
+    if screen(app).contains("Saved as") {
+      expect saved_names() == ["Ana", "Sukarno"]
+    } else {
+      expect app.exit_code() is not none
+      expect saved_names() == ["Ana"] or saved_names() == ["Ana", "Sukarno"]
+    }
+  })
+}
+
+test "the branch's own formats are used" with scenarios {
+  with_branch(() => {
+    write_file("data/formats.json", `[{"title":"Badge","max_length":4}]`)
+    press(start(), "Sukarno\r\r", "Too long by 3 characters")
+  })
+}
+
+test "a damaged file is reported and left alone" with scenarios {
+  with_branch(() => {
+    file = each("formats.json", "spelling.json")
+    write_file("data/{file}", "shopping list")
+    result = run_command("")
+    expect result.exit_code == 1 and result.stderr.contains("{file} can't be used")
+    expect read_file("data/{file}") == "shopping list"
+  })
+}
+
+test "a second Ctrl-C ends it, and isn't a success" with scenarios {
+  with_branch(() => {
+    app = start()
+    press(app, "Ana\x03", "Discard it and quit?")
+    app.type_text("\x03")
+    expect app.wait_for_exit(1s) == 130
+  })
+}
+
+test "the screen is put back after SIGTERM" with scenarios {
+  with_branch(() => {
+    app = start()
+    app.signal(:term)
+    expect app.wait_for_exit(1s) == 143 and app.terminal_output().contains("\x1b[?1049l")
+  })
+}
+
+test "it says so if there's no terminal" with scenarios {
+  with_branch(() => {
+    result = run_command("")
+    expect result.exit_code == 1 and result.stderr.contains("can't use the terminal")
+  })
 }

@@ -2,6 +2,7 @@
 //
 // The full name is only ever copied. Its parts begin as its words, and can be joined, split and
 // moved but not retyped, so they can't gain a letter that the customer didn't write, or lose one.
+import json { Json }
 import unicode
 import ./spelling
 
@@ -36,6 +37,8 @@ pub type Name {
   // The title of the spelling table that suits this name.
   pub language: Text = spelling.general,
 }
+
+pub Name is Json
 
 pub fn Name.new() -> Name { Name {} }
 

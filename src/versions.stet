@@ -1,4 +1,5 @@
 // Derives the version of a name for one format, and says how that differs from the full name.
+import json { Json }
 import unicode
 import ./fitting { Slot, Word, holds_run }
 import ./formats { Format }
@@ -13,6 +14,8 @@ pub type Version {
   // Every version fits the length and the characters of its format.
   claim 1 <= @text.char_list().size <= @format.max_length
   claim every char in @text.char_list() { @format.allows(char) }
+
+pub Version is Json
 
 // Why there's no version until the customer has made a choice.
 pub type Obstacle = no_spelling(part: Text) | too_long(excess: Int) | nothing_left

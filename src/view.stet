@@ -16,10 +16,16 @@ const strong = Style { bold: true }
 const good = Style { color: :green }
 const caution = Style { color: :yellow, bold: true }
 
-pub fn show(edit app: App) {
-  ui.intercept_keys(_ => {
+pub fn show(edit app: App, folder: Path) {
+  ui.intercept_keys(event => {
     app.notice.clear()
-    false
+
+    // Ctrl-C asks first if it would lose a form. A second one is let through, and ends the program.
+    asks = event is :key(:char('c'), :ctrl)
+      and app.has_unsaved_work()
+      and app.dialog is not some(:discard(_))
+    if asks { app.dialog = :discard(then_quit: true) }
+    asks
   })
 
   page_bar(app.page)
@@ -27,18 +33,26 @@ pub fn show(edit app: App) {
     :full_name => name_page(edit app)
     :parts => parts_page(edit app)
     :documents => documents_page(edit app)
-    :review => review_page(edit app)
+    :review => review_page(edit app, folder)
   }))
 
   if app.dialog is none { footer(app) }
 
   page_keys(edit app)
-  if ui.is_pressed(:char('q'), mods: :ctrl, help: "quit") { ui.quit() }
+  if app.has_unsaved_work() and ui.is_pressed(:char('n'), mods: :ctrl, help: "new form") {
+    app.dialog = :discard(then_quit: false)
+  }
+
+  if ui.is_pressed(:char('q'), mods: :ctrl, help: "quit") {
+    if app.has_unsaved_work() { app.dialog = :discard(then_quit: true) } else { ui.quit() }
+  }
+
   if app.dialog is some(dialog) {
     match dialog {
       :document(document, is_new) => document_dialog(edit app, document, is_new)
       :choices(format, part) => choices_dialog(edit app, format, part)
       :written_form(format, part, typed) => written_form_dialog(edit app, format, part, typed)
+      :discard(then_quit) => discard_dialog(edit app, then_quit)
       :split(after) => split_dialog(edit app, after)
       :own_spelling(typed) => own_spelling_dialog(edit app, typed)
     }
@@ -82,6 +96,18 @@ fn dialog(edit app: App, title: Str, children: fn(edit App)) {
     children(edit app)
     if ui.is_pressed(:escape, help: "close") { app.dialog = none }
     footer(app)
+  })
+}
+
+fn discard_dialog(edit state: App, then_quit: Bool) {
+  dialog(edit state, "This form hasn't been saved", (edit app) => {
+    ui.text(if then_quit { "Discard it and quit?" } else { "Discard it and start a new one?" })
+    if ui.is_pressed(:char('y'), help: "discard") {
+      app.start_again()
+      if then_quit { ui.quit() }
+    }
+
+    if ui.is_pressed(:char('n'), help: "keep") { app.dialog = none }
   })
 }
 

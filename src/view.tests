@@ -1,5 +1,8 @@
 // A Session runs the view with no terminal.
+import system { FakeDisk }
 import ./samples { setup }
+
+with Fs, Disk, FileInfo, FileControl = FakeDisk.new()
 
 const down = "\x1b[B"
 const up = "\x1b[A"
@@ -17,7 +20,7 @@ fn Desk.new() -> Desk {
 fn Desk.press(edit self, keys: Str) -> Text {
   @session.send_keys(keys, uses_alt: false)
   edit app = @app
-  @session.render((edit provider) => with ui.View = edit provider { show(edit app) }).text()
+  @session.render((edit provider) => with ui.View = edit provider { show(edit app, "data") }).text()
 }
 
 fn after_typing(keys: Str) -> App {
@@ -106,4 +109,11 @@ test "going back to correct the name takes back what was accepted" {
   expect screen_after("Ana\r\r4aaaaa1").contains("Preferred greeting")
   expect screen_after("Ana\r\r4aaaaa1\r\r4").contains("5 of 5 accepted")
   expect screen_after("Ana\r\r4aaaaa1s\r\r4").contains("0 of 5 accepted")
+}
+
+test "a form is discarded only after y, and then nothing of it is left" {
+  key = each("\x0e", "\x11", "\x03")
+  expect screen_after("Ana{key}").contains("This form hasn't been saved")
+  expect after_typing("Ana\rHi\r4a{key}n").form.accepted.size == 1
+  expect after_typing("Ana\rHi\r4a{key}y") == App { setup: setup() }
 }

@@ -7,7 +7,7 @@ const review_columns = [
   ui.TableColumn { title: "Written as" },
 ]
 
-fn review_page(edit app: App) {
+fn review_page(edit app: App, folder: Path) {
   rows = app.form.rows(app.setup)
   accepted = rows.count(row => app.form.is_accepted(row))
   title = "For the customer to review: {accepted} of {rows.size} accepted"
@@ -44,6 +44,8 @@ fn review_page(edit app: App) {
   if row_format(row) is some(format) and ui.is_pressed(:char('c'), help: "choose") {
     app.dialog = :choices(format, 0)
   }
+
+  if ui.is_pressed(:char('s'), help: "save") { app.save(folder) }
 }
 
 fn row_format(row: Row) -> Format? {

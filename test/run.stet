@@ -29,8 +29,8 @@ fn main() {
   terminal = Exec.stream(child, :input) else panic("it has no terminal")
   var screen = tui.Pane.new(80, 24, 0)
   wait_for(terminal, edit screen, "Full name")
-  terminal.add("Sukarno".bytes)
-  wait_for(terminal, edit screen, "Sukarno")
+  terminal.add("Sukarno\r\r4aaaaas".bytes)
+  wait_for(terminal, edit screen, "Saved as")
   terminal.add("\x11".bytes)
 
   // Read to the end, since it can't end while the terminal's buffer is full.

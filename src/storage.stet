@@ -1,0 +1,73 @@
+// The branch's folder. Several terminals may use it at once.
+//
+//     formats.json       what each card, letter or system can hold
+//     spelling.json      the spelling tables
+//     records/ID.json    one customer's record, with its note
+import codec
+import io
+import json { Json }
+import time
+import ./form { Record, Setup }
+import ./formats
+import ./spelling { Tables }
+
+// The note is in the same file as its record, so that neither can be saved without the other.
+pub data Saved { saved_at: Moment, record: Record }
+
+pub Saved is Json { is_saved = true }
+
+pub data Damaged { file: Text, problem: Text }
+
+pub Damaged is Shown {
+  fn text(self) -> Text { "{@file} can't be used: {@problem}" }
+}
+
+// Creates whatever is missing. A file that's damaged is reported, and left as it is.
+pub fn open(folder: Path) -> Setup {
+  io.make_private_folders("{folder}/records")
+  source = read_or_create("{folder}/formats.json", formats.standard_json)
+  all = formats.decode(source) catch e {
+    problem: Text = match e {
+      json.Error(error) => "{error}"
+      formats.RepeatedTitle(repeated) => "two formats are called “{repeated.title}”"
+    }
+
+    fail Damaged { file: "formats.json", problem }
+  }
+
+  Setup {
+    formats: all,
+    tables: decode_tables(read_or_create("{folder}/spelling.json", spelling.standard_json)),
+  }
+}
+
+fn read_or_create(path: Path, standard: [u8]) -> List<u8> {
+  if not io.exists(path) {
+    io.save_new(path, standard) catch io.Error { reason: :exists, .. } {}
+  }
+
+  io.read(path)
+}
+
+fn decode_tables(source: [u8]) -> Tables {
+  Tables.decode(source) catch e {
+    problem: Text = match e {
+      json.Error(error) => "{error}"
+      spelling.BadEntry(bad) => "“{bad.letters}” in the {bad.table} table is blank or repeated"
+    }
+
+    fail Damaged { file: "spelling.json", problem }
+  }
+}
+
+// Ids sort by time. The random part keeps terminals apart without their having to take turns.
+pub fn new_id() -> Text {
+  digits = time.format(Clock.now()).char_list().filter(char => char.is_digit()).first_items(14)
+  "{Text.from_chars(digits)}-{codec.hex(Random.bytes(8))}"
+}
+
+// A save that fails may still have reached the disk, so try it again with the same id.
+pub fn save_record(folder: Path, id: Str, record: Record) {
+  saved = Saved { saved_at: Clock.now(), record }
+  io.save_private("{folder}/records/{id}.json", json.pretty(json.encode(saved)) + "\n")
+}
