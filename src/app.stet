@@ -1,15 +1,18 @@
 // The state of the interface, and what the user can do to it.
+import io
 import unicode
 import ./documents { Document }
 import ./form { Form, Item, Setup }
 import ./formats { Format }
+import ./spelling { Change }
 import ./storage
 
-pub table Page | title: Str  | needs_name: Bool {
-  full_name    | "Name"      | false
-  parts        | "Parts"     | true
-  documents    | "Documents" | true
-  review       | "Review"    | true
+pub table Page | title: Str        | needs_name: Bool {
+  full_name    | "Name"            | false
+  parts        | "Parts"           | true
+  documents    | "Documents"       | true
+  review       | "Review"          | true
+  tables       | "Spelling tables" | false
 }
 
 // A dialog is about the row that's selected on its page, and holds what has been entered so far.
@@ -19,6 +22,8 @@ pub type Dialog =
   | document(Document, is_new: Bool)
   | choices(Format, part: Size)
   | written_form(Format, part: Size, Text)
+  | new_table(Text)
+  | entry(letters: Text, spelling: Text, is_new: Bool)
   | discard(then_quit: Bool)
 
 pub data App {
@@ -30,6 +35,8 @@ pub data App {
   typed_name: Text = "",
   page: Page = :full_name,
   row: Size = 0,
+  // The title of the spelling table that its page shows.
+  shown_table: Text = spelling.general,
   dialog: Dialog? = none,
   // What the last key did, or why it was refused.
   notice: Text = "",
@@ -38,6 +45,7 @@ pub data App {
 pub fn App.go_to(edit self, page: Page) {
   @form.name.set_full(@typed_name)
   @row = 0
+  @shown_table = @form.name.language
   if page.needs_name and @form.name.parts.is_empty() {
     @page = :full_name
     @notice = "Enter the customer's name first."
@@ -70,11 +78,38 @@ pub fn App.save(edit self, folder: Path) {
   @notice = "Saved as {id}. Ready for the next customer."
 }
 
-// Gives the customer the next spelling table, and after the last the first again.
-pub fn App.next_language(edit self) {
+// After the last table comes the first again.
+pub fn App.table_after(self, title: Text) -> Text {
   titles = @setup.tables.by_title.keys()
-  next = if titles.find(@form.name.language) is some(at) { at + 1 } else { 0 }
-  @form.name.language = titles[next % titles.size]
+  next = if titles.find(title) is some(at) { at + 1 } else { 0 }
+  titles[next % titles.size]
+}
+
+// Saves the change at once. If it can't, the tables and the dialog stay as they were.
+pub fn App.change_tables(edit self, folder: Path, change: Change) {
+  @setup.tables = storage.change_tables(folder, change) catch e {
+    @notice = match e {
+      spelling.Refusal(refusal) => refusal.message
+      storage.Damaged(damaged) => "Not changed: {damaged}"
+      io.Error(error) => "Saving the change failed: {error}"
+    }
+
+    return
+  }
+
+  @dialog = none
+  by_title = @setup.tables.by_title
+  match change {
+    :add_table(title) => @shown_table = title
+    :remove_empty_table(title) => @notice = "Removed the {title} table."
+    :set_entry(title, letters, _) => {
+      @row = by_title.get(title)?.keys().find(spelling.entry_key(letters)) else panic("it was set")
+    }
+    :remove_entry(_, letters) => @notice = "Removed the entry for “{letters}”."
+  }
+
+  if not by_title.has(@shown_table) { @shown_table = spelling.general }
+  if not by_title.has(@form.name.language) { @form.name.language = spelling.general }
 }
 
 pub fn App.enter_document(edit self, document: Document, is_new: Bool) {

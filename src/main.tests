@@ -152,3 +152,17 @@ test "it says so if there's no terminal" with scenarios {
     expect result.exit_code == 1 and result.stderr.contains("can't use the terminal")
   })
 }
+
+test "two terminals can edit a table at once, and the next start has both edits" with scenarios {
+  with_branch(() => {
+    (first, second) = (start(), start())
+    press(first, "\x1b[15~añ\rny", "An entry")
+    press(second, "\x1b[15~aš\rsh", "An entry")
+    simulate(only: [], () => {
+      for app in [first, second] { app.type_text("\r") }
+      for app in [first, second] { press(app, "", "next table") }
+    })
+
+    press(start(), "Peña Miloš\r\r", "PENYA MILOSH")
+  })
+}

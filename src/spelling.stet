@@ -6,7 +6,7 @@ import ./formats { Format }
 // This table is used for everyone, after the one for the customer's language.
 pub const general = "General"
 
-// The keys are in small letters, as `key` gives them.
+// Both sides are in small letters, and take their capitals from the name.
 pub type Table = Map<Text, Text>
 
 pub type Tables { pub readonly by_title: Map<Text, Table> }
@@ -22,11 +22,11 @@ pub fn Tables.decode(source: [u8]) -> Tables {
   for title, written in json.decode_strict<Map<Text, Table>>(source) {
     var entries = Map<Text, Text>()
     for letters, spelling in written {
-      if key(letters).is_empty() or entries.has(key(letters)) {
+      if entry_key(letters).is_empty() or entries.has(entry_key(letters)) {
         fail BadEntry { table: title, letters }
       }
 
-      entries[key(letters)] = spelling
+      entries[entry_key(letters)] = unicode.lower_simple(spelling)
     }
 
     by_title[title] = entries
@@ -35,7 +35,48 @@ pub fn Tables.decode(source: [u8]) -> Tables {
   Tables { by_title }
 }
 
-fn key(letters: Str) -> Text { unicode.lower_simple(unicode.nfc(unicode.trim(letters))) }
+pub fn Tables.encode(self) -> Text { json.pretty(json.encode(@by_title)) + "\n" }
+
+// A change is applied to the tables as they are on the disk, where another terminal may have
+// changed them too.
+pub type Change =
+  | add_table(title: Text)
+  | remove_empty_table(title: Text)
+  | set_entry(title: Text, letters: Text, spelling: Text)
+  | remove_entry(title: Text, letters: Text)
+
+pub table Refusal | message: Str {
+  blank_title     | "A table needs a title."
+  blank_letters   | "Say which letters the entry is for."
+  table_in_use    | "Only an empty table can be removed, and never the general one."
+}
+
+pub fn Tables.apply(edit self, change: Change) {
+  match change {
+    :add_table(title) => {
+      if title.is_empty() { fail Refusal.blank_title }
+      _ = @by_title.get_or_insert(title, Map())
+    }
+    :remove_empty_table(title) => {
+      if title == general or (@by_title.get(title) is some(entries) and not entries.is_empty()) {
+        fail Refusal.table_in_use
+      }
+
+      @by_title.retain((each, _) => each != title)
+    }
+    :set_entry(title, letters, spelling) => {
+      if entry_key(letters).is_empty() { fail Refusal.blank_letters }
+      @by_title.get_or_insert(title, Map())[entry_key(letters)] = unicode.lower_simple(spelling)
+    }
+    :remove_entry(title, letters) => if edit @by_title.get(title) is some(entries) {
+      entries.retain((each, _) => each != entry_key(letters))
+    }
+  }
+}
+
+pub fn entry_key(letters: Str) -> Text { key(unicode.trim(letters)) }
+
+fn key(letters: Str) -> Text { unicode.nfc(unicode.lower_simple(unicode.nfc(letters))) }
 
 // Writes the text in the format's characters, as far as the tables say how. A character that they
 // don't cover is left in place and never guessed at, so the result may still not fit the format.
@@ -97,9 +138,7 @@ fn longest_entry(ahead: [Char], entries: Table, format: Format) -> (Size, Text)?
   for size in reverse 1..=ahead.size {
     letters = ahead[..size]
     if letters.all(char => can_write(char, format)) { return none }
-    if entries.get(Text.from_chars(letters.map(unicode.lower_char))) is some(spelling) {
-      return (size, spelling)
-    }
+    if entries.get(key(Text.from_chars(letters))) is some(spelling) { return (size, spelling) }
   }
 
   none

@@ -45,3 +45,31 @@ test "a table that was written by hand may use capitals, but not blanks or repea
   expect Tables.decode(`{"Mine":{" ":"x"}}`) fails BadEntry { .. }
   expect Tables.decode(`{"Mine":{"Ñ":"ny","ñ":"n"}}`) fails BadEntry { letters: "ñ", .. }
 }
+
+test "an entry is added, changed and removed, whatever capitals it's typed in" {
+  var changed = tables()
+  changed.apply(:set_entry("Spanish", " Ñ ", "NY"))
+  expect changed.spell("Peña", "Spanish", statement()) == "Penya"
+  changed.apply(:set_entry("Spanish", "n\u{303}", "nh"))
+  changed.apply(:add_table("Spanish"))
+  expect changed.spell("Peña", "Spanish", statement()) == "Penha"
+  expect changed.apply(:remove_empty_table("Spanish")) fails Refusal.table_in_use
+  changed.apply(:remove_entry("Spanish", "ñ"))
+  changed.apply(:remove_empty_table("Spanish"))
+  expect changed == tables()
+}
+
+test "tables read back as they were saved, after any changes" (changes: List<Change>) {
+  var changed = Tables.decode("\{}")
+  for change in changes {
+    changed.apply(change) catch _ {}
+  }
+
+  expect Tables.decode(changed.encode()) == changed
+}
+
+test "a key is its own key, so a saved table always reads back" {
+  for letters in ["İ", "İ\u{301}", "J\u{30c}", "Ϊ\u{301}", "ẞ", "W\u{30a}"] {
+    expect entry_key(entry_key(letters)) == entry_key(letters)
+  }
+}

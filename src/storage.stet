@@ -9,7 +9,7 @@ import json { Json }
 import time
 import ./form { Record, Setup }
 import ./formats
-import ./spelling { Tables }
+import ./spelling { Change, Tables }
 
 // The note is in the same file as its record, so that neither can be saved without the other.
 pub data Saved { saved_at: Moment, record: Record }
@@ -47,6 +47,19 @@ fn read_or_create(path: Path, standard: [u8]) -> List<u8> {
   }
 
   io.read(path)
+}
+
+// Returns the tables as they now are, with any changes from other terminals.
+pub fn change_tables(folder: Path, change: Change) -> Tables {
+  var changed: Tables? = none
+  io.update("{folder}/spelling.json", wait: 5s, contents => {
+    var tables = decode_tables(contents else spelling.standard_json)
+    tables.apply(change)
+    changed = tables
+    tables.encode().into_bytes()
+  })
+
+  changed else panic("an update that succeeds has called its function")
 }
 
 fn decode_tables(source: [u8]) -> Tables {

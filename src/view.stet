@@ -9,7 +9,7 @@ import ./formats { Format }
 import ./versions { Obstacle }
 import ./name { Choice, Name, Part, Role }
 
-part view_documents, view_name, view_review
+part view_documents, view_name, view_review, view_tables
 
 const muted = Style { dim: true }
 const strong = Style { bold: true }
@@ -34,6 +34,7 @@ pub fn show(edit app: App, folder: Path) {
     :parts => parts_page(edit app)
     :documents => documents_page(edit app)
     :review => review_page(edit app, folder)
+    :tables => tables_page(edit app, folder)
   }))
 
   if app.dialog is none { footer(app) }
@@ -53,6 +54,8 @@ pub fn show(edit app: App, folder: Path) {
       :choices(format, part) => choices_dialog(edit app, format, part)
       :written_form(format, part, typed) => written_form_dialog(edit app, format, part, typed)
       :discard(then_quit) => discard_dialog(edit app, then_quit)
+      :new_table(title) => new_table_dialog(edit app, folder, title)
+      :entry(letters, spelling, is_new) => entry_dialog(edit app, folder, letters, spelling, is_new)
       :split(after) => split_dialog(edit app, after)
       :own_spelling(typed) => own_spelling_dialog(edit app, typed)
     }

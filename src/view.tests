@@ -117,3 +117,28 @@ test "a form is discarded only after y, and then nothing of it is left" {
   expect after_typing("Ana\rHi\r4a{key}n").form.accepted.size == 1
   expect after_typing("Ana\rHi\r4a{key}y") == App { setup: setup() }
 }
+
+test "an edit to a table is saved, and the versions that it changes are reviewed again" {
+  Fs.files["data/spelling.json"] = copy setup().tables.encode().bytes
+  var desk = Desk.new()
+  _ = desk.press("Peña\r\r4aaaaa5añ\rny\r")
+  expect Fs.files["data/spelling.json"].contains(`"ñ": "ny"`)
+  expect desk.press("4").contains("2 of 5 accepted") and desk.press("").contains("PENYA")
+  expect desk.press("5\x1b[F\r\x7fh\r4").contains("PENHA")
+  expect desk.press("5\x1b[F{delete}4").contains("5 of 5 accepted")
+}
+
+test "a table is made and removed, and a customer who had it gets the general one" {
+  Fs.files["data/spelling.json"] = copy `{}`.bytes
+  var desk = Desk.new()
+  expect desk.press("Ana\r\r5n \r").contains("A table needs a title.")
+  expect desk.press("Tamil\r2l").contains("with the Tamil spelling table")
+  expect desk.press("5{delete}2").contains("with the General spelling table")
+  expect desk.press("5{delete}").contains("never the general one")
+}
+
+test "tables that have been damaged meanwhile aren't overwritten" {
+  Fs.files["data/spelling.json"] = copy "oops".bytes
+  expect screen_after("Ana\r\r5añ\rny\r").contains("Not changed: spelling.json can't be used")
+  expect Fs.files["data/spelling.json"] == "oops"
+}

@@ -47,7 +47,9 @@ fn parts_page(edit app: App) {
       style: muted,
     )
     part_keys(edit app)
-    if ui.is_pressed(:char('l'), help: "spelling table") { app.next_language() }
+    if ui.is_pressed(:char('l'), help: "spelling table") {
+      app.form.name.language = app.table_after(app.form.name.language)
+    }
   })
 
   title = "Versions so far, with the {app.form.name.language} spelling table"
