@@ -1,11 +1,12 @@
 // The state of the interface, and what the user can do to it.
 import io
 import unicode
+import ./archive { Entry }
 import ./documents { Document }
 import ./form { Form, Item, Setup }
 import ./formats { Format }
 import ./spelling { Change }
-import ./storage
+import ./storage { Saved }
 
 pub table Page | title: Str        | needs_name: Bool {
   full_name    | "Name"            | false
@@ -13,6 +14,7 @@ pub table Page | title: Str        | needs_name: Bool {
   documents    | "Documents"       | true
   review       | "Review"          | true
   tables       | "Spelling tables" | false
+  records      | "Records"         | false
 }
 
 // A dialog is about the row that's selected on its page, and holds what has been entered so far.
@@ -24,6 +26,7 @@ pub type Dialog =
   | written_form(Format, part: Size, Text)
   | new_table(Text)
   | entry(letters: Text, spelling: Text, is_new: Bool)
+  | record(id: Text, Saved)
   | discard(then_quit: Bool)
 
 pub data App {
@@ -37,12 +40,23 @@ pub data App {
   row: Size = 0,
   // The title of the spelling table that its page shows.
   shown_table: Text = spelling.general,
+  // The records as they were when their page was opened. It's frozen since each key copies the App.
+  entries: Frozen<List<Entry>> = Frozen.of([]),
+  query: Text = "",
   dialog: Dialog? = none,
   // What the last key did, or why it was refused.
   notice: Text = "",
 }
 
-pub fn App.go_to(edit self, page: Page) {
+pub fn App.go_to(edit self, page: Page, folder: Path) {
+  if page is :records {
+    @query.clear()
+    @entries = Frozen.of(archive.load(folder)) catch e {
+      @notice = "The records can't be listed: {e}"
+      return
+    }
+  }
+
   @form.name.set_full(@typed_name)
   @row = 0
   @shown_table = @form.name.language
@@ -76,6 +90,15 @@ pub fn App.save(edit self, folder: Path) {
 
   @start_again()
   @notice = "Saved as {id}. Ready for the next customer."
+}
+
+pub fn App.open_record(edit self, folder: Path, id: Str) {
+  saved = storage.read_record(folder, id) catch e {
+    @notice = "Record {id} can't be read: {e}"
+    return
+  }
+
+  @dialog = :record(id, saved)
 }
 
 // After the last table comes the first again.

@@ -166,3 +166,18 @@ test "two terminals can edit a table at once, and the next start has both edits"
     press(start(), "Peña Miloš\r\r", "PENYA MILOSH")
   })
 }
+
+test "a record is found by any version of its name, and shows its note" with scenarios {
+  with_branch(() => {
+    first = start()
+    press(first, "Müller\r\rl4aaaaas", "Saved as")
+    press(first, "Sukarno\r\r4aaaaas\x1b[17~", "Müller")
+    write_file("data/records/broken.json", "oops")
+
+    second = start()
+    press(second, "\x1b[17~", "Sukarno")
+    press(second, "\r", "Record broken can't be read")
+    press(second, "muell\x1b[B\r", "Card: “Müller” is spelled “MUELLER”.")
+    expect not screen(second).contains("Sukarno")
+  })
+}

@@ -84,3 +84,17 @@ pub fn save_record(folder: Path, id: Str, record: Record) {
   saved = Saved { saved_at: Clock.now(), record }
   io.save_private("{folder}/records/{id}.json", json.pretty(json.encode(saved)) + "\n")
 }
+
+pub fn read_record(folder: Path, id: Str) -> Saved {
+  json.decode_saved<Saved>(io.read("{folder}/records/{id}.json"))
+}
+
+// The newest comes first.
+pub fn record_ids(folder: Path) -> List<Text> {
+  var ids = List<Text>()
+  for file in reverse io.list_names("{folder}/records") {
+    if not file.starts_with(".") and file.strip_suffix(".json") is some(id) { ids.push(id) }
+  }
+
+  ids
+}

@@ -3,13 +3,15 @@ import unicode
 import extra/term_ui as ui
 import extra/tui { Run, Style }
 import ./app { App, Page }
+import ./archive
 import ./documents { Document }
 import ./form { Item, Row }
 import ./formats { Format }
+import ./storage { Saved }
 import ./versions { Obstacle }
 import ./name { Choice, Name, Part, Role }
 
-part view_documents, view_name, view_review, view_tables
+part view_documents, view_name, view_records, view_review, view_tables
 
 const muted = Style { dim: true }
 const strong = Style { bold: true }
@@ -30,16 +32,17 @@ pub fn show(edit app: App, folder: Path) {
 
   page_bar(app.page)
   ui.column(height: :fill, () => ui.component(app.page.name, () => match app.page {
-    :full_name => name_page(edit app)
+    :full_name => name_page(edit app, folder)
     :parts => parts_page(edit app)
     :documents => documents_page(edit app)
     :review => review_page(edit app, folder)
     :tables => tables_page(edit app, folder)
+    :records => records_page(edit app, folder)
   }))
 
   if app.dialog is none { footer(app) }
 
-  page_keys(edit app)
+  page_keys(edit app, folder)
   if app.has_unsaved_work() and ui.is_pressed(:char('n'), mods: :ctrl, help: "new form") {
     app.dialog = :discard(then_quit: false)
   }
@@ -56,6 +59,7 @@ pub fn show(edit app: App, folder: Path) {
       :discard(then_quit) => discard_dialog(edit app, then_quit)
       :new_table(title) => new_table_dialog(edit app, folder, title)
       :entry(letters, spelling, is_new) => entry_dialog(edit app, folder, letters, spelling, is_new)
+      :record(id, saved) => record_dialog(edit app, id, saved)
       :split(after) => split_dialog(edit app, after)
       :own_spelling(typed) => own_spelling_dialog(edit app, typed)
     }
@@ -77,20 +81,20 @@ fn page_bar(current: Page) {
 }
 
 // Digits and arrows do as well as function keys, except in a text field.
-fn page_keys(edit app: App) {
+fn page_keys(edit app: App, folder: Path) {
   for index, page in Page.all {
     number = u8(index + 1)
-    if ui.is_pressed(:function(number)) { app.go_to(page) }
-    if ui.is_pressed(:char(Char('0' + number))) { app.go_to(page) }
+    if ui.is_pressed(:function(number)) { app.go_to(page, folder) }
+    if ui.is_pressed(:char(Char('0' + number))) { app.go_to(page, folder) }
   }
 
   if Page.all.get(Int(app.page) + 1) is some(next) and ui.is_pressed(:right, help: "next page") {
-    app.go_to(next)
+    app.go_to(next, folder)
   }
 
   if Page.all.get(Int(app.page) - 1) is some(previous) {
-    if ui.is_pressed(:left) { app.go_to(previous) }
-    if ui.is_pressed(:escape) { app.go_to(previous) }
+    if ui.is_pressed(:left) { app.go_to(previous, folder) }
+    if ui.is_pressed(:escape) { app.go_to(previous, folder) }
   }
 }
 
@@ -121,10 +125,14 @@ fn detail_panel(title: Str, row: Size, children: fn()) {
 
 fn list_differences(differences: [Text]) {
   if differences.is_empty() { ui.text("It's the same as the full name.") }
-  for difference in differences {
+  bullets(differences)
+}
+
+fn bullets(lines: [Text]) {
+  for line in lines {
     ui.row(gap: 1, () => {
       ui.label("•", width: :fixed(1))
-      ui.text(difference, width: :fill)
+      ui.text(line, width: :fill)
     })
   }
 }

@@ -142,3 +142,20 @@ test "tables that have been damaged meanwhile aren't overwritten" {
   expect screen_after("Ana\r\r5añ\rny\r").contains("Not changed: spelling.json can't be used")
   expect Fs.files["data/spelling.json"] == "oops"
 }
+
+test "whatever is pressed, the name is as it was typed, on a screen of any size" (
+  choices: List<u8>,
+  columns: u8,
+  rows: u8,
+) {
+  _ = storage.open("data")
+  var desk = Desk.new()
+  _ = desk.press("Zoë de la Cruz\r\r3aPassport\rZOE CRUZ\r2")
+  desk.session.resize((Int(columns), Int(rows)))
+  for choice in choices.first_items(40) {
+    events = desk.session.active_events()
+    desk.session.send_event(events[choice % events.size])
+    _ = desk.press("")
+    expect desk.app.page is :full_name or desk.app.form.name.full == desk.app.typed_name
+  }
+}

@@ -3,7 +3,7 @@ part of view
 
 const greeting_title = "Preferred greeting"
 
-fn name_page(edit app: App) {
+fn name_page(edit app: App, folder: Path) {
   ui.column(
     padding: (1, 1),
     () => ui.text(
@@ -14,7 +14,7 @@ fn name_page(edit app: App) {
 
   if field("Full name", edit app.typed_name, "One name is enough") { ui.focus(greeting_title) }
   if field(greeting_title, edit app.form.name.greeting, "Leave it empty to use the full name") {
-    app.go_to(:parts)
+    app.go_to(:parts, folder)
   }
 }
 
