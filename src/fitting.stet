@@ -73,9 +73,9 @@ fn by_rank(slots: [Slot]) -> List<Size> {
   List.filled_by(slots.size, index => Size(index)).sorted_by(index => slots[index].rank)
 }
 
-// Writes the words with one space between each two.
-pub fn join(words: [Word]) -> List<Char> {
-  claim result.size == max(words.sum(word => room_for(word)) - 1, 0)
+// Writes the words with a space before each, except the first and any that's attached.
+pub fn join(words: [Word], is_attached: fn(Size) -> Bool) -> List<Char> {
+  claim result.size <= max(words.sum(word => room_for(word)) - 1, 0)
   claim every char in result {
     char == ' ' or any word in words { word.has(char) }
   }
@@ -84,7 +84,7 @@ pub fn join(words: [Word]) -> List<Char> {
 
   var line = List<Char>()
   for at, word in words {
-    invariant room_for(line) == words[..at].sum(each => room_for(each))
+    invariant room_for(line) <= words[..at].sum(each => room_for(each))
     invariant every char in line {
       char == ' ' or any each in words { each.has(char) }
     }
@@ -92,7 +92,7 @@ pub fn join(words: [Word]) -> List<Char> {
     invariant every each in words[..at] { holds_run(line, each) }
 
     if word.is_empty() { continue }
-    if not line.is_empty() { line.push(' ') }
+    if not line.is_empty() and not is_attached(at) { line.push(' ') }
     line.extend(word)
   }
 

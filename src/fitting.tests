@@ -3,7 +3,7 @@ fn slot(word: Str, is_fixed: Bool = false, rank: Int = 0) -> Slot {
 }
 
 fn fitted(slots: [Slot], max_length: Length) -> Text {
-  Text.from_chars(join(fit(slots, max_length)))
+  Text.from_chars(join(fit(slots, max_length), _ => false))
 }
 
 test "as the field shrinks, a word becomes an initial and then goes" {

@@ -136,11 +136,10 @@ pub fn Name.join_with_next(edit self, index: Size) {
 
   second = @parts.remove(index + 1)
   first = @parts[index]
-  spaced = "{first.text} {second.text}"
-  attached = "{first.text}{second.text}"
+  space = if @has_no_space_between(first, second) { "" } else { " " }
   has_spelling = not first.own_spelling.is_empty() or not second.own_spelling.is_empty()
   @parts[index] = Part {
-    text: if @full.contains(attached) and not @full.contains(spaced) { attached } else { spaced },
+    text: "{first.text}{space}{second.text}",
     role: if first.role is :unstated { second.role } else { first.role },
     is_essential: first.is_essential or second.is_essential,
     own_spelling: if has_spelling {
@@ -149,6 +148,10 @@ pub fn Name.join_with_next(edit self, index: Size) {
       ""
     },
   }
+}
+
+pub fn Name.has_no_space_between(self, first: Part, second: Part) -> Bool {
+  @full.contains("{first.text}{second.text}") and not @full.contains("{first.text} {second.text}")
 }
 
 // Splits a part after that many of its graphemes. It does nothing if a half would be blank.

@@ -41,7 +41,7 @@ pub fn derive(name: Name, format: Format, tables: Tables) -> Version {
   keep_one_whole(edit slots)
   words = fitting.fit(slots, format.max_length) catch e { fail Obstacle.too_long(e.excess) }
   prove every word in words { word.all(char => format.allows(char)) }
-  line = fitting.join(words)
+  line = fitting.join(words, index => is_attached(name, format, parts, words, index))
   if line.is_empty() { fail Obstacle.nothing_left }
 
   text = Text.from_chars(line)
@@ -153,6 +153,15 @@ fn keep_one_whole(edit slots: List<Slot>) {
   if slots.any(slot => slot.is_fixed and not slot.whole.is_empty()) { return }
   first = slots.find_min_by(slot => (slot.is_fixed, slot.rank)) else return
   slots[first].is_fixed = true
+}
+
+// Parts that have no space between them in the full name get none here, if both are unchanged.
+fn is_attached(name: Name, format: Format, parts: [Part], words: [Word], index: Size) -> Bool {
+  index > 0
+    and name.has_no_space_between(parts[index - 1], parts[index])
+    and [index - 1, index].all(
+      at => words[at] == spelling.unchanged(parts[at].text, format).char_list()
+    )
 }
 
 fn explain(name: Name, format: Format, parts: [Part], slots: [Slot], words: [Word]) -> List<Text> {

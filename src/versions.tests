@@ -82,6 +82,15 @@ test "a part with no spelling waits for the customer's own, even if it isn't ess
   expect text_for(wang, card()) == "WONG GRACE" and text_for(wang, letter()) == "王 Grace"
 }
 
+test "a name that's written without spaces gets none, until it's respelled" {
+  var wang = named("王秀英")
+  wang.split(0, 1)
+  wang.set_own_spelling(0, "Wang")
+  wang.set_own_spelling(1, "Xiuying")
+  expect text_for(wang, letter()) == "王秀英" and text_for(wang, card()) == "WANG XIUYING"
+  expect derive(wang, letter(), tables()).differences.is_empty()
+}
+
 test "a table can't spell a part away" {
   erasing = Tables.decode(`{"General":{"王":""}}`)
   expect derive(named("王 Grace"), card(), erasing) fails Obstacle.no_spelling("王")
