@@ -118,9 +118,10 @@ fn discard_dialog(edit state: App, then_quit: Bool) {
   })
 }
 
-// A panel about the selected row. If it's too long, Tab and the arrows scroll it.
+// A panel about the selected row. If it's too long, Space scrolls it, or Tab and the arrows do.
 fn detail_panel(title: Str, row: Size, children: fn()) {
   ui.panel(title, height: :fill, padding: (1, 0), () => ui.scroll("detail {row}", children))
+  if ui.is_pressed(:char(' '), help: "scroll") { ui.scroll_by("detail {row}", 3) }
 }
 
 fn list_differences(differences: [Text]) {

@@ -159,3 +159,15 @@ test "whatever is pressed, the name is as it was typed, on a screen of any size"
     expect desk.app.page is :full_name or desk.app.form.name.full == desk.app.typed_name
   }
 }
+
+test "Space scrolls a long list of differences" {
+  var desk = Desk.new()
+  full = List.filled_by(12, index => "Zoë{index}").join(" ")
+  expect not desk.press("{full}\r\r4").contains("Spelling table: General")
+  expect desk.press("  ").contains("Spelling table: General")
+}
+
+test "a name that's pasted is kept exactly too" {
+  pasted = each("Ana\tRuiz ", "\u{200f}علی\u{200c}رضا", "Rene\u{301}e\u{a0}Roy")
+  expect after_typing("\x1b[200~{pasted}\x1b[201~\r\r").form.name.full == pasted
+}
