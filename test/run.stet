@@ -1,7 +1,7 @@
 // Types into the built program, PROGRAM, on a terminal of its own, and checks what it draws.
-//
-// Keep this to starting, a key or two and quitting. Test whole screens with a ui.Session.
+// One customer has a single name, and the next has a name and a document of 200 words each.
 import exec
+import io
 import net
 import settings
 import tasks
@@ -31,9 +31,22 @@ fn main() {
   wait_for(terminal, edit screen, "Full name")
   terminal.add("Sukarno\r\r4aaaaas".bytes)
   wait_for(terminal, edit screen, "Saved as")
-  terminal.add("\x11".bytes)
+
+  long = List.filled_by(200, index => "Zoë{"a".repeat(index % 9)}").join(" ")
+  terminal.add(
+    "\x1b[200~{long}\x1b[201~\r\r3aPassport\r\x1b[200~{long.upper_ascii()}\x1b[201~\r4".bytes
+  )
+  wait_for(terminal, edit screen, "needs a choice")
+  terminal.add("aas".bytes)
+  wait_for(terminal, edit screen, "Not saved")
+  terminal.add("\x11y".bytes)
 
   // Read to the end, since it can't end while the terminal's buffer is full.
   while tasks.limit_waits(10s, () => terminal.next()) is not none {}
   if not exec.wait_for_end(child) is :exited(0) { panic("it didn't end cleanly") }
+
+  [file] = io.list_names("data/records") else panic("there isn't just one record")
+  if not io.read_text("data/records/{file}").contains(`"full": "Sukarno"`) {
+    panic("the record lacks the name")
+  }
 }
