@@ -17,3 +17,33 @@
 5. Nothing is saved until I've accepted it, and what's saved is what I saw.
 6. Wherever a document or a version differs from my full name, I'm told, and it's in the note.
 7. My record and its note are saved together or not at all, and saving mine harms nobody else's.
+
+## Other rules
+- A part's role is never guessed. With no part marked as a family name, a family-first format keeps
+  the customer's order.
+- An empty greeting means the full name. The greeting is recorded as typed, with no versions.
+- Parts can't be retyped. After a change to the full name, a part whose words are still there keeps
+  its settings, the others start again as essential, and the order follows the full name again.
+- A joined part is essential if either half was. Joining or splitting drops the customer's choices
+  for those parts, and splitting drops their own spelling.
+- A pasted line break becomes a space, or is dropped if it's at the end.
+- A part is respelled only if the format can't write it. That starts from the customer's own
+  spelling, if there is one, and uses their table, then the General table, and then drops accents
+  and invisible marks. The longest entry wins, and entries ignore capitals.
+- A part that still can't be written, or that would come to nothing, waits for the customer, even if
+  it isn't essential.
+- Length counts Unicode characters, after respelling and with accents composed. It allows for a
+  space between each two parts, even if a name such as 王秀英 is then written without one.
+- Parts that may be shortened get room in this order: family names, given names and those with no
+  role, a parent's name, middle names, titles. Each is whole if it fits, or else an initial, or else
+  left out. If no other part is sure to be there, the first in that order is treated as essential.
+- A choice holds for one part in one format.
+- If a row changes after it's accepted, it has to be accepted again.
+- A saved record is never changed or removed. A correction is a new record.
+- Only the user who runs the program can read the records. Their ids and times are in UTC.
+- A form that isn't saved is kept nowhere. Quitting asks first, but a signal or a second Ctrl-C
+  doesn't.
+- An edit to a spelling table is saved at once. Other terminals see it when they next start or edit
+  a table. Formats are read only at the start.
+- A damaged formats.json or spelling.json stops the program from starting, and is left as it is. A
+  damaged record is listed as unreadable, in every search.
