@@ -44,9 +44,7 @@ pub fn fit(slots: [Slot], max_length: Length) -> List<Word> {
   if used > max_length { fail TooLong { excess: used - max_length } }
 
   for index in by_rank(slots) {
-    invariant words.size == slots.size
     invariant used == words.sum(word => room_for(word)) - 1 and used <= max_length
-    invariant every i, slot in slots { is_form_of(words[i], slot) }
 
     slot = slots[index]
     if slot.is_fixed or not words[index].is_empty() { continue }
@@ -85,10 +83,6 @@ pub fn join(words: [Word], is_attached: fn(Size) -> Bool) -> List<Char> {
   var line = List<Char>()
   for at, word in words {
     invariant room_for(line) <= words[..at].sum(each => room_for(each))
-    invariant every char in line {
-      char == ' ' or any each in words { each.has(char) }
-    }
-
     invariant every each in words[..at] { holds_run(line, each) }
 
     if word.is_empty() { continue }

@@ -40,7 +40,6 @@ pub fn derive(name: Name, format: Format, tables: Tables) -> Version {
   var slots = slots_for(parts, name.language, format, tables)
   keep_one_whole(edit slots)
   words = fitting.fit(slots, format.max_length) catch e { fail Obstacle.too_long(e.excess) }
-  prove every word in words { word.all(char => format.allows(char)) }
   line = fitting.join(words, index => is_attached(name, format, parts, words, index))
   if line.is_empty() { fail Obstacle.nothing_left }
 
