@@ -49,15 +49,15 @@ Several terminals may share it. The first start fills it from defaults/.
   the length. A part's characters are checked on every call, and one that doesn't fit is refused.
 - A version has every essential part in full, as it's spelled for that format, unless the customer
   made a choice for that part in that format. The respelling itself is only tested.
-- A record is made only if the name, every document and a version for every format were accepted
-  just as they are in it. Its note has a line for each of their differences.
+- A record is made only if the name was accepted, and so were every document and a version for
+  every format, just as the record has them. Its note has a line for each of their differences.
 - A version or a document that isn't exactly the full name has at least one difference.
 
 **Only tested:**
 - That the keys and pastes reach the form unchanged, that the screen shows what's being accepted,
   and that the file holds the record.
-- That one name is enough, that the parts always have just the full name's letters, and that a
-  version is offered whenever there can be one.
+- That one name is enough, that the parts always have just the full name's letters, and that
+  there is a version when the essential parts can be spelled and fit.
 - That the differences are complete and rightly worded. Matching a document's words to the parts is
   a best guess, for staff to read. It doesn't establish anyone's identity.
 - That a crash or a failing disk leaves one whole record or none, and that two terminals can save
