@@ -1,5 +1,4 @@
 // Finds which words of a document stand for which parts of a name.
-import spelling as typos
 import unicode
 import ./formats { Format }
 import ./name { Name, Part }
@@ -166,6 +165,22 @@ fn Search.shortened(
 
 // A third of the letters may differ, as in Mohammed and Muhammad.
 fn is_similar(ours: Str, theirs: Str) -> Bool {
-  longer = max(ours.char_count(), theirs.char_count())
-  typos.distance(ours, theirs, longer / 3) is not none
+  (first, second) = (ours.char_list(), theirs.char_list())
+  edit_distance(first, second) * 3 <= max(first.size, second.size)
+}
+
+// The fewest letters to add, remove or replace, to turn one into the other.
+fn edit_distance(first: [Char], second: [Char]) -> Int {
+  var row = List.filled_by(second.size + 1, index => Int(index))
+  for char in first {
+    var diagonal = row[0]
+    row[0] += 1
+    for index, other in second {
+      replaced = if char == other { diagonal } else { diagonal + 1 }
+      diagonal = row[index + 1]
+      row[index + 1] = min(replaced, min(row[index], row[index + 1]) + 1)
+    }
+  }
+
+  row[second.size]
 }

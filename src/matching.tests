@@ -40,3 +40,15 @@ test "some of a part's words are a shortening of it" {
   customer.join_with_next(0)
   expect matched(customer, "LA CRUZ") == [("de la Cruz", "LA CRUZ", :shortened)]
 }
+
+test "the distance counts each letter that's added, removed or replaced" {
+  for (first, second, expected) in [
+    ("", "ana", 3),
+    ("ana", "ana", 0),
+    ("jon", "john", 1),
+    ("kitten", "sitting", 3),
+  ] {
+    expect edit_distance(first.char_list(), second.char_list()) == expected
+    expect edit_distance(second.char_list(), first.char_list()) == expected
+  }
+}
