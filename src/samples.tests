@@ -23,6 +23,12 @@ pub fn named(full: Str) -> Name {
   name
 }
 
+// Splits the part that begins with `first`, so that it ends there.
+pub fn split_after(edit name: Name, first: Str) {
+  index = name.parts.find_where(part => part.text.starts_with(first)) else panic("no such part")
+  name.split(index, first.char_count())
+}
+
 pub fn setup() -> Setup { Setup { formats: all_formats(), tables: tables() } }
 
 pub fn accept_all(edit customer: Form) {

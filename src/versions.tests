@@ -1,4 +1,4 @@
-import ./samples { all_formats, card, letter, named, older_system, statement, tables }
+import ./samples { all_formats, card, letter, named, older_system, split_after, statement, tables }
 
 fn text_for(name: Name, format: Format) -> Text { derive(name, format, tables()).text }
 
@@ -148,4 +148,65 @@ fn can_be_read(words: [Str], parts: [Drawn]) -> Bool {
   word = words.first() else return false
   (word == whole or (not part.is_essential and word == whole[..1]))
     and can_be_read(words[1..], parts[1..])
+}
+
+// A given name, and then two family names that are split after `first_half`.
+fn double_name(full: Str, first_half: Str) -> Name {
+  var customer = named(full)
+  customer.set_role(0, :given)
+  customer.set_role(1, :family)
+  split_after(edit customer, first_half)
+  customer
+}
+
+test "a name that's split on either side of its hyphen keeps that hyphen, with no gap" {
+  ana = double_name("Ana García-López", each("García-", "García"))
+  expect all_formats().map(format => text_for(ana, format))
+    == ["Ana García-López", "Ana Garcia-Lopez", "ANA GARCIA-LOPEZ", "GARCIA LOPEZ ANA"]
+  expect derive(ana, letter(), tables()).differences.is_empty()
+}
+
+test "the hyphen between two halves counts as one character" {
+  ana = double_name("Ana García-Villanueva", each("García-", "García"))
+  expect text_for(ana, card()) == "ANA GARCIA-VILLANUEVA"
+  expect text_for(ana, older_system()) fails Obstacle.too_long(3)
+}
+
+fn elizabeth() -> Name {
+  var elizabeth = double_name("Elizabeth Smith-Robertson", each("Smith-", "Smith"))
+  elizabeth.set_essential(2, false)
+  elizabeth
+}
+
+test "a half that's an initial keeps the hyphen" {
+  var customer = elizabeth()
+  expect text_for(customer, card()) == "ELIZABETH SMITH-R"
+  expect text_for(customer, older_system()) == "SMITH R ELIZABETH"
+  customer.choose(1, "Card", :initial)
+  expect text_for(customer, card()) == "ELIZABETH S-ROBERTSON"
+}
+
+test "a half that's left out takes the hyphen with it" {
+  var customer = elizabeth()
+  customer.choose(2, "Card", :left_out)
+  version = derive(customer, card(), tables())
+  expect version.text == "ELIZABETH SMITH"
+  expect version.differences == [
+    "“Robertson” is left out, as the customer chose.",
+    "The hyphen after “Smith” is left out.",
+    "It's written in capitals.",
+  ]
+}
+
+test "halves that are reversed have no hyphen" {
+  var jean = named("Jean-François Côté")
+  split_after(edit jean, each("Jean-", "Jean"))
+  jean.swap_with_next(0)
+  expect jean.full == "Jean-François Côté"
+  for (format, text) in [(letter(), "François Jean Côté"), (card(), "FRANCOIS JEAN COTE")] {
+    version = derive(jean, format, tables())
+    expect version.text == text
+    expect version.differences.has("The parts are in a different order from the full name.")
+    expect version.differences.has("The hyphen after “Jean” is left out.")
+  }
 }
