@@ -210,3 +210,136 @@ test "halves that are reversed have no hyphen" {
     expect version.differences.has("The hyphen after “Jean” is left out.")
   }
 }
+
+type Pick = no_choice | initial | left_out | typed | typed_with_hyphens
+
+// `has_hyphen` is whether a hyphen follows it in the full name, and not a space.
+data Half {
+  sample: Sample,
+  role: Role,
+  is_essential: Bool,
+  pick: Pick,
+  has_hyphen: Bool,
+  is_split_before_hyphen: Bool,
+}
+
+type Halves = List<Half> where 2 <= it.size <= 5
+
+// The first is a card's own hyphen. The others are a table's entry, for a card that has none.
+table Joiner | text: Str {
+  hyphen     | "-"
+  space      | " "
+  nothing    | ""
+  letters    | "XYZ"
+}
+
+fn has_hyphen(halves: [Half], index: Size) -> Bool {
+  halves[index].has_hyphen and index + 1 < halves.size
+}
+
+// Each move is the position of a part to swap with the next.
+fn split_at_hyphens(halves: [Half], moves: [Size]) -> Name {
+  var full = ""
+  for index, half in halves {
+    full.add("{half.sample.text}{if has_hyphen(halves, index) { "-" } else { " " }}")
+  }
+
+  var customer = named(full.trim())
+  for index, half in halves {
+    if has_hyphen(halves, index) {
+      size = half.sample.text.char_count()
+      customer.split(index, if half.is_split_before_hyphen { size } else { size + 1 })
+    }
+
+    customer.set_role(index, half.role)
+    customer.set_essential(index, half.is_essential)
+    customer.choose(index, "Card", match half.pick {
+      :no_choice => none
+      :initial => some(:initial)
+      :left_out => some(:left_out)
+      :typed => some(:written("Bo"))
+      :typed_with_hyphens => {
+        before = if index > 0 and has_hyphen(halves, index - 1) { "-" } else { "" }
+        some(:written("{before}Bo{if has_hyphen(halves, index) { " -" } else { "" }}"))
+      }
+    })
+  }
+
+  for at in moves { customer.swap_with_next(at) }
+  customer
+}
+
+// What a half may be on a card, from the longest to the shortest.
+fn forms_of(half: Half) -> List<Str> {
+  whole = half.sample.on_card
+  match half.pick {
+    :no_choice if half.is_essential => [whole]
+    :no_choice => [whole, whole[..1], ""]
+    :initial => [whole[..1]]
+    :left_out => [""]
+    :typed | :typed_with_hyphens => ["BO"]
+  }
+}
+
+data Reading { text: Text, last: Size?, lost_hyphens: Int }
+
+// Every card that the rules allow, at any length. The first shortens least, and the last most.
+fn readings(halves: [Half], order: [Size], joiner: Joiner) -> List<Reading> {
+  hyphens = order.count(index => has_hyphen(halves, index))
+  var all: List<Reading> = [Reading { text: "", last: none, lost_hyphens: hyphens }]
+  for index in order {
+    all = all.flat_map(so_far => forms_of(halves[index]).map(form => {
+      if form.is_empty() { return so_far }
+      last = so_far.last else return Reading { ..so_far, text: form, last: index }
+      is_joined = last + 1 == index and has_hyphen(halves, last)
+      Reading {
+        text: "{so_far.text}{if is_joined { joiner.text } else { " " }}{form}",
+        last: index,
+        lost_hyphens: so_far.lost_hyphens - if is_joined { 1 } else { 0 },
+      }
+    }))
+  }
+
+  all
+}
+
+test "a hyphen is between its own halves or else is said to be left out, and takes just its room" (
+  halves: Halves,
+  drawn_moves: List<u8>,
+  is_family_first: Bool,
+  joiner: Joiner,
+  room: u8,
+) {
+  moves = drawn_moves.first_items(3).map(each => Size(each % (halves.size - 1)))
+  customer = split_at_hyphens(halves, moves)
+  split_on_other_side = split_at_hyphens(
+    halves.map(half => Half { ..half, is_split_before_hyphen: not half.is_split_before_hyphen }),
+    moves,
+  )
+
+  var order = List.filled_by(halves.size, index => Size(index))
+  for at in moves { order.swap(at, at + 1) }
+  if is_family_first { order.sort_by(index => halves[index].role is not :family) }
+  var branch = tables()
+  branch.apply(:set_entry(spelling.general, "-", joiner.text))
+  allowed = readings(halves, order, joiner)
+  (longest, shortest) = (allowed[0].text, allowed[allowed.size - 1].text)
+
+  // The lengths that matter most are those at which something only just fits.
+  target = allowed[room % allowed.size].text.size
+  for max_length in [60, longest.size, longest.size - 1, target, target - 1] {
+    if max_length < 1 { continue }
+    characters: Text = "ABCDEFGHIJKLMNOPQRSTUVWXYZ '{if joiner is :hyphen { "-" } else { "" }}"
+    format = Format { ..card(), characters, max_length, is_family_first }
+    version = derive(customer, format, branch) catch _ {
+      expect longest.is_empty() or longest.size > max_length
+      expect shortest.is_empty() or shortest.size > max_length
+      continue
+    }
+
+    if longest.size <= max_length { expect version.text == longest }
+    told = version.differences.count(each => each.contains("hyphen") and each.contains("left out"))
+    expect allowed.any(each => each.text == version.text and each.lost_hyphens == told)
+    expect derive(split_on_other_side, format, branch) == version
+  }
+}
