@@ -33,7 +33,16 @@
 - A part that still can't be written, or that would come to nothing, waits for the customer, even if
   it isn't essential.
 - Length counts Unicode characters, after respelling and with accents composed. It allows for a
-  space between each two parts, even if a name such as 王秀英 is then written without one.
+  space between each two parts, even if a name such as 王秀英 is then written without one. Two halves
+  that a hyphen joins take just the room of what's written for it.
+- A split on either side of a hyphen with no space beside it gives the same two halves, and the
+  Parts page shows the hyphen on the first. A hyphen is `-`, U+2010, U+2011 or an en dash, and a
+  doubled one counts as one.
+- One hyphen joins two halves that are next to each other in a version and in their written order,
+  whether or not the customer types it in their own form of a half. Otherwise it's left out, which
+  is a difference but not a shortening.
+- The tables say what's written for a hyphen that a format lacks. If they don't, the version waits
+  until the customer has spelled a half or made a choice for one, and then has a space.
 - Parts that may be shortened get room in this order: family names, given names and those with no
   role, a parent's name, middle names, titles. Each is whole if it fits, or else an initial, or else
   left out. If no other part is sure to be there, the first in that order is treated as essential.

@@ -1,4 +1,4 @@
-import ./samples { named, tables }
+import ./samples { named, split_after, tables }
 
 fn explained(full: Str, shown: Str) -> List<Text> { differences(named(full), shown, tables()) }
 
@@ -52,6 +52,12 @@ test "order is judged by the full name, even if its parts were moved" {
   expect differences(moved, "Anna Nagy", tables())
     == ["The parts are in a different order from the full name."]
   expect differences(moved, "NAGY ANNA", tables()) == ["It's written in capitals."]
+}
+
+test "a split on either side of a hyphen makes up no difference from a document" {
+  var customer = named("Ana Paz-Roy")
+  split_after(edit customer, each("Paz", "Paz-"))
+  expect differences(customer, "ANA PAZ-ROY", tables()) == ["It's written in capitals."]
 }
 
 table Piece  | text: Str {

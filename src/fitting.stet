@@ -11,48 +11,70 @@ pub data Slot {
   is_fixed: Bool,
   // Words of a lower rank get their room first.
   rank: Int,
+  link: Link? = none,
 }
+
+// If a word comes right after that of the slot at `after`, the joiner takes the place of the space.
+pub data Link { after: Size, joiner: Word }
 
 pub data TooLong { excess: Int }
 
-// A word takes its own length and a space. The field is given one more place, for the last space.
-fn room_for(word: [Char]) -> Int {
-  if word.is_empty() { 0 } else { word.size + 1 }
+// What's written before each word. That's nothing for the first, and for one that's left out.
+pub fn gaps(slots: [Slot], words: [Word]) -> List<Word> {
+  List.filled_by(words.size, at => gap_before(slots[at], words, at))
+}
+
+fn gap_before(slot: Slot, words: [Word], at: Size) -> Word {
+  if words[at].is_empty() { return [] }
+  if used_link(slot, words, at) is some(link) { return link.joiner }
+  if previous(words, at) is none { [] } else { [' '] }
+}
+
+// The slot's link, if both of its words are there with none between them.
+pub fn used_link(slot: Slot, words: [Word], at: Size) -> Link? {
+  link = try slot.link
+  if not words[at].is_empty() and previous(words, at) == link.after { link } else { none }
+}
+
+fn previous(words: [Word], at: Size) -> Size? {
+  words[..at].find_last_where(word => not word.is_empty())
+}
+
+pub fn length(slots: [Slot], words: [Word]) -> Int {
+  words.sum(word => word.size) + gaps(slots, words).sum(gap => gap.size)
 }
 
 // Returns a word for each slot. One that isn't fixed is whole if there's room, or else an initial,
 // or else left out.
 pub fn fit(slots: [Slot], max_length: Length) -> List<Word> {
-  claim fails == (fixed_words(slots).sum(word => room_for(word)) - 1 > max_length)
+  claim fails
+    == (length(slots, fixed_words(slots)) > max_length
+      and length(slots, whole_words(slots)) > max_length)
   claim if succeeds {
     result.size == slots.size
-      and result.sum(word => room_for(word)) - 1 <= max_length
+      and length(slots, result) <= max_length
       and every i, slot in slots { is_form_of(result[i], slot) }
   }
 
   // Nothing is shortened if everything fits.
-  claim if succeeds and slots.sum(slot => room_for(slot.whole)) - 1 <= max_length {
+  claim if succeeds and length(slots, whole_words(slots)) <= max_length {
     every i, slot in slots { result[i] == slot.whole }
   }
 
-  if slots.sum(slot => room_for(slot.whole)) - 1 <= max_length {
-    return slots.map(slot => slot.whole)
-  }
+  if length(slots, whole_words(slots)) <= max_length { return whole_words(slots) }
 
   var words = fixed_words(slots)
-  var used = words.sum(word => room_for(word)) - 1
-  if used > max_length { fail TooLong { excess: used - max_length } }
+  excess = length(slots, words) - max_length
+  if excess > 0 { fail TooLong { excess } }
 
   for index in by_rank(slots) {
-    invariant used == words.sum(word => room_for(word)) - 1 and used <= max_length
-
     slot = slots[index]
     if slot.is_fixed or not words[index].is_empty() { continue }
-    word = if used + room_for(slot.whole) <= max_length { slot.whole } else { slot.initial }
-    if used + room_for(word) <= max_length {
-      used += room_for(word)
-      words[index] = word
-    }
+
+    // A word can make or break a link between others, so the line is measured as a whole.
+    words[index] = slot.whole
+    if length(slots, words) > max_length { words[index] = slot.initial }
+    if length(slots, words) > max_length { words[index] = [] }
   }
 
   words
@@ -61,6 +83,8 @@ pub fn fit(slots: [Slot], max_length: Length) -> List<Word> {
 pub spec fn is_form_of(word: [Char], slot: Slot) -> Bool {
   word == slot.whole or (not slot.is_fixed and (word == slot.initial or word.size == 0))
 }
+
+fn whole_words(slots: [Slot]) -> List<Word> { slots.map(slot => slot.whole) }
 
 fn fixed_words(slots: [Slot]) -> List<Word> {
   slots.map(slot => if slot.is_fixed { slot.whole } else { Word() })
@@ -71,22 +95,24 @@ fn by_rank(slots: [Slot]) -> List<Size> {
   List.filled_by(slots.size, index => Size(index)).sorted_by(index => slots[index].rank)
 }
 
-// Writes the words with a space before each, except the first and any that's attached.
-pub fn join(words: [Word], is_attached: fn(Size) -> Bool) -> List<Char> {
-  claim result.size <= max(words.sum(word => room_for(word)) - 1, 0)
+// Writes each word after its gap, unless it's attached.
+pub fn join(words: [Word], gaps: [Word], is_attached: fn(Size) -> Bool) -> List<Char> {
+  require gaps.size == words.size
+
+  claim result.size <= words.sum(word => word.size) + gaps.sum(gap => gap.size)
   claim every char in result {
-    char == ' ' or any word in words { word.has(char) }
+    (any gap in gaps { gap.has(char) }) or any word in words { word.has(char) }
   }
 
   claim every word in words { holds_run(result, word) }
 
   var line = List<Char>()
   for at, word in words {
-    invariant room_for(line) <= words[..at].sum(each => room_for(each))
+    invariant line.size <= words[..at].sum(each => each.size) + gaps[..at].sum(gap => gap.size)
     invariant every each in words[..at] { holds_run(line, each) }
 
     if word.is_empty() { continue }
-    if not line.is_empty() and not is_attached(at) { line.push(' ') }
+    if not is_attached(at) { line.extend(gaps[at]) }
     line.extend(word)
   }
 

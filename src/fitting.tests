@@ -3,7 +3,8 @@ fn slot(word: Str, is_fixed: Bool = false, rank: Int = 0) -> Slot {
 }
 
 fn fitted(slots: [Slot], max_length: Length) -> Text {
-  Text.from_chars(join(fit(slots, max_length), _ => false))
+  words = fit(slots, max_length)
+  Text.from_chars(join(words, gaps(slots, words), _ => false))
 }
 
 test "as the field shrinks, a word becomes an initial and then goes" {
@@ -24,4 +25,13 @@ test "the lower rank gets the room, and among equals the earlier word does" {
 
 test "the longest field that a format can have holds everything" {
   expect fitted([slot("Ana"), slot("", is_fixed: true), slot("Eva")], Int.max_value()) == "Ana Eva"
+}
+
+test "a link holds while no word comes between its two, and takes its joiner's room" {
+  linked = Slot { ..slot("Paz", is_fixed: true), link: Link { after: 0, joiner: [] } }
+  slots = [slot("Ana", is_fixed: true), slot("Eva"), linked]
+  expect fitted(slots, 11) == "Ana Eva Paz"
+  expect fitted(slots, 9) == "Ana E Paz"
+  expect fitted(slots, 8) == "AnaPaz"
+  expect fitted(slots, 5) fails TooLong { excess: 1 }
 }

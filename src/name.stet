@@ -19,6 +19,17 @@ pub table Role | label: Str {
 // How the customer has chosen to have a part written in one format.
 pub type Choice = whole | initial | left_out | written(Text)
 
+// One side of a hyphen at which the name was split. The two sides have the same number, since their
+// text can't tell one Paul of Jean-Paul Paul from the other.
+pub data Cut {
+  number: Int,
+  // It's in the text of the first half, whichever side of it the split was on.
+  hyphen: Text,
+  is_first_half: Bool,
+  // The position in the part's text. It's at one end, unless the half was joined to another part.
+  at: Size,
+}
+
 pub data Part {
   text: Text,
   role: Role = :unstated,
@@ -28,6 +39,8 @@ pub data Part {
   own_spelling: Text = "",
   // By the title of the format. A part that's joined, split or respelled in the full name has none.
   choices: Map<Text, Choice> = Map(),
+  // In the order of the text.
+  cuts: List<Cut> = [],
 }
 
 pub type Name {
@@ -65,7 +78,7 @@ fn divide(full: Str, take earlier: List<Part>) -> List<Part> {
     if earlier.find_where(part => begins_with(words[at..], part)) is some(index) {
       part = earlier.remove(index)
       at += unicode.words(part.text).size
-      parts.push(part)
+      parts.push(Part { ..part, cuts: [] })
     } else {
       parts.push(Part { text: words[at] })
       at += 1
@@ -136,35 +149,89 @@ pub fn Name.join_with_next(edit self, index: Size) {
 
   second = @parts.remove(index + 1)
   first = @parts[index]
-  space = if @has_no_space_between(first, second) { "" } else { " " }
+  mended = first.cut_before(second)
+  space = if mended is not none or @has_no_space_between(first, second) { "" } else { " " }
+  var cuts = first.cuts + moved(second.cuts, first.text.size + space.size)
+  cuts.retain(cut => cut.number != mended?.number)
   has_spelling = not first.own_spelling.is_empty() or not second.own_spelling.is_empty()
   @parts[index] = Part {
     text: "{first.text}{space}{second.text}",
     role: if first.role is :unstated { second.role } else { first.role },
     is_essential: first.is_essential or second.is_essential,
     own_spelling: if has_spelling {
-      "{first.other_spelling()} {second.other_spelling()}"
+      "{first.other_spelling()}{mended?.hyphen else " "}{second.other_spelling()}"
     } else {
       ""
     },
+    cuts,
   }
 }
 
-pub fn Name.has_no_space_between(self, first: Part, second: Part) -> Bool {
-  @full.contains("{first.text}{second.text}") and not @full.contains("{first.text} {second.text}")
+fn moved(cuts: [Cut], distance: Int) -> List<Cut> {
+  cuts.map(cut => Cut { ..cut, at: cut.at + distance })
 }
 
-// Splits a part after that many of its graphemes. It does nothing if a half would be blank.
+// Whether the two run together in the full name, with no hyphen between them either.
+pub fn Name.has_no_space_between(self, first: Part, second: Part) -> Bool {
+  first.cut_at_end() is none
+    and second.cut_at_start() is none
+    and @full.contains("{first.text}{second.text}")
+    and not @full.contains("{first.text} {second.text}")
+}
+
+// Splits a part after that many of its graphemes, or after the hyphen that comes next. It does
+// nothing if a half would be blank.
 pub fn Name.split(edit self, index: Size, after: Size) {
   require index < @parts.size
 
   part = @parts[index]
-  (before, rest) = part.halves(after)
+  (chosen, _) = part.halves(after)
+  (hyphen, end) = part.hyphen_at(chosen.size) else ("", chosen.size)
+  (before, rest) = (part.text[..end], unicode.trim(part.text[end..]))
   if before.is_empty() or rest.is_empty() { return }
-  first = Part { text: before, role: part.role, is_essential: part.is_essential }
-  second = Part { ..first, text: rest }
+  var first = Part {
+    text: before,
+    role: part.role,
+    is_essential: part.is_essential,
+    cuts: part.cuts.filter(cut => cut.at <= end),
+  }
+
+  later_cuts = part.cuts.filter(cut => cut.at > end)
+  var second = Part { ..first, text: rest, cuts: moved(later_cuts, rest.size - part.text.size) }
+  if not hyphen.is_empty() and first.cut_at_end() is none {
+    number = (@parts.flat_map(each => each.cuts.map(cut => cut.number)).max() else 0) + 1
+    first.cuts.push(Cut { number, hyphen, is_first_half: true, at: end })
+    second.cuts.insert(0, Cut { number, hyphen, is_first_half: false, at: 0 })
+  }
+
   @parts[index] = first
   @parts.insert(index + 1, second)
+}
+
+// The General table writes each of the others as the first.
+fn is_hyphen(char: Char) -> Bool { char is '-' | '‐' | '‑' | '–' }
+
+// The hyphen that touches this position and where it ends, if it has no space beside it in the full
+// name. A doubled hyphen counts as one.
+fn Part.hyphen_at(self, at: Size) -> (Str, Size)? {
+  (before, _) = unicode.split_suffix_where(@text[..at], is_hyphen)
+  (_, rest) = unicode.split_prefix_where(@text[at..], is_hyphen)
+  end = @text.size - rest.size
+  is_after_letter = before.char_list().last() is some(char) and not char.is_space()
+  is_before_letter = rest.char_list().first() is some(char) and not char.is_space()
+  is_cut = @cuts.any(cut => cut.at == end)
+  if before.size == end or not (is_cut or (is_after_letter and is_before_letter)) { return none }
+  (@text[before.size..end], end)
+}
+
+pub fn Part.cut_at_start(self) -> read Cut? { @cuts.first_where(cut => cut.at == 0) }
+
+pub fn Part.cut_at_end(self) -> read Cut? { @cuts.first_where(cut => cut.at == @text.size) }
+
+// The cut between the two, if they're its halves in their written order.
+pub fn Part.cut_before(self, next: Part) -> Cut? {
+  cut = try @cut_at_end()
+  if cut.number == next.cut_at_start()?.number { cut } else { none }
 }
 
 pub fn Part.halves(self, after: Size) -> (Str, Str) {
@@ -172,7 +239,35 @@ pub fn Part.halves(self, after: Size) -> (Str, Str) {
   (unicode.trim(before), unicode.trim(@text[before.size..]))
 }
 
+// The text without the hyphens at which the name was split. Those belong to neither half.
+pub fn Part.bare_text(self) -> Text {
+  var bare = "", from = 0
+  for cut in @cuts {
+    if not cut.is_first_half { continue }
+    bare.add(@text[from..cut.at - cut.hyphen.size])
+    from = cut.at
+  }
+
+  bare + @text[from..]
+}
+
+// The customer may type a half with its hyphen or without, and it means the same.
+pub fn Part.bare_form(self, typed: Str) -> Str {
+  var form = typed
+  if @cut_at_start() is not none {
+    form = unicode.split_prefix_where(form, is_hyphen_or_space).1
+  }
+
+  if @cut_at_end() is not none {
+    form = unicode.split_suffix_where(form, is_hyphen_or_space).0
+  }
+
+  form
+}
+
+fn is_hyphen_or_space(char: Char) -> Bool { is_hyphen(char) or char.is_space() }
+
 // What to start from when a system can't write the part as it is.
-pub fn Part.other_spelling(self) -> Str {
-  if @own_spelling.is_empty() { @text } else { @own_spelling }
+pub fn Part.other_spelling(self) -> Text {
+  if @own_spelling.is_empty() { @bare_text() } else { @bare_form(@own_spelling) }
 }

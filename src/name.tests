@@ -1,4 +1,4 @@
-import ./samples { named }
+import ./samples { named, split_after }
 
 fn Name.texts(self) -> List<Text> { @parts.map(part => part.text) }
 
@@ -41,6 +41,51 @@ test "a split leaves no blank part, and keeps an accent with its letter" {
   expect name.parts.size == 1
   name.split(0, 1)
   expect name.texts() == ["E\u{301}", "a"]
+}
+
+test "a split on either side of a hyphen gives the same halves, which join again as they were" {
+  hyphen = each("-", "‐", "‑", "–", "--")
+  whole = named("Jean{hyphen}Paul Paul")
+  var name = copy whole
+  split_after(edit name, each("Jean", "Jean{hyphen}"))
+  expect name.texts() == ["Jean{hyphen}", "Paul", "Paul"]
+  expect name.parts[0].cut_before(name.parts[1])?.hyphen == hyphen
+  expect name.parts[0].cut_before(name.parts[2]) is none
+  name.join_with_next(0)
+  expect name == whole
+}
+
+test "a hyphen never becomes a part by itself" {
+  var name = named("Jean-Paul")
+  for _ in 0..2 { split_after(edit name, "Jean") }
+  expect name.texts() == ["Jean-", "Paul"]
+}
+
+test "a hyphen with a space or nothing beside it is split like any other character" {
+  (full, first, rest) =
+    each(("Ana- Paz", "Ana", "-"), ("Ana -Paz", "-", "Paz"), ("-Ana", "-", "Ana"))
+  var name = named(full)
+  split_after(edit name, first)
+  expect name.parts.has(Part { text: first }) and name.parts.has(Part { text: rest })
+}
+
+test "the halves still know each other after one was joined to another part and split off again" {
+  var name = named("Jean-Paul Roy")
+  split_after(edit name, "Jean")
+  halves = copy name.parts
+  name.swap_with_next(1)
+  index = each(0, 1)
+  name.join_with_next(index)
+  name.split(index, ["Jean-", "Roy"][index].size)
+  name.swap_with_next(1)
+  expect name.parts == halves
+}
+
+test "a half that's retyped as a word of its own is no longer a half" {
+  var name = named("Jean-Paul")
+  split_after(edit name, "Jean")
+  name.set_full("Jean- Paul")
+  expect name.parts == [Part { text: "Jean-" }, Part { text: "Paul" }]
 }
 
 type Edit = retype(Text) | join(u8) | split(u8, u8) | swap(u8)

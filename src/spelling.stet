@@ -81,6 +81,17 @@ fn key(letters: Str) -> Text { unicode.nfc(unicode.lower_simple(unicode.nfc(lett
 // Writes the text in the format's characters, as far as the tables say how. A character that they
 // don't cover is left in place and never guessed at, so the result may still not fit the format.
 pub fn Tables.spell(self, text: Str, language: Str, format: Format) -> Text {
+  tidy(@convert(text, language, format))
+}
+
+// What's written for a hyphen between two words. Unlike a word, that may be just a space.
+pub fn Tables.spell_hyphen(self, hyphen: Str, language: Str, format: Format) -> List<Char> {
+  // The brackets stand for the words, so that a space beside one isn't trimmed.
+  enclosed = tidy("({@convert(hyphen, language, format)})")
+  enclosed[1..enclosed.size - 1].char_list()
+}
+
+fn Tables.convert(self, text: Str, language: Str, format: Format) -> Text {
   var chars = tidy(text).char_list()
   if @by_title.get(language) is some(entries) { chars = respell(chars, entries, format) }
 
@@ -89,7 +100,7 @@ pub fn Tables.spell(self, text: Str, language: Str, format: Format) -> Text {
     chars = respell(respell(chars, entries, format), entries, format)
   }
 
-  tidy(Text.from_chars(chars.flat_map(char => without_accents(char, format))))
+  Text.from_chars(chars.flat_map(char => without_accents(char, format)))
 }
 
 // The text as it would be written if the format had every character.

@@ -1,7 +1,7 @@
 // Derives the version of a name for one format, and says how that differs from the full name.
 import json { Json }
 import unicode
-import ./fitting { Slot, Word, holds_run }
+import ./fitting { Link, Slot, Word, holds_run }
 import ./formats { Format }
 import ./name { Name, Part, Role }
 import ./spelling { Tables }
@@ -40,7 +40,8 @@ pub fn derive(name: Name, format: Format, tables: Tables) -> Version {
   var slots = slots_for(parts, name.language, format, tables)
   keep_one_whole(edit slots)
   words = fitting.fit(slots, format.max_length) catch e { fail Obstacle.too_long(e.excess) }
-  line = fitting.join(words, index => is_attached(name, format, parts, words, index))
+  gaps = fitting.gaps(slots, words)
+  line = fitting.join(words, gaps, index => is_attached(name, format, parts, words, index))
   if line.is_empty() { fail Obstacle.nothing_left }
 
   text = Text.from_chars(line)
@@ -71,7 +72,9 @@ spec fn must_be_whole(part: Part, format: Format) -> Bool {
 }
 
 spec fn can_write(slot: Slot, format: Format) -> Bool {
-  slot.whole.all(char => format.allows(char)) and slot.initial.all(char => format.allows(char))
+  slot.whole.all(char => format.allows(char))
+    and slot.initial.all(char => format.allows(char))
+    and if slot.link is some(link) { link.joiner.all(char => format.allows(char)) }
 }
 
 fn arranged(parts: [Part], format: Format) -> List<Part> {
@@ -85,7 +88,7 @@ fn arranged(parts: [Part], format: Format) -> List<Part> {
 
 // The part in full, as near as the format's characters allow.
 fn spelled(part: Part, language: Str, format: Format, tables: Tables) -> Word {
-  as_it_is = spelling.unchanged(part.text, format).char_list()
+  as_it_is = spelling.unchanged(part.bare_text(), format).char_list()
   if as_it_is.all(char => format.allows(char)) { return as_it_is }
   tables.spell(part.other_spelling(), language, format).char_list()
 }
@@ -104,8 +107,30 @@ fn slots_for(parts: [Part], language: Str, format: Format, tables: Tables) -> Li
   }
 
   var slots = List<Slot>()
-  for part in parts { slots.push(slot_for(part, language, format, tables)) }
+  for index, part in parts {
+    slot = slot_for(part, language, format, tables)
+    slots.push(Slot { ..slot, link: link_for(parts[..index], part, language, format, tables) })
+  }
+
   slots
+}
+
+// How the part is joined to its first half, if that's among the earlier ones.
+fn link_for(earlier: [Part], part: Part, language: Str, format: Format, tables: Tables) -> Link? {
+  claim if succeeds and result is some(link) { link.joiner.all(char => format.allows(char)) }
+
+  cut = try part.cut_at_start()
+  after = try earlier.find_last_where(first => first.cut_before(part) is not none)
+  joiner = tables.spell_hyphen(cut.hyphen, language, format)
+  if joiner.all(char => format.allows(char)) { return Link { after, joiner } }
+
+  // As with any character that no table covers, the customer gets past it by spelling or choosing.
+  halves = [earlier[after], part]
+  if halves.any(half => half.choices.has(format.title) or not half.own_spelling.is_empty()) {
+    return none
+  }
+
+  fail Obstacle.no_spelling(earlier[after].text)
 }
 
 fn slot_for(part: Part, language: Str, format: Format, tables: Tables) -> Slot {
@@ -117,14 +142,14 @@ fn slot_for(part: Part, language: Str, format: Format, tables: Tables) -> Slot {
   }
 
   word = if choice is some(:written(text)) {
-    tables.spell(text, language, format).char_list()
+    tables.spell(part.bare_form(text), language, format).char_list()
   } else {
     spelled(part, language, format, tables)
   }
 
   // A part is never dropped for want of a spelling, even if it isn't essential.
   if word.is_empty() or not word.all(char => format.allows(char)) {
-    fail Obstacle.no_spelling(part.text)
+    fail Obstacle.no_spelling(part.bare_text())
   }
 
   initial = initial_of(word)
@@ -159,7 +184,7 @@ fn is_attached(name: Name, format: Format, parts: [Part], words: [Word], index: 
   index > 0
     and name.has_no_space_between(parts[index - 1], parts[index])
     and [index - 1, index].all(
-      at => words[at] == spelling.unchanged(parts[at].text, format).char_list()
+      at => words[at] == spelling.unchanged(parts[at].bare_text(), format).char_list()
     )
 }
 
@@ -171,6 +196,7 @@ fn explain(name: Name, format: Format, parts: [Part], slots: [Slot], words: [Wor
     }
   }
 
+  differences.append(explain_hyphens(parts, slots, words))
   if not name.is_written_order(parts) {
     differences.push(
       if parts == name.parts {
@@ -190,7 +216,7 @@ fn explain(name: Name, format: Format, parts: [Part], slots: [Slot], words: [Wor
 
 fn explain_part(part: Part, format: Format, slot: Slot, word: [Char]) -> Text? {
   shown = Text.from_chars(word)
-  if shown == spelling.unchanged(part.text, format) { return none }
+  if shown == spelling.unchanged(part.bare_text(), format) { return none }
   change: Text = match part.choices.get(format.title) {
     some(:left_out) => "is left out, as the customer chose"
     some(:initial) => "is shortened to “{shown}”, as the customer chose"
@@ -201,5 +227,33 @@ fn explain_part(part: Part, format: Format, slot: Slot, word: [Char]) -> Text? {
     else => "is spelled “{shown}”, from the customer's own spelling"
   }
 
-  "“{part.text}” {change}."
+  "“{part.bare_text()}” {change}."
+}
+
+// Tells of each hyphen at which the name was split, unless it's written as it is.
+fn explain_hyphens(parts: [Part], slots: [Slot], words: [Word]) -> List<Text> {
+  var joiners = Map<Int, Text>()
+  for index, part in parts {
+    link = fitting.used_link(slots[index], words, index) else continue
+    cut = part.cut_at_start() else panic("only a second half has a link")
+    joiners[cut.number] = Text.from_chars(link.joiner)
+  }
+
+  var differences = List<Text>()
+  for part in parts {
+    for cut in part.cuts {
+      if not cut.is_first_half { continue }
+      change: Text = match joiners.get(cut.number) {
+        none => "is left out"
+        some(joiner) if joiner == cut.hyphen => continue
+        some("") => "is written as nothing"
+        some(" ") => "is written as a space"
+        some(joiner) => "is written “{joiner}”"
+      }
+
+      differences.push("The hyphen after “{part.text[..cut.at - cut.hyphen.size]}” {change}.")
+    }
+  }
+
+  differences
 }

@@ -211,6 +211,54 @@ test "halves that are reversed have no hyphen" {
   }
 }
 
+test "a hyphen that's written as something else is a difference" {
+  expect derive(elizabeth(), older_system(), tables()).differences
+    .has("The hyphen after “Smith” is written as a space.")
+
+  var customer = named("Smith‑Roy")
+  split_after(edit customer, "Smith")
+  customer.set_essential(1, false)
+  expect text_for(customer, letter()) == "Smith‑Roy"
+  version = derive(customer, statement(), tables())
+  expect version.text == "Smith-Roy"
+  expect version.differences == ["The hyphen after “Smith” is written “-”."]
+}
+
+test "a hyphen that no table covers waits for the customer" {
+  var customer = elizabeth()
+  bare = Tables.decode("\{}")
+  expect derive(customer, older_system(), bare) fails Obstacle.no_spelling("Smith-")
+  customer.choose(1, "Older system", :written("Smith"))
+  version = derive(customer, older_system(), bare)
+  expect version.text == "SMITH R ELIZABETH"
+  expect version.differences.has("The hyphen after “Smith” is left out.")
+}
+
+test "halves with their own spellings have one hyphen, and still do once they're joined" {
+  var customer = named("민-준")
+  split_after(edit customer, "민")
+  customer.set_own_spelling(0, each("Min", "Min-"))
+  customer.set_own_spelling(1, each("jun", "-jun"))
+  expect text_for(customer, letter()) == "민-준" and text_for(customer, card()) == "MIN-JUN"
+  customer.join_with_next(0)
+  expect text_for(customer, letter()) == "민-준" and text_for(customer, card()) == "MIN-JUN"
+}
+
+test "a half that's joined to some other part leaves no loose hyphen" {
+  var customer = named("Jean-Paul Paul")
+  split_after(edit customer, "Jean")
+  customer.swap_with_next(1)
+  customer.join_with_next(0)
+  version = derive(customer, letter(), tables())
+  expect version.text == "Jean Paul Paul"
+  expect version.differences == ["The hyphen after “Jean” is left out."]
+}
+
+test "a hyphen with a space beside it is left as it's written" {
+  full = each("Smith- Roy", "Smith -Roy", "Smith - Roy")
+  expect text_for(named(full), statement()) == full
+}
+
 type Pick = no_choice | initial | left_out | typed | typed_with_hyphens
 
 // `has_hyphen` is whether a hyphen follows it in the full name, and not a space.

@@ -171,7 +171,7 @@ fn choices_dialog(edit state: App, format: Format, selected: Size) {
     if ui.is_pressed(:char('t'), help: "type it") {
       part = parts[index]
       so_far = if part.choices.get(format.title) is some(:written(text)) {
-        text[..]
+        text
       } else {
         part.other_spelling()
       }
