@@ -391,3 +391,14 @@ test "a hyphen is between its own halves or else is said to be left out, and tak
     expect derive(split_on_other_side, format, branch) == version
   }
 }
+
+test "a split at a hyphen doesn't change how the name is respelled" {
+  var branch = tables()
+  branch.apply(:set_entry("Russian", "-оглы", " ogly"))
+  (first, rest, text) = each(("Ю", "-ЛИ", "IU-LI"), ("Али", "-оглы", "Ali ogly"))
+  var customer = named(first + rest)
+  customer.language = "Russian"
+  expect derive(customer, statement(), branch).text == text
+  split_after(edit customer, first)
+  expect derive(customer, statement(), branch).text == text
+}
