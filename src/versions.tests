@@ -402,3 +402,70 @@ test "a split at a hyphen doesn't change how the name is respelled" {
   split_after(edit customer, first)
   expect derive(customer, statement(), branch).text == text
 }
+
+table Letter | text: Str {
+  plain      | "a"
+  capital    | "A"
+  accented   | "e\u{301}"
+  thorn      | "Þ"
+  cyrillic   | "ю"
+  large      | "Ю"
+  han        | "王"
+  period     | "."
+  comma      | ","
+}
+
+table Between | text: Str {
+  hyphen      | "-"
+  no_break    | "‑"
+  doubled     | "--"
+  space       | " "
+}
+
+type Letters = List<Letter> where it.size <= 3
+
+// A half that's spelled as nothing waits for the customer, so each has a letter.
+type Initial = Letter where it is not :period | :comma
+
+data Stretch { first: Initial, rest: Letters, between: Between, is_split_before: Bool }
+
+type Stretches = List<Stretch> where 2 <= it.size <= 4
+
+// It's none for a version that waits for a choice.
+fn texts_for(customer: Name, branch: Tables) -> List<Text?> {
+  all_formats().map(format => {
+    version = derive(customer, format, branch) catch _ { return none }
+    version.text
+  })
+}
+
+test "splitting essential parts at their hyphens changes the text of no version" (
+  stretches: Stretches,
+  role: Role,
+  entries: List<(Letter, Bool)>,
+  for_hyphen: Joiner,
+) {
+  var branch = tables()
+  branch.apply(:set_entry(spelling.general, "-", for_hyphen.text))
+  for (letter, is_before) in entries.first_items(2) {
+    branch.apply(
+      :set_entry("Russian", if is_before { "{letter.text}-" } else { "-{letter.text}" }, "q")
+    )
+  }
+
+  words = stretches.map(each => each.first.text + each.rest.map(letter => letter.text).join(""))
+  var full = ""
+  for index, word in words { full.add(word + stretches[index].between.text) }
+  var customer = named(full + "Z")
+  customer.language = "Russian"
+  customer.set_role(customer.parts.size - 1, role)
+  before = texts_for(customer, branch)
+  for index, stretch in stretches {
+    if stretch.between is :space { continue }
+    hyphen = if stretch.is_split_before { "" } else { stretch.between.text }
+    customer.split(index, unicode.grapheme_count(words[index] + hyphen))
+    expect texts_for(customer, branch) == before
+  }
+
+  expect customer.parts.size == stretches.size + 1
+}
