@@ -41,6 +41,8 @@
 - One hyphen joins two halves that are next to each other in a version and in their written order,
   whether or not the customer types it in their own form of a half. Otherwise it's left out, which
   is a difference but not a shortening.
+- Two such halves are respelled and explained as one word if both are essential, with no choice or
+  own spelling.
 - The tables say what's written for a hyphen that a format lacks. If they don't, the version waits
   until the customer has spelled a half or made a choice for one, and then has a space.
 - Parts that may be shortened get room in this order: family names, given names and those with no

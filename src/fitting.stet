@@ -41,8 +41,12 @@ fn previous(words: [Word], at: Size) -> Size? {
 }
 
 pub fn length(slots: [Slot], words: [Word]) -> Int {
+  claim result == size_of(words) + size_of(gaps(slots, words))
+
   words.sum(word => word.size) + gaps(slots, words).sum(gap => gap.size)
 }
+
+pub spec fn size_of(words: [Word]) -> Int { words.sum(word => word.size) }
 
 // Returns a word for each slot. One that isn't fixed is whole if there's room, or else an initial,
 // or else left out.
@@ -52,7 +56,7 @@ pub fn fit(slots: [Slot], max_length: Length) -> List<Word> {
       and length(slots, whole_words(slots)) > max_length)
   claim if succeeds {
     result.size == slots.size
-      and length(slots, result) <= max_length
+      and size_of(result) + size_of(gaps(slots, result)) <= max_length
       and every i, slot in slots { is_form_of(result[i], slot) }
   }
 
@@ -99,7 +103,7 @@ fn by_rank(slots: [Slot]) -> List<Size> {
 pub fn join(words: [Word], gaps: [Word], is_attached: fn(Size) -> Bool) -> List<Char> {
   require gaps.size == words.size
 
-  claim result.size <= words.sum(word => word.size) + gaps.sum(gap => gap.size)
+  claim result.size <= size_of(words) + size_of(gaps)
   claim every char in result {
     (any gap in gaps { gap.has(char) }) or any word in words { word.has(char) }
   }
@@ -108,7 +112,7 @@ pub fn join(words: [Word], gaps: [Word], is_attached: fn(Size) -> Bool) -> List<
 
   var line = List<Char>()
   for at, word in words {
-    invariant line.size <= words[..at].sum(each => each.size) + gaps[..at].sum(gap => gap.size)
+    invariant line.size <= size_of(words[..at]) + size_of(gaps[..at])
     invariant every each in words[..at] { holds_run(line, each) }
 
     if word.is_empty() { continue }

@@ -149,12 +149,23 @@ pub fn Name.join_with_next(edit self, index: Size) {
 
   second = @parts.remove(index + 1)
   first = @parts[index]
+  is_attached = first.cut_before(second) is not none or @has_no_space_between(first, second)
+  @parts[index] = joined(first, if is_attached { "" } else { " " }, second)
+}
+
+pub fn joined(first: Part, space: Str, second: Part) -> Part {
+  claim result.text == first.text + space + second.text
+  claim result.is_essential == (first.is_essential or second.is_essential)
+  claim result.choices.is_empty()
+  claim if first.own_spelling.is_empty() and second.own_spelling.is_empty() {
+    result.own_spelling.is_empty()
+  }
+
   mended = first.cut_before(second)
-  space = if mended is not none or @has_no_space_between(first, second) { "" } else { " " }
   var cuts = first.cuts + moved(second.cuts, first.text.size + space.size)
   cuts.retain(cut => cut.number != mended?.number)
   has_spelling = not first.own_spelling.is_empty() or not second.own_spelling.is_empty()
-  @parts[index] = Part {
+  Part {
     text: "{first.text}{space}{second.text}",
     role: if first.role is :unstated { second.role } else { first.role },
     is_essential: first.is_essential or second.is_essential,

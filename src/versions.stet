@@ -3,7 +3,7 @@ import json { Json }
 import unicode
 import ./fitting { Link, Slot, Word, holds_run }
 import ./formats { Format }
-import ./name { Name, Part, Role }
+import ./name { Name, Part, Role, joined }
 import ./spelling { Tables }
 
 pub type Version {
@@ -36,7 +36,7 @@ pub fn derive(name: Name, format: Format, tables: Tables) -> Version {
   // No version differs from the full name without saying so.
   claim if succeeds and result.text != name.full { result.differences.size > 0 }
 
-  parts = arranged(name.parts, format)
+  parts = parts_to_write(name, format, tables)
   var slots = slots_for(parts, name.language, format, tables)
   keep_one_whole(edit slots)
   words = fitting.fit(slots, format.max_length) catch e { fail Obstacle.too_long(e.excess) }
@@ -59,15 +59,28 @@ pub fn derive(name: Name, format: Format, tables: Tables) -> Version {
 }
 
 // Each essential part is there in full, unless the customer has chosen otherwise for this format.
+// A half may be spelled together with its other half.
 pub spec fn keeps_essentials(version: Version, name: Name, tables: Tables) -> Bool {
   every part in name.parts {
     if must_be_whole(part, version.format) {
-      holds_run(version.text.char_list(), spelled(part, name.language, version.format, tables))
+      any whole in parts_to_write(name, version.format, tables) {
+        takes_in(whole, part)
+          and holds_run(
+            version.text.char_list(),
+            spelled(whole, name.language, version.format, tables),
+          )
+      }
     }
   }
 }
 
-spec fn must_be_whole(part: Part, format: Format) -> Bool {
+// It's the part itself, or a hyphenated word that has all of the part's text.
+spec fn takes_in(whole: Part, part: Part) -> Bool {
+  identical(whole, part)
+    or (part.cuts.size > 0 and whole.own_spelling.is_empty() and whole.text.contains(part.text))
+}
+
+fn must_be_whole(part: Part, format: Format) -> Bool {
   part.is_essential and not part.choices.has(format.title)
 }
 
@@ -75,6 +88,52 @@ spec fn can_write(slot: Slot, format: Format) -> Bool {
   slot.whole.all(char => format.allows(char))
     and slot.initial.all(char => format.allows(char))
     and if slot.link is some(link) { link.joiner.all(char => format.allows(char)) }
+}
+
+// Two halves that both stay as they are make one word again. Spelled apart, they could come out
+// differently, since capitals depend on the whole word and a table's entry may take in the hyphen.
+fn parts_to_write(name: Name, format: Format, tables: Tables) -> List<Part> {
+  claim every part in name.parts {
+    if must_be_whole(part, format) {
+      any whole in result { takes_in(whole, part) and must_be_whole(whole, format) }
+    }
+  }
+
+  ordered = arranged(name.parts, format)
+  var parts = List<Part>(), does_last_stay = false
+  for at, part in ordered {
+    invariant if does_last_stay {
+      parts.size > 0
+        and must_be_whole(parts[parts.size - 1], format)
+        and parts[parts.size - 1].own_spelling.is_empty()
+    }
+
+    invariant every done in ordered[..at] {
+      if must_be_whole(done, format) {
+        any whole in parts { takes_in(whole, done) and must_be_whole(whole, format) }
+      }
+    }
+
+    stays = not part.cuts.is_empty() and stays_as_it_is(part, name.language, format, tables)
+    last = parts.size - 1
+    if stays and does_last_stay and parts[last].cut_before(part) is not none {
+      parts[last] = joined(parts[last], "", part)
+    } else {
+      parts.push(part)
+    }
+
+    does_last_stay = stays
+  }
+
+  parts
+}
+
+// A half that's spelled as nothing is kept apart, so that it isn't lost without the customer's
+// choice.
+fn stays_as_it_is(half: Part, language: Str, format: Format, tables: Tables) -> Bool {
+  must_be_whole(half, format)
+    and half.own_spelling.is_empty()
+    and not spelled(half, language, format, tables).is_empty()
 }
 
 fn arranged(parts: [Part], format: Format) -> List<Part> {
@@ -199,7 +258,7 @@ fn explain(name: Name, format: Format, parts: [Part], slots: [Slot], words: [Wor
   differences.append(explain_hyphens(parts, slots, words))
   if not name.is_written_order(parts) {
     differences.push(
-      if parts == name.parts {
+      if arranged(name.parts, format) == name.parts {
         "The parts are in a different order from the full name."
       } else {
         "The family name is put first."

@@ -94,6 +94,9 @@ test "a name that's written without spaces gets none, until it's respelled" {
 test "a table can't spell a part away" {
   erasing = Tables.decode(`{"General":{"王":""}}`)
   expect derive(named("王 Grace"), card(), erasing) fails Obstacle.no_spelling("王")
+  var halves = named("王-Grace")
+  split_after(edit halves, "王")
+  expect derive(halves, card(), erasing) fails Obstacle.no_spelling("王")
 }
 
 test "an initial is a letter, with its marks" {
