@@ -89,3 +89,10 @@ test "a difference is called mere spacing only if that's all it is" (
 }
 
 test "any text can be compared" (full: Text, shown: Text) { _ = explained(full, shown) }
+
+test "two halves are quoted with no gap at their hyphen" {
+  var customer = named("Ana Paz-Roy")
+  split_after(edit customer, "Paz")
+  expect differences(customer, "Ana PazRoy", tables())
+    == ["“Paz-Roy” is “PazRoy”, with different spacing or punctuation."]
+}

@@ -472,3 +472,16 @@ test "splitting essential parts at their hyphens changes the text of no version"
 
   expect customer.parts.size == stretches.size + 1
 }
+
+test "a split at a hyphen keeps the customer's own spelling of each half" {
+  var customer = named("김-민-준")
+  customer.set_own_spelling(0, "Kim-Min-jun")
+  before = texts_for(customer, tables())
+  expect before[2] == "KIM-MIN-JUN"
+  for first in each(["김", "민-"], ["김-민", "김-"]) {
+    split_after(edit customer, first)
+    expect texts_for(customer, tables()) == before
+  }
+
+  expect customer.parts.map(part => part.own_spelling) == ["Kim", "Min", "jun"]
+}
