@@ -447,6 +447,7 @@ test "splitting essential parts at their hyphens changes the text of no version"
   role: Role,
   entries: List<(Letter, Bool)>,
   for_hyphen: Joiner,
+  has_own_spelling: Bool,
 ) {
   var branch = tables()
   branch.apply(:set_entry(spelling.general, "-", for_hyphen.text))
@@ -456,10 +457,21 @@ test "splitting essential parts at their hyphens changes the text of no version"
     )
   }
 
-  words = stretches.map(each => each.first.text + each.rest.map(letter => letter.text).join(""))
-  var full = ""
-  for index, word in words { full.add(word + stretches[index].between.text) }
-  var customer = named(full + "Z")
+  // An own spelling is used only for a half that can't be written, so then each has such a letter.
+  ending = if has_own_spelling { "英" } else { "" }
+  words =
+    stretches.map(each => each.first.text + each.rest.map(letter => letter.text).join("") + ending)
+  var full = "", own = ""
+  for index, word in words {
+    full.add(word + stretches[index].between.text)
+    own.add("Bo{"o".repeat(index)}{stretches[index].between.text}")
+  }
+
+  var customer = named("{full}Z{ending}")
+  if has_own_spelling {
+    for index, word in unicode.words(own + "Z") { customer.set_own_spelling(index, word) }
+  }
+
   customer.language = "Russian"
   customer.set_role(customer.parts.size - 1, role)
   before = texts_for(customer, branch)
