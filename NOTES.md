@@ -25,7 +25,8 @@
 - Parts can't be retyped. After a change to the full name, a part whose words are still there keeps
   its settings, the others start again as essential, and the order follows the full name again.
 - A joined part is essential if either half was. Joining or splitting drops the customer's choices
-  for those parts, and splitting drops their own spelling.
+  for those parts. Splitting drops their own spelling, unless it's at a hyphen and the spelling has
+  as many hyphens as the part. Then each half gets its share.
 - A pasted line break becomes a space, or is dropped if it's at the end.
 - A part is respelled only if the format can't write it. That starts from the customer's own
   spelling, if there is one, and uses their table, then the General table, and then drops accents
@@ -44,7 +45,7 @@
 - Two such halves are respelled and explained as one word if both are essential, with no choice or
   own spelling.
 - The tables say what's written for a hyphen that a format lacks. If they don't, the version waits
-  until the customer has spelled a half or made a choice for one, and then has a space.
+  until the customer has made a choice for either half, and then has a space.
 - Parts that may be shortened get room in this order: family names, given names and those with no
   role, a parent's name, middle names, titles. Each is whole if it fits, or else an initial, or else
   left out. If no other part is sure to be there, the first in that order is treated as essential.

@@ -29,7 +29,7 @@ fn explain(name: Name, shown: Str, tables: Tables) -> List<Text> {
 
   var sentences = List<Text>()
   for found in matches {
-    ours = parts[found.part..found.part_end].map(part => part.text).join(" ")
+    ours = text_of(parts[found.part..found.part_end])
     theirs = shown[words[found.word].start..words[found.word_end - 1].end]
     sentences.append(explain_match(found, ours, theirs, is_in_capitals))
   }
@@ -52,6 +52,16 @@ fn explain(name: Name, shown: Str, tables: Tables) -> List<Text> {
 
   if is_in_capitals { sentences.push("It's written in capitals.") }
   sentences
+}
+
+fn text_of(parts: [Part]) -> Text {
+  var text = ""
+  for index, part in parts {
+    if index > 0 and parts[index - 1].cut_before(part) is none { text.add(" ") }
+    text.add(part.text)
+  }
+
+  text
 }
 
 fn in_written_order(name: Name) -> List<Part> {

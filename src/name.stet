@@ -213,10 +213,33 @@ pub fn Name.split(edit self, index: Size, after: Size) {
     number = (@parts.flat_map(each => each.cuts.map(cut => cut.number)).max() else 0) + 1
     first.cuts.push(Cut { number, hyphen, is_first_half: true, at: end })
     second.cuts.insert(0, Cut { number, hyphen, is_first_half: false, at: 0 })
+    if part.own_spelling_of_halves(first) is some((of_first, of_second)) {
+      first.own_spelling = of_first
+      second.own_spelling = of_second
+    }
   }
 
   @parts[index] = first
   @parts.insert(index + 1, second)
+}
+
+// An own spelling is divided at its matching hyphen. Unless it has as many as the part, which of
+// its letters belong to each half would be a guess.
+fn Part.own_spelling_of_halves(self, first: Part) -> (Text, Text)? {
+  own = @bare_form(@own_spelling)
+  if count_hyphenated(own) != count_hyphenated(@bare_text()) { return none }
+  var rest = own
+  for _ in 0..count_hyphenated(first.bare_text()) {
+    rest = unicode.split_prefix_where(rest, is_hyphen).1
+    rest = unicode.split_prefix_where(rest, char => not is_hyphen(char)).1
+  }
+
+  (own[..own.size - rest.size], unicode.split_prefix_where(rest, is_hyphen).1)
+}
+
+// How many pieces the text's hyphens divide it into.
+fn count_hyphenated(text: Str) -> Size {
+  unicode.split_where(text, is_hyphen).count(piece => not piece.is_empty())
 }
 
 // The General table writes each of the others as the first.

@@ -55,6 +55,13 @@ test "a split on either side of a hyphen gives the same halves, which join again
   expect name == whole
 }
 
+test "an own spelling with no matching hyphen isn't guessed at, but dropped" {
+  var name = named("민-준")
+  name.set_own_spelling(0, each("Minjun", "Min jun", "Kim-Min-jun", "Min-"))
+  split_after(edit name, "민")
+  expect name.parts.map(part => part.own_spelling) == ["", ""]
+}
+
 test "a hyphen never becomes a part by itself" {
   var name = named("Jean-Paul")
   for _ in 0..2 { split_after(edit name, "Jean") }

@@ -183,12 +183,8 @@ fn link_for(earlier: [Part], part: Part, language: Str, format: Format, tables: 
   joiner = tables.spell_hyphen(cut.hyphen, language, format)
   if joiner.all(char => format.allows(char)) { return Link { after, joiner } }
 
-  // As with any character that no table covers, the customer gets past it by spelling or choosing.
-  halves = [earlier[after], part]
-  if halves.any(half => half.choices.has(format.title) or not half.own_spelling.is_empty()) {
-    return none
-  }
-
+  // A hyphen that no table covers waits for the customer, who gets past it by a choice for a half.
+  if earlier[after].choices.has(format.title) or part.choices.has(format.title) { return none }
   fail Obstacle.no_spelling(earlier[after].text)
 }
 

@@ -229,6 +229,7 @@ test "a hyphen that's written as something else is a difference" {
 
 test "a hyphen that no table covers waits for the customer" {
   var customer = elizabeth()
+  customer.set_own_spelling(1, each("", "Smyth"))
   bare = Tables.decode("\{}")
   expect derive(customer, older_system(), bare) fails Obstacle.no_spelling("Smith-")
   customer.choose(1, "Older system", :written("Smith"))
