@@ -181,3 +181,27 @@ test "a record is found by any version of its name, and shows its note" with sce
     expect not screen(second).contains("Sukarno")
   })
 }
+
+// It was saved before parts had `cuts`.
+const older_record: [u8] = embed "../test/samples/record_without_cuts.json"
+
+test "an older record opens with the versions that were accepted then" with scenarios {
+  with_branch(() => {
+    write_file("data/records/older.json", older_record)
+    app = start()
+    press(app, "\x1b[17~", "Ana García-López")
+    press(app, "\r", "Card: ANA GARCIA -LOPEZ")
+    expect read_file("data/records/older.json") == older_record.utf8()
+  })
+}
+
+test "a name that's split at its hyphen is saved, and opens again" with scenarios {
+  with_branch(() => {
+    app = start()
+    press(app, "Jean-François Côté\r\rx{"\x1b[C".repeat(4)}\r>4aaaaas", "Saved as")
+    expect saved_names() == ["Jean-François Côté"]
+    expect records()[0].record.accepted_differences
+      .has("Card: The hyphen after “Jean” is left out.")
+    press(app, "\x1b[17~\r", "Card: FRANCOIS JEAN COTE")
+  })
+}

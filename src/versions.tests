@@ -498,3 +498,25 @@ test "a split at a hyphen keeps the customer's own spelling of each half" {
 
   expect customer.parts.map(part => part.own_spelling) == ["Kim", "Min", "jun"]
 }
+
+type Edit = join(u8) | split(u8, u8) | swap(u8)
+
+test "however parts are split, moved and joined, each hyphen joins its halves or is told of" (
+  edits: List<Edit>,
+) {
+  var customer = named("Ab-Cd-Ef G-H Ab")
+  for change in edits.first_items(30) {
+    count = customer.parts.size
+    match change {
+      :join(at) => if count > 1 { customer.join_with_next(at % (count - 1)) }
+      :split(at, after) => customer.split(at % count, after % 8)
+      :swap(at) => if count > 1 { customer.swap_with_next(at % (count - 1)) }
+    }
+
+    version = derive(customer, letter(), tables())
+    hyphens = version.text.count("-")
+    expect ["b-C", "d-E", "G-H"].count(pair => version.text.contains(pair)) == hyphens
+    expect version.differences.count(each => each.starts_with("The hyphen")) == 3 - hyphens
+    expect version.text.char_list().filter(unicode.is_letter).sorted() == "AACEGHbbdf".char_list()
+  }
+}

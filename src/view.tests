@@ -59,6 +59,14 @@ test "a part is split, and given the customer's own spelling" {
     == [Part { text: "欧阳", own_spelling: "Ouyang" }, Part { text: "修" }]
 }
 
+test "a double name is split at its hyphen, and the screen shows its versions" {
+  var desk = Desk.new()
+  split = "x{right.repeat(each(4, 5))}\r"
+  screen = desk.press("Elizabeth Smith-Robertson\r\rg{down}f{split}{down}e")
+  expect screen.contains("ELIZABETH SMITH-R ") and screen.contains("SMITH R ELIZABETH")
+  expect desk.press("4aaac{down}{down}l\r").contains("The hyphen after “Smith” is left out.")
+}
+
 test "Esc closes a dialog and changes nothing" {
   app = after_typing("王\r\roWang{escape}")
   expect app.form.name.parts == [Part { text: "王" }] and app.dialog is none and app.page is :parts
