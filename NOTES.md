@@ -1,13 +1,12 @@
 # Notes
 
 ## Open questions about the spec
-- **Is a change of spelling a shortening?** O'Neil becomes ONEIL where there's no apostrophe, and a
-  table may drop a letter, such as the Russian soft sign. We take that as spelling, so it can happen
-  to an essential part. It's listed as a difference, which the customer has to accept.
-- **Which systems does the branch have?** The spec gives no lengths or alphabets. The four formats
-  that come with the program are guesses, and the branch can replace them.
-- **May a customer refuse a version altogether?** We assume not. They can change it until they
-  accept it, and the record isn't saved before then.
+- **Does rule 8 cover a part that already has a choice or an own spelling?** We take those as
+  something else that changed. A split drops the choices, since the customer made them for the whole
+  part and not for an essential half (rule 4). An own spelling is divided if its hyphens match, but
+  each share is then used only where its half can't be written.
+- **What of a half that's spelled as nothing,** such as a lone soft sign? Rule 4 outranks rule 8, so
+  the version waits for the customer, though it didn't before the split.
 
 ## Rules that must always hold
 1. My full name is kept exactly as I entered it.
@@ -17,8 +16,13 @@
 5. Nothing is saved until I've accepted it, and what's saved is what I saw.
 6. Wherever a document or a version differs from my full name, I'm told, and it's in the note.
 7. My record and its note are saved together or not at all, and saving mine harms nobody else's.
+8. Splitting my name at its hyphen, with both halves essential and nothing else changed, changes the
+   text of no version.
 
 ## Other rules
+- Respelling isn't shortening, so it can happen to an essential part, even if it drops a letter, as
+  the Russian table does the soft sign. It's a difference, which the customer has to accept.
+- A customer can change a version but not decline it.
 - A part's role is never guessed. With no part marked as a family name, a family-first format keeps
   the customer's order.
 - An empty greeting means the full name. The greeting is recorded as typed, with no versions.

@@ -32,6 +32,9 @@ be shortened, and two family names. The versions become:
 
 Then press `4` to review, `a` five times to accept, and `s` to save.
 
+To say that one half of a double name may be shortened, split it at its hyphen with `x`.
+`Elizabeth Smith-Robertson` can then be `ELIZABETH SMITH-R` on a card.
+
 ## The folder
 Several terminals may share it. The first start fills it from defaults/.
 
@@ -48,7 +51,8 @@ Several terminals may share it. The first start fills it from defaults/.
 - Every version is within its format's length and characters. Shortening is proved to stay within
   the length. A part's characters are checked on every call, and one that doesn't fit is refused.
 - A version has every essential part in full, as it's spelled for that format, unless the customer
-  made a choice for that part in that format. The respelling itself is only tested.
+  made a choice for that part in that format. Half of a hyphenated name may be spelled together with
+  its other half. The respelling itself is only tested, and so is taking the hyphen off a half.
 - A record is made only if the name was accepted, and so were every document and a version for
   every format, just as the record has them. Its note has a line for each of their differences.
 - A version or a document that isn't exactly the full name has at least one difference.
@@ -58,6 +62,8 @@ Several terminals may share it. The first start fills it from defaults/.
   and that the file holds the record.
 - That one name is enough, that the parts always have just the full name's letters, and that
   there is a version when the essential parts can be spelled and fit.
+- That one hyphen joins two halves or else is said to be left out, that it takes just its own room,
+  and that splitting an essential part on either side of it leaves the versions' text as it was.
 - That the differences are complete and rightly worded. Matching a document's words to the parts is
   a best guess, for staff to read. It doesn't establish anyone's identity.
 - That a crash or a failing disk leaves one whole record or none, and that two terminals can save
