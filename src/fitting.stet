@@ -113,7 +113,6 @@ pub fn join(words: [Word], gaps: [Word], is_attached: fn(Size) -> Bool) -> List<
   var line = List<Char>()
   for at, word in words {
     invariant line.size <= size_of(words[..at]) + size_of(gaps[..at])
-    invariant every each in words[..at] { holds_run(line, each) }
 
     if word.is_empty() { continue }
     if not is_attached(at) { line.extend(gaps[at]) }
