@@ -80,7 +80,7 @@ spec fn takes_in(whole: Part, part: Part) -> Bool {
     or (part.cuts.size > 0 and whole.own_spelling.is_empty() and whole.text.contains(part.text))
 }
 
-fn must_be_whole(part: Part, format: Format) -> Bool {
+spec fn must_be_whole(part: Part, format: Format) -> Bool {
   part.is_essential and not part.choices.has(format.title)
 }
 
@@ -117,7 +117,14 @@ fn parts_to_write(name: Name, format: Format, tables: Tables) -> List<Part> {
     stays = not part.cuts.is_empty() and stays_as_it_is(part, name.language, format, tables)
     last = parts.size - 1
     if stays and does_last_stay and parts[last].cut_before(part) is not none {
-      parts[last] = joined(parts[last], "", part)
+      word = joined(parts[last], "", part)
+
+      // The longer word takes in all that the shorter one did.
+      prove every done in ordered[..=at] {
+        if identical(done, part) or takes_in(parts[last], done) { takes_in(word, done) }
+      }
+
+      parts[last] = word
     } else {
       parts.push(part)
     }
@@ -131,7 +138,8 @@ fn parts_to_write(name: Name, format: Format, tables: Tables) -> List<Part> {
 // A half that's spelled as nothing is kept apart, so that it isn't lost without the customer's
 // choice.
 fn stays_as_it_is(half: Part, language: Str, format: Format, tables: Tables) -> Bool {
-  must_be_whole(half, format)
+  half.is_essential
+    and not half.choices.has(format.title)
     and half.own_spelling.is_empty()
     and not spelled(half, language, format, tables).is_empty()
 }
