@@ -36,6 +36,16 @@ pub Record is Json
 pub data NotAccepted {}
 
 pub fn Form.rows(self, setup: Setup) -> List<Row> {
+  claim result.size == 1 + @documents.size + setup.formats.size
+  claim result[0] == :ready(@details())
+  claim every i, document in @documents {
+    result[1 + i] == :ready(:document(@compare(document, setup.tables)))
+  }
+
+  claim every i, format in setup.formats {
+    result[1 + @documents.size + i] == @version_row(format, setup.tables)
+  }
+
   var rows: List<Row> = [:ready(@details())]
   for document in @documents {
     rows.push(:ready(:document(@compare(document, setup.tables))))
@@ -57,6 +67,9 @@ pub fn Form.version_row(self, format: Format, tables: Tables) -> Row {
 fn Form.details(self) -> Item { :details(@name.without_choices()) }
 
 pub fn Form.compare(self, document: Document, tables: Tables) -> Comparison {
+  claim result.document == document
+  claim result.differences.is_empty() == (document.shown == @name.full)
+
   Comparison { document, differences: documents.differences(@name, document.shown, tables) }
 }
 
@@ -68,6 +81,11 @@ pub fn Form.withdraw(edit self, item: Item) { @accepted.retain(each => each != i
 
 // Fails unless the customer has accepted everything as it now stands.
 pub fn Form.finish(self, setup: Setup) -> Record {
+  // It asks for the rows that the customer reviews, no more and no less.
+  claim if @rows(setup) returns rows {
+    succeeds == every row in rows { @is_accepted(row) }
+  }
+
   claim if succeeds { identical(result.name, @name) and @accepted.has(@details()) }
 
   // The record has every document and every format, just as the customer saw them.
@@ -81,20 +99,21 @@ pub fn Form.finish(self, setup: Setup) -> Record {
       and every each in result.versions { @accepted.has(:version(each)) }
   }
 
+  // No document differs from the full name without a word about it.
+  claim if succeeds {
+    every each in result.documents {
+      each.differences.is_empty() == (each.document.shown == @name.full)
+    }
+  }
+
   // No essential part was shortened behind the customer's back.
   claim if succeeds {
     every version in result.versions { versions.keeps_essentials(version, @name, setup.tables) }
   }
 
-  // The note leaves out none of their differences.
+  // The note has a line for each of their differences, in order, and no other line.
   claim if succeeds {
-    every each in result.documents {
-      result.notes_all(noted(each.document.title, each.differences))
-    }
-  }
-
-  claim if succeeds {
-    every each in result.versions { result.notes_all(noted(each.format.title, each.differences)) }
+    is_note_of(result.accepted_differences, result.documents, result.versions)
   }
 
   if not @accepted.has(@details()) { fail NotAccepted {} }
@@ -113,17 +132,31 @@ pub fn Form.finish(self, setup: Setup) -> Record {
     name: @name,
     documents: comparisons,
     versions: derived,
-    accepted_differences: comparisons.flat_map(each => noted(each.document.title, each.differences))
-      + derived.flat_map(each => noted(each.format.title, each.differences)),
+    accepted_differences: note(comparisons, derived),
   }
 }
 
-spec fn Record.notes_all(self, lines: [Text]) -> Bool {
-  every line in lines { @accepted_differences.has(line) }
+spec fn is_note_of(lines: [Text], comparisons: [Comparison], derived: [Version]) -> Bool {
+  lines
+    == comparisons.flat_map(each => note_lines(each.document.title, each.differences))
+      + derived.flat_map(each => note_lines(each.format.title, each.differences))
+}
+
+spec fn note_lines(title: Str, differences: [Text]) -> [[u8]] {
+  differences.map(difference => title + ": " + difference)
+}
+
+fn note(comparisons: [Comparison], derived: [Version]) -> List<Text> {
+  claim is_note_of(result, comparisons, derived)
+
+  var lines = List<Text>()
+  for each in comparisons { lines.append(noted(each.document.title, each.differences)) }
+  for each in derived { lines.append(noted(each.format.title, each.differences)) }
+  lines
 }
 
 fn noted(title: Str, differences: [Text]) -> List<Text> {
-  claim result.size == differences.size
+  claim result == note_lines(title, differences)
 
   differences.map(difference => "{title}: {difference}")
 }
