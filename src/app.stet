@@ -77,6 +77,21 @@ pub fn App.start_again(edit self) { self = App { setup: @setup } }
 
 // The form is cleared only once its record is on the disk.
 pub fn App.save(edit self, folder: Path) {
+  // What's saved is this form's record, which there is only if every row is accepted.
+  claim storage.save_record.calls.size <= 1
+  claim before storage.save_record(_, id, record) {
+    (old @form).finish(old @setup) returns finished
+      and identical(record, finished)
+      and old @record_id == id
+  }
+
+  // After a save, the next customer can't get the same id. Otherwise nothing is lost.
+  claim if storage.save_record returned _ {
+    @record_id is none and @form == Form {} and @typed_name.is_empty()
+  } else {
+    identical(self, App { ..old self, notice: @notice })
+  }
+
   record = @form.finish(@setup) catch _ {
     @notice = "Not saved: the customer has to accept every row first."
     return

@@ -11,6 +11,10 @@ import ./app { App }
 import ./storage
 import ./view
 
+// Files are written in just these three ways, so a form that isn't saved is kept nowhere.
+claim never uses files except [files.read, storage.open, storage.change_tables, storage.save_record]
+claim never uses storage.save_record except [App.save]
+
 // Records customers' names as their owners use them.
 data Options {
   folder: cli.File?,  // where the records, formats and spelling tables are kept (default: data)

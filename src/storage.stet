@@ -22,8 +22,14 @@ pub Damaged is Shown {
   fn text(self) -> Text { "{@file} can't be used: {@problem}" }
 }
 
+fn tables_path(folder: Path) -> Path { "{folder}/spelling.json" }
+
+fn record_path(folder: Path, id: Str) -> Path { "{folder}/records/{id}.json" }
+
 // Creates whatever is missing. A file that's damaged is reported, and left as it is.
 pub fn open(folder: Path) -> Setup {
+  claim never uses files except [files.read, io.make_private_folders, io.save_new]
+
   io.make_private_folders("{folder}/records")
   source = read_or_create("{folder}/formats.json", formats.standard_json)
   all = formats.decode(source) catch e {
@@ -37,7 +43,7 @@ pub fn open(folder: Path) -> Setup {
 
   Setup {
     formats: all,
-    tables: decode_tables(read_or_create("{folder}/spelling.json", spelling.standard_json)),
+    tables: decode_tables(read_or_create(tables_path(folder), spelling.standard_json)),
   }
 }
 
@@ -51,8 +57,11 @@ fn read_or_create(path: Path, standard: [u8]) -> List<u8> {
 
 // Returns the tables as they now are, with any changes from other terminals.
 pub fn change_tables(folder: Path, change: Change) -> Tables {
+  claim never uses files except [io.update]
+  claim before io.update(path, _, _, _) { path == tables_path(folder) }
+
   var changed: Tables? = none
-  io.update("{folder}/spelling.json", wait: 5s, contents => {
+  io.update(tables_path(folder), wait: 5s, contents => {
     var tables = decode_tables(contents else spelling.standard_json)
     tables.apply(change)
     changed = tables
@@ -81,12 +90,22 @@ pub fn new_id() -> Text {
 
 // A save that fails may still have reached the disk, so try it again with the same id.
 pub fn save_record(folder: Path, id: Str, record: Record) {
+  // The record and its note go to the disk in one write, which is all or nothing, and private.
+  claim never uses files except [io.save_private]
+  claim io.save_private.calls.size <= 1
+  claim if succeeds { io.save_private returned _ }
+  claim before io.save_private(path, contents) {
+    path == record_path(folder, id) and any saved: Saved {
+      identical(saved.record, record) and json.means_as_saved(contents, saved)
+    }
+  }
+
   saved = Saved { saved_at: Clock.now(), record }
-  io.save_private("{folder}/records/{id}.json", json.pretty(json.encode(saved)) + "\n")
+  io.save_private(record_path(folder, id), json.pretty(json.encode(saved)) + "\n")
 }
 
 pub fn read_record(folder: Path, id: Str) -> Saved {
-  json.decode_saved<Saved>(io.read("{folder}/records/{id}.json"))
+  json.decode_saved<Saved>(io.read(record_path(folder, id)))
 }
 
 // The newest comes first.

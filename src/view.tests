@@ -179,3 +179,46 @@ test "a name that's pasted is kept exactly too" {
   pasted = each("Ana\tRuiz ", "\u{200f}علی\u{200c}رضا", "Rene\u{301}e\u{a0}Roy")
   expect after_typing("\x1b[200~{pasted}\x1b[201~\r\r").form.name.full == pasted
 }
+
+// The text of the screen with no frames or spaces, since a long line is wrapped.
+fn printed(text: Str) -> Text {
+  Text.from_chars(text.char_list().filter(char => not char.is_space() and char != '│'))
+}
+
+test "whatever is pressed, all that's saved was on the screen when it was accepted" (
+  choices: List<u8>,
+) {
+  _ = storage.open("data")
+  var desk = Desk.new(), seen = List<Text>()
+  desk.session.resize((120, 60))
+  var screen = desk.press("Zoë Paz-Roy\rZo\r3aPassport\rZOE ROY\r4")
+  changes: List<Text> = [
+    "a",
+    "u",
+    up,
+    down,
+    "ci\r",
+    "cn\r",
+    "2e4",
+    "2l4",
+    "2>4",
+    "1\rx\r4",
+    "3\r\rs\r4",
+  ]
+  var presses = choices.first_items(12).map(choice => changes[choice % changes.size])
+  for row in 0..6 { presses.append(["4{down.repeat(row)}", "a"]) }
+  for keys in presses {
+    (before, accepted) = (screen, desk.app.form.accepted.size)
+    screen = desk.press(keys)
+    if desk.app.form.accepted.size > accepted { seen.push(printed(before)) }
+  }
+
+  expect desk.press("s").contains("Saved as")
+  record = storage.read_record("data", storage.record_ids("data")[0]).record
+  var rows: List<List<Text>> = [[record.name.full, "Greeting: {record.name.greeting}"]]
+  for each in record.documents { rows.push([each.document.shown] + each.differences) }
+  for version in record.versions { rows.push([version.text] + version.differences) }
+  for lines in rows {
+    expect seen.any(shown => lines.all(line => shown.contains(printed(line))))
+  }
+}
