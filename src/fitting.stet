@@ -36,7 +36,8 @@ pub fn used_link(slot: Slot, words: [Word], at: Size) -> Link? {
   if not words[at].is_empty() and previous(words, at) == link.after { link } else { none }
 }
 
-fn previous(words: [Word], at: Size) -> Size? {
+// The last word before this one that isn't left out.
+pub fn previous(words: [Word], at: Size) -> Size? {
   words[..at].find_last_where(word => not word.is_empty())
 }
 
@@ -99,8 +100,8 @@ fn by_rank(slots: [Slot]) -> List<Size> {
   List.filled_by(slots.size, index => Size(index)).sorted_by(index => slots[index].rank)
 }
 
-// Writes each word after its gap, unless it's attached.
-pub fn join(words: [Word], gaps: [Word], is_attached: fn(Size) -> Bool) -> List<Char> {
+// Writes each word after its gap.
+pub fn join(words: [Word], gaps: [Word]) -> List<Char> {
   require gaps.size == words.size
 
   claim result.size <= size_of(words) + size_of(gaps)
@@ -115,7 +116,7 @@ pub fn join(words: [Word], gaps: [Word], is_attached: fn(Size) -> Bool) -> List<
     invariant line.size <= size_of(words[..at]) + size_of(gaps[..at])
 
     if word.is_empty() { continue }
-    if not is_attached(at) { line.extend(gaps[at]) }
+    line.extend(gaps[at])
     line.extend(word)
   }
 

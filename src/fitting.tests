@@ -4,7 +4,7 @@ fn slot(word: Str, is_fixed: Bool = false, rank: Int = 0) -> Slot {
 
 fn fitted(slots: [Slot], max_length: Length) -> Text {
   words = fit(slots, max_length)
-  Text.from_chars(join(words, gaps(slots, words), _ => false))
+  Text.from_chars(join(words, gaps(slots, words)))
 }
 
 test "as the field shrinks, a word becomes an initial and then goes" {

@@ -100,6 +100,30 @@ pub fn Name.is_written_order(self, parts: [Part]) -> Bool {
 
 fn letters(text: Str) -> List<Char> { text.char_list().filter(char => not char.is_space()) }
 
+// How other spacing is told, if it's the only difference and if it isn't.
+pub const only_spacing = "Only the spacing, or the way that accents are stored, is different."
+pub const spacing_too = "The spacing, or the way that accents are stored, is different too."
+
+// Whether the full name's own spacing or accents are lost when it's written from these parts. Parts
+// don't know their places, so that can happen even to a tidy name, such as Jo ann Joann.
+pub fn Name.has_other_spacing(self, parts: [Part]) -> Bool {
+  claim if spelling.tidy(@full) != @full { result }
+
+  if spelling.tidy(@full) != @full { return true }
+  var written = ""
+  for index, part in parts {
+    if index > 0 and not @has_no_space_between(parts[index - 1], part) { written.add(" ") }
+    written.add(part.text)
+  }
+
+  @is_written_order(parts) and pieces(written) != pieces(@full)
+}
+
+// What lies between the text's spaces and hyphens.
+fn pieces(text: Str) -> List<Str> {
+  unicode.split_where(text, is_hyphen_or_space).filter(piece => not piece.is_empty())
+}
+
 pub fn Name.set_role(edit self, index: Size, role: Role) {
   require index < @parts.size
 

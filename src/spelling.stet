@@ -108,7 +108,8 @@ pub fn unchanged(text: Str, format: Format) -> Text {
   Text.from_chars(tidy(text).char_list().map(char => in_case(char, format)))
 }
 
-fn tidy(text: Str) -> Text { unicode.nfc(unicode.words(text).join(" ")) }
+// The text with single spaces between its words, and its accents composed.
+pub fn tidy(text: Str) -> Text { unicode.nfc(unicode.words(text).join(" ")) }
 
 fn in_case(char: Char, format: Format) -> Char {
   if format.is_in_capitals { unicode.upper_char(char) } else { char }

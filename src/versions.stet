@@ -3,7 +3,7 @@ import json { Json }
 import unicode
 import ./fitting { Link, Slot, Word, holds_run }
 import ./formats { Format }
-import ./name { Name, Part, Role, joined }
+import ./name { Name, Part, Role, joined, only_spacing, spacing_too }
 import ./spelling { Tables }
 
 pub type Version {
@@ -40,8 +40,8 @@ pub fn derive(name: Name, format: Format, tables: Tables) -> Version {
   var slots = slots_for(parts, name.language, format, tables)
   keep_one_whole(edit slots)
   words = fitting.fit(slots, format.max_length) catch e { fail Obstacle.too_long(e.excess) }
-  gaps = fitting.gaps(slots, words)
-  line = fitting.join(words, gaps, index => is_attached(name, format, parts, words, index))
+  gaps = closed_up(fitting.gaps(slots, words), name, format, parts, words)
+  line = fitting.join(words, gaps)
   if line.is_empty() { fail Obstacle.nothing_left }
 
   text = Text.from_chars(line)
@@ -50,9 +50,18 @@ pub fn derive(name: Name, format: Format, tables: Tables) -> Version {
     if must_be_whole(part, format) { words[i] == spelled(part, name.language, format, tables) }
   }
 
-  var differences = explain(name, format, parts, slots, words)
-  if differences.is_empty() and text != name.full {
-    differences.push("Only the spacing, or the way that accents are stored, is different.")
+  var differences = explain_parts(format, parts, slots, words)
+    + explain_hyphens(parts, slots, words)
+    + explain_spaces(name, parts, words, gaps)
+    + explain_order(name, format, parts)
+  if format.is_in_capitals and name.full.chars.any(char => unicode.upper_char(char) != char) {
+    differences.push("It's written in capitals.")
+  }
+
+  if differences.is_empty() {
+    if text != name.full { differences.push(only_spacing) }
+  } else if name.has_other_spacing(parts) {
+    differences.push(spacing_too)
   }
 
   Version { format, text, differences }
@@ -243,6 +252,14 @@ fn keep_one_whole(edit slots: List<Slot>) {
 }
 
 // Parts that have no space between them in the full name get none here, if both are unchanged.
+fn closed_up(gaps: [Word], name: Name, format: Format, parts: [Part], words: [Word]) -> List<Word> {
+  List.filled_by(gaps.size, index => if is_attached(name, format, parts, words, index) {
+    Word()
+  } else {
+    gaps[index]
+  })
+}
+
 fn is_attached(name: Name, format: Format, parts: [Part], words: [Word], index: Size) -> Bool {
   index > 0
     and name.has_no_space_between(parts[index - 1], parts[index])
@@ -251,27 +268,12 @@ fn is_attached(name: Name, format: Format, parts: [Part], words: [Word], index: 
     )
 }
 
-fn explain(name: Name, format: Format, parts: [Part], slots: [Slot], words: [Word]) -> List<Text> {
+fn explain_parts(format: Format, parts: [Part], slots: [Slot], words: [Word]) -> List<Text> {
   var differences = List<Text>()
   for index, part in parts {
     if explain_part(part, format, slots[index], words[index]) is some(difference) {
       differences.push(difference)
     }
-  }
-
-  differences.append(explain_hyphens(parts, slots, words))
-  if not name.is_written_order(parts) {
-    differences.push(
-      if arranged(name.parts, format) == name.parts {
-        "The parts are in a different order from the full name."
-      } else {
-        "The family name is put first."
-      }
-    )
-  }
-
-  if format.is_in_capitals and name.full.chars.any(unicode.is_lower) {
-    differences.push("It's written in capitals.")
   }
 
   differences
@@ -319,4 +321,26 @@ fn explain_hyphens(parts: [Part], slots: [Slot], words: [Word]) -> List<Text> {
   }
 
   differences
+}
+
+// Tells of each space between two parts that run together in the full name.
+fn explain_spaces(name: Name, parts: [Part], words: [Word], gaps: [Word]) -> List<Text> {
+  var differences = List<Text>()
+  for index, second in parts {
+    if gaps[index].is_empty() { continue }
+    first = parts[fitting.previous(words, index) else panic("a gap comes after a word")]
+    if name.has_no_space_between(first, second) {
+      differences.push("A space is put between “{first.bare_text()}” and “{second.bare_text()}”.")
+    }
+  }
+
+  differences
+}
+
+fn explain_order(name: Name, format: Format, parts: [Part]) -> List<Text> {
+  if name.is_written_order(parts) { return [] }
+  moved = "The parts are in a different order from the full name."
+  family_first = "The family name is put first."
+  if arranged(name.parts, format) == name.parts { return [moved] }
+  if name.is_written_order(name.parts) { [family_first] } else { [moved, family_first] }
 }

@@ -1,3 +1,4 @@
+import ./name { Choice }
 import ./samples { all_formats, card, letter, named, older_system, split_after, statement, tables }
 
 fn text_for(name: Name, format: Format) -> Text { derive(name, format, tables()).text }
@@ -110,8 +111,10 @@ test "moved parts and lost spaces are differences too" {
   expect derive(moved, letter(), tables()).differences
     == ["Only the spacing, or the way that accents are stored, is different."]
   moved.swap_with_next(0)
-  expect derive(moved, letter(), tables()).differences
-    == ["The parts are in a different order from the full name."]
+  expect derive(moved, letter(), tables()).differences == [
+    "The parts are in a different order from the full name.",
+    "The spacing, or the way that accents are stored, is different too.",
+  ]
 }
 
 // What each word should be on a card was worked out by hand.
@@ -519,4 +522,170 @@ test "however parts are split, moved and joined, each hyphen joins its halves or
     expect version.differences.count(each => each.starts_with("The hyphen")) == 3 - hyphens
     expect version.text.char_list().filter(unicode.is_letter).sorted() == "AACEGHbbdf".char_list()
   }
+}
+
+test "a move is told even where the family name is put first too" {
+  var customer = named("Ana Eva Roy")
+  customer.set_role(2, :family)
+  customer.swap_with_next(0)
+  version = derive(customer, older_system(), tables())
+  expect version.text == "ROY EVA ANA"
+  expect version.differences == [
+    "The parts are in a different order from the full name.",
+    "The family name is put first.",
+    "It's written in capitals.",
+  ]
+}
+
+test "a space that the full name doesn't have is told" {
+  var customer = named("Marieève")
+  split_after(edit customer, "Marie")
+  version = derive(customer, card(), tables())
+  expect version.text == "MARIE EVE"
+  expect version.differences == [
+    "“ève” is spelled “EVE”.",
+    "A space is put between “Marie” and “ève”.",
+    "It's written in capitals.",
+  ]
+}
+
+test "a new space is told even if a part that's left out was put between the two" {
+  var customer = named("LiWeiRoy")
+  for first in ["Li", "Wei"] { split_after(edit customer, first) }
+  customer.swap_with_next(1)
+  customer.choose(1, "Letter", :left_out)
+  version = derive(customer, letter(), tables())
+  expect version.text == "Li Wei"
+  expect version.differences.has("A space is put between “Li” and “Wei”.")
+}
+
+test "other spacing is told beside other differences" {
+  var both_ways = named("Jo ann Joann"), swapped = named("Jo JoJo")
+  both_ways.split(2, 2)
+  swapped.swap_with_next(0)
+  for customer in [named("Nagy  Anna"), named("Nagy\u{a0}Anna"), both_ways, swapped] {
+    expect derive(customer, card(), tables()).differences == [
+      "It's written in capitals.",
+      "The spacing, or the way that accents are stored, is different too.",
+    ]
+  }
+}
+
+test "capitals are told just if they change a letter" {
+  capitals = Format { ..letter(), is_in_capitals: true }
+  expect derive(named("ǅ"), capitals, tables()).differences == ["It's written in capitals."]
+  expect derive(named("WEIß"), capitals, tables()).differences.is_empty()
+}
+
+table Spacing | text: Str {
+  space       | " "
+  two_spaces  | "  "
+  hyphen      | "-"
+  nothing     | ""
+}
+
+data Entered { role: Role, is_essential: Bool, pick: Pick, before: Spacing }
+
+type Entries = List<Entered> where 1 <= it.size <= 5
+
+// The last of what a line quotes, or nothing if it says that something is left out.
+fn last_quoted(line: Str) -> Str {
+  if line.contains("left out") { return "" }
+  line.split_text("“").last()?.cut_text("”").0 else panic("it quotes nothing")
+}
+
+// How the entries from `first` on are said to be written, and how many of them that covers, since
+// hyphenated halves may be told of as one word.
+fn word_as_told(first: Size, lines: [Text]) -> (Str, Size) {
+  for count in 1..=Sample.all.size - first {
+    ours = Sample.all[first..first + count].map(sample => sample.text).join("-")
+    line = lines.first_where(each => each.starts_with("“{ours}” ")) else continue
+    return (last_quoted(line), count)
+  }
+
+  (Sample.all[first].text, 1)
+}
+
+// What a customer would expect a version to be, from their full name and what they're told alone.
+fn as_told(entries: [Entered], order: [Size], lines: [Text]) -> Text {
+  var text = "", last: Size? = none, at = 0
+  while at < order.size {
+    index = order[at]
+    (word, count) = word_as_told(index, lines)
+    at += count
+    if word.is_empty() { continue }
+    if last is some(previous) {
+      follows = previous + 1 == index
+      text.add(if follows { gap_as_told(entries[index].before, previous, lines) } else { " " })
+    }
+
+    text.add(word)
+    last = index + count - 1
+  }
+
+  if lines.has("It's written in capitals.") { unicode.upper(text) } else { text }
+}
+
+fn gap_as_told(entered: Spacing, after: Size, lines: [Text]) -> Str {
+  first = Sample.all[after].text
+  is_told = match entered {
+    :space => false
+    :two_spaces => lines.any(line => line.contains("he spacing"))
+    :hyphen => lines.any(line => line.ends_with("{first}” is written as a space."))
+    :nothing => lines.any(line => line.starts_with("A space") and line.contains("{first}” and"))
+  }
+
+  if is_told { " " } else { entered.text }
+}
+
+test "a version can be worked out from the full name and the differences alone" (
+  entries: Entries,
+  drawn_moves: List<u8>,
+  room: u8,
+) {
+  var full = ""
+  for index, entry in entries {
+    full.add("{if index > 0 { entry.before.text } else { "" }}{Sample.all[index].text}")
+  }
+
+  var customer = named(full), moved = List.filled_by(entries.size, index => Size(index))
+  for index, entry in entries {
+    if entries.get(index + 1)?.before is some(:hyphen | :nothing) {
+      split_after(edit customer, Sample.all[index].text)
+    }
+
+    customer.set_role(index, entry.role)
+    customer.set_essential(index, entry.is_essential)
+    for format in all_formats() { customer.choose(index, format.title, choice_for(entry.pick)) }
+  }
+
+  for drawn in drawn_moves.first_items(min(2, entries.size - 1)) {
+    at = drawn % (entries.size - 1)
+    customer.swap_with_next(at)
+    moved.swap(at, at + 1)
+  }
+
+  for standard in all_formats() {
+    format = Format { ..standard, max_length: 60 - room % 50 }
+    version = derive(customer, format, tables()) catch e {
+      expect e is :too_long(_) | :nothing_left
+      continue
+    }
+
+    lines = version.differences
+    var order = moved.sorted()
+    if lines.has("The parts are in a different order from the full name.") { order = copy moved }
+    if lines.has("The family name is put first.") {
+      order.sort_by(index => entries[index].role is not :family)
+    }
+
+    expect as_told(entries, order, lines) == version.text
+  }
+}
+
+table choice_for(pick: Pick) -> Choice? {
+  :no_choice                    => none
+  :initial                      => some(:initial)
+  :left_out                     => some(:left_out)
+  :typed or :typed_with_hyphens => some(:written("Bo"))
 }
