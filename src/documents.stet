@@ -1,7 +1,7 @@
 // Explains how the name on a document differs from the customer's full name.
 import unicode
-import ./matching { Match }
-import ./name { Name, Part }
+import ./matching { Match, Word }
+import ./name { Name, Part, only_spacing, spacing_too }
 import ./spelling { Tables }
 
 // `shown` is the name exactly as the document has it.
@@ -12,15 +12,11 @@ pub fn differences(name: Name, shown: Str, tables: Tables) -> List<Text> {
 
   if shown == name.full { return [] }
   found = explain(name, shown, tables)
-  if found.is_empty() {
-    ["Only the spacing, or the way that accents are stored, is different."]
-  } else {
-    found
-  }
+  if found.is_empty() { [only_spacing] } else { found }
 }
 
 fn explain(name: Name, shown: Str, tables: Tables) -> List<Text> {
-  parts = in_written_order(name)
+  parts = name.written_parts()
   words = matching.words_of(shown)
   matches = matching.find(parts, matching.ways_to_spell(name, parts, tables), words)
   is_in_capitals = shown.chars.any(unicode.is_upper)
@@ -51,7 +47,41 @@ fn explain(name: Name, shown: Str, tables: Tables) -> List<Text> {
   }
 
   if is_in_capitals { sentences.push("It's written in capitals.") }
+  if not sentences.is_empty()
+      and (margins(shown) != margins(name.full)
+        or is_composed(shown) != is_composed(name.full)
+        or has_other_gap(name, parts, shown, words, matches)) {
+    sentences.push(spacing_too)
+  }
+
   sentences
+}
+
+fn margins(text: Str) -> (Str, Str) {
+  (
+    unicode.split_prefix_where(text, char => char.is_space()).0,
+    unicode.split_suffix_where(text, char => char.is_space()).1,
+  )
+}
+
+fn is_composed(text: Str) -> Bool { unicode.nfc(text) == text }
+
+// Whether two parts that are next to each other in both have other spaces between them. Punctuation
+// that takes the place of a space has been told of already.
+fn has_other_gap(name: Name, parts: [Part], shown: Str, words: [Word], matches: [Match]) -> Bool {
+  spaces = name.spaces_before(parts)
+  for index in 1..matches.size {
+    (first, second) = (matches[index - 1], matches[index])
+    if first.part_end != second.part or first.word_end != second.word { continue }
+    before = words[second.word - 1]
+    their_ending = split_ending(shown[before.start..before.end]).1
+    if split_ending(parts[second.part - 1].text).1 == their_ending
+        and spaces[second.part] != shown[before.end..words[second.word].start] {
+      return true
+    }
+  }
+
+  false
 }
 
 fn text_of(parts: [Part]) -> Text {
@@ -62,13 +92,6 @@ fn text_of(parts: [Part]) -> Text {
   }
 
   text
-}
-
-fn in_written_order(name: Name) -> List<Part> {
-  if name.is_written_order(name.parts) { return name.parts }
-
-  // Parts that were moved and then joined may be nowhere in the full name, and come last.
-  name.parts.sorted_by(part => name.full.bytes.find_bytes(part.text) else name.full.size)
 }
 
 fn explain_match(found: Match, part: Str, words: Str, is_in_capitals: Bool) -> List<Text> {

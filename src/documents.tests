@@ -96,3 +96,100 @@ test "two halves are quoted with no gap at their hyphen" {
   expect differences(customer, "Ana PazRoy", tables())
     == ["“Paz-Roy” is “PazRoy”, with different spacing or punctuation."]
 }
+
+const reordered = "The parts are in a different order from the full name."
+
+test "order is judged rightly when one moved part begins another" {
+  var moved = named("Johnson John")
+  moved.swap_with_next(0)
+  expect differences(moved, "JOHN JOHNSON", tables()) == [reordered, "It's written in capitals."]
+  expect differences(moved, "JOHNSON JOHN", tables()) == ["It's written in capitals."]
+}
+
+test "order is judged by the full name, even if parts were moved and then joined" {
+  var moved = named("Ana Eva Roy")
+  moved.swap_with_next(1)
+  moved.join_with_next(0)
+  expect differences(moved, "Eva Ana Roy", tables()) == [reordered]
+}
+
+test "moved parts keep their own spellings" {
+  var wang = named("王秀英")
+  wang.split(0, 1)
+  wang.set_own_spelling(0, "Wang")
+  wang.swap_with_next(0)
+  expect differences(wang, "Wang", tables()) == [
+    "“王” is spelled “Wang”, which matches the customer's own spelling.",
+    "“秀英” doesn't appear.",
+  ]
+}
+
+test "other spacing is told beside other differences" {
+  (full, shown) = each(
+    ("J. R. Roy", "J.R. ROY"),
+    ("Ana  Roy", "ANA ROY"),
+    ("Ana Roy", "ANA ROY "),
+    ("Zoë Roy", "ZOE\u{308} ROY"),
+  )
+  expect explained(full, shown) == [
+    "It's written in capitals.",
+    "The spacing, or the way that accents are stored, is different too.",
+  ]
+  expect explained(full, unicode.upper(full)) == ["It's written in capitals."]
+}
+
+// Each word of a name, and what a document might have for it.
+table Known | text: Str | respelled: Str | initial: Str {
+  long      | "Johnson" | "Johnsen"      | "J"
+  german    | "Müller"  | "Mueller"      | "M"
+  accented  | "Côté"    | "Cote"         | "C"
+  greek     | "Νίκος"   | "Nikos"        | "N"
+}
+
+type Fate = kept | respelled | initial | missing
+
+type Fates = List<Fate> where 1 <= it.size <= 4
+
+test "each thing that's done to a name on a document is told, and nothing else is" (
+  fates: Fates,
+  is_reversed: Bool,
+  has_stranger: Bool,
+  has_wide_start: Bool,
+  moves: List<u8>,
+) {
+  known = Known.all[..fates.size]
+  var customer = named(known.map(word => word.text).join(" "))
+  for at in moves.first_items(min(3, fates.size - 1)) {
+    customer.swap_with_next(at % (fates.size - 1))
+  }
+
+  var words = List<Str>()
+  for index, word in known {
+    match fates[index] {
+      :kept => words.push(word.text)
+      :respelled => words.push(word.respelled)
+      :initial => words.push(word.initial)
+      :missing => {}
+    }
+  }
+
+  is_reordered = is_reversed and words.size > 1
+  if is_reversed { words.reverse() }
+  if has_stranger { words.push("FNU") }
+  if has_wide_start { words.insert(0, "") }
+  shown = words.join(" ")
+  lines = differences(customer, shown, tables())
+  for index, word in known {
+    told = lines.filter(line => line.starts_with("“{word.text}”"))
+    expect match fates[index] {
+      :kept => told.is_empty()
+      :respelled => told.size == 1 and told[0].contains("“{word.respelled}”")
+      :initial => told.size == 1 and told[0].contains("“{word.initial}”")
+      :missing => told == ["“{word.text}” doesn't appear."]
+    }
+  }
+
+  expect lines.has(reordered) == is_reordered
+  expect lines.any(line => line.contains("“FNU”")) == has_stranger
+  expect lines.any(line => line.contains("he spacing")) == shown.starts_with(" ")
+}

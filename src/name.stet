@@ -98,6 +98,38 @@ pub fn Name.is_written_order(self, parts: [Part]) -> Bool {
   parts.flat_map(part => letters(part.text)) == letters(@full)
 }
 
+// The parts in the order of the full name. If moving and joining them has lost that, it's the full
+// name's own words.
+pub fn Name.written_parts(self) -> List<Part> {
+  if @is_written_order(@parts) { return @parts }
+  all = letters(@full)
+  var left = @parts.map(part => (letters(part.text), part)), ordered = List<Part>(), at = 0
+
+  // The longest is tried first, since John would also match the start of Johnson.
+  left.sort_by(((its, _)) => -its.size)
+  while at < all.size {
+    index = left.find_where(((its, _)) => all[at..].first_items(its.size) == its)
+      else return divide(@full, [])
+    (its, part) = left.remove(index)
+    at += its.size
+    ordered.push(part)
+  }
+
+  ordered
+}
+
+// The spaces that the full name has before each of these, which are in its order.
+pub fn Name.spaces_before(self, parts: [Part]) -> List<Str> {
+  before_letters = unicode.split_where(@full, char => not char.is_space())
+  var spaces = List<Str>(), at = 0
+  for part in parts {
+    spaces.push(before_letters[at])
+    at += letters(part.text).size
+  }
+
+  spaces
+}
+
 fn letters(text: Str) -> List<Char> { text.char_list().filter(char => not char.is_space()) }
 
 // How other spacing is told, if it's the only difference and if it isn't.

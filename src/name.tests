@@ -117,5 +117,6 @@ test "the parts have just the full name's letters, whatever is done to them" (ed
 
     expect name.full == full
     expect sorted_letters(name.texts().join("")) == sorted_letters(full)
+    expect name.written_parts().flat_map(part => letters(part.text)) == letters(full)
   }
 }
