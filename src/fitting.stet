@@ -21,10 +21,32 @@ pub data TooLong { excess: Int }
 
 // What's written before each word. That's nothing for the first, and for one that's left out.
 pub fn gaps(slots: [Slot], words: [Word]) -> List<Word> {
+  claim result.size == words.size and every at, gap in result { is_gap(gap, slots[at], words, at) }
+
   List.filled_by(words.size, at => gap_before(slots[at], words, at))
 }
 
+// Between two words there's one space, or else their link's joiner. There's nothing anywhere else.
+pub spec fn is_gap(gap: [Char], slot: Slot, words: [Word], at: Int) -> Bool {
+  if words[at].size == 0 or every before in 0..at { words[before].size == 0 } { return gap == [] }
+  if slot.link is some(link) and are_neighbors(words, link.after, at) {
+    gap == link.joiner
+  } else {
+    gap == [' ']
+  }
+}
+
+// Both words are there, with none between them.
+pub spec fn are_neighbors(words: [Word], first: Int, second: Int) -> Bool {
+  0 <= first < second < words.size
+    and words[first].size > 0
+    and words[second].size > 0
+    and every between in first + 1..second { words[between].size == 0 }
+}
+
 fn gap_before(slot: Slot, words: [Word], at: Size) -> Word {
+  claim is_gap(result, slot, words, at)
+
   if words[at].is_empty() { return [] }
   if used_link(slot, words, at) is some(link) { return link.joiner }
   if previous(words, at) is none { [] } else { [' '] }
@@ -32,6 +54,13 @@ fn gap_before(slot: Slot, words: [Word], at: Size) -> Word {
 
 // The slot's link, if both of its words are there with none between them.
 pub fn used_link(slot: Slot, words: [Word], at: Size) -> Link? {
+  claim result
+    == if slot.link is some(link) and are_neighbors(words, link.after, at) {
+      slot.link
+    } else {
+      none
+    }
+
   link = try slot.link
   if not words[at].is_empty() and previous(words, at) == link.after { link } else { none }
 }
@@ -104,7 +133,8 @@ fn by_rank(slots: [Slot]) -> List<Size> {
 pub fn join(words: [Word], gaps: [Word]) -> List<Char> {
   require gaps.size == words.size
 
-  claim result.size <= size_of(words) + size_of(gaps)
+  claim result == line_of(words, gaps)
+  claim result.size == size_of(words) + size_of(gaps)
   claim every char in result {
     (any gap in gaps { gap.has(char) }) or any word in words { word.has(char) }
   }
@@ -113,14 +143,23 @@ pub fn join(words: [Word], gaps: [Word]) -> List<Char> {
 
   var line = List<Char>()
   for at, word in words {
-    invariant line.size <= size_of(words[..at]) + size_of(gaps[..at])
+    invariant line == line_of(words[..at], gaps)
+    invariant line.size == size_of(words[..at]) + size_of(gaps[..at])
 
-    if word.is_empty() { continue }
     line.extend(gaps[at])
     line.extend(word)
   }
 
   line
+}
+
+pub spec fn line_of(words: [Word], gaps: [Word]) -> [Char] {
+  last = words.size - 1
+  if last < 0 {
+    []
+  } else {
+    line_of(words[..last], gaps) + (gaps.get(last) else []) + words[last]
+  }
 }
 
 // The whole word is somewhere in the line, unbroken.

@@ -1,7 +1,7 @@
 // Derives the version of a name for one format, and says how that differs from the full name.
 import json { Json }
 import unicode
-import ./fitting { Link, Slot, Word, holds_run }
+import ./fitting { Link, Slot, Word, holds_run, size_of }
 import ./formats { Format }
 import ./name { Name, Part, Role, joined, only_spacing, spacing_too }
 import ./spelling { Tables }
@@ -253,6 +253,9 @@ fn keep_one_whole(edit slots: List<Slot>) {
 
 // Parts that have no space between them in the full name get none here, if both are unchanged.
 fn closed_up(gaps: [Word], name: Name, format: Format, parts: [Part], words: [Word]) -> List<Word> {
+  claim result.size == gaps.size and size_of(result) <= size_of(gaps)
+  claim every at, gap in result { gap == gaps[at] or gap == [] }
+
   List.filled_by(gaps.size, index => if is_attached(name, format, parts, words, index) {
     Word()
   } else {
