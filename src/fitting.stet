@@ -139,8 +139,6 @@ pub fn join(words: [Word], gaps: [Word]) -> List<Char> {
     (any gap in gaps { gap.has(char) }) or any word in words { word.has(char) }
   }
 
-  claim every word in words { holds_run(result, word) }
-
   var line = List<Char>()
   for at, word in words {
     invariant line == line_of(words[..at], gaps)
@@ -160,9 +158,4 @@ pub spec fn line_of(words: [Word], gaps: [Word]) -> [Char] {
   } else {
     line_of(words[..last], gaps) + (gaps.get(last) else []) + words[last]
   }
-}
-
-// The whole word is somewhere in the line, unbroken.
-pub spec fn holds_run(line: [Char], word: [Char]) -> Bool {
-  any at in 0..=line.size - word.size { line[at..at + word.size] == word }
 }

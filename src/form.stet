@@ -1,6 +1,7 @@
 // One customer's form: what they review, what they've accepted, and the record that comes of it.
 import json { Json }
 import ./documents { Document }
+import ./faithful { is_faithful }
 import ./formats { Format }
 import ./name { Name }
 import ./spelling { Tables }
@@ -106,9 +107,11 @@ pub fn Form.finish(self, setup: Setup) -> Record {
     }
   }
 
-  // No essential part was shortened behind the customer's back.
+  // Nothing was added to the name, or shortened behind the customer's back.
   claim if succeeds {
-    every version in result.versions { versions.keeps_essentials(version, @name, setup.tables) }
+    every version in result.versions {
+      is_faithful(version.text, @name, version.format, setup.tables)
+    }
   }
 
   // The note has a line for each of their differences, in order, and no other line.

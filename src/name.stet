@@ -213,6 +213,11 @@ pub fn joined(first: Part, space: Str, second: Part) -> Part {
   claim result.text == first.text + space + second.text
   claim result.is_essential == (first.is_essential or second.is_essential)
   claim result.choices.is_empty()
+  claim every cut in result.cuts {
+    first.cuts.has(cut)
+      or any earlier in second.cuts { cut.is_moved(earlier, first.text.size + space.size) }
+  }
+
   claim if first.own_spelling.is_empty() and second.own_spelling.is_empty() {
     result.own_spelling.is_empty()
   }
@@ -232,6 +237,13 @@ pub fn joined(first: Part, space: Str, second: Part) -> Part {
     },
     cuts,
   }
+}
+
+pub spec fn Cut.is_moved(self, earlier: Cut, distance: Int) -> Bool {
+  @at == earlier.at + distance
+    and @number == earlier.number
+    and @hyphen == earlier.hyphen
+    and @is_first_half == earlier.is_first_half
 }
 
 fn moved(cuts: [Cut], distance: Int) -> List<Cut> {

@@ -1,7 +1,11 @@
 // Derives the version of a name for one format, and says how that differs from the full name.
 import json { Json }
 import unicode
-import ./fitting { Link, Slot, Word, holds_run, size_of }
+import ./faithful {
+  Layout, accounts_for, are_halves, in_full, in_order, is_faithful, is_initial, is_laid_out,
+  is_rejoined, is_untouched, may_come_before, may_stand_for,
+}
+import ./fitting { Link, Slot, Word, is_form_of, size_of }
 import ./formats { Format }
 import ./name { Name, Part, Role, joined, only_spacing, spacing_too }
 import ./spelling { Tables }
@@ -31,7 +35,7 @@ table rank(role: Role) -> Int {
 
 pub fn derive(name: Name, format: Format, tables: Tables) -> Version {
   claim if succeeds { result.format == format }
-  claim if succeeds { keeps_essentials(result, name, tables) }
+  claim if succeeds { is_faithful(result.text, name, format, tables) }
 
   // No version differs from the full name without saying so.
   claim if succeeds and result.text != name.full { result.differences.size > 0 }
@@ -46,9 +50,13 @@ pub fn derive(name: Name, format: Format, tables: Tables) -> Version {
 
   text = Text.from_chars(line)
   prove text.char_list() == line
-  prove every i, part in parts {
-    if must_be_whole(part, format) { words[i] == spelled(part, name.language, format, tables) }
+  spec layout = Layout { parts, gaps, words }
+  prove every at, part in parts {
+    may_stand_for(words[at], part, name.language, format, tables)
   }
+
+  prove every at in 0..parts.size { may_come_before(layout, at, name, format, tables) }
+  prove is_laid_out(text, layout, name, format, tables)
 
   var differences = explain_parts(format, parts, slots, words)
     + explain_hyphens(parts, slots, words)
@@ -67,30 +75,26 @@ pub fn derive(name: Name, format: Format, tables: Tables) -> Version {
   Version { format, text, differences }
 }
 
-// Each essential part is there in full, unless the customer has chosen otherwise for this format.
-// A half may be spelled together with its other half.
-pub spec fn keeps_essentials(version: Version, name: Name, tables: Tables) -> Bool {
-  every part in name.parts {
-    if must_be_whole(part, version.format) {
-      any whole in parts_to_write(name, version.format, tables) {
-        takes_in(whole, part)
-          and holds_run(
-            version.text.char_list(),
-            spelled(whole, name.language, version.format, tables),
-          )
-      }
-    }
+// Whichever of the slot's forms is used, it's one that the customer allows.
+spec fn is_slot_for(slot: Slot, part: Part, language: Str, format: Format, tables: Tables) -> Bool {
+  may_stand_for(slot.whole, part, language, format, tables)
+    and (slot.is_fixed
+      or (may_stand_for(slot.initial, part, language, format, tables)
+        and may_stand_for([], part, language, format, tables)))
+}
+
+spec fn is_link_for(
+  link: Link,
+  earlier: [Part],
+  part: Part,
+  language: Str,
+  format: Format,
+  tables: Tables,
+) -> Bool {
+  link.after < earlier.size and any cut in part.cuts {
+    are_halves(earlier[link.after], cut)
+      and link.joiner == tables.spell_hyphen(cut.hyphen, language, format)
   }
-}
-
-// It's the part itself, or a hyphenated word that has all of the part's text.
-spec fn takes_in(whole: Part, part: Part) -> Bool {
-  identical(whole, part)
-    or (part.cuts.size > 0 and whole.own_spelling.is_empty() and whole.text.contains(part.text))
-}
-
-spec fn must_be_whole(part: Part, format: Format) -> Bool {
-  part.is_essential and not part.choices.has(format.title)
 }
 
 spec fn can_write(slot: Slot, format: Format) -> Bool {
@@ -102,37 +106,23 @@ spec fn can_write(slot: Slot, format: Format) -> Bool {
 // Two halves that both stay as they are make one word again. Spelled apart, they could come out
 // differently, since capitals depend on the whole word and a table's entry may take in the hyphen.
 fn parts_to_write(name: Name, format: Format, tables: Tables) -> List<Part> {
-  claim every part in name.parts {
-    if must_be_whole(part, format) {
-      any whole in result { takes_in(whole, part) and must_be_whole(whole, format) }
-    }
-  }
+  claim accounts_for(result, in_order(name.parts, format), format)
 
   ordered = arranged(name.parts, format)
   var parts = List<Part>(), does_last_stay = false
   for at, part in ordered {
     invariant if does_last_stay {
-      parts.size > 0
-        and must_be_whole(parts[parts.size - 1], format)
-        and parts[parts.size - 1].own_spelling.is_empty()
+      parts.size > 0 and is_untouched(parts[parts.size - 1], format)
     }
 
-    invariant every done in ordered[..at] {
-      if must_be_whole(done, format) {
-        any whole in parts { takes_in(whole, done) and must_be_whole(whole, format) }
-      }
-    }
+    invariant accounts_for(parts, ordered[..at], format)
 
     stays = not part.cuts.is_empty() and stays_as_it_is(part, name.language, format, tables)
     last = parts.size - 1
     if stays and does_last_stay and parts[last].cut_before(part) is not none {
       word = joined(parts[last], "", part)
-
-      // The longer word takes in all that the shorter one did.
-      prove every done in ordered[..=at] {
-        if identical(done, part) or takes_in(parts[last], done) { takes_in(word, done) }
-      }
-
+      prove is_rejoined(word, parts[last], part, format)
+      prove identical(parts[..last] + [parts[last]], parts)
       parts[last] = word
     } else {
       parts.push(part)
@@ -154,9 +144,7 @@ fn stays_as_it_is(half: Part, language: Str, format: Format, tables: Tables) -> 
 }
 
 fn arranged(parts: [Part], format: Format) -> List<Part> {
-  claim every part in parts {
-    any moved in result { identical(moved, part) }
-  }
+  claim identical(result, in_order(parts, format))
 
   if not format.is_family_first { return copy parts }
   parts.filter(part => part.role is :family) + parts.filter(part => part.role is not :family)
@@ -164,6 +152,8 @@ fn arranged(parts: [Part], format: Format) -> List<Part> {
 
 // The part in full, as near as the format's characters allow.
 fn spelled(part: Part, language: Str, format: Format, tables: Tables) -> Word {
+  claim result == in_full(part, language, format, tables)
+
   as_it_is = spelling.unchanged(part.bare_text(), format).char_list()
   if as_it_is.all(char => format.allows(char)) { return as_it_is }
   tables.spell(part.other_spelling(), language, format).char_list()
@@ -176,9 +166,10 @@ fn slots_for(parts: [Part], language: Str, format: Format, tables: Tables) -> Li
 
   claim if succeeds {
     result.size == parts.size and every i, part in parts {
-      if must_be_whole(part, format) {
-        result[i].is_fixed and result[i].whole == spelled(part, language, format, tables)
-      }
+      is_slot_for(result[i], part, language, format, tables)
+        and if result[i].link is some(link) {
+          is_link_for(link, parts[..i], part, language, format, tables)
+        }
     }
   }
 
@@ -193,7 +184,10 @@ fn slots_for(parts: [Part], language: Str, format: Format, tables: Tables) -> Li
 
 // How the part is joined to its first half, if that's among the earlier ones.
 fn link_for(earlier: [Part], part: Part, language: Str, format: Format, tables: Tables) -> Link? {
-  claim if succeeds and result is some(link) { link.joiner.all(char => format.allows(char)) }
+  claim if succeeds and result is some(link) {
+    link.joiner.all(char => format.allows(char))
+      and is_link_for(link, earlier, part, language, format, tables)
+  }
 
   cut = try part.cut_at_start()
   after = try earlier.find_last_where(first => first.cut_before(part) is not none)
@@ -206,7 +200,9 @@ fn link_for(earlier: [Part], part: Part, language: Str, format: Format, tables: 
 }
 
 fn slot_for(part: Part, language: Str, format: Format, tables: Tables) -> Slot {
-  claim if succeeds { can_write(result, format) }
+  claim if succeeds {
+    can_write(result, format) and is_slot_for(result, part, language, format, tables)
+  }
 
   choice = part.choices.get(format.title)
   if choice is some(:left_out) {
@@ -235,6 +231,9 @@ fn slot_for(part: Part, language: Str, format: Format, tables: Tables) -> Slot {
 
 // The first letter, with any marks that belong to it.
 fn initial_of(word: [Char]) -> Word {
+  claim if word.size > 0 { is_initial(result, word) }
+  claim every char in result { word.has(char) }
+
   rest = word[word.find_where(unicode.is_letter) else 0..]
   copy rest.first_items(unicode.first_graphemes(Text.from_chars(rest), 1).char_count())
 }
@@ -254,7 +253,10 @@ fn keep_one_whole(edit slots: List<Slot>) {
 // Parts that have no space between them in the full name get none here, if both are unchanged.
 fn closed_up(gaps: [Word], name: Name, format: Format, parts: [Part], words: [Word]) -> List<Word> {
   claim result.size == gaps.size and size_of(result) <= size_of(gaps)
-  claim every at, gap in result { gap == gaps[at] or gap == [] }
+  claim every at, gap in result {
+    gap == gaps[at]
+      or (gap == [] and at > 0 and name.full.contains(parts[at - 1].text + parts[at].text))
+  }
 
   List.filled_by(gaps.size, index => if is_attached(name, format, parts, words, index) {
     Word()
