@@ -1,19 +1,34 @@
 // What a version owes to the name that it's derived from.
 //
-// These terms are only for claims. They call nothing in versions.stet, so that a slip there can't
-// change them too.
+// The functions here are only for claims. They call none of the code that derives or explains a
+// version, so that a slip there can't change them too.
 import unicode
 import ./fitting { Word, are_neighbors, line_of }
 import ./formats { Format }
-import ./name { Cut, Name, Part }
+import ./name { Cut, Name, Part, only_spacing, spacing_too }
 import ./spelling { Tables }
 
 // How a version's text is made up. Each word stands for one part, and comes after its gap.
-pub spec data Layout { parts: List<Part>, gaps: List<Word>, words: List<Word> }
+pub data Layout { parts: List<Part>, gaps: List<Word>, words: List<Word> }
 
 // The text is the name's parts in order, each in a form that the customer allows, and nothing else.
-pub spec fn is_faithful(text: Str, name: Name, format: Format, tables: Tables) -> Bool {
-  any layout: Layout { is_laid_out(text, layout, name, format, tables) }
+// The lines tell of each way in which that isn't the full name.
+pub spec fn is_faithful(
+  text: Str,
+  lines: [Text],
+  name: Name,
+  format: Format,
+  tables: Tables,
+) -> Bool {
+  any layout: Layout {
+    is_laid_out(text, layout, name, format, tables)
+      and tells_words(lines, layout, format)
+      and tells_hyphens(lines, layout)
+      and tells_spaces(lines, layout, name)
+      and tells_order(lines, layout.parts, name, format)
+      and tells_capitals(lines, name, format)
+      and (text == name.full or tells_spacing(lines, name))
+  }
 }
 
 pub spec fn is_laid_out(
@@ -137,4 +152,90 @@ pub spec fn joins(layout: Layout, at: Int, cut: Cut) -> Bool {
   any before in 0..at {
     are_neighbors(layout.words, before, at) and are_halves(layout.parts[before], cut)
   }
+}
+
+pub spec fn tells_words(lines: [Text], layout: Layout, format: Format) -> Bool {
+  every at, part in layout.parts {
+    layout.words.get(at) is some(word)
+      and (word == spelling.unchanged(part.bare_text(), format).char_list()
+        or any line in lines { tells_word(line, part, word) })
+  }
+}
+
+// The line names the part, and quotes what's written for it.
+pub spec fn tells_word(line: Str, part: Part, word: [Char]) -> Bool {
+  line.starts_with("“" + part.bare_text() + "” ")
+    and (line.contains("“" + Text.from_chars(word) + "”")
+      or (word.size == 0 and line.contains("left out")))
+}
+
+// Each hyphen at which the name was split is between its halves, as it is or as the customer is
+// told, or else it's said to be left out.
+pub spec fn tells_hyphens(lines: [Text], layout: Layout) -> Bool {
+  every part in layout.parts {
+    every cut in part.cuts {
+      not cut.is_first_half or tells_hyphen(lines, layout, part, cut)
+    }
+  }
+}
+
+pub spec fn tells_hyphen(lines: [Text], layout: Layout, part: Part, cut: Cut) -> Bool {
+  (any line in lines { tells_joiner(line, part, cut, none) }) or any at, gap in layout.gaps {
+    is_hyphen_at(layout, at, cut.number)
+      and (Text.from_chars(gap) == cut.hyphen
+        or any line in lines { tells_joiner(line, part, cut, Text.from_chars(gap)) })
+  }
+}
+
+pub spec fn tells_joiner(line: Str, part: Part, cut: Cut, joiner: Text?) -> Bool {
+  before = part.text.bytes.slice(0, cut.at - cut.hyphen.size) else return false
+  start = "The hyphen after “" + before + "” is "
+  match joiner {
+    none => line == start + "left out."
+    some("") => line == start + "written as nothing."
+    some(" ") => line == start + "written as a space."
+    some(text) => line == start + "written “" + text + "”."
+  }
+}
+
+pub spec fn is_hyphen_at(layout: Layout, at: Int, number: Int) -> Bool {
+  layout.parts.get(at) is some(second)
+    and any cut in second.cuts { cut.number == number and joins(layout, at, cut) }
+}
+
+// Two parts that run together in the full name do so in the version, or the customer is told.
+pub spec fn tells_spaces(lines: [Text], layout: Layout, name: Name) -> Bool {
+  every at, second in layout.parts {
+    every before, first in layout.parts {
+      if are_neighbors(layout.words, before, at) and name.run_together(first, second) {
+        layout.gaps.get(at) == [] or any line in lines {
+          line
+            == "A space is put between “"
+              + first.bare_text()
+              + "” and “"
+              + second.bare_text()
+              + "”."
+        }
+      }
+    }
+  }
+}
+
+// Putting the family name first explains the order only if the parts weren't moved as well.
+pub spec fn tells_order(lines: [Text], written: [Part], name: Name, format: Format) -> Bool {
+  name.is_written_order(written)
+    or lines.has("The parts are in a different order from the full name.")
+    or (format.is_family_first
+      and name.is_written_order(name.parts)
+      and lines.has("The family name is put first."))
+}
+
+pub spec fn tells_capitals(lines: [Text], name: Name, format: Format) -> Bool {
+  not format.is_in_capitals
+    or (every char in name.full.char_list() { unicode.upper_char(char) == char })
+    or lines.has("It's written in capitals.")
+}
+
+pub spec fn tells_spacing(lines: [Text], name: Name) -> Bool {
+  spelling.tidy(name.full) == name.full or lines.has(only_spacing) or lines.has(spacing_too)
 }

@@ -107,10 +107,10 @@ pub fn Form.finish(self, setup: Setup) -> Record {
     }
   }
 
-  // Nothing was added to the name, or shortened behind the customer's back.
+  // Nothing was added to the name, shortened behind the customer's back or left untold.
   claim if succeeds {
     every version in result.versions {
-      is_faithful(version.text, @name, version.format, setup.tables)
+      is_faithful(version.text, version.differences, @name, version.format, setup.tables)
     }
   }
 

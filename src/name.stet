@@ -95,6 +95,10 @@ fn begins_with(words: [Str], part: Part) -> Bool {
 
 // Whether these parts come in the same order as in the full name.
 pub fn Name.is_written_order(self, parts: [Part]) -> Bool {
+  claim result
+    == (parts.flat_map(part => part.text.char_list().filter(char => not char.is_space()))
+      == @full.char_list().filter(char => not char.is_space()))
+
   parts.flat_map(part => letters(part.text)) == letters(@full)
 }
 
@@ -252,10 +256,19 @@ fn moved(cuts: [Cut], distance: Int) -> List<Cut> {
 
 // Whether the two run together in the full name, with no hyphen between them either.
 pub fn Name.has_no_space_between(self, first: Part, second: Part) -> Bool {
+  claim result == @run_together(first, second)
+
   first.cut_at_end() is none
     and second.cut_at_start() is none
     and @full.contains("{first.text}{second.text}")
     and not @full.contains("{first.text} {second.text}")
+}
+
+pub spec fn Name.run_together(self, first: Part, second: Part) -> Bool {
+  (every cut in first.cuts { cut.at != first.text.size })
+    and (every cut in second.cuts { cut.at != 0 })
+    and @full.contains(first.text + second.text)
+    and not @full.contains(first.text + " " + second.text)
 }
 
 // Splits a part after that many of its graphemes, or after the hyphen that comes next. It does

@@ -3,11 +3,13 @@ import json { Json }
 import unicode
 import ./faithful {
   Layout, accounts_for, are_halves, in_full, in_order, is_faithful, is_initial, is_laid_out,
-  is_rejoined, is_untouched, may_come_before, may_stand_for,
+  is_rejoined, is_untouched, may_come_before, may_stand_for, is_hyphen_at, tells_capitals,
+  tells_hyphen, tells_hyphens, tells_joiner, tells_order, tells_spaces, tells_spacing, tells_word,
+  tells_words,
 }
 import ./fitting { Link, Slot, Word, is_form_of, size_of }
 import ./formats { Format }
-import ./name { Name, Part, Role, joined, only_spacing, spacing_too }
+import ./name { Cut, Name, Part, Role, joined, only_spacing, spacing_too }
 import ./spelling { Tables }
 
 pub type Version {
@@ -35,7 +37,9 @@ table rank(role: Role) -> Int {
 
 pub fn derive(name: Name, format: Format, tables: Tables) -> Version {
   claim if succeeds { result.format == format }
-  claim if succeeds { is_faithful(result.text, name, format, tables) }
+  claim if succeeds {
+    is_faithful(result.text, result.differences, name, format, tables)
+  }
 
   // No version differs from the full name without saying so.
   claim if succeeds and result.text != name.full { result.differences.size > 0 }
@@ -50,29 +54,15 @@ pub fn derive(name: Name, format: Format, tables: Tables) -> Version {
 
   text = Text.from_chars(line)
   prove text.char_list() == line
-  spec layout = Layout { parts, gaps, words }
-  prove every at, part in parts {
-    may_stand_for(words[at], part, name.language, format, tables)
+  layout = Layout { parts, gaps, words }
+  prove every at, part in layout.parts {
+    may_stand_for(layout.words[at], part, name.language, format, tables)
   }
 
-  prove every at in 0..parts.size { may_come_before(layout, at, name, format, tables) }
+  prove every at in 0..layout.parts.size { may_come_before(layout, at, name, format, tables) }
   prove is_laid_out(text, layout, name, format, tables)
 
-  var differences = explain_parts(format, parts, slots, words)
-    + explain_hyphens(parts, slots, words)
-    + explain_spaces(name, parts, words, gaps)
-    + explain_order(name, format, parts)
-  if format.is_in_capitals and name.full.chars.any(char => unicode.upper_char(char) != char) {
-    differences.push("It's written in capitals.")
-  }
-
-  if differences.is_empty() {
-    if text != name.full { differences.push(only_spacing) }
-  } else if name.has_other_spacing(parts) {
-    differences.push(spacing_too)
-  }
-
-  Version { format, text, differences }
+  Version { format, text, differences: explain(text, layout, slots, name, format) }
 }
 
 // Whichever of the slot's forms is used, it's one that the customer allows.
@@ -91,10 +81,10 @@ spec fn is_link_for(
   format: Format,
   tables: Tables,
 ) -> Bool {
-  link.after < earlier.size and any cut in part.cuts {
-    are_halves(earlier[link.after], cut)
-      and link.joiner == tables.spell_hyphen(cut.hyphen, language, format)
-  }
+  link.after < earlier.size
+    and part.cut_at_start() is some(cut)
+    and are_halves(earlier[link.after], cut)
+    and link.joiner == tables.spell_hyphen(cut.hyphen, language, format)
 }
 
 spec fn can_write(slot: Slot, format: Format) -> Bool {
@@ -273,10 +263,56 @@ fn is_attached(name: Name, format: Format, parts: [Part], words: [Word], index: 
     )
 }
 
-fn explain_parts(format: Format, parts: [Part], slots: [Slot], words: [Word]) -> List<Text> {
+fn explain(text: Str, layout: Layout, slots: [Slot], name: Name, format: Format) -> List<Text> {
+  proved require links_halves(slots, layout) and leaves_out_as_chosen(layout, format)
+  claim tells_words(result, layout, format)
+  claim tells_hyphens(result, layout)
+  claim tells_spaces(result, layout, name)
+  claim tells_order(result, layout.parts, name, format)
+  claim tells_capitals(result, name, format)
+  claim text == name.full or (result.size > 0 and tells_spacing(result, name))
+
+  var differences = explain_parts(layout, slots, format)
+    + explain_hyphens(layout, slots)
+    + explain_spaces(layout, name)
+    + explain_order(layout.parts, name, format)
+  if format.is_in_capitals and name.full.chars.any(char => unicode.upper_char(char) != char) {
+    differences.push("It's written in capitals.")
+  }
+
+  if differences.is_empty() {
+    if text != name.full { differences.push(only_spacing) }
+  } else if name.has_other_spacing(layout.parts) {
+    differences.push(spacing_too)
+  }
+
+  differences
+}
+
+spec fn leaves_out_as_chosen(layout: Layout, format: Format) -> Bool {
+  layout.words.size == layout.parts.size and every at, part in layout.parts {
+    if part.choices.get(format.title) is some(:left_out) { layout.words[at].size == 0 }
+  }
+}
+
+spec fn links_halves(slots: [Slot], layout: Layout) -> Bool {
+  parts = layout.parts
+  slots.size == parts.size and every at, slot in slots {
+    if slot.link is some(link) {
+      link.after < at
+        and parts[at].cut_at_start() is some(cut)
+        and are_halves(parts[link.after], cut)
+    }
+  }
+}
+
+fn explain_parts(layout: Layout, slots: [Slot], format: Format) -> List<Text> {
+  proved require leaves_out_as_chosen(layout, format)
+  claim tells_words(result, layout, format)
+
   var differences = List<Text>()
-  for index, part in parts {
-    if explain_part(part, format, slots[index], words[index]) is some(difference) {
+  for index, part in layout.parts {
+    if explain_part(part, format, slots[index], layout.words[index]) is some(difference) {
       differences.push(difference)
     }
   }
@@ -285,6 +321,13 @@ fn explain_parts(format: Format, parts: [Part], slots: [Slot], words: [Word]) ->
 }
 
 fn explain_part(part: Part, format: Format, slot: Slot, word: [Char]) -> Text? {
+  proved require if part.choices.get(format.title) is some(:left_out) { word.size == 0 }
+  claim if result is some(line) {
+    tells_word(line, part, word)
+  } else {
+    word == spelling.unchanged(part.bare_text(), format).char_list()
+  }
+
   shown = Text.from_chars(word)
   if shown == spelling.unchanged(part.bare_text(), format) { return none }
   change: Text = match part.choices.get(format.title) {
@@ -301,35 +344,77 @@ fn explain_part(part: Part, format: Format, slot: Slot, word: [Char]) -> Text? {
 }
 
 // Tells of each hyphen at which the name was split, unless it's written as it is.
-fn explain_hyphens(parts: [Part], slots: [Slot], words: [Word]) -> List<Text> {
-  var joiners = Map<Int, Text>()
-  for index, part in parts {
-    link = fitting.used_link(slots[index], words, index) else continue
-    cut = part.cut_at_start() else panic("only a second half has a link")
-    joiners[cut.number] = Text.from_chars(link.joiner)
-  }
+fn explain_hyphens(layout: Layout, slots: [Slot]) -> List<Text> {
+  proved require links_halves(slots, layout)
+  claim tells_hyphens(result, layout)
 
+  joiners = joiners_by_cut(layout, slots)
   var differences = List<Text>()
-  for part in parts {
-    for cut in part.cuts {
-      if not cut.is_first_half { continue }
-      change: Text = match joiners.get(cut.number) {
-        none => "is left out"
-        some(joiner) if joiner == cut.hyphen => continue
-        some("") => "is written as nothing"
-        some(" ") => "is written as a space"
-        some(joiner) => "is written “{joiner}”"
+  for index, part in layout.parts {
+    invariant every done in layout.parts[..index] {
+      every cut in done.cuts {
+        not cut.is_first_half or tells_hyphen(differences, layout, done, cut)
+      }
+    }
+
+    for at, cut in part.cuts {
+      invariant every done in layout.parts[..index] {
+        every each in done.cuts {
+          not each.is_first_half or tells_hyphen(differences, layout, done, each)
+        }
       }
 
-      differences.push("The hyphen after “{part.text[..cut.at - cut.hyphen.size]}” {change}.")
+      invariant every each in part.cuts[..at] {
+        not each.is_first_half or tells_hyphen(differences, layout, part, each)
+      }
+
+      joiner = joiners.get(cut.number)
+      if cut.is_first_half and joiner != cut.hyphen {
+        differences.push(explain_hyphen(part, cut, joiner))
+      }
     }
   }
 
   differences
 }
 
+// What's written for each hyphen that still joins its halves, by the number of its cut.
+fn joiners_by_cut(layout: Layout, slots: [Slot]) -> Map<Int, Text> {
+  proved require links_halves(slots, layout)
+  claim every number, joiner in result {
+    any at, gap in layout.gaps {
+      is_hyphen_at(layout, at, number) and joiner == Text.from_chars(gap)
+    }
+  }
+
+  var joiners = Map<Int, Text>()
+  for index, part in layout.parts {
+    if fitting.used_link(slots[index], layout.words, index) is none { continue }
+    cut = part.cut_at_start() else panic("only a second half has a link")
+    joiners[cut.number] = Text.from_chars(layout.gaps[index])
+  }
+
+  joiners
+}
+
+fn explain_hyphen(part: Part, cut: Cut, joiner: Text?) -> Text {
+  claim tells_joiner(result, part, cut, joiner)
+
+  change: Text = match joiner {
+    none => "is left out"
+    some("") => "is written as nothing"
+    some(" ") => "is written as a space"
+    some(text) => "is written “{text}”"
+  }
+
+  "The hyphen after “{part.text[..cut.at - cut.hyphen.size]}” {change}."
+}
+
 // Tells of each space between two parts that run together in the full name.
-fn explain_spaces(name: Name, parts: [Part], words: [Word], gaps: [Word]) -> List<Text> {
+fn explain_spaces(layout: Layout, name: Name) -> List<Text> {
+  claim tells_spaces(result, layout, name)
+
+  Layout { parts, gaps, words } = layout
   var differences = List<Text>()
   for index, second in parts {
     if gaps[index].is_empty() { continue }
@@ -342,7 +427,9 @@ fn explain_spaces(name: Name, parts: [Part], words: [Word], gaps: [Word]) -> Lis
   differences
 }
 
-fn explain_order(name: Name, format: Format, parts: [Part]) -> List<Text> {
+fn explain_order(parts: [Part], name: Name, format: Format) -> List<Text> {
+  claim tells_order(result, parts, name, format)
+
   if name.is_written_order(parts) { return [] }
   moved = "The parts are in a different order from the full name."
   family_first = "The family name is put first."
