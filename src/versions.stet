@@ -2,8 +2,8 @@
 import json { Json }
 import unicode
 import ./faithful {
-  Layout, accounts_for, are_halves, in_full, in_order, is_faithful, is_initial, is_laid_out,
-  is_rejoined, is_untouched, may_come_before, may_stand_for, is_hyphen_at, tells_capitals,
+  Layout, accounts_for, are_halves, in_full, in_order, is_faithful, is_hyphen_at, is_initial,
+  is_laid_out, is_rejoined, is_untouched, may_come_before, may_stand_for, tells_capitals,
   tells_hyphen, tells_hyphens, tells_joiner, tells_order, tells_spaces, tells_spacing, tells_word,
   tells_words,
 }
@@ -11,6 +11,8 @@ import ./fitting { Link, Slot, Word, is_form_of, size_of }
 import ./formats { Format }
 import ./name { Cut, Name, Part, Role, joined, only_spacing, spacing_too }
 import ./spelling { Tables }
+
+part versions_explained
 
 pub type Version {
   pub readonly format: Format,
@@ -261,178 +263,4 @@ fn is_attached(name: Name, format: Format, parts: [Part], words: [Word], index: 
     and [index - 1, index].all(
       at => words[at] == spelling.unchanged(parts[at].bare_text(), format).char_list()
     )
-}
-
-fn explain(text: Str, layout: Layout, slots: [Slot], name: Name, format: Format) -> List<Text> {
-  proved require links_halves(slots, layout) and leaves_out_as_chosen(layout, format)
-  claim tells_words(result, layout, format)
-  claim tells_hyphens(result, layout)
-  claim tells_spaces(result, layout, name)
-  claim tells_order(result, layout.parts, name, format)
-  claim tells_capitals(result, name, format)
-  claim text == name.full or (result.size > 0 and tells_spacing(result, name))
-
-  var differences = explain_parts(layout, slots, format)
-    + explain_hyphens(layout, slots)
-    + explain_spaces(layout, name)
-    + explain_order(layout.parts, name, format)
-  if format.is_in_capitals and name.full.chars.any(char => unicode.upper_char(char) != char) {
-    differences.push("It's written in capitals.")
-  }
-
-  if differences.is_empty() {
-    if text != name.full { differences.push(only_spacing) }
-  } else if name.has_other_spacing(layout.parts) {
-    differences.push(spacing_too)
-  }
-
-  differences
-}
-
-spec fn leaves_out_as_chosen(layout: Layout, format: Format) -> Bool {
-  layout.words.size == layout.parts.size and every at, part in layout.parts {
-    if part.choices.get(format.title) is some(:left_out) { layout.words[at].size == 0 }
-  }
-}
-
-spec fn links_halves(slots: [Slot], layout: Layout) -> Bool {
-  parts = layout.parts
-  slots.size == parts.size and every at, slot in slots {
-    if slot.link is some(link) {
-      link.after < at
-        and parts[at].cut_at_start() is some(cut)
-        and are_halves(parts[link.after], cut)
-    }
-  }
-}
-
-fn explain_parts(layout: Layout, slots: [Slot], format: Format) -> List<Text> {
-  proved require leaves_out_as_chosen(layout, format)
-  claim tells_words(result, layout, format)
-
-  var differences = List<Text>()
-  for index, part in layout.parts {
-    if explain_part(part, format, slots[index], layout.words[index]) is some(difference) {
-      differences.push(difference)
-    }
-  }
-
-  differences
-}
-
-fn explain_part(part: Part, format: Format, slot: Slot, word: [Char]) -> Text? {
-  proved require if part.choices.get(format.title) is some(:left_out) { word.size == 0 }
-  claim if result is some(line) {
-    tells_word(line, part, word)
-  } else {
-    word == spelling.unchanged(part.bare_text(), format).char_list()
-  }
-
-  shown = Text.from_chars(word)
-  if shown == spelling.unchanged(part.bare_text(), format) { return none }
-  change: Text = match part.choices.get(format.title) {
-    some(:left_out) => "is left out, as the customer chose"
-    some(:initial) => "is shortened to “{shown}”, as the customer chose"
-    some(:written(_)) => "is written “{shown}”, as the customer chose"
-    _ if word.is_empty() => "is left out, to fit"
-    _ if word != slot.whole => "is shortened to “{shown}”, to fit"
-    _ if part.own_spelling.is_empty() => "is spelled “{shown}”"
-    else => "is spelled “{shown}”, from the customer's own spelling"
-  }
-
-  "“{part.bare_text()}” {change}."
-}
-
-// Tells of each hyphen at which the name was split, unless it's written as it is.
-fn explain_hyphens(layout: Layout, slots: [Slot]) -> List<Text> {
-  proved require links_halves(slots, layout)
-  claim tells_hyphens(result, layout)
-
-  joiners = joiners_by_cut(layout, slots)
-  var differences = List<Text>()
-  for index, part in layout.parts {
-    invariant every done in layout.parts[..index] {
-      every cut in done.cuts {
-        not cut.is_first_half or tells_hyphen(differences, layout, done, cut)
-      }
-    }
-
-    for at, cut in part.cuts {
-      invariant every done in layout.parts[..index] {
-        every each in done.cuts {
-          not each.is_first_half or tells_hyphen(differences, layout, done, each)
-        }
-      }
-
-      invariant every each in part.cuts[..at] {
-        not each.is_first_half or tells_hyphen(differences, layout, part, each)
-      }
-
-      joiner = joiners.get(cut.number)
-      if cut.is_first_half and joiner != cut.hyphen {
-        differences.push(explain_hyphen(part, cut, joiner))
-      }
-    }
-  }
-
-  differences
-}
-
-// What's written for each hyphen that still joins its halves, by the number of its cut.
-fn joiners_by_cut(layout: Layout, slots: [Slot]) -> Map<Int, Text> {
-  proved require links_halves(slots, layout)
-  claim every number, joiner in result {
-    any at, gap in layout.gaps {
-      is_hyphen_at(layout, at, number) and joiner == Text.from_chars(gap)
-    }
-  }
-
-  var joiners = Map<Int, Text>()
-  for index, part in layout.parts {
-    if fitting.used_link(slots[index], layout.words, index) is none { continue }
-    cut = part.cut_at_start() else panic("only a second half has a link")
-    joiners[cut.number] = Text.from_chars(layout.gaps[index])
-  }
-
-  joiners
-}
-
-fn explain_hyphen(part: Part, cut: Cut, joiner: Text?) -> Text {
-  claim tells_joiner(result, part, cut, joiner)
-
-  change: Text = match joiner {
-    none => "is left out"
-    some("") => "is written as nothing"
-    some(" ") => "is written as a space"
-    some(text) => "is written “{text}”"
-  }
-
-  "The hyphen after “{part.text[..cut.at - cut.hyphen.size]}” {change}."
-}
-
-// Tells of each space between two parts that run together in the full name.
-fn explain_spaces(layout: Layout, name: Name) -> List<Text> {
-  claim tells_spaces(result, layout, name)
-
-  Layout { parts, gaps, words } = layout
-  var differences = List<Text>()
-  for index, second in parts {
-    if gaps[index].is_empty() { continue }
-    first = parts[fitting.previous(words, index) else panic("a gap comes after a word")]
-    if name.has_no_space_between(first, second) {
-      differences.push("A space is put between “{first.bare_text()}” and “{second.bare_text()}”.")
-    }
-  }
-
-  differences
-}
-
-fn explain_order(parts: [Part], name: Name, format: Format) -> List<Text> {
-  claim tells_order(result, parts, name, format)
-
-  if name.is_written_order(parts) { return [] }
-  moved = "The parts are in a different order from the full name."
-  family_first = "The family name is put first."
-  if arranged(name.parts, format) == name.parts { return [moved] }
-  if name.is_written_order(name.parts) { [family_first] } else { [moved, family_first] }
 }
