@@ -3,7 +3,7 @@
 // The functions here are only for claims. They call none of the code that derives or explains a
 // version, so that a slip there can't change them too.
 import unicode
-import ./fitting { Word, are_neighbors, line_of }
+import ./fitting { Word, are_neighbors, line_of, size_of, spaced_size }
 import ./formats { Format }
 import ./name { Cut, Name, Part, only_spacing, spacing_too }
 import ./spelling { Tables }
@@ -16,19 +16,19 @@ pub data Layout { parts: List<Part>, gaps: List<Word>, words: List<Word> }
 pub spec fn is_faithful(
   text: Str,
   lines: [Text],
+  layout: Layout,
   name: Name,
   format: Format,
   tables: Tables,
 ) -> Bool {
-  any layout: Layout {
-    is_laid_out(text, layout, name, format, tables)
-      and tells_words(lines, layout, format)
-      and tells_hyphens(lines, layout)
-      and tells_spaces(lines, layout, name)
-      and tells_order(lines, layout.parts, name, format)
-      and tells_capitals(lines, name, format)
-      and (text == name.full or tells_spacing(lines, name))
-  }
+  is_laid_out(text, layout, name, format, tables)
+    and keeps_a_name(layout, name, format, tables)
+    and tells_words(lines, layout, format)
+    and tells_hyphens(lines, layout)
+    and tells_spaces(lines, layout, name)
+    and tells_order(lines, layout.parts, name, format)
+    and tells_capitals(lines, name, format)
+    and (text == name.full or tells_spacing(lines, name))
 }
 
 pub spec fn is_laid_out(
@@ -105,6 +105,54 @@ pub spec fn may_stand_for(
       or word == in_full(part, language, format, tables)
       or is_initial(word, in_full(part, language, format, tables))
   }
+}
+
+// It's what the customer chose, or else the whole part. The form hasn't shortened it.
+pub spec fn is_as_asked(
+  word: [Char],
+  part: Part,
+  language: Str,
+  format: Format,
+  tables: Tables,
+) -> Bool {
+  may_stand_for(word, Part { ..part, is_essential: true }, language, format, tables)
+}
+
+// Even if no part is essential, only the customer can reduce the name to its initials.
+pub spec fn keeps_a_name(layout: Layout, name: Name, format: Format, tables: Tables) -> Bool {
+  any at, part in layout.parts {
+    layout.words.get(at) is some(word)
+      and word.size > 0
+      and is_as_asked(word, part, name.language, format, tables)
+  }
+}
+
+// These words are the parts as they were asked for, the format can write them, and they fit with
+// spaces between. It leaves out a name that was split at a hyphen.
+pub spec fn all_fit(words: [Word], name: Name, format: Format, tables: Tables) -> Bool {
+  parts = in_order(name.parts, format)
+  words.size == parts.size
+    and (every at, part in parts {
+      part.cuts.size == 0
+        and is_as_asked(words[at], part, name.language, format, tables)
+        and can_be_spelled(part, name.language, format, tables)
+    })
+    and size_of(words) > 0
+    and spaced_size(words) <= format.max_length
+}
+
+pub spec fn can_be_spelled(part: Part, language: Str, format: Format, tables: Tables) -> Bool {
+  word = match part.choices.get(format.title) {
+    some(:left_out) => return true
+    some(:written(typed)) => tables.spell(part.bare_form(typed), language, format).char_list()[..]
+    else => in_full(part, language, format, tables)
+  }
+
+  word.size > 0 and every char in word { format.allows(char) }
+}
+
+pub spec fn has_words(text: Str, words: [Word]) -> Bool {
+  any gaps: List<Word> { text.char_list() == line_of(words, gaps) }
 }
 
 // A part is respelled only if the format can't write it, and then from the customer's own spelling.

@@ -72,11 +72,33 @@ pub fn previous(words: [Word], at: Size) -> Size? {
 
 pub fn length(slots: [Slot], words: [Word]) -> Int {
   claim result == size_of(words) + size_of(gaps(slots, words))
+  claim if (every slot in slots { slot.link is none }) and size_of(words) > 0 {
+    result == spaced_size(words)
+  } by {
+    one_space_between(slots, words, gaps(slots, words), words.size)
+  }
 
   words.sum(word => word.size) + gaps(slots, words).sum(gap => gap.size)
 }
 
 pub spec fn size_of(words: [Word]) -> Int { words.sum(word => word.size) }
+
+pub spec fn spaced_size(words: [Word]) -> Int {
+  size_of(words) + words.count(word => word.size > 0) - 1
+}
+
+proof fn one_space_between(slots: [Slot], words: [Word], between: [Word], end: Int) {
+  require 0 <= end <= words.size, between.size == words.size, slots.size >= words.size
+  require every at, gap in between { slots[at].link is none and is_gap(gap, slots[at], words, at) }
+  decreases end
+
+  spec count = words[..end].count(word => word.size > 0)
+  claim size_of(between[..end]) == max(count - 1, 0)
+  claim (count == 0) == every at in 0..end { words[at].size == 0 }
+  claim (count == 0) == (size_of(words[..end]) == 0)
+
+  if end > 0 { one_space_between(slots, words, between, end - 1) }
+}
 
 // Returns a word for each slot. One that isn't fixed is whole if there's room, or else an initial,
 // or else left out.
@@ -93,6 +115,22 @@ pub fn fit(slots: [Slot], max_length: Length) -> List<Word> {
   // Nothing is shortened if everything fits.
   claim if succeeds and length(slots, whole_words(slots)) <= max_length {
     every i, slot in slots { result[i] == slot.whole }
+  }
+
+  // With no links, that's when the words fit with a space between each two.
+  claim every wholes: List<Word> {
+    if wholes.size == slots.size
+        and (every at, slot in slots { slot.link is none and slot.whole == wholes[at] })
+        and size_of(wholes) > 0
+        and spaced_size(wholes) <= max_length {
+      succeeds and result == wholes
+    }
+  }
+
+  prove every wholes: List<Word> {
+    if wholes.size == slots.size and (every at, slot in slots { slot.whole == wholes[at] }) {
+      wholes == whole_words(slots)
+    }
   }
 
   if length(slots, whole_words(slots)) <= max_length { return whole_words(slots) }

@@ -1,7 +1,6 @@
 // One customer's form: what they review, what they've accepted, and the record that comes of it.
 import json { Json }
 import ./documents { Document }
-import ./faithful { is_faithful }
 import ./formats { Format }
 import ./name { Name }
 import ./spelling { Tables }
@@ -57,11 +56,19 @@ pub fn Form.rows(self, setup: Setup) -> List<Row> {
 }
 
 pub fn Form.version_row(self, format: Format, tables: Tables) -> Row {
+  claim if result is :ready(item) {
+    item is :version(version) and version.format == format and @has_version(version, tables)
+  }
+
   version = versions.derive(@name, format, tables) catch obstacle {
     return :blocked(format, obstacle)
   }
 
   :ready(:version(version))
+}
+
+spec fn Form.has_version(self, version: Version, tables: Tables) -> Bool {
+  versions.derive(@name, version.format, tables) returns derived and derived == version
 }
 
 // The choices are reviewed in the versions that they lead to.
@@ -107,11 +114,9 @@ pub fn Form.finish(self, setup: Setup) -> Record {
     }
   }
 
-  // Nothing was added to the name, shortened behind the customer's back or left untold.
+  // Each version was derived from this name, so it's faithful to it.
   claim if succeeds {
-    every version in result.versions {
-      is_faithful(version.text, version.differences, @name, version.format, setup.tables)
-    }
+    every version in result.versions { @has_version(version, setup.tables) }
   }
 
   // The note has a line for each of their differences, in order, and no other line.
@@ -125,8 +130,11 @@ pub fn Form.finish(self, setup: Setup) -> Record {
   if not comparisons.all(each => @accepted.has(:document(each))) { fail NotAccepted {} }
 
   var derived = List<Version>()
-  for format in setup.formats {
-    version = versions.derive(@name, format, setup.tables) catch _ { fail NotAccepted {} }
+  for at, format in setup.formats {
+    invariant every done in setup.formats[..at] { @is_accepted(@version_row(done, setup.tables)) }
+    invariant every each in derived { @has_version(each, setup.tables) }
+
+    :ready(:version(version)) = @version_row(format, setup.tables) else fail NotAccepted {}
     if not @accepted.has(:version(version)) { fail NotAccepted {} }
     derived.push(version)
   }

@@ -2,10 +2,10 @@
 import json { Json }
 import unicode
 import ./faithful {
-  Layout, accounts_for, are_halves, in_full, in_order, is_faithful, is_hyphen_at, is_initial,
-  is_laid_out, is_rejoined, is_untouched, may_come_before, may_stand_for, tells_capitals,
-  tells_hyphen, tells_hyphens, tells_joiner, tells_order, tells_spaces, tells_spacing, tells_word,
-  tells_words,
+  Layout, accounts_for, all_fit, can_be_spelled, has_words, is_as_asked, keeps_a_name, are_halves,
+  in_full, in_order, is_faithful, is_hyphen_at, is_initial, is_laid_out, is_rejoined, is_untouched,
+  may_come_before, may_stand_for, tells_capitals, tells_hyphen, tells_hyphens, tells_joiner,
+  tells_order, tells_spaces, tells_spacing, tells_word, tells_words,
 }
 import ./fitting { Link, Slot, Word, is_form_of, size_of }
 import ./formats { Format }
@@ -40,7 +40,14 @@ table rank(role: Role) -> Int {
 pub fn derive(name: Name, format: Format, tables: Tables) -> Version {
   claim if succeeds { result.format == format }
   claim if succeeds {
-    is_faithful(result.text, result.differences, name, format, tables)
+    any each: Layout {
+      is_faithful(result.text, result.differences, each, name, format, tables)
+    }
+  }
+
+  // A name that fits is neither refused nor shortened, even if it's just one word.
+  claim every asked: List<Word> {
+    if all_fit(asked, name, format, tables) { succeeds and has_words(result.text, asked) }
   }
 
   // No version differs from the full name without saying so.
@@ -49,13 +56,33 @@ pub fn derive(name: Name, format: Format, tables: Tables) -> Version {
   parts = parts_to_write(name, format, tables)
   var slots = slots_for(parts, name.language, format, tables)
   keep_one_whole(edit slots)
+  prove every asked: List<Word> {
+    if all_fit(asked, name, format, tables) {
+      asked.size == slots.size
+        and every at, slot in slots { slot.link is none and slot.whole == asked[at] }
+    }
+  }
+
   words = fitting.fit(slots, format.max_length) catch e { fail Obstacle.too_long(e.excess) }
   gaps = closed_up(fitting.gaps(slots, words), name, format, parts, words)
+  prove every word in words {
+    every char in word { format.allows(char) }
+  }
+
+  prove every gap in gaps {
+    every char in gap { format.allows(char) }
+  }
+
   line = fitting.join(words, gaps)
+  prove every char in line { format.allows(char) }
   if line.is_empty() { fail Obstacle.nothing_left }
 
   text = Text.from_chars(line)
   prove text.char_list() == line
+  prove every asked: List<Word> {
+    if all_fit(asked, name, format, tables) { asked == words }
+  }
+
   layout = Layout { parts, gaps, words }
   prove every at, part in layout.parts {
     may_stand_for(layout.words[at], part, name.language, format, tables)
@@ -63,15 +90,20 @@ pub fn derive(name: Name, format: Format, tables: Tables) -> Version {
 
   prove every at in 0..layout.parts.size { may_come_before(layout, at, name, format, tables) }
   prove is_laid_out(text, layout, name, format, tables)
+  prove keeps_a_name(layout, name, format, tables)
 
-  Version { format, text, differences: explain(text, layout, slots, name, format) }
+  differences = explain(text, layout, slots, name, format)
+  prove is_faithful(text, differences, layout, name, format, tables)
+  Version { format, text, differences }
 }
 
 // Whichever of the slot's forms is used, it's one that the customer allows.
 spec fn is_slot_for(slot: Slot, part: Part, language: Str, format: Format, tables: Tables) -> Bool {
-  may_stand_for(slot.whole, part, language, format, tables)
+  is_as_asked(slot.whole, part, language, format, tables)
+    and may_stand_for(slot.whole, part, language, format, tables)
     and (slot.is_fixed
-      or (may_stand_for(slot.initial, part, language, format, tables)
+      or (slot.whole.size > 0
+        and may_stand_for(slot.initial, part, language, format, tables)
         and may_stand_for([], part, language, format, tables)))
 }
 
@@ -99,6 +131,9 @@ spec fn can_write(slot: Slot, format: Format) -> Bool {
 // differently, since capitals depend on the whole word and a table's entry may take in the hyphen.
 fn parts_to_write(name: Name, format: Format, tables: Tables) -> List<Part> {
   claim accounts_for(result, in_order(name.parts, format), format)
+  claim if every part in in_order(name.parts, format) { part.cuts.size == 0 } {
+    identical(result, in_order(name.parts, format))
+  }
 
   ordered = arranged(name.parts, format)
   var parts = List<Part>(), does_last_stay = false
@@ -152,6 +187,12 @@ fn spelled(part: Part, language: Str, format: Format, tables: Tables) -> Word {
 }
 
 fn slots_for(parts: [Part], language: Str, format: Format, tables: Tables) -> List<Slot> {
+  claim if every part in parts {
+    part.cuts.size == 0 and can_be_spelled(part, language, format, tables)
+  } {
+    succeeds
+  }
+
   claim if succeeds {
     every slot in result { can_write(slot, format) }
   }
@@ -192,6 +233,7 @@ fn link_for(earlier: [Part], part: Part, language: Str, format: Format, tables: 
 }
 
 fn slot_for(part: Part, language: Str, format: Format, tables: Tables) -> Slot {
+  claim succeeds == can_be_spelled(part, language, format, tables)
   claim if succeeds {
     can_write(result, format) and is_slot_for(result, part, language, format, tables)
   }
@@ -235,6 +277,11 @@ fn keep_one_whole(edit slots: List<Slot>) {
   claim slots.size == (old slots).size
   claim every i, slot in old slots {
     slots[i] == slot or slots[i] == Slot { ..slot, is_fixed: true }
+  }
+
+  claim if every slot in old slots { slot.is_fixed or slot.whole.size > 0 } {
+    (any slot in slots { slot.is_fixed and slot.whole.size > 0 })
+      or every slot in slots { slot.is_fixed and slot.whole.size == 0 }
   }
 
   if slots.any(slot => slot.is_fixed and not slot.whole.is_empty()) { return }
