@@ -212,9 +212,9 @@ pub spec fn tells_words(lines: [Text], layout: Layout, format: Format) -> Bool {
 
 // The line names the part, and quotes what's written for it.
 pub spec fn tells_word(line: Str, part: Part, word: [Char]) -> Bool {
-  line.starts_with("“" + part.bare_text() + "” ")
-    and (line.contains("“" + Text.from_chars(word) + "”")
-      or (word.size == 0 and line.contains("left out")))
+  start = "“" + part.bare_text() + "” "
+  (word.size == 0 and line.starts_with(start + "is left out"))
+    or (line.starts_with(start) and line.contains("“" + Text.from_chars(word) + "”"))
 }
 
 // Each hyphen at which the name was split is between its halves, as it is or as the customer is

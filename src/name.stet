@@ -66,15 +66,30 @@ pub fn Name.set_full(edit self, full: Str) {
   // Nothing is trimmed, capitalized or normalized.
   claim @full == full
 
+  // Retyping makes no part one that may be shortened.
+  claim identical(self, old self) or every part in @parts { part.is_kept_or_new(old @parts, full) }
+
   if full == @full { return }
   @parts = divide(full, @parts)
   @full = full
 }
 
+spec fn Part.is_kept_or_new(self, earlier: [Part], full: Str) -> Bool {
+  (any kept in earlier { identical(self, Part { ..kept, cuts: [] }) })
+    or any word in unicode.words(full) { identical(self, Part { text: word, is_essential: true }) }
+}
+
 fn divide(full: Str, take earlier: List<Part>) -> List<Part> {
+  claim every part in result { part.is_kept_or_new(old earlier, full) }
+
   words = unicode.words(full)
   var parts = List<Part>(), at = 0
   while at < words.size {
+    invariant every part in parts { part.is_kept_or_new(old earlier, full) }
+    invariant every left in earlier {
+      any kept in old earlier { identical(left, kept) }
+    }
+
     if earlier.find_where(part => begins_with(words[at..], part)) is some(index) {
       part = earlier.remove(index)
       at += unicode.words(part.text).size
@@ -160,20 +175,37 @@ fn pieces(text: Str) -> List<Str> {
   unicode.split_where(text, is_hyphen_or_space).filter(piece => not piece.is_empty())
 }
 
+spec fn Name.has_only_changed(self, earlier: Name, index: Size, part: Part) -> Bool {
+  @has_replaced(earlier, index, 1, [part])
+}
+
+// That many parts have given way to these. The others are as they were, and so is the full name.
+spec fn Name.has_replaced(self, earlier: Name, index: Size, count: Size, parts: [Part]) -> Bool {
+  index + count <= earlier.parts.size
+    and identical(@parts, earlier.parts[..index] + parts + earlier.parts[index + count..])
+    and identical(self, Name { ..earlier, parts: @parts })
+}
+
 pub fn Name.set_role(edit self, index: Size, role: Role) {
   require index < @parts.size
+  claim @has_only_changed(old self, index, Part { ..(old @parts)[index], role })
 
   @parts[index].role = role
 }
 
 pub fn Name.set_essential(edit self, index: Size, is_essential: Bool) {
   require index < @parts.size
+  claim @has_only_changed(old self, index, Part { ..(old @parts)[index], is_essential })
 
   @parts[index].is_essential = is_essential
 }
 
 pub fn Name.set_own_spelling(edit self, index: Size, spelling: Str) {
   require index < @parts.size
+  claim @has_only_changed(old self, index, Part {
+    ..(old @parts)[index],
+    own_spelling: unicode.trim(spelling),
+  })
 
   @parts[index].own_spelling = unicode.trim(spelling)
 }
@@ -181,6 +213,17 @@ pub fn Name.set_own_spelling(edit self, index: Size, spelling: Str) {
 // With none, the part is left to the form again.
 pub fn Name.choose(edit self, index: Size, format_title: Str, choice: Choice?) {
   require index < @parts.size
+
+  // A choice holds for one part in one format.
+  claim @has_only_changed(old self, index, Part {
+    ..(old @parts)[index],
+    choices: @parts[index].choices,
+  })
+
+  claim every title: Text {
+    @parts[index].choices.get(title)
+      == if title == format_title { choice } else { (old @parts)[index].choices.get(title) }
+  }
 
   edit choices = @parts[index].choices
   if choice is some(chosen) {
@@ -191,17 +234,28 @@ pub fn Name.choose(edit self, index: Size, format_title: Str, choice: Choice?) {
 }
 
 pub fn Name.without_choices(self) -> Name {
+  claim identical(result, Name { ..self, parts: result.parts })
+  claim result.parts.size == @parts.size
+  claim every i, part in @parts {
+    identical(part, Part { ..result.parts[i], choices: part.choices })
+  }
+
   Name { ..self, parts: @parts.map(part => Part { ..part, choices: Map() }) }
 }
 
 pub fn Name.swap_with_next(edit self, index: Size) {
   require index < @parts.size - 1
+  claim @has_replaced(old self, index, 2, [(old @parts)[index + 1], (old @parts)[index]])
 
   @parts.swap(index, index + 1)
 }
 
 pub fn Name.join_with_next(edit self, index: Size) {
   require index < @parts.size - 1
+  claim @has_replaced(old self, index, 2, [@parts[index]])
+  claim any space in ["", " "] {
+    @parts[index].text == (old @parts)[index].text + space + (old @parts)[index + 1].text
+  }
 
   // Joining is no way around a part's being essential.
   claim @parts[index].is_essential
@@ -275,6 +329,9 @@ pub spec fn Name.run_together(self, first: Part, second: Part) -> Bool {
 // nothing if a half would be blank.
 pub fn Name.split(edit self, index: Size, after: Size) {
   require index < @parts.size
+  claim identical(self, old self)
+    or (@has_replaced(old self, index, 1, @parts[index..index + 2])
+      and (old @parts)[index].is_split_into(@parts[index], @parts[index + 1]))
 
   part = @parts[index]
   (chosen, _) = part.halves(after)
@@ -302,6 +359,15 @@ pub fn Name.split(edit self, index: Size, after: Size) {
 
   @parts[index] = first
   @parts.insert(index + 1, second)
+}
+
+// Only spaces are lost. Neither half can be shortened unless the part could, or by an old choice.
+spec fn Part.is_split_into(self, first: Part, second: Part) -> Bool {
+  @text.starts_with(first.text)
+    and second.text == unicode.trim(@text[first.text.size..])
+    and every half in [first, second] {
+      half.text.size > 0 and half.is_essential == @is_essential and half.choices.is_empty()
+    }
 }
 
 // An own spelling is divided at its matching hyphen. Unless it has as many as the part, which of
@@ -356,6 +422,10 @@ pub fn Part.halves(self, after: Size) -> (Str, Str) {
 
 // The text without the hyphens at which the name was split. Those belong to neither half.
 pub fn Part.bare_text(self) -> Text {
+  claim if every cut in @cuts { not cut.is_first_half } { result == @text }
+  claim result.size
+    == @text.size - @cuts.sum(cut => if cut.is_first_half { cut.hyphen.size } else { 0 })
+
   var bare = "", from = 0
   for cut in @cuts {
     if not cut.is_first_half { continue }
@@ -368,6 +438,8 @@ pub fn Part.bare_text(self) -> Text {
 
 // The customer may type a half with its hyphen or without, and it means the same.
 pub fn Part.bare_form(self, typed: Str) -> Str {
+  claim if @cuts.is_empty() { result == typed }
+
   var form = typed
   if @cut_at_start() is not none {
     form = unicode.split_prefix_where(form, is_hyphen_or_space).1

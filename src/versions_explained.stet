@@ -78,6 +78,7 @@ fn explain_part(part: Part, format: Format, slot: Slot, word: [Char]) -> Text? {
     else => "is spelled “{shown}”, from the customer's own spelling"
   }
 
+  prove (word.size == 0 and change.starts_with("is left out")) or change.contains("“" + shown + "”")
   "“{part.bare_text()}” {change}."
 }
 
