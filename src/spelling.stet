@@ -81,6 +81,8 @@ fn key(letters: Str) -> Text { unicode.nfc(unicode.lower_simple(unicode.nfc(lett
 // Writes the text in the format's characters, as far as the tables say how. A character that they
 // don't cover is left in place and never guessed at, so the result may still not fit the format.
 pub fn Tables.spell(self, text: Str, language: Str, format: Format) -> Text {
+  claim result == tidy(@after_passes(text, language, format))
+
   tidy(@convert(text, language, format))
 }
 
@@ -91,7 +93,20 @@ pub fn Tables.spell_hyphen(self, hyphen: Str, language: Str, format: Format) -> 
   enclosed[1..enclosed.size - 1].char_list()
 }
 
+// Nothing touches the letters but these passes, each of which claims what it may change.
+spec fn Tables.after_passes(self, text: Str, language: Str, format: Format) -> Text {
+  own = @after_table(tidy(text).char_list(), language, format)
+  chars = @after_table(@after_table(own, general, format), general, format)
+  Text.from_chars(chars.flat_map(char => without_accents(char, format)))
+}
+
+spec fn Tables.after_table(self, chars: [Char], title: Str, format: Format) -> [Char] {
+  if @by_title.get(title) is some(entries) { respell(chars, entries, format) } else { chars }
+}
+
 fn Tables.convert(self, text: Str, language: Str, format: Format) -> Text {
+  claim result == @after_passes(text, language, format)
+
   var chars = tidy(text).char_list()
   if @by_title.get(language) is some(entries) { chars = respell(chars, entries, format) }
 
@@ -105,11 +120,21 @@ fn Tables.convert(self, text: Str, language: Str, format: Format) -> Text {
 
 // The text as it would be written if the format had every character.
 pub fn unchanged(text: Str, format: Format) -> Text {
+  claim result.char_list() == tidy(text).char_list().map(char => cased(char, format))
+
   Text.from_chars(tidy(text).char_list().map(char => in_case(char, format)))
 }
 
 // The text with single spaces between its words, and its accents composed.
-pub fn tidy(text: Str) -> Text { unicode.nfc(unicode.words(text).join(" ")) }
+pub fn tidy(text: Str) -> Text {
+  claim result == unicode.nfc(unicode.words(text).join(" "))
+
+  unicode.nfc(unicode.words(text).join(" "))
+}
+
+spec fn cased(char: Char, format: Format) -> Char {
+  if format.is_in_capitals { unicode.upper_char(char) } else { char }
+}
 
 fn in_case(char: Char, format: Format) -> Char {
   if format.is_in_capitals { unicode.upper_char(char) } else { char }
@@ -117,27 +142,57 @@ fn in_case(char: Char, format: Format) -> Char {
 
 fn can_write(char: Char, format: Format) -> Bool { format.allows(in_case(char, format)) }
 
+// Some letters of a text, and what's written for them.
+data Step { letters: List<Char>, written: List<Char> }
+
+spec data Steps { all: List<Step> }
+
+// The steps take in every letter. Each keeps its letters, or follows the table's entry for them.
+spec fn is_respelling(
+  steps: Steps,
+  from: [Char],
+  to: [Char],
+  entries: Table,
+  format: Format,
+) -> Bool {
+  steps.all.flat_map(step => step.letters) == from
+    and steps.all.flat_map(step => step.written) == to
+    and every step in steps.all {
+      step.written == step.letters or follows_entry(step, entries, format)
+    }
+}
+
+spec fn follows_entry(step: Step, entries: Table, format: Format) -> Bool {
+  (any char in step.letters { not format.allows(cased(char, format)) })
+    and entries.get(key(Text.from_chars(step.letters))) is some(spelling)
+    and is_with_capitals(step.written, spelling.char_list())
+}
+
+spec fn is_with_capitals(written: [Char], small: [Char]) -> Bool {
+  written.size == small.size
+    and every i, char in small { written[i] == char or written[i] == unicode.upper_char(char) }
+}
+
 // At each place the longest entry wins, but none is used for letters that the format has.
 fn respell(chars: [Char], entries: Table, format: Format) -> List<Char> {
+  // No letter is lost, added or changed unless an entry says so.
+  claim result == chars or any each: Steps { is_respelling(each, chars, result, entries, format) }
+
   if chars.all(char => can_write(char, format)) { return copy chars }
   longest = entries.map((letters, _) => letters.char_count()).max() else return copy chars
   is_all_capitals = chars.count(unicode.is_upper) > 1 and not chars.any(unicode.is_lower)
   var out = List<Char>(), at = 0
+  spec var steps = Steps { all: [] }
   while at < chars.size {
-    if longest_entry(chars[at..].first_items(longest), entries, format) is some((size, spelling)) {
-      is_capital = unicode.is_upper(chars[at])
-      for index, char in spelling.char_list() {
-        out.push(
-          if is_capital and (index == 0 or is_all_capitals) {
-            unicode.upper_char(char)
-          } else {
-            char
-          }
-        )
-      }
+    invariant at <= chars.size and is_respelling(steps, chars[..at], out, entries, format)
 
+    if longest_entry(chars[at..].first_items(longest), entries, format) is some((size, spelling)) {
+      written = with_capitals(spelling, unicode.is_upper(chars[at]), is_all_capitals)
+      spec steps = Steps { all: steps.all + [Step { letters: chars[at..at + size], written }] }
+      out.extend(written)
       at += size
     } else {
+      spec steps = Steps { all: steps.all + [Step { letters: [chars[at]], written: [chars[at]] }] }
       out.push(chars[at])
       at += 1
     }
@@ -146,7 +201,26 @@ fn respell(chars: [Char], entries: Table, format: Format) -> List<Char> {
   out
 }
 
+fn with_capitals(spelling: Str, is_capital: Bool, is_all_capitals: Bool) -> List<Char> {
+  claim is_with_capitals(result, spelling.char_list())
+
+  var written = spelling.char_list()
+  for index in 0..written.size {
+    if is_capital and (index == 0 or is_all_capitals) {
+      written[index] = unicode.upper_char(written[index])
+    }
+  }
+
+  written
+}
+
 fn longest_entry(ahead: [Char], entries: Table, format: Format) -> (Size, Text)? {
+  claim if result is some((size, spelling)) {
+    1 <= size <= ahead.size
+      and (any char in ahead[..size] { not format.allows(cased(char, format)) })
+      and entries.get(key(Text.from_chars(ahead[..size]))) == spelling
+  }
+
   for size in reverse 1..=ahead.size {
     letters = ahead[..size]
     if letters.all(char => can_write(char, format)) { return none }
@@ -161,6 +235,19 @@ pub fn is_accent(char: Char) -> Bool { char is '\u{300}'..='\u{36f}' }
 
 // Also drops marks that can't be seen, if the format doesn't have them.
 fn without_accents(char: Char, format: Format) -> List<Char> {
+  // A letter that the format has is kept. Any other loses just its accents, or is left in place.
+  claim if format.allows(cased(char, format)) {
+    result == [cased(char, format)]
+  } else {
+    result == [char]
+      or (result == [] and unicode.is_default_ignorable(char))
+      or result
+        == unicode.nfd("{char}")
+          .char_list()
+          .filter(each => not ('\u{300}' <= each <= '\u{36f}'))
+          .map(each => cased(each, format))
+  }
+
   if can_write(char, format) { return [in_case(char, format)] }
   if unicode.is_default_ignorable(char) { return [] }
   bare = unicode.nfd("{char}").char_list().filter(each => not is_accent(each))

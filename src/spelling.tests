@@ -73,3 +73,56 @@ test "a key is its own key, so a saved table always reads back" {
     expect entry_key(entry_key(letters)) == entry_key(letters)
   }
 }
+
+// A card has only the first two, and can drop the accent of just the third.
+table Letter | text: Str | capital: Str | on_card: Str {
+  plain      | "a"       | "A"          | "A"
+  other      | "b"       | "B"          | "B"
+  accented   | "é"       | "É"          | "E"
+  cyrillic   | "ю"       | "Ю"          | "ю"
+  han        | "王"      | "王"         | "王"
+}
+
+type Letters = List<Letter> where it.size <= 6
+type FewLetters = List<Letter> where it.size <= 2
+
+data Drawn { first: Letter, rest: FewLetters, spelling: FewLetters }
+
+type Model = Map<List<Letter>, List<Letter>>
+
+fn text_of(letters: [Letter]) -> Text { letters.map(letter => letter.text).join("") }
+
+fn by_model(letters: [Letter], model: Model) -> List<Letter> {
+  if letters.is_empty() { return [] }
+  for size in reverse 1..=letters.size {
+    is_needed = letters[..size].any(letter => letter is not :plain | :other)
+    if is_needed and model.get(letters[..size]) is some(spelling) {
+      return spelling + by_model(letters[size..], model)
+    }
+  }
+
+  letters[..1] + by_model(letters[1..], model)
+}
+
+test "a word is spelled as a plain model of the tables spells it" (
+  word: Letters,
+  own: List<Drawn>,
+  shared: List<Drawn>,
+) {
+  var branch = Tables.decode("\{}"), models: List<Model> = [Map(), Map()]
+  for index, (title, entries) in [("Own", own), (general, shared)] {
+    for entry in entries.first_items(6) {
+      letters = [entry.first] + entry.rest
+      models[index][letters] = entry.spelling
+      branch.apply(:set_entry(title, text_of(letters), text_of(entry.spelling)))
+    }
+  }
+
+  expected = by_model(by_model(by_model(word, models[0]), models[1]), models[1])
+  on_card = expected.map(letter => letter.on_card).join("")
+  expect branch.spell(text_of(word), "Own", card()) == on_card
+
+  // A letter that stays unspelled may be in either case.
+  in_capitals = branch.spell(word.map(letter => letter.capital).join(""), "Own", card())
+  expect in_capitals.replace("Ю", "ю") == on_card
+}
