@@ -18,6 +18,17 @@ pub data Format {
 pub Format is Json
 
 pub fn Format.allows(self, char: Char) -> Bool {
+  // Every claim that a version has only its system's characters rests on this.
+  claim if result and char != ' ' {
+    if @characters is some(listed) {
+      listed.char_list().has(char)
+    } else {
+      not char.is_unsafe_to_print()
+    }
+  }
+
+  claim if @characters is some(listed) and listed.char_list().has(char) { result }
+
   if char == ' ' { return true }
   if @characters is some(listed) {
     listed.char_list().has(char)

@@ -129,6 +129,26 @@ test "a damaged file is reported and left alone" with scenarios {
   })
 }
 
+test "a repeated format or entry is reported by name" with scenarios {
+  with_branch(() => {
+    (file, contents, problem) = each(
+      (
+        "formats.json",
+        `[{"title":"A","max_length":5},{"title":"A","max_length":6}]`,
+        "two formats are called “A”",
+      ),
+      (
+        "spelling.json",
+        `{"Mine":{"Ñ":"ny","ñ":"n"}}`,
+        "“ñ” in the Mine table is blank or repeated",
+      ),
+    )
+    write_file("data/{file}", contents)
+    result = run_command("")
+    expect result.exit_code == 1 and result.stderr.contains(problem)
+  })
+}
+
 test "a second Ctrl-C ends it, and isn't a success" with scenarios {
   with_branch(() => {
     app = start()
@@ -179,6 +199,15 @@ test "a record is found by any version of its name, and shows its note" with sce
     press(second, "\r", "Record broken can't be read")
     press(second, "muell\x1b[B\r", "Card: “Müller” is spelled “MUELLER”.")
     expect not screen(second).contains("Sukarno")
+  })
+}
+
+test "a record is found by the name on a document, or by an own spelling" with scenarios {
+  with_branch(() => {
+    app = start()
+    press(app, "Ana\r\r4aaaaas", "Saved as")
+    press(app, "Zoë\r\roZoey\r3aPassport\rGrace\r4aaaaaas\x1b[17~", "Saved records")
+    press(app, "{each("grace", "zoey")}\r", "Passport: Grace")
   })
 }
 

@@ -120,17 +120,15 @@ fn Tables.convert(self, text: Str, language: Str, format: Format) -> Text {
 
 // The text as it would be written if the format had every character.
 pub fn unchanged(text: Str, format: Format) -> Text {
-  claim result.char_list() == tidy(text).char_list().map(char => cased(char, format))
+  // This doesn't call `tidy`, so that it also holds that to changing just spaces and accents' form.
+  claim result.char_list()
+    == unicode.nfc(unicode.words(text).join(" ")).char_list().map(char => cased(char, format))
 
   Text.from_chars(tidy(text).char_list().map(char => in_case(char, format)))
 }
 
 // The text with single spaces between its words, and its accents composed.
-pub fn tidy(text: Str) -> Text {
-  claim result == unicode.nfc(unicode.words(text).join(" "))
-
-  unicode.nfc(unicode.words(text).join(" "))
-}
+pub fn tidy(text: Str) -> Text { unicode.nfc(unicode.words(text).join(" ")) }
 
 spec fn cased(char: Char, format: Format) -> Char {
   if format.is_in_capitals { unicode.upper_char(char) } else { char }

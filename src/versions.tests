@@ -59,6 +59,21 @@ test "the customer can keep a part whole that would have been shortened" {
   expect text_for(customer, card()) == "FERNANDA GARCIA LOPEZ"
 }
 
+test "parts get their room by role, and among equals in their order" {
+  tiers: List<List<Role>> = [[:family], [:given, :unstated], [:parental], [:middle], [:other]]
+  (first, second) = (each(Role.all), each(Role.all))
+  var customer = named("Ana Eva")
+  for index, role in [first, second] {
+    customer.set_role(index, role)
+    customer.set_essential(index, false)
+  }
+
+  is_second_ahead =
+    tiers.first_where(tier => tier.has(first) or tier.has(second))?.has(first) == false
+  expect text_for(customer, Format { ..letter(), max_length: 5 })
+    == if is_second_ahead { "A Eva" } else { "Ana E" }
+}
+
 test "the form never reduces a name to initials, or to nothing" {
   var one = named("Venkatanarasimharajuvaripeta")
   one.set_essential(0, false)
