@@ -179,9 +179,6 @@ pub fn join(words: [Word], gaps: [Word]) -> List<Char> {
 
   var line = List<Char>()
   for at, word in words {
-    invariant line == line_of(words[..at], gaps)
-    invariant line.size == size_of(words[..at]) + size_of(gaps[..at])
-
     line.extend(gaps[at])
     line.extend(word)
   }

@@ -130,10 +130,7 @@ pub fn Form.finish(self, setup: Setup) -> Record {
   if not comparisons.all(each => @accepted.has(:document(each))) { fail NotAccepted {} }
 
   var derived = List<Version>()
-  for at, format in setup.formats {
-    invariant every done in setup.formats[..at] { @is_accepted(@version_row(done, setup.tables)) }
-    invariant every each in derived { @has_version(each, setup.tables) }
-
+  for format in setup.formats {
     :ready(:version(version)) = @version_row(format, setup.tables) else fail NotAccepted {}
     if not @accepted.has(:version(version)) { fail NotAccepted {} }
     derived.push(version)

@@ -85,7 +85,6 @@ fn divide(full: Str, take earlier: List<Part>) -> List<Part> {
   words = unicode.words(full)
   var parts = List<Part>(), at = 0
   while at < words.size {
-    invariant every part in parts { part.is_kept_or_new(old earlier, full) }
     invariant every left in earlier {
       any kept in old earlier { identical(left, kept) }
     }

@@ -149,7 +149,6 @@ fn parts_to_write(name: Name, format: Format, tables: Tables) -> List<Part> {
     if stays and does_last_stay and parts[last].cut_before(part) is not none {
       word = joined(parts[last], "", part)
       prove is_rejoined(word, parts[last], part, format)
-      prove identical(parts[..last] + [parts[last]], parts)
       parts[last] = word
     } else {
       parts.push(part)

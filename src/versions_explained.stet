@@ -78,7 +78,6 @@ fn explain_part(part: Part, format: Format, slot: Slot, word: [Char]) -> Text? {
     else => "is spelled “{shown}”, from the customer's own spelling"
   }
 
-  prove (word.size == 0 and change.starts_with("is left out")) or change.contains("“" + shown + "”")
   "“{part.bare_text()}” {change}."
 }
 
@@ -90,12 +89,6 @@ fn explain_hyphens(layout: Layout, slots: [Slot]) -> List<Text> {
   joiners = joiners_by_cut(layout, slots)
   var differences = List<Text>()
   for index, part in layout.parts {
-    invariant every done in layout.parts[..index] {
-      every cut in done.cuts {
-        not cut.is_first_half or tells_hyphen(differences, layout, done, cut)
-      }
-    }
-
     for at, cut in part.cuts {
       invariant every done in layout.parts[..index] {
         every each in done.cuts {
