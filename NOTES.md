@@ -53,9 +53,13 @@
 - Parts that may be shortened get room in this order: family names, given names and those with no
   role, a parent's name, middle names, titles. Each is whole if it fits, or else an initial, or else
   left out. If no other part is sure to be there, the first in that order is treated as essential.
+- Spacing, and the way that accents are stored, is a difference even beside others. So is a space
+  that a version puts between two parts that run together in the full name, as in WANG XIUYING.
+- A document's order is judged by the full name, however its parts were moved or joined.
 - A choice holds for one part in one format.
 - If a row changes after it's accepted, it has to be accepted again.
-- A saved record is never changed or removed. A correction is a new record.
+- A saved record is never changed or removed. A correction is a new record. But a save that's said
+  to have failed may have reached the disk, and trying it again replaces that file.
 - Only the user who runs the program can read the records. Their ids and times are in UTC.
 - A form that isn't saved is kept nowhere. Quitting asks first, but a signal or a second Ctrl-C
   doesn't.

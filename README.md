@@ -47,26 +47,49 @@ Several terminals may share it. The first start fills it from defaults/.
 
 ## How we know it's right
 **Proved**, for every call that returns:
-- Setting the full name stores exactly that text, and a record has the form's name unchanged.
-- Every version is within its format's length and characters. Shortening is proved to stay within
-  the length. A part's characters are checked on every call, and one that doesn't fit is refused.
-- A version has every essential part in full, as it's spelled for that format, unless the customer
-  made a choice for that part in that format. Half of a hyphenated name may be spelled together with
-  its other half. The respelling itself is only tested, and so is taking the hyphen off a half.
-- A record is made only if the name was accepted, and so were every document and a version for
-  every format, just as the record has them. Its note has a line for each of their differences.
+- Setting the full name stores exactly that text. Editing its parts leaves it alone, and a record
+  has the form's name unchanged.
+- No retyping, split or join turns an essential part into one that may be shortened. A split or a
+  join changes only spaces in the parts' text. A choice is stored for just its part and its format.
+- Every version is within its format's length and characters.
+- A version is the name's parts, once each and in order, with family names first if the format asks
+  for that. Between two words there's only a space, or what's written for the hyphen that they were
+  split at, or nothing if the full name has the two run together.
+- Each choice is obeyed. An essential part with no choice has a word of its own, in full, though two
+  such halves may be spelled as one word. At least one part is whole, or as the customer chose.
+- If a name can be spelled and fits with spaces between its parts, it has a version, and the form
+  shortens nothing. So one name is enough. This leaves out a name that's split at a hyphen.
+- A part is respelled only if the format can't write it. Respelling changes a letter only by a
+  table's entry, by putting it in capitals, or by dropping an accent or an invisible mark.
+- A version's differences name each part that's changed, and say what's written for it. They tell of
+  each hyphen at a split that's changed or left out, each space between two parts that only appear
+  run together in the full name, another order, capitals, and the full name's own odd spacing.
 - A version or a document that isn't exactly the full name has at least one difference.
+- A record is made if every row of the review is accepted, and only then. It has those documents and
+  versions, and its note is exactly their differences, each after its title.
+- Only such a record is saved, by one write of a private file that holds it and its note. Then the
+  form is cleared. Otherwise the form stays as it was. The program writes nothing else but its
+  starting files and the spelling tables.
+
+src/faithful.stet states what a version owes to its name, apart from the code that derives it. The
+proofs take Stet's Unicode, JSON and file libraries as they are.
+
+**Checked on every call:** that a part's spelling has only the format's characters. One that doesn't
+is refused. A saved version is checked against its format when it's read.
 
 **Only tested:**
-- That the keys and pastes reach the form unchanged, that the screen shows what's being accepted,
-  and that the file holds the record.
-- That one name is enough, that the parts always have just the full name's letters, and that
-  there is a version when the essential parts can be spelled and fit.
-- That one hyphen joins two halves or else is said to be left out, that it takes just its own room,
-  and that splitting an essential part on either side of it leaves the versions' text as it was.
-- That the differences are complete and rightly worded. Matching a document's words to the parts is
+- That the keys and pastes make the right edits, and that the screen shows what's being accepted.
+- That the parts have just the full name's letters. The proofs about a version start from the parts.
+- That just the hyphen is taken off a half, or off the customer's own form of one, and what the
+  tables write for it.
+- That one hyphen joins two halves that are next to each other, that it takes just its own room, and
+  that splitting an essential part on either side of it leaves the versions' text as it was.
+- Which entry of a table wins, and which parts get room first.
+- That a version's differences are rightly worded, and enough to rebuild it from the full name. That
+  includes its spacing when a name has the same words both apart and run together.
+- That a document's differences are complete and rightly worded. Matching its words to the parts is
   a best guess, for staff to read. It doesn't establish anyone's identity.
-- That a crash or a failing disk leaves one whole record or none, and that two terminals can save
-  records and edit tables at once.
+- That each record gets a file of its own, that a crash or a failing disk leaves one whole record or
+  none, and that two terminals can save records and edit tables at once.
 
 NOTES.md has the open questions and the smaller rules.
