@@ -67,9 +67,9 @@ Several terminals may share it. The first start fills it from defaults/.
 - A version or a document that isn't exactly the full name has at least one difference.
 - A record is made if every row of the review is accepted, and only then. It has those documents and
   versions, and its note is exactly their differences, each after its title.
-- Only such a record is saved, by one write of a private file that holds it and its note. Then the
-  form is cleared. Otherwise the form stays as it was. The program writes nothing else but its
-  starting files and the spelling tables.
+- Saving writes such a record and no other, by one write of a private file that holds it and its
+  note. If that succeeds the form is cleared, and otherwise it stays as it was. The program writes
+  nothing else but its starting files and the spelling tables.
 
 src/faithful.stet states what a version owes to its name, apart from the code that derives it. The
 proofs take Stet's Unicode, JSON and file libraries as they are.

@@ -79,6 +79,7 @@ pub fn App.start_again(edit self) { self = App { setup: @setup } }
 pub fn App.save(edit self, folder: Path) {
   // What's saved is this form's record, which there is only if every row is accepted.
   claim storage.save_record.calls.size <= 1
+  claim if (old @form).finish(old @setup) returns _ { storage.save_record called }
   claim before storage.save_record(_, id, record) {
     (old @form).finish(old @setup) returns finished
       and identical(record, finished)

@@ -1,7 +1,7 @@
 // What a version owes to the name that it's derived from.
 //
-// The functions here are only for claims. They call none of the code that derives or explains a
-// version, so that a slip there can't change them too.
+// The functions here are only for claims. They call nothing in versions.stet, so that a slip there
+// can't change them too. They do rest on spelling.stet and name.stet, which have their own claims.
 import unicode
 import ./fitting { Word, are_neighbors, line_of, size_of, spaced_size }
 import ./formats { Format }

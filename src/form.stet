@@ -2,7 +2,7 @@
 import json { Json }
 import ./documents { Document }
 import ./formats { Format }
-import ./name { Name }
+import ./name { Name, Part }
 import ./spelling { Tables }
 import ./versions { Obstacle, Version }
 
@@ -72,7 +72,16 @@ spec fn Form.has_version(self, version: Version, tables: Tables) -> Bool {
 }
 
 // The choices are reviewed in the versions that they lead to.
-fn Form.details(self) -> Item { :details(@name.without_choices()) }
+fn Form.details(self) -> Item {
+  claim result is :details(shown)
+    and (shown.full, shown.greeting, shown.language) == (@name.full, @name.greeting, @name.language)
+    and shown.parts.size == @name.parts.size
+    and every i, part in @name.parts {
+      identical(part, Part { ..shown.parts[i], choices: part.choices })
+    }
+
+  :details(@name.without_choices())
+}
 
 pub fn Form.compare(self, document: Document, tables: Tables) -> Comparison {
   claim result.document == document
