@@ -1,5 +1,6 @@
 // These tests run the real main on a simulated machine, with a terminal.
 import json
+import sim
 import extra/tui
 import server/scenarios {
   HostProcess, becomes_true, main_host, read_file, run_command, start_command, write_file,
@@ -178,6 +179,9 @@ test "two terminals can edit a table at once, and the next start has both edits"
     (first, second) = (start(), start())
     press(first, "\x1b[15~añ\rny", "An entry")
     press(second, "\x1b[15~aš\rsh", "An entry")
+
+    // A terminal that's paused for seconds rightly makes the other say that the tables are busy.
+    sim.set_max_delay(200ms)
     simulate(only: [], () => {
       for app in [first, second] { app.type_text("\r") }
       for app in [first, second] { press(app, "", "next table") }
