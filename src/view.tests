@@ -222,3 +222,12 @@ test "whatever is pressed, all that's saved was on the screen when it was accept
     expect seen.any(shown => lines.all(line => shown.contains(printed(line))))
   }
 }
+
+test "correcting a given name leaves the same word essential as a family name" {
+  var desk = Desk.new()
+  expect desk.press("Mohamed Abdelrahman Mohamed\r\rge{down}m{down}f").contains("M ABDELRAHMAN")
+  _ = desk.press("1\x01{right.repeat(5)}m\r\r")
+  expect desk.app.form.name.full == "Mohammed Abdelrahman Mohamed"
+  expect desk.app.form.name.parts[2].is_essential
+  expect desk.app.form.version_row(setup().formats[2], setup().tables) is :blocked(_, :too_long(7))
+}
