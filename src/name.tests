@@ -120,3 +120,78 @@ test "the parts have just the full name's letters, whatever is done to them" (ed
     expect name.written_parts().flat_map(part => letters(part.text)) == letters(full)
   }
 }
+
+table Known | text: Str {
+  ali       | "Ali"
+  eva       | "Eva"
+  roy       | "Roy"
+  double    | "Ali-Eva"
+}
+
+// A double name is split at its hyphen, and any other word may be joined to the part before it.
+data Written { word: Known, is_joined: Bool }
+
+type Writing = List<Written> where 1 <= it.size <= 5
+
+// Each part's own spelling is its number. The list has the positions of each number's words, and
+// none for a half.
+fn numbered(writing: [Written]) -> (Name, List<List<Size>>) {
+  var name = named(writing.map(each => each.word.text).join(" ")), owned = List<List<Size>>()
+  for at, each in writing {
+    if each.word is :double {
+      name.split(owned.size, 3)
+      owned.append([[], []])
+    } else if each.is_joined and at > 0 and writing[at - 1].word is not :double {
+      name.join_with_next(owned.size - 1)
+      owned[owned.size - 1].push(at)
+    } else {
+      owned.push([at])
+    }
+  }
+
+  for number in 0..owned.size { name.set_own_spelling(number, "{number}") }
+  (name, owned)
+}
+
+test "when a word is retyped, added or removed, what was said of a part goes to no other" (
+  writing: Writing,
+  moves: List<u8>,
+  place: u8,
+  is_removed: Bool,
+  added: Known?,
+) {
+  (unmoved, owned) = numbered(writing)
+  var name = copy unmoved
+  for at in moves.first_items(min(2, owned.size - 1)) { name.swap_with_next(at % (owned.size - 1)) }
+
+  // Nobody can see that like words have changed places.
+  if name.is_written_order(name.parts) { name = copy unmoved }
+
+  // Each word of the new name, and where it was in the old.
+  var words = List.filled_by(writing.size, at => (writing[at].word.text, Size.of(at)))
+  at = place % writing.size
+  if is_removed { _ = words.remove(at) }
+  if added is some(word) { words.insert(at, (word.text, none)) }
+  full = words.map(word => word.0).join(" ")
+  if full == name.full { return }
+  name.set_full(full)
+
+  var from = 0
+  for part in name.parts {
+    its = words[from..from + unicode.words(part.text).size]
+    from += its.size
+    if part.own_spelling.to_int() is some(number) {
+      expect its.map(word => word.1) == owned[number].map(each => some(each))
+    } else {
+      expect part == Part { text: its[0].0 }
+    }
+  }
+
+  // A word that's there just once, both before and after, keeps what was said of it.
+  for part in unmoved.parts {
+    is_alone = writing.any(each => each.word.text == part.text) and words.any(w => w.0 == part.text)
+    if is_alone and unmoved.full.count(part.text) == 1 and full.count(part.text) == 1 {
+      expect name.parts.has(part)
+    }
+  }
+}
