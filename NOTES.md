@@ -28,6 +28,8 @@
 - An empty greeting means the full name. The greeting is recorded as typed, with no versions.
 - Parts can't be retyped. After a change to the full name, a part whose words are still there keeps
   its settings, the others start again as essential, and the order follows the full name again.
+  A repeated word starts again too, if one like it has come or gone, a half reads the same, or the
+  parts were moved. So does a half, unless only the spacing has changed.
 - A joined part is essential if either half was. Joining or splitting drops the customer's choices
   for those parts. Splitting drops their own spelling, unless it's at a hyphen and the spelling has
   as many hyphens as the part. Then each half gets its share.

@@ -61,16 +61,16 @@ pub fn Name.greeting_or_full(self) -> Str {
 }
 
 // Changes the full name, and divides it into parts again. A part whose words are still there keeps
-// what was said about it.
+// what was said about it, unless they could be mistaken for another part's.
 pub fn Name.set_full(edit self, full: Str) {
   // Nothing is trimmed, capitalized or normalized.
   claim @full == full
 
-  // Retyping makes no part one that may be shortened.
+  // Each part is an earlier one or else essential. That it's the right one is only tested.
   claim identical(self, old self) or every part in @parts { part.is_kept_or_new(old @parts, full) }
 
   if full == @full { return }
-  @parts = divide(full, @parts)
+  @parts = @divide(full)
   @full = full
 }
 
@@ -79,20 +79,16 @@ spec fn Part.is_kept_or_new(self, earlier: [Part], full: Str) -> Bool {
     or any word in unicode.words(full) { identical(self, Part { text: word, is_essential: true }) }
 }
 
-fn divide(full: Str, take earlier: List<Part>) -> List<Part> {
-  claim every part in result { part.is_kept_or_new(old earlier, full) }
+fn Name.divide(self, full: Str) -> List<Part> {
+  claim every part in result { part.is_kept_or_new(@parts, full) }
 
   words = unicode.words(full)
+  starts = @starts_in(full)
   var parts = List<Part>(), at = 0
   while at < words.size {
-    invariant every left in earlier {
-      any kept in old earlier { identical(left, kept) }
-    }
-
-    if earlier.find_where(part => begins_with(words[at..], part)) is some(index) {
-      part = earlier.remove(index)
-      at += unicode.words(part.text).size
-      parts.push(Part { ..part, cuts: [] })
+    if starts.find(at) is some(index) {
+      at += unicode.words(@parts[index].text).size
+      parts.push(Part { ..@parts[index], cuts: [] })
     } else {
       parts.push(Part { text: words[at] })
       at += 1
@@ -102,9 +98,48 @@ fn divide(full: Str, take earlier: List<Part>) -> List<Part> {
   parts
 }
 
-fn begins_with(words: [Str], part: Part) -> Bool {
-  wanted = unicode.words(part.text)
-  not wanted.is_empty() and words.first_items(wanted.size) == wanted
+// The word of another full name at which each part begins, if its words are surely there in a row.
+fn Name.starts_in(self, full: Str) -> List<Size?> {
+  places = @places_in(full)
+  var starts = List<Size?>(), at = 0
+  for part in @parts {
+    its = places[at..at + unicode.words(part.text).size]
+    at += its.size
+    starts.push(start_of_row(its))
+  }
+
+  starts
+}
+
+fn start_of_row(places: [Size?]) -> Size? {
+  start = try places[0]
+  for step, place in places {
+    if place != start + step { return none }
+  }
+
+  start
+}
+
+// Where each of the parts' words is among those of another full name. The second Ali is still the
+// second only if no Ali has come or gone, no half reads the same, and no part has been moved.
+fn Name.places_in(self, full: Str) -> List<Size?> {
+  ours = @parts.flat_map(part => unicode.words(part.text))
+  (before, after) = (unicode.words(@full), unicode.words(full))
+  is_in_order = @is_written_order(@parts)
+
+  // A half is a word of its own only if a space was put where it was split.
+  is_respaced = letters(full) == letters(@full)
+  List.filled_by(ours.size, at => {
+    (here, there) = (positions(ours, ours[at]), positions(after, ours[at]))
+    is_sure = here.size == there.size
+      and (is_respaced or positions(before, ours[at]).size == there.size)
+      and (is_in_order or here.size == 1)
+    if is_sure { there[here.count(each => each < at)] } else { none }
+  })
+}
+
+fn positions(words: [Str], word: Str) -> List<Size> {
+  List.filled_by(words.size, at => Size(at)).filter(at => words[at] == word)
 }
 
 // Whether these parts come in the same order as in the full name.
@@ -127,7 +162,7 @@ pub fn Name.written_parts(self) -> List<Part> {
   left.sort_by(((its, _)) => -its.size)
   while at < all.size {
     index = left.find_where(((its, _)) => all[at..].first_items(its.size) == its)
-      else return divide(@full, [])
+      else return unicode.words(@full).map(word => Part { text: word })
     (its, part) = left.remove(index)
     at += its.size
     ordered.push(part)

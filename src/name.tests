@@ -25,6 +25,14 @@ test "a family name that comes twice is two parts" {
   expect name.parts.map(part => part.is_essential) == [true, true, false]
 }
 
+test "halves keep what was said about them if a space is put between them" {
+  var name = named("王秀英")
+  name.split(0, 1)
+  name.set_own_spelling(0, "Wang")
+  name.set_full("王 秀英")
+  expect name.parts == [Part { text: "王", own_spelling: "Wang" }, Part { text: "秀英" }]
+}
+
 test "a name with no spaces can be split, and joined again as it was" {
   var name = named("王秀英")
   name.split(0, 1)
