@@ -1,5 +1,6 @@
 // A Session runs the view with no terminal.
 import system { FakeDisk }
+import ./form { Record }
 import ./samples { setup }
 
 with Fs, Disk, FileInfo, FileControl = FakeDisk.new()
@@ -230,4 +231,24 @@ test "correcting a given name leaves the same word essential as a family name" {
   expect desk.app.form.name.full == "Mohammed Abdelrahman Mohamed"
   expect desk.app.form.name.parts[2].is_essential
   expect desk.app.form.version_row(setup().formats[2], setup().tables) is :blocked(_, :too_long(7))
+}
+
+const all_accepted = "4aaaaa"
+
+fn saved_records() -> List<Record> {
+  storage.record_ids("data").map(id => storage.read_record("data", id).record)
+}
+
+test "a record that reached the disk isn't replaced by the next customer's" {
+  _ = storage.open("data")
+  var desk = Desk.new()
+  _ = desk.press("Ana\r\r{all_accepted}")
+
+  // The file is synced and named, and then its folder can't be synced.
+  Fs.syncs_before_failure = 1
+  expect desk.press("s").contains("Saving failed")
+  Fs.syncs_before_failure = none
+  expect desk.press("6").contains("Ana")
+  expect desk.press("\x1bOP\x15Sukarno\r\r{all_accepted}s").contains("Saved as")
+  expect saved_records().map(record => record.name.full).sorted() == ["Ana", "Sukarno"]
 }
