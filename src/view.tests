@@ -252,3 +252,36 @@ test "a record that reached the disk isn't replaced by the next customer's" {
   expect desk.press("\x1bOP\x15Sukarno\r\r{all_accepted}s").contains("Saved as")
   expect saved_records().map(record => record.name.full).sorted() == ["Ana", "Sukarno"]
 }
+
+table Retouch | keys: Str {
+  nothing     | ""
+  ana         | "1\x15Ana\r\r"
+  sukarno     | "1\x15Sukarno\r\r"
+  greeting    | "1\rx\r"
+  document    | "3aPassport\rA\r"
+  no_document | "3\x1b[3~"
+}
+
+// A save takes two syncs. If just the second fails, the record is on the disk all the same.
+data Attempt { before: Retouch, good_syncs: Int where 0 <= it <= 2 }
+
+test "whichever saves fail, a record on the disk never changes, and a retry adds no copy" (
+  attempts: List<Attempt>,
+) {
+  _ = storage.open("data")
+  var desk = Desk.new(), seen = Map<Text, Record>(), is_on_disk = false
+  for attempt in attempts.first_items(5) {
+    if desk.app.typed_name.is_empty() { _ = desk.press("Ana\r\r") }
+    _ = desk.press("{attempt.before.keys}4")
+    for row in 0..desk.app.form.rows(setup()).size { _ = desk.press("4{down.repeat(row)}a") }
+    Fs.syncs_before_failure = attempt.good_syncs
+    is_saved = desk.press("s").contains("Saved as")
+    expect is_saved == (attempt.good_syncs == 2)
+
+    ids = storage.record_ids("data")
+    if is_on_disk and attempt.before is :nothing { expect ids.size == seen.size }
+    for id, record in seen { expect storage.read_record("data", id).record == record }
+    for id in ids { seen[id] = storage.read_record("data", id).record }
+    is_on_disk = attempt.good_syncs == 1
+  }
+}
