@@ -60,8 +60,9 @@
 - A document's order is judged by the full name, however its parts were moved or joined.
 - A choice holds for one part in one format.
 - If a row changes after it's accepted, it has to be accepted again.
-- A saved record is never changed or removed. A correction is a new record. But a save that's said
-  to have failed may have reached the disk, and trying it again replaces that file.
+- A saved record is never changed or removed. A correction is a new record. A save that's said to
+  have failed may have reached the disk. Trying it again then renews just that record's time of
+  saving, and if the form was changed meanwhile there are two records.
 - Only the user who runs the program can read the records. Their ids and times are in UTC.
 - A form that isn't saved is kept nowhere. Quitting asks first, but a signal or a second Ctrl-C
   doesn't.

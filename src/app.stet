@@ -6,7 +6,7 @@ import ./documents { Document }
 import ./form { Form, Item, Setup }
 import ./formats { Format }
 import ./spelling { Change }
-import ./storage { Saved }
+import ./storage { Saved, Stamp }
 
 pub table Page | title: Str        | needs_name: Bool {
   full_name    | "Name"            | false
@@ -33,7 +33,7 @@ pub data App {
   setup: Setup,
   form: Form = Form {},
   // It's chosen before any try to save, since a panic in a save would undo what that event stored.
-  record_id: Text? = none,
+  stamp: Stamp? = none,
   // The full name as it's being typed. It's divided into parts when its page is left.
   typed_name: Text = "",
   page: Page = :full_name,
@@ -83,12 +83,13 @@ pub fn App.save(edit self, folder: Path) {
   claim before storage.save_record(_, id, record) {
     (old @form).finish(old @setup) returns finished
       and identical(record, finished)
-      and old @record_id == id
+      and old @stamp is some(stamp)
+      and id == stamp.id_for(record)
   }
 
   // After a save, the next customer can't get the same id. Otherwise nothing is lost.
   claim if storage.save_record returned _ {
-    @record_id is none and @form == Form {} and @typed_name.is_empty()
+    @stamp is none and @form == Form {} and @typed_name.is_empty()
   } else {
     identical(self, App { ..old self, notice: @notice })
   }
@@ -98,7 +99,7 @@ pub fn App.save(edit self, folder: Path) {
     return
   }
 
-  id = @record_id else panic("a row was accepted, so there's an id")
+  id = (@stamp else panic("a row was accepted, so there's a stamp")).id_for(record)
   storage.save_record(folder, id, record) catch e {
     @notice = "Saving failed, so press s to try again: {e}"
     return
@@ -170,7 +171,7 @@ pub fn App.enter_document(edit self, document: Document, is_new: Bool) {
 // Accepts an item, and moves on to the next row that still needs the customer.
 pub fn App.accept(edit self, item: Item) {
   @form.accept(item)
-  if @record_id is none { @record_id = storage.new_id() }
+  if @stamp is none { @stamp = Stamp.new() }
   rows = @form.rows(@setup)
   waiting = range_after(@row, rows.size).first_where(index => not @form.is_accepted(rows[index]))
   if waiting is some(index) { @row = index }

@@ -6,6 +6,7 @@
 import codec
 import io
 import json { Json }
+import sha256
 import time
 import ./form { Record, Setup }
 import ./formats
@@ -82,10 +83,16 @@ fn decode_tables(source: [u8]) -> Tables {
   }
 }
 
-// Ids sort by time. The random part keeps terminals apart without their having to take turns.
-pub fn new_id() -> Text {
-  digits = time.format(Clock.now()).char_list().filter(char => char.is_digit()).first_items(14)
-  "{Text.from_chars(digits)}-{codec.hex(Random.bytes(8))}"
+// What a form's ids are made from. The salt keeps terminals apart without their taking turns.
+pub type Stamp { time: Moment, salt: List<u8> }
+
+pub fn Stamp.new() -> Stamp { Stamp { time: Clock.now(), salt: Random.bytes(16) } }
+
+// Ids sort by time. They depend on the record, so that only a retry can replace a file.
+pub fn Stamp.id_for(self, record: Record) -> Text {
+  digits = time.format(@time).char_list().filter(char => char.is_digit()).first_items(14)
+  digest = sha256.sha256(concat([@salt, json.encode(record)]))
+  "{Text.from_chars(digits)}-{codec.hex(digest[..8])}"
 }
 
 // A save that fails may still have reached the disk, so try it again with the same id.
