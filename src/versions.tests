@@ -704,3 +704,16 @@ table choice_for(pick: Pick) -> Choice? {
   :left_out                     => some(:left_out)
   :typed or :typed_with_hyphens => some(:written("Bo"))
 }
+
+test "two words stay apart, even if they run together elsewhere in the name" {
+  var customer = named("Ann Jo JoAnn")
+  customer.set_role(1, :family)
+  version = derive(customer, older_system(), tables())
+  expect version.text == "JO ANN JOANN"
+  expect version.differences == ["The family name is put first.", "It's written in capitals."]
+  expect text_for(named("Jo\u{a0}Ann JoAnn"), letter()) == "Jo Ann JoAnn"
+
+  customer.swap_with_next(0)
+  customer.join_with_next(0)
+  expect customer.parts[0].text == "Jo Ann"
+}
