@@ -175,7 +175,7 @@ pub spec fn is_initial(initial: [Char], word: [Char]) -> Bool {
 }
 
 // Between two words there's one space, or what's written for the hyphen that they were split at, or
-// nothing if they run together in the full name. There's nothing anywhere else.
+// nothing if a word of the full name was split there. There's nothing anywhere else.
 pub spec fn may_come_before(
   layout: Layout,
   at: Int,
@@ -189,10 +189,17 @@ pub spec fn may_come_before(
   }
 
   gaps[at] == [' ']
-    or (gaps[at] == [] and name.full.contains(parts[at - 1].text + parts[at].text))
+    or (gaps[at] == [] and may_touch(parts[at - 1], parts[at], name))
     or any cut in parts[at].cuts {
       joins(layout, at, cut) and gaps[at] == tables.spell_hyphen(cut.hyphen, name.language, format)
     }
+}
+
+// The full name has them run together, and two of its own words never lose the space between them.
+pub spec fn may_touch(first: Part, second: Part, name: Name) -> Bool {
+  name.full.contains(first.text + second.text) and any part in [first, second] {
+    any word in unicode.words(part.text) { not unicode.words(name.full).has(word) }
+  }
 }
 
 // The word before this one stands for the other half of that cut.

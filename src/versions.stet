@@ -4,8 +4,8 @@ import unicode
 import ./faithful {
   Layout, accounts_for, all_fit, can_be_spelled, has_words, is_as_asked, keeps_a_name, are_halves,
   in_full, in_order, is_faithful, is_hyphen_at, is_initial, is_laid_out, is_rejoined, is_untouched,
-  may_come_before, may_stand_for, tells_capitals, tells_hyphen, tells_hyphens, tells_joiner,
-  tells_order, tells_spaces, tells_spacing, tells_word, tells_words,
+  may_come_before, may_stand_for, may_touch, tells_capitals, tells_hyphen, tells_hyphens,
+  tells_joiner, tells_order, tells_spaces, tells_spacing, tells_word, tells_words,
 }
 import ./fitting { Link, Slot, Word, is_form_of, size_of }
 import ./formats { Format }
@@ -292,8 +292,7 @@ fn keep_one_whole(edit slots: List<Slot>) {
 fn closed_up(gaps: [Word], name: Name, format: Format, parts: [Part], words: [Word]) -> List<Word> {
   claim result.size == gaps.size and size_of(result) <= size_of(gaps)
   claim every at, gap in result {
-    gap == gaps[at]
-      or (gap == [] and at > 0 and name.full.contains(parts[at - 1].text + parts[at].text))
+    gap == gaps[at] or (gap == [] and at > 0 and may_touch(parts[at - 1], parts[at], name))
   }
 
   List.filled_by(gaps.size, index => if is_attached(name, format, parts, words, index) {
