@@ -342,7 +342,8 @@ fn moved(cuts: [Cut], distance: Int) -> List<Cut> {
   cuts.map(cut => Cut { ..cut, at: cut.at + distance })
 }
 
-// Whether the two run together in the full name, with no hyphen between them either.
+// Whether the two run together in the full name, with no hyphen between them either. Two of its own
+// words don't, even if their letters do elsewhere, as in Ann Jo JoAnn.
 pub fn Name.has_no_space_between(self, first: Part, second: Part) -> Bool {
   claim result == @run_together(first, second)
 
@@ -350,6 +351,12 @@ pub fn Name.has_no_space_between(self, first: Part, second: Part) -> Bool {
     and second.cut_at_start() is none
     and @full.contains("{first.text}{second.text}")
     and not @full.contains("{first.text} {second.text}")
+    and (@has_split_word(first) or @has_split_word(second))
+}
+
+fn Name.has_split_word(self, part: Part) -> Bool {
+  words = unicode.words(@full)
+  unicode.words(part.text).any(word => not words.has(word))
 }
 
 pub spec fn Name.run_together(self, first: Part, second: Part) -> Bool {
@@ -357,6 +364,9 @@ pub spec fn Name.run_together(self, first: Part, second: Part) -> Bool {
     and (every cut in second.cuts { cut.at != 0 })
     and @full.contains(first.text + second.text)
     and not @full.contains(first.text + " " + second.text)
+    and any part in [first, second] {
+      any word in unicode.words(part.text) { not unicode.words(@full).has(word) }
+    }
 }
 
 // Splits a part after that many of its graphemes, or after the hyphen that comes next. It does
