@@ -193,3 +193,21 @@ test "each thing that's done to a name on a document is told, and nothing else i
   expect lines.any(line => line.contains("“FNU”")) == has_stranger
   expect lines.any(line => line.contains("he spacing")) == shown.starts_with(" ")
 }
+
+test "a split makes up no difference in spacing" {
+  var customer = named("王秀英 Grace")
+  customer.split(0, 1)
+  expect differences(customer, "王秀英", tables()) == ["“Grace” doesn't appear."]
+}
+
+test "a join neither hides a difference in spacing nor makes one up" {
+  var customer = named("de  la Cruz")
+  customer.join_with_next(0)
+  expect differences(customer, "DE  LA CRUZ", tables()) == ["It's written in capitals."]
+  expect differences(customer, "DE LA CRUZ", tables()).any(line => line.contains("spacing"))
+}
+
+test "odd spacing is told beside a comma or another order" {
+  (full, shown) = each(("Ana Roy", "Ana,   Roy"), ("Ana Roy", "Roy  Ana"), ("Ana  Roy", "Roy Ana"))
+  expect explained(full, shown).has(spacing_too)
+}
