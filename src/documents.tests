@@ -211,3 +211,48 @@ test "odd spacing is told beside a comma or another order" {
   (full, shown) = each(("Ana Roy", "Ana,   Roy"), ("Ana Roy", "Roy  Ana"), ("Ana  Roy", "Roy Ana"))
   expect explained(full, shown).has(spacing_too)
 }
+
+table Gap    | text: Str | is_odd: Bool {
+  space      | " "       | false
+  nothing    | ""        | false
+  two_spaces | "  "      | true
+  no_break   | "\u{a0}"  | true
+}
+
+// What comes after a word in the name and on the document, and whether it ends a part.
+data Seam { ours: Gap, theirs: Gap, ends_part: Bool }
+
+type Seams = List<Seam> where 1 <= it.size <= 3
+
+fn with_gaps(words: [Known], gaps: [Str], comma: Str = "") -> Text {
+  var text = copy words[0].text
+  for index, gap in gaps { text.add(comma + gap + words[index + 1].text) }
+  text
+}
+
+test "spacing is told just if it differs, wherever the name was split or joined" (seams: Seams) {
+  known = Known.all[..seams.size + 1]
+  var customer = named(with_gaps(known, seams.map(seam => seam.ours.text)))
+  for index, seam in seams {
+    if seam.ours is :nothing { split_after(edit customer, known[index].text) }
+  }
+
+  for index, seam in reverse seams {
+    if not seam.ends_part { customer.join_with_next(index) }
+  }
+
+  theirs = seams.map(seam => seam.theirs.text)
+  shown = with_gaps(known, theirs)
+  expect tells_spacing(customer, unicode.upper(shown))
+    == seams.any(seam => seam.ours != seam.theirs)
+
+  // Odd spacing that only one of them has is told in any order, and with commas.
+  if seams.any(seam => seam.ours.is_odd) != seams.any(seam => seam.theirs.is_odd) {
+    expect tells_spacing(customer, with_gaps(known.reversed(), theirs))
+    expect tells_spacing(customer, with_gaps(known, theirs, ","))
+  }
+}
+
+fn tells_spacing(customer: Name, shown: Str) -> Bool {
+  differences(customer, shown, tables()).any(line => line.contains("spacing"))
+}
