@@ -17,6 +17,7 @@ pub fn differences(name: Name, shown: Str, tables: Tables) -> List<Text> {
 
 fn explain(name: Name, shown: Str, tables: Tables) -> List<Text> {
   parts = name.written_parts()
+  ranges = name.ranges_of(parts)
   words = matching.words_of(shown)
   matches = matching.find(parts, matching.ways_to_spell(name, parts, tables), words)
   is_in_capitals = shown.chars.any(unicode.is_upper)
@@ -25,7 +26,7 @@ fn explain(name: Name, shown: Str, tables: Tables) -> List<Text> {
 
   var sentences = List<Text>()
   for found in matches {
-    ours = text_of(parts[found.part..found.part_end])
+    ours = name.full[ranges[found.part].0..ranges[found.part_end - 1].1]
     theirs = shown[words[found.word].start..words[found.word_end - 1].end]
     sentences.append(explain_match(found, ours, theirs, is_in_capitals))
   }
@@ -49,6 +50,7 @@ fn explain(name: Name, shown: Str, tables: Tables) -> List<Text> {
   if is_in_capitals { sentences.push("It's written in capitals.") }
   if not sentences.is_empty()
       and (margins(shown) != margins(name.full)
+        or odd_gaps(shown) != odd_gaps(name.full)
         or is_composed(shown) != is_composed(name.full)
         or has_other_gap(name, parts, shown, words, matches)) {
     sentences.push(spacing_too)
@@ -64,34 +66,30 @@ fn margins(text: Str) -> (Str, Str) {
   )
 }
 
+// Each run of spaces that's anything but one plain space.
+fn odd_gaps(text: Str) -> List<Str> {
+  unicode.split_where(text, char => not char.is_space()).filter(gap => gap is not "" | " ")
+}
+
 fn is_composed(text: Str) -> Bool { unicode.nfc(text) == text }
 
 // Whether two parts that are next to each other in both have other spaces between them. Punctuation
 // that takes the place of a space has been told of already.
 fn has_other_gap(name: Name, parts: [Part], shown: Str, words: [Word], matches: [Match]) -> Bool {
-  spaces = name.spaces_before(parts)
+  ranges = name.ranges_of(parts)
   for index in 1..matches.size {
     (first, second) = (matches[index - 1], matches[index])
     if first.part_end != second.part or first.word_end != second.word { continue }
     before = words[second.word - 1]
     their_ending = split_ending(shown[before.start..before.end]).1
+    our_gap = name.full[ranges[second.part - 1].1..ranges[second.part].0]
     if split_ending(parts[second.part - 1].text).1 == their_ending
-        and spaces[second.part] != shown[before.end..words[second.word].start] {
+        and our_gap != shown[before.end..words[second.word].start] {
       return true
     }
   }
 
   false
-}
-
-fn text_of(parts: [Part]) -> Text {
-  var text = ""
-  for index, part in parts {
-    if index > 0 and parts[index - 1].cut_before(part) is none { text.add(" ") }
-    text.add(part.text)
-  }
-
-  text
 }
 
 fn explain_match(found: Match, part: Str, words: Str, is_in_capitals: Bool) -> List<Text> {

@@ -171,16 +171,18 @@ pub fn Name.written_parts(self) -> List<Part> {
   ordered
 }
 
-// The spaces that the full name has before each of these, which are in its order.
-pub fn Name.spaces_before(self, parts: [Part]) -> List<Str> {
-  before_letters = unicode.split_where(@full, char => not char.is_space())
-  var spaces = List<Str>(), at = 0
+// Where each of these begins and ends in the full name. They have to be in its order.
+pub fn Name.ranges_of(self, parts: [Part]) -> List<(Size, Size)> {
+  all = unicode.char_indices(@full).filter(((_, char)) => not char.is_space())
+  var ranges = List<(Size, Size)>(), at = 0
   for part in parts {
-    spaces.push(before_letters[at])
+    start = all[at].0
     at += letters(part.text).size
+    (last, char) = all[at - 1]
+    ranges.push((start, last + char.utf8_size()))
   }
 
-  spaces
+  ranges
 }
 
 fn letters(text: Str) -> List<Char> { text.char_list().filter(char => not char.is_space()) }
