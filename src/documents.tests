@@ -256,3 +256,10 @@ test "spacing is told just if it differs, wherever the name was split or joined"
 fn tells_spacing(customer: Name, shown: Str) -> Bool {
   differences(customer, shown, tables()).any(line => line.contains("spacing"))
 }
+
+test "a name that has a word twice isn't said to be in another order when it isn't" {
+  expect explained("Mohamed Ahmed Mohamed", "M Ahmed Mohamed")
+    == ["“Mohamed” is only the initial “M”."]
+  expect explained("Ali Hassan Ali", "Hassan Ali") == ["“Ali” doesn't appear."]
+  expect explained("Ali Hassan Ali", "Hassan Ali Ali") == [reordered]
+}
