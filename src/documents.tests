@@ -263,3 +263,32 @@ test "a name that has a word twice isn't said to be in another order when it isn
   expect explained("Ali Hassan Ali", "Hassan Ali") == ["“Ali” doesn't appear."]
   expect explained("Ali Hassan Ali", "Hassan Ali Ali") == [reordered]
 }
+
+type Drawn = List<Known> where 1 <= it.size <= 5
+
+test "another order is told just if the document can't be read in the name's" (
+  ours: Drawn,
+  fates: List<Fate>,
+  moves: List<u8>,
+) {
+  var theirs = List<(Known, Str)>()
+  for index, word in ours {
+    match fates.get(index) else :kept {
+      :kept => theirs.push((word, word.text))
+      :respelled => theirs.push((word, word.respelled))
+      :initial => theirs.push((word, word.initial))
+      :missing => {}
+    }
+  }
+
+  for at in moves.first_items(min(1, theirs.size)) { theirs.swap(0, at % theirs.size) }
+
+  var unread = theirs.map(each => each.0)
+  for word in ours {
+    if unread.first() == word { _ = unread.remove(0) }
+  }
+
+  lines = explained(ours.map(word => word.text).join(" "), theirs.map(each => each.1).join(" "))
+  expect lines.has(reordered) == not unread.is_empty()
+  expect lines.count(line => line.ends_with("doesn't appear.")) == ours.size - theirs.size
+}
