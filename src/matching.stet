@@ -97,7 +97,28 @@ pub fn find(parts: [Part], ways: [Way], words: [Word]) -> List<Match> {
     way.keys[part].starts_with(words[word].key) and words[word].key.char_count() == 1
   })))
 
-  search.matches.sorted_by(found => found.part)
+  in_order = search.matches.sorted_by(found => found.part)
+  if in_order.map(found => found.word).is_sorted() { return in_order }
+  read_in_order(search.matches, parts) else in_order
+}
+
+// A word may have been matched to the wrong one of two parts that read the same. This gives the
+// matches to whichever of those keep the name's order, if any do.
+fn read_in_order(matches: [Match], parts: [Part]) -> List<Match>? {
+  texts = parts.map(part => part.text)
+  var moved = List<Match>(), at = 0
+  for found in matches.sorted_by(each => each.word) {
+    ours = texts[found.part..found.part_end]
+    while texts[at..].first_items(ours.size) != ours {
+      if at == texts.size { return none }
+      at += 1
+    }
+
+    moved.push(Match { ..found, part: at, part_end: at + ours.size })
+    at += ours.size
+  }
+
+  moved
 }
 
 fn Search.add_each(edit self, attempt: fn(Search, Size, Size) -> Match?) {
