@@ -27,13 +27,13 @@ fn keys_of(record: Record) -> Text {
   for part in record.name.parts { names.push(part.own_spelling) }
   for each in record.documents { names.push(each.document.shown) }
   for version in record.versions { names.push(version.text) }
-  names.map(each => matching.key_of(each)).join(" ")
+  names.map(each => matching.bare_letters(each)).join(" ")
 }
 
 // The positions of the entries that have every word of the query, whatever its capitals, accents
 // and punctuation. One that can't be read might be the one that's wanted, so it's always found.
 pub fn search(entries: [Entry], query: Str) -> List<Size> {
-  keys = unicode.words(query).map(word => matching.key_of(word))
+  keys = unicode.words(query).map(word => matching.bare_letters(word))
   var found = List<Size>()
   for index, entry in entries {
     if entry.full is none or keys.all(key => entry.keys.contains(key)) { found.push(index) }

@@ -55,8 +55,13 @@ pub fn is_spelling(char: Char) -> Bool {
 
 // Two texts have the same key if they differ only in capitals, accents, spaces and punctuation.
 pub fn key_of(text: Str) -> Text {
-  kept = unicode.fold_simple(without_accents(text)).char_list().filter(is_spelling)
-  if kept.is_empty() { text } else { Text.from_chars(kept) }
+  key = bare_letters(text)
+  if key.is_empty() { text } else { key }
+}
+
+// The text with no capitals, accents, spaces or punctuation, which may leave nothing.
+pub fn bare_letters(text: Str) -> Text {
+  Text.from_chars(unicode.fold_simple(without_accents(text)).char_list().filter(is_spelling))
 }
 
 // The likeliest ways come first. A document may follow any table, and not just the customer's.
