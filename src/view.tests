@@ -285,3 +285,8 @@ test "whichever saves fail, a record on the disk never changes, and a retry adds
     is_on_disk = attempt.good_syncs == 1
   }
 }
+
+test "the next customer's name goes in the full name after a form is discarded" {
+  app = after_typing("Ana\rHi\x0eySukarno")
+  expect app.typed_name == "Sukarno" and app.form.name.greeting.is_empty()
+}
