@@ -290,3 +290,12 @@ test "the next customer's name goes in the full name after a form is discarded" 
   app = after_typing("Ana\rHi\x0eySukarno")
   expect app.typed_name == "Sukarno" and app.form.name.greeting.is_empty()
 }
+
+test "whenever the form asks for a name, that's where the next keys go" {
+  _ = storage.open("data")
+  pages: List<Text> = ["", "\r", "\r\r", "\r\r3", "\r\r4", "\r\r5", "\r\r6"]
+  discarded = pages.map(keys => "Ana{keys}\x0ey")
+  refused: List<Text> = ["\r\r", "\rHi\r", "\x1bOQ", "\r\x1bOQ"]
+  keys = each(discarded + refused + ["Ana\r\r{all_accepted}s"])
+  expect after_typing("{keys}Sukarno").typed_name == "Sukarno"
+}
