@@ -80,21 +80,27 @@ fn page_bar(current: Page) {
   ui.styled_text(runs, wraps: false)
 }
 
+// If that ends on the Name page, as it does with no name yet, the cursor is in the full name.
+fn go_to(edit app: App, page: Page, folder: Path) {
+  app.go_to(page, folder)
+  ui.focus(full_name_title)
+}
+
 // Digits and arrows do as well as function keys, except in a text field.
 fn page_keys(edit app: App, folder: Path) {
   for index, page in Page.all {
     number = u8(index + 1)
-    if ui.is_pressed(:function(number)) { app.go_to(page, folder) }
-    if ui.is_pressed(:char(Char('0' + number))) { app.go_to(page, folder) }
+    if ui.is_pressed(:function(number)) { go_to(edit app, page, folder) }
+    if ui.is_pressed(:char(Char('0' + number))) { go_to(edit app, page, folder) }
   }
 
   if Page.all.get(Int(app.page) + 1) is some(next) and ui.is_pressed(:right, help: "next page") {
-    app.go_to(next, folder)
+    go_to(edit app, next, folder)
   }
 
   if Page.all.get(Int(app.page) - 1) is some(previous) {
-    if ui.is_pressed(:left) { app.go_to(previous, folder) }
-    if ui.is_pressed(:escape) { app.go_to(previous, folder) }
+    if ui.is_pressed(:left) { go_to(edit app, previous, folder) }
+    if ui.is_pressed(:escape) { go_to(edit app, previous, folder) }
   }
 }
 
@@ -111,6 +117,7 @@ fn discard_dialog(edit state: App, then_quit: Bool) {
     ui.text(if then_quit { "Discard it and quit?" } else { "Discard it and start a new one?" })
     if ui.is_pressed(:char('y'), help: "discard") {
       app.start_again()
+      ui.focus(full_name_title)
       if then_quit { ui.quit() }
     }
 

@@ -1,6 +1,7 @@
 // The pages for the full name and for its parts.
 part of view
 
+const full_name_title = "Full name"
 const greeting_title = "Preferred greeting"
 
 fn name_page(edit app: App, folder: Path) {
@@ -12,9 +13,9 @@ fn name_page(edit app: App, folder: Path) {
     ),
   )
 
-  if field("Full name", edit app.typed_name, "One name is enough") { ui.focus(greeting_title) }
+  if field(full_name_title, edit app.typed_name, "One name is enough") { ui.focus(greeting_title) }
   if field(greeting_title, edit app.form.name.greeting, "Leave it empty to use the full name") {
-    app.go_to(:parts, folder)
+    go_to(edit app, :parts, folder)
   }
 }
 
