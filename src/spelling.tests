@@ -126,3 +126,8 @@ test "a word is spelled as a plain model of the tables spells it" (
   in_capitals = branch.spell(word.map(letter => letter.capital).join(""), "Own", card())
   expect in_capitals.replace("Ю", "ю") == on_card
 }
+
+test "a name in capitals stays in capitals, though ß has none" {
+  expect tables().spell("WEIß", general, statement()) == "WEISS"
+  expect tables().spell("Weiß", general, statement()) == "Weiss"
+}
