@@ -131,3 +131,24 @@ test "a name in capitals stays in capitals, though ß has none" {
   expect tables().spell("WEIß", general, statement()) == "WEISS"
   expect tables().spell("Weiß", general, statement()) == "Weiss"
 }
+
+// The last two have no capital.
+table Lacking | text: Str {
+  plain       | "a"
+  cyrillic    | "ю"
+  thorn       | "þ"
+  sharp       | "ß"
+  hyphen      | "-"
+}
+
+test "a word in capitals is spelled as the same word in small letters is, but in capitals" (
+  drawn: List<Lacking>,
+) {
+  var branch = tables()
+  branch.apply(:set_entry("Russian", "-ю", " yu"))
+  small = "aю" + drawn.first_items(5).map(letter => letter.text).join("")
+  capitals = Text.from_chars(small.char_list().map(unicode.upper_char))
+  spelled = branch.spell(small, "Russian", statement())
+  expect spelled == spelled.lower_ascii()
+  expect branch.spell(capitals, "Russian", statement()) == spelled.upper_ascii()
+}
