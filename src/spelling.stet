@@ -178,7 +178,10 @@ fn respell(chars: [Char], entries: Table, format: Format) -> List<Char> {
 
   if chars.all(char => can_write(char, format)) { return copy chars }
   longest = entries.map((letters, _) => letters.char_count()).max() else return copy chars
-  is_all_capitals = chars.count(unicode.is_upper) > 1 and not chars.any(unicode.is_lower)
+
+  // A word in capitals may have a letter that has none, such as ß.
+  is_all_capitals =
+    chars.count(unicode.is_upper) > 1 and chars.all(char => unicode.upper_char(char) == char)
   var out = List<Char>(), at = 0
   spec var steps = Steps { all: [] }
   while at < chars.size {
@@ -204,7 +207,7 @@ fn with_capitals(spelling: Str, is_capital: Bool, is_all_capitals: Bool) -> List
 
   var written = spelling.char_list()
   for index in 0..written.size {
-    if is_capital and (index == 0 or is_all_capitals) {
+    if is_all_capitals or (is_capital and index == 0) {
       written[index] = unicode.upper_char(written[index])
     }
   }
