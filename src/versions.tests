@@ -727,3 +727,9 @@ test "halves that read like two other words get a space, which is told in any fo
     expect derive(customer, format, tables()).differences.any(line => line.contains("he spacing"))
   }
 }
+
+test "a typed form that can't be spelled is what's said to have no spelling" {
+  var customer = named("Ana")
+  customer.choose(0, "Card", :written("Ana2"))
+  expect text_for(customer, card()) fails Obstacle.no_spelling("Ana2")
+}
