@@ -733,3 +733,16 @@ test "a typed form that can't be spelled is what's said to have no spelling" {
   customer.choose(0, "Card", :written("Ana2"))
   expect text_for(customer, card()) fails Obstacle.no_spelling("Ana2")
 }
+
+test "what's said to have no spelling would have none as a name by itself" {
+  texts: List<Text> = ["Ana", "Zoë", "王", "Ana2", "'"]
+  var customer = named(each(texts))
+  customer.set_own_spelling(0, each(texts + [""]))
+  choices: List<Choice?> = [none, some(:initial)]
+  customer.choose(0, "Older system", each(choices + texts.map(text => some(Choice.written(text)))))
+  _ = text_for(customer, older_system()) catch e {
+    :no_spelling(blamed) = e else panic("it's short, and isn't left out")
+    expect text_for(named(blamed), older_system()) fails Obstacle.no_spelling(_)
+    return
+  }
+}
