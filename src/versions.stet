@@ -250,7 +250,8 @@ fn slot_for(part: Part, language: Str, format: Format, tables: Tables) -> Slot {
 
   // A part is never dropped for want of a spelling, even if it isn't essential.
   if word.is_empty() or not word.all(char => format.allows(char)) {
-    fail Obstacle.no_spelling(part.bare_text())
+    source = if choice is some(:written(text)) { text } else { part.other_spelling() }
+    fail Obstacle.no_spelling(source)
   }
 
   initial = initial_of(word)
