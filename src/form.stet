@@ -60,6 +60,9 @@ pub fn Form.version_row(self, format: Format, tables: Tables) -> Row {
     item is :version(version) and version.format == format and @has_version(version, tables)
   }
 
+  // The form holds back no version that can be derived.
+  claim if versions.derive(@name, format, tables) returns _ { result is :ready(_) }
+
   version = versions.derive(@name, format, tables) catch obstacle {
     return :blocked(format, obstacle)
   }
@@ -85,6 +88,7 @@ fn Form.details(self) -> Item {
 
 pub fn Form.compare(self, document: Document, tables: Tables) -> Comparison {
   claim result.document == document
+  claim result.differences == documents.differences(@name, document.shown, tables)
   claim result.differences.is_empty() == (document.shown == @name.full)
 
   Comparison { document, differences: documents.differences(@name, document.shown, tables) }

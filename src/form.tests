@@ -31,6 +31,21 @@ test "the note has every difference that was accepted" {
   ]
 }
 
+test "the note has each of a document's differences" {
+  var customer = Form {
+    name: named("Ana Eva Roy"),
+    documents: [Document { title: "Licence", shown: "Roy A" }],
+  }
+
+  accept_all(edit customer)
+  expect customer.finish(setup()).accepted_differences.filter(line => line.starts_with("Licence"))
+    == [
+      "Licence: “Ana” is only the initial “A”.",
+      "Licence: “Eva” doesn't appear.",
+      "Licence: The parts are in a different order from the full name.",
+    ]
+}
+
 test "there's no record while any one item isn't accepted" {
   var customer = accepted_form()
   index = each(0..6)
