@@ -718,11 +718,12 @@ test "two words stay apart, even if they run together elsewhere in the name" {
   expect customer.parts[0].text == "Jo Ann"
 }
 
-test "halves that read like two other words get a space, which is told in any format" {
+test "halves that read like two other words get a space, which is told in any order" {
   var customer = named("Ann Jo JoAnn")
   customer.set_role(1, :family)
   customer.split(2, 2)
   expect text_for(customer, older_system()) == "JO ANN JO ANN"
+  for _ in 0..each(0..3) { customer.swap_with_next(each(0..3)) }
   for format in all_formats() {
     expect derive(customer, format, tables()).differences.any(line => line.contains("he spacing"))
   }
