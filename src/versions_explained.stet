@@ -20,7 +20,7 @@ fn explain(text: Str, layout: Layout, slots: [Slot], name: Name, format: Format)
 
   if differences.is_empty() {
     if text != name.full { differences.push(only_spacing) }
-  } else if name.has_other_spacing(layout.parts) or name.has_other_spacing(name.parts) {
+  } else if name.has_other_spacing(layout.parts) or name.has_other_spacing(name.written_parts()) {
     differences.push(spacing_too)
   }
 
