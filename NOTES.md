@@ -4,9 +4,21 @@
 - **Does rule 8 cover a part that already has a choice or an own spelling?** We take those as
   something else that changed. A split drops the choices, since the customer made them for the whole
   part and not for an essential half (rule 4). An own spelling is divided if its hyphens match, but
-  each share is then used only where its half can't be written.
+  each share is then used only where its half can't be written. So Müller-Smith, spelled
+  Mueller-Smyth, is MUELLER-SMITH on a card once it's split. We could use the whole spelling if
+  either half needs it.
 - **What of a half that's spelled as nothing,** such as a lone soft sign? Rule 4 outranks rule 8, so
   the version waits for the customer, though it didn't before the split.
+- **Should a title or suffix be treated like a name?** It is, so III may be shortened to I, and an
+  essential Dr. counts as the part that stays whole, which allows DR. V. The customer is told of
+  both. We could write a title whole or not at all, and always keep a name whole beside it.
+- **Should a name be refused for spaces that it isn't written with?** Room is kept for one between
+  each two parts, so a word of 21 letters no longer fits a card once it's split. We could count just
+  what's written.
+- **Should an invisible mark that's pasted beside a space be a part?** It is, and each version waits
+  until staff delete it, join it or leave it out. We could attach it to the next word.
+- **Should removing a table's entry ask first?** Delete removes it for the whole branch at once, with
+  no undo.
 
 ## Rules that must always hold
 1. My full name is kept exactly as I entered it.
@@ -57,7 +69,8 @@
   left out. If no other part is sure to be there, the first in that order is treated as essential.
 - Spacing, and the way that accents are stored, is a difference even beside others. So is a space
   that a version puts between two parts that run together in the full name, as in WANG XIUYING.
-- A document's order is judged by the full name, however its parts were moved or joined.
+- A document's order is judged by the full name, however its parts were moved or joined. A repeated
+  word is read as whichever of them keeps the order.
 - A choice holds for one part in one format.
 - If a row changes after it's accepted, it has to be accepted again.
 - A saved record is never changed or removed. A correction is a new record. A save that's said to
@@ -65,7 +78,7 @@
   saving, and if the form was changed meanwhile there are two records.
 - Only the user who runs the program can read the records. Their ids and times are in UTC.
 - A form that isn't saved is kept nowhere. Quitting asks first, but a signal or a second Ctrl-C
-  doesn't.
+  doesn't. The first Ctrl-C drops what's being typed in a dialog.
 - An edit to a spelling table is saved at once. Other terminals see it when they next start or edit
   a table. Formats are read only at the start.
 - A damaged formats.json or spelling.json stops the program from starting, and is left as it is. A

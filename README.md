@@ -49,22 +49,27 @@ Several terminals may share it. The first start fills it from defaults/.
 **Proved**, for every call that returns:
 - Setting the full name stores exactly that text. Editing its parts leaves it alone, and a record
   has the form's name unchanged.
-- No retyping, split or join turns an essential part into one that may be shortened. A split or a
-  join changes only spaces in the parts' text. A choice is stored for just its part and its format.
+- No split or join turns an essential part into one that may be shortened, and either changes only
+  spaces in the parts' text. A choice is stored for just its part and its format.
+- After the full name is retyped, each part is essential or has the settings of an earlier part with
+  the same text. That it's the right one, when a word is repeated, is only tested.
 - Every version is within its format's length and characters.
 - A version is the name's parts, once each and in order, with family names first if the format asks
   for that. Between two words there's only a space, or what's written for the hyphen that they were
-  split at, or nothing if the full name has the two run together.
+  split at, or nothing if their letters run together somewhere in the full name. Two of the full
+  name's own words never run together.
 - Each choice is obeyed. An essential part with no choice has a word of its own, in full, though two
   such halves may be spelled as one word. At least one part is whole, or as the customer chose.
-- If a name can be spelled and fits with spaces between its parts, it has a version, and the form
-  shortens nothing. So one name is enough. This leaves out a name that's split at a hyphen.
+- If a name can be spelled and fits with spaces between its parts, the review has a version of it,
+  and the form shortens nothing. So one name is enough. This leaves out a name that's split at a
+  hyphen.
 - A part is respelled only if the format can't write it. Respelling changes a letter only by a
   table's entry, by putting it in capitals, or by dropping an accent or an invisible mark.
 - A version's differences name each part that's changed, and say what's written for it. They tell of
-  each hyphen at a split that's changed or left out, each space between two parts that only appear
-  run together in the full name, another order, capitals, and the full name's own odd spacing.
+  each hyphen at a split that's changed or left out, each space between two pieces of a word that only
+  appear run together, another order, capitals, and the full name's own odd spacing.
 - A version or a document that isn't exactly the full name has at least one difference.
+- The review has all the differences that were found in each document.
 - A record is made if every row of the review is accepted, and only then. It has those documents and
   versions, and its note is exactly their differences, each after its title.
 - Saving writes such a record and no other, by one write of a private file that holds it and its
@@ -89,7 +94,9 @@ is refused. A saved version is checked against its format when it's read.
   includes its spacing when a name has the same words both apart and run together.
 - That a document's differences are complete and rightly worded. Matching its words to the parts is
   a best guess, for staff to read. It doesn't establish anyone's identity.
-- That each record gets a file of its own, that a crash or a failing disk leaves one whole record or
-  none, and that two terminals can save records and edit tables at once.
+- That each record gets a file of its own, even after a save that failed, that a crash or a failing
+  disk leaves one whole record or none, and that two terminals can save records and edit tables at
+  once.
+- That a search finds a record by any name that it holds.
 
 NOTES.md has the open questions and the smaller rules.

@@ -118,7 +118,7 @@ pub spec fn is_as_asked(
   may_stand_for(word, Part { ..part, is_essential: true }, language, format, tables)
 }
 
-// Even if no part is essential, only the customer can reduce the name to its initials.
+// Even if no part is essential, one is written whole or as the customer chose.
 pub spec fn keeps_a_name(layout: Layout, name: Name, format: Format, tables: Tables) -> Bool {
   any at, part in layout.parts {
     layout.words.get(at) is some(word)

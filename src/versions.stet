@@ -272,7 +272,7 @@ fn initial_of(word: [Char]) -> Word {
   copy rest.first_items(unicode.first_graphemes(Text.from_chars(rest), 1).char_count())
 }
 
-// Even if every part may be shortened, only the customer can reduce a name to its initials.
+// Even if every part may be shortened, one is written whole or as the customer chose.
 fn keep_one_whole(edit slots: List<Slot>) {
   claim slots.size == (old slots).size
   claim every i, slot in old slots {
