@@ -20,11 +20,18 @@ fn explain(text: Str, layout: Layout, slots: [Slot], name: Name, format: Format)
 
   if differences.is_empty() {
     if text != name.full { differences.push(only_spacing) }
-  } else if name.has_other_spacing(layout.parts) or name.has_other_spacing(name.written_parts()) {
+  } else if loses_spacing(name, layout.parts) {
     differences.push(spacing_too)
   }
 
   differences
+}
+
+// Another order mustn't hide spacing that would be lost in the full name's own.
+fn loses_spacing(name: Name, parts: [Part]) -> Bool {
+  claim if spelling.tidy(name.full) != name.full { result }
+
+  name.has_other_spacing(parts) or name.has_other_spacing(name.written_parts())
 }
 
 spec fn leaves_out_as_chosen(layout: Layout, format: Format) -> Bool {
