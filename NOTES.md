@@ -1,20 +1,9 @@
 # Notes
 
 ## Open questions about the spec
-- **Does rule 8 cover a part that already has a choice or an own spelling?** We take those as
-  something else that changed. A split drops the choices, since the customer made them for the whole
-  part and not for an essential half (rule 4). An own spelling is divided if its hyphens match, but
-  each share is then used only where its half can't be written. So Müller-Smith, spelled
-  Mueller-Smyth, is MUELLER-SMITH on a card once it's split. We could use the whole spelling if
-  either half needs it.
-- **What of a half that's spelled as nothing,** such as a lone soft sign? Rule 4 outranks rule 8, so
-  the version waits for the customer, though it didn't before the split.
 - **Should a title or suffix be treated like a name?** It is, so III may be shortened to I, and an
   essential Dr. counts as the part that stays whole, which allows DR. V. The customer is told of
   both. We could write a title whole or not at all, and always keep a name whole beside it.
-- **Should a name be refused for spaces that it isn't written with?** Room is kept for one between
-  each two parts, so a word of 21 letters no longer fits a card once it's split. We could count just
-  what's written.
 - **Should an invisible mark that's pasted beside a space be a part?** It is, and each version waits
   until staff delete it, join it or leave it out. We could attach it to the next word.
 - **Should removing a table's entry ask first?** Delete removes it for the whole branch at once, with
@@ -29,7 +18,8 @@
 6. Wherever a document or a version differs from my full name, I'm told, and it's in the note.
 7. My record and its note are saved together or not at all, and saving mine harms nobody else's.
 8. Splitting my name at its hyphen, with both halves essential and nothing else changed, changes the
-   text of no version.
+   text of no version. A choice or an own spelling for that part counts as something else that
+   changed. Rule 4 outranks this one, so a version waits for me if a half is spelled as nothing.
 
 ## Other rules
 - Respelling isn't shortening, so it can happen to an essential part, even if it drops a letter, as
@@ -44,7 +34,8 @@
   parts were moved. So does a half, unless only the spacing has changed.
 - A joined part is essential if either half was. Joining or splitting drops the customer's choices
   for those parts. Splitting drops their own spelling, unless it's at a hyphen and the spelling has
-  as many hyphens as the part. Then each half gets its share.
+  as many hyphens as the part. Then each half gets its share, which is used only where that half
+  can't be written.
 - A pasted line break becomes a space, or is dropped if it's at the end.
 - A part is respelled only if the format can't write it. That starts from the customer's own
   spelling, if there is one, and uses their table, then the General table, and then drops accents

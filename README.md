@@ -35,6 +35,10 @@ Then press `4` to review, `a` five times to accept, and `s` to save.
 To say that one half of a double name may be shortened, split it at its hyphen with `x`.
 `Elizabeth Smith-Robertson` can then be `ELIZABETH SMITH-R` on a card.
 
+If a word is split anywhere but at a hyphen, room is kept for a space between its pieces, even where
+none is written. So a word of 21 letters no longer fits a card once it's split. Joining the pieces
+again with `j` wins the room back.
+
 ## The folder
 Several terminals may share it. The first start fills it from defaults/.
 

@@ -747,3 +747,11 @@ test "what's said to have no spelling would have none as a name by itself" {
     return
   }
 }
+
+test "a split word takes room for a space, until it's joined again" {
+  var customer = named("Venkatanarasimharajuv")
+  split_after(edit customer, "Venkata")
+  expect text_for(customer, card()) fails Obstacle.too_long(1)
+  customer.join_with_next(0)
+  expect text_for(customer, card()) == "VENKATANARASIMHARAJUV"
+}
