@@ -228,6 +228,20 @@ test "an older record opens with the versions that were accepted then" with scen
   })
 }
 
+// It was saved when an invisible mark could be a part, and the form could cut III to I.
+const record_with_blank_part: [u8] = embed "../test/samples/record_with_blank_part.json"
+
+test "an older record keeps its blank part and its suffix's initial" with scenarios {
+  with_branch(() => {
+    write_file("data/records/older.json", record_with_blank_part)
+    app = start()
+    press(app, "\x1b[17~", "Wood III")
+    press(app, "\r", "Older system: WOOD CHRISTOPHER I ")
+    expect screen(app).contains("4. III: title or suffix")
+    expect read_file("data/records/older.json") == record_with_blank_part.utf8()
+  })
+}
+
 test "a name that's split at its hyphen is saved, and opens again" with scenarios {
   with_branch(() => {
     app = start()
