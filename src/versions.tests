@@ -755,3 +755,35 @@ test "a split word takes room for a space, until it's joined again" {
   customer.join_with_next(0)
   expect text_for(customer, card()) == "VENKATANARASIMHARAJUV"
 }
+
+// Each part's role, and whether it's essential.
+fn described(full: Str, parts: [(Role, Bool)]) -> Name {
+  var customer = named(full)
+  for index, (role, is_essential) in parts {
+    customer.set_role(index, role)
+    customer.set_essential(index, is_essential)
+  }
+
+  customer
+}
+
+test "a title doesn't push out the only name, unless the customer chooses that" {
+  doctor = described("Dr. Venkatanarasimharaju", [(:other, true), (:unstated, false)])
+  expect text_for(doctor, card()) fails Obstacle.too_long(3)
+  expect text_for(doctor, older_system()) fails Obstacle.too_long(5)
+
+  var untitled = copy doctor, shortened = copy doctor
+  untitled.choose(0, "Card", :left_out)
+  expect text_for(untitled, card()) == "VENKATANARASIMHARAJU"
+  shortened.choose(1, "Card", :initial)
+  expect text_for(shortened, card()) == "DR. V"
+}
+
+test "beside a title, the name that gets its room first is kept whole" {
+  var doctor =
+    described("Dr. Priya Venkatanarasimhan", [(:other, true), (:given, false), (:family, false)])
+  expect text_for(doctor, card()) == "DR. VENKATANARASIMHAN"
+  expect text_for(doctor, older_system()) fails Obstacle.too_long(2)
+  doctor.choose(0, "Older system", :left_out)
+  expect text_for(doctor, older_system()) == "VENKATANARASIMHAN"
+}
