@@ -72,6 +72,7 @@ pub spec fn is_rejoined(whole: Part, first: Part, second: Part, format: Format) 
     and is_untouched(whole, format)
     and (any cut in second.cuts { are_halves(first, cut) })
     and whole.text == first.text + second.text
+    and (whole.role is :other) == (first.role is :other and second.role is :other)
     and every cut in whole.cuts {
       first.cuts.has(cut) or any earlier in second.cuts { cut.is_moved(earlier, first.text.size) }
     }
@@ -118,13 +119,19 @@ pub spec fn is_as_asked(
   may_stand_for(word, Part { ..part, is_essential: true }, language, format, tables)
 }
 
-// Even if no part is essential, one is written whole or as the customer chose.
+// Even if no part is essential, one is written whole or as the customer chose. A title or suffix
+// will do only if the customer has left out everything else.
 pub spec fn keeps_a_name(layout: Layout, name: Name, format: Format, tables: Tables) -> Bool {
   any at, part in layout.parts {
     layout.words.get(at) is some(word)
       and word.size > 0
       and is_as_asked(word, part, name.language, format, tables)
+      and (part.role is not :other or has_only_titles(layout.parts, format))
   }
+}
+
+spec fn has_only_titles(parts: [Part], format: Format) -> Bool {
+  every part in parts { part.role is :other or part.choices.get(format.title) is some(:left_out) }
 }
 
 // These words are the parts as they were asked for, the format can write them, and they fit with

@@ -59,8 +59,9 @@ test "the customer can keep a part whole that would have been shortened" {
   expect text_for(customer, card()) == "FERNANDA GARCIA LOPEZ"
 }
 
+const tiers: List<List<Role>> = [[:family], [:given, :unstated], [:parental], [:middle], [:other]]
+
 test "parts get their room by role, and among equals in their order" {
-  tiers: List<List<Role>> = [[:family], [:given, :unstated], [:parental], [:middle], [:other]]
   (first, second) = (each(Role.all), each(Role.all))
   var customer = named("Ana Eva")
   for index, role in [first, second] {
@@ -786,4 +787,49 @@ test "beside a title, the name that gets its room first is kept whole" {
   expect text_for(doctor, older_system()) fails Obstacle.too_long(2)
   doctor.choose(0, "Older system", :left_out)
   expect text_for(doctor, older_system()) == "VENKATANARASIMHAN"
+}
+
+// What a card can't do without: whatever is essential or chosen, and a name if there's one left.
+fn least_card(halves: [Half]) -> Text {
+  var wanted = halves.filter(half => half.pick is not :left_out)
+  wanted.sort_by(half => tiers.find_where(tier => tier.has(half.role)) else panic("no tier"))
+  var sure = wanted.filter(half => half.is_essential or half.pick is not :no_choice)
+  if wanted.first() is some(first)
+      and sure.all(half => half.role is :other)
+      and (sure.is_empty() or first.role is not :other) {
+    sure.push(first)
+  }
+
+  sure.map(half => forms_of(half)[0]).join(" ")
+}
+
+test "a card waits just if it has no room for a name beside what's essential or chosen" (
+  drawn: Halves,
+  titles: u8,
+) {
+  // About half of the parts are titles.
+  var halves = copy drawn[..]
+  for index in 0..halves.size {
+    if ((titles >> index) & 1) == 1 { halves[index].role = :other }
+  }
+
+  customer = split_at_hyphens(halves, [])
+  least = least_card(halves).size
+  if least > 0 {
+    expect text_for(customer, Format { ..card(), max_length: least }).size == least
+  }
+
+  if least > 1 {
+    expect text_for(customer, Format { ..card(), max_length: least - 1 }) fails Obstacle.too_long(1)
+  }
+}
+
+test "a name that's hyphenated to a title is still sure to be there" {
+  (first, second) = each((Role.unstated, Role.other), (Role.other, Role.family))
+  var customer = named("Venkatanarasimharaju Ali-Bey")
+  split_after(edit customer, "Ali")
+  customer.set_essential(0, false)
+  customer.set_role(1, first)
+  customer.set_role(2, second)
+  expect text_for(customer, card()) == "V ALI-BEY"
 }
