@@ -57,7 +57,10 @@
   until the customer has made a choice for either half, and then has a space.
 - Parts that may be shortened get room in this order: family names, given names and those with no
   role, a parent's name, middle names, titles. Each is whole if it fits, or else an initial, or else
-  left out. If no other part is sure to be there, the first in that order is treated as essential.
+  left out.
+- If nothing but titles and suffixes is sure to be there, the first other part in that order is
+  treated as essential, so the version waits if it doesn't fit. One title stays in the same way only
+  if there's no other part, or the customer has left them all out.
 - Spacing, and the way that accents are stored, is a difference even beside others. So is a space
   that a version puts between two parts that run together in the full name, as in WANG XIUYING.
 - A document's order is judged by the full name, however its parts were moved or joined. A repeated

@@ -131,7 +131,9 @@ pub spec fn keeps_a_name(layout: Layout, name: Name, format: Format, tables: Tab
 }
 
 spec fn has_only_titles(parts: [Part], format: Format) -> Bool {
-  every part in parts { part.role is :other or part.choices.get(format.title) is some(:left_out) }
+  every part in parts {
+    part.role is :other or part.choices.get(format.title) is some(:left_out)
+  }
 }
 
 // These words are the parts as they were asked for, the format can write them, and they fit with

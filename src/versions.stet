@@ -55,7 +55,7 @@ pub fn derive(name: Name, format: Format, tables: Tables) -> Version {
 
   parts = parts_to_write(name, format, tables)
   var slots = slots_for(parts, name.language, format, tables)
-  keep_one_whole(edit slots)
+  keep_one_whole(edit slots, parts)
   prove every asked: List<Word> {
     if all_fit(asked, name, format, tables) {
       asked.size == slots.size
@@ -90,6 +90,10 @@ pub fn derive(name: Name, format: Format, tables: Tables) -> Version {
 
   prove every at in 0..layout.parts.size { may_come_before(layout, at, name, format, tables) }
   prove is_laid_out(text, layout, name, format, tables)
+  prove every at, part in layout.parts {
+    part.choices.get(format.title) is some(:left_out) or slots[at].whole.size > 0
+  }
+
   prove keeps_a_name(layout, name, format, tables)
 
   differences = explain(text, layout, slots, name, format)
@@ -147,7 +151,7 @@ fn parts_to_write(name: Name, format: Format, tables: Tables) -> List<Part> {
     stays = not part.cuts.is_empty() and stays_as_it_is(part, name.language, format, tables)
     last = parts.size - 1
     if stays and does_last_stay and parts[last].cut_before(part) is not none {
-      word = joined(parts[last], "", part)
+      word = rejoined(parts[last], part)
       prove is_rejoined(word, parts[last], part, format)
       parts[last] = word
     } else {
@@ -158,6 +162,14 @@ fn parts_to_write(name: Name, format: Format, tables: Tables) -> List<Part> {
   }
 
   parts
+}
+
+// The word counts as a name if either half does.
+fn rejoined(first: Part, second: Part) -> Part {
+  Part {
+    ..joined(first, "", second),
+    role: if first.role is :other { second.role } else { first.role },
+  }
 }
 
 // A half that's spelled as nothing is kept apart, so that it isn't lost without the customer's
@@ -272,21 +284,26 @@ fn initial_of(word: [Char]) -> Word {
   copy rest.first_items(unicode.first_graphemes(Text.from_chars(rest), 1).char_count())
 }
 
-// Even if every part may be shortened, one is written whole or as the customer chose.
-fn keep_one_whole(edit slots: List<Slot>) {
+// Even if every part may be shortened, one is written whole or as the customer chose. It's a title
+// or suffix only if there's nothing else to write.
+fn keep_one_whole(edit slots: List<Slot>, parts: [Part]) {
+  require parts.size == slots.size
   claim slots.size == (old slots).size
   claim every i, slot in old slots {
     slots[i] == slot or slots[i] == Slot { ..slot, is_fixed: true }
   }
 
-  claim if every slot in old slots { slot.is_fixed or slot.whole.size > 0 } {
-    (any slot in slots { slot.is_fixed and slot.whole.size > 0 })
-      or every slot in slots { slot.is_fixed and slot.whole.size == 0 }
+  claim (every slot in slots { slot.whole.size == 0 }) or any at, kept in slots {
+    kept.is_fixed
+      and kept.whole.size > 0
+      and (parts[at].role is not :other
+        or every i, slot in slots { parts[i].role is :other or slot.whole.size == 0 })
   }
 
-  if slots.any(slot => slot.is_fixed and not slot.whole.is_empty()) { return }
-  first = slots.find_min_by(slot => (slot.is_fixed, slot.rank)) else return
-  slots[first].is_fixed = true
+  wanted = List.filled_by(slots.size, at => Size(at)).filter(at => not slots[at].whole.is_empty())
+  surest = wanted.min_by(at => (parts[at].role is :other, not slots[at].is_fixed, slots[at].rank))
+    else return
+  slots[surest].is_fixed = true
 }
 
 // Parts that have no space between them in the full name get none here, if both are unchanged.

@@ -144,6 +144,17 @@ table Sample | text: Str       | on_card: Str {
 
 data Drawn { sample: Sample, role: Role, is_essential: Bool }
 
+fn Drawn.as_half(self) -> Half {
+  Half {
+    sample: @sample,
+    role: @role,
+    is_essential: @is_essential,
+    pick: :no_choice,
+    has_hyphen: false,
+    is_split_before_hyphen: false,
+  }
+}
+
 test "a card has the customer's parts in order, and nothing else" (drawn: List<Drawn>, room: u8) {
   parts = drawn.first_items(6)
   var customer = named(parts.map(part => part.sample.text).join(" "))
@@ -153,9 +164,9 @@ test "a card has the customer's parts in order, and nothing else" (drawn: List<D
   }
 
   format = Format { ..card(), max_length: Int(room) % 40 + 1 }
-  essential = parts.filter(part => part.is_essential).map(part => part.sample.on_card).join(" ")
   text = text_for(customer, format) catch _ {
-    expect essential.is_empty() or essential.size > format.max_length
+    least = least_card(parts.map(part => part.as_half()), unmoved(parts.size), :hyphen)
+    expect least.is_empty() or least.size > format.max_length
     return
   }
 
@@ -394,7 +405,7 @@ test "a hyphen is between its own halves or else is said to be left out, and tak
   var branch = tables()
   branch.apply(:set_entry(spelling.general, "-", joiner.text))
   allowed = readings(halves, order, joiner)
-  (longest, shortest) = (allowed[0].text, allowed[allowed.size - 1].text)
+  (longest, shortest) = (allowed[0].text, least_card(halves, order, joiner))
 
   // The lengths that matter most are those at which something only just fits.
   target = allowed[room % allowed.size].text.size
@@ -790,18 +801,23 @@ test "beside a title, the name that gets its room first is kept whole" {
 }
 
 // What a card can't do without: whatever is essential or chosen, and a name if there's one left.
-fn least_card(halves: [Half]) -> Text {
-  var wanted = halves.filter(half => half.pick is not :left_out)
-  wanted.sort_by(half => tiers.find_where(tier => tier.has(half.role)) else panic("no tier"))
-  var sure = wanted.filter(half => half.is_essential or half.pick is not :no_choice)
+fn least_card(halves: [Half], order: [Size], joiner: Joiner) -> Text {
+  wanted = order
+    .filter(at => halves[at].pick is not :left_out)
+    .sorted_by(at => tiers.find_where(tier => tier.has(halves[at].role)) else panic("no tier"))
+  sure = wanted.filter(at => halves[at].is_essential or halves[at].pick is not :no_choice)
+  var needed = copy halves
   if wanted.first() is some(first)
-      and sure.all(half => half.role is :other)
-      and (sure.is_empty() or first.role is not :other) {
-    sure.push(first)
+      and sure.all(at => halves[at].role is :other)
+      and (sure.is_empty() or halves[first].role is not :other) {
+    needed[first].is_essential = true
   }
 
-  sure.map(half => forms_of(half)[0]).join(" ")
+  all = readings(needed, order, joiner)
+  all[all.size - 1].text
 }
+
+fn unmoved(count: Size) -> List<Size> { List.filled_by(count, index => Size(index)) }
 
 test "a card waits just if it has no room for a name beside what's essential or chosen" (
   drawn: Halves,
@@ -814,7 +830,7 @@ test "a card waits just if it has no room for a name beside what's essential or 
   }
 
   customer = split_at_hyphens(halves, [])
-  least = least_card(halves).size
+  least = least_card(halves, unmoved(halves.size), :hyphen).size
   if least > 0 {
     expect text_for(customer, Format { ..card(), max_length: least }).size == least
   }
