@@ -849,3 +849,13 @@ test "a name that's hyphenated to a title is still sure to be there" {
   customer.set_role(2, second)
   expect text_for(customer, card()) == "V ALI-BEY"
 }
+
+test "a suffix that doesn't fit is left out, unless the customer chooses its initial" {
+  var wood = described("Christopher Wood III", [(:given, false), (:family, true), (:other, false)])
+  expect text_for(wood, card()) == "CHRISTOPHER WOOD III"
+  version = derive(wood, older_system(), tables())
+  expect version.text == "WOOD CHRISTOPHER"
+  expect version.differences.has("“III” is left out, to fit.")
+  wood.choose(2, "Older system", :initial)
+  expect text_for(wood, older_system()) == "WOOD CHRISTOPHER I"
+}
