@@ -88,6 +88,7 @@ pub spec fn are_halves(first: Part, cut: Cut) -> Bool {
 }
 
 // A choice is obeyed. Without one, only a part that isn't essential may be shortened or left out.
+// A title or suffix is then whole or not there, since its initial could be another: III isn't I.
 pub spec fn may_stand_for(
   word: [Char],
   part: Part,
@@ -104,7 +105,7 @@ pub spec fn may_stand_for(
     none if part.is_essential => word.size > 0 and word == in_full(part, language, format, tables)
     none => word.size == 0
       or word == in_full(part, language, format, tables)
-      or is_initial(word, in_full(part, language, format, tables))
+      or (part.role is not :other and is_initial(word, in_full(part, language, format, tables)))
   }
 }
 

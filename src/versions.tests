@@ -179,7 +179,7 @@ fn can_be_read(words: [Str], parts: [Drawn]) -> Bool {
   whole = part.sample.on_card
   if not part.is_essential and can_be_read(words, parts[1..]) { return true }
   word = words.first() else return false
-  (word == whole or (not part.is_essential and word == whole[..1]))
+  (word == whole or (not part.is_essential and part.role is not :other and word == whole[..1]))
     and can_be_read(words[1..], parts[1..])
 }
 
@@ -356,6 +356,7 @@ fn forms_of(half: Half) -> List<Str> {
   whole = half.sample.on_card
   match half.pick {
     :no_choice if half.is_essential => [whole]
+    :no_choice if half.role is :other => [whole, ""]
     :no_choice => [whole, whole[..1], ""]
     :initial => [whole[..1]]
     :left_out => [""]
