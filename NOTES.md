@@ -1,9 +1,6 @@
 # Notes
 
 ## Open questions about the spec
-- **Should a title or suffix be treated like a name?** It is, so III may be shortened to I, and an
-  essential Dr. counts as the part that stays whole, which allows DR. V. The customer is told of
-  both. We could write a title whole or not at all, and always keep a name whole beside it.
 - **Should an invisible mark that's pasted beside a space be a part?** It is, and each version waits
   until staff delete it, join it or leave it out. We could attach it to the next word.
 - **Should removing a table's entry ask first?** Delete removes it for the whole branch at once, with
@@ -20,6 +17,8 @@
 8. Splitting my name at its hyphen, with both halves essential and nothing else changed, changes the
    text of no version. A choice or an own spelling for that part counts as something else that
    changed. Rule 4 outranks this one, so a version waits for me if a half is spelled as nothing.
+9. The form never cuts my title or suffix to an initial, or keeps a title in place of my one whole
+   name, unless I choose that.
 
 ## Other rules
 - Respelling isn't shortening, so it can happen to an essential part, even if it drops a letter, as
@@ -57,7 +56,7 @@
   until the customer has made a choice for either half, and then has a space.
 - Parts that may be shortened get room in this order: family names, given names and those with no
   role, a parent's name, middle names, titles. Each is whole if it fits, or else an initial, or else
-  left out.
+  left out. A title or suffix is whole or left out.
 - If nothing but titles and suffixes is sure to be there, the first other part in that order is
   treated as essential, so the version waits if it doesn't fit. One title stays in the same way only
   if there's no other part, or the customer has left them all out.

@@ -269,7 +269,8 @@ fn slot_for(part: Part, language: Str, format: Format, tables: Tables) -> Slot {
   initial = initial_of(word)
   Slot {
     whole: if choice is some(:initial) { initial } else { word },
-    initial,
+    // A title or suffix that doesn't fit is left out, since its initial could be another.
+    initial: if part.role is :other { [] } else { initial },
     is_fixed: part.is_essential or choice is not none,
     rank: rank(part.role),
   }

@@ -71,8 +71,14 @@ test "parts get their room by role, and among equals in their order" {
 
   is_second_ahead =
     tiers.first_where(tier => tier.has(first) or tier.has(second))?.has(first) == false
-  expect text_for(customer, Format { ..letter(), max_length: 5 })
-    == if is_second_ahead { "A Eva" } else { "Ana E" }
+  expected = match (is_second_ahead, first is :other or second is :other) {
+    (false, false) => "Ana E"
+    (false, true) => "Ana"
+    (true, false) => "A Eva"
+    (true, true) => "Eva"
+  }
+
+  expect text_for(customer, Format { ..letter(), max_length: 5 }) == expected
 }
 
 test "the form never reduces a name to initials, or to nothing" {
