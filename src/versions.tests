@@ -594,10 +594,9 @@ test "a new space is told even if a part that's left out was put between the two
 }
 
 test "other spacing is told beside other differences" {
-  var both_ways = named("Jo ann Joann"), swapped = named("Jo JoJo")
-  both_ways.split(2, 2)
+  var swapped = named("Jo JoJo")
   swapped.swap_with_next(0)
-  for customer in [named("Nagy  Anna"), named("Nagy\u{a0}Anna"), both_ways, swapped] {
+  for customer in [named("Nagy  Anna"), named("Nagy\u{a0}Anna"), swapped] {
     expect derive(customer, card(), tables()).differences == [
       "It's written in capitals.",
       "The spacing, or the way that accents are stored, is different too.",
@@ -737,15 +736,22 @@ test "two words stay apart, even if they run together elsewhere in the name" {
   expect customer.parts[0].text == "Jo Ann"
 }
 
-test "halves that read like two other words get a space, which is told in any order" {
+test "pieces that read like two other words still run together" {
   var customer = named("Ann Jo JoAnn")
-  customer.set_role(1, :family)
   customer.split(2, 2)
-  expect text_for(customer, older_system()) == "JO ANN JO ANN"
-  for _ in 0..each(0..3) { customer.swap_with_next(each(0..3)) }
   for format in all_formats() {
-    expect derive(customer, format, tables()).differences.any(line => line.contains("he spacing"))
+    version = derive(customer, format, tables())
+    if format.is_in_capitals {
+      expect version.text == "ANN JO JOANN" and version.differences == ["It's written in capitals."]
+    } else {
+      expect version.text == "Ann Jo JoAnn" and version.differences.is_empty()
+    }
   }
+
+  customer.set_role(1, :family)
+  version = derive(customer, older_system(), tables())
+  expect version.text == "JO ANN JOANN"
+  expect version.differences == ["The family name is put first.", "It's written in capitals."]
 }
 
 test "a typed form that can't be spelled is what's said to have no spelling" {
