@@ -538,18 +538,22 @@ test "a split at a hyphen keeps the customer's own spelling of each half" {
 
 type Edit = join(u8) | split(u8, u8) | swap(u8)
 
+// A split comes after fewer than `reach` letters.
+fn Edit.apply(self, edit customer: Name, reach: Size) {
+  count = customer.parts.size
+  match self {
+    :join(at) => if count > 1 { customer.join_with_next(at % (count - 1)) }
+    :split(at, after) => customer.split(at % count, after % reach)
+    :swap(at) => if count > 1 { customer.swap_with_next(at % (count - 1)) }
+  }
+}
+
 test "however parts are split, moved and joined, each hyphen joins its halves or is told of" (
   edits: List<Edit>,
 ) {
   var customer = named("Ab-Cd-Ef G-H Ab")
   for change in edits.first_items(30) {
-    count = customer.parts.size
-    match change {
-      :join(at) => if count > 1 { customer.join_with_next(at % (count - 1)) }
-      :split(at, after) => customer.split(at % count, after % 8)
-      :swap(at) => if count > 1 { customer.swap_with_next(at % (count - 1)) }
-    }
-
+    change.apply(edit customer, 8)
     version = derive(customer, letter(), tables())
     hyphens = version.text.count("-")
     expect ["b-C", "d-E", "G-H"].count(pair => version.text.contains(pair)) == hyphens
@@ -871,4 +875,66 @@ test "a suffix that doesn't fit is left out, unless the customer chooses its ini
   expect version.differences.has("“III” is left out, to fit.")
   wood.choose(2, "Older system", :initial)
   expect text_for(wood, older_system()) == "WOOD CHRISTOPHER I"
+}
+
+// No message has any of these, so each stands for one place in a name.
+const places = "αβγδεζηθ"
+
+// A letter is x or y, so that a name has the same ones in many places.
+data Place { is_x: Bool, before: Spacing where it is not :hyphen, is_split: Bool }
+
+type Places = List<Place> where 2 <= it.size <= 8
+
+fn with_repeats(text: Str, drawn: [Place]) -> Text {
+  Text.from_chars(text.char_list().map(char => {
+    at = places.char_list().find(char) else return char
+    if drawn[at].is_x { 'x' } else { 'y' }
+  }))
+}
+
+test "a word's pieces are spaced and told of by their places, whatever their letters" (
+  drawn: Places,
+  edits: List<Edit>,
+  picks: List<Pick>,
+) {
+  var full = ""
+  for at, place in drawn {
+    full.add("{if at > 0 { place.before.text } else { "" }}{places.char_list()[at]}")
+  }
+
+  var distinct = named(full), repeated = named(with_repeats(full, drawn))
+  for at, place in drawn {
+    if not place.is_split { continue }
+    char = places.char_list()[at]
+    index = distinct.parts.find_where(part => part.text.contains("{char}")) else panic("it's lost")
+    after = distinct.parts[index].text.cut_text("{char}").0.char_count()
+    distinct.split(index, after)
+    repeated.split(index, after)
+  }
+
+  for change in edits.first_items(6) {
+    change.apply(edit distinct, 4)
+    change.apply(edit repeated, 4)
+  }
+
+  // Two letters in a row have no space between them just if they have none in the full name.
+  text = text_for(distinct, letter())
+  written = text.char_list().filter(char => char != ' ')
+  for at in 1..written.size {
+    pair = Text.from_chars(written[at - 1..at + 1])
+    expect text.contains(pair) == full.contains(pair)
+  }
+
+  for index, pick in picks.first_items(distinct.parts.size - 1) {
+    distinct.choose(index, "Letter", choice_for(pick))
+    repeated.choose(index, "Letter", choice_for(pick))
+  }
+
+  (model, version) = (derive(distinct, letter(), tables()), derive(repeated, letter(), tables()))
+  expect version.text == with_repeats(model.text, drawn)
+
+  // A move that leaves the letters in their order can be seen only in the spacing.
+  if distinct.is_written_order(distinct.parts) == repeated.is_written_order(repeated.parts) {
+    expect version.differences == model.differences.map(line => with_repeats(line, drawn))
+  }
 }
