@@ -44,6 +44,9 @@
 - Length counts Unicode characters, after respelling and with accents composed. It allows for a
   space between each two parts, even if a name such as 王秀英 is then written without one. Two halves
   that a hyphen joins take just the room of what's written for it.
+- The pieces of a word that's split anywhere but at a hyphen have no space between them if they're
+  next to each other, in their written order and unchanged. That goes by where the word was split,
+  and not by their letters. A move that leaves all the letters in order is told as other spacing.
 - A split on either side of a hyphen with no space beside it gives the same two halves, and the
   Parts page shows the hyphen on the first. A hyphen is `-`, U+2010, U+2011 or an en dash, and a
   doubled one counts as one.

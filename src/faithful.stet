@@ -5,7 +5,7 @@
 import unicode
 import ./fitting { Word, are_neighbors, line_of, size_of, spaced_size }
 import ./formats { Format }
-import ./name { Cut, Name, Part, only_spacing, spacing_too }
+import ./name { Cut, Name, Part, are_seams_of, only_spacing, run_together, spacing_too }
 import ./spelling { Tables }
 
 // How a version's text is made up. Each word stands for one part, and comes after its gap.
@@ -25,7 +25,7 @@ pub spec fn is_faithful(
     and keeps_a_name(layout, name, format, tables)
     and tells_words(lines, layout, format)
     and tells_hyphens(lines, layout)
-    and tells_spaces(lines, layout, name)
+    and tells_spaces(lines, layout)
     and tells_order(lines, layout.parts, name, format)
     and tells_capitals(lines, name, format)
     and (text == name.full or tells_spacing(lines, name))
@@ -73,6 +73,7 @@ pub spec fn is_rejoined(whole: Part, first: Part, second: Part, format: Format) 
     and (any cut in second.cuts { are_halves(first, cut) })
     and whole.text == first.text + second.text
     and (whole.role is :other) == (first.role is :other and second.role is :other)
+    and are_seams_of(whole.seams, first, second, first.text.size)
     and every cut in whole.cuts {
       first.cuts.has(cut) or any earlier in second.cuts { cut.is_moved(earlier, first.text.size) }
     }
@@ -199,17 +200,10 @@ pub spec fn may_come_before(
   }
 
   gaps[at] == [' ']
-    or (gaps[at] == [] and may_touch(parts[at - 1], parts[at], name))
+    or (gaps[at] == [] and run_together(parts[at - 1], parts[at]))
     or any cut in parts[at].cuts {
       joins(layout, at, cut) and gaps[at] == tables.spell_hyphen(cut.hyphen, name.language, format)
     }
-}
-
-// The full name has them run together, and two of its own words never lose the space between them.
-pub spec fn may_touch(first: Part, second: Part, name: Name) -> Bool {
-  name.full.contains(first.text + second.text) and any part in [first, second] {
-    any word in unicode.words(part.text) { not unicode.words(name.full).has(word) }
-  }
 }
 
 // The word before this one stands for the other half of that cut.
@@ -269,10 +263,10 @@ pub spec fn is_hyphen_at(layout: Layout, at: Int, number: Int) -> Bool {
 }
 
 // Two parts that run together in the full name do so in the version, or the customer is told.
-pub spec fn tells_spaces(lines: [Text], layout: Layout, name: Name) -> Bool {
+pub spec fn tells_spaces(lines: [Text], layout: Layout) -> Bool {
   every at, second in layout.parts {
     every before, first in layout.parts {
-      if are_neighbors(layout.words, before, at) and name.run_together(first, second) {
+      if are_neighbors(layout.words, before, at) and run_together(first, second) {
         layout.gaps.get(at) == [] or any line in lines {
           line
             == "A space is put between “"

@@ -30,6 +30,9 @@ pub data Cut {
   at: Size,
 }
 
+// One side of any other place at which a word was split. Its fields are as in a Cut.
+pub data Seam { number: Int, at: Size }
+
 pub data Part {
   text: Text,
   role: Role = :unstated,
@@ -41,6 +44,7 @@ pub data Part {
   choices: Map<Text, Choice> = Map(),
   // In the order of the text.
   cuts: List<Cut> = [],
+  seams: List<Seam> = [],
 }
 
 pub type Name {
@@ -75,7 +79,7 @@ pub fn Name.set_full(edit self, full: Str) {
 }
 
 spec fn Part.is_kept_or_new(self, earlier: [Part], full: Str) -> Bool {
-  (any kept in earlier { identical(self, Part { ..kept, cuts: [] }) })
+  (any kept in earlier { identical(self, Part { ..kept, cuts: [], seams: [] }) })
     or any word in unicode.words(full) { identical(self, Part { text: word, is_essential: true }) }
 }
 
@@ -88,7 +92,7 @@ fn Name.divide(self, full: Str) -> List<Part> {
   while at < words.size {
     if starts.find(at) is some(index) {
       at += unicode.words(@parts[index].text).size
-      parts.push(Part { ..@parts[index], cuts: [] })
+      parts.push(Part { ..@parts[index], cuts: [], seams: [] })
     } else {
       parts.push(Part { text: words[at] })
       at += 1
@@ -191,15 +195,15 @@ fn letters(text: Str) -> List<Char> { text.char_list().filter(char => not char.i
 pub const only_spacing = "Only the spacing, or the way that accents are stored, is different."
 pub const spacing_too = "The spacing, or the way that accents are stored, is different too."
 
-// Whether the full name's own spacing or accents are lost when it's written from these parts. Parts
-// don't know their places, so that can happen even to a tidy name, such as Jo ann Joann.
+// Whether the full name's own spacing or accents are lost when it's written from these parts. That
+// can happen even to a tidy name, if a move leaves its letters in order, as it does in Jo JoJo.
 pub fn Name.has_other_spacing(self, parts: [Part]) -> Bool {
   claim if spelling.tidy(@full) != @full { result }
 
   if spelling.tidy(@full) != @full { return true }
   var written = ""
   for index, part in parts {
-    if index > 0 and not @has_no_space_between(parts[index - 1], part) { written.add(" ") }
+    if index > 0 and not parts[index - 1].runs_into(part) { written.add(" ") }
     written.add(part.text)
   }
 
@@ -297,9 +301,14 @@ pub fn Name.join_with_next(edit self, index: Size) {
   claim @parts[index].is_essential
     == ((old @parts)[index].is_essential or (old @parts)[index + 1].is_essential)
 
+  // Only what was split apart is joined with no space.
+  claim @parts[index].text == (old @parts)[index].text + " " + (old @parts)[index + 1].text
+    or (old @parts)[index].cut_before((old @parts)[index + 1]) is not none
+    or run_together((old @parts)[index], (old @parts)[index + 1])
+
   second = @parts.remove(index + 1)
   first = @parts[index]
-  is_attached = first.cut_before(second) is not none or @has_no_space_between(first, second)
+  is_attached = first.cut_before(second) is not none or first.runs_into(second)
   @parts[index] = joined(first, if is_attached { "" } else { " " }, second)
 }
 
@@ -312,6 +321,7 @@ pub fn joined(first: Part, space: Str, second: Part) -> Part {
       or any earlier in second.cuts { cut.is_moved(earlier, first.text.size + space.size) }
   }
 
+  claim are_seams_of(result.seams, first, second, first.text.size + space.size)
   claim if first.own_spelling.is_empty() and second.own_spelling.is_empty() {
     result.own_spelling.is_empty()
   }
@@ -330,7 +340,38 @@ pub fn joined(first: Part, space: Str, second: Part) -> Part {
       ""
     },
     cuts,
+    seams: joined_seams(first, second, first.text.size + space.size),
   }
+}
+
+fn joined_seams(first: Part, second: Part, distance: Int) -> List<Seam> {
+  claim are_seams_of(result, first, second, distance)
+
+  mended = first.seam_before(second)
+  (first.seams + moved_seams(second.seams, distance)).filter(seam => seam.number != mended)
+}
+
+// No seam is made up, and none is lost unless both parts had it.
+pub spec fn are_seams_of(seams: [Seam], first: Part, second: Part, distance: Int) -> Bool {
+  (every seam in seams {
+    first.seams.has(seam) or any earlier in second.seams { seam.is_moved(earlier, distance) }
+  })
+    and (every seam in first.seams { seams.has(seam) or second.has_seam(seam.number) })
+    and every earlier in second.seams {
+      first.has_seam(earlier.number) or any seam in seams { seam.is_moved(earlier, distance) }
+    }
+}
+
+spec fn Part.has_seam(self, number: Int) -> Bool {
+  any seam in @seams { seam.number == number }
+}
+
+spec fn Seam.is_moved(self, earlier: Seam, distance: Int) -> Bool {
+  @at == earlier.at + distance and @number == earlier.number
+}
+
+fn moved_seams(seams: [Seam], distance: Int) -> List<Seam> {
+  seams.map(seam => Seam { ..seam, at: seam.at + distance })
 }
 
 pub spec fn Cut.is_moved(self, earlier: Cut, distance: Int) -> Bool {
@@ -344,31 +385,25 @@ fn moved(cuts: [Cut], distance: Int) -> List<Cut> {
   cuts.map(cut => Cut { ..cut, at: cut.at + distance })
 }
 
-// Whether the two run together in the full name, with no hyphen between them either. Two of its own
-// words don't, even if their letters do elsewhere, as in Ann Jo JoAnn.
-pub fn Name.has_no_space_between(self, first: Part, second: Part) -> Bool {
-  claim result == @run_together(first, second)
+// Whether a word was split between the two, anywhere but at a hyphen. Their letters can't say, as
+// in Ann Jo JoAnn.
+pub fn Part.runs_into(self, next: Part) -> Bool {
+  claim result == run_together(self, next)
 
-  first.cut_at_end() is none
-    and second.cut_at_start() is none
-    and @full.contains("{first.text}{second.text}")
-    and not @full.contains("{first.text} {second.text}")
-    and (@has_split_word(first) or @has_split_word(second))
+  @seam_before(next) is not none
 }
 
-fn Name.has_split_word(self, part: Part) -> Bool {
-  words = unicode.words(@full)
-  unicode.words(part.text).any(word => not words.has(word))
+pub spec fn run_together(first: Part, second: Part) -> Bool {
+  any end in first.seams {
+    end.at == first.text.size and second.seams.has(Seam { ..end, at: 0 })
+  }
 }
 
-pub spec fn Name.run_together(self, first: Part, second: Part) -> Bool {
-  (every cut in first.cuts { cut.at != first.text.size })
-    and (every cut in second.cuts { cut.at != 0 })
-    and @full.contains(first.text + second.text)
-    and not @full.contains(first.text + " " + second.text)
-    and any part in [first, second] {
-      any word in unicode.words(part.text) { not unicode.words(@full).has(word) }
-    }
+// The number of the seam between the two, if they're its pieces in their written order.
+fn Part.seam_before(self, next: Part) -> Int? {
+  @seams.first_where(
+    seam => seam.at == @text.size and next.seams.has(Seam { ..seam, at: 0 })
+  )?.number
 }
 
 // Splits a part after that many of its graphemes, or after the hyphen that comes next. It does
@@ -389,10 +424,17 @@ pub fn Name.split(edit self, index: Size, after: Size) {
     role: part.role,
     is_essential: part.is_essential,
     cuts: part.cuts.filter(cut => cut.at <= end),
+    seams: part.seams.filter(seam => seam.at <= end),
   }
 
-  later_cuts = part.cuts.filter(cut => cut.at > end)
-  var second = Part { ..first, text: rest, cuts: moved(later_cuts, rest.size - part.text.size) }
+  start = part.text.size - rest.size
+  var second = Part {
+    ..first,
+    text: rest,
+    cuts: moved(part.cuts.filter(cut => cut.at > end), -start),
+    seams: moved_seams(part.seams.filter(seam => seam.at > end), -start),
+  }
+
   if not hyphen.is_empty() and first.cut_at_end() is none {
     number = (@parts.flat_map(each => each.cuts.map(cut => cut.number)).max() else 0) + 1
     first.cuts.push(Cut { number, hyphen, is_first_half: true, at: end })
@@ -401,6 +443,10 @@ pub fn Name.split(edit self, index: Size, after: Size) {
       first.own_spelling = of_first
       second.own_spelling = of_second
     }
+  } else if start == end {
+    number = (@parts.flat_map(each => each.seams.map(seam => seam.number)).max() else 0) + 1
+    first.seams.push(Seam { number, at: end })
+    second.seams.insert(0, Seam { number, at: 0 })
   }
 
   @parts[index] = first
@@ -408,9 +454,15 @@ pub fn Name.split(edit self, index: Size, after: Size) {
 }
 
 // Only spaces are lost. Neither half can be shortened unless the part could, or by an old choice.
+// A split inside a word leaves a cut or a seam, and one at a space adds no seam.
 spec fn Part.is_split_into(self, first: Part, second: Part) -> Bool {
   @text.starts_with(first.text)
     and second.text == unicode.trim(@text[first.text.size..])
+    and (if first.text.size + second.text.size == @text.size {
+      run_together(first, second) or any cut in first.cuts { cut.at == first.text.size }
+    } else {
+      every seam in first.seams { @seams.has(seam) }
+    })
     and every half in [first, second] {
       half.text.size > 0 and half.is_essential == @is_essential and half.choices.is_empty()
     }

@@ -81,7 +81,8 @@ test "a hyphen with a space or nothing beside it is split like any other charact
     each(("Ana- Paz", "Ana", "-"), ("Ana -Paz", "-", "Paz"), ("-Ana", "-", "Ana"))
   var name = named(full)
   split_after(edit name, first)
-  expect name.parts.has(Part { text: first }) and name.parts.has(Part { text: rest })
+  expect name.parts.has(Part { text: first, seams: [Seam { number: 1, at: first.size }] })
+  expect name.parts.has(Part { text: rest, seams: [Seam { number: 1, at: 0 }] })
 }
 
 test "the halves still know each other after one was joined to another part and split off again" {

@@ -4,12 +4,12 @@ import unicode
 import ./faithful {
   Layout, accounts_for, all_fit, can_be_spelled, has_words, is_as_asked, keeps_a_name, are_halves,
   in_full, in_order, is_faithful, is_hyphen_at, is_initial, is_laid_out, is_rejoined, is_untouched,
-  may_come_before, may_stand_for, may_touch, tells_capitals, tells_hyphen, tells_hyphens,
-  tells_joiner, tells_order, tells_spaces, tells_spacing, tells_word, tells_words,
+  may_come_before, may_stand_for, tells_capitals, tells_hyphen, tells_hyphens, tells_joiner,
+  tells_order, tells_spaces, tells_spacing, tells_word, tells_words,
 }
 import ./fitting { Link, Slot, Word, is_form_of, size_of }
 import ./formats { Format }
-import ./name { Cut, Name, Part, Role, joined, only_spacing, spacing_too }
+import ./name { Cut, Name, Part, Role, joined, only_spacing, run_together, spacing_too }
 import ./spelling { Tables }
 
 part versions_explained
@@ -64,7 +64,7 @@ pub fn derive(name: Name, format: Format, tables: Tables) -> Version {
   }
 
   words = fitting.fit(slots, format.max_length) catch e { fail Obstacle.too_long(e.excess) }
-  gaps = closed_up(fitting.gaps(slots, words), name, format, parts, words)
+  gaps = closed_up(fitting.gaps(slots, words), format, parts, words)
   prove every word in words {
     every char in word { format.allows(char) }
   }
@@ -308,22 +308,22 @@ fn keep_one_whole(edit slots: List<Slot>, parts: [Part]) {
 }
 
 // Parts that have no space between them in the full name get none here, if both are unchanged.
-fn closed_up(gaps: [Word], name: Name, format: Format, parts: [Part], words: [Word]) -> List<Word> {
+fn closed_up(gaps: [Word], format: Format, parts: [Part], words: [Word]) -> List<Word> {
   claim result.size == gaps.size and size_of(result) <= size_of(gaps)
   claim every at, gap in result {
-    gap == gaps[at] or (gap == [] and at > 0 and may_touch(parts[at - 1], parts[at], name))
+    gap == gaps[at] or (gap == [] and at > 0 and run_together(parts[at - 1], parts[at]))
   }
 
-  List.filled_by(gaps.size, index => if is_attached(name, format, parts, words, index) {
+  List.filled_by(gaps.size, index => if is_attached(format, parts, words, index) {
     Word()
   } else {
     gaps[index]
   })
 }
 
-fn is_attached(name: Name, format: Format, parts: [Part], words: [Word], index: Size) -> Bool {
+fn is_attached(format: Format, parts: [Part], words: [Word], index: Size) -> Bool {
   index > 0
-    and name.has_no_space_between(parts[index - 1], parts[index])
+    and parts[index - 1].runs_into(parts[index])
     and [index - 1, index].all(
       at => words[at] == spelling.unchanged(parts[at].bare_text(), format).char_list()
     )

@@ -5,14 +5,14 @@ fn explain(text: Str, layout: Layout, slots: [Slot], name: Name, format: Format)
   proved require links_halves(slots, layout) and leaves_out_as_chosen(layout, format)
   claim tells_words(result, layout, format)
   claim tells_hyphens(result, layout)
-  claim tells_spaces(result, layout, name)
+  claim tells_spaces(result, layout)
   claim tells_order(result, layout.parts, name, format)
   claim tells_capitals(result, name, format)
   claim text == name.full or (result.size > 0 and tells_spacing(result, name))
 
   var differences = explain_parts(layout, slots, format)
     + explain_hyphens(layout, slots)
-    + explain_spaces(layout, name)
+    + explain_spaces(layout)
     + explain_order(layout.parts, name, format)
   if format.is_in_capitals and name.full.chars.any(char => unicode.upper_char(char) != char) {
     differences.push("It's written in capitals.")
@@ -20,18 +20,11 @@ fn explain(text: Str, layout: Layout, slots: [Slot], name: Name, format: Format)
 
   if differences.is_empty() {
     if text != name.full { differences.push(only_spacing) }
-  } else if loses_spacing(name, layout.parts) {
+  } else if name.has_other_spacing(layout.parts) {
     differences.push(spacing_too)
   }
 
   differences
-}
-
-// Another order mustn't hide spacing that would be lost in the full name's own.
-fn loses_spacing(name: Name, parts: [Part]) -> Bool {
-  claim if spelling.tidy(name.full) != name.full { result }
-
-  name.has_other_spacing(parts) or name.has_other_spacing(name.written_parts())
 }
 
 spec fn leaves_out_as_chosen(layout: Layout, format: Format) -> Bool {
@@ -150,15 +143,15 @@ fn explain_hyphen(part: Part, cut: Cut, joiner: Text?) -> Text {
 }
 
 // Tells of each space between two parts that run together in the full name.
-fn explain_spaces(layout: Layout, name: Name) -> List<Text> {
-  claim tells_spaces(result, layout, name)
+fn explain_spaces(layout: Layout) -> List<Text> {
+  claim tells_spaces(result, layout)
 
   Layout { parts, gaps, words } = layout
   var differences = List<Text>()
   for index, second in parts {
     if gaps[index].is_empty() { continue }
     first = parts[fitting.previous(words, index) else panic("a gap comes after a word")]
-    if name.has_no_space_between(first, second) {
+    if first.runs_into(second) {
       differences.push("A space is put between “{first.bare_text()}” and “{second.bare_text()}”.")
     }
   }

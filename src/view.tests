@@ -1,6 +1,7 @@
 // A Session runs the view with no terminal.
 import system { FakeDisk }
 import ./form { Record }
+import ./name { Seam }
 import ./samples { setup }
 
 with Fs, Disk, FileInfo, FileControl = FakeDisk.new()
@@ -56,8 +57,10 @@ test "parts are labeled, joined and moved by single keys" {
 }
 
 test "a part is split, and given the customer's own spelling" {
-  expect after_typing("欧阳修\r\rx{right}{right}\roOuyang\r").form.name.parts
-    == [Part { text: "欧阳", own_spelling: "Ouyang" }, Part { text: "修" }]
+  expect after_typing("欧阳修\r\rx{right}{right}\roOuyang\r").form.name.parts == [
+    Part { text: "欧阳", own_spelling: "Ouyang", seams: [Seam { number: 1, at: 6 }] },
+    Part { text: "修", seams: [Seam { number: 1, at: 0 }] },
+  ]
 }
 
 test "a double name is split at its hyphen, and the screen shows its versions" {
