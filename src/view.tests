@@ -181,7 +181,7 @@ test "Space scrolls a long list of differences" {
 
 test "a name that's pasted is kept exactly too" {
   pasted = each("Ana\tRuiz ", "\u{200f}علی\u{200c}رضا", "Rene\u{301}e\u{a0}Roy")
-  expect after_typing("\x1b[200~{pasted}\x1b[201~\r\r").form.name.full == pasted
+  expect after_typing("{paste(pasted)}\r\r").form.name.full == pasted
 }
 
 // The text of the screen with no frames or spaces, since a long line is wrapped.
@@ -301,4 +301,27 @@ test "whenever the form asks for a name, that's where the next keys go" {
   refused: List<Text> = ["\r\r", "\rHi\r", "\x1bOQ", "\r\x1bOQ"]
   keys = each(discarded + refused + ["Ana\r\r{all_accepted}s"])
   expect after_typing("{keys}Sukarno").typed_name == "Sukarno"
+}
+
+fn paste(text: Str) -> Text { "\x1b[200~{text}\x1b[201~" }
+
+test "an invisible mark that's pasted beside a space blocks no version, and is saved" {
+  _ = storage.open("data")
+  pasted = each("Ana \u{200e} García", "\u{200f} Ana García")
+  expect screen_after("{paste(pasted)}\r\r{all_accepted}s").contains("Saved as")
+  record = saved_records()[0]
+  expect record.name.full == pasted and record.name.parts.size == 2
+  expect record.versions.map(version => version.text)
+    == ["Ana García", "Ana Garcia", "ANA GARCIA", "ANA GARCIA"]
+  expect record.versions[0].differences == ["An invisible mark that stands by itself is left out."]
+}
+
+test "invisible marks and spaces are no name, greeting, spelling or form" {
+  blank = paste(each("\u{200b}", " \u{200e}\u{feff}\u{a0}\u{ad}"))
+  expect screen_after("{blank}\r\r").contains("Enter the customer's name first.")
+  expect screen_after("Ana\r{blank}\r4").contains("Greeting: Ana")
+  expect screen_after("Ana\r\r3aPassport\r{blank}\r").contains("and the name that it shows")
+  for keys in ["o", "4{down}ct\x15"] {
+    expect after_typing("Ana\r\r{keys}{blank}\r").form.name.parts == [Part { text: "Ana" }]
+  }
 }
