@@ -1,4 +1,4 @@
-import ./samples { named, split_after, tables }
+import ./samples { Mark, named, split_after, tables, with_marks }
 
 fn explained(full: Str, shown: Str) -> List<Text> { differences(named(full), shown, tables()) }
 
@@ -291,4 +291,21 @@ test "another order is told just if the document can't be read in the name's" (
   lines = explained(ours.map(word => word.text).join(" "), theirs.map(each => each.1).join(" "))
   expect lines.has(reordered) == not unread.is_empty()
   expect lines.count(line => line.ends_with("doesn't appear.")) == ours.size - theirs.size
+}
+
+test "marks that stand by themselves are told just if they differ, and as nothing else" (
+  ours: List<(u8, Mark)>,
+  theirs: List<(u8, Mark)>,
+  is_moved: Bool,
+) {
+  var customer = named(with_marks("Ana Eva Roy", ours))
+  if is_moved { customer.swap_with_next(0) }
+  shifted = ours.map(((at, mark)) => (at +% 1, mark))
+  for marks in [theirs, ours, shifted, []] {
+    lines = differences(customer, with_marks("ANA E ROY", marks), tables())
+    is_same = with_marks("Ana Eva Roy", marks) == customer.full
+    expect lines.any(line => line.contains("invisible mark")) == not is_same
+    expect lines.filter(line => not line.contains("invisible mark"))
+      == ["“Eva” is only the initial “E”.", "It's written in capitals."]
+  }
 }

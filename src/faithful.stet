@@ -5,7 +5,9 @@
 import unicode
 import ./fitting { Word, are_neighbors, line_of, size_of, spaced_size }
 import ./formats { Format }
-import ./name { Cut, Name, Part, are_seams_of, only_spacing, run_together, spacing_too }
+import ./name {
+  Cut, Name, Part, are_seams_of, can_be_seen, only_spacing, run_together, spacing_too,
+}
 import ./spelling { Tables }
 
 // How a version's text is made up. Each word stands for one part, and comes after its gap.
@@ -27,6 +29,7 @@ pub spec fn is_faithful(
     and tells_hyphens(lines, layout)
     and tells_spaces(lines, layout)
     and tells_order(lines, layout.parts, name, format)
+    and tells_marks(lines, name)
     and tells_capitals(lines, name, format)
     and (text == name.full or tells_spacing(lines, name))
 }
@@ -287,6 +290,12 @@ pub spec fn tells_order(lines: [Text], written: [Part], name: Name, format: Form
     or (format.is_family_first
       and name.is_written_order(name.parts)
       and lines.has("The family name is put first."))
+}
+
+// A word that can't be seen is in no part, so nothing else would tell of it.
+pub spec fn tells_marks(lines: [Text], name: Name) -> Bool {
+  (every word in unicode.words(name.full) { can_be_seen(word) })
+    or lines.has("An invisible mark that stands by itself is left out.")
 }
 
 pub spec fn tells_capitals(lines: [Text], name: Name, format: Format) -> Bool {

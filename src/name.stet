@@ -70,7 +70,8 @@ pub fn Name.set_full(edit self, full: Str) {
   // Nothing is trimmed, capitalized or normalized.
   claim @full == full
 
-  // Each part is an earlier one or else essential. That it's the right one is only tested.
+  // Each part is an earlier one or else a visible, essential word. That it's the right one is only
+  // tested.
   claim identical(self, old self) or every part in @parts { part.is_kept_or_new(old @parts, full) }
 
   if full == @full { return }
@@ -80,7 +81,15 @@ pub fn Name.set_full(edit self, full: Str) {
 
 spec fn Part.is_kept_or_new(self, earlier: [Part], full: Str) -> Bool {
   (any kept in earlier { identical(self, Part { ..kept, cuts: [], seams: [] }) })
-    or any word in unicode.words(full) { identical(self, Part { text: word, is_essential: true }) }
+    or any word in unicode.words(full) {
+      can_be_seen(word) and identical(self, Part { text: word, is_essential: true })
+    }
+}
+
+pub spec fn can_be_seen(text: Str) -> Bool {
+  any char in text.char_list() {
+    not char.is_space() and not unicode.is_default_ignorable(char)
+  }
 }
 
 fn Name.divide(self, full: Str) -> List<Part> {
@@ -464,7 +473,7 @@ spec fn Part.is_split_into(self, first: Part, second: Part) -> Bool {
       every seam in first.seams { @seams.has(seam) }
     })
     and every half in [first, second] {
-      half.text.size > 0 and half.is_essential == @is_essential and half.choices.is_empty()
+      can_be_seen(half.text) and half.is_essential == @is_essential and half.choices.is_empty()
     }
 }
 

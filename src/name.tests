@@ -1,4 +1,4 @@
-import ./samples { named, split_after }
+import ./samples { Mark, named, split_after, with_marks }
 
 fn Name.texts(self) -> List<Text> { @parts.map(part => part.text) }
 
@@ -203,4 +203,23 @@ test "when a word is retyped, added or removed, what was said of a part goes to 
       expect name.parts.has(part)
     }
   }
+}
+
+test "no split makes a part of a mark that touches a word" {
+  mark = each(Mark.all).text
+  var name = named(each("{mark}A", "A{mark}", "A-{mark}"))
+  name.split(0, each(0..5))
+  expect name.texts() == [name.full]
+}
+
+test "adding or deleting a mark that stands by itself keeps what was said of each part" (
+  before: List<(u8, Mark)>,
+  after: List<(u8, Mark)>,
+) {
+  var name = named(with_marks("Ali de Paz Ali", before))
+  name.set_essential(0, false)
+  name.join_with_next(1)
+  name.set_full(with_marks("Ali de Paz Ali", after))
+  expect name.parts
+    == [Part { text: "Ali", is_essential: false }, Part { text: "de Paz" }, Part { text: "Ali" }]
 }

@@ -29,6 +29,21 @@ pub fn split_after(edit name: Name, first: Str) {
   name.split(index, first.char_count())
 }
 
+pub table Mark  | text: Str {
+  left_to_right | "\u{200e}"
+  zero_width    | "\u{200b}"
+  joiner        | "\u{200d}"
+  soft_hyphen   | "\u{ad}"
+  several       | "\u{feff}\u{202b}\u{fe0f}"
+}
+
+// Each mark is put in as a word of its own, at the position that comes with it.
+pub fn with_marks(text: Str, marks: [(u8, Mark)]) -> Text {
+  var words = text.split(' ').list()
+  for (at, mark) in marks.first_items(3) { words.insert(at % (words.size + 1), mark.text) }
+  words.join(" ")
+}
+
 pub fn setup() -> Setup { Setup { formats: all_formats(), tables: tables() } }
 
 pub fn accept_all(edit customer: Form) {

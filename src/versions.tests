@@ -1,5 +1,7 @@
 import ./name { Choice }
-import ./samples { all_formats, card, letter, named, older_system, split_after, statement, tables }
+import ./samples {
+  Mark, all_formats, card, letter, named, older_system, split_after, statement, tables, with_marks,
+}
 
 fn text_for(name: Name, format: Format) -> Text { derive(name, format, tables()).text }
 
@@ -936,5 +938,31 @@ test "a word's pieces are spaced and told of by their places, whatever their let
   // A move that leaves the letters in their order can be seen only in the spacing.
   if distinct.is_written_order(distinct.parts) == repeated.is_written_order(repeated.parts) {
     expect version.differences == model.differences.map(line => with_repeats(line, drawn))
+  }
+}
+
+test "a version is what it would be without the words that can't be seen, and says so" (
+  marks: List<(u8, Mark)>,
+  edits: List<Edit>,
+  spacing: Spacing,
+  family: u8,
+) {
+  full = "Zoë{spacing.text}Jo Li-Na Roy\u{200e}"
+  var plain = named(full), marked = named(with_marks(full, marks))
+  for change in edits.first_items(6) {
+    change.apply(edit plain, 6)
+    change.apply(edit marked, 6)
+  }
+
+  expect marked.parts == plain.parts
+  plain.set_role(family % plain.parts.size, :family)
+  marked.set_role(family % plain.parts.size, :family)
+  told = "An invisible mark that stands by itself is left out."
+  for standard in all_formats() {
+    format = Format { ..standard, max_length: 60 }
+    (model, version) = (derive(plain, format, tables()), derive(marked, format, tables()))
+    expect version.text == model.text
+    expect version.differences.has(told) == not marks.is_empty()
+    expect version.differences.filter(line => line != told) == model.differences
   }
 }
