@@ -1,13 +1,11 @@
 # Notes
 
 ## Open questions about the spec
-- **Should an invisible mark that's pasted beside a space be a part?** It is, and each version waits
-  until staff delete it, join it or leave it out. We could attach it to the next word.
 - **Should removing a table's entry ask first?** Delete removes it for the whole branch at once, with
   no undo.
 
 ## Rules that must always hold
-1. My full name is kept exactly as I entered it.
+1. My full name is kept exactly as I entered it, invisible marks too.
 2. One name is enough. I never have to invent a second, and nothing is added to my name.
 3. Every version of my name fits the length and the characters of the system that it's for.
 4. A part that I call essential is never shortened or left out unless I choose that.
@@ -27,6 +25,12 @@
 - A part's role is never guessed. With no part marked as a family name, a family-first format keeps
   the customer's order.
 - An empty greeting means the full name. The greeting is recorded as typed, with no versions.
+- An invisible mark is any character that Unicode calls default ignorable. A word made only of them
+  is no part, and no split makes it one. Each version says that it's left out, and so does a document
+  that lacks it, adds one or has it elsewhere. A mark that's inside or touching a visible word
+  belongs to that word.
+- A full name, a greeting, a document's name, an own spelling or a typed form counts as empty if it
+  has nothing but invisible marks and spaces.
 - Parts can't be retyped. After a change to the full name, a part whose words are still there keeps
   its settings, the others start again as essential, and the order follows the full name again.
   A repeated word starts again too, if one like it has come or gone, a half reads the same, or the

@@ -7,6 +7,7 @@ import ./form { Form, Item, Setup }
 import ./formats { Format }
 import ./spelling { Change }
 import ./storage { Saved, Stamp }
+import ./visible
 
 pub table Page | title: Str        | needs_name: Bool {
   full_name    | "Name"            | false
@@ -153,7 +154,7 @@ pub fn App.change_tables(edit self, folder: Path, change: Change) {
 }
 
 pub fn App.enter_document(edit self, document: Document, is_new: Bool) {
-  if unicode.trim(document.title).is_empty() or unicode.trim(document.shown).is_empty() {
+  if unicode.trim(document.title).is_empty() or visible.is_blank(document.shown) {
     @notice = "Say which document it is, and the name that it shows."
     return
   }

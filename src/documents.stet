@@ -3,6 +3,7 @@ import unicode
 import ./matching { Match, Word }
 import ./name { Name, Part, only_spacing, spacing_too }
 import ./spelling { Tables }
+import ./visible
 
 // `shown` is the name exactly as the document has it.
 pub data Document { title: Text, shown: Text }
@@ -18,7 +19,8 @@ pub fn differences(name: Name, shown: Str, tables: Tables) -> List<Text> {
 fn explain(name: Name, shown: Str, tables: Tables) -> List<Text> {
   parts = name.written_parts()
   ranges = name.ranges_of(parts)
-  words = matching.words_of(shown)
+  marks = visible.lone_marks(shown)
+  words = matching.words_of(shown).filter(word => not marks.any(mark => mark.covers(word.start)))
   matches = matching.find(parts, matching.ways_to_spell(name, parts, tables), words)
   is_in_capitals = shown.chars.any(unicode.is_upper)
     and not shown.chars.any(unicode.is_lower)
@@ -47,6 +49,12 @@ fn explain(name: Name, shown: Str, tables: Tables) -> List<Text> {
     sentences.push("The parts are in a different order from the full name.")
   }
 
+  our_marks = placed_marks(name.full, matches.map(found => ranges[found.part].0))
+  their_marks = placed_marks(shown, matches.map(found => words[found.word].start))
+  if our_marks != their_marks {
+    sentences.push(explain_marks(not our_marks.is_empty(), not their_marks.is_empty()))
+  }
+
   if is_in_capitals { sentences.push("It's written in capitals.") }
   if not sentences.is_empty()
       and (margins(shown) != margins(name.full)
@@ -57,6 +65,17 @@ fn explain(name: Name, shown: Str, tables: Tables) -> List<Text> {
   }
 
   sentences
+}
+
+// Each mark that stands by itself, with how many of the matches begin before it.
+fn placed_marks(text: Str, starts: [Size]) -> List<(Str, Size)> {
+  visible.lone_marks(text).map(mark => (mark.text, Size(starts.count(start => start < mark.start))))
+}
+
+table explain_marks(is_in_name: Bool, is_on_document: Bool) -> Str {
+  _     | false => "An invisible mark that stands by itself doesn't appear."
+  false | true  => "It has an invisible mark that stands by itself."
+  true  | true  => "Its invisible marks aren't the full name's, or aren't in the same places."
 }
 
 fn margins(text: Str) -> (Str, Str) {
@@ -83,13 +102,19 @@ fn has_other_gap(name: Name, parts: [Part], shown: Str, words: [Word], matches: 
     before = words[second.word - 1]
     their_ending = split_ending(shown[before.start..before.end]).1
     our_gap = name.full[ranges[second.part - 1].1..ranges[second.part].0]
+    their_gap = shown[before.end..words[second.word].start]
     if split_ending(parts[second.part - 1].text).1 == their_ending
-        and our_gap != shown[before.end..words[second.word].start] {
+        and not is_same_gap(our_gap, their_gap) {
       return true
     }
   }
 
   false
+}
+
+// An invisible mark brings a space of its own, and is told of by itself.
+fn is_same_gap(ours: Str, theirs: Str) -> Bool {
+  ours.is_empty() == theirs.is_empty() and odd_gaps(ours) == odd_gaps(theirs)
 }
 
 fn explain_match(found: Match, part: Str, words: Str, is_in_capitals: Bool) -> List<Text> {

@@ -75,7 +75,7 @@ table Piece  | text: Str {
   joiner     | "\u{200c}"
 }
 
-fn visible(text: Str) -> List<Char> { unicode.nfd(text).char_list().filter(c => not c.is_space()) }
+fn unspaced(text: Str) -> List<Char> { unicode.nfd(text).char_list().filter(c => not c.is_space()) }
 
 test "a difference is called mere spacing only if that's all it is" (
   ours: List<Piece>,
@@ -84,7 +84,7 @@ test "a difference is called mere spacing only if that's all it is" (
   full = ours.first_items(8).map(piece => piece.text).join("")
   shown = theirs.first_items(8).map(piece => piece.text).join("")
   if explained(full, shown).all(sentence => sentence.starts_with("Only the spacing")) {
-    expect visible(full) == visible(shown)
+    expect unspaced(full) == unspaced(shown)
   }
 }
 

@@ -5,10 +5,9 @@
 import unicode
 import ./fitting { Word, are_neighbors, line_of, size_of, spaced_size }
 import ./formats { Format }
-import ./name {
-  Cut, Name, Part, are_seams_of, can_be_seen, only_spacing, run_together, spacing_too,
-}
+import ./name { Cut, Name, Part, are_seams_of, only_spacing, run_together, spacing_too }
 import ./spelling { Tables }
+import ./visible { can_be_seen }
 
 // How a version's text is made up. Each word stands for one part, and comes after its gap.
 pub data Layout { parts: List<Part>, gaps: List<Word>, words: List<Word> }

@@ -1,10 +1,12 @@
 // A customer's name, as its owner uses it.
 //
-// The full name is only ever copied. Its parts begin as its words, and can be joined, split and
-// moved but not retyped, so they can't gain a letter that the customer didn't write, or lose one.
+// The full name is only ever copied. Its parts begin as its visible words, and can be joined, split
+// and moved but not retyped, so they can't gain a letter that the customer didn't write, or lose
+// one.
 import json { Json }
 import unicode
 import ./spelling
+import ./visible { can_be_seen }
 
 // What a part is to its owner. The form never guesses that.
 pub table Role | label: Str {
@@ -61,7 +63,7 @@ pub fn Name.new() -> Name { Name {} }
 
 // A customer who asks for no greeting is greeted by their full name, and never by a guess.
 pub fn Name.greeting_or_full(self) -> Str {
-  if unicode.trim(@greeting).is_empty() { @full } else { @greeting }
+  if visible.is_blank(@greeting) { @full } else { @greeting }
 }
 
 // Changes the full name, and divides it into parts again. A part whose words are still there keeps
@@ -86,16 +88,10 @@ spec fn Part.is_kept_or_new(self, earlier: [Part], full: Str) -> Bool {
     }
 }
 
-pub spec fn can_be_seen(text: Str) -> Bool {
-  any char in text.char_list() {
-    not char.is_space() and not unicode.is_default_ignorable(char)
-  }
-}
-
 fn Name.divide(self, full: Str) -> List<Part> {
   claim every part in result { part.is_kept_or_new(@parts, full) }
 
-  words = unicode.words(full)
+  words = visible.words(full)
   starts = @starts_in(full)
   var parts = List<Part>(), at = 0
   while at < words.size {
@@ -137,11 +133,11 @@ fn start_of_row(places: [Size?]) -> Size? {
 // second only if no Ali has come or gone, no half reads the same, and no part has been moved.
 fn Name.places_in(self, full: Str) -> List<Size?> {
   ours = @parts.flat_map(part => unicode.words(part.text))
-  (before, after) = (unicode.words(@full), unicode.words(full))
+  (before, after) = (visible.words(@full), visible.words(full))
   is_in_order = @is_written_order(@parts)
 
   // A half is a word of its own only if a space was put where it was split.
-  is_respaced = letters(full) == letters(@full)
+  is_respaced = letters_of_name(full) == letters_of_name(@full)
   List.filled_by(ours.size, at => {
     (here, there) = (positions(ours, ours[at]), positions(after, ours[at]))
     is_sure = here.size == there.size
@@ -159,23 +155,23 @@ fn positions(words: [Str], word: Str) -> List<Size> {
 pub fn Name.is_written_order(self, parts: [Part]) -> Bool {
   claim result
     == (parts.flat_map(part => part.text.char_list().filter(char => not char.is_space()))
-      == @full.char_list().filter(char => not char.is_space()))
+      == visible.words(@full).flat_map(word => word.char_list()))
 
-  parts.flat_map(part => letters(part.text)) == letters(@full)
+  parts.flat_map(part => letters(part.text)) == letters_of_name(@full)
 }
 
 // The parts in the order of the full name. If moving and joining them has lost that, it's the full
 // name's own words.
 pub fn Name.written_parts(self) -> List<Part> {
   if @is_written_order(@parts) { return @parts }
-  all = letters(@full)
+  all = letters_of_name(@full)
   var left = @parts.map(part => (letters(part.text), part)), ordered = List<Part>(), at = 0
 
   // The longest is tried first, since John would also match the start of Johnson.
   left.sort_by(((its, _)) => -its.size)
   while at < all.size {
     index = left.find_where(((its, _)) => all[at..].first_items(its.size) == its)
-      else return unicode.words(@full).map(word => Part { text: word })
+      else return visible.words(@full).map(word => Part { text: word })
     (its, part) = left.remove(index)
     at += its.size
     ordered.push(part)
@@ -186,7 +182,9 @@ pub fn Name.written_parts(self) -> List<Part> {
 
 // Where each of these begins and ends in the full name. They have to be in its order.
 pub fn Name.ranges_of(self, parts: [Part]) -> List<(Size, Size)> {
-  all = unicode.char_indices(@full).filter(((_, char)) => not char.is_space())
+  marks = visible.lone_marks(@full)
+  all = unicode.char_indices(@full)
+    .filter(((index, char)) => not char.is_space() and not marks.any(mark => mark.covers(index)))
   var ranges = List<(Size, Size)>(), at = 0
   for part in parts {
     start = all[at].0
@@ -199,6 +197,11 @@ pub fn Name.ranges_of(self, parts: [Part]) -> List<(Size, Size)> {
 }
 
 fn letters(text: Str) -> List<Char> { text.char_list().filter(char => not char.is_space()) }
+
+// The letters that a full name gives to its parts.
+fn letters_of_name(full: Str) -> List<Char> {
+  visible.words(full).flat_map(word => word.char_list())
+}
 
 // How other spacing is told, if it's the only difference and if it isn't.
 pub const only_spacing = "Only the spacing, or the way that accents are stored, is different."
@@ -216,7 +219,7 @@ pub fn Name.has_other_spacing(self, parts: [Part]) -> Bool {
     written.add(part.text)
   }
 
-  @is_written_order(parts) and pieces(written) != pieces(@full)
+  @is_written_order(parts) and pieces(written) != pieces(visible.words(@full).join(" "))
 }
 
 // What lies between the text's spaces and hyphens.
@@ -253,10 +256,10 @@ pub fn Name.set_own_spelling(edit self, index: Size, spelling: Str) {
   require index < @parts.size
   claim @has_only_changed(old self, index, Part {
     ..(old @parts)[index],
-    own_spelling: unicode.trim(spelling),
+    own_spelling: visible.trim(spelling),
   })
 
-  @parts[index].own_spelling = unicode.trim(spelling)
+  @parts[index].own_spelling = visible.trim(spelling)
 }
 
 // With none, the part is left to the form again.
@@ -427,7 +430,7 @@ pub fn Name.split(edit self, index: Size, after: Size) {
   (chosen, _) = part.halves(after)
   (hyphen, end) = part.hyphen_at(chosen.size) else ("", chosen.size)
   (before, rest) = (part.text[..end], unicode.trim(part.text[end..]))
-  if before.is_empty() or rest.is_empty() { return }
+  if visible.is_blank(before) or visible.is_blank(rest) { return }
   var first = Part {
     text: before,
     role: part.role,

@@ -104,7 +104,7 @@ test "a half that's retyped as a word of its own is no longer a half" {
   expect name.parts == [Part { text: "Jean-" }, Part { text: "Paul" }]
 }
 
-type Edit = retype(Text) | join(u8) | split(u8, u8) | swap(u8)
+type Edit = retype(Text, List<(u8, Mark)>) | join(u8) | split(u8, u8) | swap(u8)
 
 fn sorted_letters(text: Str) -> List<Char> {
   text.char_list().filter(c => not c.is_space()).sorted()
@@ -115,8 +115,8 @@ test "the parts have just the full name's letters, whatever is done to them" (ed
   for change in edits {
     count = name.parts.size
     match change {
-      :retype(more) => {
-        full = "{more} de la Cruz"
+      :retype(more, marks) => {
+        full = with_marks("{more} de la Cruz", marks)
         name.set_full(full)
       }
       :join(at) => if count > 1 { name.join_with_next(at % (count - 1)) }
@@ -125,8 +125,10 @@ test "the parts have just the full name's letters, whatever is done to them" (ed
     }
 
     expect name.full == full
-    expect sorted_letters(name.texts().join("")) == sorted_letters(full)
-    expect name.written_parts().flat_map(part => letters(part.text)) == letters(full)
+    seen =
+      unicode.words(full).filter(word => not word.chars.all(unicode.is_default_ignorable)).join("")
+    expect sorted_letters(name.texts().join("")) == sorted_letters(seen)
+    expect name.written_parts().flat_map(part => letters(part.text)) == letters(seen)
   }
 }
 

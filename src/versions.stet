@@ -5,12 +5,13 @@ import ./faithful {
   Layout, accounts_for, all_fit, can_be_spelled, has_words, is_as_asked, keeps_a_name, are_halves,
   in_full, in_order, is_faithful, is_hyphen_at, is_initial, is_laid_out, is_rejoined, is_untouched,
   may_come_before, may_stand_for, tells_capitals, tells_hyphen, tells_hyphens, tells_joiner,
-  tells_order, tells_spaces, tells_spacing, tells_word, tells_words,
+  tells_marks, tells_order, tells_spaces, tells_spacing, tells_word, tells_words,
 }
 import ./fitting { Link, Slot, Word, is_form_of, size_of }
 import ./formats { Format }
 import ./name { Cut, Name, Part, Role, joined, only_spacing, run_together, spacing_too }
 import ./spelling { Tables }
+import ./visible
 
 part versions_explained
 

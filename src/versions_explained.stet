@@ -7,6 +7,7 @@ fn explain(text: Str, layout: Layout, slots: [Slot], name: Name, format: Format)
   claim tells_hyphens(result, layout)
   claim tells_spaces(result, layout)
   claim tells_order(result, layout.parts, name, format)
+  claim tells_marks(result, name)
   claim tells_capitals(result, name, format)
   claim text == name.full or (result.size > 0 and tells_spacing(result, name))
 
@@ -14,6 +15,7 @@ fn explain(text: Str, layout: Layout, slots: [Slot], name: Name, format: Format)
     + explain_hyphens(layout, slots)
     + explain_spaces(layout)
     + explain_order(layout.parts, name, format)
+    + explain_marks(name)
   if format.is_in_capitals and name.full.chars.any(char => unicode.upper_char(char) != char) {
     differences.push("It's written in capitals.")
   }
@@ -167,4 +169,11 @@ fn explain_order(parts: [Part], name: Name, format: Format) -> List<Text> {
   family_first = "The family name is put first."
   if arranged(name.parts, format) == name.parts { return [moved] }
   if name.is_written_order(name.parts) { [family_first] } else { [moved, family_first] }
+}
+
+fn explain_marks(name: Name) -> List<Text> {
+  claim tells_marks(result, name)
+
+  if not unicode.words(name.full).any(visible.is_blank) { return [] }
+  ["An invisible mark that stands by itself is left out."]
 }

@@ -10,6 +10,7 @@ import ./formats { Format }
 import ./storage { Saved }
 import ./versions { Obstacle }
 import ./name { Choice, Name, Part, Role }
+import ./visible
 
 part view_documents, view_name, view_records, view_review, view_tables
 

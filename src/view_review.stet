@@ -198,7 +198,7 @@ fn written_form_dialog(edit state: App, format: Format, index: Size, so_far: Str
     is_entered = field("Written as", edit typed, "Leave it empty for no choice")
     app.dialog = :written_form(format, index, typed)
     if is_entered {
-      form = unicode.trim(typed)
+      form = visible.trim(typed)
       app.form.name.choose(
         index,
         format.title,
