@@ -252,3 +252,22 @@ test "a name that's split at its hyphen is saved, and opens again" with scenario
     press(app, "\x1b[17~\r", "Card: FRANCOIS JEAN COTE")
   })
 }
+
+test "a table's entry is removed only after y, and then stays removed" with scenarios {
+  with_branch(() => {
+    (german, delete) = ("\x1b[15~l", "\x1b[3~")
+    app = start()
+    before = read_file("data/spelling.json")
+    press(app, german + delete, "Remove the entry for “ä” from the German table?")
+    expect screen(app).contains("Written instead: ae")
+    press(app, each("n", "\x1b"), "next table")
+    expect read_file("data/spelling.json") == before
+
+    press(app, "{delete}y", "Removed the entry for “ä”.")
+    again = start()
+    press(again, german, "╭ German")
+    for shown in [screen(app), screen(again)] {
+      expect not shown.contains("│ ä") and shown.contains("│ ö") and shown.contains("│ ü")
+    }
+  })
+}
