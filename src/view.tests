@@ -325,3 +325,27 @@ test "invisible marks and spaces are no name, greeting, spelling or form" {
     expect after_typing("Ana\r\r{keys}{blank}\r").form.name.parts == [Part { text: "Ana" }]
   }
 }
+
+test "whatever is pressed, an entry goes only by y to a question that shows it" (
+  choices: List<u8>,
+) {
+  var desk = Desk.new(), before = storage.open("data").tables
+  var screen = desk.press("Ana\r\r5")
+  keys: List<Text> = [delete, delete, "y", "y", "n", escape, "\r", down, "l", "a", "\x03"]
+  for choice in choices.first_items(25) {
+    key = keys[choice % keys.size]
+    asked = replace(edit screen, desk.press(key))
+    after = storage.open("data").tables
+    for title, entries in before.by_title {
+      for letters, written in entries {
+        if after.by_title.get(title)?.has(letters) == true { continue }
+        expect key == "y" and not asked.contains("Discard it")
+        expect asked.contains("“{letters}” from the {title} table?")
+        expect asked.contains("Written instead: {spelling_text(written)}")
+      }
+    }
+
+    if not desk.app.has_unsaved_work() { return }
+    before = after
+  }
+}
