@@ -1,8 +1,7 @@
 # Notes
 
 ## Open questions about the spec
-- **Should removing a table's entry ask first?** Delete removes it for the whole branch at once, with
-  no undo.
+There are none.
 
 ## Rules that must always hold
 1. My full name is kept exactly as I entered it, invisible marks too.
@@ -17,6 +16,7 @@
    changed. Rule 4 outranks this one, so a version waits for me if a half is spelled as nothing.
 9. The form never cuts my title or suffix to an initial, or keeps a title in place of my one whole
    name, unless I choose that.
+10. No spelling entry is removed until staff have confirmed it.
 
 ## Other rules
 - Respelling isn't shortening, so it can happen to an essential part, even if it drops a letter, as

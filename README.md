@@ -18,7 +18,7 @@ starts a new form and Ctrl-Q quits. Each page lists its keys.
 | Parts | Say what each part is and whether it's essential. Join, split or move parts, enter the customer's own spelling of one, and pick a spelling table. |
 | Documents | Type the name on each document, and read how it differs. |
 | Review | The customer accepts each row with `a`, or presses `c` to choose how each part is written. `s` saves. |
-| Spelling tables | Add, change and remove tables and their entries. |
+| Spelling tables | Add, change and remove tables and their entries. Delete asks before it removes an entry. |
 | Records | Find a saved record by any version of its name, and read its note. |
 
 To try it, type `María Fernanda García López` and press Enter twice. Every part starts as essential,

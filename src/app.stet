@@ -27,6 +27,7 @@ pub type Dialog =
   | written_form(Format, part: Size, Text)
   | new_table(Text)
   | entry(letters: Text, spelling: Text, is_new: Bool)
+  | remove_entry(letters: Text, spelling: Text)
   | record(id: Text, Saved)
   | discard(then_quit: Bool)
 

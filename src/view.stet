@@ -60,6 +60,7 @@ pub fn show(edit app: App, folder: Path) {
       :discard(then_quit) => discard_dialog(edit app, then_quit)
       :new_table(title) => new_table_dialog(edit app, folder, title)
       :entry(letters, spelling, is_new) => entry_dialog(edit app, folder, letters, spelling, is_new)
+      :remove_entry(letters, spelling) => remove_entry_dialog(edit app, folder, letters, spelling)
       :record(id, saved) => record_dialog(edit app, id, saved)
       :split(after) => split_dialog(edit app, after)
       :own_spelling(typed) => own_spelling_dialog(edit app, typed)

@@ -137,7 +137,7 @@ test "an edit to a table is saved, and the versions that it changes are reviewed
   expect Fs.files["data/spelling.json"].contains(`"ñ": "ny"`)
   expect desk.press("4").contains("2 of 5 accepted") and desk.press("").contains("PENYA")
   expect desk.press("5\x1b[F\r\x7fh\r4").contains("PENHA")
-  expect desk.press("5\x1b[F{delete}4").contains("5 of 5 accepted")
+  expect desk.press("5\x1b[F{delete}y4").contains("5 of 5 accepted")
 }
 
 test "a table is made and removed, and a customer who had it gets the general one" {

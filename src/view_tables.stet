@@ -40,9 +40,7 @@ fn tables_page(edit app: App, folder: Path) {
       app.dialog = :entry(entry.key, entry.value, is_new: false)
     }
 
-    if ui.is_pressed(:delete, help: "remove") {
-      app.change_tables(folder, :remove_entry(title, entry.key))
-    }
+    if ui.is_pressed(:delete, help: "remove") { app.dialog = :remove_entry(entry.key, entry.value) }
   } else if ui.is_pressed(:delete, help: "remove the table") {
     app.change_tables(folder, :remove_empty_table(title))
   }
@@ -77,5 +75,17 @@ fn entry_dialog(edit state: App, folder: Path, letters: Str, spelling: Str, is_n
     if is_entered {
       app.change_tables(folder, :set_entry(app.shown_table, from, to))
     }
+  })
+}
+
+fn remove_entry_dialog(edit state: App, folder: Path, letters: Str, spelling: Str) {
+  dialog(edit state, "This changes the whole branch's spelling", (edit app) => {
+    ui.text("Remove the entry for “{letters}” from the {app.shown_table} table?")
+    ui.text("{spelling_title}: {spelling_text(spelling)}")
+    if ui.is_pressed(:char('y'), help: "remove") {
+      app.change_tables(folder, :remove_entry(app.shown_table, letters))
+    }
+
+    if ui.is_pressed(:char('n'), help: "keep") { app.dialog = none }
   })
 }
