@@ -349,3 +349,11 @@ test "whatever is pressed, an entry goes only by y to a question that shows it" 
     before = after
   }
 }
+
+test "a form that's kept after Ctrl-C still has its dialog, and all that was typed there" {
+  var desk = Desk.new()
+  screen = desk.press("Ana Paz\r\r3aPassport\rAna Pa\x03{each("n", escape)}")
+  expect screen.contains("│ Passport ") and screen.contains("│ Ana Pa ")
+  expect desk.press("z\r").contains("It's the same as the full name.")
+  expect desk.app.form.documents == [Document { title: "Passport", shown: "Ana Paz" }]
+}
