@@ -357,3 +357,37 @@ test "a form that's kept after Ctrl-C still has its dialog, and all that was typ
   expect desk.press("z\r").contains("It's the same as the full name.")
   expect desk.app.form.documents == [Document { title: "Passport", shown: "Ana Paz" }]
 }
+
+// From the Parts page, the keys that lead to each dialog and each page with a field.
+const openings: List<Text> = [
+  "1",
+  "1\r",
+  "x",
+  "o",
+  "3a",
+  "3a\r",
+  "4{down}c",
+  "4{down}ct",
+  "5n",
+  "5a",
+  "5\r",
+  "5{delete}",
+  "6",
+  "6\r",
+]
+
+test "wherever Ctrl-C is taken back, the next key does what it would have" (choices: List<u8>) {
+  _ = storage.open("data")
+  _ = after_typing("Eva\r\r{all_accepted}s")
+  keys: List<Text> = ["a", "n", "\t", "\x01", "\x7f", right, down, escape]
+  var calm = Desk.new(), interrupted = Desk.new()
+  start = "Ana Paz\r\r{each(openings)}"
+  expect interrupted.press(start) == calm.press(start)
+  for choice in choices.first_items(6) {
+    expect interrupted.press("\x03").contains("Discard it and quit?")
+    _ = interrupted.press(if choice < 128 { "n" } else { escape })
+    key = keys[choice % keys.size]
+    expect interrupted.press(key) == calm.press(key)
+    expect interrupted.app == calm.app
+  }
+}
