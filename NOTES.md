@@ -78,7 +78,7 @@ There are none.
   saving, and if the form was changed meanwhile there are two records.
 - Only the user who runs the program can read the records. Their ids and times are in UTC.
 - A form that isn't saved is kept nowhere. Quitting asks first, but a signal or a second Ctrl-C
-  doesn't. The first Ctrl-C drops what's being typed in a dialog.
+  doesn't. If the form is kept, any dialog that was open is back as it was, with all that was typed.
 - An edit to a spelling table is saved at once. Other terminals see it when they next start or edit
   a table. Formats are read only at the start.
 - A damaged formats.json or spelling.json stops the program from starting, and is left as it is. A

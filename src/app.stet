@@ -29,7 +29,9 @@ pub type Dialog =
   | entry(letters: Text, spelling: Text, is_new: Bool)
   | remove_entry(letters: Text, spelling: Text)
   | record(id: Text, Saved)
-  | discard(then_quit: Bool)
+
+// The question of whether to discard a form that isn't saved.
+pub data Discard { then_quit: Bool }
 
 pub data App {
   setup: Setup,
@@ -46,6 +48,8 @@ pub data App {
   entries: Frozen<List<Entry>> = Frozen.of([]),
   query: Text = "",
   dialog: Dialog? = none,
+  // It's asked on top of any dialog, which is still there if the form is kept.
+  discard: Discard? = none,
   // What the last key did, or why it was refused.
   notice: Text = "",
 }
@@ -72,6 +76,10 @@ pub fn App.go_to(edit self, page: Page, folder: Path) {
 
 pub fn App.has_unsaved_work(self) -> Bool {
   not (@typed_name.is_empty() and @form.name.greeting.is_empty() and @form.documents.is_empty())
+}
+
+pub fn App.close_topmost(edit self) {
+  if @discard is none { @dialog = none } else { @discard = none }
 }
 
 // Leaves nothing of the last customer.

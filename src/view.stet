@@ -2,7 +2,7 @@
 import unicode
 import extra/term_ui as ui
 import extra/tui { Run, Style }
-import ./app { App, Page }
+import ./app { App, Discard, Page }
 import ./archive
 import ./documents { Document }
 import ./form { Item, Row }
@@ -24,10 +24,8 @@ pub fn show(edit app: App, folder: Path) {
     app.notice.clear()
 
     // Ctrl-C asks first if it would lose a form. A second one is let through, and ends the program.
-    asks = event is :key(:char('c'), :ctrl)
-      and app.has_unsaved_work()
-      and app.dialog is not some(:discard(_))
-    if asks { app.dialog = :discard(then_quit: true) }
+    asks = event is :key(:char('c'), :ctrl) and app.has_unsaved_work() and app.discard is none
+    if asks { app.discard = Discard { then_quit: true } }
     asks
   })
 
@@ -41,15 +39,15 @@ pub fn show(edit app: App, folder: Path) {
     :records => records_page(edit app, folder)
   }))
 
-  if app.dialog is none { footer(app) }
+  if app.dialog is none and app.discard is none { footer(app) }
 
   page_keys(edit app, folder)
   if app.has_unsaved_work() and ui.is_pressed(:char('n'), mods: :ctrl, help: "new form") {
-    app.dialog = :discard(then_quit: false)
+    app.discard = Discard { then_quit: false }
   }
 
   if ui.is_pressed(:char('q'), mods: :ctrl, help: "quit") {
-    if app.has_unsaved_work() { app.dialog = :discard(then_quit: true) } else { ui.quit() }
+    if app.has_unsaved_work() { app.discard = Discard { then_quit: true } } else { ui.quit() }
   }
 
   if app.dialog is some(dialog) {
@@ -57,7 +55,6 @@ pub fn show(edit app: App, folder: Path) {
       :document(document, is_new) => document_dialog(edit app, document, is_new)
       :choices(format, part) => choices_dialog(edit app, format, part)
       :written_form(format, part, typed) => written_form_dialog(edit app, format, part, typed)
-      :discard(then_quit) => discard_dialog(edit app, then_quit)
       :new_table(title) => new_table_dialog(edit app, folder, title)
       :entry(letters, spelling, is_new) => entry_dialog(edit app, folder, letters, spelling, is_new)
       :remove_entry(letters, spelling) => remove_entry_dialog(edit app, folder, letters, spelling)
@@ -66,6 +63,9 @@ pub fn show(edit app: App, folder: Path) {
       :own_spelling(typed) => own_spelling_dialog(edit app, typed)
     }
   }
+
+  // A dialog keeps its focus and cursor only while it's drawn, so this goes over it.
+  if app.discard is some(discard) { discard_dialog(edit app, discard.then_quit) }
 }
 
 fn footer(app: App) {
@@ -109,7 +109,7 @@ fn page_keys(edit app: App, folder: Path) {
 fn dialog(edit app: App, title: Str, children: fn(edit App)) {
   ui.dialog(title, title, width: :percent(90), () => {
     children(edit app)
-    if ui.is_pressed(:escape, help: "close") { app.dialog = none }
+    if ui.is_pressed(:escape, help: "close") { app.close_topmost() }
     footer(app)
   })
 }
@@ -123,7 +123,7 @@ fn discard_dialog(edit state: App, then_quit: Bool) {
       if then_quit { ui.quit() }
     }
 
-    if ui.is_pressed(:char('n'), help: "keep") { app.dialog = none }
+    if ui.is_pressed(:char('n'), help: "keep") { app.discard = none }
   })
 }
 

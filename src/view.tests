@@ -381,6 +381,10 @@ test "wherever Ctrl-C is taken back, the next key does what it would have" (choi
   _ = after_typing("Eva\r\r{all_accepted}s")
   keys: List<Text> = ["a", "n", "\t", "\x01", "\x7f", right, down, escape]
   var calm = Desk.new(), interrupted = Desk.new()
+
+  // Otherwise each would draw a random stamp of its own.
+  calm.app.stamp = storage.Stamp.new()
+  interrupted.app.stamp = calm.app.stamp
   start = "Ana Paz\r\r{each(openings)}"
   expect interrupted.press(start) == calm.press(start)
   for choice in choices.first_items(6) {
