@@ -309,3 +309,8 @@ test "marks that stand by themselves are told just if they differ, and as nothin
       == ["“Eva” is only the initial “E”.", "It's written in capitals."]
   }
 }
+
+test "accents that are stored apart in different words are told beside other differences" {
+  expect explained("Jose\u{301} García Paz", "José Garci\u{301}a")
+    == ["“Paz” doesn't appear.", spacing_too]
+}
