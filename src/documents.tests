@@ -314,3 +314,58 @@ test "accents that are stored apart in different words are told beside other dif
   expect explained("Jose\u{301} García Paz", "José Garci\u{301}a")
     == ["“Paz” doesn't appear.", spacing_too]
 }
+
+table Accent | text: Str {
+  composed   | "é"
+  apart      | "e\u{301}"
+  absent     | "e"
+}
+
+// How a word's two accents are stored in the name and on the document.
+data Accented { ours: [Accent; 2], theirs: [Accent; 2], is_joined: Bool }
+
+type AccentedWords = List<Accented> where 1 <= it.size <= 3
+
+fn with_accents(words: [[Accent; 2]]) -> Text {
+  List
+    .filled_by(words.size, at => "{["H", "R", "Z"][at]}{words[at][0].text}l{words[at][1].text}n")
+    .join(" ")
+}
+
+test "the way that accents are stored is told wherever it differs, and not if it doesn't" (
+  words: AccentedWords,
+  is_in_capitals: Bool,
+) {
+  ours = words.map(word => word.ours)
+  var customer = named(with_accents(ours) + " Paz")
+  for at in reverse 1..words.size {
+    if words[at].is_joined { customer.join_with_next(at - 1) }
+  }
+
+  // The drawn document, one with the name's own accents, and one with just one word changed.
+  for theirs in [words.map(word => word.theirs), ours, [words[0].theirs] + ours[1..]] {
+    written = with_accents(theirs)
+    shown = if is_in_capitals { unicode.upper(written) } else { written }
+    is_told = differences(customer, shown, tables()).has(spacing_too)
+    pairs = List.filled_by(2 * words.size, at => (ours[at / 2][at % 2], theirs[at / 2][at % 2]))
+    is_only_ours = pairs.any(pair => pair is (:apart, :composed | :absent))
+    is_only_theirs = pairs.any(pair => pair is (:composed | :absent, :apart))
+    is_recomposed = pairs.any(pair => pair is (:apart, :composed) | (:composed, :apart))
+    if is_recomposed or (is_only_ours and is_only_theirs) { expect is_told }
+    if not is_only_ours and not is_only_theirs { expect not is_told }
+  }
+}
+
+test "accents are compared in words that are moved, shortened or missing" {
+  for (full, shown, is_told) in [
+    ("Jose\u{301} Rene\u{301}", "Rene\u{301} Jose\u{301}", false),
+    ("Jose\u{301} René", "Rene\u{301} José", true),
+    ("Jose\u{301} E\u{301}mile", "Jose\u{301} E\u{301}", false),
+    ("Jose\u{301} E\u{301}mile", "Jose\u{301} É", true),
+    ("Jose\u{301} Garci\u{301}a", "Jose\u{301}", false),
+    ("Jose\u{301} Paz", "Paz Garci\u{301}a", true),
+    ("Nguye\u{302}\u{303}n Paz", "Nguyê\u{303}n", true),
+  ] {
+    expect explained(full, shown).has(spacing_too) == is_told
+  }
+}
