@@ -69,6 +69,8 @@ There are none.
   if there's no other part, or the customer has left them all out.
 - Spacing, and the way that accents are stored, is a difference even beside others. So is a space
   that a version puts between two parts that run together in the full name, as in WANG XIUYING.
+- A document stores accents differently if a letter that it shares with the name is stored another
+  way, if just one of them has any accent apart, or if each has one apart that the other lacks.
 - A document's order is judged by the full name, however its parts were moved or joined. A repeated
   word is read as whichever of them keeps the order.
 - A choice holds for one part in one format.

@@ -1,5 +1,6 @@
 // Explains how the name on a document differs from the customer's full name.
 import unicode
+import ./accents
 import ./matching { Match, Word }
 import ./name { Name, Part, only_spacing, spacing_too }
 import ./spelling { Tables }
@@ -26,11 +27,12 @@ fn explain(name: Name, shown: Str, tables: Tables) -> List<Text> {
     and not shown.chars.any(unicode.is_lower)
     and name.full.chars.any(unicode.is_lower)
 
-  var sentences = List<Text>()
+  var sentences = List<Text>(), matched = List<(Str, Str)>()
   for found in matches {
     ours = name.full[ranges[found.part].0..ranges[found.part_end - 1].1]
     theirs = shown[words[found.word].start..words[found.word_end - 1].end]
     sentences.append(explain_match(found, ours, theirs, is_in_capitals))
+    matched.push((ours, theirs))
   }
 
   for index, part in parts {
@@ -59,7 +61,7 @@ fn explain(name: Name, shown: Str, tables: Tables) -> List<Text> {
   if not sentences.is_empty()
       and (margins(shown) != margins(name.full)
         or odd_gaps(shown) != odd_gaps(name.full)
-        or is_composed(shown) != is_composed(name.full)
+        or accents.are_stored_differently(name.full, shown, matched)
         or has_other_gap(name, parts, shown, words, matches)) {
     sentences.push(spacing_too)
   }
@@ -89,8 +91,6 @@ fn margins(text: Str) -> (Str, Str) {
 fn odd_gaps(text: Str) -> List<Str> {
   unicode.split_where(text, char => not char.is_space()).filter(gap => gap is not "" | " ")
 }
-
-fn is_composed(text: Str) -> Bool { unicode.nfc(text) == text }
 
 // Whether two parts that are next to each other in both have other spaces between them. Punctuation
 // that takes the place of a space has been told of already.

@@ -364,8 +364,16 @@ test "accents are compared in words that are moved, shortened or missing" {
     ("Jose\u{301} E\u{301}mile", "Jose\u{301} É", true),
     ("Jose\u{301} Garci\u{301}a", "Jose\u{301}", false),
     ("Jose\u{301} Paz", "Paz Garci\u{301}a", true),
+    ("Jose\u{301} İpek Paz", "Jose\u{301} I\u{307}pek", true),
     ("Nguye\u{302}\u{303}n Paz", "Nguyê\u{303}n", true),
   ] {
     expect explained(full, shown).has(spacing_too) == is_told
   }
+}
+
+test "one word of a joined part has its accents compared with its own" {
+  var customer = named("Jose\u{301} Pérez Rene\u{301}")
+  customer.join_with_next(0)
+  expect tells_spacing(customer, "Pe\u{301}rez Rene\u{301}")
+  expect not tells_spacing(customer, "Pérez Rene\u{301}")
 }
