@@ -26,9 +26,9 @@ There are none.
   the customer's order.
 - An empty greeting means the full name. The greeting is recorded as typed, with no versions.
 - An invisible mark is any character that Unicode calls default ignorable. A word made only of them
-  is no part, and no split makes it one. Each version says that it's left out, and so does a document
-  that lacks it, adds one or has it elsewhere. A mark that's inside or touching a visible word
-  belongs to that word.
+  is no part, and no split makes it one. Each version says that it's left out, and so does a
+  document that lacks it, adds one or has it elsewhere. A mark that's inside or touching a visible
+  word belongs to that word.
 - A full name, a greeting, a document's name, an own spelling or a typed form counts as empty if it
   has nothing but invisible marks and spaces.
 - Parts can't be retyped. After a change to the full name, a part whose words are still there keeps

@@ -54,24 +54,28 @@ Several terminals may share it. The first start fills it from defaults/.
 - Setting the full name stores exactly that text. Editing its parts leaves it alone, and a record
   has the form's name unchanged.
 - No split or join turns an essential part into one that may be shortened, and either changes only
-  spaces in the parts' text. A choice is stored for just its part and its format.
-- After the full name is retyped, each part is essential or has the settings of an earlier part with
-  the same text. That it's the right one, when a word is repeated, is only tested.
+  spaces in the parts' text. No split makes a part that can't be seen. A choice is stored for just
+  its part and its format.
+- After the full name is typed, each part is a visible word that's essential, or has the settings of
+  an earlier part with the same text. That it's the right one, when a word is repeated, is only
+  tested.
 - Every version is within its format's length and characters.
 - A version is the name's parts, once each and in order, with family names first if the format asks
   for that. Between two words there's only a space, or what's written for the hyphen that they were
-  split at, or nothing if their letters run together somewhere in the full name. Two of the full
-  name's own words never run together.
+  split at, or nothing if they're recorded as the two sides of a split. Every split inside a word
+  is recorded, and typing the name or joining parts records none.
 - Each choice is obeyed. An essential part with no choice has a word of its own, in full, though two
-  such halves may be spelled as one word. At least one part is whole, or as the customer chose.
+  such halves may be spelled as one word. A title or suffix with no choice is whole or left out.
+- At least one part is whole, or as the customer chose. That part is a title or suffix only if there
+  are no other parts, or the customer has left them all out.
 - If a name can be spelled and fits with spaces between its parts, the review has a version of it,
   and the form shortens nothing. So one name is enough. This leaves out a name that's split at a
   hyphen.
 - A part is respelled only if the format can't write it. Respelling changes a letter only by a
   table's entry, by putting it in capitals, or by dropping an accent or an invisible mark.
 - A version's differences name each part that's changed, and say what's written for it. They tell of
-  each hyphen at a split that's changed or left out, each space between two pieces of a word that only
-  appear run together, another order, capitals, and the full name's own odd spacing.
+  each hyphen at a split that's changed or left out, each space between the two sides of another
+  split, another order, capitals, a word of invisible marks, and the full name's own odd spacing.
 - A version or a document that isn't exactly the full name has at least one difference.
 - The review has all the differences that were found in each document.
 - A record is made if every row of the review is accepted, and only then. It has those documents and
@@ -88,14 +92,18 @@ is refused. A saved version is checked against its format when it's read.
 
 **Only tested:**
 - That the keys and pastes make the right edits, and that the screen shows what's being accepted.
-- That the parts have just the full name's letters. The proofs about a version start from the parts.
+- That a spelling entry is removed only after `y`, and that a form that's kept after Ctrl-C has its
+  dialog back.
+- That the parts have just the letters of the full name's visible words, and that each split stays
+  at its own place through later edits. The proofs about a version start from the parts.
+- That a word of invisible marks changes no version's text.
 - That just the hyphen is taken off a half, or off the customer's own form of one, and what the
   tables write for it.
 - That one hyphen joins two halves that are next to each other, that it takes just its own room, and
   that splitting an essential part on either side of it leaves the versions' text as it was.
-- Which entry of a table wins, and which parts get room first.
-- That a version's differences are rightly worded, and enough to rebuild it from the full name. That
-  includes its spacing when a name has the same words both apart and run together.
+- Which entry of a table wins, which parts get room first, and that a name that has to be shortened
+  waits only if it must.
+- That a version's differences are rightly worded, and enough to rebuild it from the full name.
 - That a document's differences are complete and rightly worded. Matching its words to the parts is
   a best guess, for staff to read. It doesn't establish anyone's identity.
 - That each record gets a file of its own, even after a save that failed, that a crash or a failing
