@@ -1,7 +1,10 @@
 # Notes
 
 ## Open questions about the spec
-There are none.
+- **What is a title once staff have joined it to a name?** The joined part has one role, the first
+  that was stated, and rule 9 goes by that. The customer sees it in the review. So if they may be
+  shortened, a joined Dr. Smith is a title and can be left out, and a joined Wood III is a family
+  name and can be W. We could refuse such a join, or make the joined part essential.
 
 ## Rules that must always hold
 1. My full name is kept exactly as I entered it, invisible marks too.
