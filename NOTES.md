@@ -1,10 +1,10 @@
 # Notes
 
 ## Open questions about the spec
-- **What is a title once staff have joined it to a name?** The joined part has one role, the first
-  that was stated, and rule 9 goes by that. The customer sees it in the review. So if they may be
-  shortened, a joined Dr. Smith is a title and can be left out, and a joined Wood III is a family
-  name and can be W. We could refuse such a join, or make the joined part essential.
+- **Should moves and joins outlast retyping, as splits now do?** The ticket says that changing one
+  word mustn't undo the work on another, and then names splits, settings and choices. So two older
+  rules stand: the order follows the full name again, and all of a joined de la Cruz starts again if
+  Cruz is retyped. In a correction, Changes shows both. We could keep the order and the de la.
 
 ## Rules that must always hold
 1. My full name is kept exactly as I entered it, invisible marks too.
@@ -20,6 +20,10 @@
 9. The form never cuts my title or suffix to an initial, or keeps a title in place of my one whole
    name, unless I choose that.
 10. No spelling entry is removed until staff have confirmed it.
+11. Corrections never leave me with two current records, whoever saves and whatever fails.
+12. A correction never alters or loses anything that I accepted before. It can still be read.
+13. Nothing in my record changes unless I was shown the change and accepted it.
+14. No version runs two words of my name together.
 
 ## Other rules
 - Respelling isn't shortening, so it can happen to an essential part, even if it drops a letter, as
@@ -29,19 +33,21 @@
   the customer's order.
 - An empty greeting means the full name. The greeting is recorded as typed, with no versions.
 - An invisible mark is any character that Unicode calls default ignorable. A word made only of them
-  is no part, and no split makes it one. Each version says that it's left out, and so does a
+  is no part, and no split makes one. Each version says that it's left out, and so does a
   document that lacks it, adds one or has it elsewhere. A mark that's inside or touching a visible
   word belongs to that word.
 - A full name, a greeting, a document's name, an own spelling or a typed form counts as empty if it
   has nothing but invisible marks and spaces.
-- Parts can't be retyped. After a change to the full name, a part whose words are still there keeps
-  its settings, the others start again as essential, and the order follows the full name again.
-  A repeated word starts again too, if one like it has come or gone, a half reads the same, or the
-  parts were moved. So does a half, unless only the spacing has changed.
-- A joined part is essential if either half was. Joining or splitting drops the customer's choices
-  for those parts. Splitting drops their own spelling, unless it's at a hyphen and the spelling has
-  as many hyphens as the part. Then each half gets its share, which is used only where that half
-  can't be written.
+- Parts can't be retyped. After a change to the full name, an unchanged word keeps its splits, and a
+  part whose words or pieces are still there in a row keeps its settings and choices. The others
+  start again as essential, and the order follows the full name again. A word that's repeated in the
+  full name starts again too, if one like it has come or gone, a half reads the same, or the parts
+  were moved. If only the spacing has changed, a piece that has become a word keeps its settings.
+- A joined part is essential if either half was, and has the first role that's stated. But a title
+  or suffix that's joined to any other kind of part gives an essential part with the other's role.
+- Joining or splitting drops the customer's choices for those parts. Splitting drops their own
+  spelling, unless it's at a hyphen and the spelling has as many hyphens as the part. Then each half
+  gets its share, which is used only where that half can't be written.
 - A pasted line break becomes a space, or is dropped if it's at the end.
 - A part is respelled only if the format can't write it. That starts from the customer's own
   spelling, if there is one, and uses their table, then the General table, and then drops accents
@@ -78,13 +84,25 @@
   word is read as whichever of them keeps the order.
 - A choice holds for one part in one format.
 - If a row changes after it's accepted, it has to be accepted again.
-- A saved record is never changed or removed. A correction is a new record. A save that's said to
-  have failed may have reached the disk. Trying it again then renews just that record's time of
-  saving, and if the form was changed meanwhile there are two records.
+- A saved record is never changed or removed. A save that's said to have failed may have reached the
+  disk. Trying it again then succeeds and leaves that file as it is. If the form was changed
+  meanwhile, there are two records, or for a correction the second save is refused.
+- A correction starts from a current record's name, parts, choices, table and documents, with General
+  if that table is gone. Its versions follow today's rules. An older record loses any blank part,
+  and its words are split as they would be today. A word that its parts don't spell starts again.
+- In a correction, a row that's exactly as it was accepted in the record counts as accepted. The
+  last row, Changes, never does. It lists all that differs from the record, including choices, order,
+  formats and noted differences. If that's nothing, nothing is saved.
+- A record is current until it's replaced, which happens at most once. A second terminal's correction
+  is refused even if it's the same as the first, and keeps its form.
+- The Records page lists the current records, the last saved first. A search finds one by any single
+  record in its history. If that's an earlier one, the row gives the latest such name as "formerly".
 - Only the user who runs the program can read the records. Their ids and times are in UTC.
 - A form that isn't saved is kept nowhere. Quitting asks first, but a signal or a second Ctrl-C
   doesn't. If the form is kept, any dialog that was open is back as it was, with all that was typed.
 - An edit to a spelling table is saved at once. Other terminals see it when they next start or edit
   a table. Formats are read only at the start.
 - A damaged formats.json or spelling.json stops the program from starting, and is left as it is. A
-  damaged record is listed as unreadable, in every search.
+  damaged record is listed as unreadable, at the top of every search.
+- A record stays replaced if its correction is damaged. It's then listed itself, marked "replaced",
+  and can't be corrected. Only deleting the last correction's file would make it current again.
