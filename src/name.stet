@@ -309,9 +309,7 @@ pub fn Name.join_with_next(edit self, index: Size) {
     @parts[index].text == (old @parts)[index].text + space + (old @parts)[index + 1].text
   }
 
-  // Joining is no way around a part's being essential.
-  claim @parts[index].is_essential
-    == ((old @parts)[index].is_essential or (old @parts)[index + 1].is_essential)
+  claim @parts[index].has_settings_of_both((old @parts)[index], (old @parts)[index + 1])
 
   // Only what was split apart is joined with no space.
   claim @parts[index].text == (old @parts)[index].text + " " + (old @parts)[index + 1].text
@@ -324,9 +322,20 @@ pub fn Name.join_with_next(edit self, index: Size) {
   @parts[index] = joined(first, if is_attached { "" } else { " " }, second)
 }
 
+// Joining is no way around a part's being essential, and never lets a name pass for a title, or a
+// title be cut short as a name.
+spec fn Part.has_settings_of_both(self, first: Part, second: Part) -> Bool {
+  match (first.role, second.role) {
+    (:other, role) if role is not :other => @is_essential and @role == role
+    (role, :other) if role is not :other => @is_essential and @role == role
+    else => @is_essential == (first.is_essential or second.is_essential)
+      and @role == if first.role is :unstated { second.role } else { first.role }
+  }
+}
+
 pub fn joined(first: Part, space: Str, second: Part) -> Part {
   claim result.text == first.text + space + second.text
-  claim result.is_essential == (first.is_essential or second.is_essential)
+  claim result.has_settings_of_both(first, second)
   claim result.choices.is_empty()
   claim every cut in result.cuts {
     first.cuts.has(cut)
@@ -344,8 +353,10 @@ pub fn joined(first: Part, space: Str, second: Part) -> Part {
   has_spelling = not first.own_spelling.is_empty() or not second.own_spelling.is_empty()
   Part {
     text: "{first.text}{space}{second.text}",
-    role: if first.role is :unstated { second.role } else { first.role },
-    is_essential: first.is_essential or second.is_essential,
+    role: joined_role(first.role, second.role),
+    is_essential: first.is_essential
+      or second.is_essential
+      or (first.role is :other) != (second.role is :other),
     own_spelling: if has_spelling {
       "{first.other_spelling()}{mended?.hyphen else " "}{second.other_spelling()}"
     } else {
@@ -354,6 +365,12 @@ pub fn joined(first: Part, space: Str, second: Part) -> Part {
     cuts,
     seams: joined_seams(first, second, first.text.size + space.size),
   }
+}
+
+table joined_role(first: Role, second: Role) -> Role {
+  _                   | :other => first
+  :other or :unstated | _      => second
+  _                   | _      => first
 }
 
 fn joined_seams(first: Part, second: Part, distance: Int) -> List<Seam> {

@@ -225,3 +225,26 @@ test "adding or deleting a mark that stands by itself keeps what was said of eac
   expect name.parts
     == [Part { text: "Ali", is_essential: false }, Part { text: "de Paz" }, Part { text: "Ali" }]
 }
+
+// Both words may be shortened.
+fn joined_as(full: Str, first: Role, second: Role) -> List<Part> {
+  var name = named(full)
+  for index, role in [first, second] {
+    name.set_role(index, role)
+    name.set_essential(index, false)
+  }
+
+  name.join_with_next(0)
+  name.parts
+}
+
+test "a title or suffix that's joined to a name gives an essential part with the name's role" {
+  role = each(Role.all.filter(role => role is not :other))
+  expect joined_as("Dr. Smith", :other, role) == [Part { text: "Dr. Smith", role }]
+  expect joined_as("Wood III", role, :other) == [Part { text: "Wood III", role }]
+}
+
+test "two titles that may be shortened join as one that may be" {
+  expect joined_as("Prof. Dr.", :other, :other)
+    == [Part { text: "Prof. Dr.", role: :other, is_essential: false }]
+}

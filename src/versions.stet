@@ -152,7 +152,7 @@ fn parts_to_write(name: Name, format: Format, tables: Tables) -> List<Part> {
     stays = not part.cuts.is_empty() and stays_as_it_is(part, name.language, format, tables)
     last = parts.size - 1
     if stays and does_last_stay and parts[last].cut_before(part) is not none {
-      word = rejoined(parts[last], part)
+      word = joined(parts[last], "", part)
       prove is_rejoined(word, parts[last], part, format)
       parts[last] = word
     } else {
@@ -163,14 +163,6 @@ fn parts_to_write(name: Name, format: Format, tables: Tables) -> List<Part> {
   }
 
   parts
-}
-
-// The word counts as a name if either half does.
-fn rejoined(first: Part, second: Part) -> Part {
-  Part {
-    ..joined(first, "", second),
-    role: if first.role is :other { second.role } else { first.role },
-  }
 }
 
 // A half that's spelled as nothing is kept apart, so that it isn't lost without the customer's
