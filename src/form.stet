@@ -2,7 +2,7 @@
 import json { Json }
 import ./documents { Document }
 import ./formats { Format }
-import ./name { Name, Part }
+import ./name { Details, Name, Part }
 import ./spelling { Tables }
 import ./versions { Obstacle, Version }
 
@@ -12,7 +12,7 @@ pub data Setup { formats: List<Format>, tables: Tables }
 pub data Comparison { document: Document, differences: List<Text> }
 
 // Something for the customer to look over.
-pub type Item = details(Name) | document(Comparison) | version(Version)
+pub type Item = details(Details) | document(Comparison) | version(Version)
 
 pub type Row = ready(Item) | blocked(Format, Obstacle)
 
@@ -25,7 +25,7 @@ pub data Form {
 
 // One is made only by `Form.finish`, or by reading one that was saved.
 pub type Record {
-  pub readonly name: Name,
+  pub readonly name: Details,
   pub readonly documents: List<Comparison>,
   pub readonly versions: List<Version>,
   pub readonly accepted_differences: List<Text>,
@@ -83,7 +83,7 @@ fn Form.details(self) -> Item {
       identical(part, Part { ..shown.parts[i], choices: part.choices })
     }
 
-  :details(@name.without_choices())
+  :details(@name.details().without_choices())
 }
 
 pub fn Form.compare(self, document: Document, tables: Tables) -> Comparison {
@@ -107,7 +107,7 @@ pub fn Form.finish(self, setup: Setup) -> Record {
     succeeds == every row in rows { @is_accepted(row) }
   }
 
-  claim if succeeds { identical(result.name, @name) and @accepted.has(@details()) }
+  claim if succeeds { result.name.are_of(@name) and @accepted.has(@details()) }
 
   // The record has every document and every format, just as the customer saw them.
   claim if succeeds {
@@ -150,7 +150,7 @@ pub fn Form.finish(self, setup: Setup) -> Record {
   }
 
   Record {
-    name: @name,
+    name: @name.details(),
     documents: comparisons,
     versions: derived,
     accepted_differences: note(comparisons, derived),

@@ -57,12 +57,32 @@ pub type Name {
   pub language: Text = spelling.general,
 }
 
-pub Name is Json
+// A name as it's reviewed and saved. One that's read from a file may have been made by older rules,
+// so it can't be edited as it is.
+pub data Details {
+  full: Text = "",
+  parts: List<Part> = [],
+  greeting: Text = "",
+  language: Text = spelling.general,
+}
+
+pub Details is Json
 
 pub fn Name.new() -> Name { Name {} }
 
+pub fn Name.details(self) -> Details {
+  claim result.are_of(self)
+
+  Details { full: @full, parts: @parts, greeting: @greeting, language: @language }
+}
+
+pub spec fn Details.are_of(self, name: Name) -> Bool {
+  (@full, @greeting, @language) == (name.full, name.greeting, name.language)
+    and identical(@parts, name.parts)
+}
+
 // A customer who asks for no greeting is greeted by their full name, and never by a guess.
-pub fn Name.greeting_or_full(self) -> Str {
+pub fn Details.greeting_or_full(self) -> Str {
   if visible.is_blank(@greeting) { @full } else { @greeting }
 }
 
@@ -285,14 +305,14 @@ pub fn Name.choose(edit self, index: Size, format_title: Str, choice: Choice?) {
   }
 }
 
-pub fn Name.without_choices(self) -> Name {
-  claim identical(result, Name { ..self, parts: result.parts })
+pub fn Details.without_choices(self) -> Details {
+  claim identical(result, Details { ..self, parts: result.parts })
   claim result.parts.size == @parts.size
   claim every i, part in @parts {
     identical(part, Part { ..result.parts[i], choices: part.choices })
   }
 
-  Name { ..self, parts: @parts.map(part => Part { ..part, choices: Map() }) }
+  Details { ..self, parts: @parts.map(part => Part { ..part, choices: Map() }) }
 }
 
 pub fn Name.swap_with_next(edit self, index: Size) {

@@ -39,8 +39,9 @@ test "the full name is kept exactly as it's typed" {
 }
 
 test "the greeting is the full name unless the customer gives one" {
-  expect after_typing("Sukarno\r\r").form.name.greeting_or_full() == "Sukarno"
-  expect after_typing("Sukarno\rBung Karno\r").form.name.greeting_or_full() == "Bung Karno"
+  expect after_typing("Sukarno\r\r").form.name.details().greeting_or_full() == "Sukarno"
+  expect after_typing("Sukarno\rBung Karno\r").form.name.details().greeting_or_full()
+    == "Bung Karno"
 }
 
 test "the form doesn't go on without a name" {

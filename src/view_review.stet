@@ -109,7 +109,7 @@ fn version_heading(text: Str, format: Format) {
   ])
 }
 
-fn name_details(details: Name) {
+fn name_details(details: Details) {
   ui.text(details.full, style: strong)
   ui.text("Greeting: {details.greeting_or_full()}")
   for index, part in details.parts {
