@@ -5,7 +5,9 @@
 import unicode
 import ./fitting { Word, are_neighbors, line_of, size_of, spaced_size }
 import ./formats { Format }
-import ./name { Cut, Name, Part, are_seams_of, only_spacing, run_together, spacing_too }
+import ./name {
+  Cut, Name, Part, are_seams_of, are_side_by_side, only_spacing, run_together, spacing_too,
+}
 import ./spelling { Tables }
 import ./visible { can_be_seen }
 
@@ -23,6 +25,7 @@ pub spec fn is_faithful(
   tables: Tables,
 ) -> Bool {
   is_laid_out(text, layout, name, format, tables)
+    and keeps_words_apart(layout, name)
     and keeps_a_name(layout, name, format, tables)
     and tells_words(lines, layout, format)
     and tells_hyphens(lines, layout)
@@ -206,6 +209,18 @@ pub spec fn may_come_before(
     or any cut in parts[at].cuts {
       joins(layout, at, cut) and gaps[at] == tables.spell_hyphen(cut.hyphen, name.language, format)
     }
+}
+
+// Two of the name's own words never run together. This goes by where each letter is in the full
+// name, and not by what's recorded of its splits.
+pub spec fn keeps_words_apart(layout: Layout, name: Name) -> Bool {
+  (every part in layout.parts { part.is_from(name.full) }) and every at, second in layout.parts {
+    every before, first in layout.parts {
+      if are_neighbors(layout.words, before, at) {
+        layout.gaps.get(at) == [' '] or are_side_by_side(first, second)
+      }
+    }
+  }
 }
 
 // The word before this one stands for the other half of that cut.

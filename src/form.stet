@@ -80,7 +80,7 @@ fn Form.details(self) -> Item {
     and (shown.full, shown.greeting, shown.language) == (@name.full, @name.greeting, @name.language)
     and shown.parts.size == @name.parts.size
     and every i, part in @name.parts {
-      identical(part, Part { ..shown.parts[i], choices: part.choices })
+      identical(part, Part { ..shown.parts[i].placed(part.places), choices: part.choices })
     }
 
   :details(@name.details().without_choices())

@@ -24,6 +24,7 @@ pub type Choice = whole | initial | left_out | written(Text)
 // One side of a hyphen at which the name was split. The two sides have the same number, since their
 // text can't tell one Paul of Jean-Paul Paul from the other.
 pub data Cut {
+  // The position of the split in the full name. Older records just counted their splits.
   number: Int,
   // It's in the text of the first half, whichever side of it the split was on.
   hyphen: Text,
@@ -47,6 +48,8 @@ pub data Part {
   // In the order of the text.
   cuts: List<Cut> = [],
   seams: List<Seam> = [],
+  // Where each byte of the text is in the full name, or none for a space that a join put there.
+  places: List<Size?> = [],
 }
 
 pub type Name {
@@ -56,14 +59,65 @@ pub type Name {
   // The title of the spelling table that suits this name.
   pub language: Text = spelling.general,
 }
+  claim every part in @parts { part.is_from(@full) and can_be_seen(part.text) }
+
+// The part is stretches of the full name with spaces between, and each split is at its own place.
+pub spec fn Part.is_from(self, full: Str) -> Bool {
+  @places.size == @text.size > 0
+    and @places[0] is not none
+    and @places[@places.size - 1] is not none
+    and (every at, place in @places {
+      @text.bytes.get(at) == if place is some(its) { full.bytes.get(its) } else { some(' ') }
+    })
+    and (every at in 1..@places.size {
+      if @places[at - 1] is some(before) and @places[at] is some(place) { before + 1 == place }
+    })
+    and (every cut in @cuts { @is_place_of(cut.at, cut.number) })
+    and every seam in @seams { @is_place_of(seam.at, seam.number) }
+}
+
+// Any letter that touches this position in the part touches that place in the full name.
+spec fn Part.is_place_of(self, at: Int, place: Int) -> Bool {
+  at <= @places.size
+    and (if at > 0 and @places[at - 1] is some(before) { before + 1 == place })
+    and if at < @places.size and @places[at] is some(after) { after == place }
+}
+
+// The second begins just where the first ends in the full name, so there's no space between them.
+pub spec fn are_side_by_side(first: Part, second: Part) -> Bool {
+  first.places.last() is some(some(end))
+    and second.places.first() is some(some(start))
+    and end + 1 == start
+}
+
+pub proof fn halves_are_side_by_side(first: Part, second: Part, full: Str) {
+  require first.is_from(full), second.is_from(full)
+  require any end in first.cuts {
+    end.at == first.text.size
+      and any start in second.cuts { start.at == 0 and start.number == end.number }
+  }
+
+  claim are_side_by_side(first, second)
+}
 
 // A name as it's reviewed and saved. One that's read from a file may have been made by older rules,
 // so it can't be edited as it is.
 pub data Details {
   full: Text = "",
-  parts: List<Part> = [],
+  parts: List<PartDetails> = [],
   greeting: Text = "",
   language: Text = spelling.general,
+}
+
+// All of a Part but its places, which can be worked out again.
+pub data PartDetails {
+  text: Text,
+  role: Role = :unstated,
+  is_essential: Bool = true,
+  own_spelling: Text = "",
+  choices: Map<Text, Choice> = Map(),
+  cuts: List<Cut> = [],
+  seams: List<Seam> = [],
 }
 
 pub Details is Json
@@ -73,12 +127,41 @@ pub fn Name.new() -> Name { Name {} }
 pub fn Name.details(self) -> Details {
   claim result.are_of(self)
 
-  Details { full: @full, parts: @parts, greeting: @greeting, language: @language }
+  parts = @parts.map(part => part.details())
+  Details { full: @full, parts, greeting: @greeting, language: @language }
 }
 
 pub spec fn Details.are_of(self, name: Name) -> Bool {
   (@full, @greeting, @language) == (name.full, name.greeting, name.language)
-    and identical(@parts, name.parts)
+    and @parts.size == name.parts.size
+    and every i, part in name.parts { identical(part, @parts[i].placed(part.places)) }
+}
+
+pub fn Part.details(self) -> PartDetails {
+  claim identical(self, result.placed(@places))
+
+  PartDetails {
+    text: @text,
+    role: @role,
+    is_essential: @is_essential,
+    own_spelling: @own_spelling,
+    choices: @choices,
+    cuts: @cuts,
+    seams: @seams,
+  }
+}
+
+pub fn PartDetails.placed(self, places: [Size?]) -> Part {
+  Part {
+    text: @text,
+    role: @role,
+    is_essential: @is_essential,
+    own_spelling: @own_spelling,
+    choices: @choices,
+    cuts: @cuts,
+    seams: @seams,
+    places,
+  }
 }
 
 // A customer who asks for no greeting is greeted by their full name, and never by a guess.
@@ -92,39 +175,46 @@ pub fn Name.set_full(edit self, full: Str) {
   // Nothing is trimmed, capitalized or normalized.
   claim @full == full
 
-  // Each part is an earlier one or else a visible, essential word. That it's the right one is only
-  // tested.
-  claim identical(self, old self) or every part in @parts { part.is_kept_or_new(old @parts, full) }
+  // That it's the right one is only tested.
+  claim identical(self, old self) or every part in @parts { part.is_kept_or_new(old @parts) }
 
   if full == @full { return }
-  @parts = @divide(full)
-  @full = full
-}
-
-spec fn Part.is_kept_or_new(self, earlier: [Part], full: Str) -> Bool {
-  (any kept in earlier { identical(self, Part { ..kept, cuts: [], seams: [] }) })
-    or any word in unicode.words(full) {
-      can_be_seen(word) and identical(self, Part { text: word, is_essential: true })
-    }
-}
-
-fn Name.divide(self, full: Str) -> List<Part> {
-  claim every part in result { part.is_kept_or_new(@parts, full) }
-
-  words = visible.words(full)
-  starts = @starts_in(full)
-  var parts = List<Part>(), at = 0
-  while at < words.size {
-    if starts.find(at) is some(index) {
-      at += unicode.words(@parts[index].text).size
-      parts.push(Part { ..@parts[index], cuts: [], seams: [] })
-    } else {
-      parts.push(Part { text: words[at] })
-      at += 1
-    }
+  (earlier, starts) = (@parts, @starts_in(full))
+  self = Name { ..self, full, parts: words_as_parts(full) }
+  var kept = List<Part>(), word = 0
+  while kept.size < @parts.size {
+    part = if starts.find(Size(word)) is some(index) { earlier[index] } else { Part { text: "" } }
+    count = max(1, unicode.words(part.text).size)
+    for _ in 1..count { @join_with_next(kept.size) }
+    word += count
+    joined = @parts[kept.size]
+    kept.push(
+      joined.with_settings_of(if part.text == joined.text { part } else { Part { text: "" } })
+    )
   }
 
-  parts
+  @parts = kept
+}
+
+// It has the settings of an earlier part with the same text, or else it's essential and has none.
+spec fn Part.is_kept_or_new(self, earlier: [Part]) -> Bool {
+  said = Part { ..self, cuts: [], seams: [], places: [] }
+  identical(said, Part { text: @text, is_essential: true }) or any kept in earlier {
+    identical(said, Part { ..kept, cuts: [], seams: [], places: [] })
+  }
+}
+
+fn words_as_parts(full: Str) -> List<Part> {
+  claim every part in result { part.is_from(full) and can_be_seen(part.text) }
+
+  visible.placed_words(full).map(word => Part {
+    text: word.text,
+    places: List.filled_by(word.text.size, at => some(Size(word.start + at))),
+  })
+}
+
+fn Part.with_settings_of(self, other: Part) -> Part {
+  Part { ..other, text: @text, cuts: @cuts, seams: @seams, places: @places }
 }
 
 // The word of another full name at which each part begins, if its words are surely there in a row.
@@ -309,10 +399,10 @@ pub fn Details.without_choices(self) -> Details {
   claim identical(result, Details { ..self, parts: result.parts })
   claim result.parts.size == @parts.size
   claim every i, part in @parts {
-    identical(part, Part { ..result.parts[i], choices: part.choices })
+    identical(part, PartDetails { ..result.parts[i], choices: part.choices })
   }
 
-  Details { ..self, parts: @parts.map(part => Part { ..part, choices: Map() }) }
+  Details { ..self, parts: @parts.map(part => PartDetails { ..part, choices: Map() }) }
 }
 
 pub fn Name.swap_with_next(edit self, index: Size) {
@@ -336,10 +426,10 @@ pub fn Name.join_with_next(edit self, index: Size) {
     or (old @parts)[index].cut_before((old @parts)[index + 1]) is not none
     or run_together((old @parts)[index], (old @parts)[index + 1])
 
-  second = @parts.remove(index + 1)
-  first = @parts[index]
+  (first, second) = (@parts[index], @parts[index + 1])
   is_attached = first.cut_before(second) is not none or first.runs_into(second)
   @parts[index] = joined(first, if is_attached { "" } else { " " }, second)
+  _ = @parts.remove(index + 1)
 }
 
 // Joining is no way around a part's being essential, and never lets a name pass for a title, or a
@@ -357,6 +447,14 @@ pub fn joined(first: Part, space: Str, second: Part) -> Part {
   claim result.text == first.text + space + second.text
   claim result.has_settings_of_both(first, second)
   claim result.choices.is_empty()
+  claim every full: Text {
+    if first.is_from(full)
+        and second.is_from(full)
+        and (space == " " or (space == "" and are_side_by_side(first, second))) {
+      result.is_from(full)
+    }
+  }
+
   claim every cut in result.cuts {
     first.cuts.has(cut)
       or any earlier in second.cuts { cut.is_moved(earlier, first.text.size + space.size) }
@@ -384,6 +482,7 @@ pub fn joined(first: Part, space: Str, second: Part) -> Part {
     },
     cuts,
     seams: joined_seams(first, second, first.text.size + space.size),
+    places: first.places + List<Size?>.filled(space.size, none) + second.places,
   }
 }
 
@@ -466,26 +565,29 @@ pub fn Name.split(edit self, index: Size, after: Size) {
   part = @parts[index]
   (chosen, _) = part.halves(after)
   (hyphen, end) = part.hyphen_at(chosen.size) else ("", chosen.size)
-  (before, rest) = (part.text[..end], unicode.trim(part.text[end..]))
+  (before, rest) = (part.text[..end], part.text[end..].trim_start_chars(" "))
+  start = part.text.size - rest.size
   if visible.is_blank(before) or visible.is_blank(rest) { return }
+  (some(_), some(number)) =
+    (part.places[end - 1], part.places[start]) else panic("neither half has a space at the split")
   var first = Part {
     text: before,
     role: part.role,
     is_essential: part.is_essential,
     cuts: part.cuts.filter(cut => cut.at <= end),
     seams: part.seams.filter(seam => seam.at <= end),
+    places: part.places[..end],
   }
 
-  start = part.text.size - rest.size
   var second = Part {
     ..first,
     text: rest,
     cuts: moved(part.cuts.filter(cut => cut.at > end), -start),
     seams: moved_seams(part.seams.filter(seam => seam.at > end), -start),
+    places: part.places[start..],
   }
 
-  if not hyphen.is_empty() and first.cut_at_end() is none {
-    number = (@parts.flat_map(each => each.cuts.map(cut => cut.number)).max() else 0) + 1
+  if start == end and not hyphen.is_empty() {
     first.cuts.push(Cut { number, hyphen, is_first_half: true, at: end })
     second.cuts.insert(0, Cut { number, hyphen, is_first_half: false, at: 0 })
     if part.own_spelling_of_halves(first) is some((of_first, of_second)) {
@@ -493,7 +595,6 @@ pub fn Name.split(edit self, index: Size, after: Size) {
       second.own_spelling = of_second
     }
   } else if start == end {
-    number = (@parts.flat_map(each => each.seams.map(seam => seam.number)).max() else 0) + 1
     first.seams.push(Seam { number, at: end })
     second.seams.insert(0, Seam { number, at: 0 })
   }
@@ -506,7 +607,7 @@ pub fn Name.split(edit self, index: Size, after: Size) {
 // A split inside a word leaves a cut or a seam, and one at a space adds no seam.
 spec fn Part.is_split_into(self, first: Part, second: Part) -> Bool {
   @text.starts_with(first.text)
-    and second.text == unicode.trim(@text[first.text.size..])
+    and second.text == @text[first.text.size..].trim_start_chars(" ")
     and (if first.text.size + second.text.size == @text.size {
       run_together(first, second) or any cut in first.cuts { cut.at == first.text.size }
     } else {

@@ -3,7 +3,8 @@ import ./samples { Mark, named, split_after, with_marks }
 fn Name.texts(self) -> List<Text> { @parts.map(part => part.text) }
 
 test "each word starts as an essential part, with no role" {
-  expect named(" Sukarno ").parts == [Part { text: "Sukarno", role: :unstated, is_essential: true }]
+  expect named(" Sukarno ").details().parts
+    == [PartDetails { text: "Sukarno", role: :unstated, is_essential: true }]
   expect named("Ana\u{a0}García  López").texts() == ["Ana", "García", "López"]
   expect named(" \u{3000}").parts.is_empty()
 }
@@ -15,7 +16,8 @@ test "correcting one word keeps what was said about the others" {
   name.join_with_next(1)
   name.set_essential(0, false)
   name.set_full("Juan de la Cruz")
-  expect name.parts == [Part { text: "Juan" }, Part { text: "de la Cruz", role: :family }]
+  expect name.details().parts
+    == [PartDetails { text: "Juan" }, PartDetails { text: "de la Cruz", role: :family }]
 }
 
 test "a family name that comes twice is two parts" {
@@ -30,7 +32,8 @@ test "halves keep what was said about them if a space is put between them" {
   name.split(0, 1)
   name.set_own_spelling(0, "Wang")
   name.set_full("王 秀英")
-  expect name.parts == [Part { text: "王", own_spelling: "Wang" }, Part { text: "秀英" }]
+  expect name.details().parts
+    == [PartDetails { text: "王", own_spelling: "Wang" }, PartDetails { text: "秀英" }]
 }
 
 test "a name with no spaces can be split, and joined again as it was" {
@@ -40,7 +43,7 @@ test "a name with no spaces can be split, and joined again as it was" {
   name.set_own_spelling(0, " Wang ")
   name.set_own_spelling(1, "Xiuying")
   name.join_with_next(0)
-  expect name.parts == [Part { text: "王秀英", own_spelling: "Wang Xiuying" }]
+  expect name.details().parts == [PartDetails { text: "王秀英", own_spelling: "Wang Xiuying" }]
 }
 
 test "a split leaves no blank part, and keeps an accent with its letter" {
@@ -81,8 +84,10 @@ test "a hyphen with a space or nothing beside it is split like any other charact
     each(("Ana- Paz", "Ana", "-"), ("Ana -Paz", "-", "Paz"), ("-Ana", "-", "Ana"))
   var name = named(full)
   split_after(edit name, first)
-  expect name.parts.has(Part { text: first, seams: [Seam { number: 1, at: first.size }] })
-  expect name.parts.has(Part { text: rest, seams: [Seam { number: 1, at: 0 }] })
+  number = (full.find_bytes(first) else panic("it's there")) + first.size
+  expect name.details().parts
+    .has(PartDetails { text: first, seams: [Seam { number, at: first.size }] })
+  expect name.details().parts.has(PartDetails { text: rest, seams: [Seam { number, at: 0 }] })
 }
 
 test "the halves still know each other after one was joined to another part and split off again" {
@@ -101,7 +106,7 @@ test "a half that's retyped as a word of its own is no longer a half" {
   var name = named("Jean-Paul")
   split_after(edit name, "Jean")
   name.set_full("Jean- Paul")
-  expect name.parts == [Part { text: "Jean-" }, Part { text: "Paul" }]
+  expect name.details().parts == [PartDetails { text: "Jean-" }, PartDetails { text: "Paul" }]
 }
 
 type Edit = retype(Text, List<(u8, Mark)>) | join(u8) | split(u8, u8) | swap(u8)
@@ -188,21 +193,21 @@ test "when a word is retyped, added or removed, what was said of a part goes to 
   name.set_full(full)
 
   var from = 0
-  for part in name.parts {
+  for part in name.details().parts {
     its = words[from..from + unicode.words(part.text).size]
     from += its.size
     if part.own_spelling.to_int() is some(number) {
       expect its.map(word => word.1) == owned[number].map(each => some(each))
     } else {
-      expect part == Part { text: its[0].0 }
+      expect part == PartDetails { text: its[0].0 }
     }
   }
 
   // A word that's there just once, both before and after, keeps what was said of it.
-  for part in unmoved.parts {
+  for part in unmoved.details().parts {
     is_alone = writing.any(each => each.word.text == part.text) and words.any(w => w.0 == part.text)
     if is_alone and unmoved.full.count(part.text) == 1 and full.count(part.text) == 1 {
-      expect name.parts.has(part)
+      expect name.details().parts.has(part)
     }
   }
 }
@@ -222,12 +227,15 @@ test "adding or deleting a mark that stands by itself keeps what was said of eac
   name.set_essential(0, false)
   name.join_with_next(1)
   name.set_full(with_marks("Ali de Paz Ali", after))
-  expect name.parts
-    == [Part { text: "Ali", is_essential: false }, Part { text: "de Paz" }, Part { text: "Ali" }]
+  expect name.details().parts == [
+    PartDetails { text: "Ali", is_essential: false },
+    PartDetails { text: "de Paz" },
+    PartDetails { text: "Ali" },
+  ]
 }
 
 // Both words may be shortened.
-fn joined_as(full: Str, first: Role, second: Role) -> List<Part> {
+fn joined_as(full: Str, first: Role, second: Role) -> List<PartDetails> {
   var name = named(full)
   for index, role in [first, second] {
     name.set_role(index, role)
@@ -235,16 +243,16 @@ fn joined_as(full: Str, first: Role, second: Role) -> List<Part> {
   }
 
   name.join_with_next(0)
-  name.parts
+  name.details().parts
 }
 
 test "a title or suffix that's joined to a name gives an essential part with the name's role" {
   role = each(Role.all.filter(role => role is not :other))
-  expect joined_as("Dr. Smith", :other, role) == [Part { text: "Dr. Smith", role }]
-  expect joined_as("Wood III", role, :other) == [Part { text: "Wood III", role }]
+  expect joined_as("Dr. Smith", :other, role) == [PartDetails { text: "Dr. Smith", role }]
+  expect joined_as("Wood III", role, :other) == [PartDetails { text: "Wood III", role }]
 }
 
 test "two titles that may be shortened join as one that may be" {
   expect joined_as("Prof. Dr.", :other, :other)
-    == [Part { text: "Prof. Dr.", role: :other, is_essential: false }]
+    == [PartDetails { text: "Prof. Dr.", role: :other, is_essential: false }]
 }

@@ -1,7 +1,7 @@
 // What the tests of several modules start from.
 import ./form { Form, Setup }
 import ./formats { Format }
-import ./name { Name }
+import ./name { Name, PartDetails }
 import ./spelling { Tables }
 
 pub fn tables() -> Tables {
@@ -27,6 +27,19 @@ pub fn named(full: Str) -> Name {
 pub fn split_after(edit name: Name, first: Str) {
   index = name.parts.find_where(part => part.text.starts_with(first)) else panic("no such part")
   name.split(index, first.char_count())
+}
+
+// The parts, with their splits counted in place of where they are in the full name.
+pub fn without_positions(customer: Name) -> List<PartDetails> {
+  var parts = customer.details().parts
+  numbers =
+    parts.flat_map(part => part.cuts.map(cut => cut.number) + part.seams.map(seam => seam.number))
+  for edit part in parts {
+    for edit cut in part.cuts { cut.number = numbers.count(each => each < cut.number) }
+    for edit seam in part.seams { seam.number = numbers.count(each => each < seam.number) }
+  }
+
+  parts
 }
 
 pub table Mark  | text: Str {

@@ -2,14 +2,17 @@
 import json { Json }
 import unicode
 import ./faithful {
-  Layout, accounts_for, all_fit, can_be_spelled, has_words, is_as_asked, keeps_a_name, are_halves,
-  in_full, in_order, is_faithful, is_hyphen_at, is_initial, is_laid_out, is_rejoined, is_untouched,
-  may_come_before, may_stand_for, tells_capitals, tells_hyphen, tells_hyphens, tells_joiner,
-  tells_marks, tells_order, tells_spaces, tells_spacing, tells_word, tells_words,
+  Layout, accounts_for, all_fit, can_be_spelled, has_words, is_as_asked, keeps_a_name,
+  keeps_words_apart, are_halves, in_full, in_order, is_faithful, is_hyphen_at, is_initial,
+  is_laid_out, is_rejoined, is_untouched, may_come_before, may_stand_for, tells_capitals,
+  tells_hyphen, tells_hyphens, tells_joiner, tells_marks, tells_order, tells_spaces, tells_spacing,
+  tells_word, tells_words,
 }
 import ./fitting { Link, Slot, Word, is_form_of, size_of }
 import ./formats { Format }
-import ./name { Cut, Name, Part, Role, joined, only_spacing, run_together, spacing_too }
+import ./name {
+  Cut, Name, Part, Role, halves_are_side_by_side, joined, only_spacing, run_together, spacing_too,
+}
 import ./spelling { Tables }
 import ./visible
 
@@ -91,6 +94,7 @@ pub fn derive(name: Name, format: Format, tables: Tables) -> Version {
 
   prove every at in 0..layout.parts.size { may_come_before(layout, at, name, format, tables) }
   prove is_laid_out(text, layout, name, format, tables)
+  prove keeps_words_apart(layout, name)
   prove every at, part in layout.parts {
     part.choices.get(format.title) is some(:left_out) or slots[at].whole.size > 0
   }
@@ -136,6 +140,7 @@ spec fn can_write(slot: Slot, format: Format) -> Bool {
 // differently, since capitals depend on the whole word and a table's entry may take in the hyphen.
 fn parts_to_write(name: Name, format: Format, tables: Tables) -> List<Part> {
   claim accounts_for(result, in_order(name.parts, format), format)
+  claim every part in result { part.is_from(name.full) }
   claim if every part in in_order(name.parts, format) { part.cuts.size == 0 } {
     identical(result, in_order(name.parts, format))
   }
@@ -148,10 +153,13 @@ fn parts_to_write(name: Name, format: Format, tables: Tables) -> List<Part> {
     }
 
     invariant accounts_for(parts, ordered[..at], format)
+    invariant every each in parts { each.is_from(name.full) }
 
     stays = not part.cuts.is_empty() and stays_as_it_is(part, name.language, format, tables)
     last = parts.size - 1
     if stays and does_last_stay and parts[last].cut_before(part) is not none {
+      prove part.is_from(name.full)
+      proof halves_are_side_by_side(parts[last], part, name.full)
       word = joined(parts[last], "", part)
       prove is_rejoined(word, parts[last], part, format)
       parts[last] = word
@@ -304,7 +312,11 @@ fn keep_one_whole(edit slots: List<Slot>, parts: [Part]) {
 fn closed_up(gaps: [Word], format: Format, parts: [Part], words: [Word]) -> List<Word> {
   claim result.size == gaps.size and size_of(result) <= size_of(gaps)
   claim every at, gap in result {
-    gap == gaps[at] or (gap == [] and at > 0 and run_together(parts[at - 1], parts[at]))
+    gap == gaps[at]
+      or (gap == []
+        and at > 0
+        and words[at - 1].size > 0
+        and run_together(parts[at - 1], parts[at]))
   }
 
   List.filled_by(gaps.size, index => if is_attached(format, parts, words, index) {
@@ -316,6 +328,7 @@ fn closed_up(gaps: [Word], format: Format, parts: [Part], words: [Word]) -> List
 
 fn is_attached(format: Format, parts: [Part], words: [Word], index: Size) -> Bool {
   index > 0
+    and not words[index - 1].is_empty()
     and parts[index - 1].runs_into(parts[index])
     and [index - 1, index].all(
       at => words[at] == spelling.unchanged(parts[at].bare_text(), format).char_list()

@@ -1,6 +1,7 @@
 import ./name { Choice }
 import ./samples {
-  Mark, all_formats, card, letter, named, older_system, split_after, statement, tables, with_marks,
+  Mark, all_formats, without_positions, card, letter, named, older_system, split_after, statement,
+  tables, with_marks,
 }
 
 fn text_for(name: Name, format: Format) -> Text { derive(name, format, tables()).text }
@@ -954,7 +955,7 @@ test "a version is what it would be without the words that can't be seen, and sa
     change.apply(edit marked, 6)
   }
 
-  expect marked.parts == plain.parts
+  expect without_positions(marked) == without_positions(plain)
   plain.set_role(family % plain.parts.size, :family)
   marked.set_role(family % plain.parts.size, :family)
   told = "An invisible mark that stands by itself is left out."

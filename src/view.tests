@@ -1,7 +1,7 @@
 // A Session runs the view with no terminal.
 import system { FakeDisk }
 import ./form { Record }
-import ./name { Seam }
+import ./name { PartDetails, Seam }
 import ./samples { setup }
 
 with Fs, Disk, FileInfo, FileControl = FakeDisk.new()
@@ -50,17 +50,17 @@ test "the form doesn't go on without a name" {
 
 test "parts are labeled, joined and moved by single keys" {
   app = after_typing("Ana de la Cruz\r\rge{down}jjf<")
-  expect app.form.name.parts == [
-    Part { text: "de la Cruz", role: :family },
-    Part { text: "Ana", role: :given, is_essential: false },
+  expect app.form.name.details().parts == [
+    PartDetails { text: "de la Cruz", role: :family },
+    PartDetails { text: "Ana", role: :given, is_essential: false },
   ]
   expect app.form.name.full == "Ana de la Cruz" and app.row == 0
 }
 
 test "a part is split, and given the customer's own spelling" {
-  expect after_typing("欧阳修\r\rx{right}{right}\roOuyang\r").form.name.parts == [
-    Part { text: "欧阳", own_spelling: "Ouyang", seams: [Seam { number: 1, at: 6 }] },
-    Part { text: "修", seams: [Seam { number: 1, at: 0 }] },
+  expect after_typing("欧阳修\r\rx{right}{right}\roOuyang\r").form.name.details().parts == [
+    PartDetails { text: "欧阳", own_spelling: "Ouyang", seams: [Seam { number: 6, at: 6 }] },
+    PartDetails { text: "修", seams: [Seam { number: 6, at: 0 }] },
   ]
 }
 
@@ -74,7 +74,9 @@ test "a double name is split at its hyphen, and the screen shows its versions" {
 
 test "Esc closes a dialog and changes nothing" {
   app = after_typing("王\r\roWang{escape}")
-  expect app.form.name.parts == [Part { text: "王" }] and app.dialog is none and app.page is :parts
+  expect app.form.name.details().parts == [PartDetails { text: "王" }]
+    and app.dialog is none
+    and app.page is :parts
 }
 
 test "the parts page shows the versions, with the table that's chosen" {
@@ -323,7 +325,8 @@ test "invisible marks and spaces are no name, greeting, spelling or form" {
   expect screen_after("Ana\r{blank}\r4").contains("Greeting: Ana")
   expect screen_after("Ana\r\r3aPassport\r{blank}\r").contains("and the name that it shows")
   for keys in ["o", "4{down}ct\x15"] {
-    expect after_typing("Ana\r\r{keys}{blank}\r").form.name.parts == [Part { text: "Ana" }]
+    expect after_typing("Ana\r\r{keys}{blank}\r").form.name.details().parts
+      == [PartDetails { text: "Ana" }]
   }
 }
 

@@ -71,13 +71,13 @@ fn part_cell(part: Part, column: Size) -> Str {
   match column {
     0 => part.text
     1 => part.role.label
-    2 => shortening(part)
+    2 => shortening(part.is_essential)
     else => part.own_spelling
   }
 }
 
-fn shortening(part: Part) -> Str {
-  if part.is_essential { "essential" } else { "may be shortened" }
+fn shortening(is_essential: Bool) -> Str {
+  if is_essential { "essential" } else { "may be shortened" }
 }
 
 fn part_keys(edit app: App) {

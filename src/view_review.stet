@@ -114,7 +114,7 @@ fn name_details(details: Details) {
   ui.text("Greeting: {details.greeting_or_full()}")
   for index, part in details.parts {
     own: Text = if part.own_spelling.is_empty() { "" } else { ", also spelled {part.own_spelling}" }
-    ui.text("{index + 1}. {part.text}: {part.role.label}, {shortening(part)}{own}")
+    ui.text("{index + 1}. {part.text}: {part.role.label}, {shortening(part.is_essential)}{own}")
   }
 
   ui.text("Spelling table: {details.language}")
@@ -147,7 +147,7 @@ fn choices_dialog(edit state: App, format: Format, selected: Size) {
         part = parts[row]
         match column {
           0 => ui.label(part.text)
-          1 => ui.label(shortening(part))
+          1 => ui.label(shortening(part.is_essential))
           else => ui.label(choice_text(part.choices.get(format.title)))
         }
       },

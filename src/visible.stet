@@ -1,8 +1,8 @@
 // Tells the words of a text from the invisible marks that may be pasted between them.
 import unicode
 
-// A word that's made only of invisible marks, and where it is in its text.
-pub data LoneMark { start: Size, text: Str }
+// A word, and where it is in its text.
+pub data PlacedWord { start: Size, text: Str }
 
 pub spec fn can_be_seen(text: Str) -> Bool {
   any char in text.char_list() {
@@ -26,18 +26,30 @@ pub fn trim(text: Str) -> Str {
 // Each keeps the marks that are inside it or touch it.
 pub fn words(text: Str) -> List<Str> { unicode.words(text).filter(word => not is_blank(word)) }
 
-pub fn lone_marks(text: Str) -> List<LoneMark> {
-  var marks = List<LoneMark>(), rest = text
-  for word in unicode.words(text) {
-    rest = unicode.split_prefix_where(rest, char => char.is_space()).1
-    if is_blank(word) {
-      marks.push(LoneMark { start: text.size - rest.size, text: word })
-    }
-
-    rest = rest[word.size..]
-  }
-
-  marks
+pub fn placed_words(text: Str) -> List<PlacedWord> {
+  all_words(text).filter(word => not is_blank(word.text))
 }
 
-pub fn LoneMark.covers(self, at: Size) -> Bool { @start <= at < @start + @text.size }
+// The words that are made only of invisible marks.
+pub fn lone_marks(text: Str) -> List<PlacedWord> {
+  all_words(text).filter(word => is_blank(word.text))
+}
+
+fn all_words(text: Str) -> List<PlacedWord> {
+  claim every word in result { word.is_in(text) }
+
+  var placed = List<PlacedWord>(), end = 0
+  for word in unicode.words(text) {
+    start = end + unicode.split_prefix_where(text[end..], char => char.is_space()).0.size
+    end = start + word.size
+    placed.push(PlacedWord { start, text: text[start..end] })
+  }
+
+  placed
+}
+
+pub spec fn PlacedWord.is_in(self, text: Str) -> Bool {
+  @start + @text.size <= text.size and @text == text.bytes[@start..@start + @text.size]
+}
+
+pub fn PlacedWord.covers(self, at: Size) -> Bool { @start <= at < @start + @text.size }
