@@ -5,8 +5,11 @@
 // one.
 import json { Json }
 import unicode
+import ./pieces { Piece }
 import ./spelling
 import ./visible { can_be_seen }
+
+part name_divided
 
 // What a part is to its owner. The form never guesses that.
 pub table Role | label: Str {
@@ -167,98 +170,6 @@ pub fn PartDetails.placed(self, places: [Size?]) -> Part {
 // A customer who asks for no greeting is greeted by their full name, and never by a guess.
 pub fn Details.greeting_or_full(self) -> Str {
   if visible.is_blank(@greeting) { @full } else { @greeting }
-}
-
-// Changes the full name, and divides it into parts again. A part whose words are still there keeps
-// what was said about it, unless they could be mistaken for another part's.
-pub fn Name.set_full(edit self, full: Str) {
-  // Nothing is trimmed, capitalized or normalized.
-  claim @full == full
-
-  // That it's the right one is only tested.
-  claim identical(self, old self) or every part in @parts { part.is_kept_or_new(old @parts) }
-
-  if full == @full { return }
-  (earlier, starts) = (@parts, @starts_in(full))
-  self = Name { ..self, full, parts: words_as_parts(full) }
-  var kept = List<Part>(), word = 0
-  while kept.size < @parts.size {
-    part = if starts.find(Size(word)) is some(index) { earlier[index] } else { Part { text: "" } }
-    count = max(1, unicode.words(part.text).size)
-    for _ in 1..count { @join_with_next(kept.size) }
-    word += count
-    joined = @parts[kept.size]
-    kept.push(
-      joined.with_settings_of(if part.text == joined.text { part } else { Part { text: "" } })
-    )
-  }
-
-  @parts = kept
-}
-
-// It has the settings of an earlier part with the same text, or else it's essential and has none.
-spec fn Part.is_kept_or_new(self, earlier: [Part]) -> Bool {
-  said = Part { ..self, cuts: [], seams: [], places: [] }
-  identical(said, Part { text: @text, is_essential: true }) or any kept in earlier {
-    identical(said, Part { ..kept, cuts: [], seams: [], places: [] })
-  }
-}
-
-fn words_as_parts(full: Str) -> List<Part> {
-  claim every part in result { part.is_from(full) and can_be_seen(part.text) }
-
-  visible.placed_words(full).map(word => Part {
-    text: word.text,
-    places: List.filled_by(word.text.size, at => some(Size(word.start + at))),
-  })
-}
-
-fn Part.with_settings_of(self, other: Part) -> Part {
-  Part { ..other, text: @text, cuts: @cuts, seams: @seams, places: @places }
-}
-
-// The word of another full name at which each part begins, if its words are surely there in a row.
-fn Name.starts_in(self, full: Str) -> List<Size?> {
-  places = @places_in(full)
-  var starts = List<Size?>(), at = 0
-  for part in @parts {
-    its = places[at..at + unicode.words(part.text).size]
-    at += its.size
-    starts.push(start_of_row(its))
-  }
-
-  starts
-}
-
-fn start_of_row(places: [Size?]) -> Size? {
-  start = try places[0]
-  for step, place in places {
-    if place != start + step { return none }
-  }
-
-  start
-}
-
-// Where each of the parts' words is among those of another full name. The second Ali is still the
-// second only if no Ali has come or gone, no half reads the same, and no part has been moved.
-fn Name.places_in(self, full: Str) -> List<Size?> {
-  ours = @parts.flat_map(part => unicode.words(part.text))
-  (before, after) = (visible.words(@full), visible.words(full))
-  is_in_order = @is_written_order(@parts)
-
-  // A half is a word of its own only if a space was put where it was split.
-  is_respaced = letters_of_name(full) == letters_of_name(@full)
-  List.filled_by(ours.size, at => {
-    (here, there) = (positions(ours, ours[at]), positions(after, ours[at]))
-    is_sure = here.size == there.size
-      and (is_respaced or positions(before, ours[at]).size == there.size)
-      and (is_in_order or here.size == 1)
-    if is_sure { there[here.count(each => each < at)] } else { none }
-  })
-}
-
-fn positions(words: [Str], word: Str) -> List<Size> {
-  List.filled_by(words.size, at => Size(at)).filter(at => words[at] == word)
 }
 
 // Whether these parts come in the same order as in the full name.
@@ -555,19 +466,30 @@ fn Part.seam_before(self, next: Part) -> Int? {
 }
 
 // Splits a part after that many of its graphemes, or after the hyphen that comes next. It does
-// nothing if a half would be blank.
+// nothing if either side of the word would be blank.
 pub fn Name.split(edit self, index: Size, after: Size) {
   require index < @parts.size
   claim identical(self, old self)
     or (@has_replaced(old self, index, 1, @parts[index..index + 2])
       and (old @parts)[index].is_split_into(@parts[index], @parts[index + 1]))
 
+  @split_at(index, @parts[index].halves(after).0.size)
+}
+
+fn Name.split_at(edit self, index: Size, at: Size) {
+  require index < @parts.size
+  claim identical(self, old self)
+    or (@has_replaced(old self, index, 1, @parts[index..index + 2])
+      and (old @parts)[index].is_split_into(@parts[index], @parts[index + 1]))
+
   part = @parts[index]
-  (chosen, _) = part.halves(after)
-  (hyphen, end) = part.hyphen_at(chosen.size) else ("", chosen.size)
+  (hyphen, end) = part.hyphen_at(at) else ("", at)
   (before, rest) = (part.text[..end], part.text[end..].trim_start_chars(" "))
   start = part.text.size - rest.size
   if visible.is_blank(before) or visible.is_blank(rest) { return }
+
+  // A mark stays with the word that it touches, even if that's joined to another.
+  if [before, rest].any(half => unicode.words(half).any(visible.is_blank)) { return }
   (some(_), some(number)) =
     (part.places[end - 1], part.places[start]) else panic("neither half has a space at the split")
   var first = Part {

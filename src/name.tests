@@ -1,4 +1,4 @@
-import ./samples { Mark, named, split_after, with_marks }
+import ./samples { Mark, named, split_after, with_marks, without_positions }
 
 fn Name.texts(self) -> List<Text> { @parts.map(part => part.text) }
 
@@ -149,14 +149,13 @@ data Written { word: Known, is_joined: Bool }
 
 type Writing = List<Written> where 1 <= it.size <= 5
 
-// Each part's own spelling is its number. The list has the positions of each number's words, and
-// none for a half.
+// Each part's own spelling is its number. The list has the positions of each number's words.
 fn numbered(writing: [Written]) -> (Name, List<List<Size>>) {
   var name = named(writing.map(each => each.word.text).join(" ")), owned = List<List<Size>>()
   for at, each in writing {
     if each.word is :double {
       name.split(owned.size, 3)
-      owned.append([[], []])
+      owned.append([[at], [at]])
     } else if each.is_joined and at > 0 and writing[at - 1].word is not :double {
       name.join_with_next(owned.size - 1)
       owned[owned.size - 1].push(at)
@@ -195,7 +194,7 @@ test "when a word is retyped, added or removed, what was said of a part goes to 
   var from = 0
   for part in name.details().parts {
     its = words[from..from + unicode.words(part.text).size]
-    from += its.size
+    if part.cuts.all(cut => not cut.is_first_half) { from += its.size }
     if part.own_spelling.to_int() is some(number) {
       expect its.map(word => word.1) == owned[number].map(each => some(each))
     } else {
@@ -255,4 +254,83 @@ test "a title or suffix that's joined to a name gives an essential part with the
 test "two titles that may be shortened join as one that may be" {
   expect joined_as("Prof. Dr.", :other, :other)
     == [PartDetails { text: "Prof. Dr.", role: :other, is_essential: false }]
+}
+
+test "a mark isn't split off its word once that's joined to another" {
+  (full, after) = each(("A\u{200e} B", 1), ("A \u{200e}B", 3))
+  var name = named(full)
+  name.join_with_next(0)
+  name.split(0, after)
+  expect name.texts() == [full]
+}
+
+test "correcting one word leaves the halves of another as they were" {
+  var name = named("Elizabet Smith-Robertson")
+  name.set_role(1, :family)
+  split_after(edit name, "Smith")
+  name.set_essential(2, false)
+  name.choose(1, "Card", :written("Smyth"))
+  halves = without_positions(name)[1..]
+  name.set_full("Elizabeth Smith-Robertson")
+  expect without_positions(name) == [PartDetails { text: "Elizabeth" }] + halves
+}
+
+test "a word that's changed loses its own splits, and no other's" {
+  var name = named("Jean-Paul 王秀英")
+  for first in ["Jean", "王"] { split_after(edit name, first) }
+  name.set_own_spelling(2, "Wang")
+  name.set_full("Jean-Paule 王秀英")
+  expect name.texts() == ["Jean-Paule", "王", "秀英"] and name.parts[1].own_spelling == "Wang"
+  expect name.parts[1].runs_into(name.parts[2])
+}
+
+test "a half that was joined to a word that's changed is still a half" {
+  var name = named("Jean-Paul Roi")
+  split_after(edit name, "Jean")
+  name.set_role(0, :given)
+  name.join_with_next(1)
+  name.set_full("Jean-Paul Roy")
+  expect name.texts() == ["Jean-", "Paul", "Roy"] and name.parts[0].role is :given
+  expect name.parts[0].cut_before(name.parts[1]) is not none
+}
+
+test "a repeated word starts again if one like it comes, a half reads the same or a part moves" {
+  (full, retyped, is_moved, is_kept) = each(
+    ("Al Al Jo-Bo Roi", "Al Al Jo-Bo Roy", false, true),
+    ("Al Al Jo-Bo Roi", "Al Al Jo-Bo Al", false, false),
+    ("Al Al Jo-Al Roi", "Al Al Jo-Al Roy", false, false),
+    ("Al Al Jo-Bo Roi", "Al Al Jo-Bo Roy", true, false),
+    ("Al Ed Jo-Al Roi", "Al Ed Jo-Al Roy", true, true),
+  )
+  var name = named(full)
+  split_after(edit name, "Jo")
+  name.set_essential(0, false)
+  if is_moved { name.swap_with_next(3) }
+  name.set_full(retyped)
+  expect name.parts[0].is_essential != is_kept
+  expect name.parts[2].text == "Jo-"
+}
+
+test "however other words were split and joined, they're as they were after one is retyped" (
+  edits: List<(u8, u8?)>,
+  first: Known,
+) {
+  var name = named("Zed Ab-Cd--Ef 王秀英\u{200e} Ann Jo JoAnn -X")
+  for (at, after) in edits.first_items(12) {
+    index = 1 + at % (name.parts.size - 1)
+    if after is some(count) {
+      name.split(index, count % 8)
+    } else if index + 1 < name.parts.size {
+      name.join_with_next(index)
+    }
+  }
+
+  for index in 1..name.parts.size {
+    name.set_own_spelling(index, "{index}")
+    name.choose(index, "Card", :written("{index}"))
+  }
+
+  others = without_positions(name)[1..]
+  name.set_full(name.full.replace("Zed", first.text))
+  expect without_positions(name) == [PartDetails { text: first.text }] + others
 }
