@@ -25,6 +25,32 @@ pub fn Name.set_full(edit self, full: Str) {
   })
 }
 
+// The name that was saved, with its parts made as they would be today.
+pub fn Name.restored(saved: Details) -> Name {
+  claim (result.full, result.greeting, result.language)
+    == (saved.full, saved.greeting, saved.language)
+
+  found = pieces.as_saved(saved)
+  var name = Name {
+    full: saved.full,
+    parts: words_as_parts(saved.full),
+    greeting: saved.greeting,
+    language: saved.language,
+  }
+
+  name.split_before(found)
+  if name.parts.all(part => part.owner_among(found) is not none) {
+    name.parts.sort_by_int(part => part.owner_among(found) else panic("each has one"))
+  }
+
+  for at, source in name.join_as(found) {
+    index = source else continue
+    name.parts[at] = name.parts[at].with_settings_of(saved.parts[index].placed([]))
+  }
+
+  name
+}
+
 // It has the settings of an earlier part with the same text, or else it's essential and has none.
 spec fn Part.is_kept_or_new(self, earlier: [Part]) -> Bool {
   said = Part { ..self, cuts: [], seams: [], places: [] }

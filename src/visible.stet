@@ -35,7 +35,7 @@ pub fn lone_marks(text: Str) -> List<PlacedWord> {
   all_words(text).filter(word => is_blank(word.text))
 }
 
-fn all_words(text: Str) -> List<PlacedWord> {
+pub fn all_words(text: Str) -> List<PlacedWord> {
   claim every word in result { word.is_in(text) }
 
   var placed = List<PlacedWord>(), end = 0

@@ -1,0 +1,104 @@
+import json
+import ./name { Cut, Seam }
+import ./samples { Mark, all_formats, named, tables, with_marks }
+import ./versions
+
+type Edit = join(u8) | split(u8, u8) | swap(u8)
+
+// Each part's own spelling is its position.
+fn edited(full: Str, edits: [Edit]) -> Name {
+  var customer = named(full)
+  for change in edits.first_items(20) {
+    count = customer.parts.size
+    match change {
+      :join(at) => if count > 1 { customer.join_with_next(at % (count - 1)) }
+      :split(at, after) => customer.split(at % count, after % 6)
+      :swap(at) => if count > 1 { customer.swap_with_next(at % (count - 1)) }
+    }
+  }
+
+  for index in 0..customer.parts.size {
+    customer.set_own_spelling(index, "{index}")
+    customer.set_essential(index, index % 2 == 0)
+    customer.choose(index, "Card", :written("{index}"))
+  }
+
+  customer
+}
+
+fn texts_for(customer: Name) -> List<Text?> {
+  all_formats().map(format => {
+    version = versions.derive(customer, format, tables()) catch _ { return none }
+    version.text
+  })
+}
+
+fn without_splits(parts: [PartDetails]) -> List<PartDetails> {
+  parts.map(part => PartDetails { ..part, cuts: [], seams: [] })
+}
+
+test "a name comes back as it was saved, however its parts were made" (
+  edits: List<Edit>,
+  marks: List<(u8, Mark)>,
+) {
+  customer = edited(with_marks("Jo JoJo Jo-Jo Jo-Jo A\u{200e}b\u{200e}", marks), edits)
+  restored = Name.restored(json.decode<Details>(json.encode(customer.details())))
+  expect without_splits(restored.details().parts) == without_splits(customer.details().parts)
+  expect texts_for(restored) == texts_for(customer)
+}
+
+test "splits that weren't recorded are found again, wherever the pieces were moved" (
+  edits: List<Edit>,
+) {
+  customer = edited("Ab-Cde 王秀英 Fg Hijk", edits)
+  details = customer.details()
+  expect Name.restored(Details { ..details, parts: without_splits(details.parts) }) == customer
+}
+
+fn older(full: Str, texts: [Text]) -> Name {
+  parts = List.filled_by(texts.size, at => PartDetails { text: texts[at], own_spelling: "{at}" })
+  Name.restored(Details { full, parts })
+}
+
+fn described(customer: Name) -> List<Text> {
+  customer.parts.map(part => "{part.text}={part.own_spelling}")
+}
+
+test "an older record's pieces go by their order, even if one reads like another word" {
+  customer = older("JoAnn Jo", ["Jo", "Ann", "Jo"])
+  expect customer.parts[0].runs_into(customer.parts[1])
+  expect texts_for(customer)[0] == "JoAnn Jo"
+  expect described(older("Joann Joe", ["Jo", "e", "J", "oann"])) == ["Jo=0", "e=1", "J=2", "oann=3"]
+}
+
+test "an older record's hyphen goes to the first half" {
+  expect described(older("García-López", ["García", "-López"])) == ["García-=0", "López=1"]
+  expect described(older("García-López", ["García", "-", "López"])) == ["García-=0", "López=2"]
+  expect texts_for(older("García-López", ["García", "-López"]))[0] == "García-López"
+}
+
+test "an older record's blank part goes, and a mark that was split off goes back to its word" {
+  mark = each(Mark.all).text
+  expect described(older("A {mark} B", ["A", mark, "B"])) == ["A=0", "B=2"]
+  expect described(older("A {mark} B", ["B", "{mark} A"])) == ["B=0", "A=1"]
+  expect described(older("{mark}A B{mark}", [mark, "A", "B", mark])) == ["{mark}A=1", "B{mark}=2"]
+}
+
+test "two words that an older record ran together start again" {
+  expect described(older("Ann Jo JoAnn", ["JoAnn", "JoAnn"])) == ["Ann=", "Jo=", "JoAnn=0"]
+}
+
+test "whatever a record says of its parts, they come back with just the full name's letters" (
+  drawn: List<(u8, List<Cut>, List<Seam>)>,
+) {
+  texts: List<Text> = ["Jo", "Ann", "JoAnn", "Jo Ann", "-", "Ann-", "", " ", "\u{200e}", "é"]
+  parts = drawn.first_items(8).map(((text, cuts, seams)) => PartDetails {
+    text: texts[text % texts.size],
+    cuts: cuts.map(cut => Cut { ..cut, number: cut.number % 2, at: cut.at % 4 }),
+    seams: seams.map(seam => Seam { number: seam.number % 2, at: seam.at % 4 }),
+  })
+
+  restored = Name.restored(Details { full: "Ann-Jo Jo JoAnn", parts })
+  expect restored.parts.flat_map(part => part.text.char_list()).filter(char => char != ' ').sorted()
+    == "Ann-JoJoJoAnn".char_list().sorted()
+}
