@@ -24,6 +24,18 @@ pub table Role | label: Str {
 // How the customer has chosen to have a part written in one format.
 pub type Choice = whole | initial | left_out | written(Text)
 
+pub table choice_text(choice: Choice?) -> Text {
+  none                 => ""
+  some(:whole)         => "whole"
+  some(:initial)       => "initial"
+  some(:left_out)      => "leave out"
+  some(:written(text)) => "“{text}”"
+}
+
+pub fn shortening(is_essential: Bool) -> Str {
+  if is_essential { "essential" } else { "may be shortened" }
+}
+
 // One side of a hyphen at which the name was split. The two sides have the same number, since their
 // text can't tell one Paul of Jean-Paul Paul from the other.
 pub data Cut {
@@ -314,6 +326,16 @@ pub fn Details.without_choices(self) -> Details {
   }
 
   Details { ..self, parts: @parts.map(part => PartDetails { ..part, choices: Map() }) }
+}
+
+pub fn Details.without_splits(self) -> Details {
+  claim identical(result, Details { ..self, parts: result.parts })
+  claim result.parts.size == @parts.size
+  claim every i, part in @parts {
+    identical(result.parts[i], PartDetails { ..part, cuts: [], seams: [] })
+  }
+
+  Details { ..self, parts: @parts.map(part => PartDetails { ..part, cuts: [], seams: [] }) }
 }
 
 pub fn Name.swap_with_next(edit self, index: Size) {

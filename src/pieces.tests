@@ -33,17 +33,13 @@ fn texts_for(customer: Name) -> List<Text?> {
   })
 }
 
-fn without_splits(parts: [PartDetails]) -> List<PartDetails> {
-  parts.map(part => PartDetails { ..part, cuts: [], seams: [] })
-}
-
 test "a name comes back as it was saved, however its parts were made" (
   edits: List<Edit>,
   marks: List<(u8, Mark)>,
 ) {
   customer = edited(with_marks("Jo JoJo Jo-Jo Jo-Jo A\u{200e}b\u{200e}", marks), edits)
   restored = Name.restored(json.decode<Details>(json.encode(customer.details())))
-  expect without_splits(restored.details().parts) == without_splits(customer.details().parts)
+  expect restored.details().without_splits() == customer.details().without_splits()
   expect texts_for(restored) == texts_for(customer)
 }
 
@@ -51,8 +47,7 @@ test "splits that weren't recorded are found again, wherever the pieces were mov
   edits: List<Edit>,
 ) {
   customer = edited("Ab-Cde 王秀英 Fg Hijk", edits)
-  details = customer.details()
-  expect Name.restored(Details { ..details, parts: without_splits(details.parts) }) == customer
+  expect Name.restored(customer.details().without_splits()) == customer
 }
 
 fn older(full: Str, texts: [Text]) -> Name {

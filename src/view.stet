@@ -9,7 +9,7 @@ import ./form { Item, Row }
 import ./formats { Format }
 import ./storage { Saved }
 import ./versions { Obstacle }
-import ./name { Choice, Details, Part, Role }
+import ./name { Choice, Details, Part, Role, choice_text, shortening }
 import ./visible
 
 part view_documents, view_name, view_records, view_review, view_tables

@@ -76,10 +76,6 @@ fn part_cell(part: Part, column: Size) -> Str {
   }
 }
 
-fn shortening(is_essential: Bool) -> Str {
-  if is_essential { "essential" } else { "may be shortened" }
-}
-
 fn part_keys(edit app: App) {
   row = app.row
   part = app.form.name.parts[row]

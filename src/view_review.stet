@@ -183,14 +183,6 @@ fn choices_dialog(edit state: App, format: Format, selected: Size) {
   })
 }
 
-table choice_text(choice: Choice?) -> Text {
-  none                 => ""
-  some(:whole)         => "whole"
-  some(:initial)       => "initial"
-  some(:left_out)      => "leave out"
-  some(:written(text)) => "“{text}”"
-}
-
 fn written_form_dialog(edit state: App, format: Format, index: Size, so_far: Str) {
   dialog(edit state, "The customer's own form for: {format.title}", (edit app) => {
     ui.text("How do they want “{app.form.name.parts[index].text}” to be written here?")
