@@ -104,8 +104,12 @@ pub fn App.save(edit self, folder: Path) {
     identical(self, App { ..old self, notice: @notice })
   }
 
-  record = @form.finish(@setup) catch _ {
-    @notice = "Not saved: the customer has to accept every row first."
+  record = @form.finish(@setup) catch e {
+    @notice = match e {
+      form.NotAccepted(_) => "Not saved: the customer has to accept every row first."
+      form.Unchanged(_) => "Nothing has changed."
+    }
+
     return
   }
 

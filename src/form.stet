@@ -1,5 +1,6 @@
 // One customer's form: what they review, what they've accepted, and the record that comes of it.
 import json { Json }
+import ./changes { Contents, Written }
 import ./documents { Document }
 import ./formats { Format }
 import ./name { Details, Name, Part }
@@ -12,7 +13,7 @@ pub data Setup { formats: List<Format>, tables: Tables }
 pub data Comparison { document: Document, differences: List<Text> }
 
 // Something for the customer to look over.
-pub type Item = details(Details) | document(Comparison) | version(Version)
+pub type Item = details(Details) | document(Comparison) | version(Version) | changes(List<Text>)
 
 pub type Row = ready(Item) | blocked(Format, Obstacle)
 
@@ -21,7 +22,11 @@ pub data Form {
   documents: List<Document> = [],
   // Each item just as it was shown. So if it comes out differently later, it's no longer accepted.
   accepted: List<Item> = [],
+  corrects: Original? = none,
 }
+
+// The record that a correction is to replace.
+pub data Original { id: Text, record: Record }
 
 // One is made only by `Form.finish`, or by reading one that was saved.
 pub type Record {
@@ -29,14 +34,56 @@ pub type Record {
   pub readonly documents: List<Comparison>,
   pub readonly versions: List<Version>,
   pub readonly accepted_differences: List<Text>,
+  // If it's a correction, the id of the record that it replaces, and how it differs from that.
+  pub readonly replaces: Text? = none,
+  pub readonly accepted_changes: List<Text> = [],
 }
 
 pub Record is Json
 
 pub data NotAccepted {}
+pub data Unchanged {}
+
+// A form that starts as the record is, by today's rules.
+pub fn Form.correcting(original: Original, tables: Tables) -> Form {
+  claim identical(result.corrects, some(original))
+  claim result.name.full == original.record.name.full
+  claim result.name.greeting == original.record.name.greeting
+  claim result.documents == original.record.documents.map(each => each.document)
+
+  // Only what the customer accepted for the record counts as accepted.
+  claim every item in result.accepted { original.record.has(item) }
+
+  record = original.record
+  var customer = Form {
+    name: Name.restored(record.name),
+    documents: record.documents.map(each => each.document),
+    accepted: record.documents.map(each => Item.document(each))
+      + record.versions.map(each => Item.version(each)),
+    corrects: original,
+  }
+
+  if not tables.by_title.has(customer.name.language) { customer.name.language = spelling.general }
+  shown = customer.name.details().without_choices()
+  if shown.without_splits() == record.name.without_choices().without_splits() {
+    customer.accepted.push(:details(shown))
+  }
+
+  customer
+}
+
+spec fn Record.has(self, item: Item) -> Bool {
+  match item {
+    :details(shown) => shown.without_splits() == @name.without_choices().without_splits()
+    :document(comparison) => @documents.has(comparison)
+    :version(version) => @versions.has(version)
+    :changes(_) => false
+  }
+}
 
 pub fn Form.rows(self, setup: Setup) -> List<Row> {
-  claim result.size == 1 + @documents.size + setup.formats.size
+  claim result.size
+    == 1 + @documents.size + setup.formats.size + if @corrects is none { 0 } else { 1 }
   claim result[0] == :ready(@details())
   claim every i, document in @documents {
     result[1 + i] == :ready(:document(@compare(document, setup.tables)))
@@ -46,13 +93,44 @@ pub fn Form.rows(self, setup: Setup) -> List<Row> {
     result[1 + @documents.size + i] == @version_row(format, setup.tables)
   }
 
+  claim if @corrects is some(original) {
+    result[result.size - 1] == :ready(:changes(@changes_from(original.record, setup)))
+  }
+
   var rows: List<Row> = [:ready(@details())]
   for document in @documents {
     rows.push(:ready(:document(@compare(document, setup.tables))))
   }
 
   for format in setup.formats { rows.push(@version_row(format, setup.tables)) }
+  if @corrects is some(original) {
+    rows.push(:ready(:changes(@changes_from(original.record, setup))))
+  }
+
   rows
+}
+
+pub fn Form.changes_from(self, record: Record, setup: Setup) -> List<Text> {
+  changes.between(record.contents(), Contents {
+    name: @name.details(),
+    documents: @documents.map(document => @compare(document, setup.tables)),
+    versions: setup.formats.map(format => match @version_row(format, setup.tables) {
+      :ready(:version(version)) => written(version)
+      else => Written { format, text: none, differences: [] }
+    }),
+  })
+}
+
+pub fn Record.contents(self) -> Contents {
+  Contents {
+    name: @name,
+    documents: @documents,
+    versions: @versions.map(version => written(version)),
+  }
+}
+
+fn written(version: Version) -> Written {
+  Written { format: version.format, text: version.text, differences: version.differences }
 }
 
 pub fn Form.version_row(self, format: Format, tables: Tables) -> Row {
@@ -100,11 +178,18 @@ pub fn Form.accept(edit self, item: Item) { @accepted.push_unique(item) }
 
 pub fn Form.withdraw(edit self, item: Item) { @accepted.retain(each => each != item) }
 
-// Fails unless the customer has accepted everything as it now stands.
+// Fails unless the customer has accepted everything as it now stands, or if it corrects nothing.
 pub fn Form.finish(self, setup: Setup) -> Record {
   // It asks for the rows that the customer reviews, no more and no less.
   claim if @rows(setup) returns rows {
-    succeeds == every row in rows { @is_accepted(row) }
+    succeeds == every row in rows { @is_accepted(row) and row != :ready(:changes([])) }
+  }
+
+  // A correction has the changes that the customer accepted, which are all that it makes.
+  claim if succeeds { result.replaces == @corrects?.id }
+  claim if succeeds and @corrects is some(original) {
+    @accepted.has(:changes(result.accepted_changes))
+      and result.accepted_changes == changes.between(original.record.contents(), result.contents())
   }
 
   claim if succeeds { result.name.are_of(@name) and @accepted.has(@details()) }
@@ -137,6 +222,13 @@ pub fn Form.finish(self, setup: Setup) -> Record {
     is_note_of(result.accepted_differences, result.documents, result.versions)
   }
 
+  var changed = List<Text>()
+  if @corrects is some(original) {
+    changed = @changes_from(original.record, setup)
+    if changed.is_empty() { fail Unchanged {} }
+    if not @accepted.has(:changes(changed)) { fail NotAccepted {} }
+  }
+
   if not @accepted.has(@details()) { fail NotAccepted {} }
 
   comparisons = @documents.map(document => @compare(document, setup.tables))
@@ -154,6 +246,8 @@ pub fn Form.finish(self, setup: Setup) -> Record {
     documents: comparisons,
     versions: derived,
     accepted_differences: note(comparisons, derived),
+    replaces: @corrects?.id,
+    accepted_changes: changed,
   }
 }
 

@@ -1,4 +1,4 @@
-import ./samples { accept_all, named, setup }
+import ./samples { accept_all, correction_of, finished, named, setup, split_after }
 
 fn accepted_form() -> Form {
   var customer = Form {
@@ -79,4 +79,93 @@ test "a change to a spelling table has to be reviewed too" {
   changed = Setup { ..setup(), tables: Tables.decode(`{"General":{"ö":"oe"}}`) }
   expect waiting(accepted_form(), changed) == [1, 3, 4, 5]
   expect accepted_form().finish(changed) fails NotAccepted {}
+}
+
+fn changes_of(customer: Form, branch: Setup) -> List<Text> {
+  some(:ready(:changes(lines))) = customer.rows(branch).last() else panic("it's no correction")
+  lines
+}
+
+test "a correction keeps the halves of another word, and has the changes that were accepted" {
+  var elizabet = named("Elizabet Smith-Robertson")
+  elizabet.set_role(1, :family)
+  split_after(edit elizabet, "Smith")
+  elizabet.set_essential(2, false)
+  var customer = correction_of("first", finished(Form { name: elizabet }))
+  customer.name.set_full("Elizabeth Smith-Robertson")
+  expect waiting(customer, setup()) == [0, 1, 2, 3, 4, 5]
+  expect changes_of(customer, setup()) == [
+    "Full name: “Elizabet Smith-Robertson” → “Elizabeth Smith-Robertson”",
+    "Part 1 removed: “Elizabet” (name, essential)",
+    "Part 1 added: “Elizabeth” (name, essential)",
+    "Letter: “Elizabet Smith-Robertson” → “Elizabeth Smith-Robertson”",
+    "Statement: “Elizabet Smith-Robertson” → “Elizabeth Smith-Robertson”",
+    "Card: “ELIZABET SMITH-R” → “ELIZABETH SMITH-R”",
+    "Older system: “SMITH R ELIZABET” → “SMITH R ELIZABETH”",
+  ]
+
+  record = finished(customer)
+  expect record.replaces == "first" and record.accepted_changes == changes_of(customer, setup())
+  expect record.accepted_differences.has("Card: “Robertson” is shortened to “R”, to fit.")
+}
+
+fn correction_of_ana() -> Form {
+  passport = Document { title: "Passport", shown: "Ana García" }
+  correction_of("first", finished(Form { name: named("Ana García"), documents: [passport] }))
+}
+
+test "a correction that changes nothing makes no record, even if it's all accepted" {
+  var customer = correction_of_ana()
+  expect waiting(customer, setup()) == [6]
+  expect customer.finish(setup()) fails Unchanged {}
+  expect finished(customer) fails Unchanged {}
+}
+
+test "in a correction, only the rows that differ from the record wait, and Changes" {
+  var customer = correction_of_ana()
+  customer.name.greeting = "Señora García"
+  expect waiting(customer, setup()) == [0, 6]
+
+  customer = correction_of_ana()
+  customer.documents.clear()
+  expect waiting(customer, setup()) == [5]
+  expect changes_of(customer, setup()) == ["Passport removed: “Ana García”"]
+  expect customer.finish(setup()) fails NotAccepted {}
+}
+
+test "Changes has to be accepted again after a choice that changes no other row" {
+  var customer = correction_of_ana()
+  customer.name.greeting = "Ana"
+  accept_all(edit customer)
+  customer.name.choose(0, "Card", :whole)
+  expect waiting(customer, setup()) == [6]
+  expect customer.finish(setup()) fails NotAccepted {}
+}
+
+fn jurgen() -> Original {
+  var customer = Form { name: named("Jürgen Müller") }
+  customer.name.language = "German"
+  Original { id: "first", record: finished(customer) }
+}
+
+test "a correction's versions follow today's tables" {
+  var branch = setup()
+  branch.tables.apply(:remove_entry("German", "ü"))
+  customer = Form.correcting(jurgen(), branch.tables)
+  expect waiting(customer, branch) == [3, 4, 5]
+  expect changes_of(customer, branch)[..2] == [
+    "Card: “JUERGEN MUELLER” → “JURGEN MULLER”",
+    "Older system: “JUERGEN MUELLER” → “JURGEN MULLER”",
+  ]
+}
+
+test "a correction has the General table if the record's is gone, and today's formats" {
+  branch = Setup { formats: setup().formats[..2], tables: Tables.decode("\{}") }
+  customer = Form.correcting(jurgen(), branch.tables)
+  expect waiting(customer, branch) == [0, 3]
+  expect changes_of(customer, branch)[..3] == [
+    "Spelling table: “German” → “General”",
+    "Card removed: “JUERGEN MUELLER”",
+    "Older system removed: “JUERGEN MUELLER”",
+  ]
 }

@@ -1,5 +1,5 @@
 // What the tests of several modules start from.
-import ./form { Form, Setup }
+import ./form { Form, Original, Record, Setup }
 import ./formats { Format }
 import ./name { Name, PartDetails }
 import ./spelling { Tables }
@@ -63,4 +63,14 @@ pub fn accept_all(edit customer: Form) {
   for row in customer.rows(setup()) {
     if row is :ready(item) { customer.accept(item) }
   }
+}
+
+// The record that comes of accepting every row.
+pub fn finished(take customer: Form) -> Record {
+  accept_all(edit customer)
+  customer.finish(setup())
+}
+
+pub fn correction_of(id: Str, record: Record) -> Form {
+  Form.correcting(Original { id, record }, tables())
 }

@@ -50,7 +50,7 @@ fn review_page(edit app: App, folder: Path) {
 
 fn row_format(row: Row) -> Format? {
   match row {
-    :ready(:details(_) | :document(_)) => none
+    :ready(:details(_) | :document(_) | :changes(_)) => none
     :ready(:version(version)) => version.format
     :blocked(format, _) => format
   }
@@ -61,6 +61,7 @@ fn row_title(row: Row) -> Str {
     :ready(:details(_)) => "Full name"
     :ready(:document(comparison)) => comparison.document.title
     :ready(:version(version)) => version.format.title
+    :ready(:changes(_)) => "Changes"
     :blocked(format, _) => format.title
   }
 }
@@ -70,6 +71,8 @@ fn row_text(row: Row) {
     :ready(:details(details)) => ui.label(details.full)
     :ready(:document(comparison)) => ui.label(comparison.document.shown)
     :ready(:version(version)) => ui.label(version.text)
+    :ready(:changes(lines)) =>
+      ui.label(if lines.is_empty() { "None so far" } else { "How this differs from the record" })
     :blocked(_, obstacle) => ui.label(describe(obstacle), style: caution)
   }
 }
@@ -98,6 +101,11 @@ fn item_details(item: Item) {
     :version(version) => {
       version_heading(version.text, version.format)
       list_differences(version.differences)
+    }
+    :changes(lines) => if lines.is_empty() {
+      ui.text("It's the same as the record.")
+    } else {
+      bullets(lines)
     }
   }
 }
