@@ -90,14 +90,14 @@ pub fn App.save(edit self, folder: Path) {
   // What's saved is this form's record, which there is only if every row is accepted.
   claim storage.save_record.calls.size <= 1
   claim if (old @form).finish(old @setup) returns _ { storage.save_record called }
-  claim before storage.save_record(_, id, record) {
+  claim before storage.save_record(_, key, record) {
     (old @form).finish(old @setup) returns finished
       and identical(record, finished)
       and old @stamp is some(stamp)
-      and id == stamp.id_for(record)
+      and key == stamp.key_for(record)
   }
 
-  // After a save, the next customer can't get the same id. Otherwise nothing is lost.
+  // After a save, the next customer can't get the same key. Otherwise nothing is lost.
   claim if storage.save_record returned _ {
     @stamp is none and @form == Form {} and @typed_name.is_empty()
   } else {
@@ -113,14 +113,19 @@ pub fn App.save(edit self, folder: Path) {
     return
   }
 
-  id = (@stamp else panic("a row was accepted, so there's a stamp")).id_for(record)
-  storage.save_record(folder, id, record) catch e {
-    @notice = "Saving failed, so press s to try again: {e}"
+  key = (@stamp else panic("a row was accepted, so there's a stamp")).key_for(record)
+  storage.save_record(folder, key, record) catch e {
+    @notice = if e is storage.AlreadyCorrected(_) {
+      "Not saved: this record has already been corrected."
+    } else {
+      "Saving failed, so press s to try again: {e}"
+    }
+
     return
   }
 
   @start_again()
-  @notice = "Saved as {id}. Ready for the next customer."
+  @notice = "Saved as {storage.id_for(key, record)}. Ready for the next customer."
 }
 
 pub fn App.open_record(edit self, folder: Path, id: Str) {

@@ -3,6 +3,7 @@
 //     formats.json       what each card, letter or system can hold
 //     spelling.json      the spelling tables
 //     records/ID.json    one customer's record, with its note
+//     records/ID+1.json  its first correction, and so on
 import codec
 import io
 import json { Json }
@@ -10,10 +11,16 @@ import sha256
 import time
 import ./form { Record, Setup }
 import ./formats
+import ./history
 import ./spelling { Change, Tables }
 
 // The note is in the same file as its record, so that neither can be saved without the other.
-pub data Saved { saved_at: Moment, record: Record }
+pub data Saved {
+  saved_at: Moment,
+  record: Record,
+  // It tells a retry of this save from another terminal's. Older records have none.
+  key: Text = "",
+}
 
 pub Saved is Json { is_saved = true }
 
@@ -22,6 +29,8 @@ pub data Damaged { file: Text, problem: Text }
 pub Damaged is Shown {
   fn text(self) -> Text { "{@file} can't be used: {@problem}" }
 }
+
+pub data AlreadyCorrected {}
 
 fn tables_path(folder: Path) -> Path { "{folder}/spelling.json" }
 
@@ -83,39 +92,87 @@ fn decode_tables(source: [u8]) -> Tables {
   }
 }
 
-// What a form's ids are made from. The salt keeps terminals apart without their taking turns.
+// What a form's keys are made from. The salt keeps terminals apart without their taking turns.
 pub type Stamp { time: Moment, salt: List<u8> }
 
 pub fn Stamp.new() -> Stamp { Stamp { time: Clock.now(), salt: Random.bytes(16) } }
 
-// Ids sort by time. They depend on the record, so that only a retry can replace a file.
-pub fn Stamp.id_for(self, record: Record) -> Text {
+// A key begins with the time. It depends on the record, so that only a retry has the same one.
+pub fn Stamp.key_for(self, record: Record) -> Text {
   digits = time.format(@time).char_list().filter(char => char.is_digit()).first_items(14)
   digest = sha256.sha256(concat([@salt, json.encode(record)]))
   "{Text.from_chars(digits)}-{codec.hex(digest[..8])}"
 }
 
-// A save that fails may still have reached the disk, so try it again with the same id.
-pub fn save_record(folder: Path, id: Str, record: Record) {
-  // The record and its note go to the disk in one write, which is all or nothing, and private.
-  claim never uses files except [io.save_private]
-  claim io.save_private.calls.size <= 1
-  claim if succeeds { io.save_private returned _ }
-  claim before io.save_private(path, contents) {
-    path == record_path(folder, id) and any saved: Saved {
+// A first record's id is its key.
+pub fn id_for(key: Str, record: Record) -> Text {
+  if record.replaces is some(earlier) { history.id_after(earlier) } else { key }
+}
+
+// A save that fails may still have reached the disk, so try it again with the same key.
+pub fn save_record(folder: Path, key: Str, record: Record) {
+  // The record and its note go to the disk in one write, which is all or nothing, and private. It
+  // replaces no file, so of all the corrections of one record, only one is ever saved.
+  claim never uses files except [files.read, io.save_new_private, io.sync_parent]
+  claim io.save_new_private.calls.size <= 1
+  claim if succeeds { io.save_new_private returned _ or confirm_saved returned _ }
+  claim before io.save_new_private(path, contents, _) {
+    path == record_path(folder, id_for(key, record)) and any saved: Saved {
       identical(saved.record, record) and json.means_as_saved(contents, saved)
     }
   }
 
-  saved = Saved { saved_at: Clock.now(), record }
-  io.save_private(record_path(folder, id), json.pretty(json.encode(saved)) + "\n")
+  claim before confirm_saved(_, its_key, its_record) {
+    its_key == key and identical(its_record, record)
+  }
+
+  if record.replaces is some(earlier) and latest_after(folder, earlier) is not none {
+    return confirm_saved(folder, key, record)
+  }
+
+  contents = json.pretty(json.encode(Saved { saved_at: Clock.now(), record, key })) + "\n"
+  io.save_new_private(
+    record_path(folder, id_for(key, record)),
+    contents,
+    wait: 5s,
+  ) catch io.Error { reason: :exists, .. } {
+    confirm_saved(folder, key, record)
+  }
+}
+
+// Fails unless the file that's in the way is from an earlier try at the same save.
+fn confirm_saved(folder: Path, key: Str, record: Record) {
+  claim if succeeds { io.sync_parent returned _ }
+  claim before io.sync_parent(_) {
+    last read_record(id: id_for(key, record)) returned found
+      and found.key == key
+      and found.record == record
+  }
+
+  id = id_for(key, record)
+  found = read_record(folder, id) catch e {
+    // If the disk won't say what's there, it may yet be this save.
+    if e is io.Error(error) and error.reason is not :missing { fail error }
+    if record.replaces is none { fail e }
+    fail AlreadyCorrected {}
+  }
+
+  if found.key != key or found.record != record { fail AlreadyCorrected {} }
+  io.sync_parent(record_path(folder, id))
 }
 
 pub fn read_record(folder: Path, id: Str) -> Saved {
-  json.decode_saved<Saved>(io.read(record_path(folder, id)))
+  saved = json.decode_saved<Saved>(io.read(record_path(folder, id)))
+  if saved.record.replaces != history.id_before(id) {
+    fail Damaged { file: "{id}.json", problem: "it holds another record" }
+  }
+
+  saved
 }
 
-// The newest comes first.
+// The id of the current record in this one's history, or none if that's this one.
+pub fn latest_after(folder: Path, id: Str) -> Text? { history.latest_after(id, record_ids(folder)) }
+
 pub fn record_ids(folder: Path) -> List<Text> {
   var ids = List<Text>()
   for file in reverse io.list_names("{folder}/records") {
