@@ -3,7 +3,7 @@ part of view
 
 const record_columns = [
   ui.TableColumn { title: "Full name" },
-  ui.TableColumn { title: "Record", width: :fixed(31) },
+  ui.TableColumn { title: "Record", width: :fixed(34) },
 ]
 
 fn records_page(edit app: App, folder: Path) {
@@ -23,18 +23,30 @@ fn records_page(edit app: App, folder: Path) {
       app.row,
       takes_focus: false,
       (row, column) => {
-        entry = entries[found[row]]
-        match (column, entry.full) {
-          (0, some(full)) => ui.label(full)
+        entry = entries[found[row].index]
+        match (column, entry.summary) {
+          (0, some(summary)) => listed_name(summary.full, entry.is_replaced, found[row].formerly)
           (0, none) => ui.label("This record can't be read", style: caution)
           else => ui.label(entry.id)
         }
       },
     )
-    if is_entered and found.get(app.row) is some(index) {
-      app.open_record(folder, entries[index].id)
+    if is_entered and found.get(app.row) is some(selected) {
+      app.open_record(folder, entries[selected.index].id)
     }
   })
+}
+
+// The mark comes first, so that a long name can't push it out of sight.
+fn listed_name(full: Str, is_replaced: Bool, formerly: Text?) {
+  var runs = List<Run>()
+  if is_replaced { runs.push(Run { text: "(replaced) ", style: caution }) }
+  runs.push(Run { text: full, style: Style {} })
+  if formerly is some(earlier) {
+    runs.push(Run { text: ", formerly {earlier}", style: muted })
+  }
+
+  ui.styled_text(runs, wraps: false)
 }
 
 fn record_dialog(edit state: App, id: Str, saved: Saved) {
