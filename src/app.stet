@@ -28,7 +28,10 @@ pub type Dialog =
   | new_table(Text)
   | entry(letters: Text, spelling: Text, is_new: Bool)
   | remove_entry(letters: Text, spelling: Text)
-  | record(id: Text, Saved)
+  | record(id: Text, Saved, Standing)
+
+// A replaced record has the current one's full name, unless that can't be read.
+pub type Standing = current | replaced(full: Text?)
 
 // The question of whether to discard a form that isn't saved.
 pub data Discard { then_quit: Bool }
@@ -134,7 +137,18 @@ pub fn App.open_record(edit self, folder: Path, id: Str) {
     return
   }
 
-  @dialog = :record(id, saved)
+  latest = storage.latest_after(folder, id) catch e {
+    @notice = "The records can't be listed: {e}"
+    return
+  }
+
+  standing: Standing = if latest is some(current) {
+    :replaced(archive.read_summary(folder, current)?.full)
+  } else {
+    :current
+  }
+
+  @dialog = :record(id, saved, standing)
 }
 
 // After the last table comes the first again.

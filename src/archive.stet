@@ -41,7 +41,7 @@ pub fn load(folder: Path) -> List<Entry> {
   entries
 }
 
-fn read_summary(folder: Path, id: Str) -> Summary? {
+pub fn read_summary(folder: Path, id: Str) -> Summary? {
   saved = storage.read_record(folder, id) catch _ { return none }
   Summary { saved_at: saved.saved_at, full: saved.record.name.full, keys: keys_of(saved.record) }
 }

@@ -2,11 +2,12 @@
 import unicode
 import extra/term_ui as ui
 import extra/tui { Run, Style }
-import ./app { App, Discard, Page }
-import ./archive
+import ./app { App, Discard, Page, Standing }
+import ./archive { Entry, Found }
 import ./documents { Document }
 import ./form { Item, Row }
 import ./formats { Format }
+import ./history
 import ./storage { Saved }
 import ./versions { Obstacle }
 import ./name { Choice, Details, Part, Role, choice_text, shortening }
@@ -58,7 +59,7 @@ pub fn show(edit app: App, folder: Path) {
       :new_table(title) => new_table_dialog(edit app, folder, title)
       :entry(letters, spelling, is_new) => entry_dialog(edit app, folder, letters, spelling, is_new)
       :remove_entry(letters, spelling) => remove_entry_dialog(edit app, folder, letters, spelling)
-      :record(id, saved) => record_dialog(edit app, id, saved)
+      :record(id, saved, standing) => record_dialog(edit app, folder, id, saved, standing)
       :split(after) => split_dialog(edit app, after)
       :own_spelling(typed) => own_spelling_dialog(edit app, typed)
     }

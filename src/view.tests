@@ -1,13 +1,14 @@
 // A Session runs the view with no terminal.
 import system { FakeDisk }
-import ./form { Record }
+import ./form { Form, Record }
 import ./name { PartDetails, Seam }
-import ./samples { setup }
+import ./samples { correction_of, finished, named, setup }
 
 with Fs, Disk, FileInfo, FileControl = FakeDisk.new()
 
 const down = "\x1b[B"
 const up = "\x1b[A"
+const left = "\x1b[D"
 const right = "\x1b[C"
 const delete = "\x1b[3~"
 const escape = "\x1b"
@@ -398,4 +399,57 @@ test "wherever Ctrl-C is taken back, the next key does what it would have" (choi
     expect interrupted.press(key) == calm.press(key)
     expect interrupted.app == calm.app
   }
+}
+
+// The first name is saved as "first", and each of the others corrects the one before.
+fn save_history(names: [Text]) {
+  _ = storage.open("data")
+  var id = "first", record = finished(Form { name: named(names[0]) })
+  storage.save_record("data", id, record)
+  for full in names[1..] {
+    var customer = correction_of(id, record)
+    customer.name.set_full(full)
+    (id, record) = (history.id_after(id), finished(customer))
+    storage.save_record("data", "key", record)
+  }
+}
+
+const records = "\x1b[17~"
+
+test "a row has room for both the current name and the former one" {
+  save_history(["Elizabet Smith", "Elizabeth Roberts"])
+  var desk = Desk.new()
+  desk.session.resize((56, 24))
+  expect desk.press(records).contains("first+1")
+  expect desk.press("smith").contains("Elizabeth Roberts, formerly Elizabet Smith")
+}
+
+test "the arrows open a record's history, and a replaced record gives the current name" {
+  save_history(["Ana García", "Ana Paz", "Ana Roy"])
+  var desk = Desk.new()
+  current = desk.press("{records}\r")
+  expect current.contains("Full name: “Ana Paz” → “Ana Roy”") and not current.contains("Replaced")
+  expect desk.press(right) == current
+
+  first = desk.press(left.repeat(each(2, 3)))
+  expect first.contains("Replaced. The current full name is Ana Roy")
+  expect first.contains("Card: “García” is spelled “GARCIA”.") and not first.contains("Changes")
+  expect desk.press(right).contains("Full name: “Ana García” → “Ana Paz”")
+  expect desk.press(right) == current
+}
+
+test "a long record scrolls to the end of its note" {
+  save_history(["Zoë Núñez", "Éva Zoé Röy"])
+  var desk = Desk.new()
+  last = "Older system: It's written in capitals."
+  expect not desk.press("{records}\r").contains(last)
+  expect desk.press(each(" ", "\x1b[6~").repeat(9)).contains(last)
+}
+
+test "an arrow to a record that can't be read says so, and stays" {
+  save_history(["Ana García", "Ana Paz"])
+  Fs.files["data/records/first+1.json"] = copy "\{".bytes
+  screen = screen_after("{records}{down}\r{right}")
+  expect screen.contains("Replaced. The current record can't be read.")
+  expect screen.contains("Record first+1 can't be read") and screen.contains("Card: ANA GARCIA")
 }
