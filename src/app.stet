@@ -3,19 +3,19 @@ import io
 import unicode
 import ./archive { Entry }
 import ./documents { Document }
-import ./form { Form, Item, Setup }
+import ./form { Form, Item, Original, Setup }
 import ./formats { Format }
 import ./spelling { Change }
 import ./storage { Saved, Stamp }
 import ./visible
 
-pub table Page | title: Str        | needs_name: Bool {
-  full_name    | "Name"            | false
-  parts        | "Parts"           | true
-  documents    | "Documents"       | true
-  review       | "Review"          | true
-  tables       | "Spelling tables" | false
-  records      | "Records"         | false
+pub table Page | title: Str        | needs_name: Bool | is_of_form: Bool {
+  full_name    | "Name"            | false            | true
+  parts        | "Parts"           | true             | true
+  documents    | "Documents"       | true             | true
+  review       | "Review"          | true             | true
+  tables       | "Spelling tables" | false            | false
+  records      | "Records"         | false            | false
 }
 
 // A dialog is about the row that's selected on its page, and holds what has been entered so far.
@@ -33,8 +33,8 @@ pub type Dialog =
 // A replaced record has the current one's full name, unless that can't be read.
 pub type Standing = current | replaced(full: Text?)
 
-// The question of whether to discard a form that isn't saved.
-pub data Discard { then_quit: Bool }
+// The question of whether to discard a form that isn't saved, by what would come next.
+pub type Discard = to_quit | to_start_again | to_correct(id: Text)
 
 pub data App {
   setup: Setup,
@@ -78,7 +78,10 @@ pub fn App.go_to(edit self, page: Page, folder: Path) {
 }
 
 pub fn App.has_unsaved_work(self) -> Bool {
-  not (@typed_name.is_empty() and @form.name.greeting.is_empty() and @form.documents.is_empty())
+  @form.corrects is not none
+    or not (@typed_name.is_empty()
+      and @form.name.greeting.is_empty()
+      and @form.documents.is_empty())
 }
 
 pub fn App.close_topmost(edit self) {
@@ -132,23 +135,39 @@ pub fn App.save(edit self, folder: Path) {
 }
 
 pub fn App.open_record(edit self, folder: Path, id: Str) {
-  saved = storage.read_record(folder, id) catch e {
+  (saved, standing) = look_up(folder, id) catch e {
     @notice = "Record {id} can't be read: {e}"
     return
   }
 
-  latest = storage.latest_after(folder, id) catch e {
-    @notice = "The records can't be listed: {e}"
+  @dialog = :record(id, saved, standing)
+}
+
+fn look_up(folder: Path, id: Str) -> (Saved, Standing) {
+  saved = storage.read_record(folder, id)
+  latest = storage.latest_after(folder, id) else return (saved, :current)
+  (saved, :replaced(archive.read_summary(folder, latest)?.full))
+}
+
+// Starts a correction, or asks first if that would lose a form. It looks the record up again, since
+// another terminal may have replaced it while it was open.
+pub fn App.correct(edit self, folder: Path, id: Str, may_discard: Bool) {
+  @discard = none
+  (saved, standing) = look_up(folder, id) catch e {
+    @notice = "Record {id} can't be read: {e}"
     return
   }
 
-  standing: Standing = if latest is some(current) {
-    :replaced(archive.read_summary(folder, current)?.full)
+  if standing is :replaced(_) {
+    @dialog = :record(id, saved, standing)
+    @notice = "This record has been replaced, so it can't be corrected."
+  } else if @has_unsaved_work() and not may_discard {
+    @discard = :to_correct(id)
   } else {
-    :current
+    @start_again()
+    @form = Form.correcting(Original { id, record: saved.record }, @setup.tables)
+    @typed_name = @form.name.full
   }
-
-  @dialog = :record(id, saved, standing)
 }
 
 // After the last table comes the first again.

@@ -26,11 +26,18 @@ pub fn show(edit app: App, folder: Path) {
 
     // Ctrl-C asks first if it would lose a form. A second one is let through, and ends the program.
     asks = event is :key(:char('c'), :ctrl) and app.has_unsaved_work() and app.discard is none
-    if asks { app.discard = Discard { then_quit: true } }
+    if asks { app.discard = :to_quit }
     asks
   })
 
   page_bar(app.page)
+  if app.page.is_of_form and app.form.corrects is some(original) {
+    ui.label(
+      "This is a correction, which Ctrl-N abandons, of {original.record.name.full}",
+      style: caution,
+    )
+  }
+
   ui.column(height: :fill, () => ui.component(app.page.name, () => match app.page {
     :full_name => name_page(edit app, folder)
     :parts => parts_page(edit app)
@@ -44,11 +51,11 @@ pub fn show(edit app: App, folder: Path) {
 
   page_keys(edit app, folder)
   if app.has_unsaved_work() and ui.is_pressed(:char('n'), mods: :ctrl, help: "new form") {
-    app.discard = Discard { then_quit: false }
+    app.discard = :to_start_again
   }
 
   if ui.is_pressed(:char('q'), mods: :ctrl, help: "quit") {
-    if app.has_unsaved_work() { app.discard = Discard { then_quit: true } } else { ui.quit() }
+    if app.has_unsaved_work() { app.discard = :to_quit } else { ui.quit() }
   }
 
   if app.dialog is some(dialog) {
@@ -66,7 +73,7 @@ pub fn show(edit app: App, folder: Path) {
   }
 
   // A dialog keeps its focus and cursor only while it's drawn, so this goes over it.
-  if app.discard is some(discard) { discard_dialog(edit app, discard.then_quit) }
+  if app.discard is some(discard) { discard_dialog(edit app, folder, discard) }
 }
 
 fn footer(app: App) {
@@ -115,13 +122,24 @@ fn dialog(edit app: App, title: Str, children: fn(edit App)) {
   })
 }
 
-fn discard_dialog(edit state: App, then_quit: Bool) {
+table question(discard: Discard) -> Str {
+  :to_quit        => "Discard it and quit?"
+  :to_start_again => "Discard it and start a new one?"
+  :to_correct(_)  => "Discard it and start a correction?"
+}
+
+fn discard_dialog(edit state: App, folder: Path, discard: Discard) {
   dialog(edit state, "This form hasn't been saved", (edit app) => {
-    ui.text(if then_quit { "Discard it and quit?" } else { "Discard it and start a new one?" })
+    ui.text(question(discard))
     if ui.is_pressed(:char('y'), help: "discard") {
-      app.start_again()
+      if discard is :to_correct(id) {
+        app.correct(folder, id, may_discard: true)
+      } else {
+        app.start_again()
+      }
+
       ui.focus(full_name_title)
-      if then_quit { ui.quit() }
+      if discard is :to_quit { ui.quit() }
     }
 
     if ui.is_pressed(:char('n'), help: "keep") { app.discard = none }

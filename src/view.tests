@@ -1,5 +1,6 @@
 // A Session runs the view with no terminal.
 import system { FakeDisk }
+import ./changes
 import ./form { Form, Record }
 import ./name { PartDetails, Seam }
 import ./samples { correction_of, finished, named, setup }
@@ -452,4 +453,93 @@ test "an arrow to a record that can't be read says so, and stays" {
   screen = screen_after("{records}{down}\r{right}")
   expect screen.contains("Replaced. The current record can't be read.")
   expect screen.contains("Record first+1 can't be read") and screen.contains("Card: ANA GARCIA")
+}
+
+const correct_first = "{records}\rc"
+
+test "c starts a correction on the Name page, and the form's pages say so" {
+  save_history(["Ana García"])
+  var desk = Desk.new()
+  banner = "This is a correction, which Ctrl-N abandons, of Ana García"
+  expect desk.press(correct_first).contains(banner) and desk.app.page is :full_name
+  for keys in ["s\r\r", "3", "4"] { expect desk.press(keys).contains(banner) }
+  expect desk.app.form.name.full == "Ana Garcías"
+  for keys in ["5", "6"] { expect not desk.press(keys).contains("correction") }
+}
+
+test "Ctrl-N abandons a correction, even one whose name has been cleared" {
+  save_history(["Ana García"])
+  expect after_typing("{correct_first}{each("", "\x15")}\x0ey") == App { setup: setup() }
+  expect storage.record_ids("data") == ["first"]
+}
+
+test "c asks before it discards a form" {
+  save_history(["Ana García"])
+  var desk = Desk.new()
+  expect desk.press("Eva\rHi{correct_first}").contains("Discard it and start a correction?")
+  expect desk.press(each("n", escape)).contains("Record first") and desk.app.typed_name == "Eva"
+  _ = desk.press("cys")
+  expect desk.app.typed_name == "Ana Garcías" and desk.app.form.name.greeting.is_empty()
+}
+
+test "a record that's replaced while it's open refuses c, and the form is kept" {
+  save_history(["Ana García"])
+  var desk = Desk.new()
+  (before, after) = each(("", "c"), ("c", "y"))
+  _ = desk.press("Eva{records}\r{before}")
+  expect screen_after("{correct_first}\x15Ana Paz\r\r4aaaaaas").contains("Saved as first+1")
+  screen = desk.press(after)
+  expect screen.contains("can't be corrected") and screen.contains("current full name is Ana Paz")
+  expect desk.app.typed_name == "Eva" and desk.app.form.corrects is none
+}
+
+test "a correction with no edit has nothing to save, however odd its name" {
+  _ = storage.open("data")
+  full = each("Ana\tRuiz ", "\u{200f} Ana", "Rene\u{301}e\u{a0}Roy", "Jo JoJo")
+  var desk = Desk.new()
+  _ = desk.press(
+    "{paste(full)}\r {paste("Hi\t")}\r{each("", "x\r>", "j")}3aPassport\rAna\r4aaaaaas"
+  )
+  before = copy Fs.files
+  expect desk.press("{correct_first}\r\r4").contains("6 of 7 accepted")
+  expect desk.press("s").contains("Nothing has changed.")
+  expect desk.press("{down.repeat(6)}as").contains("Nothing has changed.")
+  expect Fs.files == before
+}
+
+test "whatever is pressed in a correction, each change was on the screen when it was accepted" (
+  choices: List<u8>,
+) {
+  _ = storage.open("data")
+  var desk = Desk.new(), seen = List<Text>()
+  desk.session.resize((160, 90))
+  var screen = desk.press("Zoë Paz-Roy\rZo\r3aPassport\rZOE ROY\r4aaaaaas{correct_first}\r!\r4")
+  last = "4{down.repeat(6)}"
+  keys: List<Text> = [
+    last,
+    "a",
+    "a",
+    "u",
+    up,
+    "4{down.repeat(4)}cw\r",
+    "2e4",
+    "2l4",
+    "2>4",
+    "1s\r\r4",
+    "3\r\rs\r4",
+  ]
+  var presses = choices.first_items(12).map(choice => keys[choice % keys.size])
+  for row in 0..7 { presses.append(["4{down.repeat(row)}", "a"]) }
+  for next in presses {
+    (before, accepted) = (screen, desk.app.form.accepted.size)
+    screen = desk.press(next)
+    if desk.app.form.accepted.size > accepted { seen.push(printed(before)) }
+  }
+
+  expect desk.press("s").contains("Saved as")
+  [later, earlier] =
+    saved_records().sorted_by(record => record.replaces is none) else panic("there are two")
+  lines = changes.between(earlier.contents(), later.contents())
+  expect later.accepted_changes == lines
+  expect seen.any(shown => lines.all(line => shown.contains(printed(line))))
 }

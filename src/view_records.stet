@@ -73,6 +73,11 @@ fn record_dialog(edit state: App, folder: Path, id: Str, saved: Saved, standing:
     // Only this scrolls, so that the keys and any notice stay in sight.
     ui.scroll("record", height: :fit, () => record_details(saved))
     if ui.is_pressed(:char(' '), help: "scroll") { ui.scroll_by("record", 3) }
+    if ui.is_pressed(:char('c'), help: if standing is :current { "correct" } else { "" }) {
+      app.correct(folder, id, may_discard: false)
+      ui.focus(full_name_title)
+    }
+
     if saved.record.replaces is some(earlier) and ui.is_pressed(:left, help: "earlier") {
       app.open_record(folder, earlier)
     }
