@@ -271,3 +271,178 @@ test "a table's entry is removed only after y, and then stays removed" with scen
     }
   })
 }
+
+const records_page = "\x1b[17~"
+const down = "\x1b[B"
+const left = "\x1b[D"
+
+// Opens the selected record on the Records page, and retypes its full name in a correction.
+fn start_correction(app: HostProcess, full: Str) {
+  press(app, "\rc", "This is a correction")
+  press(app, "\x15{full}\r\r4", "For the customer to review")
+}
+
+fn review_correction(app: HostProcess, full: Str) {
+  press(app, records_page, "Saved records")
+  start_correction(app, full)
+  press(app, "aaaaaa", "6 of 6 accepted")
+}
+
+fn save_ana(app: HostProcess) {
+  review(app, "Ana García")
+  press(app, "s", "Saved as")
+}
+
+fn correct(app: HostProcess, full: Str) {
+  review_correction(app, full)
+  press(app, "s", "Saved as")
+}
+
+// The name in each row of the Records page, once the query is typed.
+fn listed(app: HostProcess, query: Str) -> List<Text> {
+  press(app, "\x1bOP", "Preferred greeting")
+  press(app, "{records_page}{query}", "Saved records")
+  press(app, "", "│ {query}")
+  rows = screen(app).lines()[5..22].map(line => line.trim_prefix("│ ").cut_text("  ").0.trim())
+  rows.filter(row => not row.is_empty()).map(row => Text(row))
+}
+
+// Each record's file, in the order of its history.
+fn files() -> List<(Text, List<u8>)> {
+  var found = List<(Text, List<u8>)>()
+  main_host().edit_disk(
+    disk => for path, contents in disk.files {
+      if path.contains("records/2") and path.ends_with(".json") { found.push((path, contents)) }
+    }
+  )
+
+  found.sorted_by(((path, _)) => path.size)
+}
+
+test "a correction is reviewed and saved, and the first record's file stays as it was"
+    with scenarios {
+  with_branch(() => {
+    app = start()
+    press(
+      app,
+      "Elizabet Smith-Robertson\r\r{down}fx{"\x1b[C".repeat(4)}\r{down}e4aaaaas",
+      "Saved as",
+    )
+    first = files()[0]
+    press(app, records_page, "Elizabet Smith-Robertson")
+    start_correction(app, "Elizabeth Smith-Robertson")
+    press(app, "", "0 of 6 accepted")
+    press(app, "aaaaa", "Full name: “Elizabet Smith-Robertson” → “Elizabeth Smith-Robertson”")
+    press(app, "", "Card: “ELIZABET SMITH-R” → “ELIZABETH SMITH-R”")
+    press(app, "", "Older system: “SMITH R ELIZABET” → “SMITH R ELIZABETH”")
+    press(app, "s", "has to accept every row first")
+    press(app, "as", "Saved as")
+    expect files().size == 2 and files()[0] == first
+    expect listed(app, "") == ["Elizabeth Smith-Robertson"]
+  })
+}
+
+test "a history is searched and read, even after the program is started again" with scenarios {
+  with_branch(() => {
+    first = start()
+    save_ana(first)
+    for full in ["Ana Paz", "Ana Roy"] { correct(first, full) }
+    for app in [first, start()] {
+      expect listed(app, "garcia paz").is_empty()
+      expect listed(app, "ana") == ["Ana Roy"]
+      expect listed(app, "garcia") == ["Ana Roy, formerly Ana García"]
+      press(app, "\r{left}{left}", "Card: “García” is spelled “GARCIA”.")
+      press(app, "", "Replaced. The current full name is Ana Roy")
+      press(app, "c", "can't be corrected")
+    }
+  })
+}
+
+const refusal = "Not saved: this record has already been corrected."
+
+test "a second terminal's correction is refused, and keeps its form" with scenarios {
+  with_branch(() => {
+    (first, second) = (start(), start())
+    save_ana(first)
+    review_correction(first, "Ana Paz")
+    review_correction(second, "Ana Roy")
+    form = screen(second).lines()[..12].join("\n")
+    press(first, "s", "Saved as")
+    press(second, "s", refusal)
+    expect screen(second).starts_with(form) and form.contains("Ana Roy")
+    for app in [first, second] {
+      expect listed(app, "") == ["Ana Paz"] and listed(app, "roy").is_empty()
+    }
+  })
+}
+
+test "if two terminals save a correction at once, just one is saved" with scenarios {
+  with_branch(() => {
+    apps = [start(), start()]
+    names = ["Ana Paz", each("Ana Roy", "Ana Paz")]
+    save_ana(apps[0])
+    for at, app in apps { review_correction(app, names[at]) }
+
+    // A terminal that's paused for seconds rightly makes the other say that saving failed.
+    sim.set_max_delay(200ms)
+    simulate(only: [], () => {
+      for app in apps { app.type_text("s") }
+      for app in apps {
+        expect becomes_true(1m, () => ["Saved as", refusal].any(text => screen(app).contains(text)))
+      }
+    })
+
+    winner = apps.find_where(app => screen(app).contains("Saved as")) else panic("neither saved")
+    expect screen(apps[1 - winner]).contains(refusal)
+    expect saved_names() == ["Ana García", names[winner]]
+  })
+}
+
+test "whatever fails, the old record is current or the whole correction is" with scenarios {
+  set_time_limit(120s)
+  with_branch(() => {
+    app = start()
+    save_ana(app)
+    first = files()[0]
+    review_correction(app, "Ana Paz")
+    simulate(() => {
+      app.type_text("s")
+      _ = becomes_true(1m, () => app.exit_code() is not none or screen(app).contains("Sav"))
+    })
+
+    // After a failure or a panic, the same save is no conflict.
+    if app.exit_code() is none and not screen(app).contains("Saved as") {
+      press(app, "s", "Saved as")
+    }
+
+    current = listed(start(), "")
+    expect files()[0] == first
+    if screen(app).contains("Saved as") or files().size > 1 {
+      expect current == ["Ana Paz"] and saved_names() == ["Ana García", "Ana Paz"]
+    } else {
+      expect app.exit_code() is not none and current == ["Ana García"]
+    }
+  })
+}
+
+test "damage makes no record current again, and hides none" with scenarios {
+  with_branch(() => {
+    app = start()
+    save_ana(app)
+    correct(app, "Ana Paz")
+    damaged = each(0, 1)
+    path = files()[damaged].0
+    main_host().edit_disk(disk => disk.files[path] = copy "\{".bytes)
+    if damaged == 1 {
+      expect listed(app, "") == ["This record can't be read", "(replaced) Ana García"]
+      press(app, "{down}\r", "Card: ANA GARCIA")
+      press(app, "c", "can't be corrected")
+    } else {
+      expect listed(app, "") == ["This record can't be read", "Ana Paz"]
+      press(app, down, "Saved records")
+      start_correction(app, "Ana Roy")
+      press(app, "aaaaaas", "Saved as")
+      expect listed(app, "") == ["This record can't be read", "Ana Roy"]
+    }
+  })
+}
