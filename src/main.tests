@@ -446,3 +446,58 @@ test "damage makes no record current again, and hides none" with scenarios {
     }
   })
 }
+
+// It was saved before the places of splits inside a word were kept.
+const record_without_seams: [u8] = embed "../test/samples/record_without_seams.json"
+
+// The texts of the versions of the one correction that has been saved.
+fn corrected_versions() -> List<Text> {
+  text = read_file("data/records/older+1.json") else panic("there's no correction")
+  json.decode_saved<Saved>(text).record.versions.map(version => version.text)
+}
+
+test "a split word keeps its spacing and its spellings, even in an older record" with scenarios {
+  with_branch(() => {
+    app = start()
+    if each(false, true) {
+      write_file("data/records/older.json", record_without_seams)
+    } else {
+      press(app, "王秀英 Amy\r\rx\roWang\r{down}oXiuying\r4aaaaas", "Saved as")
+      (path, contents) = files()[0]
+      main_host().edit_disk(disk => { _ = disk.files.swap_remove(path) })
+      write_file("data/records/older.json", contents)
+    }
+
+    correct(app, "王秀英 Aimee")
+    expect corrected_versions()
+      == ["王秀英 Aimee", "Wang Xiuying Aimee", "WANG XIUYING AIMEE", "WANG XIUYING AIMEE"]
+  })
+}
+
+// It was saved when splits were numbered from 1, and not by their places.
+const record_with_counted_splits: [u8] = embed "../test/samples/record_with_counted_splits.json"
+
+test "an older record that reads as it would today has nothing to correct" with scenarios {
+  with_branch(() => {
+    write_file("data/records/older.json", each(record_without_seams, record_with_counted_splits))
+    app = start()
+    press(app, "{records_page}\rc\r\r4", "5 of 6 accepted")
+    press(app, "s", "Nothing has changed.")
+  })
+}
+
+test "correcting an older record shows what today's rules change in it" with scenarios {
+  with_branch(() => {
+    (contents, part, version) = each(
+      (older_record, "Part 3 removed: “-López”", "“ANA GARCIA -LOPEZ” → “ANA GARCIA-LOPEZ”"),
+      (record_with_blank_part, "Part 2 removed", "“WOOD CHRISTOPHER I” → “WOOD CHRISTOPHER”"),
+    )
+    write_file("data/records/older.json", contents)
+    app = start()
+    press(app, "{records_page}\rc\r\r4", "0 of 6 accepted")
+    press(app, "aaaaa", part)
+    press(app, "", version)
+    press(app, "as", "Saved as older+1")
+    expect read_file("data/records/older.json") == contents.utf8()
+  })
+}

@@ -1,5 +1,6 @@
 // Types into the built program, PROGRAM, on a terminal of its own, and checks what it draws.
-// One customer has a single name, and the next has a name and a document of 200 words each.
+// One customer has a single name, and the next has a name and a document of 200 words each. Then
+// the first one's record is corrected, once to that long name, which is abandoned.
 import exec
 import io
 import net
@@ -39,14 +40,20 @@ fn main() {
   wait_for(terminal, edit screen, "needs a choice")
   terminal.add("aas".bytes)
   wait_for(terminal, edit screen, "Not saved")
-  terminal.add("\x11y".bytes)
+  terminal.add("\x1b[17~\rcy\x15\x1b[200~{long}\x1b[201~\r\r4\x1b[F".bytes)
+  wait_for(terminal, edit screen, "Full name: “Sukarno” →")
+  terminal.add("1\x15Soekarno\r\r4aaaaaas".bytes)
+  wait_for(terminal, edit screen, "+1. Ready")
+  terminal.add("\x11".bytes)
 
   // Read to the end, since it can't end while the terminal's buffer is full.
   while tasks.limit_waits(10s, () => terminal.next()) is not none {}
   if not exec.wait_for_end(child) is :exited(0) { panic("it didn't end cleanly") }
 
-  [file] = io.list_names("data/records") else panic("there isn't just one record")
-  if not io.read_text("data/records/{file}").contains(`"full": "Sukarno"`) {
-    panic("the record lacks the name")
+  [correction, first] = io.list_names("data/records") else panic("there aren't just two records")
+  for (file, full) in [(first, "Sukarno"), (correction, "Soekarno")] {
+    if not io.read_text("data/records/{file}").contains(`"full": "` + full + `"`) {
+      panic("the record lacks the name")
+    }
   }
 }
