@@ -27,11 +27,26 @@ pub fn between<T: Equal>(before: [T], after: [T], is_alike: fn(T, T) -> Bool) ->
     before[from] != after[to] or (from != to and not is_shift)
   })
 
-  edited.map(from => Edit { from, to: matches[from] }) + added.map(to => Edit { from: none, to })
+  found =
+    edited.map(from => Edit { from, to: matches[from] }) + added.map(to => Edit { from: none, to })
+  prove every from, to in matches {
+    (to is some(at) and before[from] == after[at]) or found.has(Edit { from, to })
+  }
+
+  prove every to in 0..after.size { matches.has(to) or found.has(Edit { from: none, to }) }
+  prove if found.is_empty() { before == after } by {
+    prove every from, item in before { matches[from] == from and after.get(from) == item }
+    prove after.size == 0 or matches.has(after.size - 1)
+    prove before.size == after.size
+  }
+
+  found
 }
 
 // The position in `after` of each item, if it's still there. The surest matches are made first.
 fn match_up<T: Equal>(before: [T], after: [T], is_alike: fn(T, T) -> Bool) -> List<Size?> {
+  claim result.size == before.size
+
   var matches = List<Size?>.filled(before.size, none), free = List<Size>()
   for at, item in after {
     if at < before.size and before[at] == item { matches[at] = at } else { free.push(at) }

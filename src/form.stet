@@ -110,15 +110,19 @@ pub fn Form.rows(self, setup: Setup) -> List<Row> {
   rows
 }
 
-pub fn Form.changes_from(self, record: Record, setup: Setup) -> List<Text> {
-  changes.between(record.contents(), Contents {
+fn Form.changes_from(self, record: Record, setup: Setup) -> List<Text> {
+  changes.between(record.contents(), @contents(setup))
+}
+
+fn Form.contents(self, setup: Setup) -> Contents {
+  Contents {
     name: @name.details(),
     documents: @documents.map(document => @compare(document, setup.tables)),
     versions: setup.formats.map(format => match @version_row(format, setup.tables) {
       :ready(:version(version)) => written(version)
       else => Written { format, text: none, differences: [] }
     }),
-  })
+  }
 }
 
 pub fn Record.contents(self) -> Contents {
@@ -235,13 +239,17 @@ pub fn Form.finish(self, setup: Setup) -> Record {
   if not comparisons.all(each => @accepted.has(:document(each))) { fail NotAccepted {} }
 
   var derived = List<Version>()
-  for format in setup.formats {
+  for at, format in setup.formats {
+    invariant derived.size == at and every i, version in derived {
+      @version_row(setup.formats[i], setup.tables) == :ready(:version(version))
+    }
+
     :ready(:version(version)) = @version_row(format, setup.tables) else fail NotAccepted {}
     if not @accepted.has(:version(version)) { fail NotAccepted {} }
     derived.push(version)
   }
 
-  Record {
+  record = Record {
     name: @name.details(),
     documents: comparisons,
     versions: derived,
@@ -249,6 +257,9 @@ pub fn Form.finish(self, setup: Setup) -> Record {
     replaces: @corrects?.id,
     accepted_changes: changed,
   }
+
+  prove if @corrects is not none { identical(record.contents(), @contents(setup)) }
+  record
 }
 
 spec fn is_note_of(lines: [Text], comparisons: [Comparison], derived: [Version]) -> Bool {
