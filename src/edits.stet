@@ -37,7 +37,6 @@ pub fn between<T: Equal>(before: [T], after: [T], is_alike: fn(T, T) -> Bool) ->
   prove if found.is_empty() { before == after } by {
     prove every from, item in before { matches[from] == from and after.get(from) == item }
     prove after.size == 0 or matches.has(after.size - 1)
-    prove before.size == after.size
   }
 
   found
