@@ -100,8 +100,8 @@
 - Only the user who runs the program can read the records. Their ids and times are in UTC.
 - A form that isn't saved is kept nowhere. Quitting asks first, but a signal or a second Ctrl-C
   doesn't. If the form is kept, any dialog that was open is back as it was, with all that was typed.
-- An edit to a spelling table is saved at once. Other terminals see it when they next start or edit
-  a table. Formats are read only at the start.
+- An edit to a spelling table is saved at once. Other terminals see it when they next start, edit a
+  table or begin a correction. Formats are read only at the start.
 - A damaged formats.json or spelling.json stops the program from starting, and is left as it is. A
   damaged record is listed as unreadable, at the top of every search.
 - A record stays replaced if its correction is damaged. It's then listed itself, marked "replaced",

@@ -165,6 +165,13 @@ pub fn App.correct(edit self, folder: Path, id: Str, may_discard: Bool) {
     @discard = :to_correct(id)
   } else {
     @start_again()
+
+    // The record's table may be one that another terminal has made or changed since this started.
+    @setup.tables = storage.read_tables(folder) catch e {
+      @notice = "The spelling tables may be out of date: {e}"
+      @setup.tables
+    }
+
     @form = Form.correcting(Original { id, record: saved.record }, @setup.tables)
     @typed_name = @form.name.full
   }

@@ -65,6 +65,8 @@ fn read_or_create(path: Path, standard: [u8]) -> List<u8> {
   io.read(path)
 }
 
+pub fn read_tables(folder: Path) -> Tables { decode_tables(io.read(tables_path(folder))) }
+
 // Returns the tables as they now are, with any changes from other terminals.
 pub fn change_tables(folder: Path, change: Change) -> Tables {
   claim never uses files except [io.update]

@@ -543,3 +543,18 @@ test "whatever is pressed in a correction, each change was on the screen when it
   expect later.accepted_changes == lines
   expect seen.any(shown => lines.all(line => shown.contains(printed(line))))
 }
+
+test "a correction has the tables as another terminal has left them" {
+  _ = storage.open("data")
+  var desk = Desk.new()
+  saved = screen_after("Peña\r\r5nSpanish\rañ\rny\r2llllll4aaaaas{records}\r")
+  expect saved.contains("Card: PENYA")
+  expect desk.press("{correct_first}\r\r4s").contains("Nothing has changed.")
+}
+
+test "a correction starts with the tables that it had, if their file has been damaged" {
+  save_history(["Ana García"])
+  Fs.files["data/spelling.json"] = copy "oops".bytes
+  screen = screen_after(correct_first)
+  expect screen.contains("This is a correction") and screen.contains("may be out of date")
+}
