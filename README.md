@@ -3,7 +3,7 @@
 A full-screen terminal form for a branch office. It records a customer's name as its owner uses it,
 explains how each of their documents differs, and derives versions for letters, cards and older
 systems. The customer reviews all of that, and then the record is saved with a note of the
-differences that they accepted.
+differences that they accepted. A saved record can be corrected, and keeps its history.
 
     stet build
     tmp/main [FOLDER]    # the branch's files are kept in FOLDER, or else in ./data
@@ -19,7 +19,7 @@ starts a new form and Ctrl-Q quits. Each page lists its keys.
 | Documents | Type the name on each document, and read how it differs. |
 | Review | The customer accepts each row with `a`, or presses `c` to choose how each part is written. `s` saves. |
 | Spelling tables | Add, change and remove tables and their entries. Delete asks before it removes an entry. |
-| Records | Find a saved record by any version of its name, and read its note. |
+| Records | Find a current record by any version of its name, now or formerly, and read its note. In an open record, ← and → go through its history, Space scrolls and `c` starts a correction. |
 
 To try it, type `María Fernanda García López` and press Enter twice. Every part starts as essential,
 so the card is too long. Press `g` `e` ↓ `m` `e` ↓ `f` ↓ `f`, for a given and a middle name that may
@@ -39,10 +39,17 @@ If a word is split anywhere but at a hyphen, room is kept for a space between it
 none is written. So a word of 21 letters no longer fits a card once it's split. Joining the pieces
 again with `j` wins the room back.
 
+### Correcting a record
+A correction is a form that starts as the record is, and Ctrl-N abandons it. Its review has one more
+row, Changes, with the old beside the new. Rows that are as the customer accepted them before are
+accepted already. Saving it makes a new record, and leaves the old one to be read, marked Replaced.
+
 ## The folder
 Several terminals may share it. The first start fills it from defaults/.
 
 - `records/ID.json` is one customer's record. Its note is `accepted_differences`.
+- `records/ID+1.json` is the correction that replaced it, `ID+2.json` the next, and so on. Each also
+  has `accepted_changes`. The last is the current one, so don't rename or delete these files.
 - `spelling.json` has the spelling tables. Those that come with the program are a starting point,
   and follow no standard exactly.
 - `formats.json` lists the versions to derive, and is edited by hand. Each has a `title` and a
@@ -56,14 +63,18 @@ Several terminals may share it. The first start fills it from defaults/.
 - No split or join turns an essential part into one that may be shortened, and either changes only
   spaces in the parts' text. No split makes a part that can't be seen. A choice is stored for just
   its part and its format.
-- After the full name is typed, each part is a visible word that's essential, or has the settings of
-  an earlier part with the same text. That it's the right one, when a word is repeated, is only
-  tested.
+- A title or suffix that's joined to any other kind of part gives an essential part with that role.
+- Every part can be seen, and is made of stretches of the full name with spaces between them.
+- After the full name is typed, each part is essential with no other setting, or has the settings of
+  an earlier part with the same text.
 - Every version is within its format's length and characters.
 - A version is the name's parts, once each and in order, with family names first if the format asks
   for that. Between two words there's only a space, or what's written for the hyphen that they were
   split at, or nothing if they're recorded as the two sides of a split. Every split inside a word
-  is recorded, and typing the name or joining parts records none.
+  is recorded, at its own place in the full name, and stays there through every later edit.
+- A version never runs two of the name's own words together. There's a space between two parts
+  unless the second begins just where the first ends in the full name, and the same goes for the
+  pieces of a joined part.
 - Each choice is obeyed. An essential part with no choice has a word of its own, in full, though two
   such halves may be spelled as one word. A title or suffix with no choice is whole or left out.
 - At least one part is whole, or as the customer chose. That part is a title or suffix only if there
@@ -78,11 +89,21 @@ Several terminals may share it. The first start fills it from defaults/.
   split, another order, capitals, a word of invisible marks, and the full name's own odd spacing.
 - A version or a document that isn't exactly the full name has at least one difference.
 - The review has all the differences that were found in each document.
-- A record is made if every row of the review is accepted, and only then. It has those documents and
-  versions, and its note is exactly their differences, each after its title.
-- Saving writes such a record and no other, by one write of a private file that holds it and its
-  note. If that succeeds the form is cleared, and otherwise it stays as it was. The program writes
-  nothing else but its starting files and the spelling tables.
+- A record is made if every row of the review is accepted, and only then, unless it's a correction
+  that changes nothing. It has those documents and versions, and its note is exactly their
+  differences, each after its title.
+- A correction starts with the record's full name, greeting and documents, and with no row accepted
+  but those that the record has. It's saved with the Changes that were accepted, which are the ones
+  between the two records.
+- Changes is empty just if the name's details, the documents and the versions are all the same,
+  apart from how splits are recorded. It quotes the old and the new full name, greeting and table if
+  they differ, and each part, document and version that isn't just the same in both.
+- Saving writes such a record and no other, by one write of a new, private file that holds it and
+  its note. It never writes over a file. It succeeds only by that write, or by finding the same save
+  on the disk already. Then the form is cleared, and otherwise it stays as it was. The program
+  writes nothing else but its starting files and the spelling tables.
+- Of the records that are found to be one history, only the last is listed as current, whichever are
+  damaged. A record is left off the list only if the one that replaced it can be read.
 
 src/faithful.stet states what a version owes to its name, apart from the code that derives it. The
 proofs take Stet's Unicode, JSON and file libraries as they are.
@@ -94,8 +115,14 @@ is refused. A saved version is checked against its format when it's read.
 - That the keys and pastes make the right edits, and that the screen shows what's being accepted.
 - That a spelling entry is removed only after `y`, and that a form that's kept after Ctrl-C has its
   dialog back.
-- That the parts have just the letters of the full name's visible words, and that each split stays
-  at its own place through later edits. The proofs about a version start from the parts.
+- That the parts have each letter of the full name's visible words just once. The proofs about a
+  version start from the parts.
+- That retyping keeps an unchanged word's splits, and gives settings to the right part.
+- That a correction starts with the record's parts, settings and table, even from an older record.
+- How Changes words a setting, a move, a format or a noted difference.
+- That every correction of a record gets the same file name, which puts it in that record's history.
+  So it's tested, with two terminals at once, crashes and a failing disk, that there are never two
+  current records, and that a retry is no conflict.
 - That a word of invisible marks changes no version's text.
 - That just the hyphen is taken off a half, or off the customer's own form of one, and what the
   tables write for it.
@@ -109,6 +136,7 @@ is refused. A saved version is checked against its format when it's read.
 - That each record gets a file of its own, even after a save that failed, that a crash or a failing
   disk leaves one whole record or none, and that two terminals can save records and edit tables at
   once.
-- That a search finds a record by any name that it holds.
+- That a search finds a record by any name that it or an earlier record holds, the order of the
+  list, and that a replaced record says so and refuses `c`.
 
 NOTES.md has the open questions and the smaller rules.
