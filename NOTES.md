@@ -35,7 +35,7 @@
 - An invisible mark is any character that Unicode calls default ignorable. A word made only of them
   is no part, and no split makes one. Each version says that it's left out, and so does a
   document that lacks it, adds one or has it elsewhere. A mark that's inside or touching a visible
-  word belongs to that word.
+  word belongs to that word, and can't be split off it.
 - A full name, a greeting, a document's name, an own spelling or a typed form counts as empty if it
   has nothing but invisible marks and spaces.
 - Parts can't be retyped. After a change to the full name, an unchanged word keeps its splits, and a
@@ -87,16 +87,18 @@
 - A saved record is never changed or removed. A save that's said to have failed may have reached the
   disk. Trying it again then succeeds and leaves that file as it is. If the form was changed
   meanwhile, there are two records, or for a correction the second save is refused.
-- A correction starts from a current record's name, parts, choices, table and documents, with General
-  if that table is gone. Its versions follow today's rules. An older record loses any blank part,
-  and its words are split as they would be today. A word that its parts don't spell starts again.
+- A correction starts from a current record's name, parts, choices, table and documents, with
+  General if that table is gone. Its versions follow today's rules. An older record loses any blank
+  part, and its words are split as they would be today. A word that its parts don't spell starts
+  again.
 - In a correction, a row that's exactly as it was accepted in the record counts as accepted. The
   last row, Changes, never does. It lists all that differs from the record, including choices, order,
   formats and noted differences. If that's nothing, nothing is saved.
-- A record is current until it's replaced, which happens at most once. A second terminal's correction
-  is refused even if it's the same as the first, and keeps its form.
+- A record is current until it's replaced, which happens at most once. A second terminal's
+  correction is refused even if it's the same as the first, and keeps its form.
 - The Records page lists the current records, the last saved first. A search finds one by any single
-  record in its history. If that's an earlier one, the row gives the latest such name as "formerly".
+  record in its history. If that's an earlier one, the row gives the latest such name as "formerly",
+  and the ids give way if there's no room for both.
 - Only the user who runs the program can read the records. Their ids and times are in UTC.
 - A form that isn't saved is kept nowhere. Quitting asks first, but a signal or a second Ctrl-C
   doesn't. If the form is kept, any dialog that was open is back as it was, with all that was typed.

@@ -126,6 +126,13 @@ fn Form.contents(self, setup: Setup) -> Contents {
 }
 
 pub fn Record.contents(self) -> Contents {
+  // The claim that a correction has all of its changes rests on this leaving nothing out.
+  claim identical(result.name, @name) and result.documents == @documents
+  claim result.versions.size == @versions.size and every at, version in @versions {
+    Written { format, text, differences } = result.versions[at]
+    format == version.format and text == version.text and differences == version.differences
+  }
+
   Contents {
     name: @name,
     documents: @documents,
