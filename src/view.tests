@@ -270,7 +270,8 @@ table Retouch | keys: Str {
   no_document | "3\x1b[3~"
 }
 
-// A save takes two syncs. If just the second fails, the record is on the disk all the same.
+// A save takes two syncs. If just the second fails, the record is on the disk all the same, and
+// a retry needs only that one.
 data Attempt { before: Retouch, good_syncs: Int where 0 <= it <= 2 }
 
 test "whichever saves fail, a record on the disk never changes, and a retry adds no copy" (
@@ -278,19 +279,26 @@ test "whichever saves fail, a record on the disk never changes, and a retry adds
 ) {
   _ = storage.open("data")
   var desk = Desk.new(), seen = Map<Text, Record>(), is_on_disk = false
+
+  // The records of this form that reached the disk, though their saves were said to fail.
+  var unconfirmed = List<Record>()
   for attempt in attempts.first_items(5) {
     if desk.app.typed_name.is_empty() { _ = desk.press("Ana\r\r") }
     _ = desk.press("{attempt.before.keys}4")
     for row in 0..desk.app.form.rows(setup()).size { _ = desk.press("4{down.repeat(row)}a") }
+    record_now = desk.app.form.finish(setup())
+    syncs = if unconfirmed.has(record_now) { 1 } else { 2 }
     Fs.syncs_before_failure = attempt.good_syncs
     is_saved = desk.press("s").contains("Saved as")
-    expect is_saved == (attempt.good_syncs == 2)
+    expect is_saved == (attempt.good_syncs >= syncs)
 
     ids = storage.record_ids("data")
     if is_on_disk and attempt.before is :nothing { expect ids.size == seen.size }
     for id, record in seen { expect storage.read_record("data", id).record == record }
     for id in ids { seen[id] = storage.read_record("data", id).record }
-    is_on_disk = attempt.good_syncs == 1
+    is_on_disk = attempt.good_syncs == syncs - 1
+    if is_on_disk { unconfirmed.push(record_now) }
+    if is_saved { unconfirmed.clear() }
   }
 }
 
@@ -525,7 +533,7 @@ test "whatever is pressed in a correction, each change was on the screen when it
     "2e4",
     "2l4",
     "2>4",
-    "1s\r\r4",
+    "1\x15Zoë Paz-Ray\r\r4",
     "3\r\rs\r4",
   ]
   var presses = choices.first_items(12).map(choice => keys[choice % keys.size])
