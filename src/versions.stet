@@ -11,7 +11,8 @@ import ./faithful {
 import ./fitting { Link, Slot, Word, is_form_of, size_of }
 import ./formats { Format }
 import ./name {
-  Cut, Name, Part, Role, halves_are_side_by_side, joined, only_spacing, run_together, spacing_too,
+  Cut, Name, Part, Role, are_side_by_side, halves_are_side_by_side, joined, only_spacing,
+  run_together, spacing_too,
 }
 import ./spelling { Tables }
 import ./visible
@@ -94,6 +95,7 @@ pub fn derive(name: Name, format: Format, tables: Tables) -> Version {
 
   prove every at in 0..layout.parts.size { may_come_before(layout, at, name, format, tables) }
   prove is_laid_out(text, layout, name, format, tables)
+  proof splits_are_inside_words(layout.parts, name.full)
   prove keeps_words_apart(layout, name)
   prove every at, part in layout.parts {
     part.choices.get(format.title) is some(:left_out) or slots[at].whole.size > 0
@@ -104,6 +106,18 @@ pub fn derive(name: Name, format: Format, tables: Tables) -> Version {
   differences = explain(text, layout, slots, name, format)
   prove is_faithful(text, differences, layout, name, format, tables)
   Version { format, text, differences }
+}
+
+// Two parts that share a split are side by side in the full name.
+proof fn splits_are_inside_words(parts: [Part], full: Str) {
+  require every part in parts { part.is_from(full) }
+  claim every first in parts {
+    every second in parts {
+      if run_together(first, second) or any cut in second.cuts { are_halves(first, cut) } {
+        are_side_by_side(first, second)
+      }
+    }
+  }
 }
 
 // Whichever of the slot's forms is used, it's one that the customer allows.
