@@ -1,14 +1,15 @@
 # Notes
 
 ## Open questions about the spec
-- **Should moves and joins outlast retyping, as splits now do?** The ticket says that changing one
-  word mustn't undo the work on another, and then names splits, settings and choices. So two older
-  rules stand: the order follows the full name again, and all of a joined de la Cruz starts again if
-  Cruz is retyped. In a correction, Changes shows both. We could keep the order and the de la.
+- **What if a format's `characters` lack the mark in its `after_family`?** The ticket doesn't say,
+  and writing the mark would break rule 3. Leaving it out would hide the mistake, so such a format
+  stops the program from starting, as one that lacks a space does. Older system is one: to give it
+  the setting, add the mark to its `characters` too.
 
 ## Rules that must always hold
 1. My full name is kept exactly as I entered it, invisible marks too.
-2. One name is enough. I never have to invent a second, and nothing is added to my name.
+2. One name is enough. I never have to invent a second, and nothing is added to my name but the mark
+   of rule 15.
 3. Every version of my name fits the length and the characters of the system that it's for.
 4. A part that I call essential is never shortened or left out unless I choose that.
 5. Nothing is saved until I've accepted it, and what's saved is what I saw.
@@ -23,7 +24,11 @@
 11. Corrections never leave me with two current records, whoever saves and whatever fails.
 12. A correction never alters or loses anything that I accepted before. It can still be read.
 13. Nothing in my record changes unless I was shown the change and accepted it.
-14. No version runs two words of my name together.
+14. No version runs two words of my name together. The mark of rule 15 keeps two words apart, even
+    if it's my family name's own, as in KING,MARTIN.
+15. A format's `after_family` mark is put in once at most, and only between my family names and the
+    rest of my name.
+16. `after_family` changes neither my version nor my differences in a format that doesn't have it.
 
 ## Other rules
 - Respelling isn't shortening, so it can happen to an essential part, even if it drops a letter, as
@@ -70,6 +75,15 @@
   own spelling.
 - The tables say what's written for a hyphen that a format lacks. If they don't, the version waits
   until the customer has made a choice for either half, and then has a space.
+- What `after_family` writes takes just its own room, in place of the space's. So `", "` can shorten
+  a part that may be shortened, or make a version wait. A `null` is refused like any other value.
+- Whether a family name ends with the mark goes by how it's written in that version, apart from any
+  invisible marks. So the initial of `King,` gets a comma, and `King,` itself gets a slash. A mark
+  anywhere else in the name is left as it is.
+- Two halves with `after_family` between them are respelled and explained separately. Their hyphen
+  is left out, so it needs no spelling.
+- `after_family` takes a space out if the version would have one there without the setting. If its
+  own space comes between two pieces of a word, as in `王, 秀英`, that space is told as well.
 - Parts that may be shortened get room in this order: family names, given names and those with no
   role, a parent's name, middle names, titles. Each is whole if it fits, or else an initial, or else
   left out. A title or suffix is whole or left out.
