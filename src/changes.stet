@@ -158,6 +158,10 @@ fn describe(format: Format) -> List<Text> {
   if format.characters is some(all) { lines.push("The format has only the characters “{all}”.") }
   if format.is_in_capitals { lines.push("The format is in capitals.") }
   if format.is_family_first { lines.push("The format has the family name first.") }
+  if format.after_family is some(separator) {
+    lines.push("The format has “{separator.text}” after the family name.")
+  }
+
   lines
 }
 

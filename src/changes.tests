@@ -1,6 +1,6 @@
 import ./documents { Document }
 import ./name { Role, Seam }
-import ./samples { card, letter, named }
+import ./samples { card, letter, mainframe, named }
 
 fn document(title: Str, shown: Str) -> Comparison {
   Comparison { document: Document { title, shown }, differences: [] }
@@ -75,5 +75,16 @@ test "a version's text, format and differences are told" {
   expect told((edit it) => it.versions[1].differences = []) == [
     "Card: still “ANA PAZ”, with the changes below",
     "Card, no longer: It's written in capitals.",
+  ]
+}
+
+test "a change to what follows the family name is told, even if the version stays the same" {
+  var before = ana(), after = ana()
+  before.versions[1].format = mainframe(:comma)
+  after.versions[1].format = mainframe(:slash)
+  expect between(before, after) == [
+    "Mainframe: still “ANA PAZ”, with the changes below",
+    "Mainframe, no longer: The format has “,” after the family name.",
+    "Mainframe, now: The format has “/” after the family name.",
   ]
 }

@@ -6,6 +6,19 @@ pub type Length = Int where it >= 1
 // The parts of a name are written with spaces between them.
 type Alphabet = Text where it.has(' '), "must include a space"
 
+// What a format may have between the family names and the rest.
+pub table Separator | text: Str | mark: Char {
+  comma_and_space   | ", "      | ','
+  comma             | ","       | ','
+  slash             | "/"       | '/'
+}
+
+pub Separator is Json {
+  comma_and_space as ", "
+  comma as ","
+  slash as "/"
+}
+
 pub data Format {
   title: Text,
   max_length: Length,
@@ -13,9 +26,17 @@ pub data Format {
   characters: Alphabet? = none,
   is_in_capitals: Bool = false,
   is_family_first: Bool = false,
+  after_family: Separator? = none,
 }
+  where after_family is none or is_family_first, "after_family needs is_family_first",
+    has_mark(characters, after_family), "characters must include the mark in after_family"
 
 pub Format is Json
+
+fn has_mark(characters: Alphabet?, separator: Separator?) -> Bool {
+  (some(listed), some(mark)) = (characters, separator?.mark) else return true
+  listed.char_list().has(mark)
+}
 
 pub fn Format.allows(self, char: Char) -> Bool {
   // Every claim that a version has only its system's characters rests on this.
@@ -44,6 +65,12 @@ pub data RepeatedTitle { title: Text }
 
 pub fn decode(source: [u8]) -> List<Format> {
   all = json.decode_strict<List<Format>>(source)
+
+  // A null has been read as no setting, but it isn't one of the setting's values.
+  for written in json.parse(source).root().items() {
+    if written.get("after_family") is some(value) { _ = value.text() }
+  }
+
   var titles = Set<Text>()
   for format in all {
     if not titles.add(format.title) { fail RepeatedTitle { title: format.title } }
@@ -60,4 +87,23 @@ test "a format that couldn't be used is refused" {
   expect decode(`[{"title":"A","max_length":5},{"title":"A","max_length":6}]`) fails RepeatedTitle {
     title: "A",
   }
+}
+
+test "after_family is one of three texts, in a format that has the family name first" {
+  start = `[{"title":"A","max_length":5,"is_family_first":true,"after_family":`
+  for text in [", ", ",", "/"] {
+    expect decode(start + json.quote(text) + "}]")[0].after_family?.text == text
+  }
+
+  for other in [`";"`, `""`, `" "`, `"/ "`, `",  "`, `"comma"`, "null", "0", "true", `{",":[]}`] {
+    expect decode(start + other + "}]") fails json.Error { .. }
+  }
+
+  expect decode(`[{"title":"A","max_length":5,"after_family":", "}]`) fails json.Error { .. }
+}
+
+test "a format has to have the mark that it asks for" {
+  start = `[{"title":"A","max_length":5,"is_family_first":true,"characters":"AB /","after_family":`
+  expect decode(start + `"/"}]`)[0].after_family == :slash
+  expect decode(start + each(`","}]`, `", "}]`)) fails json.Error { .. }
 }

@@ -5,6 +5,7 @@ import extra/tui
 import server/scenarios {
   HostProcess, becomes_true, main_host, read_file, run_command, start_command, write_file,
 }
+import ./formats
 import ./storage { Saved }
 
 const quit = "\x11"
@@ -147,6 +148,32 @@ test "a repeated format or entry is reported by name" with scenarios {
     write_file("data/{file}", contents)
     result = run_command("")
     expect result.exit_code == 1 and result.stderr.contains(problem)
+  })
+}
+
+// Writes the formats that come with the program, and then Mainframe with these settings added.
+fn add_mainframe(settings: Str) {
+  standard = formats.standard_json.utf8_lossy().trim().trim_suffix("]")
+  mainframe = `{"title":"Mainframe","max_length":40,"characters":"ABCDEFGHIJKLMNOPQRSTUVWXYZ ,/-.",`
+    + `"is_in_capitals":true,"is_family_first":true`
+  write_file("data/formats.json", "{standard},{mainframe}{settings}}]")
+}
+
+test "an after_family that can't be used is reported and left alone" with scenarios {
+  with_branch(() => {
+    (title, setting, problem) = each(
+      (`"Mainframe"`, `"after_family":";"`, "after_family"),
+      (`"Letter"`, `"after_family":", "`, "after_family needs is_family_first"),
+      (`"Older system"`, `"after_family":", "`, "characters must include the mark"),
+    )
+    add_mainframe("")
+    usable = read_file("data/formats.json") else panic("there are no formats")
+    written = usable.replace(title, "{title},{setting}")
+    write_file("data/formats.json", written)
+    result = run_command("")
+    expect result.exit_code == 1 and result.stderr.contains("formats.json can't be used")
+    expect result.stderr.contains(problem)
+    expect read_file("data/formats.json") == written
   })
 }
 

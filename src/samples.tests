@@ -1,6 +1,6 @@
 // What the tests of several modules start from.
 import ./form { Form, Original, Record, Setup }
-import ./formats { Format }
+import ./formats { Format, Separator }
 import ./name { Name, PartDetails }
 import ./spelling { Tables }
 
@@ -16,6 +16,17 @@ pub fn letter() -> Format { all_formats()[0] }
 pub fn statement() -> Format { all_formats()[1] }
 pub fn card() -> Format { all_formats()[2] }
 pub fn older_system() -> Format { all_formats()[3] }
+
+pub fn mainframe(after_family: Separator? = :comma_and_space) -> Format {
+  Format {
+    title: "Mainframe",
+    max_length: 40,
+    characters: "ABCDEFGHIJKLMNOPQRSTUVWXYZ ,/-.",
+    is_in_capitals: true,
+    is_family_first: true,
+    after_family,
+  }
+}
 
 pub fn named(full: Str) -> Name {
   var name = Name.new()
