@@ -1,5 +1,6 @@
 // Fits the words of a name into a field of limited length.
-import ./formats { Length }
+import unicode
+import ./formats { Length, Separator }
 
 // An empty word is a part that's left out.
 pub type Word = List<Char>
@@ -12,6 +13,8 @@ pub data Slot {
   // Words of a lower rank get their room first.
   rank: Int,
   link: Link? = none,
+  // It follows the word if the next word's slot has none, in place of the space or the joiner.
+  separator: Separator? = none,
 }
 
 // If a word comes right after that of the slot at `after`, the joiner takes the place of the space.
@@ -21,13 +24,31 @@ pub data TooLong { excess: Int }
 
 // What's written before each word. That's nothing for the first, and for one that's left out.
 pub fn gaps(slots: [Slot], words: [Word]) -> List<Word> {
-  claim result.size == words.size and every at, gap in result { is_gap(gap, slots[at], words, at) }
+  claim result.size == words.size and every at, gap in result { is_gap(gap, slots, words, at) }
 
-  List.filled_by(words.size, at => gap_before(slots[at], words, at))
+  List.filled_by(words.size, at => gap_before(slots, words, at))
+}
+
+pub spec fn is_gap(gap: [Char], slots: [Slot], words: [Word], at: Int) -> Bool {
+  if not any before in 0..at { are_separated(slots, words, before, at) } {
+    return is_usual_gap(gap, slots[at], words, at)
+  }
+
+  every before in 0..at {
+    if are_neighbors(words, before, at) {
+      slots[before].separator is some(separator) and gap == rest_of(separator, words[before])
+    }
+  }
+}
+
+pub spec fn are_separated(slots: [Slot], words: [Word], first: Int, second: Int) -> Bool {
+  are_neighbors(words, first, second)
+    and slots[first].separator is not none
+    and slots[second].separator is none
 }
 
 // Between two words there's one space, or else their link's joiner. There's nothing anywhere else.
-pub spec fn is_gap(gap: [Char], slot: Slot, words: [Word], at: Int) -> Bool {
+pub spec fn is_usual_gap(gap: [Char], slot: Slot, words: [Word], at: Int) -> Bool {
   if words[at].size == 0 or every before in 0..at { words[before].size == 0 } { return gap == [] }
   if slot.link is some(link) and are_neighbors(words, link.after, at) {
     gap == link.joiner
@@ -44,8 +65,29 @@ pub spec fn are_neighbors(words: [Word], first: Int, second: Int) -> Bool {
     and every between in first + 1..second { words[between].size == 0 }
 }
 
-fn gap_before(slot: Slot, words: [Word], at: Size) -> Word {
-  claim is_gap(result, slot, words, at)
+fn gap_before(slots: [Slot], words: [Word], at: Size) -> Word {
+  claim is_gap(result, slots, words, at)
+
+  separator_before(slots, words, at) else usual_gap(slots[at], words, at)
+}
+
+// What's written for a separator, if one comes before this word.
+pub fn separator_before(slots: [Slot], words: [Word], at: Size) -> Word? {
+  if words[at].is_empty() or slots[at].separator is not none { return none }
+  before = try previous(words, at)
+  rest_of(try slots[before].separator, words[before])
+}
+
+// A word that ends with the separator's mark doesn't get it twice.
+fn rest_of(separator: Separator, word: [Char]) -> Word {
+  last = word.last_where(char => not unicode.is_default_ignorable(char))
+  all = separator.text.char_list()
+  if last == separator.mark { copy all[1..] } else { all }
+}
+
+// What's written before the word if no separator is.
+pub fn usual_gap(slot: Slot, words: [Word], at: Size) -> Word {
+  claim is_usual_gap(result, slot, words, at)
 
   if words[at].is_empty() { return [] }
   if used_link(slot, words, at) is some(link) { return link.joiner }
@@ -89,7 +131,7 @@ pub spec fn spaced_size(words: [Word]) -> Int {
 
 proof fn one_space_between(slots: [Slot], words: [Word], between: [Word], end: Int) {
   require 0 <= end <= words.size, between.size == words.size, slots.size >= words.size
-  require every at, gap in between { slots[at].link is none and is_gap(gap, slots[at], words, at) }
+  require every at, gap in between { slots[at].link is none and is_gap(gap, slots, words, at) }
   decreases end
 
   spec count = words[..end].count(word => word.size > 0)

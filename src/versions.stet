@@ -9,7 +9,7 @@ import ./faithful {
   tells_word, tells_words,
 }
 import ./fitting { Link, Slot, Word, is_form_of, size_of }
-import ./formats { Format }
+import ./formats { Format, Separator }
 import ./name {
   Cut, Name, Part, Role, are_side_by_side, halves_are_side_by_side, joined, only_spacing,
   run_together, spacing_too,
@@ -171,7 +171,10 @@ fn parts_to_write(name: Name, format: Format, tables: Tables) -> List<Part> {
 
     stays = not part.cuts.is_empty() and stays_as_it_is(part, name.language, format, tables)
     last = parts.size - 1
-    if stays and does_last_stay and parts[last].cut_before(part) is not none {
+    if stays
+        and does_last_stay
+        and parts[last].cut_before(part) is not none
+        and not are_set_apart(parts[last], part, format) {
       prove part.is_from(name.full)
       proof halves_are_side_by_side(parts[last], part, name.full)
       word = joined(parts[last], "", part)
@@ -201,6 +204,15 @@ fn arranged(parts: [Part], format: Format) -> List<Part> {
 
   if not format.is_family_first { return copy parts }
   parts.filter(part => part.role is :family) + parts.filter(part => part.role is not :family)
+}
+
+fn separator_for(part: Part, format: Format) -> Separator? {
+  if part.role is :family { format.after_family } else { none }
+}
+
+// Whether the format's separator comes between the two, if they're written next to each other.
+fn are_set_apart(first: Part, second: Part, format: Format) -> Bool {
+  format.after_family is not none and first.role is :family and second.role is not :family
 }
 
 // The part in full, as near as the format's characters allow.
@@ -235,7 +247,8 @@ fn slots_for(parts: [Part], language: Str, format: Format, tables: Tables) -> Li
   var slots = List<Slot>()
   for index, part in parts {
     slot = slot_for(part, language, format, tables)
-    slots.push(Slot { ..slot, link: link_for(parts[..index], part, language, format, tables) })
+    link = link_for(parts[..index], part, language, format, tables)
+    slots.push(Slot { ..slot, link, separator: separator_for(part, format) })
   }
 
   slots
@@ -253,7 +266,9 @@ fn link_for(earlier: [Part], part: Part, language: Str, format: Format, tables: 
   joiner = tables.spell_hyphen(cut.hyphen, language, format)
   if joiner.all(char => format.allows(char)) { return Link { after, joiner } }
 
-  // A hyphen that no table covers waits for the customer, who gets past it by a choice for a half.
+  // A hyphen that no table covers waits for the customer, unless the separator takes its place.
+  // They get past it by a choice for a half.
+  if are_set_apart(earlier[after], part, format) { return none }
   if earlier[after].choices.has(format.title) or part.choices.has(format.title) { return none }
   fail Obstacle.no_spelling(earlier[after].text)
 }
@@ -333,10 +348,10 @@ fn closed_up(gaps: [Word], format: Format, parts: [Part], words: [Word]) -> List
         and run_together(parts[at - 1], parts[at]))
   }
 
-  List.filled_by(gaps.size, index => if is_attached(format, parts, words, index) {
-    Word()
-  } else {
-    gaps[index]
+  List.filled_by(gaps.size, index => {
+    is_closed = is_attached(format, parts, words, index)
+      and not are_set_apart(parts[index - 1], parts[index], format)
+    if is_closed { Word() } else { gaps[index] }
   })
 }
 

@@ -15,6 +15,7 @@ fn explain(text: Str, layout: Layout, slots: [Slot], name: Name, format: Format)
     + explain_hyphens(layout, slots)
     + explain_spaces(layout)
     + explain_order(layout.parts, name, format)
+    + explain_separator(layout, slots, format)
     + explain_marks(name)
   if format.is_in_capitals and name.full.chars.any(char => unicode.upper_char(char) != char) {
     differences.push("It's written in capitals.")
@@ -124,6 +125,7 @@ fn joiners_by_cut(layout: Layout, slots: [Slot]) -> Map<Int, Text> {
   var joiners = Map<Int, Text>()
   for index, part in layout.parts {
     if fitting.used_link(slots[index], layout.words, index) is none { continue }
+    if fitting.separator_before(slots, layout.words, index) is not none { continue }
     cut = part.cut_at_start() else panic("only a second half has a link")
     joiners[cut.number] = Text.from_chars(layout.gaps[index])
   }
@@ -151,7 +153,7 @@ fn explain_spaces(layout: Layout) -> List<Text> {
   Layout { parts, gaps, words } = layout
   var differences = List<Text>()
   for index, second in parts {
-    if gaps[index].is_empty() { continue }
+    if not gaps[index].has(' ') { continue }
     first = parts[fitting.previous(words, index) else panic("a gap comes after a word")]
     if first.runs_into(second) {
       differences.push("A space is put between “{first.bare_text()}” and “{second.bare_text()}”.")
@@ -169,6 +171,22 @@ fn explain_order(parts: [Part], name: Name, format: Format) -> List<Text> {
   family_first = "The family name is put first."
   if arranged(name.parts, format) == name.parts { return [moved] }
   if name.is_written_order(name.parts) { [family_first] } else { [moved, family_first] }
+}
+
+// Tells of the separator, if it puts a mark in or takes a space out.
+fn explain_separator(layout: Layout, slots: [Slot], format: Format) -> List<Text> {
+  separator = format.after_family else return []
+  Layout { parts, gaps, words } = layout
+  for index, gap in gaps {
+    if fitting.separator_before(slots, words, index) is none { continue }
+    had_space = fitting.usual_gap(slots[index], words, index).has(' ')
+      and not is_attached(format, parts, words, index)
+    if gap.has(separator.mark) or (had_space and not gap.has(' ')) {
+      return ["The family name is followed by “{separator.text}”."]
+    }
+  }
+
+  []
 }
 
 fn explain_marks(name: Name) -> List<Text> {
