@@ -376,13 +376,24 @@ fn forms_of(half: Half) -> List<Str> {
 data Reading { text: Text, last: Size?, lost_hyphens: Int }
 
 // Every card that the rules allow, at any length. The first shortens least, and the last most.
-fn readings(halves: [Half], order: [Size], joiner: Joiner) -> List<Reading> {
+fn readings(
+  halves: [Half],
+  order: [Size],
+  joiner: Joiner,
+  after_family: Separator?,
+) -> List<Reading> {
   hyphens = order.count(index => has_hyphen(halves, index))
   var all: List<Reading> = [Reading { text: "", last: none, lost_hyphens: hyphens }]
   for index in order {
     all = all.flat_map(so_far => forms_of(halves[index]).map(form => {
       if form.is_empty() { return so_far }
       last = so_far.last else return Reading { ..so_far, text: form, last: index }
+      if after_family is some(separator)
+          and halves[last].role is :family
+          and halves[index].role is not :family {
+        return Reading { ..so_far, text: "{so_far.text}{separator.text}{form}", last: index }
+      }
+
       is_joined = last + 1 == index and has_hyphen(halves, last)
       Reading {
         text: "{so_far.text}{if is_joined { joiner.text } else { " " }}{form}",
@@ -399,9 +410,11 @@ test "a hyphen is between its own halves or else is said to be left out, and tak
   halves: Halves,
   drawn_moves: List<u8>,
   is_family_first: Bool,
+  separator: Separator,
   joiner: Joiner,
   room: u8,
 ) {
+  after_family = if is_family_first and each(false, true) { some(separator) } else { none }
   moves = drawn_moves.first_items(3).map(each => Size(each % (halves.size - 1)))
   customer = split_at_hyphens(halves, moves)
   split_on_other_side = split_at_hyphens(
@@ -414,15 +427,15 @@ test "a hyphen is between its own halves or else is said to be left out, and tak
   if is_family_first { order.sort_by(index => halves[index].role is not :family) }
   var branch = tables()
   branch.apply(:set_entry(spelling.general, "-", joiner.text))
-  allowed = readings(halves, order, joiner)
-  (longest, shortest) = (allowed[0].text, least_card(halves, order, joiner))
+  allowed = readings(halves, order, joiner, after_family)
+  (longest, shortest) = (allowed[0].text, least_card(halves, order, joiner, after_family))
 
   // The lengths that matter most are those at which something only just fits.
   target = allowed[room % allowed.size].text.size
   for max_length in [60, longest.size, longest.size - 1, target, target - 1] {
     if max_length < 1 { continue }
-    characters: Text = "ABCDEFGHIJKLMNOPQRSTUVWXYZ '{if joiner is :hyphen { "-" } else { "" }}"
-    format = Format { ..card(), characters, max_length, is_family_first }
+    characters: Text = "ABCDEFGHIJKLMNOPQRSTUVWXYZ ',/{if joiner is :hyphen { "-" } else { "" }}"
+    format = Format { ..card(), characters, max_length, is_family_first, after_family }
     version = derive(customer, format, branch) catch _ {
       expect longest.is_empty() or longest.size > max_length
       expect shortest.is_empty() or shortest.size > max_length
@@ -475,9 +488,13 @@ data Stretch { first: Initial, rest: Letters, between: Between, is_split_before:
 
 type Stretches = List<Stretch> where 2 <= it.size <= 4
 
+fn formats_of_each_kind() -> List<Format> {
+  all_formats() + Separator.all.map(separator => mainframe(separator))
+}
+
 // It's none for a version that waits for a choice.
 fn texts_for(customer: Name, branch: Tables) -> List<Text?> {
-  all_formats().map(format => {
+  formats_of_each_kind().map(format => {
     version = derive(customer, format, branch) catch _ { return none }
     version.text
   })
@@ -656,7 +673,12 @@ fn as_told(entries: [Entered], order: [Size], lines: [Text]) -> Text {
     if word.is_empty() { continue }
     if last is some(previous) {
       follows = previous + 1 == index
-      text.add(if follows { gap_as_told(entries[index].before, previous, lines) } else { " " })
+      ends_family = entries[previous].role is :family and entries[index].role is not :family
+      if ends_family and lines.first_where(each => each.contains("is followed by")) is some(line) {
+        text.add(last_quoted(line))
+      } else {
+        text.add(if follows { gap_as_told(entries[index].before, previous, lines) } else { " " })
+      }
     }
 
     text.add(word)
@@ -696,7 +718,9 @@ test "a version can be worked out from the full name and the differences alone" 
 
     customer.set_role(index, entry.role)
     customer.set_essential(index, entry.is_essential)
-    for format in all_formats() { customer.choose(index, format.title, choice_for(entry.pick)) }
+    for format in formats_of_each_kind() {
+      customer.choose(index, format.title, choice_for(entry.pick))
+    }
   }
 
   for drawn in drawn_moves.first_items(min(2, entries.size - 1)) {
@@ -705,7 +729,7 @@ test "a version can be worked out from the full name and the differences alone" 
     moved.swap(at, at + 1)
   }
 
-  for standard in all_formats() {
+  for standard in formats_of_each_kind() {
     format = Format { ..standard, max_length: 60 - room % 50 }
     version = derive(customer, format, tables()) catch e {
       expect e is :too_long(_) | :nothing_left
@@ -821,7 +845,12 @@ test "beside a title, the name that gets its room first is kept whole" {
 }
 
 // What a card can't do without: whatever is essential or chosen, and a name if there's one left.
-fn least_card(halves: [Half], order: [Size], joiner: Joiner) -> Text {
+fn least_card(
+  halves: [Half],
+  order: [Size],
+  joiner: Joiner,
+  after_family: Separator? = none,
+) -> Text {
   wanted = order
     .filter(at => halves[at].pick is not :left_out)
     .sorted_by(at => tiers.find_where(tier => tier.has(halves[at].role)) else panic("no tier"))
@@ -833,7 +862,7 @@ fn least_card(halves: [Half], order: [Size], joiner: Joiner) -> Text {
     needed[first].is_essential = true
   }
 
-  all = readings(needed, order, joiner)
+  all = readings(needed, order, joiner, after_family)
   all[all.size - 1].text
 }
 
@@ -1082,4 +1111,30 @@ test "after_family takes its own room, and never an essential part's" {
   ] {
     expect separated(ana, Format { ..mainframe(), max_length }) == (text, text != "ROY")
   }
+}
+
+table Punctuated | text: Str {
+  plain          | "Roy"
+  comma          | "King,"
+  respelled      | "Peña,"
+  slash          | "Li/"
+  inside         | "A/L"
+  leading        | ",Jr."
+  only_comma     | ","
+}
+
+test "after_family changes one gap, and is told just if that gains a mark or loses a space" {
+  (first, second) = (each(Punctuated.all).text, each(Punctuated.all).text)
+  var customer = named(first + each(Spacing.all).text + second)
+  split_after(edit customer, first)
+  customer.set_role(0, :family)
+  separator = each(Separator.all)
+  characters: Text = "ABCDEFGHIJKLMNOPQRSTUVWXYZ ,/.{each("", "-")}"
+  plain = text_for(customer, Format { ..mainframe(none), characters })
+  (text, is_told) = separated(customer, Format { ..mainframe(separator), characters })
+
+  mark = separator.text.trim()
+  (family, rest) = (text_for(named(first), mainframe()), text_for(named(second), mainframe()))
+  expect text == "{family.trim_suffix(mark)}{separator.text}{rest}"
+  expect is_told == (text.count(mark) > plain.count(mark) or text.count(" ") < plain.count(" "))
 }
