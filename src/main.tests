@@ -528,3 +528,42 @@ test "correcting an older record shows what today's rules change in it" with sce
     expect read_file("data/records/older.json") == contents.utf8()
   })
 }
+
+test "the saved note tells what follows the family name" with scenarios {
+  with_branch(() => {
+    add_mainframe(`,"after_family":", "`)
+    app = start()
+    press(
+      app,
+      "María Fernanda García López\r\rge{down}me{down}f{down}f",
+      "GARCIA LOPEZ, MARIA FERNANDA",
+    )
+    press(app, "4aaaaaas", "Saved as")
+    record = records()[0].record
+    expect record.versions[3..].map(version => version.text)
+      == ["GARCIA LOPEZ MARIA", "GARCIA LOPEZ, MARIA FERNANDA"]
+    expect record.accepted_differences.filter(line => line.contains("followed"))
+      == ["Mainframe: The family name is followed by “, ”."]
+  })
+}
+
+test "a record gets a new after_family only by a correction" with scenarios {
+  with_branch(() => {
+    add_mainframe("")
+    press(start(), "Ana Roy\r\rg{down}f4aaaaaas", "Saved as")
+    first = files()[0]
+
+    add_mainframe(`,"after_family":", "`)
+    app = start()
+    press(app, "{records_page}\r", "Mainframe: ROY ANA")
+    press(app, "c\r\r4", "5 of 7 accepted")
+    waiting = screen(app).lines().filter(line => line.contains("  to review"))
+    expect waiting.size == 2 and waiting[0].contains("Mainframe") and waiting[1].contains("Changes")
+    press(app, "{down.repeat(5)}a", "Mainframe: “ROY ANA” → “ROY, ANA”")
+    press(app, "as", "Saved as")
+    expect files().size == 2 and files()[0] == first
+    expect listed(app, "roy, ana") == ["Ana Roy"]
+    press(app, "\r", "Mainframe: ROY, ANA")
+    press(app, "c\r\r4s", "Nothing has changed.")
+  })
+}
