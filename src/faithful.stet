@@ -4,7 +4,7 @@
 // can't change them too. They do rest on spelling.stet and name.stet, which have their own claims.
 import unicode
 import ./fitting { Word, are_neighbors, line_of, size_of, spaced_size }
-import ./formats { Format }
+import ./formats { Format, Separator }
 import ./name {
   Cut, Name, Part, are_seams_of, are_side_by_side, only_spacing, run_together, spacing_too,
 }
@@ -25,12 +25,14 @@ pub spec fn is_faithful(
   tables: Tables,
 ) -> Bool {
   is_laid_out(text, layout, name, format, tables)
-    and keeps_words_apart(layout, name)
+    and keeps_words_apart(layout, name, format)
+    and (format.after_family is none or has_one_family_end(layout))
     and keeps_a_name(layout, name, format, tables)
     and tells_words(lines, layout, format)
     and tells_hyphens(lines, layout)
     and tells_spaces(lines, layout)
     and tells_order(lines, layout.parts, name, format)
+    and tells_separator(lines, layout, format)
     and tells_marks(lines, name)
     and tells_capitals(lines, name, format)
     and (text == name.full or tells_spacing(lines, name))
@@ -78,6 +80,8 @@ pub spec fn is_rejoined(whole: Part, first: Part, second: Part, format: Format) 
     and (any cut in second.cuts { are_halves(first, cut) })
     and whole.text == first.text + second.text
     and (whole.role is :other) == (first.role is :other and second.role is :other)
+    and (format.after_family is none
+      or every half in [first, second] { (half.role is :family) == (whole.role is :family) })
     and are_seams_of(whole.seams, first, second, first.text.size)
     and every cut in whole.cuts {
       first.cuts.has(cut) or any earlier in second.cuts { cut.is_moved(earlier, first.text.size) }
@@ -144,7 +148,7 @@ spec fn has_only_titles(parts: [Part], format: Format) -> Bool {
 }
 
 // These words are the parts as they were asked for, the format can write them, and they fit with
-// spaces between. It leaves out a name that was split at a hyphen.
+// spaces between and the format's separator. It leaves out a name that was split at a hyphen.
 pub spec fn all_fit(words: [Word], name: Name, format: Format, tables: Tables) -> Bool {
   parts = in_order(name.parts, format)
   words.size == parts.size
@@ -154,7 +158,14 @@ pub spec fn all_fit(words: [Word], name: Name, format: Format, tables: Tables) -
         and can_be_spelled(part, name.language, format, tables)
     })
     and size_of(words) > 0
-    and spaced_size(words) <= format.max_length
+    and spaced_size(words) + separator_excess(words, parts, format) <= format.max_length
+}
+
+// How much longer the separator is than the space that it replaces.
+pub spec fn separator_excess(words: [Word], parts: [Part], format: Format) -> Int {
+  has_both = (any at, part in parts { words[at].size > 0 and part.role is :family })
+    and any at, part in parts { words[at].size > 0 and part.role is not :family }
+  if has_both and format.after_family is some(:comma_and_space) { 1 } else { 0 }
 }
 
 pub spec fn can_be_spelled(part: Part, language: Str, format: Format, tables: Tables) -> Bool {
@@ -191,7 +202,8 @@ pub spec fn is_initial(initial: [Char], word: [Char]) -> Bool {
 }
 
 // Between two words there's one space, or what's written for the hyphen that they were split at, or
-// nothing if a word of the full name was split there. There's nothing anywhere else.
+// nothing if a word of the full name was split there. But where the family names end, a format with
+// a separator has that. There's nothing anywhere else.
 pub spec fn may_come_before(
   layout: Layout,
   at: Int,
@@ -204,20 +216,62 @@ pub spec fn may_come_before(
     return gaps[at] == []
   }
 
+  if format.after_family is some(separator)
+      and any before in 0..at { is_family_end(layout, before, at) } {
+    return every before in 0..at {
+      if are_neighbors(words, before, at) { is_separator(gaps[at], separator, words[before]) }
+    }
+  }
+
   gaps[at] == [' ']
-    or (gaps[at] == [] and run_together(parts[at - 1], parts[at]))
+    or (gaps[at] == [] and words[at - 1].size > 0 and run_together(parts[at - 1], parts[at]))
     or any cut in parts[at].cuts {
       joins(layout, at, cut) and gaps[at] == tables.spell_hyphen(cut.hyphen, name.language, format)
     }
 }
 
+// A family name is written, and the very next word isn't one.
+pub spec fn is_family_end(layout: Layout, before: Int, at: Int) -> Bool {
+  are_neighbors(layout.words, before, at)
+    and at < layout.parts.size
+    and layout.parts[before].role is :family
+    and layout.parts[at].role is not :family
+}
+
+// Every family name comes before that place, and every other word after it. So there's no second
+// place for a separator.
+pub spec fn has_one_family_end(layout: Layout) -> Bool {
+  every at in 0..layout.parts.size {
+    if any before in 0..at { is_family_end(layout, before, at) } {
+      every other, part in layout.parts {
+        layout.words.get(other) == [] or (part.role is :family) == (other < at)
+      }
+    }
+  }
+}
+
+// The gap is the separator, less a mark that the word before it has already.
+pub spec fn is_separator(gap: [Char], separator: Separator, word: [Char]) -> Bool {
+  last = word.last_where(char => not unicode.is_default_ignorable(char))
+  match separator {
+    :comma_and_space => if last == ',' { gap == [' '] } else { gap == [',', ' '] }
+    :comma => if last == ',' { gap == [] } else { gap == [','] }
+    :slash => if last == '/' { gap == [] } else { gap == ['/'] }
+  }
+}
+
 // Two of the name's own words never run together. This goes by where each letter is in the full
 // name, and not by what's recorded of its splits.
-pub spec fn keeps_words_apart(layout: Layout, name: Name) -> Bool {
+pub spec fn keeps_words_apart(layout: Layout, name: Name, format: Format) -> Bool {
   (every part in layout.parts { part.is_from(name.full) }) and every at, second in layout.parts {
     every before, first in layout.parts {
       if are_neighbors(layout.words, before, at) {
-        layout.gaps.get(at) == [' '] or are_side_by_side(first, second)
+        layout.gaps.get(at) == [' ']
+          or are_side_by_side(first, second)
+          or (format.after_family is some(separator)
+            and is_family_end(layout, before, at)
+            and layout.gaps.get(at) is some(gap)
+            and is_separator(gap, separator, layout.words[before]))
       }
     }
   }
@@ -279,12 +333,13 @@ pub spec fn is_hyphen_at(layout: Layout, at: Int, number: Int) -> Bool {
     and any cut in second.cuts { cut.number == number and joins(layout, at, cut) }
 }
 
-// Two parts that run together in the full name do so in the version, or the customer is told.
+// Two parts that run together in the full name get no space in the version, or the customer is
+// told.
 pub spec fn tells_spaces(lines: [Text], layout: Layout) -> Bool {
   every at, second in layout.parts {
     every before, first in layout.parts {
       if are_neighbors(layout.words, before, at) and run_together(first, second) {
-        layout.gaps.get(at) == [] or any line in lines {
+        (layout.gaps.get(at) is some(gap) and not gap.has(' ')) or any line in lines {
           line
             == "A space is put between “"
               + first.bare_text()
@@ -304,6 +359,27 @@ pub spec fn tells_order(lines: [Text], written: [Part], name: Name, format: Form
     or (format.is_family_first
       and name.is_written_order(name.parts)
       and lines.has("The family name is put first."))
+}
+
+// The separator is quoted if it puts a mark in, or leaves no space between two of the name's words.
+pub spec fn tells_separator(lines: [Text], layout: Layout, format: Format) -> Bool {
+  separator = format.after_family else return true
+  (any line in lines {
+    line == "The family name is followed by “" + separator.text + "”."
+  }) or every at in 0..layout.gaps.size { may_go_untold(separator, layout, at) }
+}
+
+pub spec fn may_go_untold(separator: Separator, layout: Layout, at: Int) -> Bool {
+  every before in 0..at {
+    if is_family_end(layout, before, at) {
+      not layout.gaps[at].has(separator.mark)
+        and (layout.gaps[at].has(' ') or share_a_split(layout.parts[before], layout.parts[at]))
+    }
+  }
+}
+
+spec fn share_a_split(first: Part, second: Part) -> Bool {
+  run_together(first, second) or any cut in second.cuts { are_halves(first, cut) }
 }
 
 // A word that can't be seen is in no part, so nothing else would tell of it.

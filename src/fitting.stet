@@ -29,6 +29,7 @@ pub fn gaps(slots: [Slot], words: [Word]) -> List<Word> {
   List.filled_by(words.size, at => gap_before(slots, words, at))
 }
 
+// A separator takes the place of the usual gap.
 pub spec fn is_gap(gap: [Char], slots: [Slot], words: [Word], at: Int) -> Bool {
   if not any before in 0..at { are_separated(slots, words, before, at) } {
     return is_usual_gap(gap, slots[at], words, at)
@@ -80,6 +81,8 @@ pub fn separator_before(slots: [Slot], words: [Word], at: Size) -> Word? {
 
 // A word that ends with the separator's mark doesn't get it twice.
 fn rest_of(separator: Separator, word: [Char]) -> Word {
+  claim every char in result { char == separator.mark or char == ' ' }
+
   last = word.last_where(char => not unicode.is_default_ignorable(char))
   all = separator.text.char_list()
   if last == separator.mark { copy all[1..] } else { all }
@@ -114,8 +117,11 @@ pub fn previous(words: [Word], at: Size) -> Size? {
 
 pub fn length(slots: [Slot], words: [Word]) -> Int {
   claim result == size_of(words) + size_of(gaps(slots, words))
-  claim if (every slot in slots { slot.link is none }) and size_of(words) > 0 {
-    result == spaced_size(words)
+  claim if (every slot in slots { slot.link is none })
+      and has_separators_first(slots)
+      and size_of(words) > 0 {
+    result <= spaced_size(words) + extra_room(slots, words, words.size)
+      and if every slot in slots { slot.separator is none } { result == spaced_size(words) }
   } by {
     one_space_between(slots, words, gaps(slots, words), words.size)
   }
@@ -129,13 +135,34 @@ pub spec fn spaced_size(words: [Word]) -> Int {
   size_of(words) + words.count(word => word.size > 0) - 1
 }
 
+// Then a line has one separator at most.
+pub spec fn has_separators_first(slots: [Slot]) -> Bool {
+  every at, slot in slots {
+    slot.separator is none or every before in 0..at { slots[before].separator is not none }
+  }
+}
+
+// What a separator among the first words may take, beyond the room for a space.
+pub spec fn extra_room(slots: [Slot], words: [Word], end: Int) -> Int {
+  is_needed = (any at in 0..end {
+    words[at].size > 0 and slots[at].separator is some(:comma_and_space)
+  }) and any at in 0..end { words[at].size > 0 and slots[at].separator is none }
+
+  if is_needed { 1 } else { 0 }
+}
+
 proof fn one_space_between(slots: [Slot], words: [Word], between: [Word], end: Int) {
   require 0 <= end <= words.size, between.size == words.size, slots.size >= words.size
   require every at, gap in between { slots[at].link is none and is_gap(gap, slots, words, at) }
+  require has_separators_first(slots)
   decreases end
 
   spec count = words[..end].count(word => word.size > 0)
-  claim size_of(between[..end]) == max(count - 1, 0)
+  claim size_of(between[..end]) <= max(count - 1, 0) + extra_room(slots, words, end)
+  claim if every slot in slots { slot.separator is none } {
+    size_of(between[..end]) == max(count - 1, 0)
+  }
+
   claim (count == 0) == every at in 0..end { words[at].size == 0 }
   claim (count == 0) == (size_of(words[..end]) == 0)
 
@@ -159,12 +186,13 @@ pub fn fit(slots: [Slot], max_length: Length) -> List<Word> {
     every i, slot in slots { result[i] == slot.whole }
   }
 
-  // With no links, that's when the words fit with a space between each two.
+  // With no links, that's when the words fit with a space between each two, and their separator.
   claim every wholes: List<Word> {
     if wholes.size == slots.size
         and (every at, slot in slots { slot.link is none and slot.whole == wholes[at] })
         and size_of(wholes) > 0
-        and spaced_size(wholes) <= max_length {
+        and has_separators_first(slots)
+        and spaced_size(wholes) + extra_room(slots, wholes, wholes.size) <= max_length {
       succeeds and result == wholes
     }
   }

@@ -256,6 +256,29 @@ pub fn Form.finish(self, setup: Setup) -> Record {
     derived.push(version)
   }
 
+  prove if @rows(setup) returns rows {
+    every at in 1..=@documents.size { rows[at] == :ready(:document(comparisons[at - 1])) }
+  }
+
+  spec start = 1 + @documents.size
+  prove if @rows(setup) returns rows {
+    every at in start..start + derived.size { rows[at] == :ready(:version(derived[at - start])) }
+  }
+
+  prove every version in derived { @accepted.has(:version(version)) }
+  prove every each in comparisons { @accepted.has(:document(each)) }
+  prove if @rows(setup) returns rows {
+    every at in 1..start { @is_accepted(rows[at]) }
+  }
+
+  prove if @rows(setup) returns rows {
+    every at in start..start + derived.size { @is_accepted(rows[at]) }
+  }
+
+  prove if @rows(setup) returns rows {
+    every row in rows { @is_accepted(row) }
+  }
+
   record = Record {
     name: @name.details(),
     documents: comparisons,

@@ -6,7 +6,8 @@ import ./faithful {
   keeps_words_apart, are_halves, in_full, in_order, is_faithful, is_hyphen_at, is_initial,
   is_laid_out, is_rejoined, is_untouched, may_come_before, may_stand_for, tells_capitals,
   tells_hyphen, tells_hyphens, tells_joiner, tells_marks, tells_order, tells_spaces, tells_spacing,
-  tells_word, tells_words,
+  tells_word, tells_words, has_one_family_end, is_family_end, is_separator, may_go_untold,
+  tells_separator,
 }
 import ./fitting { Link, Slot, Word, is_form_of, size_of }
 import ./formats { Format, Separator }
@@ -17,7 +18,7 @@ import ./name {
 import ./spelling { Tables }
 import ./visible
 
-part versions_explained
+part versions_explained, versions_proved
 
 pub type Version {
   pub readonly format: Format,
@@ -61,6 +62,8 @@ pub fn derive(name: Name, format: Format, tables: Tables) -> Version {
   parts = parts_to_write(name, format, tables)
   var slots = slots_for(parts, name.language, format, tables)
   keep_one_whole(edit slots, parts)
+  prove has_separators_of(slots, parts, format)
+  prove fitting.has_separators_first(slots)
   prove every asked: List<Word> {
     if all_fit(asked, name, format, tables) {
       asked.size == slots.size
@@ -70,35 +73,57 @@ pub fn derive(name: Name, format: Format, tables: Tables) -> Version {
 
   words = fitting.fit(slots, format.max_length) catch e { fail Obstacle.too_long(e.excess) }
   gaps = closed_up(fitting.gaps(slots, words), format, parts, words)
-  prove every word in words {
+  layout = Layout { parts, gaps, words }
+  prove every at in 0..slots.size { is_gap_for(layout, slots, at, format) }
+  prove every word in layout.words {
     every char in word { format.allows(char) }
   }
 
-  prove every gap in gaps {
+  prove every gap in layout.gaps {
     every char in gap { format.allows(char) }
+  } by {
+    gaps_can_be_written(layout, slots, format)
   }
 
-  line = fitting.join(words, gaps)
+  line = fitting.join(layout.words, layout.gaps)
   prove every char in line { format.allows(char) }
   if line.is_empty() { fail Obstacle.nothing_left }
 
   text = Text.from_chars(line)
   prove text.char_list() == line
   prove every asked: List<Word> {
-    if all_fit(asked, name, format, tables) { asked == words }
+    if all_fit(asked, name, format, tables) { asked == layout.words }
   }
 
-  layout = Layout { parts, gaps, words }
   prove every at, part in layout.parts {
     may_stand_for(layout.words[at], part, name.language, format, tables)
   }
 
-  prove every at in 0..layout.parts.size { may_come_before(layout, at, name, format, tables) }
+  prove every at in 0..layout.parts.size { may_come_before(layout, at, name, format, tables) } by {
+    gap_is_faithful(layout, slots, at, name, format, tables)
+  }
+
   prove is_laid_out(text, layout, name, format, tables)
-  proof splits_are_inside_words(layout.parts, name.full)
-  prove keeps_words_apart(layout, name)
+  proof words_stay_apart(layout, name, format, tables)
+  prove format.after_family is none or has_one_family_end(layout)
   prove every at, part in layout.parts {
     part.choices.get(format.title) is some(:left_out) or slots[at].whole.size > 0
+  }
+
+  prove any word in layout.words { word.size > 0 }
+  prove any slot in slots { slot.whole.size > 0 }
+  prove every at, part in layout.parts {
+    is_as_asked(slots[at].whole, part, name.language, format, tables)
+  }
+
+  prove every at, slot in slots {
+    if slot.is_fixed { layout.words[at] == slot.whole }
+  }
+
+  prove every at, part in layout.parts {
+    if slots[at].is_fixed {
+      is_as_asked(layout.words[at], part, name.language, format, tables)
+    }
   }
 
   prove keeps_a_name(layout, name, format, tables)
@@ -106,18 +131,6 @@ pub fn derive(name: Name, format: Format, tables: Tables) -> Version {
   differences = explain(text, layout, slots, name, format)
   prove is_faithful(text, differences, layout, name, format, tables)
   Version { format, text, differences }
-}
-
-// Two parts that share a split are side by side in the full name.
-proof fn splits_are_inside_words(parts: [Part], full: Str) {
-  require every part in parts { part.is_from(full) }
-  claim every first in parts {
-    every second in parts {
-      if run_together(first, second) or any cut in second.cuts { are_halves(first, cut) } {
-        are_side_by_side(first, second)
-      }
-    }
-  }
 }
 
 // Whichever of the slot's forms is used, it's one that the customer allows.
@@ -144,6 +157,17 @@ spec fn is_link_for(
     and link.joiner == tables.spell_hyphen(cut.hyphen, language, format)
 }
 
+spec fn has_separators_of(slots: [Slot], parts: [Part], format: Format) -> Bool {
+  slots.size == parts.size
+    and every at, part in parts { slots[at].separator == separator_for(part, format) }
+}
+
+spec fn has_family_first(parts: [Part]) -> Bool {
+  every at, part in parts {
+    part.role is not :family or every before in 0..at { parts[before].role is :family }
+  }
+}
+
 spec fn can_write(slot: Slot, format: Format) -> Bool {
   slot.whole.all(char => format.allows(char))
     and slot.initial.all(char => format.allows(char))
@@ -155,6 +179,7 @@ spec fn can_write(slot: Slot, format: Format) -> Bool {
 fn parts_to_write(name: Name, format: Format, tables: Tables) -> List<Part> {
   claim accounts_for(result, in_order(name.parts, format), format)
   claim every part in result { part.is_from(name.full) }
+  claim format.after_family is none or has_family_first(result)
   claim if every part in in_order(name.parts, format) { part.cuts.size == 0 } {
     identical(result, in_order(name.parts, format))
   }
@@ -168,6 +193,10 @@ fn parts_to_write(name: Name, format: Format, tables: Tables) -> List<Part> {
 
     invariant accounts_for(parts, ordered[..at], format)
     invariant every each in parts { each.is_from(name.full) }
+    invariant format.after_family is none or has_family_first(parts)
+    invariant if format.after_family is not none and parts.size > 0 {
+      at > 0 and (parts[parts.size - 1].role is :family) == (ordered[at - 1].role is :family)
+    }
 
     stays = not part.cuts.is_empty() and stays_as_it_is(part, name.language, format, tables)
     last = parts.size - 1
@@ -201,6 +230,7 @@ fn stays_as_it_is(half: Part, language: Str, format: Format, tables: Tables) -> 
 
 fn arranged(parts: [Part], format: Format) -> List<Part> {
   claim identical(result, in_order(parts, format))
+  claim if format.is_family_first { has_family_first(result) }
 
   if not format.is_family_first { return copy parts }
   parts.filter(part => part.role is :family) + parts.filter(part => part.role is not :family)
@@ -243,6 +273,8 @@ fn slots_for(parts: [Part], language: Str, format: Format, tables: Tables) -> Li
         }
     }
   }
+
+  claim if succeeds { has_separators_of(result, parts, format) }
 
   var slots = List<Slot>()
   for index, part in parts {
@@ -337,7 +369,8 @@ fn keep_one_whole(edit slots: List<Slot>, parts: [Part]) {
   slots[surest].is_fixed = true
 }
 
-// Parts that have no space between them in the full name get none here, if both are unchanged.
+// Parts that have no space between them in the full name get none here, if both are unchanged. A
+// separator stays.
 fn closed_up(gaps: [Word], format: Format, parts: [Part], words: [Word]) -> List<Word> {
   claim result.size == gaps.size and size_of(result) <= size_of(gaps)
   claim every at, gap in result {
@@ -345,7 +378,8 @@ fn closed_up(gaps: [Word], format: Format, parts: [Part], words: [Word]) -> List
       or (gap == []
         and at > 0
         and words[at - 1].size > 0
-        and run_together(parts[at - 1], parts[at]))
+        and run_together(parts[at - 1], parts[at])
+        and not are_set_apart(parts[at - 1], parts[at], format))
   }
 
   List.filled_by(gaps.size, index => {

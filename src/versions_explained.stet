@@ -3,10 +3,12 @@ part of versions
 
 fn explain(text: Str, layout: Layout, slots: [Slot], name: Name, format: Format) -> List<Text> {
   proved require links_halves(slots, layout) and leaves_out_as_chosen(layout, format)
+  proved require has_separators_of(slots, layout.parts, format)
   claim tells_words(result, layout, format)
   claim tells_hyphens(result, layout)
   claim tells_spaces(result, layout)
   claim tells_order(result, layout.parts, name, format)
+  claim tells_separator(result, layout, format)
   claim tells_marks(result, name)
   claim tells_capitals(result, name, format)
   claim text == name.full or (result.size > 0 and tells_spacing(result, name))
@@ -17,6 +19,9 @@ fn explain(text: Str, layout: Layout, slots: [Slot], name: Name, format: Format)
     + explain_order(layout.parts, name, format)
     + explain_separator(layout, slots, format)
     + explain_marks(name)
+  prove tells_hyphens(differences, layout)
+  prove tells_spaces(differences, layout)
+  prove tells_order(differences, layout.parts, name, format)
   if format.is_in_capitals and name.full.chars.any(char => unicode.upper_char(char) != char) {
     differences.push("It's written in capitals.")
   }
@@ -175,9 +180,14 @@ fn explain_order(parts: [Part], name: Name, format: Format) -> List<Text> {
 
 // Tells of the separator, if it puts a mark in or takes a space out.
 fn explain_separator(layout: Layout, slots: [Slot], format: Format) -> List<Text> {
+  proved require links_halves(slots, layout) and has_separators_of(slots, layout.parts, format)
+  claim tells_separator(result, layout, format)
+
   separator = format.after_family else return []
   Layout { parts, gaps, words } = layout
   for index, gap in gaps {
+    invariant every at in 0..index { may_go_untold(separator, layout, at) }
+
     if fitting.separator_before(slots, words, index) is none { continue }
     had_space = fitting.usual_gap(slots[index], words, index).has(' ')
       and not is_attached(format, parts, words, index)
