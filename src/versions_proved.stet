@@ -22,14 +22,6 @@ proof fn gaps_can_be_written(layout: Layout, slots: [Slot], format: Format) {
   claim every gap in layout.gaps {
     every char in gap { format.allows(char) }
   }
-
-  prove if format.after_family is some(separator) { format.allows(separator.mark) }
-  prove every at, gap in layout.gaps {
-    every char in gap { format.allows(char) }
-  } by {
-    prove is_gap_for(layout, slots, at, format)
-    cases any before in 0..at { fitting.are_separated(slots, layout.words, before, at) }
-  }
 }
 
 proof fn gap_is_faithful(
@@ -60,6 +52,7 @@ proof fn words_stay_apart(layout: Layout, name: Name, format: Format, tables: Ta
   require every at in 0..layout.parts.size { may_come_before(layout, at, name, format, tables) }
   claim keeps_words_apart(layout, name, format)
 
+  // Any gap but a space or the separator is at a split.
   splits_are_inside_words(layout.parts, name.full)
 }
 
