@@ -56,6 +56,10 @@ Several terminals may share it. The first start fills it from defaults/.
   `max_length`. It may have `characters`, which lists all that the system takes and has to include a
   space, and `is_in_capitals` and `is_family_first`.
 
+A format with `is_family_first` may also have `after_family`, which is `", "`, `","` or `"/"`. That's
+written where the family names end, as in `GARCIA LOPEZ, MARIA`. If the format lists its
+`characters`, they have to include the comma or the slash.
+
 ## How we know it's right
 **Proved**, for every call that returns:
 - Setting the full name stores exactly that text. Editing its parts leaves it alone, and a record
@@ -72,21 +76,26 @@ Several terminals may share it. The first start fills it from defaults/.
   for that. Between two words there's only a space, or what's written for the hyphen that they were
   split at, or nothing if they're recorded as the two sides of a split. Every split inside a word
   is recorded, at its own place in the full name, and stays there through every later edit.
+- The one exception is a format's `after_family`, which is written between the last family name and
+  the next word, and nowhere else. So it's there once at most, with all of the version's family
+  names before it and no other part. A family name that ends with the mark doesn't get it again.
 - A version never runs two of the name's own words together. There's a space between two parts
   unless the second begins just where the first ends in the full name, and the same goes for the
-  pieces of a joined part.
+  pieces of a joined part. The mark of `after_family` may stand for that space.
 - Each choice is obeyed. An essential part with no choice has a word of its own, in full, though two
   such halves may be spelled as one word. A title or suffix with no choice is whole or left out.
 - At least one part is whole, or as the customer chose. That part is a title or suffix only if there
   are no other parts, or the customer has left them all out.
-- If a name can be spelled and fits with spaces between its parts, the review has a version of it,
-  and the form shortens nothing. So one name is enough. This leaves out a name that's split at a
-  hyphen.
+- If a name can be spelled and fits with spaces between its parts, and one more character where `, `
+  goes, the review has a version of it, and the form shortens nothing. So one name is enough. This
+  leaves out a name that's split at a hyphen.
 - A part is respelled only if the format can't write it. Respelling changes a letter only by a
   table's entry, by putting it in capitals, or by dropping an accent or an invisible mark.
 - A version's differences name each part that's changed, and say what's written for it. They tell of
   each hyphen at a split that's changed or left out, each space between the two sides of another
   split, another order, capitals, a word of invisible marks, and the full name's own odd spacing.
+  They quote `after_family` if it puts a mark in, or leaves no space between two of the name's
+  words.
 - A version or a document that isn't exactly the full name has at least one difference.
 - The review has all the differences that were found in each document.
 - A record is made if every row of the review is accepted, and only then, unless it's a correction
@@ -131,6 +140,8 @@ is refused. A saved version is checked against its format when it's read.
 - Which entry of a table wins, which parts get room first, and that a name that has to be shortened
   waits only if it must.
 - That a version's differences are rightly worded, and enough to rebuild it from the full name.
+- That `after_family` is quoted only where it puts a mark in or takes a space out, that a hyphen
+  that it replaces is said to be left out, and that a setting that can't be used stops the program.
 - That a document's differences are complete and rightly worded. Matching its words to the parts is
   a best guess, for staff to read. It doesn't establish anyone's identity.
 - That each record gets a file of its own, even after a save that failed, that a crash or a failing
