@@ -62,42 +62,58 @@ written where the family names end, as in `GARCIA LOPEZ, MARIA`. If the format l
 
 ## How we know it's right
 **Proved**, for every call that returns:
+
+*The name and its parts*
 - Setting the full name stores exactly that text. Editing its parts leaves it alone, and a record
   has the form's name unchanged.
-- No split or join turns an essential part into one that may be shortened, and either changes only
-  spaces in the parts' text. No split makes a part that can't be seen. A choice is stored for just
-  its part and its format.
-- A title or suffix that's joined to any other kind of part gives an essential part with that role.
 - Every part can be seen, and is made of stretches of the full name with spaces between them.
+- A split or a join changes only spaces in the parts' text, and never turns an essential part into
+  one that may be shortened.
+- A split inside a word is recorded when it's made, and is never recorded at the wrong place.
+- A title or suffix that's joined to any other kind of part gives an essential part with that other
+  part's role.
+- A choice is stored for just its part and its format.
 - After the full name is typed, each part is essential with no other setting, or has the settings of
   an earlier part with the same text.
+
+*Versions*
 - Every version is within its format's length and characters.
 - A version is the name's parts, once each and in order, with family names first if the format asks
-  for that. Between two words there's only a space, or what's written for the hyphen that they were
-  split at, or nothing if they're recorded as the two sides of a split. Every split inside a word
-  is recorded, at its own place in the full name, and stays there through every later edit.
-- The one exception is a format's `after_family`, which is written between the last family name and
-  the next word, and nowhere else. So it's there once at most, with all of the version's family
-  names before it and no other part. A family name that ends with the mark doesn't get it again.
-- A version never runs two of the name's own words together. There's a space between two parts
-  unless the second begins just where the first ends in the full name, and the same goes for the
-  pieces of a joined part. The mark of `after_family` may stand for that space.
-- Each choice is obeyed. An essential part with no choice has a word of its own, in full, though two
-  such halves may be spelled as one word. A title or suffix with no choice is whole or left out.
+  for that.
+- A version never runs two parts together if the full name has a space between them. They have a
+  space, or the mark of `after_family`. Only the two sides of a split may have nothing between them,
+  or what's written for their hyphen.
+- `after_family` is put between the last family name and the next part, and nowhere else. So all of
+  the version's family names are before it, and no other part is. A family name that ends with the
+  mark doesn't get it again. A comma or slash that's in the name itself may be there as well.
+- Each choice is obeyed. An essential part with no choice is written in full, though two such halves
+  of a hyphenated name may be spelled as one word. A title or suffix with no choice is whole or left
+  out.
 - At least one part is whole, or as the customer chose. That part is a title or suffix only if there
   are no other parts, or the customer has left them all out.
-- If a name can be spelled and fits with spaces between its parts, and one more character where `, `
-  goes, the review has a version of it, and the form shortens nothing. So one name is enough. This
-  leaves out a name that's split at a hyphen.
-- A part is respelled only if the format can't write it. Respelling changes a letter only by a
-  table's entry, by putting it in capitals, or by dropping an accent or an invisible mark.
-- A version's differences name each part that's changed, and say what's written for it. They tell of
-  each hyphen at a split that's changed or left out, each space between the two sides of another
-  split, another order, capitals, a word of invisible marks, and the full name's own odd spacing.
-  They quote `after_family` if it puts a mark in, or leaves no space between two of the name's
+- If a name can be spelled and fits, the review has a version of it, and the form shortens nothing.
+  So one name is enough. Fitting allows for a space between each two parts, and one more character
+  for `, `. This isn't proved for a name that's split at a hyphen.
+- A part is respelled only if the format can't write it. That starts from the customer's own
+  spelling, if there is one. It changes a letter only by a table's entry, by putting it in capitals,
+  or by dropping an accent or an invisible mark.
+
+The proofs take a typed form, an own spelling and a table's entry as they're given. Any of those can
+add letters, or take out a space inside a joined part.
+
+*Differences*
+- A version's differences name each part that's changed, and say what's written for it.
+- They also tell of another order, capitals, a word of invisible marks and the full name's own odd
+  spacing. Where a word was split, they tell of a hyphen that's changed or left out, and of a space
+  that's put in.
+- They quote `after_family` if it puts a mark in, or leaves no space between two of the name's
   words.
 - A version or a document that isn't exactly the full name has at least one difference.
 - The review has all the differences that were found in each document.
+
+It isn't proved that every line of the differences is true, or that all of a document's are found.
+
+*Records and corrections*
 - A record is made if every row of the review is accepted, and only then, unless it's a correction
   that changes nothing. It has those documents and versions, and its note is exactly their
   differences, each after its title.
@@ -126,7 +142,8 @@ is refused. A saved version is checked against its format when it's read.
   dialog back.
 - That the parts have each letter of the full name's visible words just once. The proofs about a
   version start from the parts.
-- That retyping keeps an unchanged word's splits, and gives settings to the right part.
+- That a word's splits outlast the splitting, joining and retyping of others, and that retyping gives
+  settings to the right part.
 - That a correction starts with the record's parts, settings and table, even from an older record.
 - How Changes words a setting, a move, a format or a noted difference.
 - That every correction of a record gets the same file name, which puts it in that record's history.
@@ -137,17 +154,19 @@ is refused. A saved version is checked against its format when it's read.
   tables write for it.
 - That one hyphen joins two halves that are next to each other, that it takes just its own room, and
   that splitting an essential part on either side of it leaves the versions' text as it was.
-- Which entry of a table wins, which parts get room first, and that a name that has to be shortened
-  waits only if it must.
+- Which entry of a table wins and which capitals it gets, which parts get room first, and that a name
+  that has to be shortened waits only if it must.
 - That a version's differences are rightly worded, and enough to rebuild it from the full name.
-- That `after_family` is quoted only where it puts a mark in or takes a space out, that a hyphen
-  that it replaces is said to be left out, and that a setting that can't be used stops the program.
+- That `after_family` is quoted only where it puts a mark in or takes a space out, and that a hyphen
+  that it replaces is said to be left out.
+- That formats.json is read rightly, and that a setting that can't be used stops the program.
 - That a document's differences are complete and rightly worded. Matching its words to the parts is
   a best guess, for staff to read. It doesn't establish anyone's identity.
 - That each record gets a file of its own, even after a save that failed, that a crash or a failing
   disk leaves one whole record or none, and that two terminals can save records and edit tables at
   once.
-- That a search finds a record by any name that it or an earlier record holds, the order of the
-  list, and that a replaced record says so and refuses `c`.
+- That a search finds a record by its full name, an own spelling, a document or a version, or by an
+  earlier record's. It doesn't look at the greeting.
+- The order of the list, and that a replaced record says so and refuses `c`.
 
-NOTES.md has the open questions and the smaller rules.
+NOTES.md has the open questions and the smaller rules. REVIEWS.md has the bugs that a review found.
