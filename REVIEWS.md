@@ -68,3 +68,93 @@ Each is as NOTES.md or README.md allows, or isn't covered, but could hurt a cust
   It's in the note, but rule 2 says that nothing is added to a name.
 - **A search doesn't look at the greeting.** `Annie` doesn't find Ana Roy, who is greeted as Annie.
 - **Deleting the last correction's file makes the old record current again,** with no sign of it.
+
+## 2027-01-08, at 347a5e0
+I looked where the review above didn't, and found five more bugs. One gives a customer another's
+choices, one loses a form that isn't saved, and three are wrong text. I found no panic, and no harm
+to a saved record. The code hasn't changed, so the three bugs above are still open.
+
+### What I tried
+All of it was on the built program, in a terminal.
+- Leaving a form: clearing it, Ctrl-N, Ctrl-C over a question, undo in a new form, and two customers
+  typed ahead in one burst.
+- Saves that fail at a limit on file size, or with records/ gone. spelling.json as a link, and cut
+  short or deleted while in use. Two terminals on one table, and a copy of a record's file.
+- Files edited by hand: repeated keys, a byte order mark, no formats, ten formats and a renamed one.
+- Pasted control characters, line breaks and bad UTF-8. Own spellings with joins and direction
+  marks, choices beside parts that may be shortened, and a screen of 12 rows.
+- About 30 documents, with short names beside initials, and in Korean, Japanese and Arabic. Searches
+  for short names and for other spellings.
+
+I didn't try a crash in the middle of a save.
+
+### Bugs, worst first
+These use the formats and tables that come with the program, and are numbered on from those above.
+
+4. **Once the name is cleared, Ctrl-N does nothing, and the next customer gets the last one's
+   settings.**
+   - Input: `Anna Müller`, with the German table (`l`) and an initial chosen for Müller on Card. She
+     leaves without saving. Press F1, clear the name with Ctrl-U or Backspace, and press Ctrl-N. The
+     screen is just as it is for a new form. Enter `Gül Müller`, accept every row and save.
+   - It did: Gül's card is `GUEL M`, by Anna's table and Anna's choice. Her note says `“Müller” is
+     shortened to “M”, as the customer chose.`, though it's essential and she chose nothing.
+   - Right: `GUL MULLER`, as it is if Ctrl-N is pressed before the name is cleared. README.md says
+     that Ctrl-N starts a new form, and SPEC.md that an essential part is never shortened without
+     the customer's choice.
+   - Roles, "may be shortened" and own spellings carry over too, for a word that both names have.
+     After `陳 美玲`, who spells 陳 as `Chan`, `陳 志明` starts with the own spelling `Chan`.
+5. **A first Ctrl-C quits and loses the form, if the question on the screen isn't about quitting.**
+   - Input: enter `Ana Roy` and press Ctrl-N. At `Discard it and start a new one?`, press Ctrl-C
+     once, as one might to back out.
+   - It did: the program ends at once, with status 130, and the form is gone. It's the same at
+     `Discard it and start a correction?`
+   - Right: it asks `Discard it and quit?` NOTES.md says that quitting asks first, but for a signal
+     or a second Ctrl-C.
+6. **A middle initial after a short first name is said not to be there.**
+   - Input: `Christopher Thomas Smith`, with the document `Chris T. Smith`.
+   - It did: `“Christopher” is shortened to “Chris T”.` and `“Thomas” doesn't appear.`
+   - Right: `“Christopher” is shortened to “Chris”.` and `“Thomas” is only the initial “T”.`, as for
+     Christopher Paul and `Chris P. Smith`. Matching is a best guess, but this is a common way to
+     write a name, and the customer can't change the false lines that they have to accept.
+   - `Ben J. Lee` for Benjamin James Lee, `Alex A. Roy` for Alexander Adam Roy and `Ann A. Roy` for
+     Anna Alice Roy each lose the middle name too.
+7. **Joining a word's pieces again puts a space inside it, if one has an own spelling.**
+   - Input: `Eva Großmann`. Split Großmann after Groß, give Groß the own spelling `Gross`, and join
+     the pieces with `j`.
+   - It did: the part is `Großmann` again, but Card is `EVA GROSS MANN`. The note says that this is
+     `from the customer's own spelling`.
+   - Right: `EVA GROSSMANN`. It's one word and one part, and she typed no space.
+   - So too 秀 (`Xiu`) and 英 (`ying`) of `王秀英` are joined as `Xiu ying`.
+8. **Another Korean name is called a shortening.**
+   - Input: `임 수진` (Lim), with the document `이 수진` (Lee).
+   - It did: `“임” is shortened to “이”.` Likewise, `“김민숙” is shortened to “김민수”.`
+   - Right: that it's spelled differently, or matches no part. These are two family names, of one
+     character each, and the line makes a mismatch sound harmless.
+
+### For the owner to decide
+Each is as NOTES.md or README.md allows, or isn't covered, but could hurt a customer.
+- **Choosing an initial can cost the one whole name.** `Maria Sivaramakrishnamurthy`, a given and a
+  family name that may both be shortened, has the card `SIVARAMAKRISHNAMURTHY`. If she chooses an
+  initial for Maria, the form cuts the other name too, to `M S`.
+- **A pasted direction mark can change a letter's script.** `محمد علي`, with U+200F after its first
+  word and the own spelling `Muhammad`, is `Muhammad علي` on Letter, which can write all its letters.
+- **A search can miss a customer, and nothing warns of a second record.** `احمد` doesn't find `أحمد`,
+  `محمد` doesn't find `مُحَمَّد`, and `Łukasz` doesn't find `Lukasz`. Saving `Wei Li` twice gives two
+  current records, and neither can be withdrawn.
+- **A search for a short name lists strangers among its owners.** `Li` finds Alice Roy and Paul Ito,
+  above a Wei Li who was saved before them.
+- **Mending a typo in a family name takes away its role.** Correcting `Ana Roi` to `Ana Roy` turns
+  `ROI ANA` into `ANA ROY` on Older system. Changes tells of it, but nothing asks for the role again.
+- **A double name that isn't split is matched by one half.** For `Jean-Paul Roy`, the document
+  `J.-P. Roy` has `“P.”, which matches no part of the name`. `El-Hassan` for `Al-Hassan` is
+  `shortened to “Hassan”`.
+- **A copy of a replaced record is listed as current.** That's so for `ID copy.json` in records/,
+  which is listed beside `ID+1`.
+- **If spelling.json is deleted while the program runs, the next edit brings back the starting
+  tables,** without a word. The branch's own entries go, though they were still on the screen.
+- **Delete can ask about an entry as it used to be.** After another terminal changed `ß` to `sz`, it
+  showed `ss` and removed `sz`.
+- **A format in capitals that lists no `characters` keeps a small ß,** as in `ANNA WEIß`.
+- **The General table breaks a Catalan name in two.** `Gal·la Puig` is `GAL LA PUIG`.
+- **On a screen of 12 rows, the review has no room for the differences,** yet they can be accepted
+  and saved. That was with one document.
