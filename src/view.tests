@@ -566,3 +566,23 @@ test "a correction starts with the tables that it had, if their file has been da
   screen = screen_after(correct_first)
   expect screen.contains("This is a correction") and screen.contains("may be out of date")
 }
+
+const ctrl_n = "\x0e"
+const clear_name = "\x1bOP\x15"
+
+test "Ctrl-N after the name is cleared takes away the table and the choices" {
+  _ = storage.open("data")
+  var desk = Desk.new()
+  expect desk.press("Anna Müller\r\rl4{down.repeat(3)}c{down}i\r").contains("ANNA M ")
+  expect desk.press(clear_name).contains("ctrl+n")
+  screen = desk.press("{ctrl_n}Gül Müller\r\r")
+  expect screen.contains("with the General spelling table") and screen.contains("GUL MULLER")
+  expect desk.press("{all_accepted}s").contains("Saved as")
+  expect not saved_records()[0].accepted_differences.any(line => line.contains("customer chose"))
+}
+
+test "an own spelling outlasts retyping the name, but not Ctrl-N" {
+  (key, own) = each(("", "Chan"), (ctrl_n, ""))
+  app = after_typing("陳 美玲\r\roChan\r{clear_name}{key}陳 志明\r\r")
+  expect app.form.name.parts.map(part => part.own_spelling) == [own, ""]
+}
