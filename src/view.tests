@@ -586,3 +586,41 @@ test "an own spelling outlasts retyping the name, but not Ctrl-N" {
   app = after_typing("陳 美玲\r\roChan\r{clear_name}{key}陳 志明\r\r")
   expect app.form.name.parts.map(part => part.own_spelling) == [own, ""]
 }
+
+// Whatever a customer can leave on a form, and the ways to take it off by hand.
+table Trace    | keys: Str {
+  greeting     | "\x1bOP\rHi\r"
+  no_greeting  | "\x1bOP\r\x15\r"
+  language     | "2l"
+  settings     | "2fe"
+  own_spelling | "2oMiller\r"
+  split        | "2x\r"
+  document     | "3aPassport\rA\r"
+  no_document  | "3\x1b[3~"
+  choice       | "4\x1b[Fci\r"
+  accepted     | "4a"
+  withdrawn    | "4u"
+}
+
+test "whatever was left on a form, Ctrl-N gives one that acts just like the first" (
+  traces: List<Trace>,
+) {
+  _ = storage.open("data")
+  var desk = Desk.new(), first = Desk.new()
+  _ = desk.press("Müller\r\r{traces.first_items(5).map(each => each.keys).join("")}")
+  clearing = each("", "\x15", "\x15\rHi\x15", "\x15\r\r", "\x15{records}")
+  screen = desk.press("1{clearing}")
+  expect screen.contains("ctrl+n") == (desk.app.form != Form {})
+
+  has_work = clearing.is_empty()
+    or not desk.app.form.name.greeting.is_empty()
+    or not desk.app.form.documents.is_empty()
+  expect desk.press(ctrl_n).contains("Discard it and start a new one?") == has_work
+  if has_work { _ = desk.press("y") }
+
+  // A field's own keys could bring a name back: Ctrl-_ undoes, and Ctrl-Y puts back what was cut.
+  for keys in ["", "\x1f", "\x19", "Müller\r", "\x1f", "\x19", "\r"] {
+    expect desk.press(keys) == first.press(keys)
+    expect (desk.app.form, desk.app.stamp) == (first.app.form, first.app.stamp)
+  }
+}
