@@ -29,6 +29,7 @@
 15. A format's `after_family` mark is put in once at most, and only between my family names and the
     rest of my name.
 16. `after_family` changes neither my version nor my differences in a format that doesn't have it.
+17. A new form has nothing of the last customer's.
 
 ## Other rules
 - Respelling isn't shortening, so it can happen to an essential part, even if it drops a letter, as
@@ -114,6 +115,9 @@
   record in its history. If that's an earlier one, the row gives the latest such name as "formerly",
   and the ids give way if there's no room for both.
 - Only the user who runs the program can read the records. Their ids and times are in UTC.
+- Ctrl-N works on every page, but not while a dialog is open. It asks first just if there's a name,
+  greeting, document or correction to lose. It's listed while the form has anything that a new one
+  doesn't, such as the settings of a name that was cleared. Undo and Ctrl-Y don't reach back past it.
 - A form that isn't saved is kept nowhere. Quitting asks first, but a signal or a second Ctrl-C
   doesn't. If the form is kept, any dialog that was open is back as it was, with all that was typed.
 - An edit to a spelling table is saved at once. Other terminals see it when they next start, edit a

@@ -39,6 +39,8 @@ pub type Discard = to_quit | to_start_again | to_correct(id: Text)
 pub data App {
   setup: Setup,
   form: Form = Form {},
+  // It gives each form fields of its own, since a field remembers what was cut or can be undone.
+  form_number: Int = 1,
   // It's chosen before any try to save, since a panic in a save would undo what that event stored.
   stamp: Stamp? = none,
   // The full name as it's being typed. It's divided into parts when its page is left.
@@ -84,12 +86,15 @@ pub fn App.has_unsaved_work(self) -> Bool {
       and @form.documents.is_empty())
 }
 
+// A form whose name has been cleared may still have its settings.
+pub fn App.is_form_new(self) -> Bool { @typed_name.is_empty() and @form == Form {} }
+
 pub fn App.close_topmost(edit self) {
   if @discard is none { @dialog = none } else { @discard = none }
 }
 
 // Leaves nothing of the last customer.
-pub fn App.start_again(edit self) { self = App { setup: @setup } }
+pub fn App.start_again(edit self) { self = App { setup: @setup, form_number: @form_number + 1 } }
 
 // The form is cleared only once its record is on the disk.
 pub fn App.save(edit self, folder: Path) {

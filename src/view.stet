@@ -38,7 +38,8 @@ pub fn show(edit app: App, folder: Path) {
     )
   }
 
-  ui.column(height: :fill, () => ui.component(app.page.name, () => match app.page {
+  page_key = "{app.page.name} {app.form_number}"
+  ui.column(height: :fill, () => ui.component(page_key, () => match app.page {
     :full_name => name_page(edit app, folder)
     :parts => parts_page(edit app)
     :documents => documents_page(edit app)
@@ -50,8 +51,8 @@ pub fn show(edit app: App, folder: Path) {
   if app.dialog is none and app.discard is none { footer(app) }
 
   page_keys(edit app, folder)
-  if app.has_unsaved_work() and ui.is_pressed(:char('n'), mods: :ctrl, help: "new form") {
-    app.discard = :to_start_again
+  if ui.is_pressed(:char('n'), mods: :ctrl, help: if app.is_form_new() { "" } else { "new form" }) {
+    if app.has_unsaved_work() { app.discard = :to_start_again } else { app.start_again() }
   }
 
   if ui.is_pressed(:char('q'), mods: :ctrl, help: "quit") {

@@ -132,7 +132,7 @@ test "a form is discarded only after y, and then nothing of it is left" {
   key = each("\x0e", "\x11", "\x03")
   expect screen_after("Ana{key}").contains("This form hasn't been saved")
   expect after_typing("Ana\rHi\r4a{key}n").form.accepted.size == 1
-  expect after_typing("Ana\rHi\r4a{key}y") == App { setup: setup() }
+  expect after_typing("Ana\rHi\r4a{key}y") == App { setup: setup(), form_number: 2 }
 }
 
 test "an edit to a table is saved, and the versions that it changes are reviewed again" {
@@ -477,7 +477,8 @@ test "c starts a correction on the Name page, and the form's pages say so" {
 
 test "Ctrl-N abandons a correction, even one whose name has been cleared" {
   save_history(["Ana García"])
-  expect after_typing("{correct_first}{each("", "\x15")}\x0ey") == App { setup: setup() }
+  expect after_typing("{correct_first}{each("", "\x15")}\x0ey")
+    == App { setup: setup(), form_number: 3 }
   expect storage.record_ids("data") == ["first"]
 }
 
