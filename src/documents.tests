@@ -377,3 +377,26 @@ test "one word of a joined part has its accents compared with its own" {
   expect tells_spacing(customer, "Pe\u{301}rez Rene\u{301}")
   expect not tells_spacing(customer, "Pérez Rene\u{301}")
 }
+
+test "a middle initial after a short first name is the middle name's" {
+  expect explained("Christopher Thomas Smith", "Chris T. Smith") == [
+    "“Christopher” is shortened to “Chris”.",
+    "“Thomas” is only the initial “T”.",
+    "“T” has “.” after it.",
+  ]
+  expect explained("Christopher Thomas Smith", "CHRIS T SMITH") == [
+    "“Christopher” is shortened to “CHRIS”.",
+    "“Thomas” is only the initial “T”.",
+    "It's written in capitals.",
+  ]
+  expect explained("Anna Alice Roy", "Ann A. Roy") == [
+    "“Anna” is shortened to “Ann”.",
+    "“Alice” is only the initial “A”.",
+    "“A” has “.” after it.",
+  ]
+}
+
+test "a letter that no missing part begins with stays with the rest of its part" {
+  expect explained("Sean O'Brien", "Sean O Brien")
+    == ["“O'Brien” is “O Brien”, with different spacing or punctuation."]
+}
