@@ -400,3 +400,39 @@ test "a letter that no missing part begins with stays with the rest of its part"
   expect explained("Sean O'Brien", "Sean O Brien")
     == ["“O'Brien” is “O Brien”, with different spacing or punctuation."]
 }
+
+// Each short form goes on with a letter that one of these begins with.
+table Lookalike | text: Str     | short: Str | broken: Str {
+  christopher   | "Christopher" | "Chris"    | "Chris T Opher"
+  thomas        | "Thomas"      | "Thom"     | "Thom A S"
+  anna          | "Anna"        | "Ann"      | "Ann A"
+  alice         | "Alice"       | "Ali"      | "A Lice"
+  obrien        | "O'Brien"     | "O'Brie"   | "O Brien"
+  nicole        | "Nicole"      | "Nic"      | "Nic O Le"
+}
+
+type Written = whole | short | broken | initial | initial_and_stop | missing
+
+test "no part is said not to appear while its initial stands for no part by itself" (
+  drawn: List<(Lookalike, Written)>,
+) {
+  ours = drawn.first_items(5)
+  theirs: List<Text> = ours.map(((word, written)) => match written {
+    :whole => word.text
+    :short => word.short
+    :broken => word.broken
+    :initial => word.text[..1]
+    :initial_and_stop => "{word.text[..1]}."
+    :missing => ""
+  })
+
+  spaced = theirs.join(" ")
+  words = unicode.words(spaced)
+  lines = explained(ours.map(each => each.0.text).join(" "), words.join(each(" ", "<", ", ")))
+  for (word, _) in ours {
+    if not lines.has("“{word.text}” doesn't appear.") { continue }
+    letter = word.text[..1]
+    expect lines.count(line => line.ends_with("is only the initial “{letter}”."))
+      == words.count(each => each.trim_suffix(".") == letter)
+  }
+}
