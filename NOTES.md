@@ -97,6 +97,8 @@
   way, if just one of them has any accent apart, or if each has one apart that the other lacks.
 - A document's order is judged by the full name, however its parts were moved or joined. A repeated
   word is read as whichever of them keeps the order.
+- A letter on a document that stands for a part by itself isn't taken from it for another's initial.
+  Nor is one that a hyphen or an apostrophe ties to the rest of its part, as in `Min-A`.
 - A choice holds for one part in one format.
 - If a row changes after it's accepted, it has to be accepted again.
 - A saved record is never changed or removed. A save that's said to have failed may have reached the

@@ -39,6 +39,13 @@ If a word is split anywhere but at a hyphen, room is kept for a space between it
 none is written. So a word of 21 letters no longer fits a card once it's split. Joining the pieces
 again with `j` wins the room back.
 
+### Initials on a document
+Matching a document's words to the parts is a best guess. A word of one letter, with or without a
+full stop, is the initial of a part that begins with it and would otherwise be said not to appear.
+So `Chris T. Smith` has the initial of Thomas. The limit of this rule is that it can't tell an
+initial from a letter that has come apart from its name. For Sean Oliver O'Brien, the O of
+`Sean O Brien` is taken for Oliver's initial.
+
 ### Correcting a record
 A correction is a form that starts as the record is, and Ctrl-N abandons it. Its review has one more
 row, Changes, with the old beside the new. Rows that are as the customer accepted them before are

@@ -401,6 +401,16 @@ test "a letter that no missing part begins with stays with the rest of its part"
     == ["“O'Brien” is “O Brien”, with different spacing or punctuation."]
 }
 
+test "a missing part takes one letter for its initial, unless that's tied to another word" {
+  expect explained("Sean Oliver O'Brien O'Neil", "Sean O Brien O Neil") == [
+    "“Oliver” is only the initial “O”.",
+    "“O'Brien” seems to be spelled “Brien”.",
+    "“O'Neil” is “O Neil”, with different spacing or punctuation.",
+  ]
+  given = each("Min-A", "A-Young")
+  expect explained("{given} Alice Kim", "{given} Kim") == ["“Alice” doesn't appear."]
+}
+
 // Each short form goes on with a letter that one of these begins with.
 table Lookalike | text: Str     | short: Str | broken: Str {
   christopher   | "Christopher" | "Chris"    | "Chris T Opher"

@@ -5,7 +5,7 @@ import ./name { Name, Part }
 import ./spelling { Tables }
 
 // A word's range includes the punctuation after it.
-pub data Word { start: Size, end: Size, key: Text }
+pub data Word { start: Size, end: Size, key: Text, is_lone_letter: Bool = false }
 
 // One way to spell every part of the name, with a key for each part.
 pub data Way { source: Source, keys: List<Text> }
@@ -39,8 +39,20 @@ pub fn words_of(shown: Str) -> List<Word> {
     previous = char
   }
 
-  for edit word in words { word.key = key_of(shown[word.start..word.end]) }
+  for edit word in words {
+    text = shown[word.start..word.end]
+    before = unicode.split_suffix_where(shown[..word.start], is_tie).1
+    word.key = key_of(text)
+    word.is_lone_letter =
+      word.key.char_count() == 1 and before.is_empty() and not text.chars.any(is_tie)
+  }
+
   words
+}
+
+// Punctuation that makes a letter a piece of a longer word, as in Min-A or O' Brien.
+fn is_tie(char: Char) -> Bool {
+  unicode.is_punctuation_or_symbol(char) and char is not '.' | ',' | '/' | '<'
 }
 
 pub fn without_accents(text: Str) -> Text {
@@ -78,15 +90,33 @@ pub fn ways_to_spell(name: Name, parts: [Part], tables: Tables) -> List<Way> {
   ways
 }
 
-type Search { matches: List<Match>, is_part_free: List<Bool>, is_word_free: List<Bool> }
+type Search {
+  matches: List<Match>,
+  is_part_free: List<Bool>,
+  is_word_free: List<Bool>,
+  // A word that's set aside for an initial is matched only by itself.
+  is_set_aside: List<Bool>,
+}
 
-// No part or word is in two matches. The surest are made first, and they come back in the parts'
-// order.
+// No part or word is in two matches. They come back in the parts' order.
 pub fn find(parts: [Part], ways: [Way], words: [Word]) -> List<Match> {
+  var search = Search.run(parts, ways, words, List.filled(words.size, false))
+  while search.set_aside_initials(ways, words) {
+    search = Search.run(parts, ways, words, search.is_set_aside)
+  }
+
+  in_order = search.matches.sorted_by(found => found.part)
+  if in_order.map(found => found.word).is_sorted() { return in_order }
+  read_in_order(search.matches, parts) else in_order
+}
+
+// The surest matches are made first.
+fn Search.run(parts: [Part], ways: [Way], words: [Word], is_set_aside: [Bool]) -> Search {
   var search = Search {
     matches: [],
     is_part_free: List.filled(parts.size, true),
     is_word_free: List.filled(words.size, true),
+    is_set_aside,
   }
 
   for way in ways {
@@ -98,13 +128,40 @@ pub fn find(parts: [Part], ways: [Way], words: [Word]) -> List<Match> {
     is_similar(way.keys[part], words[word].key)
   })))
 
-  search.add_each((_, part, word) => single(part, word, :initial, ways.any(way => {
-    way.keys[part].starts_with(words[word].key) and words[word].key.char_count() == 1
-  })))
+  search.add_each(
+    (_, part, word) => single(part, word, :initial, is_initial(words[word], ways, part))
+  )
+  search
+}
 
-  in_order = search.matches.sorted_by(found => found.part)
-  if in_order.map(found => found.word).is_sorted() { return in_order }
-  read_in_order(search.matches, parts) else in_order
+fn is_initial(word: Word, ways: [Way], part: Size) -> Bool {
+  ways.any(way => way.keys[part].starts_with(word.key)) and word.key.char_count() == 1
+}
+
+// A letter may have been read on with its neighbor, as Chris T is for Christopher. This sets one
+// aside for each part that begins with it and has no match, and returns whether there were any.
+fn Search.set_aside_initials(edit self, ways: [Way], words: [Word]) -> Bool {
+  var letters = List<Size>()
+  for found in @matches {
+    if found.word_end == found.word + 1 { continue }
+    for word in found.word..found.word_end {
+      if words[word].is_lone_letter { letters.push(word) }
+    }
+  }
+
+  count = letters.size
+  for part, is_free in @is_part_free {
+    if is_free and letters.find_where(word => is_initial(words[word], ways, part)) is some(at) {
+      @is_set_aside[letters.remove(at)] = true
+    }
+  }
+
+  letters.size < count
+}
+
+// Whether a match that ends just before this word can take it in.
+fn Search.can_read_on(self, word: Size) -> Bool {
+  @is_word_free.get(word) == true and not @is_set_aside[word - 1] and not @is_set_aside[word]
 }
 
 // A word may have been matched to the wrong one of two parts that read the same. This gives the
@@ -156,7 +213,7 @@ fn Search.same_letters(self, way: Way, words: [Word], part: Size, word: Size) ->
     if theirs.starts_with(ours) and @is_part_free.get(part_end) == true {
       ours.add(way.keys[part_end])
       part_end += 1
-    } else if ours.starts_with(theirs) and @is_word_free.get(word_end) == true {
+    } else if ours.starts_with(theirs) and @can_read_on(word_end) {
       theirs.add(words[word_end].key)
       word_end += 1
     } else {
@@ -180,8 +237,7 @@ fn Search.shortened(
   if theirs.char_count() == 1 { return none }
   is_inner = words_of(whole.text).any(inner => inner.key == theirs)
   way = try ways.first_where(each => is_inner or each.keys[part].starts_with(theirs))
-  while @is_word_free.get(word_end) == true
-      and way.keys[part].contains(theirs + words[word_end].key) {
+  while @can_read_on(word_end) and way.keys[part].contains(theirs + words[word_end].key) {
     theirs.add(words[word_end].key)
     word_end += 1
   }
