@@ -446,3 +446,10 @@ test "no part is said not to appear while its initial stands for no part by itse
       == words.count(each => each.trim_suffix(".") == letter)
   }
 }
+
+test "another Korean name isn't called a shortening" {
+  expect explained("임 수진", "이 수진")
+    == ["“임” doesn't appear.", "It has “이”, which matches no part of the name."]
+  expect explained("김민숙", "김민수") == ["“김민숙” seems to be spelled “김민수”."]
+  expect explained("김 민숙", "김 민") == ["“민숙” is shortened to “민”."]
+}
