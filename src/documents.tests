@@ -453,3 +453,19 @@ test "another Korean name isn't called a shortening" {
   expect explained("김민숙", "김민수") == ["“김민숙” seems to be spelled “김민수”."]
   expect explained("김 민숙", "김 민") == ["“민숙” is shortened to “민”."]
 }
+
+// Unicode takes the second of each pair apart into the first and something more.
+const syllables: List<Text> = ["이", "임", "수", "숙", "す", "ず", "ハ", "パ"]
+
+type Syllables = List<u8> where 1 <= it.size <= 3
+
+test "a word is called a shortening or an initial just if the part begins with its syllables" (
+  ours: Syllables,
+) {
+  part = ours.map(at => syllables[at % syllables.size])
+  word = part[..each(0..part.size)] + [each(syllables)]
+  (full, shown) = (part.join(""), word.join(""))
+  lines = explained(each(full, unicode.nfd(full)), each(shown, unicode.nfd(shown)))
+  expect lines.any(line => line.contains("shortened") or line.contains("initial"))
+    == (word.size < part.size and word == part[..word.size])
+}
