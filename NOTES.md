@@ -99,6 +99,8 @@
   word is read as whichever of them keeps the order.
 - A letter on a document that stands for a part by itself isn't taken from it for another's initial.
   Nor is one that a hyphen or an apostrophe ties to the rest of its part, as in `Min-A`.
+- In matching a document, a Korean syllable or a Japanese kana is one letter, so す is no shortening
+  of ず. A part's first Korean syllable by itself is called a shortening, and not an initial.
 - A choice holds for one part in one format.
 - If a row changes after it's accepted, it has to be accepted again.
 - A saved record is never changed or removed. A save that's said to have failed may have reached the

@@ -67,8 +67,15 @@ pub fn is_spelling(char: Char) -> Bool {
 
 // Two texts have the same key if they differ only in capitals, accents, spaces and punctuation.
 pub fn key_of(text: Str) -> Text {
-  key = bare_letters(text)
+  key = with_whole_syllables(bare_letters(text))
   if key.is_empty() { text } else { key }
+}
+
+// Taking accents off also takes Korean and Japanese syllables apart, but each counts as one letter.
+fn with_whole_syllables(take letters: Text) -> Text {
+  has_syllables = not letters.is_ascii()
+    and letters.chars.any(char => unicode.script(char) is :hangul | :hiragana | :katakana)
+  if has_syllables { unicode.nfc(letters) } else { letters }
 }
 
 // The text with no capitals, accents, spaces or punctuation, which may leave nothing.
@@ -234,7 +241,9 @@ fn Search.shortened(
   word: Size,
 ) -> Match? {
   var theirs = copy words[word].key, word_end = word + 1
-  if theirs.char_count() == 1 { return none }
+
+  // One letter is an initial, unless it's a syllable that's built of several signs, as 민 is.
+  if theirs.char_count() == 1 and unicode.nfd(theirs) == theirs { return none }
   is_inner = words_of(whole.text).any(inner => inner.key == theirs)
   way = try ways.first_where(each => is_inner or each.keys[part].starts_with(theirs))
   while @can_read_on(word_end) and way.keys[part].contains(theirs + words[word_end].key) {
