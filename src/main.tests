@@ -567,3 +567,25 @@ test "a record gets a new after_family only by a correction" with scenarios {
     press(app, "c\r\r4s", "Nothing has changed.")
   })
 }
+
+test "Ctrl-C asks before it quits, even at another question" with scenarios {
+  with_branch(() => {
+    (keys, question, beneath) = each(
+      ("\x0e", "Discard it and start a new one?", "new form"),
+      ("{records_page}\rc", "Discard it and start a correction?", "Card: ANA GARCIA"),
+    )
+    app = start()
+    save_ana(app)
+    press(app, "Ana Roy{keys}", question)
+    press(app, "\x03", "Discard it and quit?")
+    if each(false, true) {
+      app.type_text("\x03")
+      expect app.wait_for_exit(1s) == 130
+    } else {
+      press(app, "n", question)
+      press(app, "n", beneath)
+      press(app, "\x1b", "new form")
+      press(app, "\x1bOP", "│ Ana Roy ")
+    }
+  })
+}
