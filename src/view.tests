@@ -388,6 +388,8 @@ const openings: List<Text> = [
   "5{delete}",
   "6",
   "6\r",
+  "6\rc",
+  ctrl_n,
 ]
 
 test "wherever Ctrl-C is taken back, the next key does what it would have" (choices: List<u8>) {
@@ -623,5 +625,30 @@ test "whatever was left on a form, Ctrl-N gives one that acts just like the firs
   for keys in ["", "\x1f", "\x19", "Müller\r", "\x1f", "\x19", "\r"] {
     expect desk.press(keys) == first.press(keys)
     expect (desk.app.form, desk.app.stamp) == (first.app.form, first.app.stamp)
+  }
+}
+
+test "whatever is pressed, a form goes only by the answer to a question that says what follows" (
+  choices: List<u8>,
+) {
+  save_history(["Eva"])
+  var desk = Desk.new()
+  var screen = desk.press("Ana Paz\r\r{each(openings)}")
+  keys: List<Text> = ["\x03", "\x11", ctrl_n, "c", "y", "n", escape]
+  for choice in choices.first_items(8) {
+    if desk.app.typed_name.is_empty() { return }
+    key = if choice < 192 { keys[choice % keys.size] } else { "" }
+    events = desk.session.active_events().filter(event => event is not :key(:char('y'), _))
+    if key.is_empty() { desk.session.send_event(events[choice % events.size]) }
+    asked = replace(edit screen, desk.press(key))
+    if desk.session.has_quit() {
+      expect asked.contains("Discard it and quit?") and key is "y" | "\x03"
+      return
+    }
+
+    if desk.app.form_number > 1 {
+      expect asked.contains("Discard it and start") and key == "y"
+      return
+    }
   }
 }
