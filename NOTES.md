@@ -29,7 +29,8 @@
 15. A format's `after_family` mark is put in once at most, and only between my family names and the
     rest of my name.
 16. `after_family` changes neither my version nor my differences in a format that doesn't have it.
-17. A new form has nothing of the last customer's.
+17. A new form has nothing of the last customer's, and no key discards my unsaved form, with my name
+    on it, before asking.
 
 ## Other rules
 - Respelling isn't shortening, so it can happen to an essential part, even if it drops a letter, as
@@ -122,8 +123,9 @@
 - Ctrl-N works on every page, but not while a dialog is open. It asks first just if there's a name,
   greeting, document or correction to lose. It's listed while the form has anything that a new one
   doesn't, such as the settings of a name that was cleared. Undo and Ctrl-Y don't reach back past it.
-- A form that isn't saved is kept nowhere. Quitting asks first, but a signal or a second Ctrl-C
-  doesn't. If the form is kept, any dialog that was open is back as it was, with all that was typed.
+- A form that isn't saved is kept nowhere. Quitting asks first, but a signal doesn't. Ctrl-C asks
+  whatever else is showing, and discards the form only at “Discard it and quit?” If the form is kept,
+  any question or dialog that was open is back as it was, with all that was typed.
 - An edit to a spelling table is saved at once. Other terminals see it when they next start, edit a
   table or begin a correction. Formats are read only at the start.
 - A damaged formats.json or spelling.json stops the program from starting, and is left as it is. A

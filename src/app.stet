@@ -53,8 +53,8 @@ pub data App {
   entries: Frozen<List<Entry>> = Frozen.of([]),
   query: Text = "",
   dialog: Dialog? = none,
-  // It's asked on top of any dialog, which is still there if the form is kept.
-  discard: Discard? = none,
+  // The last is asked on top of the others and of any dialog, which are back if the form is kept.
+  questions: List<Discard> = [],
   // What the last key did, or why it was refused.
   notice: Text = "",
 }
@@ -90,7 +90,7 @@ pub fn App.has_unsaved_work(self) -> Bool {
 pub fn App.is_form_new(self) -> Bool { @typed_name.is_empty() and @form == Form {} }
 
 pub fn App.close_topmost(edit self) {
-  if @discard is none { @dialog = none } else { @discard = none }
+  if @questions.pop() is none { @dialog = none }
 }
 
 // Leaves nothing of the last customer.
@@ -157,7 +157,7 @@ fn look_up(folder: Path, id: Str) -> (Saved, Standing) {
 // Starts a correction, or asks first if that would lose a form. It looks the record up again, since
 // another terminal may have replaced it while it was open.
 pub fn App.correct(edit self, folder: Path, id: Str, may_discard: Bool) {
-  @discard = none
+  @questions.clear()
   (saved, standing) = look_up(folder, id) catch e {
     @notice = "Record {id} can't be read: {e}"
     return
@@ -167,7 +167,7 @@ pub fn App.correct(edit self, folder: Path, id: Str, may_discard: Bool) {
     @dialog = :record(id, saved, standing)
     @notice = "This record has been replaced, so it can't be corrected."
   } else if @has_unsaved_work() and not may_discard {
-    @discard = :to_correct(id)
+    @questions.push(:to_correct(id))
   } else {
     @start_again()
 

@@ -24,9 +24,11 @@ pub fn show(edit app: App, folder: Path) {
   ui.intercept_keys(event => {
     app.notice.clear()
 
-    // Ctrl-C asks first if it would lose a form. A second one is let through, and ends the program.
-    asks = event is :key(:char('c'), :ctrl) and app.has_unsaved_work() and app.discard is none
-    if asks { app.discard = :to_quit }
+    // Ctrl-C asks first if it would lose a form. At that question it's let through, and quits.
+    asks = event is :key(:char('c'), :ctrl)
+      and app.has_unsaved_work()
+      and app.questions.last() != :to_quit
+    if asks { app.questions.push(:to_quit) }
     asks
   })
 
@@ -48,15 +50,15 @@ pub fn show(edit app: App, folder: Path) {
     :records => records_page(edit app, folder)
   }))
 
-  if app.dialog is none and app.discard is none { footer(app) }
+  if app.dialog is none and app.questions.is_empty() { footer(app) }
 
   page_keys(edit app, folder)
   if ui.is_pressed(:char('n'), mods: :ctrl, help: if app.is_form_new() { "" } else { "new form" }) {
-    if app.has_unsaved_work() { app.discard = :to_start_again } else { app.start_again() }
+    if app.has_unsaved_work() { app.questions.push(:to_start_again) } else { app.start_again() }
   }
 
   if ui.is_pressed(:char('q'), mods: :ctrl, help: "quit") {
-    if app.has_unsaved_work() { app.discard = :to_quit } else { ui.quit() }
+    if app.has_unsaved_work() { app.questions.push(:to_quit) } else { ui.quit() }
   }
 
   if app.dialog is some(dialog) {
@@ -74,7 +76,7 @@ pub fn show(edit app: App, folder: Path) {
   }
 
   // A dialog keeps its focus and cursor only while it's drawn, so this goes over it.
-  if app.discard is some(discard) { discard_dialog(edit app, folder, discard) }
+  if app.questions.last() is some(discard) { discard_dialog(edit app, folder, discard) }
 }
 
 fn footer(app: App) {
@@ -143,7 +145,7 @@ fn discard_dialog(edit state: App, folder: Path, discard: Discard) {
       if discard is :to_quit { ui.quit() }
     }
 
-    if ui.is_pressed(:char('n'), help: "keep") { app.discard = none }
+    if ui.is_pressed(:char('n'), help: "keep") { app.close_topmost() }
   })
 }
 
