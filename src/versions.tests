@@ -1138,3 +1138,41 @@ test "after_family changes one gap, and is told just if that gains a mark or los
   expect text == "{family.trim_suffix(mark)}{separator.text}{rest}"
   expect is_told == (text.count(mark) > plain.count(mark) or text.count(" ") < plain.count(" "))
 }
+
+const reordered = "The parts are in a different order from the full name."
+const put_first = "The family name is put first."
+
+// A version's text, and what its differences say of its order.
+fn order_told(customer: Name, format: Format) -> (Text, List<Text>) {
+  version = derive(customer, format, tables())
+  (version.text, version.differences.filter(line => line == reordered or line == put_first))
+}
+
+test "a family name that has no room isn't said to be put first" {
+  customer =
+    described("Maria Alexandrina Rajagopalan", [(:given, true), (:middle, true), (:family, false)])
+  version = derive(customer, older_system(), tables())
+  expect version.text == "MARIA ALEXANDRINA"
+  expect version.differences == ["“Rajagopalan” is left out, to fit.", "It's written in capitals."]
+}
+
+test "a part that's left out has no place in the order, but an initial or a typed form has" {
+  cases: List<(Size, Choice, Text, List<Text>)> = [
+    (1, :left_out, "ANA", []),
+    (0, :left_out, "ROY", []),
+    (1, :initial, "R ANA", [put_first]),
+    (1, :written("King"), "KING ANA", [put_first]),
+  ]
+  (index, choice, text, lines) = each(cases)
+  var ana = with_roles("Ana Roy", [:given, :family])
+  ana.choose(index, "Older system", choice)
+  expect order_told(ana, older_system()) == (text, lines)
+}
+
+test "a part that's moved and left out makes no other order" {
+  (format, text) = each((older_system(), "ANA"), (letter(), "Ana"))
+  var ana = named("Ana Roy")
+  ana.swap_with_next(0)
+  ana.choose(0, format.title, :left_out)
+  expect order_told(ana, format) == (text, [])
+}
