@@ -700,11 +700,8 @@ fn gap_as_told(entered: Spacing, after: Size, lines: [Text]) -> Str {
   if is_told { " " } else { entered.text }
 }
 
-test "a version can be worked out from the full name and the differences alone" (
-  entries: Entries,
-  drawn_moves: List<u8>,
-  room: u8,
-) {
+// The name, and the position in the full name of each of its parts.
+fn entered_and_moved(entries: Entries, drawn_moves: [u8]) -> (Name, List<Size>) {
   var full = ""
   for index, entry in entries {
     full.add("{if index > 0 { entry.before.text } else { "" }}{Sample.all[index].text}")
@@ -729,6 +726,15 @@ test "a version can be worked out from the full name and the differences alone" 
     moved.swap(at, at + 1)
   }
 
+  (customer, moved)
+}
+
+test "a version can be worked out from the full name and the differences alone" (
+  entries: Entries,
+  drawn_moves: List<u8>,
+  room: u8,
+) {
+  (customer, moved) = entered_and_moved(entries, drawn_moves)
   for standard in formats_of_each_kind() {
     format = Format { ..standard, max_length: 60 - room % 50 }
     version = derive(customer, format, tables()) catch e {
@@ -1175,4 +1181,26 @@ test "a part that's moved and left out makes no other order" {
   ana.swap_with_next(0)
   ana.choose(0, format.title, :left_out)
   expect order_told(ana, format) == (text, [])
+}
+
+test "each line about order is there just if it's true of the parts that are written" (
+  entries: Entries,
+  drawn_moves: List<u8>,
+  room: u8,
+) {
+  (customer, moved) = entered_and_moved(entries, drawn_moves)
+  for standard in formats_of_each_kind() {
+    format = Format { ..standard, max_length: 60 - room % 50 }
+    lines = derive(customer, format, tables()).differences catch e {
+      expect e is :too_long(_) | :nothing_left
+      continue
+    }
+
+    as_moved = moved.filter(
+      at => not lines.any(line => line.starts_with("“{Sample.all[at].text}” is left out"))
+    )
+    written = as_moved.sorted_by(at => format.is_family_first and entries[at].role is not :family)
+    expect lines.has(reordered) == (not written.is_sorted() and not as_moved.is_sorted())
+    expect lines.has(put_first) == (not written.is_sorted() and written != as_moved)
+  }
 }
