@@ -31,6 +31,7 @@
 16. `after_family` changes neither my version nor my differences in a format that doesn't have it.
 17. A new form has nothing of the last customer's, and no key discards my unsaved form, with my name
     on it, before asking.
+18. My note tells of another order only if the parts in that version really are in another order.
 
 ## Other rules
 - Respelling isn't shortening, so it can happen to an essential part, even if it drops a letter, as
@@ -92,6 +93,8 @@
 - If nothing but titles and suffixes is sure to be there, the first other part in that order is
   treated as essential, so the version waits if it doesn't fit. One title stays in the same way only
   if there's no other part, or the customer has left them all out.
+- A version's order goes only by the parts that it writes, and an initial or a typed form counts as
+  its part. Of two words that read the same, it goes by the one that's written.
 - Spacing, and the way that accents are stored, is a difference even beside others. So is a space
   that a version puts between two parts that run together in the full name, as in WANG XIUYING.
 - A document stores accents differently if a letter that it shares with the name is stored another

@@ -31,7 +31,7 @@ pub spec fn is_faithful(
     and tells_words(lines, layout, format)
     and tells_hyphens(lines, layout)
     and tells_spaces(lines, layout)
-    and tells_order(lines, layout.parts, name, format)
+    and tells_order(lines, layout, name, format)
     and tells_separator(lines, layout, format)
     and tells_marks(lines, name)
     and tells_capitals(lines, name, format)
@@ -352,13 +352,33 @@ pub spec fn tells_spaces(lines: [Text], layout: Layout) -> Bool {
   }
 }
 
-// Putting the family name first explains the order only if the parts weren't moved as well.
-pub spec fn tells_order(lines: [Text], written: [Part], name: Name, format: Format) -> Bool {
-  name.is_written_order(written)
-    or lines.has("The parts are in a different order from the full name.")
-    or (format.is_family_first
-      and name.is_written_order(name.parts)
-      and lines.has("The family name is put first."))
+// Another order is told just if the parts that are written are in one. Putting the family name
+// first explains it only if one is written, and is all that's needed only if they weren't moved as
+// well.
+pub spec fn tells_order(lines: [Text], layout: Layout, name: Name, format: Format) -> Bool {
+  if name.is_written_order(kept_of(layout.parts, layout)) { return has_no_order(lines) }
+  kept = kept_of(name.parts, layout)
+  is_moved = lines.has("The parts are in a different order from the full name.")
+  if not lines.has("The family name is put first.") { return is_moved }
+  format.is_family_first
+    and (any part in kept { part.role is :family })
+    and (is_moved or name.is_written_order(kept))
+}
+
+pub spec fn has_no_order(lines: [Text]) -> Bool {
+  every line in lines { not is_about_order(line) }
+}
+
+pub spec fn is_about_order(line: Str) -> Bool {
+  line == "The parts are in a different order from the full name."
+    or line == "The family name is put first."
+}
+
+// These parts, less those that the version leaves out.
+pub spec fn kept_of(parts: [Part], layout: Layout) -> [Part] {
+  parts.filter(part => every at, each in layout.parts {
+    each != part or layout.words.get(at) != []
+  })
 }
 
 // The separator is quoted if it puts a mark in, or leaves no space between two of the name's words.

@@ -184,13 +184,32 @@ pub fn Details.greeting_or_full(self) -> Str {
   if visible.is_blank(@greeting) { @full } else { @greeting }
 }
 
-// Whether these parts come in the same order as in the full name.
+// Whether these parts come in the same order as in the full name. They needn't be all of its parts.
 pub fn Name.is_written_order(self, parts: [Part]) -> Bool {
   claim result
     == (parts.flat_map(part => part.text.char_list().filter(char => not char.is_space()))
-      == visible.words(@full).flat_map(word => word.char_list()))
+      == @with_only(parts).char_list().filter(char => not char.is_space()))
 
-  parts.flat_map(part => letters(part.text)) == letters_of_name(@full)
+  parts.flat_map(part => letters(part.text)) == letters(@with_only(parts))
+}
+
+// The full name, with spaces in place of whatever isn't in these parts.
+fn Name.with_only(self, parts: [Part]) -> Text {
+  claim result.size == @full.size and every at, byte in @full.bytes {
+    result.bytes[at] == if any part in parts { part.places.has(some(at)) } { byte } else { ' ' }
+  }
+
+  var bytes = List<u8>.filled(@full.size, ' ')
+  places = parts.flat_map(part => part.places)
+  for done, place in places {
+    invariant bytes.size == @full.size and every at, byte in @full.bytes {
+      bytes[at] == if places[..done].has(some(at)) { byte } else { ' ' }
+    }
+
+    if place is some(at) { bytes[at] = @full.bytes[at] }
+  }
+
+  bytes.into_text() else panic("a part has whole characters")
 }
 
 // The parts in the order of the full name. If moving and joining them has lost that, it's the full
@@ -252,7 +271,7 @@ pub fn Name.has_other_spacing(self, parts: [Part]) -> Bool {
     written.add(part.text)
   }
 
-  @is_written_order(parts) and pieces(written) != pieces(visible.words(@full).join(" "))
+  @is_written_order(parts) and pieces(written) != pieces(@with_only(parts))
 }
 
 // What lies between the text's spaces and hyphens.

@@ -7,7 +7,7 @@ import ./faithful {
   is_laid_out, is_rejoined, is_untouched, may_come_before, may_stand_for, tells_capitals,
   tells_hyphen, tells_hyphens, tells_joiner, tells_marks, tells_order, tells_spaces, tells_spacing,
   tells_word, tells_words, has_one_family_end, is_family_end, is_separator, may_go_untold,
-  tells_separator,
+  tells_separator, has_no_order, is_about_order, kept_of,
 }
 import ./fitting { Link, Slot, Word, is_form_of, size_of }
 import ./formats { Format, Separator }

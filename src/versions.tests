@@ -971,8 +971,13 @@ test "a word's pieces are spaced and told of by their places, whatever their let
   (model, version) = (derive(distinct, letter(), tables()), derive(repeated, letter(), tables()))
   expect version.text == with_repeats(model.text, drawn)
 
-  // A move that leaves the letters in their order can be seen only in the spacing.
-  if distinct.is_written_order(distinct.parts) == repeated.is_written_order(repeated.parts) {
+  // A move that leaves the written letters in their order can be seen only in the spacing.
+  is_in_order = [distinct, repeated].map(
+    customer => customer.is_written_order(
+      customer.parts.filter(part => part.choices.get("Letter") is not some(:left_out))
+    )
+  )
+  if is_in_order[0] == is_in_order[1] {
     expect version.differences == model.differences.map(line => with_repeats(line, drawn))
   }
 }
@@ -1181,6 +1186,25 @@ test "a part that's moved and left out makes no other order" {
   ana.swap_with_next(0)
   ana.choose(0, format.title, :left_out)
   expect order_told(ana, format) == (text, [])
+}
+
+test "order goes by which of two like words is written, and by the letters if both are" {
+  cases: List<(Size, Text, List<Text>)> = [
+    (0, "ALI HASSAN", [put_first]),
+    (1, "ALI ALI", []),
+    (2, "ALI HASSAN", []),
+  ]
+  (index, text, lines) = each(cases)
+  var ali = with_roles("Ali Hassan Ali", [:given, :middle, :family])
+  ali.choose(index, "Older system", :left_out)
+  expect order_told(ali, older_system()) == (text, lines)
+}
+
+test "a move that leaves the written letters in order is told as other spacing" {
+  var jo = with_roles("Jo Ann JoJo", [:given, :middle, :family])
+  jo.choose(1, "Older system", :left_out)
+  expect order_told(jo, older_system()) == ("JOJO JO", [])
+  expect derive(jo, older_system(), tables()).differences.has(spacing_too)
 }
 
 test "each line about order is there just if it's true of the parts that are written" (

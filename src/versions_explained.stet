@@ -7,7 +7,7 @@ fn explain(text: Str, layout: Layout, slots: [Slot], name: Name, format: Format)
   claim tells_words(result, layout, format)
   claim tells_hyphens(result, layout)
   claim tells_spaces(result, layout)
-  claim tells_order(result, layout.parts, name, format)
+  claim tells_order(result, layout, name, format)
   claim tells_separator(result, layout, format)
   claim tells_marks(result, name)
   claim tells_capitals(result, name, format)
@@ -16,19 +16,19 @@ fn explain(text: Str, layout: Layout, slots: [Slot], name: Name, format: Format)
   var differences = explain_parts(layout, slots, format)
     + explain_hyphens(layout, slots)
     + explain_spaces(layout)
-    + explain_order(layout.parts, name, format)
+    + explain_order(layout, name, format)
     + explain_separator(layout, slots, format)
     + explain_marks(name)
   prove tells_hyphens(differences, layout)
   prove tells_spaces(differences, layout)
-  prove tells_order(differences, layout.parts, name, format)
+  prove tells_order(differences, layout, name, format)
   if format.is_in_capitals and name.full.chars.any(char => unicode.upper_char(char) != char) {
     differences.push("It's written in capitals.")
   }
 
   if differences.is_empty() {
     if text != name.full { differences.push(only_spacing) }
-  } else if name.has_other_spacing(layout.parts) {
+  } else if name.has_other_spacing(without_left_out(layout.parts, layout)) {
     differences.push(spacing_too)
   }
 
@@ -55,6 +55,7 @@ spec fn links_halves(slots: [Slot], layout: Layout) -> Bool {
 fn explain_parts(layout: Layout, slots: [Slot], format: Format) -> List<Text> {
   proved require leaves_out_as_chosen(layout, format)
   claim tells_words(result, layout, format)
+  claim has_no_order(result)
 
   var differences = List<Text>()
   for index, part in layout.parts {
@@ -69,7 +70,7 @@ fn explain_parts(layout: Layout, slots: [Slot], format: Format) -> List<Text> {
 fn explain_part(part: Part, format: Format, slot: Slot, word: [Char]) -> Text? {
   proved require if part.choices.get(format.title) is some(:left_out) { word.size == 0 }
   claim if result is some(line) {
-    tells_word(line, part, word)
+    tells_word(line, part, word) and not is_about_order(line)
   } else {
     word == spelling.unchanged(part.bare_text(), format).char_list()
   }
@@ -93,6 +94,7 @@ fn explain_part(part: Part, format: Format, slot: Slot, word: [Char]) -> Text? {
 fn explain_hyphens(layout: Layout, slots: [Slot]) -> List<Text> {
   proved require links_halves(slots, layout)
   claim tells_hyphens(result, layout)
+  claim has_no_order(result)
 
   joiners = joiners_by_cut(layout, slots)
   var differences = List<Text>()
@@ -139,7 +141,7 @@ fn joiners_by_cut(layout: Layout, slots: [Slot]) -> Map<Int, Text> {
 }
 
 fn explain_hyphen(part: Part, cut: Cut, joiner: Text?) -> Text {
-  claim tells_joiner(result, part, cut, joiner)
+  claim tells_joiner(result, part, cut, joiner) and not is_about_order(result)
 
   change: Text = match joiner {
     none => "is left out"
@@ -154,6 +156,7 @@ fn explain_hyphen(part: Part, cut: Cut, joiner: Text?) -> Text {
 // Tells of each space between two parts that run together in the full name.
 fn explain_spaces(layout: Layout) -> List<Text> {
   claim tells_spaces(result, layout)
+  claim has_no_order(result)
 
   Layout { parts, gaps, words } = layout
   var differences = List<Text>()
@@ -168,20 +171,33 @@ fn explain_spaces(layout: Layout) -> List<Text> {
   differences
 }
 
-fn explain_order(parts: [Part], name: Name, format: Format) -> List<Text> {
-  claim tells_order(result, parts, name, format)
+fn explain_order(layout: Layout, name: Name, format: Format) -> List<Text> {
+  claim tells_order(result, layout, name, format)
 
-  if name.is_written_order(parts) { return [] }
+  if name.is_written_order(without_left_out(layout.parts, layout)) { return [] }
   moved = "The parts are in a different order from the full name."
   family_first = "The family name is put first."
-  if arranged(name.parts, format) == name.parts { return [moved] }
-  if name.is_written_order(name.parts) { [family_first] } else { [moved, family_first] }
+  kept = without_left_out(name.parts, layout)
+  if arranged(kept, format) == kept { return [moved] }
+  if name.is_written_order(kept) { [family_first] } else { [moved, family_first] }
+}
+
+fn without_left_out(parts: [Part], layout: Layout) -> List<Part> {
+  claim identical(result, kept_of(parts, layout))
+
+  var left_out = List<Part>()
+  for at, part in layout.parts {
+    if layout.words[at].is_empty() { left_out.push(part) }
+  }
+
+  parts.filter(part => not left_out.has(part))
 }
 
 // Tells of the separator, if it puts a mark in or takes a space out.
 fn explain_separator(layout: Layout, slots: [Slot], format: Format) -> List<Text> {
   proved require links_halves(slots, layout) and has_separators_of(slots, layout.parts, format)
   claim tells_separator(result, layout, format)
+  claim has_no_order(result)
 
   separator = format.after_family else return []
   Layout { parts, gaps, words } = layout
@@ -201,6 +217,7 @@ fn explain_separator(layout: Layout, slots: [Slot], format: Format) -> List<Text
 
 fn explain_marks(name: Name) -> List<Text> {
   claim tells_marks(result, name)
+  claim has_no_order(result)
 
   if not unicode.words(name.full).any(visible.is_blank) { return [] }
   ["An invisible mark that stands by itself is left out."]
