@@ -652,3 +652,28 @@ test "whatever is pressed, a form goes only by the answer to a question that say
     }
   }
 }
+
+const too_small = "screen is too small"
+const with_passport = "Ana Roy\r\r3aPassport\rAnna Roy\r4"
+
+test "a screen that's too small accepts nothing and says so, until it's enlarged" {
+  _ = storage.open("data")
+  var desk = Desk.new()
+  _ = desk.press(with_passport)
+  before = copy desk.app.form
+  desk.session.resize((40, 6))
+  for _ in 0..6 { expect desk.press("a").contains(too_small) }
+  _ = desk.press("s")
+  expect desk.app.form == before and saved_records().is_empty()
+
+  desk.session.resize((80, 24))
+  expect desk.press("").contains("0 of 6 accepted")
+  expect desk.press("aaaaaas").contains("Saved as")
+}
+
+test "a document isn't accepted on 12 rows, which have no room for its differences" {
+  var desk = Desk.new()
+  desk.session.resize((each(80, 40), 12))
+  expect not desk.press("{with_passport}{down}").contains("seems to be spelled")
+  expect desk.press("a").contains(too_small) and desk.app.form.accepted.is_empty()
+}
