@@ -677,3 +677,56 @@ test "a document isn't accepted on 12 rows, which have no room for its differenc
   expect not desk.press("{with_passport}{down}").contains("seems to be spelled")
   expect desk.press("a").contains(too_small) and desk.app.form.accepted.is_empty()
 }
+
+// The rows inside the review's second panel, which is about the selected row.
+fn detail_rows(screen: Str) -> List<Text> {
+  panel = screen.split_text("╭").get(2) else return []
+  panel.lines().filter(line => line.starts_with("│")).map(line => printed(line.replace("┃", "")))
+}
+
+fn to_be_read(item: Item) -> List<Text> {
+  match item {
+    :details(details) => [details.full, details.greeting, details.language]
+    :document(comparison) => [comparison.document.shown] + comparison.differences
+    :version(version) => [version.text] + version.differences
+    :changes(lines) => lines
+  }
+}
+
+// A correction of the record "first", which has the most rows to show.
+fn long_review() -> Text {
+  "{correct_first}\x15Zoë Paz-Roy\rZo\r3aPassport\r王秀英 ZOE ROY\raVisa\rZ Paz\r4"
+}
+
+test "on a screen of any size, a row is accepted only if Space shows all of it" (
+  columns: u8,
+  rows: u8,
+  selected: u8,
+  is_correction: Bool,
+) {
+  save_history(["Eva"])
+  var desk = Desk.new()
+  _ = desk.press(
+    "{if is_correction { long_review() } else { with_passport }}{down.repeat(selected % 8)}"
+  )
+  :ready(item) = desk.app.form.rows(setup())[desk.app.row] else panic("no row waits")
+
+  // A screen that's as wide but very tall shows what there is to read.
+  desk.session.resize((80 - columns % 80, 900))
+  all = detail_rows(desk.press("")).filter(row => not row.is_empty())
+  desk.session.resize((80 - columns % 80, 24 - rows % 24))
+  var seen = List<Text>(), screen = desk.press("")
+  for _ in 0..=all.size {
+    seen.append(detail_rows(screen))
+    if all.all(row => seen.has(row)) { break }
+    screen = desk.press(" ")
+  }
+
+  _ = desk.press("a")
+  if desk.app.form.accepted.has(item) {
+    expect to_be_read(item).all(line => all.join("").contains(printed(line)))
+    expect all.all(row => seen.has(row))
+  } else {
+    expect desk.app.notice.contains(too_small)
+  }
+}
