@@ -32,6 +32,7 @@
 17. A new form has nothing of the last customer's, and no key discards my unsaved form, with my name
     on it, before asking.
 18. My note tells of another order only if the parts in that version really are in another order.
+19. I can't accept a row that I had no way to read.
 
 ## Other rules
 - Respelling isn't shortening, so it can happen to an essential part, even if it drops a letter, as
@@ -106,6 +107,9 @@
 - In matching a document, a Korean syllable or a Japanese kana is one letter, so す is no shortening
   of ず. A part's first Korean syllable by itself is called a shortening, and not an initial.
 - A choice holds for one part in one format.
+- A row can be read if its panel shows at least one line, on a screen of 20 columns or more. Space
+  scrolls by three lines, or by as many as the panel shows if that's fewer. A row that's accepted
+  stays so if the screen shrinks, and can be saved there.
 - If a row changes after it's accepted, it has to be accepted again.
 - A saved record is never changed or removed. A save that's said to have failed may have reached the
   disk. Trying it again then succeeds and leaves that file as it is. If the form was changed

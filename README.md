@@ -39,6 +39,12 @@ If a word is split anywhere but at a hyphen, room is kept for a space between it
 none is written. So a word of 21 letters no longer fits a card once it's split. Joining the pieces
 again with `j` wins the room back.
 
+### The size of the screen
+80 columns by 24 rows is always enough. The smallest sizes at which every review can be accepted are
+80 by 17, 40 by 18 and 20 by 20, where Space shows a row's name and differences a line at a time. A
+short review needs fewer rows, but never fewer than 20 columns. Where a row can't be read, `a`
+accepts nothing and says that the screen is too small.
+
 ### Initials on a document
 Matching a document's words to the parts is a best guess. A word of one letter, with or without a
 full stop, is the initial of a part that begins with it and would otherwise be said not to appear.

@@ -57,6 +57,8 @@ pub data App {
   questions: List<Discard> = [],
   // What the last key did, or why it was refused.
   notice: Text = "",
+  // Whether the last key would have accepted a row that the screen has no room for.
+  was_too_small: Bool = false,
 }
 
 pub fn App.go_to(edit self, page: Page, folder: Path) {

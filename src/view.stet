@@ -23,6 +23,7 @@ const caution = Style { color: :yellow, bold: true }
 pub fn show(edit app: App, folder: Path) {
   ui.intercept_keys(event => {
     app.notice.clear()
+    app.was_too_small = false
 
     // Ctrl-C asks first if it would lose a form. At that question it's let through, and quits.
     asks = event is :key(:char('c'), :ctrl)
@@ -149,10 +150,20 @@ fn discard_dialog(edit state: App, folder: Path, discard: Discard) {
   })
 }
 
+// What's left of a screen of 20 columns. It holds a bullet, the scrollbar and the widest letter.
+const least_detail_columns = 16
+
 // A panel about the selected row. If it's too long, Space scrolls it, or Tab and the arrows do.
-fn detail_panel(title: Str, row: Size, children: fn()) {
-  ui.panel(title, height: :fill, padding: (1, 0), () => ui.scroll("detail {row}", children))
-  if ui.is_pressed(:char(' '), help: "scroll") { ui.scroll_by("detail {row}", 3) }
+// Returns whether the screen leaves it the room for all of it to be read that way.
+fn detail_panel(title: Str, row: Size, children: fn()) -> Bool {
+  var columns = 0, rows = 0
+  ui.panel(title, height: :fill, padding: (1, 0), () => ui.with_size((width, height) => {
+    (columns, rows) = (width, height)
+    ui.scroll("detail {row}", children)
+  }))
+
+  if ui.is_pressed(:char(' '), help: "scroll") { ui.scroll_by("detail {row}", min(rows, 3)) }
+  rows > 0 and columns >= least_detail_columns
 }
 
 fn list_differences(differences: [Text]) {

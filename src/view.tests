@@ -695,7 +695,7 @@ fn to_be_read(item: Item) -> List<Text> {
 
 // A correction of the record "first", which has the most rows to show.
 fn long_review() -> Text {
-  "{correct_first}\x15Zoë Paz-Roy\rZo\r3aPassport\r王秀英 ZOE ROY\raVisa\rZ Paz\r4"
+  "{correct_first}\x15Zoë Paz-Roy\rZo\r3aPassport\r王秀英 ZOE ROY\raVisa\rVenkatanarasimharaju\r4"
 }
 
 test "on a screen of any size, a row is accepted only if Space shows all of it" (
@@ -712,9 +712,10 @@ test "on a screen of any size, a row is accepted only if Space shows all of it" 
   :ready(item) = desk.app.form.rows(setup())[desk.app.row] else panic("no row waits")
 
   // A screen that's as wide but very tall shows what there is to read.
-  desk.session.resize((80 - columns % 80, 900))
+  (width, height) = (80 - columns % 80, 24 - rows % 24)
+  desk.session.resize((width, 900))
   all = detail_rows(desk.press("")).filter(row => not row.is_empty())
-  desk.session.resize((80 - columns % 80, 24 - rows % 24))
+  desk.session.resize((width, height))
   var seen = List<Text>(), screen = desk.press("")
   for _ in 0..=all.size {
     seen.append(detail_rows(screen))
@@ -722,11 +723,34 @@ test "on a screen of any size, a row is accepted only if Space shows all of it" 
     screen = desk.press(" ")
   }
 
-  _ = desk.press("a")
+  screen = desk.press("a")
   if desk.app.form.accepted.has(item) {
     expect to_be_read(item).all(line => all.join("").contains(printed(line)))
     expect all.all(row => seen.has(row))
-  } else {
-    expect desk.app.notice.contains(too_small)
+  } else if width >= 40 or (width >= 10 and height >= 5) {
+    expect printed(screen).contains(printed(too_small))
   }
+}
+
+test "the sizes in README.md are the smallest at which every review can be accepted" {
+  save_history(["Eva"])
+  (width, height, is_enough) = each(
+    (80, 24, true),
+    (80, 17, true),
+    (80, 16, false),
+    (40, 18, true),
+    (40, 17, false),
+    (20, 20, true),
+    (20, 19, false),
+    (19, 60, false),
+  )
+  var desk = Desk.new()
+  desk.session.resize((width, height))
+  _ = desk.press("{long_review()}aaaaaaaas")
+  expect (saved_records().size == 2) == is_enough
+}
+
+test "at 80 by 24, a notice leaves the room to accept a row" {
+  save_history(["Eva"])
+  expect screen_after("{long_review()}{"sa".repeat(8)}").contains("8 of 8 accepted")
 }

@@ -31,7 +31,7 @@ fn document_list(edit app: App) {
   })
 
   selected = all[app.row]
-  detail_panel("How it differs from {app.form.name.full}", app.row, () => {
+  _ = detail_panel("How it differs from {app.form.name.full}", app.row, () => {
     list_differences(app.form.compare(selected, app.setup.tables).differences)
   })
 

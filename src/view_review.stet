@@ -25,7 +25,7 @@ fn review_page(edit app: App, folder: Path) {
   })
 
   row = rows[app.row]
-  detail_panel(row_title(row), app.row, () => match row {
+  can_be_read = detail_panel(row_title(row), app.row, () => match row {
     :ready(item) => item_details(item)
     :blocked(_, obstacle) => {
       ui.text(describe(obstacle), style: caution)
@@ -33,12 +33,25 @@ fn review_page(edit app: App, folder: Path) {
     }
   })
 
-  if row is :ready(item) {
-    if not app.form.is_accepted(row) {
-      if ui.is_pressed(:char('a'), help: "accept") { app.accept(item) }
-    } else if ui.is_pressed(:char('u'), help: "undo accepting") {
-      app.form.withdraw(item)
+  // A notice could be off the screen, or take the last of the room itself, so this floats.
+  if app.was_too_small and not can_be_read {
+    ui.overlay(:bottom_left, width: :fill, () => {
+      ui.text("The screen is too small. Enlarge it.", style: caution)
+    })
+  }
+
+  is_accepted = app.form.is_accepted(row)
+  help = if row is :ready(_) and not is_accepted { "accept" } else { "" }
+  if ui.is_pressed(:char('a'), help: help) {
+    if not can_be_read {
+      app.was_too_small = true
+    } else if row is :ready(item) and not is_accepted {
+      app.accept(item)
     }
+  }
+
+  if row is :ready(item) and is_accepted and ui.is_pressed(:char('u'), help: "undo accepting") {
+    app.form.withdraw(item)
   }
 
   if row_format(row) is some(format) and ui.is_pressed(:char('c'), help: "choose") {
