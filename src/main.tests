@@ -589,3 +589,16 @@ test "Ctrl-C asks before it quits, even at another question" with scenarios {
     }
   })
 }
+
+test "a null after_family gets the message that any other wrong value gets" with scenarios {
+  with_branch(() => {
+    (title, value) = (`"Older system"`, each(`";"`, "null", "0", "true", "[]", "\{}"))
+    written = formats.standard_json.utf8_lossy().replace(title, title + `,"after_family":` + value)
+    write_file("data/formats.json", written)
+    result = run_command("")
+    expect result.exit_code == 1
+    expect result.stderr.trim()
+      == `intake: formats.json can't be used: "[3].after_family": must be ", ", "," or /`
+    expect read_file("data/formats.json") == written
+  })
+}
