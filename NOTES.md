@@ -1,10 +1,10 @@
 # Notes
 
 ## Open questions about the spec
-- **What if a format's `characters` lack the mark in its `after_family`?** The ticket doesn't say,
-  and writing the mark would break rule 3. Leaving it out would hide the mistake, so such a format
-  stops the program from starting, as one that lacks a space does. Older system is one: to give it
-  the setting, add the mark to its `characters` too.
+- **Should a record say which of two like words is which?** It doesn't, so a correction takes them
+  in the full name's order. That matters only if one Ali of `Ali Hassan Ali` was moved past the
+  other, and a version leaves one of them out. A correction can then add or drop the line about
+  order, which Changes shows.
 
 ## Rules that must always hold
 1. My full name is kept exactly as I entered it, invisible marks too.
@@ -80,7 +80,9 @@
 - The tables say what's written for a hyphen that a format lacks. If they don't, the version waits
   until the customer has made a choice for either half, and then has a space.
 - What `after_family` writes takes just its own room, in place of the space's. So `", "` can shorten
-  a part that may be shortened, or make a version wait. A `null` is refused like any other value.
+  a part that may be shortened, or make a version wait.
+- A format whose `characters` lack its `after_family` mark stops the program from starting. So does
+  a `null` for the setting, with the message that any other wrong value gets.
 - Whether a family name ends with the mark goes by how it's written in that version, apart from any
   invisible marks. So the initial of `King,` gets a comma, and `King,` itself gets a slash. A mark
   anywhere else in the name is left as it is.

@@ -66,9 +66,11 @@ pub data RepeatedTitle { title: Text }
 pub fn decode(source: [u8]) -> List<Format> {
   all = json.decode_strict<List<Format>>(source)
 
-  // A null has been read as no setting, but it isn't one of the setting's values.
+  // A null has been read as no setting, but it's refused in the words that any wrong value gets.
   for written in json.parse(source).root().items() {
-    if written.get("after_family") is some(value) { _ = value.text() }
+    if written.get("after_family") is some(value) and not value.has_value() {
+      fail value.error(`must be ", ", "," or /`)
+    }
   }
 
   var titles = Set<Text>()
