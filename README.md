@@ -116,9 +116,11 @@ add letters, or take out a space inside a joined part.
 
 *Differences*
 - A version's differences name each part that's changed, and say what's written for it.
-- They also tell of another order, capitals, a word of invisible marks and the full name's own odd
-  spacing. Where a word was split, they tell of a hyphen that's changed or left out, and of a space
-  that's put in.
+- They tell of another order just if the parts that the version writes have their letters in another
+  order than in the full name. An initial or a typed form counts as its part. They say that the
+  family name is put first only if the format asks for that and the version writes one.
+- They also tell of capitals, a word of invisible marks and the full name's own odd spacing. Where a
+  word was split, they tell of a hyphen that's changed or left out, and of a space that's put in.
 - They quote `after_family` if it puts a mark in, or leaves no space between two of the name's
   words.
 - A version or a document that isn't exactly the full name has at least one difference.
@@ -151,8 +153,10 @@ is refused. A saved version is checked against its format when it's read.
 
 **Only tested:**
 - That the keys and pastes make the right edits, and that the screen shows what's being accepted.
+- That a row is accepted only on a screen where all of it can be read, and the sizes above.
+- That a new form has nothing of the last one, and that no key discards a form before asking.
 - That a spelling entry is removed only after `y`, and that a form that's kept after Ctrl-C has its
-  dialog back.
+  dialog or question back.
 - That the parts have each letter of the full name's visible words just once. The proofs about a
   version start from the parts.
 - That a word's splits outlast the splitting, joining and retyping of others, and that retyping gives
@@ -182,4 +186,5 @@ is refused. A saved version is checked against its format when it's read.
   earlier record's. It doesn't look at the greeting.
 - The order of the list, and that a replaced record says so and refuses `c`.
 
-NOTES.md has the open questions and the smaller rules. REVIEWS.md has the bugs that a review found.
+NOTES.md has the open questions and the smaller rules. REVIEWS.md has the bugs that reviews found, of
+which 2, 3 and 7 are still open.
