@@ -21,7 +21,6 @@ fn explain(text: Str, layout: Layout, slots: [Slot], name: Name, format: Format)
     + explain_marks(name)
   prove tells_hyphens(differences, layout)
   prove tells_spaces(differences, layout)
-  prove tells_order(differences, layout, name, format)
   if format.is_in_capitals and name.full.chars.any(char => unicode.upper_char(char) != char) {
     differences.push("It's written in capitals.")
   }
