@@ -130,7 +130,8 @@ fn Search.run(parts: [Part], ways: [Way], words: [Word], is_set_aside: [Bool]) -
     search.add_each((now, part, word) => now.same_letters(way, words, part, word))
   }
 
-  search.add_each((now, part, word) => now.shortened(parts[part], ways, words, part, word))
+  own_words = parts.map(part => words_of(part.text))
+  search.add_each((now, part, word) => now.shortened(own_words[part], ways, words, part, word))
   search.add_each((_, part, word) => single(part, word, :similar, ways.any(way => {
     is_similar(way.keys[part], words[word].key)
   })))
@@ -234,7 +235,7 @@ fn Search.same_letters(self, way: Way, words: [Word], part: Size, word: Size) ->
 // The words are the part's beginning, or some of its own words, as Cruz is of de la Cruz.
 fn Search.shortened(
   self,
-  whole: Part,
+  own_words: [Word],
   ways: [Way],
   words: [Word],
   part: Size,
@@ -244,7 +245,7 @@ fn Search.shortened(
 
   // One letter is an initial, unless it's a syllable that's built of several signs, as 민 is.
   if theirs.char_count() == 1 and unicode.nfd(theirs) == theirs { return none }
-  is_inner = words_of(whole.text).any(inner => inner.key == theirs)
+  is_inner = own_words.any(inner => inner.key == theirs)
   way = try ways.first_where(each => is_inner or each.keys[part].starts_with(theirs))
   while @can_read_on(word_end) and way.keys[part].contains(theirs + words[word_end].key) {
     theirs.add(words[word_end].key)
