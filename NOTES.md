@@ -131,10 +131,10 @@
 - Only the user who runs the program can read the records. Their ids and times are in UTC.
 - Ctrl-N works on every page, but not while a dialog is open. It asks first just if there's a name,
   greeting, document or correction to lose. It's listed while the form has anything that a new one
-  doesn't, such as the settings of a name that was cleared. Undo and Ctrl-Y don't reach back past it.
+  doesn't, such as the settings of a name that was cleared. Undo and Ctrl-Y don't reach past it.
 - A form that isn't saved is kept nowhere. Quitting asks first, but a signal doesn't. Ctrl-C asks
-  whatever else is showing, and discards the form only at “Discard it and quit?” If the form is kept,
-  any question or dialog that was open is back as it was, with all that was typed.
+  whatever else is showing, and discards the form only at “Discard it and quit?” If the form is
+  kept, any question or dialog that was open is back as it was, with all that was typed.
 - An edit to a spelling table is saved at once. Other terminals see it when they next start, edit a
   table or begin a correction. Formats are read only at the start.
 - A damaged formats.json or spelling.json stops the program from starting, and is left as it is. A
