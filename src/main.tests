@@ -6,9 +6,8 @@ import server/scenarios {
   HostProcess, becomes_true, main_host, read_file, run_command, start_command, write_file,
 }
 import ./formats
+import ./keyboard { ctrl_c, ctrl_n, ctrl_q, ctrl_u, delete, down, escape, f1, f5, f6, left, right }
 import ./storage { Saved }
-
-const quit = "\x11"
 
 fn with_branch(scene: fn()) { scenarios.run(main, autostart: false, scene) }
 
@@ -54,7 +53,7 @@ test "a record is saved with its note, and the form is cleared" with scenarios {
     expect not screen(app).contains("Roy")
     expect saved_names() == [" Zoe\u{308}  Roy"]
     expect records()[0].record.accepted_differences.has("Card: “Zoe\u{308}” is spelled “ZOE”.")
-    app.type_text(quit)
+    app.type_text(ctrl_q)
     expect app.wait_for_exit(1s) == 0
   })
 }
@@ -180,8 +179,8 @@ test "an after_family that can't be used is reported and left alone" with scenar
 test "a second Ctrl-C ends it, and isn't a success" with scenarios {
   with_branch(() => {
     app = start()
-    press(app, "Ana\x03", "Discard it and quit?")
-    app.type_text("\x03")
+    press(app, "Ana{ctrl_c}", "Discard it and quit?")
+    app.type_text(ctrl_c)
     expect app.wait_for_exit(1s) == 130
   })
 }
@@ -190,7 +189,7 @@ test "the screen is put back after SIGTERM" with scenarios {
   with_branch(() => {
     app = start()
     app.signal(:term)
-    expect app.wait_for_exit(1s) == 143 and app.terminal_output().contains("\x1b[?1049l")
+    expect app.wait_for_exit(1s) == 143 and app.terminal_output().contains("{escape}[?1049l")
   })
 }
 
@@ -204,8 +203,8 @@ test "it says so if there's no terminal" with scenarios {
 test "two terminals can edit a table at once, and the next start has both edits" with scenarios {
   with_branch(() => {
     (first, second) = (start(), start())
-    press(first, "\x1b[15~añ\rny", "An entry")
-    press(second, "\x1b[15~aš\rsh", "An entry")
+    press(first, "{f5}añ\rny", "An entry")
+    press(second, "{f5}aš\rsh", "An entry")
 
     // A terminal that's paused for seconds rightly makes the other say that the tables are busy.
     sim.set_max_delay(200ms)
@@ -222,13 +221,13 @@ test "a record is found by any version of its name, and shows its note" with sce
   with_branch(() => {
     first = start()
     press(first, "Müller\r\rl4aaaaas", "Saved as")
-    press(first, "Sukarno\r\r4aaaaas\x1b[17~", "Müller")
+    press(first, "Sukarno\r\r4aaaaas{f6}", "Müller")
     write_file("data/records/broken.json", "oops")
 
     second = start()
-    press(second, "\x1b[17~", "Sukarno")
+    press(second, f6, "Sukarno")
     press(second, "\r", "Record broken can't be read")
-    press(second, "muell\x1b[B\r", "Card: “Müller” is spelled “MUELLER”.")
+    press(second, "muell{down}\r", "Card: “Müller” is spelled “MUELLER”.")
     expect not screen(second).contains("Sukarno")
   })
 }
@@ -237,7 +236,7 @@ test "a record is found by the name on a document, or by an own spelling" with s
   with_branch(() => {
     app = start()
     press(app, "Ana\r\r4aaaaas", "Saved as")
-    press(app, "Zoë\r\roZoey\r3aPassport\rGrace\r4aaaaaas\x1b[17~", "Saved records")
+    press(app, "Zoë\r\roZoey\r3aPassport\rGrace\r4aaaaaas{f6}", "Saved records")
     press(app, "{each("grace", "zoey")}\r", "Passport: Grace")
   })
 }
@@ -249,7 +248,7 @@ test "an older record opens with the versions that were accepted then" with scen
   with_branch(() => {
     write_file("data/records/older.json", older_record)
     app = start()
-    press(app, "\x1b[17~", "Ana García-López")
+    press(app, f6, "Ana García-López")
     press(app, "\r", "Card: ANA GARCIA -LOPEZ")
     expect read_file("data/records/older.json") == older_record.utf8()
   })
@@ -262,7 +261,7 @@ test "an older record keeps its blank part and its suffix's initial" with scenar
   with_branch(() => {
     write_file("data/records/older.json", record_with_blank_part)
     app = start()
-    press(app, "\x1b[17~", "Wood III")
+    press(app, f6, "Wood III")
     press(app, "\r", "Older system: WOOD CHRISTOPHER I ")
     expect screen(app).contains("4. III: title or suffix")
     expect read_file("data/records/older.json") == record_with_blank_part.utf8()
@@ -272,22 +271,22 @@ test "an older record keeps its blank part and its suffix's initial" with scenar
 test "a name that's split at its hyphen is saved, and opens again" with scenarios {
   with_branch(() => {
     app = start()
-    press(app, "Jean-François Côté\r\rx{"\x1b[C".repeat(4)}\r>4aaaaas", "Saved as")
+    press(app, "Jean-François Côté\r\rx{right.repeat(4)}\r>4aaaaas", "Saved as")
     expect saved_names() == ["Jean-François Côté"]
     expect records()[0].record.accepted_differences
       .has("Card: The hyphen after “Jean” is left out.")
-    press(app, "\x1b[17~\r", "Card: FRANCOIS JEAN COTE")
+    press(app, "{f6}\r", "Card: FRANCOIS JEAN COTE")
   })
 }
 
 test "a table's entry is removed only after y, and then stays removed" with scenarios {
   with_branch(() => {
-    (german, delete) = ("\x1b[15~l", "\x1b[3~")
+    german = "{f5}l"
     app = start()
     before = read_file("data/spelling.json")
     press(app, german + delete, "Remove the entry for “ä” from the German table?")
     expect screen(app).contains("Written instead: ae")
-    press(app, each("n", "\x1b"), "next table")
+    press(app, each("n", escape), "next table")
     expect read_file("data/spelling.json") == before
 
     press(app, "{delete}y", "Removed the entry for “ä”.")
@@ -299,18 +298,14 @@ test "a table's entry is removed only after y, and then stays removed" with scen
   })
 }
 
-const records_page = "\x1b[17~"
-const down = "\x1b[B"
-const left = "\x1b[D"
-
 // Opens the selected record on the Records page, and retypes its full name in a correction.
 fn start_correction(app: HostProcess, full: Str) {
   press(app, "\rc", "This is a correction")
-  press(app, "\x15{full}\r\r4", "For the customer to review")
+  press(app, "{ctrl_u}{full}\r\r4", "For the customer to review")
 }
 
 fn review_correction(app: HostProcess, full: Str) {
-  press(app, records_page, "Saved records")
+  press(app, f6, "Saved records")
   start_correction(app, full)
   press(app, "aaaaaa", "6 of 6 accepted")
 }
@@ -327,8 +322,8 @@ fn correct(app: HostProcess, full: Str) {
 
 // The name in each row of the Records page, once the query is typed.
 fn listed(app: HostProcess, query: Str) -> List<Text> {
-  press(app, "\x1bOP", "Preferred greeting")
-  press(app, "{records_page}{query}", "Saved records")
+  press(app, f1, "Preferred greeting")
+  press(app, "{f6}{query}", "Saved records")
   press(app, "", "│ {query}")
   rows = screen(app).lines()[5..22].map(line => line.trim_prefix("│ ").cut_text("  ").0.trim())
   rows.filter(row => not row.is_empty()).map(row => Text(row))
@@ -350,13 +345,9 @@ test "a correction is reviewed and saved, and the first record's file stays as i
     with scenarios {
   with_branch(() => {
     app = start()
-    press(
-      app,
-      "Elizabet Smith-Robertson\r\r{down}fx{"\x1b[C".repeat(4)}\r{down}e4aaaaas",
-      "Saved as",
-    )
+    press(app, "Elizabet Smith-Robertson\r\r{down}fx{right.repeat(4)}\r{down}e4aaaaas", "Saved as")
     first = files()[0]
-    press(app, records_page, "Elizabet Smith-Robertson")
+    press(app, f6, "Elizabet Smith-Robertson")
     start_correction(app, "Elizabeth Smith-Robertson")
     press(app, "", "0 of 6 accepted")
     press(app, "aaaaa", "Full name: “Elizabet Smith-Robertson” → “Elizabeth Smith-Robertson”")
@@ -508,7 +499,7 @@ test "an older record that reads as it would today has nothing to correct" with 
   with_branch(() => {
     write_file("data/records/older.json", each(record_without_seams, record_with_counted_splits))
     app = start()
-    press(app, "{records_page}\rc\r\r4", "5 of 6 accepted")
+    press(app, "{f6}\rc\r\r4", "5 of 6 accepted")
     press(app, "s", "Nothing has changed.")
   })
 }
@@ -521,7 +512,7 @@ test "correcting an older record shows what today's rules change in it" with sce
     )
     write_file("data/records/older.json", contents)
     app = start()
-    press(app, "{records_page}\rc\r\r4", "0 of 6 accepted")
+    press(app, "{f6}\rc\r\r4", "0 of 6 accepted")
     press(app, "aaaaa", part)
     press(app, "", version)
     press(app, "as", "Saved as older+1")
@@ -555,7 +546,7 @@ test "a record gets a new after_family only by a correction" with scenarios {
 
     add_mainframe(`,"after_family":", "`)
     app = start()
-    press(app, "{records_page}\r", "Mainframe: ROY ANA")
+    press(app, "{f6}\r", "Mainframe: ROY ANA")
     press(app, "c\r\r4", "5 of 7 accepted")
     waiting = screen(app).lines().filter(line => line.contains("  to review"))
     expect waiting.size == 2 and waiting[0].contains("Mainframe") and waiting[1].contains("Changes")
@@ -571,21 +562,21 @@ test "a record gets a new after_family only by a correction" with scenarios {
 test "Ctrl-C asks before it quits, even at another question" with scenarios {
   with_branch(() => {
     (keys, question, beneath) = each(
-      ("\x0e", "Discard it and start a new one?", "new form"),
-      ("{records_page}\rc", "Discard it and start a correction?", "Card: ANA GARCIA"),
+      (ctrl_n, "Discard it and start a new one?", "new form"),
+      ("{f6}\rc", "Discard it and start a correction?", "Card: ANA GARCIA"),
     )
     app = start()
     save_ana(app)
     press(app, "Ana Roy{keys}", question)
-    press(app, "\x03", "Discard it and quit?")
+    press(app, ctrl_c, "Discard it and quit?")
     if each(false, true) {
-      app.type_text("\x03")
+      app.type_text(ctrl_c)
       expect app.wait_for_exit(1s) == 130
     } else {
       press(app, "n", question)
       press(app, "n", beneath)
-      press(app, "\x1b", "new form")
-      press(app, "\x1bOP", "│ Ana Roy ")
+      press(app, escape, "new form")
+      press(app, f1, "│ Ana Roy ")
     }
   })
 }

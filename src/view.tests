@@ -2,17 +2,14 @@
 import system { FakeDisk }
 import ./changes
 import ./form { Form, Record }
+import ./keyboard {
+  backspace, ctrl_a, ctrl_c, ctrl_n, ctrl_q, ctrl_u, ctrl_y, delete, down, end, escape, f1, f2, f6,
+  left, page_down, paste, right, undo, up,
+}
 import ./name { PartDetails, Seam }
 import ./samples { correction_of, finished, named, setup }
 
 with Fs, Disk, FileInfo, FileControl = FakeDisk.new()
-
-const down = "\x1b[B"
-const up = "\x1b[A"
-const left = "\x1b[D"
-const right = "\x1b[C"
-const delete = "\x1b[3~"
-const escape = "\x1b"
 
 type Desk { app: App, session: ui.Session }
 
@@ -116,7 +113,7 @@ test "a version that's too long can't be accepted until the customer has chosen"
   screen = desk.press("Venkatanarasimha Subramaniam\r\r4aaaaaa")
   expect screen.contains("3 of 5 accepted") and screen.contains("Too long by 7 characters")
   expect desk.press("ci").contains("V SUBRAMANIAM  (13 of 21 characters)")
-  expect desk.press("t\x15Venkat\r").contains("VENKAT SUBRAMANIAM  (18 of 21 characters)")
+  expect desk.press("t{ctrl_u}Venkat\r").contains("VENKAT SUBRAMANIAM  (18 of 21 characters)")
   expect desk.press("\r").contains("is written “VENKAT”, as the customer chose")
   expect desk.press("ac{down}l\ra").contains("5 of 5 accepted")
   expect desk.app.form.finish(setup()).versions[3].text == "VENKATANARASIMHA"
@@ -129,7 +126,7 @@ test "going back to correct the name takes back what was accepted" {
 }
 
 test "a form is discarded only after y, and then nothing of it is left" {
-  key = each("\x0e", "\x11", "\x03")
+  key = each(ctrl_n, ctrl_q, ctrl_c)
   expect screen_after("Ana{key}").contains("This form hasn't been saved")
   expect after_typing("Ana\rHi\r4a{key}n").form.accepted.size == 1
   expect after_typing("Ana\rHi\r4a{key}y") == App { setup: setup(), form_number: 2 }
@@ -141,8 +138,8 @@ test "an edit to a table is saved, and the versions that it changes are reviewed
   _ = desk.press("Peña\r\r4aaaaa5añ\rny\r")
   expect Fs.files["data/spelling.json"].contains(`"ñ": "ny"`)
   expect desk.press("4").contains("2 of 5 accepted") and desk.press("").contains("PENYA")
-  expect desk.press("5\x1b[F\r\x7fh\r4").contains("PENHA")
-  expect desk.press("5\x1b[F{delete}y4").contains("5 of 5 accepted")
+  expect desk.press("5{end}\r{backspace}h\r4").contains("PENHA")
+  expect desk.press("5{end}{delete}y4").contains("5 of 5 accepted")
 }
 
 test "a table is made and removed, and a customer who had it gets the general one" {
@@ -235,7 +232,7 @@ test "whatever is pressed, all that's saved was on the screen when it was accept
 test "correcting a given name leaves the same word essential as a family name" {
   var desk = Desk.new()
   expect desk.press("Mohamed Abdelrahman Mohamed\r\rge{down}m{down}f").contains("M ABDELRAHMAN")
-  _ = desk.press("1\x01{right.repeat(5)}m\r\r")
+  _ = desk.press("1{ctrl_a}{right.repeat(5)}m\r\r")
   expect desk.app.form.name.full == "Mohammed Abdelrahman Mohamed"
   expect desk.app.form.name.parts[2].is_essential
   expect desk.app.form.version_row(setup().formats[2], setup().tables) is :blocked(_, :too_long(7))
@@ -257,17 +254,17 @@ test "a record that reached the disk isn't replaced by the next customer's" {
   expect desk.press("s").contains("Saving failed")
   Fs.syncs_before_failure = none
   expect desk.press("6").contains("Ana")
-  expect desk.press("\x1bOP\x15Sukarno\r\r{all_accepted}s").contains("Saved as")
+  expect desk.press("{f1}{ctrl_u}Sukarno\r\r{all_accepted}s").contains("Saved as")
   expect saved_records().map(record => record.name.full).sorted() == ["Ana", "Sukarno"]
 }
 
 table Retouch | keys: Str {
   nothing     | ""
-  ana         | "1\x15Ana\r\r"
-  sukarno     | "1\x15Sukarno\r\r"
+  ana         | "1{ctrl_u}Ana\r\r"
+  sukarno     | "1{ctrl_u}Sukarno\r\r"
   greeting    | "1\rx\r"
   document    | "3aPassport\rA\r"
-  no_document | "3\x1b[3~"
+  no_document | "3{delete}"
 }
 
 // A save takes two syncs. If just the second fails, the record is on the disk all the same, and
@@ -303,20 +300,18 @@ test "whichever saves fail, a record on the disk never changes, and a retry adds
 }
 
 test "the next customer's name goes in the full name after a form is discarded" {
-  app = after_typing("Ana\rHi\x0eySukarno")
+  app = after_typing("Ana\rHi{ctrl_n}ySukarno")
   expect app.typed_name == "Sukarno" and app.form.name.greeting.is_empty()
 }
 
 test "whenever the form asks for a name, that's where the next keys go" {
   _ = storage.open("data")
   pages: List<Text> = ["", "\r", "\r\r", "\r\r3", "\r\r4", "\r\r5", "\r\r6"]
-  discarded = pages.map(keys => "Ana{keys}\x0ey")
-  refused: List<Text> = ["\r\r", "\rHi\r", "\x1bOQ", "\r\x1bOQ"]
+  discarded = pages.map(keys => "Ana{keys}{ctrl_n}y")
+  refused: List<Text> = ["\r\r", "\rHi\r", f2, "\r{f2}"]
   keys = each(discarded + refused + ["Ana\r\r{all_accepted}s"])
   expect after_typing("{keys}Sukarno").typed_name == "Sukarno"
 }
-
-fn paste(text: Str) -> Text { "\x1b[200~{text}\x1b[201~" }
 
 test "an invisible mark that's pasted beside a space blocks no version, and is saved" {
   _ = storage.open("data")
@@ -334,7 +329,7 @@ test "invisible marks and spaces are no name, greeting, spelling or form" {
   expect screen_after("{blank}\r\r").contains("Enter the customer's name first.")
   expect screen_after("Ana\r{blank}\r4").contains("Greeting: Ana")
   expect screen_after("Ana\r\r3aPassport\r{blank}\r").contains("and the name that it shows")
-  for keys in ["o", "4{down}ct\x15"] {
+  for keys in ["o", "4{down}ct{ctrl_u}"] {
     expect after_typing("Ana\r\r{keys}{blank}\r").form.name.details().parts
       == [PartDetails { text: "Ana" }]
   }
@@ -345,7 +340,7 @@ test "whatever is pressed, an entry goes only by y to a question that shows it" 
 ) {
   var desk = Desk.new(), before = storage.open("data").tables
   var screen = desk.press("Ana\r\r5")
-  keys: List<Text> = [delete, delete, "y", "y", "n", escape, "\r", down, "l", "a", "\x03"]
+  keys: List<Text> = [delete, delete, "y", "y", "n", escape, "\r", down, "l", "a", ctrl_c]
   for choice in choices.first_items(25) {
     key = keys[choice % keys.size]
     asked = replace(edit screen, desk.press(key))
@@ -366,7 +361,7 @@ test "whatever is pressed, an entry goes only by y to a question that shows it" 
 
 test "a form that's kept after Ctrl-C still has its dialog, and all that was typed there" {
   var desk = Desk.new()
-  screen = desk.press("Ana Paz\r\r3aPassport\rAna Pa\x03{each("n", escape)}")
+  screen = desk.press("Ana Paz\r\r3aPassport\rAna Pa{ctrl_c}{each("n", escape)}")
   expect screen.contains("│ Passport ") and screen.contains("│ Ana Pa ")
   expect desk.press("z\r").contains("It's the same as the full name.")
   expect desk.app.form.documents == [Document { title: "Passport", shown: "Ana Paz" }]
@@ -395,7 +390,7 @@ const openings: List<Text> = [
 test "wherever Ctrl-C is taken back, the next key does what it would have" (choices: List<u8>) {
   _ = storage.open("data")
   _ = after_typing("Eva\r\r{all_accepted}s")
-  keys: List<Text> = ["a", "n", "\t", "\x01", "\x7f", right, down, escape]
+  keys: List<Text> = ["a", "n", "\t", ctrl_a, backspace, right, down, escape]
   var calm = Desk.new(), interrupted = Desk.new()
 
   // Otherwise each would draw a random stamp of its own.
@@ -404,7 +399,7 @@ test "wherever Ctrl-C is taken back, the next key does what it would have" (choi
   start = "Ana Paz\r\r{each(openings)}"
   expect interrupted.press(start) == calm.press(start)
   for choice in choices.first_items(6) {
-    expect interrupted.press("\x03").contains("Discard it and quit?")
+    expect interrupted.press(ctrl_c).contains("Discard it and quit?")
     _ = interrupted.press(if choice < 128 { "n" } else { escape })
     key = keys[choice % keys.size]
     expect interrupted.press(key) == calm.press(key)
@@ -425,20 +420,18 @@ fn save_history(names: [Text]) {
   }
 }
 
-const records = "\x1b[17~"
-
 test "a row has room for both the current name and the former one" {
   save_history(["Elizabet Smith", "Elizabeth Roberts"])
   var desk = Desk.new()
   desk.session.resize((56, 24))
-  expect desk.press(records).contains("first+1")
+  expect desk.press(f6).contains("first+1")
   expect desk.press("smith").contains("Elizabeth Roberts, formerly Elizabet Smith")
 }
 
 test "the arrows open a record's history, and a replaced record gives the current name" {
   save_history(["Ana García", "Ana Paz", "Ana Roy"])
   var desk = Desk.new()
-  current = desk.press("{records}\r")
+  current = desk.press("{f6}\r")
   expect current.contains("Full name: “Ana Paz” → “Ana Roy”") and not current.contains("Replaced")
   expect desk.press(right) == current
 
@@ -453,19 +446,19 @@ test "a long record scrolls to the end of its note" {
   save_history(["Zoë Núñez", "Éva Zoé Röy"])
   var desk = Desk.new()
   last = "Older system: It's written in capitals."
-  expect not desk.press("{records}\r").contains(last)
-  expect desk.press(each(" ", "\x1b[6~").repeat(9)).contains(last)
+  expect not desk.press("{f6}\r").contains(last)
+  expect desk.press(each(" ", page_down).repeat(9)).contains(last)
 }
 
 test "an arrow to a record that can't be read says so, and stays" {
   save_history(["Ana García", "Ana Paz"])
   Fs.files["data/records/first+1.json"] = copy "\{".bytes
-  screen = screen_after("{records}{down}\r{right}")
+  screen = screen_after("{f6}{down}\r{right}")
   expect screen.contains("Replaced. The current record can't be read.")
   expect screen.contains("Record first+1 can't be read") and screen.contains("Card: ANA GARCIA")
 }
 
-const correct_first = "{records}\rc"
+const correct_first = "{f6}\rc"
 
 test "c starts a correction on the Name page, and the form's pages say so" {
   save_history(["Ana García"])
@@ -479,7 +472,7 @@ test "c starts a correction on the Name page, and the form's pages say so" {
 
 test "Ctrl-N abandons a correction, even one whose name has been cleared" {
   save_history(["Ana García"])
-  expect after_typing("{correct_first}{each("", "\x15")}\x0ey")
+  expect after_typing("{correct_first}{each("", ctrl_u)}{ctrl_n}y")
     == App { setup: setup(), form_number: 3 }
   expect storage.record_ids("data") == ["first"]
 }
@@ -497,8 +490,8 @@ test "a record that's replaced while it's open refuses c, and the form is kept" 
   save_history(["Ana García"])
   var desk = Desk.new()
   (before, after) = each(("", "c"), ("c", "y"))
-  _ = desk.press("Eva{records}\r{before}")
-  expect screen_after("{correct_first}\x15Ana Paz\r\r4aaaaaas").contains("Saved as first+1")
+  _ = desk.press("Eva{f6}\r{before}")
+  expect screen_after("{correct_first}{ctrl_u}Ana Paz\r\r4aaaaaas").contains("Saved as first+1")
   screen = desk.press(after)
   expect screen.contains("can't be corrected") and screen.contains("current full name is Ana Paz")
   expect desk.app.typed_name == "Eva" and desk.app.form.corrects is none
@@ -536,7 +529,7 @@ test "whatever is pressed in a correction, each change was on the screen when it
     "2e4",
     "2l4",
     "2>4",
-    "1\x15Zoë Paz-Ray\r\r4",
+    "1{ctrl_u}Zoë Paz-Ray\r\r4",
     "3\r\rs\r4",
   ]
   var presses = choices.first_items(12).map(choice => keys[choice % keys.size])
@@ -558,7 +551,7 @@ test "whatever is pressed in a correction, each change was on the screen when it
 test "a correction has the tables as another terminal has left them" {
   _ = storage.open("data")
   var desk = Desk.new()
-  saved = screen_after("Peña\r\r5nSpanish\rañ\rny\r2llllll4aaaaas{records}\r")
+  saved = screen_after("Peña\r\r5nSpanish\rañ\rny\r2llllll4aaaaas{f6}\r")
   expect saved.contains("Card: PENYA")
   expect desk.press("{correct_first}\r\r4s").contains("Nothing has changed.")
 }
@@ -570,8 +563,7 @@ test "a correction starts with the tables that it had, if their file has been da
   expect screen.contains("This is a correction") and screen.contains("may be out of date")
 }
 
-const ctrl_n = "\x0e"
-const clear_name = "\x1bOP\x15"
+const clear_name = "{f1}{ctrl_u}"
 
 test "Ctrl-N after the name is cleared takes away the table and the choices" {
   _ = storage.open("data")
@@ -592,15 +584,15 @@ test "an own spelling outlasts retyping the name, but not Ctrl-N" {
 
 // Whatever a customer can leave on a form, and the ways to take it off by hand.
 table Trace    | keys: Str {
-  greeting     | "\x1bOP\rHi\r"
-  no_greeting  | "\x1bOP\r\x15\r"
+  greeting     | "{f1}\rHi\r"
+  no_greeting  | "{f1}\r{ctrl_u}\r"
   language     | "2l"
   settings     | "2fe"
   own_spelling | "2oMiller\r"
   split        | "2x\r"
   document     | "3aPassport\rA\r"
-  no_document  | "3\x1b[3~"
-  choice       | "4\x1b[Fci\r"
+  no_document  | "3{delete}"
+  choice       | "4{end}ci\r"
   accepted     | "4a"
   withdrawn    | "4u"
 }
@@ -611,7 +603,7 @@ test "whatever was left on a form, Ctrl-N gives one that acts just like the firs
   _ = storage.open("data")
   var desk = Desk.new(), first = Desk.new()
   _ = desk.press("Müller\r\r{traces.first_items(5).map(each => each.keys).join("")}")
-  clearing = each("", "\x15", "\x15\rHi\x15", "\x15\r\r", "\x15{records}")
+  clearing = each("", ctrl_u, "{ctrl_u}\rHi{ctrl_u}", "{ctrl_u}\r\r", "{ctrl_u}{f6}")
   screen = desk.press("1{clearing}")
   expect screen.contains("ctrl+n") == (desk.app.form != Form {})
 
@@ -622,7 +614,7 @@ test "whatever was left on a form, Ctrl-N gives one that acts just like the firs
   if has_work { _ = desk.press("y") }
 
   // A field's own keys could bring a name back: Ctrl-_ undoes, and Ctrl-Y puts back what was cut.
-  for keys in ["", "\x1f", "\x19", "Müller\r", "\x1f", "\x19", "\r"] {
+  for keys in ["", undo, ctrl_y, "Müller\r", undo, ctrl_y, "\r"] {
     expect desk.press(keys) == first.press(keys)
     expect (desk.app.form, desk.app.stamp) == (first.app.form, first.app.stamp)
   }
@@ -634,7 +626,7 @@ test "whatever is pressed, a form goes only by the answer to a question that say
   save_history(["Eva"])
   var desk = Desk.new()
   var screen = desk.press("Ana Paz\r\r{each(openings)}")
-  keys: List<Text> = ["\x03", "\x11", ctrl_n, "c", "y", "n", escape]
+  keys: List<Text> = [ctrl_c, ctrl_q, ctrl_n, "c", "y", "n", escape]
   for choice in choices.first_items(8) {
     if desk.app.typed_name.is_empty() { return }
     key = if choice < 192 { keys[choice % keys.size] } else { "" }
@@ -642,7 +634,7 @@ test "whatever is pressed, a form goes only by the answer to a question that say
     if key.is_empty() { desk.session.send_event(events[choice % events.size]) }
     asked = replace(edit screen, desk.press(key))
     if desk.session.has_quit() {
-      expect asked.contains("Discard it and quit?") and key is "y" | "\x03"
+      expect asked.contains("Discard it and quit?") and (key == "y" or key == ctrl_c)
       return
     }
 
@@ -695,7 +687,7 @@ fn to_be_read(item: Item) -> List<Text> {
 
 // A correction of the record "first", which has the most rows to show.
 fn long_review() -> Text {
-  "{correct_first}\x15Zoë Paz-Roy\rZo\r3aPassport\r王秀英 ZOE ROY\raVisa\rVenkatanarasimharaju\r4"
+  "{correct_first}{ctrl_u}Zoë Paz-Roy\rZo\r3aPassport\r王秀英 ZOE ROY\raVisa\rVenkatanarasimharaju\r4"
 }
 
 test "on a screen of any size, a row is accepted only if Space shows all of it" (
