@@ -1,9 +1,9 @@
 import io
 import system { FakeDisk }
-import tasks
+import ./branch { corrected, save, save_history }
 import ./documents { Document }
 import ./form { Form }
-import ./samples { accept_all, correction_of, finished, named, setup }
+import ./samples { accept_all, named, setup }
 
 with Fs, Disk, FileInfo, FileControl = FakeDisk.new()
 
@@ -44,26 +44,6 @@ test "a record is found by any name that it holds, and not if a word is added" (
   }
 }
 
-fn save(key: Str, customer: Form) {
-  _ = storage.open("data")
-  _ = tasks.sleep(1s)
-  storage.save_record("data", key, finished(customer))
-}
-
-fn correct(id: Str, full: Str) {
-  var customer = correction_of(id, storage.read_record("data", id).record)
-  customer.name.set_full(full)
-  save("key", customer)
-}
-
-// The first name is saved as `id`, and each of the others corrects the one before.
-fn save_history(id: Str, names: [Text]) {
-  save(id, Form { name: named(names[0]) })
-  for corrections, full in names[1..] {
-    correct(history.Position { first: id, corrections }.id(), full)
-  }
-}
-
 fn damage(id: Str) { io.save("data/records/{id}.json", "\{") }
 
 fn listed(query: Str) -> List<Text> {
@@ -90,7 +70,7 @@ test "the former name is the latest that matches, however long the history is" {
 
 test "the last saved comes first, whatever its id" {
   for (id, full) in [("b", "Bo"), ("c", "Cy"), ("a", "Al")] { save_history(id, [full]) }
-  correct("b", "Bob")
+  save("key", corrected("b", "Bob"))
   expect listed("") == ["Bob", "Al", "Cy"]
 }
 

@@ -31,16 +31,22 @@ fn start() -> HostProcess {
 
 fn review(app: HostProcess, full: Str) { press(app, "{full}\r\r4aaaaa", "5 of 5 accepted") }
 
-fn records() -> List<Saved> {
-  var found = List<Saved>()
+// Each record's file, in the order of its history.
+fn files() -> List<(Text, List<u8>)> {
+  var found = List<(Text, List<u8>)>()
   main_host().edit_disk(
     disk => for path, contents in disk.files {
-      if path.contains("records/2") and path.ends_with(".json") {
-        found.push(json.decode_saved<Saved>(contents) catch e { panic("{path} is damaged: {e}") })
-      }
+      if path.contains("records/2") and path.ends_with(".json") { found.push((path, contents)) }
     }
   )
-  found
+
+  found.sorted_by(((path, _)) => path.size)
+}
+
+fn records() -> List<Saved> {
+  files().map(((path, contents)) => {
+    json.decode_saved<Saved>(contents) catch e { panic("{path} is damaged: {e}") }
+  })
 }
 
 fn saved_names() -> List<Text> { records().map(saved => saved.record.name.full).sorted() }
@@ -327,18 +333,6 @@ fn listed(app: HostProcess, query: Str) -> List<Text> {
   press(app, "", "│ {query}")
   rows = screen(app).lines()[5..22].map(line => line.trim_prefix("│ ").cut_text("  ").0.trim())
   rows.filter(row => not row.is_empty()).map(row => Text(row))
-}
-
-// Each record's file, in the order of its history.
-fn files() -> List<(Text, List<u8>)> {
-  var found = List<(Text, List<u8>)>()
-  main_host().edit_disk(
-    disk => for path, contents in disk.files {
-      if path.contains("records/2") and path.ends_with(".json") { found.push((path, contents)) }
-    }
-  )
-
-  found.sorted_by(((path, _)) => path.size)
 }
 
 test "a correction is reviewed and saved, and the first record's file stays as it was"

@@ -2,8 +2,7 @@ import file_details
 import sim
 import system { FakeDisk }
 import tasks
-import ./form { Form }
-import ./samples { correction_of, finished, named }
+import ./branch { corrected, record_of, save_history }
 
 with Fs, Disk, FileInfo, FileControl = FakeDisk.new()
 
@@ -15,8 +14,6 @@ test "in whatever order two edits run, both are kept" {
 
   expect decode_tables(io.read("data/spelling.json")).by_title.get(spelling.general)?.size == 2
 }
-
-fn record_of(full: Str) -> Record { finished(Form { name: named(full) }) }
 
 fn mode_of(path: Path) -> Int {
   (file_details.metadata(path, follow: false) else panic("it's missing")).mode & 0o777
@@ -39,16 +36,7 @@ test "saving a record changes no other file" {
   expect record_ids("data") == ["two", "one"]
 }
 
-fn corrected(id: Str, full: Str) -> Record {
-  var customer = correction_of(id, read_record("data", id).record)
-  customer.name.set_full(full)
-  finished(customer)
-}
-
-fn save_ana() {
-  _ = open("data")
-  save_record("data", "ana", record_of("Ana García"))
-}
+fn save_ana() { save_history("ana", ["Ana García"]) }
 
 test "a correction is a private file of its own, and changes no other" {
   save_ana()

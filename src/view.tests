@@ -1,5 +1,6 @@
 // A Session runs the view with no terminal.
 import system { FakeDisk }
+import ./branch { save_history }
 import ./changes
 import ./form { Form, Record }
 import ./keyboard {
@@ -7,7 +8,7 @@ import ./keyboard {
   left, page_down, paste, right, undo, up,
 }
 import ./name { PartDetails, Seam }
-import ./samples { correction_of, finished, named, setup }
+import ./samples { setup }
 
 with Fs, Disk, FileInfo, FileControl = FakeDisk.new()
 
@@ -407,21 +408,8 @@ test "wherever Ctrl-C is taken back, the next key does what it would have" (choi
   }
 }
 
-// The first name is saved as "first", and each of the others corrects the one before.
-fn save_history(names: [Text]) {
-  _ = storage.open("data")
-  var id = "first", record = finished(Form { name: named(names[0]) })
-  storage.save_record("data", id, record)
-  for full in names[1..] {
-    var customer = correction_of(id, record)
-    customer.name.set_full(full)
-    (id, record) = (history.id_after(id), finished(customer))
-    storage.save_record("data", "key", record)
-  }
-}
-
 test "a row has room for both the current name and the former one" {
-  save_history(["Elizabet Smith", "Elizabeth Roberts"])
+  save_history("first", ["Elizabet Smith", "Elizabeth Roberts"])
   var desk = Desk.new()
   desk.session.resize((56, 24))
   expect desk.press(f6).contains("first+1")
@@ -429,7 +417,7 @@ test "a row has room for both the current name and the former one" {
 }
 
 test "the arrows open a record's history, and a replaced record gives the current name" {
-  save_history(["Ana García", "Ana Paz", "Ana Roy"])
+  save_history("first", ["Ana García", "Ana Paz", "Ana Roy"])
   var desk = Desk.new()
   current = desk.press("{f6}\r")
   expect current.contains("Full name: “Ana Paz” → “Ana Roy”") and not current.contains("Replaced")
@@ -443,7 +431,7 @@ test "the arrows open a record's history, and a replaced record gives the curren
 }
 
 test "a long record scrolls to the end of its note" {
-  save_history(["Zoë Núñez", "Éva Zoé Röy"])
+  save_history("first", ["Zoë Núñez", "Éva Zoé Röy"])
   var desk = Desk.new()
   last = "Older system: It's written in capitals."
   expect not desk.press("{f6}\r").contains(last)
@@ -451,7 +439,7 @@ test "a long record scrolls to the end of its note" {
 }
 
 test "an arrow to a record that can't be read says so, and stays" {
-  save_history(["Ana García", "Ana Paz"])
+  save_history("first", ["Ana García", "Ana Paz"])
   Fs.files["data/records/first+1.json"] = copy "\{".bytes
   screen = screen_after("{f6}{down}\r{right}")
   expect screen.contains("Replaced. The current record can't be read.")
@@ -461,7 +449,7 @@ test "an arrow to a record that can't be read says so, and stays" {
 const correct_first = "{f6}\rc"
 
 test "c starts a correction on the Name page, and the form's pages say so" {
-  save_history(["Ana García"])
+  save_history("first", ["Ana García"])
   var desk = Desk.new()
   banner = "This is a correction, which Ctrl-N abandons, of Ana García"
   expect desk.press(correct_first).contains(banner) and desk.app.page is :full_name
@@ -471,14 +459,14 @@ test "c starts a correction on the Name page, and the form's pages say so" {
 }
 
 test "Ctrl-N abandons a correction, even one whose name has been cleared" {
-  save_history(["Ana García"])
+  save_history("first", ["Ana García"])
   expect after_typing("{correct_first}{each("", ctrl_u)}{ctrl_n}y")
     == App { setup: setup(), form_number: 3 }
   expect storage.record_ids("data") == ["first"]
 }
 
 test "c asks before it discards a form" {
-  save_history(["Ana García"])
+  save_history("first", ["Ana García"])
   var desk = Desk.new()
   expect desk.press("Eva\rHi{correct_first}").contains("Discard it and start a correction?")
   expect desk.press(each("n", escape)).contains("Record first") and desk.app.typed_name == "Eva"
@@ -487,7 +475,7 @@ test "c asks before it discards a form" {
 }
 
 test "a record that's replaced while it's open refuses c, and the form is kept" {
-  save_history(["Ana García"])
+  save_history("first", ["Ana García"])
   var desk = Desk.new()
   (before, after) = each(("", "c"), ("c", "y"))
   _ = desk.press("Eva{f6}\r{before}")
@@ -557,7 +545,7 @@ test "a correction has the tables as another terminal has left them" {
 }
 
 test "a correction starts with the tables that it had, if their file has been damaged" {
-  save_history(["Ana García"])
+  save_history("first", ["Ana García"])
   Fs.files["data/spelling.json"] = copy "oops".bytes
   screen = screen_after(correct_first)
   expect screen.contains("This is a correction") and screen.contains("may be out of date")
@@ -623,7 +611,7 @@ test "whatever was left on a form, Ctrl-N gives one that acts just like the firs
 test "whatever is pressed, a form goes only by the answer to a question that says what follows" (
   choices: List<u8>,
 ) {
-  save_history(["Eva"])
+  save_history("first", ["Eva"])
   var desk = Desk.new()
   var screen = desk.press("Ana Paz\r\r{each(openings)}")
   keys: List<Text> = [ctrl_c, ctrl_q, ctrl_n, "c", "y", "n", escape]
@@ -696,7 +684,7 @@ test "on a screen of any size, a row is accepted only if Space shows all of it" 
   selected: u8,
   is_correction: Bool,
 ) {
-  save_history(["Eva"])
+  save_history("first", ["Eva"])
   var desk = Desk.new()
   _ = desk.press(
     "{if is_correction { long_review() } else { with_passport }}{down.repeat(selected % 8)}"
@@ -725,7 +713,7 @@ test "on a screen of any size, a row is accepted only if Space shows all of it" 
 }
 
 test "the sizes in README.md are the smallest at which every review can be accepted" {
-  save_history(["Eva"])
+  save_history("first", ["Eva"])
   (width, height, is_enough) = each(
     (80, 24, true),
     (80, 17, true),
@@ -743,6 +731,6 @@ test "the sizes in README.md are the smallest at which every review can be accep
 }
 
 test "at 80 by 24, a notice leaves the room to accept a row" {
-  save_history(["Eva"])
+  save_history("first", ["Eva"])
   expect screen_after("{long_review()}{"sa".repeat(8)}").contains("8 of 8 accepted")
 }
