@@ -1,4 +1,4 @@
-import ./samples { Mark, named, split_after, with_marks, without_positions }
+import ./samples { Mark, PartEdit, named, split_after, with_marks, without_positions }
 
 fn Name.texts(self) -> List<Text> { @parts.map(part => part.text) }
 
@@ -109,31 +109,32 @@ test "a half that's retyped as a word of its own is no longer a half" {
   expect name.details().parts == [PartDetails { text: "Jean-" }, PartDetails { text: "Paul" }]
 }
 
-type Edit = retype(Text, List<(u8, Mark)>) | join(u8) | split(u8, u8) | swap(u8)
+// The parts are edited, and then the full name is retyped.
+data Round { edits: List<PartEdit>, typed: Text, marks: List<(u8, Mark)> }
 
 fn sorted_letters(text: Str) -> List<Char> {
   text.char_list().filter(c => not c.is_space()).sorted()
 }
 
-test "the parts have just the full name's letters, whatever is done to them" (edits: List<Edit>) {
+fn expect_letters_of(name: Name, full: Str) {
+  expect name.full == full
+  seen =
+    unicode.words(full).filter(word => not word.chars.all(unicode.is_default_ignorable)).join("")
+  expect sorted_letters(name.texts().join("")) == sorted_letters(seen)
+  expect name.written_parts().flat_map(part => letters(part.text)) == letters(seen)
+}
+
+test "the parts have just the full name's letters, whatever is done to them" (rounds: List<Round>) {
   var full = "María José de la Cruz", name = named(full)
-  for change in edits {
-    count = name.parts.size
-    match change {
-      :retype(more, marks) => {
-        full = with_marks("{more} de la Cruz", marks)
-        name.set_full(full)
-      }
-      :join(at) => if count > 1 { name.join_with_next(at % (count - 1)) }
-      :split(at, after) => name.split(at % count, after % 8)
-      :swap(at) => if count > 1 { name.swap_with_next(at % (count - 1)) }
+  for round in rounds {
+    for change in round.edits {
+      change.apply(edit name, 8)
+      expect_letters_of(name, full)
     }
 
-    expect name.full == full
-    seen =
-      unicode.words(full).filter(word => not word.chars.all(unicode.is_default_ignorable)).join("")
-    expect sorted_letters(name.texts().join("")) == sorted_letters(seen)
-    expect name.written_parts().flat_map(part => letters(part.text)) == letters(seen)
+    full = with_marks("{round.typed} de la Cruz", round.marks)
+    name.set_full(full)
+    expect_letters_of(name, full)
   }
 }
 

@@ -1,21 +1,11 @@
 import json
 import ./name { Cut, Seam }
-import ./samples { Mark, all_formats, named, tables, with_marks }
-import ./versions
-
-type Edit = join(u8) | split(u8, u8) | swap(u8)
+import ./samples { Mark, PartEdit, named, tables, texts_for, with_marks }
 
 // Each part's own spelling is its position.
-fn edited(full: Str, edits: [Edit]) -> Name {
+fn edited(full: Str, edits: [PartEdit]) -> Name {
   var customer = named(full)
-  for change in edits.first_items(20) {
-    count = customer.parts.size
-    match change {
-      :join(at) => if count > 1 { customer.join_with_next(at % (count - 1)) }
-      :split(at, after) => customer.split(at % count, after % 6)
-      :swap(at) => if count > 1 { customer.swap_with_next(at % (count - 1)) }
-    }
-  }
+  for change in edits.first_items(20) { change.apply(edit customer, 6) }
 
   for index in 0..customer.parts.size {
     customer.set_own_spelling(index, "{index}")
@@ -26,25 +16,18 @@ fn edited(full: Str, edits: [Edit]) -> Name {
   customer
 }
 
-fn texts_for(customer: Name) -> List<Text?> {
-  all_formats().map(format => {
-    version = versions.derive(customer, format, tables()) catch _ { return none }
-    version.text
-  })
-}
-
 test "a name comes back as it was saved, however its parts were made" (
-  edits: List<Edit>,
+  edits: List<PartEdit>,
   marks: List<(u8, Mark)>,
 ) {
   customer = edited(with_marks("Jo JoJo Jo-Jo Jo-Jo A\u{200e}b\u{200e}", marks), edits)
   restored = Name.restored(json.decode<Details>(json.encode(customer.details())))
   expect restored.details().without_splits() == customer.details().without_splits()
-  expect texts_for(restored) == texts_for(customer)
+  expect texts_for(restored, tables()) == texts_for(customer, tables())
 }
 
 test "splits that weren't recorded are found again, wherever the pieces were moved" (
-  edits: List<Edit>,
+  edits: List<PartEdit>,
 ) {
   customer = edited("Ab-Cde 王秀英 Fg Hijk", edits)
   expect Name.restored(customer.details().without_splits()) == customer
@@ -55,32 +38,34 @@ fn older(full: Str, texts: [Text]) -> Name {
   Name.restored(Details { full, parts })
 }
 
-fn described(customer: Name) -> List<Text> {
+fn spellings_of(customer: Name) -> List<Text> {
   customer.parts.map(part => "{part.text}={part.own_spelling}")
 }
 
 test "an older record's pieces go by their order, even if one reads like another word" {
   customer = older("JoAnn Jo", ["Jo", "Ann", "Jo"])
   expect customer.parts[0].runs_into(customer.parts[1])
-  expect texts_for(customer)[0] == "JoAnn Jo"
-  expect described(older("Joann Joe", ["Jo", "e", "J", "oann"])) == ["Jo=0", "e=1", "J=2", "oann=3"]
+  expect texts_for(customer, tables())[0] == "JoAnn Jo"
+  expect spellings_of(older("Joann Joe", ["Jo", "e", "J", "oann"]))
+    == ["Jo=0", "e=1", "J=2", "oann=3"]
 }
 
 test "an older record's hyphen goes to the first half" {
-  expect described(older("García-López", ["García", "-López"])) == ["García-=0", "López=1"]
-  expect described(older("García-López", ["García", "-", "López"])) == ["García-=0", "López=2"]
-  expect texts_for(older("García-López", ["García", "-López"]))[0] == "García-López"
+  expect spellings_of(older("García-López", ["García", "-López"])) == ["García-=0", "López=1"]
+  expect spellings_of(older("García-López", ["García", "-", "López"])) == ["García-=0", "López=2"]
+  expect texts_for(older("García-López", ["García", "-López"]), tables())[0] == "García-López"
 }
 
 test "an older record's blank part goes, and a mark that was split off goes back to its word" {
   mark = each(Mark.all).text
-  expect described(older("A {mark} B", ["A", mark, "B"])) == ["A=0", "B=2"]
-  expect described(older("A {mark} B", ["B", "{mark} A"])) == ["B=0", "A=1"]
-  expect described(older("{mark}A B{mark}", [mark, "A", "B", mark])) == ["{mark}A=1", "B{mark}=2"]
+  expect spellings_of(older("A {mark} B", ["A", mark, "B"])) == ["A=0", "B=2"]
+  expect spellings_of(older("A {mark} B", ["B", "{mark} A"])) == ["B=0", "A=1"]
+  expect spellings_of(older("{mark}A B{mark}", [mark, "A", "B", mark]))
+    == ["{mark}A=1", "B{mark}=2"]
 }
 
 test "two words that an older record ran together start again" {
-  expect described(older("Ann Jo JoAnn", ["JoAnn", "JoAnn"])) == ["Ann=", "Jo=", "JoAnn=0"]
+  expect spellings_of(older("Ann Jo JoAnn", ["JoAnn", "JoAnn"])) == ["Ann=", "Jo=", "JoAnn=0"]
 }
 
 test "whatever a record says of its parts, they come back with just the full name's letters" (

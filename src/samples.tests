@@ -3,6 +3,7 @@ import ./form { Form, Original, Record, Setup }
 import ./formats { Format, Separator }
 import ./name { Name, PartDetails }
 import ./spelling { Tables }
+import ./versions
 
 pub fn tables() -> Tables {
   Tables.decode(spelling.standard_json) catch _ { panic("no tables") }
@@ -28,6 +29,10 @@ pub fn mainframe(after_family: Separator? = :comma_and_space) -> Format {
   }
 }
 
+pub fn formats_of_each_kind() -> List<Format> {
+  all_formats() + Separator.all.map(separator => mainframe(separator))
+}
+
 pub fn named(full: Str) -> Name {
   var name = Name.new()
   name.set_full(full)
@@ -38,6 +43,19 @@ pub fn named(full: Str) -> Name {
 pub fn split_after(edit name: Name, first: Str) {
   index = name.parts.find_where(part => part.text.starts_with(first)) else panic("no such part")
   name.split(index, first.char_count())
+}
+
+// A drawn change to a name's parts.
+pub type PartEdit = join(u8) | split(u8, u8) | swap(u8)
+
+// A split comes after fewer than `reach` letters.
+pub fn PartEdit.apply(self, edit customer: Name, reach: Size) {
+  count = customer.parts.size
+  match self {
+    :join(at) => if count > 1 { customer.join_with_next(at % (count - 1)) }
+    :split(at, after) => customer.split(at % count, after % reach)
+    :swap(at) => if count > 1 { customer.swap_with_next(at % (count - 1)) }
+  }
 }
 
 // The parts, with their splits counted in place of where they are in the full name.
@@ -51,6 +69,14 @@ pub fn without_positions(customer: Name) -> List<PartDetails> {
   }
 
   parts
+}
+
+// The name in each kind of format. It's none for a version that waits for a choice.
+pub fn texts_for(customer: Name, branch: Tables) -> List<Text?> {
+  formats_of_each_kind().map(format => {
+    version = versions.derive(customer, format, branch) catch _ { return none }
+    version.text
+  })
 }
 
 pub table Mark  | text: Str {

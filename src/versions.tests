@@ -1,7 +1,7 @@
 import ./name { Choice }
 import ./samples {
-  Mark, all_formats, without_positions, card, letter, mainframe, named, older_system, split_after,
-  statement, tables, with_marks,
+  Mark, PartEdit, all_formats, card, formats_of_each_kind, letter, mainframe, named, older_system,
+  split_after, statement, tables, texts_for, with_marks, without_positions,
 }
 
 fn text_for(name: Name, format: Format) -> Text { derive(name, format, tables()).text }
@@ -488,18 +488,6 @@ data Stretch { first: Initial, rest: Letters, between: Between, is_split_before:
 
 type Stretches = List<Stretch> where 2 <= it.size <= 4
 
-fn formats_of_each_kind() -> List<Format> {
-  all_formats() + Separator.all.map(separator => mainframe(separator))
-}
-
-// It's none for a version that waits for a choice.
-fn texts_for(customer: Name, branch: Tables) -> List<Text?> {
-  formats_of_each_kind().map(format => {
-    version = derive(customer, format, branch) catch _ { return none }
-    version.text
-  })
-}
-
 test "splitting essential parts at their hyphens changes the text of no version" (
   stretches: Stretches,
   role: Role,
@@ -556,20 +544,8 @@ test "a split at a hyphen keeps the customer's own spelling of each half" {
   expect customer.parts.map(part => part.own_spelling) == ["Kim", "Min", "jun"]
 }
 
-type Edit = join(u8) | split(u8, u8) | swap(u8)
-
-// A split comes after fewer than `reach` letters.
-fn Edit.apply(self, edit customer: Name, reach: Size) {
-  count = customer.parts.size
-  match self {
-    :join(at) => if count > 1 { customer.join_with_next(at % (count - 1)) }
-    :split(at, after) => customer.split(at % count, after % reach)
-    :swap(at) => if count > 1 { customer.swap_with_next(at % (count - 1)) }
-  }
-}
-
 test "however parts are split, moved and joined, each hyphen joins its halves or is told of" (
-  edits: List<Edit>,
+  edits: List<PartEdit>,
 ) {
   var customer = named("Ab-Cd-Ef G-H Ab")
   for change in edits.first_items(30) {
@@ -932,7 +908,7 @@ fn with_repeats(text: Str, drawn: [Place]) -> Text {
 
 test "a word's pieces are spaced and told of by their places, whatever their letters" (
   drawn: Places,
-  edits: List<Edit>,
+  edits: List<PartEdit>,
   picks: List<Pick>,
 ) {
   var full = ""
@@ -984,7 +960,7 @@ test "a word's pieces are spaced and told of by their places, whatever their let
 
 test "a version is what it would be without the words that can't be seen, and says so" (
   marks: List<(u8, Mark)>,
-  edits: List<Edit>,
+  edits: List<PartEdit>,
   spacing: Spacing,
   family: u8,
 ) {
