@@ -1,3 +1,7 @@
+import ./drawn_names {
+  DrawnPart, DrawnParts, Pick, Sample, Spacing, choice_for, has_hyphen, move_parts, name_of,
+  unmoved, with_distinct_words,
+}
 import ./name { Choice }
 import ./samples {
   Mark, PartEdit, all_formats, card, formats_of_each_kind, letter, mainframe, named, older_system,
@@ -8,13 +12,12 @@ fn text_for(name: Name, format: Format) -> Text { derive(name, format, tables())
 
 // Only García is essential.
 fn maria() -> Name {
-  var maria = named("María Fernanda García López")
-  for index, role in [Role.given, :middle, :family, :family] {
-    maria.set_role(index, role)
-    maria.set_essential(index, index == 2)
-  }
-
-  maria
+  described("María Fernanda García López", [
+    (:given, false),
+    (:middle, false),
+    (:family, true),
+    (:family, false),
+  ])
 }
 
 test "a name with two family names, in each format" {
@@ -66,12 +69,7 @@ const tiers: List<List<Role>> = [[:family], [:given, :unstated], [:parental], [:
 
 test "parts get their room by role, and among equals in their order" {
   (first, second) = (each(Role.all), each(Role.all))
-  var customer = named("Ana Eva")
-  for index, role in [first, second] {
-    customer.set_role(index, role)
-    customer.set_essential(index, false)
-  }
-
+  customer = described("Ana Eva", [(first, false), (second, false)])
   is_second_ahead =
     tiers.first_where(tier => tier.has(first) or tier.has(second))?.has(first) == false
   expected = match (is_second_ahead, first is :other or second is :other) {
@@ -142,39 +140,15 @@ test "moved parts and lost spaces are differences too" {
   ]
 }
 
-// What each word should be on a card was worked out by hand.
-table Sample | text: Str       | on_card: Str {
-  short      | "Li"            | "LI"
-  accented   | "Nguyễn"        | "NGUYEN"
-  growing    | "Weiß"          | "WEISS"
-  curly      | "O’Neil"        | "O'NEIL"
-  long       | "Wojciechowski" | "WOJCIECHOWSKI"
-}
-
-data Drawn { sample: Sample, role: Role, is_essential: Bool }
-
-fn Drawn.as_half(self) -> Half {
-  Half {
-    sample: @sample,
-    role: @role,
-    is_essential: @is_essential,
-    pick: :no_choice,
-    has_hyphen: false,
-    is_split_before_hyphen: false,
-  }
-}
-
-test "a card has the customer's parts in order, and nothing else" (drawn: List<Drawn>, room: u8) {
-  parts = drawn.first_items(6)
-  var customer = named(parts.map(part => part.sample.text).join(" "))
-  for index, part in parts {
-    customer.set_role(index, part.role)
-    customer.set_essential(index, part.is_essential)
-  }
-
+test "a card has the customer's parts in order, and nothing else" (
+  drawn: List<DrawnPart>,
+  room: u8,
+) {
+  parts = drawn.first_items(6).map(part => DrawnPart { ..part, pick: :no_choice, after: :space })
+  customer = name_of(parts)
   format = Format { ..card(), max_length: Int(room) % 40 + 1 }
   text = text_for(customer, format) catch _ {
-    least = least_card(parts.map(part => part.as_half()), unmoved(parts.size), :hyphen)
+    least = least_card(parts, unmoved(parts.size), :hyphen)
     expect least.is_empty() or least.size > format.max_length
     return
   }
@@ -183,7 +157,7 @@ test "a card has the customer's parts in order, and nothing else" (drawn: List<D
   expect can_be_read(text.split(' ').list(), parts)
 }
 
-fn can_be_read(words: [Str], parts: [Drawn]) -> Bool {
+fn can_be_read(words: [Str], parts: [DrawnPart]) -> Bool {
   part = parts.first() else return words.is_empty()
   whole = part.sample.on_card
   if not part.is_essential and can_be_read(words, parts[1..]) { return true }
@@ -302,19 +276,7 @@ test "a hyphen with a space beside it is left as it's written" {
   expect text_for(named(full), statement()) == full
 }
 
-type Pick = no_choice | initial | left_out | typed | typed_with_hyphens
-
-// `has_hyphen` is whether a hyphen follows it in the full name, and not a space.
-data Half {
-  sample: Sample,
-  role: Role,
-  is_essential: Bool,
-  pick: Pick,
-  has_hyphen: Bool,
-  is_split_before_hyphen: Bool,
-}
-
-type Halves = List<Half> where 2 <= it.size <= 5
+type TwoOrMore = List<DrawnPart> where 2 <= it.size <= 5
 
 // The first is a card's own hyphen. The others are a table's entry, for a card that has none.
 table Joiner | text: Str {
@@ -324,48 +286,20 @@ table Joiner | text: Str {
   letters    | "XYZ"
 }
 
-fn has_hyphen(halves: [Half], index: Size) -> Bool {
-  halves[index].has_hyphen and index + 1 < halves.size
+// The model knows only single spaces and hyphens, so this gives each part one or the other.
+fn with_plain_gaps(parts: [DrawnPart]) -> List<DrawnPart> {
+  parts.map(part => DrawnPart {
+    ..part,
+    after: if part.after is :space | :two_spaces { :space } else { :hyphen },
+  })
 }
 
-// Each move is the position of a part to swap with the next.
-fn split_at_hyphens(halves: [Half], moves: [Size]) -> Name {
-  var full = ""
-  for index, half in halves {
-    full.add("{half.sample.text}{if has_hyphen(halves, index) { "-" } else { " " }}")
-  }
-
-  var customer = named(full.trim())
-  for index, half in halves {
-    if has_hyphen(halves, index) {
-      size = half.sample.text.char_count()
-      customer.split(index, if half.is_split_before_hyphen { size } else { size + 1 })
-    }
-
-    customer.set_role(index, half.role)
-    customer.set_essential(index, half.is_essential)
-    customer.choose(index, "Card", match half.pick {
-      :no_choice => none
-      :initial => some(:initial)
-      :left_out => some(:left_out)
-      :typed => some(:written("Bo"))
-      :typed_with_hyphens => {
-        before = if index > 0 and has_hyphen(halves, index - 1) { "-" } else { "" }
-        some(:written("{before}Bo{if has_hyphen(halves, index) { " -" } else { "" }}"))
-      }
-    })
-  }
-
-  for at in moves { customer.swap_with_next(at) }
-  customer
-}
-
-// What a half may be on a card, from the longest to the shortest.
-fn forms_of(half: Half) -> List<Str> {
-  whole = half.sample.on_card
-  match half.pick {
-    :no_choice if half.is_essential => [whole]
-    :no_choice if half.role is :other => [whole, ""]
+// What a part may be on a card, from the longest to the shortest.
+fn forms_of(part: DrawnPart) -> List<Str> {
+  whole = part.sample.on_card
+  match part.pick {
+    :no_choice if part.is_essential => [whole]
+    :no_choice if part.role is :other => [whole, ""]
     :no_choice => [whole, whole[..1], ""]
     :initial => [whole[..1]]
     :left_out => [""]
@@ -377,24 +311,24 @@ data Reading { text: Text, last: Size?, lost_hyphens: Int }
 
 // Every card that the rules allow, at any length. The first shortens least, and the last most.
 fn readings(
-  halves: [Half],
+  parts: [DrawnPart],
   order: [Size],
   joiner: Joiner,
   after_family: Separator?,
 ) -> List<Reading> {
-  hyphens = order.count(index => has_hyphen(halves, index))
+  hyphens = order.count(index => has_hyphen(parts, index))
   var all: List<Reading> = [Reading { text: "", last: none, lost_hyphens: hyphens }]
   for index in order {
-    all = all.flat_map(so_far => forms_of(halves[index]).map(form => {
+    all = all.flat_map(so_far => forms_of(parts[index]).map(form => {
       if form.is_empty() { return so_far }
       last = so_far.last else return Reading { ..so_far, text: form, last: index }
       if after_family is some(separator)
-          and halves[last].role is :family
-          and halves[index].role is not :family {
+          and parts[last].role is :family
+          and parts[index].role is not :family {
         return Reading { ..so_far, text: "{so_far.text}{separator.text}{form}", last: index }
       }
 
-      is_joined = last + 1 == index and has_hyphen(halves, last)
+      is_joined = last + 1 == index and has_hyphen(parts, last)
       Reading {
         text: "{so_far.text}{if is_joined { joiner.text } else { " " }}{form}",
         last: index,
@@ -407,28 +341,28 @@ fn readings(
 }
 
 test "a hyphen is between its own halves or else is said to be left out, and takes just its room" (
-  halves: Halves,
-  drawn_moves: List<u8>,
+  drawn: TwoOrMore,
+  moves: List<u8>,
   is_family_first: Bool,
   separator: Separator,
   joiner: Joiner,
   room: u8,
 ) {
   after_family = if is_family_first and each(false, true) { some(separator) } else { none }
-  moves = drawn_moves.first_items(3).map(each => Size(each % (halves.size - 1)))
-  customer = split_at_hyphens(halves, moves)
-  split_on_other_side = split_at_hyphens(
-    halves.map(half => Half { ..half, is_split_before_hyphen: not half.is_split_before_hyphen }),
-    moves,
-  )
+  parts = with_plain_gaps(drawn)
+  var customer = name_of(parts)
+  var split_on_other_side = name_of(parts.map(part => DrawnPart {
+    ..part,
+    is_split_before_hyphen: not part.is_split_before_hyphen,
+  }))
 
-  var order = List.filled_by(halves.size, index => Size(index))
-  for at in moves { order.swap(at, at + 1) }
-  if is_family_first { order.sort_by(index => halves[index].role is not :family) }
+  var order = move_parts(edit customer, moves)
+  _ = move_parts(edit split_on_other_side, moves)
+  if is_family_first { order.sort_by(index => parts[index].role is not :family) }
   var branch = tables()
   branch.apply(:set_entry(spelling.general, "-", joiner.text))
-  allowed = readings(halves, order, joiner, after_family)
-  (longest, shortest) = (allowed[0].text, least_card(halves, order, joiner, after_family))
+  allowed = readings(parts, order, joiner, after_family)
+  (longest, shortest) = (allowed[0].text, least_card(parts, order, joiner, after_family))
 
   // The lengths that matter most are those at which something only just fits.
   target = allowed[room % allowed.size].text.size
@@ -610,24 +544,13 @@ test "capitals are told just if they change a letter" {
   expect derive(named("WEIß"), capitals, tables()).differences.is_empty()
 }
 
-table Spacing | text: Str {
-  space       | " "
-  two_spaces  | "  "
-  hyphen      | "-"
-  nothing     | ""
-}
-
-data Entered { role: Role, is_essential: Bool, pick: Pick, before: Spacing }
-
-type Entries = List<Entered> where 1 <= it.size <= 5
-
 // The last of what a line quotes, or nothing if it says that something is left out.
 fn last_quoted(line: Str) -> Str {
   if line.contains("left out") { return "" }
   line.split_text("“").last()?.cut_text("”").0 else panic("it quotes nothing")
 }
 
-// How the entries from `first` on are said to be written, and how many of them that covers, since
+// How the parts from `first` on are said to be written, and how many of them that covers, since
 // hyphenated halves may be told of as one word.
 fn word_as_told(first: Size, lines: [Text]) -> (Str, Size) {
   for count in 1..=Sample.all.size - first {
@@ -640,7 +563,7 @@ fn word_as_told(first: Size, lines: [Text]) -> (Str, Size) {
 }
 
 // What a customer would expect a version to be, from their full name and what they're told alone.
-fn as_told(entries: [Entered], order: [Size], lines: [Text]) -> Text {
+fn as_told(parts: [DrawnPart], order: [Size], lines: [Text]) -> Text {
   var text = "", last: Size? = none, at = 0
   while at < order.size {
     index = order[at]
@@ -649,11 +572,11 @@ fn as_told(entries: [Entered], order: [Size], lines: [Text]) -> Text {
     if word.is_empty() { continue }
     if last is some(previous) {
       follows = previous + 1 == index
-      ends_family = entries[previous].role is :family and entries[index].role is not :family
+      ends_family = parts[previous].role is :family and parts[index].role is not :family
       if ends_family and lines.first_where(each => each.contains("is followed by")) is some(line) {
         text.add(last_quoted(line))
       } else {
-        text.add(if follows { gap_as_told(entries[index].before, previous, lines) } else { " " })
+        text.add(if follows { gap_as_told(parts[previous].after, previous, lines) } else { " " })
       }
     }
 
@@ -676,41 +599,14 @@ fn gap_as_told(entered: Spacing, after: Size, lines: [Text]) -> Str {
   if is_told { " " } else { entered.text }
 }
 
-// The name, and the position in the full name of each of its parts.
-fn entered_and_moved(entries: Entries, drawn_moves: [u8]) -> (Name, List<Size>) {
-  var full = ""
-  for index, entry in entries {
-    full.add("{if index > 0 { entry.before.text } else { "" }}{Sample.all[index].text}")
-  }
-
-  var customer = named(full), moved = List.filled_by(entries.size, index => Size(index))
-  for index, entry in entries {
-    if entries.get(index + 1)?.before is some(:hyphen | :nothing) {
-      split_after(edit customer, Sample.all[index].text)
-    }
-
-    customer.set_role(index, entry.role)
-    customer.set_essential(index, entry.is_essential)
-    for format in formats_of_each_kind() {
-      customer.choose(index, format.title, choice_for(entry.pick))
-    }
-  }
-
-  for drawn in drawn_moves.first_items(min(2, entries.size - 1)) {
-    at = drawn % (entries.size - 1)
-    customer.swap_with_next(at)
-    moved.swap(at, at + 1)
-  }
-
-  (customer, moved)
-}
-
 test "a version can be worked out from the full name and the differences alone" (
-  entries: Entries,
-  drawn_moves: List<u8>,
+  drawn: DrawnParts,
+  moves: List<u8>,
   room: u8,
 ) {
-  (customer, moved) = entered_and_moved(entries, drawn_moves)
+  parts = with_distinct_words(drawn)
+  var customer = name_of(parts)
+  moved = move_parts(edit customer, moves)
   for standard in formats_of_each_kind() {
     format = Format { ..standard, max_length: 60 - room % 50 }
     version = derive(customer, format, tables()) catch e {
@@ -722,18 +618,11 @@ test "a version can be worked out from the full name and the differences alone" 
     var order = moved.sorted()
     if lines.has("The parts are in a different order from the full name.") { order = copy moved }
     if lines.has("The family name is put first.") {
-      order.sort_by(index => entries[index].role is not :family)
+      order.sort_by(index => parts[index].role is not :family)
     }
 
-    expect as_told(entries, order, lines) == version.text
+    expect as_told(parts, order, lines) == version.text
   }
-}
-
-table choice_for(pick: Pick) -> Choice? {
-  :no_choice                    => none
-  :initial                      => some(:initial)
-  :left_out                     => some(:left_out)
-  :typed or :typed_with_hyphens => some(:written("Bo"))
 }
 
 test "two words stay apart, even if they run together elsewhere in the name" {
@@ -828,19 +717,19 @@ test "beside a title, the name that gets its room first is kept whole" {
 
 // What a card can't do without: whatever is essential or chosen, and a name if there's one left.
 fn least_card(
-  halves: [Half],
+  parts: [DrawnPart],
   order: [Size],
   joiner: Joiner,
   after_family: Separator? = none,
 ) -> Text {
   wanted = order
-    .filter(at => halves[at].pick is not :left_out)
-    .sorted_by(at => tiers.find_where(tier => tier.has(halves[at].role)) else panic("no tier"))
-  sure = wanted.filter(at => halves[at].is_essential or halves[at].pick is not :no_choice)
-  var needed = copy halves
+    .filter(at => parts[at].pick is not :left_out)
+    .sorted_by(at => tiers.find_where(tier => tier.has(parts[at].role)) else panic("no tier"))
+  sure = wanted.filter(at => parts[at].is_essential or parts[at].pick is not :no_choice)
+  var needed = copy parts
   if wanted.first() is some(first)
-      and sure.all(at => halves[at].role is :other)
-      and (sure.is_empty() or halves[first].role is not :other) {
+      and sure.all(at => parts[at].role is :other)
+      and (sure.is_empty() or parts[first].role is not :other) {
     needed[first].is_essential = true
   }
 
@@ -848,20 +737,18 @@ fn least_card(
   all[all.size - 1].text
 }
 
-fn unmoved(count: Size) -> List<Size> { List.filled_by(count, index => Size(index)) }
-
 test "a card waits just if it has no room for a name beside what's essential or chosen" (
-  drawn: Halves,
+  drawn: TwoOrMore,
   titles: u8,
 ) {
-  // About half of the parts are titles.
-  var halves = copy drawn[..]
-  for index in 0..halves.size {
-    if ((titles >> index) & 1) == 1 { halves[index].role = :other }
+  // About part of the parts are titles.
+  var parts = with_plain_gaps(drawn)
+  for index in 0..parts.size {
+    if ((titles >> index) & 1) == 1 { parts[index].role = :other }
   }
 
-  customer = split_at_hyphens(halves, [])
-  least = least_card(halves, unmoved(halves.size), :hyphen).size
+  customer = name_of(parts)
+  least = least_card(parts, unmoved(parts.size), :hyphen).size
   if least > 0 {
     expect text_for(customer, Format { ..card(), max_length: least }).size == least
   }
@@ -1184,11 +1071,13 @@ test "a move that leaves the written letters in order is told as other spacing" 
 }
 
 test "each line about order is there just if it's true of the parts that are written" (
-  entries: Entries,
-  drawn_moves: List<u8>,
+  drawn: DrawnParts,
+  moves: List<u8>,
   room: u8,
 ) {
-  (customer, moved) = entered_and_moved(entries, drawn_moves)
+  parts = with_distinct_words(drawn)
+  var customer = name_of(parts)
+  moved = move_parts(edit customer, moves)
   for standard in formats_of_each_kind() {
     format = Format { ..standard, max_length: 60 - room % 50 }
     lines = derive(customer, format, tables()).differences catch e {
@@ -1199,7 +1088,7 @@ test "each line about order is there just if it's true of the parts that are wri
     as_moved = moved.filter(
       at => not lines.any(line => line.starts_with("“{Sample.all[at].text}” is left out"))
     )
-    written = as_moved.sorted_by(at => format.is_family_first and entries[at].role is not :family)
+    written = as_moved.sorted_by(at => format.is_family_first and parts[at].role is not :family)
     expect lines.has(reordered) == (not written.is_sorted() and not as_moved.is_sorted())
     expect lines.has(put_first) == (not written.is_sorted() and written != as_moved)
   }
