@@ -40,6 +40,8 @@ pub data DrawnPart {
 
 pub type DrawnParts = List<DrawnPart> where 1 <= it.size <= 5
 
+pub type TwoOrMore = List<DrawnPart> where 2 <= it.size <= 5
+
 pub fn has_hyphen(parts: [DrawnPart], index: Size) -> Bool {
   parts[index].after is :hyphen and index + 1 < parts.size
 }

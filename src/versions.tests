@@ -1,6 +1,7 @@
+import ./card_model { Joiner, least_card, readings, tiers, with_plain_gaps }
 import ./drawn_names {
-  DrawnPart, DrawnParts, Pick, Sample, Spacing, choice_for, has_hyphen, move_parts, name_of,
-  unmoved, with_distinct_words,
+  DrawnPart, DrawnParts, Pick, Sample, Spacing, TwoOrMore, choice_for, has_hyphen, move_parts,
+  name_of, unmoved, with_distinct_words,
 }
 import ./name { Choice }
 import ./samples {
@@ -64,8 +65,6 @@ test "the customer can keep a part whole that would have been shortened" {
   customer.choose(1, "Card", :whole)
   expect text_for(customer, card()) == "FERNANDA GARCIA LOPEZ"
 }
-
-const tiers: List<List<Role>> = [[:family], [:given, :unstated], [:parental], [:middle], [:other]]
 
 test "parts get their room by role, and among equals in their order" {
   (first, second) = (each(Role.all), each(Role.all))
@@ -274,70 +273,6 @@ test "a half that's joined to some other part leaves no loose hyphen" {
 test "a hyphen with a space beside it is left as it's written" {
   full = each("Smith- Roy", "Smith -Roy", "Smith - Roy")
   expect text_for(named(full), statement()) == full
-}
-
-type TwoOrMore = List<DrawnPart> where 2 <= it.size <= 5
-
-// The first is a card's own hyphen. The others are a table's entry, for a card that has none.
-table Joiner | text: Str {
-  hyphen     | "-"
-  space      | " "
-  nothing    | ""
-  letters    | "XYZ"
-}
-
-// The model knows only single spaces and hyphens, so this gives each part one or the other.
-fn with_plain_gaps(parts: [DrawnPart]) -> List<DrawnPart> {
-  parts.map(part => DrawnPart {
-    ..part,
-    after: if part.after is :space | :two_spaces { :space } else { :hyphen },
-  })
-}
-
-// What a part may be on a card, from the longest to the shortest.
-fn forms_of(part: DrawnPart) -> List<Str> {
-  whole = part.sample.on_card
-  match part.pick {
-    :no_choice if part.is_essential => [whole]
-    :no_choice if part.role is :other => [whole, ""]
-    :no_choice => [whole, whole[..1], ""]
-    :initial => [whole[..1]]
-    :left_out => [""]
-    :typed | :typed_with_hyphens => ["BO"]
-  }
-}
-
-data Reading { text: Text, last: Size?, lost_hyphens: Int }
-
-// Every card that the rules allow, at any length. The first shortens least, and the last most.
-fn readings(
-  parts: [DrawnPart],
-  order: [Size],
-  joiner: Joiner,
-  after_family: Separator?,
-) -> List<Reading> {
-  hyphens = order.count(index => has_hyphen(parts, index))
-  var all: List<Reading> = [Reading { text: "", last: none, lost_hyphens: hyphens }]
-  for index in order {
-    all = all.flat_map(so_far => forms_of(parts[index]).map(form => {
-      if form.is_empty() { return so_far }
-      last = so_far.last else return Reading { ..so_far, text: form, last: index }
-      if after_family is some(separator)
-          and parts[last].role is :family
-          and parts[index].role is not :family {
-        return Reading { ..so_far, text: "{so_far.text}{separator.text}{form}", last: index }
-      }
-
-      is_joined = last + 1 == index and has_hyphen(parts, last)
-      Reading {
-        text: "{so_far.text}{if is_joined { joiner.text } else { " " }}{form}",
-        last: index,
-        lost_hyphens: so_far.lost_hyphens - if is_joined { 1 } else { 0 },
-      }
-    }))
-  }
-
-  all
 }
 
 test "a hyphen is between its own halves or else is said to be left out, and takes just its room" (
@@ -713,28 +648,6 @@ test "beside a title, the name that gets its room first is kept whole" {
   expect text_for(doctor, older_system()) fails Obstacle.too_long(2)
   doctor.choose(0, "Older system", :left_out)
   expect text_for(doctor, older_system()) == "VENKATANARASIMHAN"
-}
-
-// What a card can't do without: whatever is essential or chosen, and a name if there's one left.
-fn least_card(
-  parts: [DrawnPart],
-  order: [Size],
-  joiner: Joiner,
-  after_family: Separator? = none,
-) -> Text {
-  wanted = order
-    .filter(at => parts[at].pick is not :left_out)
-    .sorted_by(at => tiers.find_where(tier => tier.has(parts[at].role)) else panic("no tier"))
-  sure = wanted.filter(at => parts[at].is_essential or parts[at].pick is not :no_choice)
-  var needed = copy parts
-  if wanted.first() is some(first)
-      and sure.all(at => parts[at].role is :other)
-      and (sure.is_empty() or parts[first].role is not :other) {
-    needed[first].is_essential = true
-  }
-
-  all = readings(needed, order, joiner, after_family)
-  all[all.size - 1].text
 }
 
 test "a card waits just if it has no room for a name beside what's essential or chosen" (
