@@ -1,7 +1,7 @@
 // What the tests of several modules start from.
 import ./form { Form, Original, Record, Setup }
 import ./formats { Format, Separator }
-import ./name { Name, PartDetails }
+import ./name { Name, PartDetails, Role }
 import ./spelling { Tables }
 import ./versions
 
@@ -45,6 +45,40 @@ pub fn split_after(edit name: Name, first: Str) {
   name.split(index, first.char_count())
 }
 
+// Each part's role, and whether it's essential.
+pub fn described(full: Str, parts: [(Role, Bool)]) -> Name {
+  var customer = named(full)
+  for index, (role, is_essential) in parts {
+    customer.set_role(index, role)
+    customer.set_essential(index, is_essential)
+  }
+
+  customer
+}
+
+pub fn with_roles(full: Str, roles: [Role]) -> Name {
+  described(full, roles.map(role => (role, true)))
+}
+
+// Only García is essential.
+pub fn maria() -> Name {
+  described("María Fernanda García López", [
+    (:given, false),
+    (:middle, false),
+    (:family, true),
+    (:family, false),
+  ])
+}
+
+// A given name, and then two family names that are split after `first_half`.
+pub fn double_name(full: Str, first_half: Str) -> Name {
+  var customer = named(full)
+  customer.set_role(0, :given)
+  customer.set_role(1, :family)
+  split_after(edit customer, first_half)
+  customer
+}
+
 // A drawn change to a name's parts.
 pub type PartEdit = join(u8) | split(u8, u8) | swap(u8)
 
@@ -70,6 +104,8 @@ pub fn without_positions(customer: Name) -> List<PartDetails> {
 
   parts
 }
+
+pub fn text_for(name: Name, format: Format) -> Text { versions.derive(name, format, tables()).text }
 
 // The name in each kind of format. It's none for a version that waits for a choice.
 pub fn texts_for(customer: Name, branch: Tables) -> List<Text?> {
