@@ -95,6 +95,12 @@ pub fn App.close_topmost(edit self) {
   if @questions.pop() is none { @dialog = none }
 }
 
+// What's said about a key lasts until the next one.
+pub fn App.clear_notices(edit self) {
+  @notice.clear()
+  @was_too_small = false
+}
+
 // Leaves nothing of the last customer.
 pub fn App.start_again(edit self) { self = App { setup: @setup, form_number: @form_number + 1 } }
 

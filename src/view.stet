@@ -13,7 +13,7 @@ import ./versions { Obstacle }
 import ./name { Choice, Details, Part, Role, choice_text, shortening }
 import ./visible
 
-part view_documents, view_name, view_records, view_review, view_tables
+part view_discard, view_documents, view_name, view_records, view_review, view_tables
 
 const muted = Style { dim: true }
 const strong = Style { bold: true }
@@ -22,25 +22,33 @@ const caution = Style { color: :yellow, bold: true }
 
 pub fn show(edit app: App, folder: Path) {
   ui.intercept_keys(event => {
-    app.notice.clear()
-    app.was_too_small = false
-
-    // Ctrl-C asks first if it would lose a form. At that question it's let through, and quits.
-    asks = event is :key(:char('c'), :ctrl)
-      and app.has_unsaved_work()
-      and app.questions.last() != :to_quit
-    if asks { app.questions.push(:to_quit) }
-    asks
+    app.clear_notices()
+    event is :key(:char('c'), :ctrl) and ask_before_interrupting(edit app)
   })
 
   page_bar(app.page)
+  correction_banner(app)
+  current_page(edit app, folder)
+  if app.dialog is none and app.questions.is_empty() { footer(app) }
+
+  page_keys(edit app, folder)
+  leaving_keys(edit app)
+  current_dialog(edit app, folder)
+
+  // A dialog keeps its focus and cursor only while it's drawn, so this goes over it.
+  if app.questions.last() is some(discard) { discard_dialog(edit app, folder, discard) }
+}
+
+fn correction_banner(app: App) {
   if app.page.is_of_form and app.form.corrects is some(original) {
     ui.label(
       "This is a correction, which Ctrl-N abandons, of {original.record.name.full}",
       style: caution,
     )
   }
+}
 
+fn current_page(edit app: App, folder: Path) {
   page_key = "{app.page.name} {app.form_number}"
   ui.column(height: :fill, () => ui.component(page_key, () => match app.page {
     :full_name => name_page(edit app, folder)
@@ -50,34 +58,21 @@ pub fn show(edit app: App, folder: Path) {
     :tables => tables_page(edit app, folder)
     :records => records_page(edit app, folder)
   }))
+}
 
-  if app.dialog is none and app.questions.is_empty() { footer(app) }
-
-  page_keys(edit app, folder)
-  if ui.is_pressed(:char('n'), mods: :ctrl, help: if app.is_form_new() { "" } else { "new form" }) {
-    if app.has_unsaved_work() { app.questions.push(:to_start_again) } else { app.start_again() }
+fn current_dialog(edit app: App, folder: Path) {
+  open = app.dialog else return
+  match open {
+    :document(document, is_new) => document_dialog(edit app, document, is_new)
+    :choices(format, part) => choices_dialog(edit app, format, part)
+    :written_form(format, part, typed) => written_form_dialog(edit app, format, part, typed)
+    :new_table(title) => new_table_dialog(edit app, folder, title)
+    :entry(letters, spelling, is_new) => entry_dialog(edit app, folder, letters, spelling, is_new)
+    :remove_entry(letters, spelling) => remove_entry_dialog(edit app, folder, letters, spelling)
+    :record(id, saved, standing) => record_dialog(edit app, folder, id, saved, standing)
+    :split(after) => split_dialog(edit app, after)
+    :own_spelling(typed) => own_spelling_dialog(edit app, typed)
   }
-
-  if ui.is_pressed(:char('q'), mods: :ctrl, help: "quit") {
-    if app.has_unsaved_work() { app.questions.push(:to_quit) } else { ui.quit() }
-  }
-
-  if app.dialog is some(dialog) {
-    match dialog {
-      :document(document, is_new) => document_dialog(edit app, document, is_new)
-      :choices(format, part) => choices_dialog(edit app, format, part)
-      :written_form(format, part, typed) => written_form_dialog(edit app, format, part, typed)
-      :new_table(title) => new_table_dialog(edit app, folder, title)
-      :entry(letters, spelling, is_new) => entry_dialog(edit app, folder, letters, spelling, is_new)
-      :remove_entry(letters, spelling) => remove_entry_dialog(edit app, folder, letters, spelling)
-      :record(id, saved, standing) => record_dialog(edit app, folder, id, saved, standing)
-      :split(after) => split_dialog(edit app, after)
-      :own_spelling(typed) => own_spelling_dialog(edit app, typed)
-    }
-  }
-
-  // A dialog keeps its focus and cursor only while it's drawn, so this goes over it.
-  if app.questions.last() is some(discard) { discard_dialog(edit app, folder, discard) }
 }
 
 fn footer(app: App) {
@@ -123,30 +118,6 @@ fn dialog(edit app: App, title: Str, children: fn(edit App)) {
     children(edit app)
     if ui.is_pressed(:escape, help: "close") { app.close_topmost() }
     footer(app)
-  })
-}
-
-table question(discard: Discard) -> Str {
-  :to_quit        => "Discard it and quit?"
-  :to_start_again => "Discard it and start a new one?"
-  :to_correct(_)  => "Discard it and start a correction?"
-}
-
-fn discard_dialog(edit state: App, folder: Path, discard: Discard) {
-  dialog(edit state, "This form hasn't been saved", (edit app) => {
-    ui.text(question(discard))
-    if ui.is_pressed(:char('y'), help: "discard") {
-      if discard is :to_correct(id) {
-        app.correct(folder, id, may_discard: true)
-      } else {
-        app.start_again()
-      }
-
-      ui.focus(full_name_title)
-      if discard is :to_quit { ui.quit() }
-    }
-
-    if ui.is_pressed(:char('n'), help: "keep") { app.close_topmost() }
   })
 }
 
