@@ -1,7 +1,9 @@
-// A Session runs the view with no terminal.
 import system { FakeDisk }
 import ./branch { save_history }
 import ./changes
+import ./desk {
+  Desk, after_typing, all_accepted, correct_first, printed, saved_records, screen_after,
+}
 import ./form { Form, Record }
 import ./keyboard {
   backspace, ctrl_a, ctrl_c, ctrl_n, ctrl_q, ctrl_u, ctrl_y, delete, down, end, escape, f1, f2, f6,
@@ -11,27 +13,6 @@ import ./name { PartDetails, Seam }
 import ./samples { setup }
 
 with Fs, Disk, FileInfo, FileControl = FakeDisk.new()
-
-type Desk { app: App, session: ui.Session }
-
-fn Desk.new() -> Desk {
-  Desk { app: App { setup: setup() }, session: ui.Session.new((80, 24)) }
-}
-
-// Types the keys, and returns the text on the screen.
-fn Desk.press(edit self, keys: Str) -> Text {
-  @session.send_keys(keys, uses_alt: false)
-  edit app = @app
-  @session.render((edit provider) => with ui.View = edit provider { show(edit app, "data") }).text()
-}
-
-fn after_typing(keys: Str) -> App {
-  var desk = Desk.new()
-  _ = desk.press(keys)
-  desk.app
-}
-
-fn screen_after(keys: Str) -> Text { Desk.new().press(keys) }
 
 test "the full name is kept exactly as it's typed" {
   typed = each(" de la  Cruz ", "Rene\u{301}e", "Renée", "王秀英", "علی\u{200c}رضا", "k.d. lang")
@@ -187,11 +168,6 @@ test "a name that's pasted is kept exactly too" {
   expect after_typing("{paste(pasted)}\r\r").form.name.full == pasted
 }
 
-// The text of the screen with no frames or spaces, since a long line is wrapped.
-fn printed(text: Str) -> Text {
-  Text.from_chars(text.char_list().filter(char => not char.is_space() and char != '│'))
-}
-
 test "whatever is pressed, all that's saved was on the screen when it was accepted" (
   choices: List<u8>,
 ) {
@@ -237,12 +213,6 @@ test "correcting a given name leaves the same word essential as a family name" {
   expect desk.app.form.name.full == "Mohammed Abdelrahman Mohamed"
   expect desk.app.form.name.parts[2].is_essential
   expect desk.app.form.version_row(setup().formats[2], setup().tables) is :blocked(_, :too_long(7))
-}
-
-const all_accepted = "4aaaaa"
-
-fn saved_records() -> List<Record> {
-  storage.record_ids("data").map(id => storage.read_record("data", id).record)
 }
 
 test "a record that reached the disk isn't replaced by the next customer's" {
@@ -445,8 +415,6 @@ test "an arrow to a record that can't be read says so, and stays" {
   expect screen.contains("Replaced. The current record can't be read.")
   expect screen.contains("Record first+1 can't be read") and screen.contains("Card: ANA GARCIA")
 }
-
-const correct_first = "{f6}\rc"
 
 test "c starts a correction on the Name page, and the form's pages say so" {
   save_history("first", ["Ana García"])
