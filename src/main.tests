@@ -31,6 +31,37 @@ fn start() -> HostProcess {
 
 fn review(app: HostProcess, full: Str) { press(app, "{full}\r\r4aaaaa", "5 of 5 accepted") }
 
+fn save_ana(app: HostProcess) {
+  review(app, "Ana García")
+  press(app, "s", "Saved as")
+}
+
+// Opens the selected record on the Records page, and retypes its full name in a correction.
+fn start_correction(app: HostProcess, full: Str) {
+  press(app, "\rc", "This is a correction")
+  press(app, "{ctrl_u}{full}\r\r4", "For the customer to review")
+}
+
+fn review_correction(app: HostProcess, full: Str) {
+  press(app, f6, "Saved records")
+  start_correction(app, full)
+  press(app, "aaaaaa", "6 of 6 accepted")
+}
+
+fn correct(app: HostProcess, full: Str) {
+  review_correction(app, full)
+  press(app, "s", "Saved as")
+}
+
+// The name in each row of the Records page, once the query is typed.
+fn listed(app: HostProcess, query: Str) -> List<Text> {
+  press(app, f1, "Preferred greeting")
+  press(app, "{f6}{query}", "Saved records")
+  press(app, "", "│ {query}")
+  rows = screen(app).lines()[5..22].map(line => line.trim_prefix("│ ").cut_text("  ").0.trim())
+  rows.filter(row => not row.is_empty()).map(row => Text(row))
+}
+
 // Each record's file, in the order of its history.
 fn files() -> List<(Text, List<u8>)> {
   var found = List<(Text, List<u8>)>()
@@ -51,6 +82,170 @@ fn records() -> List<Saved> {
 
 fn saved_names() -> List<Text> { records().map(saved => saved.record.name.full).sorted() }
 
+// Writes the formats that come with the program, and then Mainframe with these settings added.
+fn add_mainframe(settings: Str) {
+  standard = formats.standard_json.utf8_lossy().trim().trim_suffix("]")
+  mainframe = `{"title":"Mainframe","max_length":40,"characters":"ABCDEFGHIJKLMNOPQRSTUVWXYZ ,/-.",`
+    + `"is_in_capitals":true,"is_family_first":true`
+  write_file("data/formats.json", "{standard},{mainframe}{settings}}]")
+}
+
+// Starting and stopping
+
+test "it says so if there's no terminal" with scenarios {
+  with_branch(() => {
+    result = run_command("")
+    expect result.exit_code == 1 and result.stderr.contains("can't use the terminal")
+  })
+}
+
+test "the screen is put back after SIGTERM" with scenarios {
+  with_branch(() => {
+    app = start()
+    app.signal(:term)
+    expect app.wait_for_exit(1s) == 143 and app.terminal_output().contains("{escape}[?1049l")
+  })
+}
+
+test "a second Ctrl-C ends it, and isn't a success" with scenarios {
+  with_branch(() => {
+    app = start()
+    press(app, "Ana{ctrl_c}", "Discard it and quit?")
+    app.type_text(ctrl_c)
+    expect app.wait_for_exit(1s) == 130
+  })
+}
+
+test "Ctrl-C asks before it quits, even at another question" with scenarios {
+  with_branch(() => {
+    (keys, question, beneath) = each(
+      (ctrl_n, "Discard it and start a new one?", "new form"),
+      ("{f6}\rc", "Discard it and start a correction?", "Card: ANA GARCIA"),
+    )
+    app = start()
+    save_ana(app)
+    press(app, "Ana Roy{keys}", question)
+    press(app, ctrl_c, "Discard it and quit?")
+    if each(false, true) {
+      app.type_text(ctrl_c)
+      expect app.wait_for_exit(1s) == 130
+    } else {
+      press(app, "n", question)
+      press(app, "n", beneath)
+      press(app, escape, "new form")
+      press(app, f1, "│ Ana Roy ")
+    }
+  })
+}
+
+// The branch's formats and tables
+
+test "the branch's own formats are used" with scenarios {
+  with_branch(() => {
+    write_file("data/formats.json", `[{"title":"Badge","max_length":4}]`)
+    press(start(), "Sukarno\r\r", "Too long by 3 characters")
+  })
+}
+
+test "a damaged file is reported and left alone" with scenarios {
+  with_branch(() => {
+    file = each("formats.json", "spelling.json")
+    write_file("data/{file}", "shopping list")
+    result = run_command("")
+    expect result.exit_code == 1 and result.stderr.contains("{file} can't be used")
+    expect read_file("data/{file}") == "shopping list"
+  })
+}
+
+test "a repeated format or entry is reported by name" with scenarios {
+  with_branch(() => {
+    (file, contents, problem) = each(
+      (
+        "formats.json",
+        `[{"title":"A","max_length":5},{"title":"A","max_length":6}]`,
+        "two formats are called “A”",
+      ),
+      (
+        "spelling.json",
+        `{"Mine":{"Ñ":"ny","ñ":"n"}}`,
+        "“ñ” in the Mine table is blank or repeated",
+      ),
+    )
+    write_file("data/{file}", contents)
+    result = run_command("")
+    expect result.exit_code == 1 and result.stderr.contains(problem)
+  })
+}
+
+test "an after_family that can't be used is reported and left alone" with scenarios {
+  with_branch(() => {
+    (title, setting, problem) = each(
+      (`"Mainframe"`, `"after_family":";"`, "after_family"),
+      (`"Letter"`, `"after_family":", "`, "after_family needs is_family_first"),
+      (`"Older system"`, `"after_family":", "`, "characters must include the mark"),
+    )
+    add_mainframe("")
+    usable = read_file("data/formats.json") else panic("there are no formats")
+    written = usable.replace(title, "{title},{setting}")
+    write_file("data/formats.json", written)
+    result = run_command("")
+    expect result.exit_code == 1 and result.stderr.contains("formats.json can't be used")
+    expect result.stderr.contains(problem)
+    expect read_file("data/formats.json") == written
+  })
+}
+
+test "a null after_family gets the message that any other wrong value gets" with scenarios {
+  with_branch(() => {
+    (title, value) = (`"Older system"`, each(`";"`, "null", "0", "true", "[]", "\{}"))
+    written = formats.standard_json.utf8_lossy().replace(title, title + `,"after_family":` + value)
+    write_file("data/formats.json", written)
+    result = run_command("")
+    expect result.exit_code == 1
+    expect result.stderr.trim()
+      == `intake: formats.json can't be used: "[3].after_family": must be ", ", "," or /`
+    expect read_file("data/formats.json") == written
+  })
+}
+
+test "a table's entry is removed only after y, and then stays removed" with scenarios {
+  with_branch(() => {
+    german = "{f5}l"
+    app = start()
+    before = read_file("data/spelling.json")
+    press(app, german + delete, "Remove the entry for “ä” from the German table?")
+    expect screen(app).contains("Written instead: ae")
+    press(app, each("n", escape), "next table")
+    expect read_file("data/spelling.json") == before
+
+    press(app, "{delete}y", "Removed the entry for “ä”.")
+    again = start()
+    press(again, german, "╭ German")
+    for shown in [screen(app), screen(again)] {
+      expect not shown.contains("│ ä") and shown.contains("│ ö") and shown.contains("│ ü")
+    }
+  })
+}
+
+test "two terminals can edit a table at once, and the next start has both edits" with scenarios {
+  with_branch(() => {
+    (first, second) = (start(), start())
+    press(first, "{f5}añ\rny", "An entry")
+    press(second, "{f5}aš\rsh", "An entry")
+
+    // A terminal that's paused for seconds rightly makes the other say that the tables are busy.
+    sim.set_max_delay(200ms)
+    simulate(only: [], () => {
+      for app in [first, second] { app.type_text("\r") }
+      for app in [first, second] { press(app, "", "next table") }
+    })
+
+    press(start(), "Peña Miloš\r\r", "PENYA MILOSH")
+  })
+}
+
+// Saving
+
 test "a record is saved with its note, and the form is cleared" with scenarios {
   with_branch(() => {
     app = start()
@@ -61,6 +256,35 @@ test "a record is saved with its note, and the form is cleared" with scenarios {
     expect records()[0].record.accepted_differences.has("Card: “Zoe\u{308}” is spelled “ZOE”.")
     app.type_text(ctrl_q)
     expect app.wait_for_exit(1s) == 0
+  })
+}
+
+test "the saved note tells what follows the family name" with scenarios {
+  with_branch(() => {
+    add_mainframe(`,"after_family":", "`)
+    app = start()
+    press(
+      app,
+      "María Fernanda García López\r\rge{down}me{down}f{down}f",
+      "GARCIA LOPEZ, MARIA FERNANDA",
+    )
+    press(app, "4aaaaaas", "Saved as")
+    record = records()[0].record
+    expect record.versions[3..].map(version => version.text)
+      == ["GARCIA LOPEZ MARIA", "GARCIA LOPEZ, MARIA FERNANDA"]
+    expect record.accepted_differences.filter(line => line.contains("followed"))
+      == ["Mainframe: The family name is followed by “, ”."]
+  })
+}
+
+test "a name that's split at its hyphen is saved, and opens again" with scenarios {
+  with_branch(() => {
+    app = start()
+    press(app, "Jean-François Côté\r\rx{right.repeat(4)}\r>4aaaaas", "Saved as")
+    expect saved_names() == ["Jean-François Côté"]
+    expect records()[0].record.accepted_differences
+      .has("Card: The hyphen after “Jean” is left out.")
+    press(app, "{f6}\r", "Card: FRANCOIS JEAN COTE")
   })
 }
 
@@ -119,109 +343,7 @@ test "whatever fails during a save, there's one whole record or none" with scena
   })
 }
 
-test "the branch's own formats are used" with scenarios {
-  with_branch(() => {
-    write_file("data/formats.json", `[{"title":"Badge","max_length":4}]`)
-    press(start(), "Sukarno\r\r", "Too long by 3 characters")
-  })
-}
-
-test "a damaged file is reported and left alone" with scenarios {
-  with_branch(() => {
-    file = each("formats.json", "spelling.json")
-    write_file("data/{file}", "shopping list")
-    result = run_command("")
-    expect result.exit_code == 1 and result.stderr.contains("{file} can't be used")
-    expect read_file("data/{file}") == "shopping list"
-  })
-}
-
-test "a repeated format or entry is reported by name" with scenarios {
-  with_branch(() => {
-    (file, contents, problem) = each(
-      (
-        "formats.json",
-        `[{"title":"A","max_length":5},{"title":"A","max_length":6}]`,
-        "two formats are called “A”",
-      ),
-      (
-        "spelling.json",
-        `{"Mine":{"Ñ":"ny","ñ":"n"}}`,
-        "“ñ” in the Mine table is blank or repeated",
-      ),
-    )
-    write_file("data/{file}", contents)
-    result = run_command("")
-    expect result.exit_code == 1 and result.stderr.contains(problem)
-  })
-}
-
-// Writes the formats that come with the program, and then Mainframe with these settings added.
-fn add_mainframe(settings: Str) {
-  standard = formats.standard_json.utf8_lossy().trim().trim_suffix("]")
-  mainframe = `{"title":"Mainframe","max_length":40,"characters":"ABCDEFGHIJKLMNOPQRSTUVWXYZ ,/-.",`
-    + `"is_in_capitals":true,"is_family_first":true`
-  write_file("data/formats.json", "{standard},{mainframe}{settings}}]")
-}
-
-test "an after_family that can't be used is reported and left alone" with scenarios {
-  with_branch(() => {
-    (title, setting, problem) = each(
-      (`"Mainframe"`, `"after_family":";"`, "after_family"),
-      (`"Letter"`, `"after_family":", "`, "after_family needs is_family_first"),
-      (`"Older system"`, `"after_family":", "`, "characters must include the mark"),
-    )
-    add_mainframe("")
-    usable = read_file("data/formats.json") else panic("there are no formats")
-    written = usable.replace(title, "{title},{setting}")
-    write_file("data/formats.json", written)
-    result = run_command("")
-    expect result.exit_code == 1 and result.stderr.contains("formats.json can't be used")
-    expect result.stderr.contains(problem)
-    expect read_file("data/formats.json") == written
-  })
-}
-
-test "a second Ctrl-C ends it, and isn't a success" with scenarios {
-  with_branch(() => {
-    app = start()
-    press(app, "Ana{ctrl_c}", "Discard it and quit?")
-    app.type_text(ctrl_c)
-    expect app.wait_for_exit(1s) == 130
-  })
-}
-
-test "the screen is put back after SIGTERM" with scenarios {
-  with_branch(() => {
-    app = start()
-    app.signal(:term)
-    expect app.wait_for_exit(1s) == 143 and app.terminal_output().contains("{escape}[?1049l")
-  })
-}
-
-test "it says so if there's no terminal" with scenarios {
-  with_branch(() => {
-    result = run_command("")
-    expect result.exit_code == 1 and result.stderr.contains("can't use the terminal")
-  })
-}
-
-test "two terminals can edit a table at once, and the next start has both edits" with scenarios {
-  with_branch(() => {
-    (first, second) = (start(), start())
-    press(first, "{f5}añ\rny", "An entry")
-    press(second, "{f5}aš\rsh", "An entry")
-
-    // A terminal that's paused for seconds rightly makes the other say that the tables are busy.
-    sim.set_max_delay(200ms)
-    simulate(only: [], () => {
-      for app in [first, second] { app.type_text("\r") }
-      for app in [first, second] { press(app, "", "next table") }
-    })
-
-    press(start(), "Peña Miloš\r\r", "PENYA MILOSH")
-  })
-}
+// Searching
 
 test "a record is found by any version of its name, and shows its note" with scenarios {
   with_branch(() => {
@@ -247,93 +369,23 @@ test "a record is found by the name on a document, or by an own spelling" with s
   })
 }
 
-// It was saved before parts had `cuts`.
-const older_record: [u8] = embed "../test/samples/record_without_cuts.json"
-
-test "an older record opens with the versions that were accepted then" with scenarios {
+test "a history is searched and read, even after the program is started again" with scenarios {
   with_branch(() => {
-    write_file("data/records/older.json", older_record)
-    app = start()
-    press(app, f6, "Ana García-López")
-    press(app, "\r", "Card: ANA GARCIA -LOPEZ")
-    expect read_file("data/records/older.json") == older_record.utf8()
-  })
-}
-
-// It was saved when an invisible mark could be a part, and the form could cut III to I.
-const record_with_blank_part: [u8] = embed "../test/samples/record_with_blank_part.json"
-
-test "an older record keeps its blank part and its suffix's initial" with scenarios {
-  with_branch(() => {
-    write_file("data/records/older.json", record_with_blank_part)
-    app = start()
-    press(app, f6, "Wood III")
-    press(app, "\r", "Older system: WOOD CHRISTOPHER I ")
-    expect screen(app).contains("4. III: title or suffix")
-    expect read_file("data/records/older.json") == record_with_blank_part.utf8()
-  })
-}
-
-test "a name that's split at its hyphen is saved, and opens again" with scenarios {
-  with_branch(() => {
-    app = start()
-    press(app, "Jean-François Côté\r\rx{right.repeat(4)}\r>4aaaaas", "Saved as")
-    expect saved_names() == ["Jean-François Côté"]
-    expect records()[0].record.accepted_differences
-      .has("Card: The hyphen after “Jean” is left out.")
-    press(app, "{f6}\r", "Card: FRANCOIS JEAN COTE")
-  })
-}
-
-test "a table's entry is removed only after y, and then stays removed" with scenarios {
-  with_branch(() => {
-    german = "{f5}l"
-    app = start()
-    before = read_file("data/spelling.json")
-    press(app, german + delete, "Remove the entry for “ä” from the German table?")
-    expect screen(app).contains("Written instead: ae")
-    press(app, each("n", escape), "next table")
-    expect read_file("data/spelling.json") == before
-
-    press(app, "{delete}y", "Removed the entry for “ä”.")
-    again = start()
-    press(again, german, "╭ German")
-    for shown in [screen(app), screen(again)] {
-      expect not shown.contains("│ ä") and shown.contains("│ ö") and shown.contains("│ ü")
+    first = start()
+    save_ana(first)
+    for full in ["Ana Paz", "Ana Roy"] { correct(first, full) }
+    for app in [first, start()] {
+      expect listed(app, "garcia paz").is_empty()
+      expect listed(app, "ana") == ["Ana Roy"]
+      expect listed(app, "garcia") == ["Ana Roy, formerly Ana García"]
+      press(app, "\r{left}{left}", "Card: “García” is spelled “GARCIA”.")
+      press(app, "", "Replaced. The current full name is Ana Roy")
+      press(app, "c", "can't be corrected")
     }
   })
 }
 
-// Opens the selected record on the Records page, and retypes its full name in a correction.
-fn start_correction(app: HostProcess, full: Str) {
-  press(app, "\rc", "This is a correction")
-  press(app, "{ctrl_u}{full}\r\r4", "For the customer to review")
-}
-
-fn review_correction(app: HostProcess, full: Str) {
-  press(app, f6, "Saved records")
-  start_correction(app, full)
-  press(app, "aaaaaa", "6 of 6 accepted")
-}
-
-fn save_ana(app: HostProcess) {
-  review(app, "Ana García")
-  press(app, "s", "Saved as")
-}
-
-fn correct(app: HostProcess, full: Str) {
-  review_correction(app, full)
-  press(app, "s", "Saved as")
-}
-
-// The name in each row of the Records page, once the query is typed.
-fn listed(app: HostProcess, query: Str) -> List<Text> {
-  press(app, f1, "Preferred greeting")
-  press(app, "{f6}{query}", "Saved records")
-  press(app, "", "│ {query}")
-  rows = screen(app).lines()[5..22].map(line => line.trim_prefix("│ ").cut_text("  ").0.trim())
-  rows.filter(row => not row.is_empty()).map(row => Text(row))
-}
+// Corrections
 
 test "a correction is reviewed and saved, and the first record's file stays as it was"
     with scenarios {
@@ -354,19 +406,24 @@ test "a correction is reviewed and saved, and the first record's file stays as i
   })
 }
 
-test "a history is searched and read, even after the program is started again" with scenarios {
+test "a record gets a new after_family only by a correction" with scenarios {
   with_branch(() => {
-    first = start()
-    save_ana(first)
-    for full in ["Ana Paz", "Ana Roy"] { correct(first, full) }
-    for app in [first, start()] {
-      expect listed(app, "garcia paz").is_empty()
-      expect listed(app, "ana") == ["Ana Roy"]
-      expect listed(app, "garcia") == ["Ana Roy, formerly Ana García"]
-      press(app, "\r{left}{left}", "Card: “García” is spelled “GARCIA”.")
-      press(app, "", "Replaced. The current full name is Ana Roy")
-      press(app, "c", "can't be corrected")
-    }
+    add_mainframe("")
+    press(start(), "Ana Roy\r\rg{down}f4aaaaaas", "Saved as")
+    first = files()[0]
+
+    add_mainframe(`,"after_family":", "`)
+    app = start()
+    press(app, "{f6}\r", "Mainframe: ROY ANA")
+    press(app, "c\r\r4", "5 of 7 accepted")
+    waiting = screen(app).lines().filter(line => line.contains("  to review"))
+    expect waiting.size == 2 and waiting[0].contains("Mainframe") and waiting[1].contains("Changes")
+    press(app, "{down.repeat(5)}a", "Mainframe: “ROY ANA” → “ROY, ANA”")
+    press(app, "as", "Saved as")
+    expect files().size == 2 and files()[0] == first
+    expect listed(app, "roy, ana") == ["Ana Roy"]
+    press(app, "\r", "Mainframe: ROY, ANA")
+    press(app, "c\r\r4s", "Nothing has changed.")
   })
 }
 
@@ -459,35 +516,40 @@ test "damage makes no record current again, and hides none" with scenarios {
   })
 }
 
+// Older records
+
+// It was saved before parts had `cuts`.
+const older_record: [u8] = embed "../test/samples/record_without_cuts.json"
+
+// It was saved when an invisible mark could be a part, and the form could cut III to I.
+const record_with_blank_part: [u8] = embed "../test/samples/record_with_blank_part.json"
+
 // It was saved before the places of splits inside a word were kept.
 const record_without_seams: [u8] = embed "../test/samples/record_without_seams.json"
 
-// The texts of the versions of the one correction that has been saved.
-fn corrected_versions() -> List<Text> {
-  text = read_file("data/records/older+1.json") else panic("there's no correction")
-  json.decode_saved<Saved>(text).record.versions.map(version => version.text)
-}
+// It was saved when splits were numbered from 1, and not by their places.
+const record_with_counted_splits: [u8] = embed "../test/samples/record_with_counted_splits.json"
 
-test "a split word keeps its spacing and its spellings, even in an older record" with scenarios {
+test "an older record opens with the versions that were accepted then" with scenarios {
   with_branch(() => {
+    write_file("data/records/older.json", older_record)
     app = start()
-    if each(false, true) {
-      write_file("data/records/older.json", record_without_seams)
-    } else {
-      press(app, "王秀英 Amy\r\rx\roWang\r{down}oXiuying\r4aaaaas", "Saved as")
-      (path, contents) = files()[0]
-      main_host().edit_disk(disk => { _ = disk.files.swap_remove(path) })
-      write_file("data/records/older.json", contents)
-    }
-
-    correct(app, "王秀英 Aimee")
-    expect corrected_versions()
-      == ["王秀英 Aimee", "Wang Xiuying Aimee", "WANG XIUYING AIMEE", "WANG XIUYING AIMEE"]
+    press(app, f6, "Ana García-López")
+    press(app, "\r", "Card: ANA GARCIA -LOPEZ")
+    expect read_file("data/records/older.json") == older_record.utf8()
   })
 }
 
-// It was saved when splits were numbered from 1, and not by their places.
-const record_with_counted_splits: [u8] = embed "../test/samples/record_with_counted_splits.json"
+test "an older record keeps its blank part and its suffix's initial" with scenarios {
+  with_branch(() => {
+    write_file("data/records/older.json", record_with_blank_part)
+    app = start()
+    press(app, f6, "Wood III")
+    press(app, "\r", "Older system: WOOD CHRISTOPHER I ")
+    expect screen(app).contains("4. III: title or suffix")
+    expect read_file("data/records/older.json") == record_with_blank_part.utf8()
+  })
+}
 
 test "an older record that reads as it would today has nothing to correct" with scenarios {
   with_branch(() => {
@@ -514,76 +576,26 @@ test "correcting an older record shows what today's rules change in it" with sce
   })
 }
 
-test "the saved note tells what follows the family name" with scenarios {
-  with_branch(() => {
-    add_mainframe(`,"after_family":", "`)
-    app = start()
-    press(
-      app,
-      "María Fernanda García López\r\rge{down}me{down}f{down}f",
-      "GARCIA LOPEZ, MARIA FERNANDA",
-    )
-    press(app, "4aaaaaas", "Saved as")
-    record = records()[0].record
-    expect record.versions[3..].map(version => version.text)
-      == ["GARCIA LOPEZ MARIA", "GARCIA LOPEZ, MARIA FERNANDA"]
-    expect record.accepted_differences.filter(line => line.contains("followed"))
-      == ["Mainframe: The family name is followed by “, ”."]
-  })
+// The texts of the versions of the one correction that has been saved.
+fn corrected_versions() -> List<Text> {
+  text = read_file("data/records/older+1.json") else panic("there's no correction")
+  json.decode_saved<Saved>(text).record.versions.map(version => version.text)
 }
 
-test "a record gets a new after_family only by a correction" with scenarios {
+test "a split word keeps its spacing and its spellings, even in an older record" with scenarios {
   with_branch(() => {
-    add_mainframe("")
-    press(start(), "Ana Roy\r\rg{down}f4aaaaaas", "Saved as")
-    first = files()[0]
-
-    add_mainframe(`,"after_family":", "`)
     app = start()
-    press(app, "{f6}\r", "Mainframe: ROY ANA")
-    press(app, "c\r\r4", "5 of 7 accepted")
-    waiting = screen(app).lines().filter(line => line.contains("  to review"))
-    expect waiting.size == 2 and waiting[0].contains("Mainframe") and waiting[1].contains("Changes")
-    press(app, "{down.repeat(5)}a", "Mainframe: “ROY ANA” → “ROY, ANA”")
-    press(app, "as", "Saved as")
-    expect files().size == 2 and files()[0] == first
-    expect listed(app, "roy, ana") == ["Ana Roy"]
-    press(app, "\r", "Mainframe: ROY, ANA")
-    press(app, "c\r\r4s", "Nothing has changed.")
-  })
-}
-
-test "Ctrl-C asks before it quits, even at another question" with scenarios {
-  with_branch(() => {
-    (keys, question, beneath) = each(
-      (ctrl_n, "Discard it and start a new one?", "new form"),
-      ("{f6}\rc", "Discard it and start a correction?", "Card: ANA GARCIA"),
-    )
-    app = start()
-    save_ana(app)
-    press(app, "Ana Roy{keys}", question)
-    press(app, ctrl_c, "Discard it and quit?")
     if each(false, true) {
-      app.type_text(ctrl_c)
-      expect app.wait_for_exit(1s) == 130
+      write_file("data/records/older.json", record_without_seams)
     } else {
-      press(app, "n", question)
-      press(app, "n", beneath)
-      press(app, escape, "new form")
-      press(app, f1, "│ Ana Roy ")
+      press(app, "王秀英 Amy\r\rx\roWang\r{down}oXiuying\r4aaaaas", "Saved as")
+      (path, contents) = files()[0]
+      main_host().edit_disk(disk => { _ = disk.files.swap_remove(path) })
+      write_file("data/records/older.json", contents)
     }
-  })
-}
 
-test "a null after_family gets the message that any other wrong value gets" with scenarios {
-  with_branch(() => {
-    (title, value) = (`"Older system"`, each(`";"`, "null", "0", "true", "[]", "\{}"))
-    written = formats.standard_json.utf8_lossy().replace(title, title + `,"after_family":` + value)
-    write_file("data/formats.json", written)
-    result = run_command("")
-    expect result.exit_code == 1
-    expect result.stderr.trim()
-      == `intake: formats.json can't be used: "[3].after_family": must be ", ", "," or /`
-    expect read_file("data/formats.json") == written
+    correct(app, "王秀英 Aimee")
+    expect corrected_versions()
+      == ["王秀英 Aimee", "Wang Xiuying Aimee", "WANG XIUYING AIMEE", "WANG XIUYING AIMEE"]
   })
 }
