@@ -147,6 +147,16 @@ test "the branch's own formats are used" with scenarios {
   })
 }
 
+test "formats are read only at the start" with scenarios {
+  with_branch(() => {
+    earlier = start()
+    standard = formats.standard_json.utf8_lossy()
+    write_file("data/formats.json", standard.replace(`"max_length": 21`, `"max_length": 5`))
+    press(earlier, "Ana Roy\r\r", "Card             ANA ROY")
+    press(start(), "Ana Roy\r\r", "Card             Too long by 2 characters")
+  })
+}
+
 test "a damaged file is reported and left alone" with scenarios {
   with_branch(() => {
     file = each("formats.json", "spelling.json")
@@ -366,6 +376,15 @@ test "a record is found by the name on a document, or by an own spelling" with s
     press(app, "Ana\r\r4aaaaas", "Saved as")
     press(app, "Zoë\r\roZoey\r3aPassport\rGrace\r4aaaaaas{f6}", "Saved records")
     press(app, "{each("grace", "zoey")}\r", "Passport: Grace")
+  })
+}
+
+test "a record isn't found by its greeting" with scenarios {
+  with_branch(() => {
+    app = start()
+    press(app, "Ana Roy\rAnnie\r4aaaaas", "Saved as")
+    expect listed(app, "annie").is_empty()
+    expect listed(app, "roy") == ["Ana Roy"]
   })
 }
 

@@ -43,6 +43,15 @@ test "a part with no spelling waits for the customer's own, even if it isn't ess
   expect text_for(wang, card()) == "WONG GRACE" and text_for(wang, letter()) == "王 Grace"
 }
 
+test "respelling may drop a letter of an essential part, and waits for no choice" {
+  var igor = named("Игорь Ильин")
+  igor.language = "Russian"
+  expect all_formats().map(format => text_for(igor, format))
+    == ["Игорь Ильин", "Igor Ilin", "IGOR ILIN", "IGOR ILIN"]
+  expect derive(igor, statement(), tables()).differences
+    == ["“Игорь” is spelled “Igor”.", "“Ильин” is spelled “Ilin”."]
+}
+
 test "a table can't spell a part away" {
   erasing = Tables.decode(`{"General":{"王":""}}`)
   expect derive(named("王 Grace"), card(), erasing) fails Obstacle.no_spelling("王")

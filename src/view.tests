@@ -1,7 +1,7 @@
 import system { FakeDisk }
 import ./desk { Desk, after_typing, all_accepted, saved_records, screen_after }
 import ./keyboard {
-  backspace, ctrl_a, ctrl_c, ctrl_n, ctrl_u, delete, down, end, escape, f2, left, paste, right,
+  backspace, ctrl_a, ctrl_c, ctrl_n, ctrl_u, delete, down, end, escape, f2, f5, left, paste, right,
 }
 import ./name { PartDetails, Seam }
 import ./samples { setup }
@@ -18,6 +18,18 @@ test "the full name is kept exactly as it's typed" {
 test "a name that's pasted is kept exactly too" {
   pasted = each("Ana\tRuiz ", "\u{200f}علی\u{200c}رضا", "Rene\u{301}e\u{a0}Roy")
   expect after_typing("{paste(pasted)}\r\r").form.name.full == pasted
+}
+
+test "a pasted line break is a space, or nothing at the end, and isn't taken for Enter" {
+  _ = storage.open("data")
+  var desk = Desk.new()
+  line_break = each("\n", "\r", "\r\n")
+  _ = desk.press(paste("Ana{line_break}Roy{line_break}"))
+  expect desk.app.page is :full_name
+  expect desk.press("\r\r{all_accepted}s").contains("Saved as")
+  record = saved_records()[0]
+  expect record.name.full == "Ana Roy" and record.name.greeting.is_empty()
+  expect record.versions[0].differences.is_empty()
 }
 
 test "an invisible mark that's pasted beside a space blocks no version, and is saved" {
@@ -119,6 +131,15 @@ test "an edit to a table is saved, and the versions that it changes are reviewed
   expect desk.press("4").contains("2 of 5 accepted") and desk.press("").contains("PENYA")
   expect desk.press("5{end}\r{backspace}h\r4").contains("PENHA")
   expect desk.press("5{end}{delete}y4").contains("5 of 5 accepted")
+}
+
+test "an entry needs letters" {
+  _ = storage.open("data")
+  before = copy Fs.files
+  screen = screen_after("{f5}a \rx\r")
+  expect screen.contains("An entry in the General table")
+  expect screen.contains("Say which letters the entry is for.")
+  expect Fs.files == before
 }
 
 test "a table is made and removed, and a customer who had it gets the general one" {

@@ -48,6 +48,14 @@ test "c asks before it discards a form" {
   expect desk.app.typed_name == "Ana Garcías" and desk.app.form.name.greeting.is_empty()
 }
 
+test "Ctrl-N does nothing until a dialog is closed" {
+  var desk = Desk.new()
+  before = desk.press("Ana Roy\r\r3aPassport")
+  expect desk.press(ctrl_n) == before
+  _ = desk.press(escape)
+  expect desk.press(ctrl_n).contains("Discard it and start a new one?")
+}
+
 test "whatever is pressed, a form goes only by the answer to a question that says what follows" (
   choices: List<u8>,
 ) {

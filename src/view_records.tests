@@ -1,8 +1,9 @@
 import system { FakeDisk }
 import ./branch { save_history }
 import ./changes
-import ./desk { Desk, correct_first, printed, saved_records, screen_after }
+import ./desk { Desk, all_accepted, correct_first, printed, saved_records, screen_after }
 import ./keyboard { ctrl_u, down, f6, left, page_down, paste, right, up }
+import ./samples { setup }
 
 with Fs, Disk, FileInfo, FileControl = FakeDisk.new()
 
@@ -96,6 +97,20 @@ test "a correction with no edit has nothing to save, however odd its name" {
   expect desk.press("s").contains("Nothing has changed.")
   expect desk.press("{down.repeat(6)}as").contains("Nothing has changed.")
   expect Fs.files == before
+}
+
+test "a correction takes two like words in the full name's order, and shows what that changes" {
+  _ = storage.open("data")
+  var desk = Desk.new()
+  _ = desk.press("Ali Hassan Ali\r\r>>4{down.repeat(3)}c{down}{down}l\r{all_accepted}s")
+  card = saved_records()[0].versions[2]
+  expect card.text == "HASSAN ALI" and not card.differences.any(line => line.contains("order"))
+
+  _ = desk.press("{correct_first}\r\r4")
+  expect desk.app.form.rows(setup())[5] == :ready(:changes([
+    "Card: still “HASSAN ALI”, with the changes below",
+    "Card, now: The parts are in a different order from the full name.",
+  ]))
 }
 
 test "whatever is pressed in a correction, each change was on the screen when it was accepted" (

@@ -104,6 +104,15 @@ test "a screen that's too small accepts nothing and says so, until it's enlarged
   expect desk.press("aaaaaas").contains("Saved as")
 }
 
+test "rows that were accepted can be saved after the screen has shrunk" {
+  _ = storage.open("data")
+  var desk = Desk.new()
+  _ = desk.press("Ana Roy\r\r{all_accepted}")
+  desk.session.resize((40, 6))
+  _ = desk.press("s")
+  expect saved_records().map(record => record.name.full) == ["Ana Roy"]
+}
+
 test "a document isn't accepted on 12 rows, which have no room for its differences" {
   var desk = Desk.new()
   desk.session.resize((each(80, 40), 12))
