@@ -4,8 +4,18 @@ import ./formats { Format }
 import ./name { Name, Part }
 import ./spelling { Tables }
 
-// A word's range includes the punctuation after it.
-pub data Word { start: Size, end: Size, key: Text, is_lone_letter: Bool = false }
+// A word's range includes the punctuation after it. `letter` is none unless it's just one letter.
+pub data Word { start: Size, end: Size, key: Text, letter: SingleLetter? = none }
+
+// Any word of one letter may be an initial. Two kinds are likelier to be something else.
+pub data SingleLetter {
+  // Punctuation makes it a piece of a longer word, as in Min-A or O' Brien. So it isn't taken from
+  // that word for another part's initial.
+  is_tied: Bool,
+  // It's a syllable that's built of several signs, as 민 is. So it's a shortening of a part that
+  // begins with it.
+  is_compound: Bool,
+}
 
 // One way to spell every part of the name, with a key for each part.
 pub data Way { source: Source, keys: List<Text> }
@@ -40,17 +50,22 @@ pub fn words_of(shown: Str) -> List<Word> {
   }
 
   for edit word in words {
-    text = shown[word.start..word.end]
-    before = unicode.split_suffix_where(shown[..word.start], is_tie).1
-    word.key = key_of(text)
-    word.is_lone_letter =
-      word.key.char_count() == 1 and before.is_empty() and not text.chars.any(is_tie)
+    word.key = key_of(shown[word.start..word.end])
+    word.letter = single_letter(word, shown)
   }
 
   words
 }
 
-// Punctuation that makes a letter a piece of a longer word, as in Min-A or O' Brien.
+fn single_letter(word: Word, shown: Str) -> SingleLetter? {
+  if word.key.char_count() != 1 { return none }
+  ties_before = unicode.split_suffix_where(shown[..word.start], is_tie).1
+  SingleLetter {
+    is_tied: not ties_before.is_empty() or shown[word.start..word.end].chars.any(is_tie),
+    is_compound: not word.key.is_ascii() and unicode.nfd(word.key) != word.key,
+  }
+}
+
 fn is_tie(char: Char) -> Bool {
   unicode.is_punctuation_or_symbol(char) and char is not '.' | ',' | '/' | '<'
 }
@@ -143,7 +158,7 @@ fn Search.run(parts: [Part], ways: [Way], words: [Word], is_set_aside: [Bool]) -
 }
 
 fn is_initial(word: Word, ways: [Way], part: Size) -> Bool {
-  ways.any(way => way.keys[part].starts_with(word.key)) and word.key.char_count() == 1
+  word.letter is not none and ways.any(way => way.keys[part].starts_with(word.key))
 }
 
 // A letter may have been read on with its neighbor, as Chris T is for Christopher. This sets one
@@ -153,7 +168,7 @@ fn Search.set_aside_initials(edit self, ways: [Way], words: [Word]) -> Bool {
   for found in @matches {
     if found.word_end == found.word + 1 { continue }
     for word in found.word..found.word_end {
-      if words[word].is_lone_letter { letters.push(word) }
+      if words[word].letter is some(letter) and not letter.is_tied { letters.push(word) }
     }
   }
 
@@ -241,10 +256,8 @@ fn Search.shortened(
   part: Size,
   word: Size,
 ) -> Match? {
+  if words[word].letter is some(letter) and not letter.is_compound { return none }
   var theirs = copy words[word].key, word_end = word + 1
-
-  // One letter is an initial, unless it's a syllable that's built of several signs, as 민 is.
-  if theirs.char_count() == 1 and unicode.nfd(theirs) == theirs { return none }
   is_inner = own_words.any(inner => inner.key == theirs)
   way = try ways.first_where(each => is_inner or each.keys[part].starts_with(theirs))
   while @can_read_on(word_end) and way.keys[part].contains(theirs + words[word_end].key) {
