@@ -26,9 +26,11 @@ pub type Likeness = same(Source) | shortened | similar | initial
 // Parts from `part` up to `part_end` are shown as the words from `word` up to `word_end`.
 pub data Match { part: Size, part_end: Size, word: Size, word_end: Size, likeness: Likeness }
 
+// A table respells only the letters that a format lacks, so this one stands for a document in plain
+// Latin letters. A document has no limit on its length.
 const latin = Format {
   title: "Latin",
-  max_length: 1,
+  max_length: Int.max_value(),
   characters: "ABCDEFGHIJKLMNOPQRSTUVWXYZabcdefghijklmnopqrstuvwxyz ",
 }
 
