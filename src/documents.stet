@@ -146,7 +146,7 @@ fn explain_match(found: Match, part: Str, words: Str, is_in_capitals: Bool) -> L
 
 // Takes off the punctuation at the end, unless that's all there is.
 fn split_ending(text: Str) -> (Str, Str) {
-  (before, ending) = unicode.split_suffix_where(text, matching.is_separator)
+  (before, ending) = unicode.split_suffix_where(text, matching.is_word_break)
   if before.is_empty() { (text, "") } else { (before, ending) }
 }
 
@@ -154,13 +154,20 @@ fn split_ending(text: Str) -> (Str, Str) {
 fn small_change(ours: Str, theirs: Str, is_in_capitals: Bool) -> Text? {
   (bare_ours, bare_theirs) = (matching.without_accents(ours), matching.without_accents(theirs))
   var kinds = List<Str>()
-  if not unicode.equals_no_case(letters(ours), letters(theirs)) { kinds.push("accents") }
-  if not is_in_capitals and letters(bare_ours) != letters(bare_theirs) { kinds.push("capitals") }
+  if not unicode.equals_no_case(letters_and_accents(ours), letters_and_accents(theirs)) {
+    kinds.push("accents")
+  }
+
+  if not is_in_capitals and letters_and_accents(bare_ours) != letters_and_accents(bare_theirs) {
+    kinds.push("capitals")
+  }
+
   if not unicode.equals_no_case(bare_ours, bare_theirs) { kinds.push("spacing or punctuation") }
   if kinds.is_empty() { return none }
   "is “{theirs}”, with different {kinds.join(", and different ")}"
 }
 
-fn letters(text: Str) -> Text {
+// The text with no spaces or punctuation, and each accent apart from its letter.
+fn letters_and_accents(text: Str) -> Text {
   Text.from_chars(unicode.nfd(text).char_list().filter(matching.is_spelling))
 }

@@ -34,14 +34,14 @@ const latin = Format {
   characters: "ABCDEFGHIJKLMNOPQRSTUVWXYZabcdefghijklmnopqrstuvwxyz ",
 }
 
-// Passports write < for a space, and tickets write /.
-pub fn is_separator(char: Char) -> Bool { char is ',' | '.' | '/' | '<' | '-' | '‐' | '–' | '·' }
+// Punctuation that ends a word on a document. Passports write < for a space, and tickets write /.
+pub fn is_word_break(char: Char) -> Bool { char is ',' | '.' | '/' | '<' | '-' | '‐' | '–' | '·' }
 
 pub fn words_of(shown: Str) -> List<Word> {
   var words = List<Word>(), previous = ' '
   for (at, char) in unicode.char_indices(shown) {
     if not char.is_space() {
-      if previous.is_space() or (is_separator(previous) and not is_separator(char)) {
+      if previous.is_space() or (is_word_break(previous) and not is_word_break(char)) {
         words.push(Word { start: at, end: at, key: "" })
       }
 

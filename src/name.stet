@@ -190,7 +190,7 @@ pub fn Name.is_written_order(self, parts: [Part]) -> Bool {
     == (parts.flat_map(part => part.text.char_list().filter(char => not char.is_space()))
       == @with_only(parts).char_list().filter(char => not char.is_space()))
 
-  parts.flat_map(part => letters(part.text)) == letters(@with_only(parts))
+  parts.flat_map(part => without_spaces(part.text)) == without_spaces(@with_only(parts))
 }
 
 // The full name, with spaces in place of whatever isn't in these parts.
@@ -216,8 +216,8 @@ fn Name.with_only(self, parts: [Part]) -> Text {
 // name's own words.
 pub fn Name.written_parts(self) -> List<Part> {
   if @is_written_order(@parts) { return @parts }
-  all = letters_of_name(@full)
-  var left = @parts.map(part => (letters(part.text), part)), ordered = List<Part>(), at = 0
+  all = visible_letters(@full)
+  var left = @parts.map(part => (without_spaces(part.text), part)), ordered = List<Part>(), at = 0
 
   // The longest is tried first, since John would also match the start of Johnson.
   left.sort_by(((its, _)) => -its.size)
@@ -240,7 +240,7 @@ pub fn Name.ranges_of(self, parts: [Part]) -> List<(Size, Size)> {
   var ranges = List<(Size, Size)>(), at = 0
   for part in parts {
     start = all[at].0
-    at += letters(part.text).size
+    at += without_spaces(part.text).size
     (last, char) = all[at - 1]
     ranges.push((start, last + char.utf8_size()))
   }
@@ -248,10 +248,10 @@ pub fn Name.ranges_of(self, parts: [Part]) -> List<(Size, Size)> {
   ranges
 }
 
-fn letters(text: Str) -> List<Char> { text.char_list().filter(char => not char.is_space()) }
+fn without_spaces(text: Str) -> List<Char> { text.char_list().filter(char => not char.is_space()) }
 
 // The letters that a full name gives to its parts.
-fn letters_of_name(full: Str) -> List<Char> {
+fn visible_letters(full: Str) -> List<Char> {
   visible.words(full).flat_map(word => word.char_list())
 }
 
@@ -271,11 +271,11 @@ pub fn Name.has_other_spacing(self, parts: [Part]) -> Bool {
     written.add(part.text)
   }
 
-  @is_written_order(parts) and pieces(written) != pieces(@with_only(parts))
+  @is_written_order(parts) and between_gaps(written) != between_gaps(@with_only(parts))
 }
 
 // What lies between the text's spaces and hyphens.
-fn pieces(text: Str) -> List<Str> {
+fn between_gaps(text: Str) -> List<Str> {
   unicode.split_where(text, is_hyphen_or_space).filter(piece => not piece.is_empty())
 }
 

@@ -121,7 +121,7 @@ fn expect_letters_of(name: Name, full: Str) {
   seen =
     unicode.words(full).filter(word => not word.chars.all(unicode.is_default_ignorable)).join("")
   expect sorted_letters(name.texts().join("")) == sorted_letters(seen)
-  expect name.written_parts().flat_map(part => letters(part.text)) == letters(seen)
+  expect name.written_parts().flat_map(part => without_spaces(part.text)) == without_spaces(seen)
 }
 
 test "the parts have just the full name's letters, whatever is done to them" (rounds: List<Round>) {

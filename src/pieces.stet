@@ -48,7 +48,7 @@ pub fn after_retyping(name: Name, full: Str) -> List<Piece> {
     }
   }
 
-  if letters(before) == letters(after) { place_respaced(edit pieces, after, is_in_order) }
+  if concatenated(before) == concatenated(after) { place_respaced(edit pieces, after, is_in_order) }
   pieces
 }
 
@@ -65,7 +65,7 @@ fn pieces_of(name: Name) -> List<Piece> {
 
 fn Piece.is_all_of(self, word: PlacedWord) -> Bool { @start == word.start and @text == word.text }
 
-fn letters(words: [PlacedWord]) -> Text { words.map(word => word.text).join("") }
+fn concatenated(words: [PlacedWord]) -> Text { words.map(word => word.text).join("") }
 
 // A half is a word of its own if a space was put where it was split.
 fn place_respaced(edit pieces: List<Piece>, words: [PlacedWord], is_in_order: Bool) {

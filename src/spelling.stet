@@ -97,7 +97,7 @@ pub fn Tables.spell_hyphen(self, hyphen: Str, language: Str, format: Format) -> 
 spec fn Tables.after_passes(self, text: Str, language: Str, format: Format) -> Text {
   own = @after_table(tidy(text).char_list(), language, format)
   chars = @after_table(@after_table(own, general, format), general, format)
-  Text.from_chars(chars.flat_map(char => without_accents(char, format)))
+  Text.from_chars(chars.flat_map(char => nearest_allowed(char, format)))
 }
 
 spec fn Tables.after_table(self, chars: [Char], title: Str, format: Format) -> [Char] {
@@ -115,7 +115,7 @@ fn Tables.convert(self, text: Str, language: Str, format: Format) -> Text {
     chars = respell(respell(chars, entries, format), entries, format)
   }
 
-  Text.from_chars(chars.flat_map(char => without_accents(char, format)))
+  Text.from_chars(chars.flat_map(char => nearest_allowed(char, format)))
 }
 
 // The text as it would be written if the format had every character.
@@ -234,8 +234,9 @@ fn longest_entry(ahead: [Char], entries: Table, format: Format) -> (Size, Text)?
 // Only the accents of alphabets such as Latin. In Indic scripts a mark may be a whole vowel.
 pub fn is_accent(char: Char) -> Bool { char is '\u{300}'..='\u{36f}' }
 
-// Also drops marks that can't be seen, if the format doesn't have them.
-fn without_accents(char: Char, format: Format) -> List<Char> {
+// The last resort for a character that the format lacks, which is to drop its accents, or all of it
+// if it can't be seen.
+fn nearest_allowed(char: Char, format: Format) -> List<Char> {
   // A letter that the format has is kept. Any other loses just its accents, or is left in place.
   claim if format.allows(cased(char, format)) {
     result == [cased(char, format)]
