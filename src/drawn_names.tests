@@ -1,4 +1,5 @@
 // Names that are built from drawn parts, for the tests of versions.
+import ./lists { positions }
 import ./name { Choice, Name, Role }
 import ./samples { formats_of_each_kind, named }
 
@@ -83,11 +84,9 @@ fn choice_at(parts: [DrawnPart], index: Size) -> Choice? {
   some(:written("{before}Bo{if has_hyphen(parts, index) { " -" } else { "" }}"))
 }
 
-pub fn unmoved(count: Size) -> List<Size> { List.filled_by(count, index => Size(index)) }
-
 // Swaps a few parts with the next. Returns the position that each part had before.
 pub fn move_parts(edit customer: Name, moves: [u8]) -> List<Size> {
-  var order = unmoved(customer.parts.size)
+  var order = positions(customer.parts)
   if order.size < 2 { return order }
   for drawn in moves.first_items(3) {
     at = drawn % (order.size - 1)

@@ -1,4 +1,5 @@
 // Says how one list became another.
+import ./lists { positions }
 
 // Each side is a position, or none for an item that's added or removed.
 pub data Edit { from: Size?, to: Size? }
@@ -66,5 +67,3 @@ fn match_up<T: Equal>(before: [T], after: [T], is_alike: fn(T, T) -> Bool) -> Li
 
   matches
 }
-
-fn positions<T>(items: [T]) -> List<Size> { List.filled_by(items.size, at => Size(at)) }

@@ -1,6 +1,7 @@
 // Fits the words of a name into a field of limited length.
 import unicode
 import ./formats { Length, Separator }
+import ./lists { positions }
 
 // An empty word is a part that's left out.
 pub type Word = List<Char>
@@ -233,9 +234,7 @@ fn fixed_words(slots: [Slot]) -> List<Word> {
 }
 
 // The slots' positions. Among equals, the earlier comes first.
-fn by_rank(slots: [Slot]) -> List<Size> {
-  List.filled_by(slots.size, index => Size(index)).sorted_by(index => slots[index].rank)
-}
+fn by_rank(slots: [Slot]) -> List<Size> { positions(slots).sorted_by(index => slots[index].rank) }
 
 // Writes each word after its gap.
 pub fn join(words: [Word], gaps: [Word]) -> List<Char> {

@@ -1,3 +1,4 @@
+import ./lists { positions }
 import ./samples { accept_all, correction_of, finished, named, setup, split_after }
 
 fn accepted_form() -> Form {
@@ -11,11 +12,9 @@ fn accepted_form() -> Form {
 }
 
 // The rows are the name, the passport, the letter, the statement, the card and the older system.
-fn waiting(customer: Form, branch: Setup) -> List<Int> {
+fn waiting(customer: Form, branch: Setup) -> List<Size> {
   rows = customer.rows(branch)
-  List
-    .filled_by(rows.size, index => Int(index))
-    .filter(index => not customer.is_accepted(rows[index]))
+  positions(rows).filter(index => not customer.is_accepted(rows[index]))
 }
 
 test "the note has every difference that was accepted" {

@@ -2,6 +2,7 @@
 //
 // This only proposes places. The edits in name.stet make the parts, so a wrong place can't give a
 // name a letter or take a space from it.
+import ./lists { positions }
 import ./name { Details, Name, PartDetails }
 import ./visible { PlacedWord }
 
@@ -25,8 +26,6 @@ pub fn part_in_row(pieces: [Piece], row: [Size?]) -> Size? {
   its = positions(pieces).filter(at => pieces[at].part == part)
   if row.first_items(its.size) == its.map(at => some(at)) { part } else { none }
 }
-
-fn positions<T>(items: [T]) -> List<Size> { List.filled_by(items.size, at => Size(at)) }
 
 // The name's pieces in the order of its parts, with their places in another full name.
 pub fn after_retyping(name: Name, full: Str) -> List<Piece> {

@@ -11,6 +11,7 @@ import ./faithful {
 }
 import ./fitting { Link, Slot, Word, is_form_of, size_of }
 import ./formats { Format, Separator }
+import ./lists { positions }
 import ./name {
   Cut, Name, Part, Role, are_side_by_side, halves_are_side_by_side, joined, only_spacing,
   run_together, spacing_too,
@@ -363,7 +364,7 @@ fn keep_one_whole(edit slots: List<Slot>, parts: [Part]) {
         or every i, slot in slots { parts[i].role is :other or slot.whole.size == 0 })
   }
 
-  wanted = List.filled_by(slots.size, at => Size(at)).filter(at => not slots[at].whole.is_empty())
+  wanted = positions(slots).filter(at => not slots[at].whole.is_empty())
   surest = wanted.min_by(at => (parts[at].role is :other, not slots[at].is_fixed, slots[at].rank))
     else return
   slots[surest].is_fixed = true

@@ -1,5 +1,5 @@
 import ./card_model { least_card, tiers, with_plain_gaps }
-import ./drawn_names { DrawnPart, TwoOrMore, name_of, unmoved }
+import ./drawn_names { DrawnPart, TwoOrMore, name_of }
 import ./name { Choice }
 import ./samples {
   all_formats, card, described, letter, maria, named, older_system, split_after, statement, tables,
@@ -163,7 +163,7 @@ test "a card has the customer's parts in order, and nothing else" (
   customer = name_of(parts)
   format = Format { ..card(), max_length: Int(room) % 40 + 1 }
   text = text_for(customer, format) catch _ {
-    least = least_card(parts, unmoved(parts.size), :hyphen)
+    least = least_card(parts, positions(parts), :hyphen)
     expect least.is_empty() or least.size > format.max_length
     return
   }
@@ -226,7 +226,7 @@ test "a card waits just if it has no room for a name beside what's essential or 
   }
 
   customer = name_of(parts)
-  least = least_card(parts, unmoved(parts.size), :hyphen).size
+  least = least_card(parts, positions(parts), :hyphen).size
   if least > 0 {
     expect text_for(customer, Format { ..card(), max_length: least }).size == least
   }
