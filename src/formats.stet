@@ -69,7 +69,7 @@ pub fn decode(source: [u8]) -> List<Format> {
   // A null has been read as no setting, but it's refused in the words that any wrong value gets.
   for written in json.parse(source).root().items() {
     if written.get("after_family") is some(value) and not value.has_value() {
-      fail value.error(`must be ", ", "," or /`)
+      fail value.error(wrong_separator().reason_as_sentence())
     }
   }
 
@@ -79,6 +79,11 @@ pub fn decode(source: [u8]) -> List<Format> {
   }
 
   all
+}
+
+// The JSON reader's own error, which lists each of Separator's texts.
+fn wrong_separator() -> json.Error {
+  json.find_read_error<Separator>("false") else panic("a separator is a text")
 }
 
 test "a format that couldn't be used is refused" {
