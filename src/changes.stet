@@ -3,7 +3,8 @@ import unicode
 import ./edits { Edit }
 import ./form { Comparison }
 import ./formats { Format }
-import ./name { Details, PartDetails, choice_text, shortening }
+import ./name { Details, PartDetails }
+import ./wording { choice_text, shortening }
 
 // All that a record shows, or that a form would have it show.
 pub data Contents { name: Details, documents: List<Comparison>, versions: List<Written> }

@@ -2,9 +2,10 @@
 import unicode
 import ./accents
 import ./matching { Match, Word }
-import ./name { Name, Part, only_spacing, spacing_too }
+import ./name { Name, Part }
 import ./spelling { Tables }
 import ./visible
+import ./wording { in_capitals, only_spacing, other_order, spacing_too }
 
 // `shown` is the name exactly as the document has it.
 pub data Document { title: Text, shown: Text }
@@ -47,9 +48,7 @@ fn explain(name: Name, shown: Str, tables: Tables) -> List<Text> {
     }
   }
 
-  if not matches.map(found => found.word).is_sorted() {
-    sentences.push("The parts are in a different order from the full name.")
-  }
+  if not matches.map(found => found.word).is_sorted() { sentences.push(other_order) }
 
   our_marks = placed_marks(name.full, matches.map(found => ranges[found.part].0))
   their_marks = placed_marks(shown, matches.map(found => words[found.word].start))
@@ -57,7 +56,7 @@ fn explain(name: Name, shown: Str, tables: Tables) -> List<Text> {
     sentences.push(explain_marks(not our_marks.is_empty(), not their_marks.is_empty()))
   }
 
-  if is_in_capitals { sentences.push("It's written in capitals.") }
+  if is_in_capitals { sentences.push(in_capitals) }
   if not sentences.is_empty()
       and (margins(shown) != margins(name.full)
         or odd_gaps(shown) != odd_gaps(name.full)

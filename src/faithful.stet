@@ -5,11 +5,10 @@
 import unicode
 import ./fitting { Word, are_neighbors, line_of, size_of, spaced_size }
 import ./formats { Format, Separator }
-import ./name {
-  Cut, Name, Part, are_seams_of, are_side_by_side, only_spacing, run_together, spacing_too,
-}
+import ./name { Cut, Name, Part, are_seams_of, are_side_by_side, run_together }
 import ./spelling { Tables }
 import ./visible { can_be_seen }
+import ./wording { only_spacing, spacing_too }
 
 // How a version's text is made up. Each word stands for one part, and comes after its gap.
 pub data Layout { parts: List<Part>, gaps: List<Word>, words: List<Word> }

@@ -24,18 +24,6 @@ pub table Role | label: Str {
 // How the customer has chosen to have a part written in one format.
 pub type Choice = whole | initial | left_out | written(Text)
 
-pub table choice_text(choice: Choice?) -> Text {
-  none                 => ""
-  some(:whole)         => "whole"
-  some(:initial)       => "initial"
-  some(:left_out)      => "leave out"
-  some(:written(text)) => "“{text}”"
-}
-
-pub fn shortening(is_essential: Bool) -> Str {
-  if is_essential { "essential" } else { "may be shortened" }
-}
-
 // One side of a hyphen at which the name was split. The two sides have the same number, since their
 // text can't tell one Paul of Jean-Paul Paul from the other.
 pub data Cut {
@@ -254,10 +242,6 @@ fn without_spaces(text: Str) -> List<Char> { text.char_list().filter(char => not
 fn visible_letters(full: Str) -> List<Char> {
   visible.words(full).flat_map(word => word.char_list())
 }
-
-// How other spacing is told, if it's the only difference and if it isn't.
-pub const only_spacing = "Only the spacing, or the way that accents are stored, is different."
-pub const spacing_too = "The spacing, or the way that accents are stored, is different too."
 
 // Whether the full name's own spacing or accents are lost when it's written from these parts. That
 // can happen even to a tidy name, if a move leaves its letters in order, as it does in Jo JoJo.

@@ -13,11 +13,11 @@ import ./fitting { Link, Slot, Word, is_form_of, size_of }
 import ./formats { Format, Separator }
 import ./lists { positions }
 import ./name {
-  Cut, Name, Part, Role, are_side_by_side, halves_are_side_by_side, joined, only_spacing,
-  run_together, spacing_too,
+  Cut, Name, Part, Role, are_side_by_side, halves_are_side_by_side, joined, run_together,
 }
 import ./spelling { Tables }
 import ./visible
+import ./wording { in_capitals, only_spacing, other_order, spacing_too }
 
 part versions_explained, versions_proved
 

@@ -22,7 +22,7 @@ fn explain(text: Str, layout: Layout, slots: [Slot], name: Name, format: Format)
   prove tells_hyphens(differences, layout)
   prove tells_spaces(differences, layout)
   if format.is_in_capitals and name.full.chars.any(char => unicode.upper_char(char) != char) {
-    differences.push("It's written in capitals.")
+    differences.push(in_capitals)
   }
 
   if differences.is_empty() {
@@ -174,11 +174,10 @@ fn explain_order(layout: Layout, name: Name, format: Format) -> List<Text> {
   claim tells_order(result, layout, name, format)
 
   if name.is_written_order(without_left_out(layout.parts, layout)) { return [] }
-  moved = "The parts are in a different order from the full name."
   family_first = "The family name is put first."
   kept = without_left_out(name.parts, layout)
-  if arranged(kept, format) == kept { return [moved] }
-  if name.is_written_order(kept) { [family_first] } else { [moved, family_first] }
+  if arranged(kept, format) == kept { return [other_order] }
+  if name.is_written_order(kept) { [family_first] } else { [other_order, family_first] }
 }
 
 fn without_left_out(parts: [Part], layout: Layout) -> List<Part> {

@@ -10,8 +10,9 @@ import ./formats { Format }
 import ./history
 import ./storage { Saved }
 import ./versions { Obstacle }
-import ./name { Choice, Details, Part, Role, choice_text, shortening }
+import ./name { Choice, Details, Part, Role }
 import ./visible
+import ./wording { choice_text, shortening }
 
 part view_discard, view_documents, view_name, view_records, view_review, view_tables
 
