@@ -3,6 +3,7 @@ import unicode
 import ./accents
 import ./matching { Match, Word }
 import ./name { Name, Part }
+import ./reading
 import ./spelling { Tables }
 import ./visible
 import ./wording { in_capitals, only_spacing, other_order, spacing_too }
@@ -19,8 +20,8 @@ pub fn differences(name: Name, shown: Str, tables: Tables) -> List<Text> {
 }
 
 fn explain(name: Name, shown: Str, tables: Tables) -> List<Text> {
-  parts = name.written_parts()
-  ranges = name.ranges_of(parts)
+  parts = reading.written_parts(name)
+  ranges = reading.ranges_of(name, parts)
   marks = visible.lone_marks(shown)
   words = matching.words_of(shown).filter(word => not marks.any(mark => mark.covers(word.start)))
   matches = matching.find(parts, matching.ways_to_spell(name, parts, tables), words)
@@ -94,7 +95,7 @@ fn odd_gaps(text: Str) -> List<Str> {
 // Whether two parts that are next to each other in both have other spaces between them. Punctuation
 // that takes the place of a space has been told of already.
 fn has_other_gap(name: Name, parts: [Part], shown: Str, words: [Word], matches: [Match]) -> Bool {
-  ranges = name.ranges_of(parts)
+  ranges = reading.ranges_of(name, parts)
   for index in 1..matches.size {
     (first, second) = (matches[index - 1], matches[index])
     if first.part_end != second.part or first.word_end != second.word { continue }

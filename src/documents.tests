@@ -113,6 +113,15 @@ test "order is judged by the full name, even if parts were moved and then joined
   expect differences(moved, "Eva Ana Roy", tables()) == [reordered]
 }
 
+test "parts that still spell the full name are read where their letters are, wherever they came from" {
+  var jo = named("Jo JoJo")
+  jo.swap_with_next(0)
+  expect differences(jo, "JOJOJO", tables()) == [
+    "“Jo JoJo” is “JOJOJO”, with different spacing or punctuation.",
+    "It's written in capitals.",
+  ]
+}
+
 test "moved parts keep their own spellings" {
   var wang = named("王秀英")
   wang.split(0, 1)

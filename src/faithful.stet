@@ -6,6 +6,7 @@ import unicode
 import ./fitting { Word, are_neighbors, line_of, size_of, spaced_size }
 import ./formats { Format, Separator }
 import ./name { Cut, Name, Part, are_seams_of, are_side_by_side, run_together }
+import ./reading
 import ./spelling { Tables }
 import ./visible { can_be_seen }
 import ./wording { only_spacing, spacing_too }
@@ -355,13 +356,13 @@ pub spec fn tells_spaces(lines: [Text], layout: Layout) -> Bool {
 // first explains it only if one is written, and is all that's needed only if they weren't moved as
 // well.
 pub spec fn tells_order(lines: [Text], layout: Layout, name: Name, format: Format) -> Bool {
-  if name.is_written_order(kept_of(layout.parts, layout)) { return has_no_order(lines) }
+  if reading.is_written_order(name, kept_of(layout.parts, layout)) { return has_no_order(lines) }
   kept = kept_of(name.parts, layout)
   is_moved = lines.has("The parts are in a different order from the full name.")
   if not lines.has("The family name is put first.") { return is_moved }
   format.is_family_first
     and (any part in kept { part.role is :family })
-    and (is_moved or name.is_written_order(kept))
+    and (is_moved or reading.is_written_order(name, kept))
 }
 
 pub spec fn has_no_order(lines: [Text]) -> Bool {

@@ -172,97 +172,6 @@ pub fn Details.greeting_or_full(self) -> Str {
   if visible.is_blank(@greeting) { @full } else { @greeting }
 }
 
-// Whether these parts come in the same order as in the full name. They needn't be all of its parts.
-pub fn Name.is_written_order(self, parts: [Part]) -> Bool {
-  claim result
-    == (parts.flat_map(part => part.text.char_list().filter(char => not char.is_space()))
-      == @with_only(parts).char_list().filter(char => not char.is_space()))
-
-  parts.flat_map(part => without_spaces(part.text)) == without_spaces(@with_only(parts))
-}
-
-// The full name, with spaces in place of whatever isn't in these parts.
-fn Name.with_only(self, parts: [Part]) -> Text {
-  claim result.size == @full.size and every at, byte in @full.bytes {
-    result.bytes[at] == if any part in parts { part.places.has(some(at)) } { byte } else { ' ' }
-  }
-
-  var bytes = List<u8>.filled(@full.size, ' ')
-  places = parts.flat_map(part => part.places)
-  for done, place in places {
-    invariant bytes.size == @full.size and every at, byte in @full.bytes {
-      bytes[at] == if places[..done].has(some(at)) { byte } else { ' ' }
-    }
-
-    if place is some(at) { bytes[at] = @full.bytes[at] }
-  }
-
-  bytes.into_text() else panic("a part has whole characters")
-}
-
-// The parts in the order of the full name. If moving and joining them has lost that, it's the full
-// name's own words.
-pub fn Name.written_parts(self) -> List<Part> {
-  if @is_written_order(@parts) { return @parts }
-  all = visible_letters(@full)
-  var left = @parts.map(part => (without_spaces(part.text), part)), ordered = List<Part>(), at = 0
-
-  // The longest is tried first, since John would also match the start of Johnson.
-  left.sort_by(((its, _)) => -its.size)
-  while at < all.size {
-    index = left.find_where(((its, _)) => all[at..].first_items(its.size) == its)
-      else return visible.words(@full).map(word => Part { text: word })
-    (its, part) = left.remove(index)
-    at += its.size
-    ordered.push(part)
-  }
-
-  ordered
-}
-
-// Where each of these begins and ends in the full name. They have to be in its order.
-pub fn Name.ranges_of(self, parts: [Part]) -> List<(Size, Size)> {
-  marks = visible.lone_marks(@full)
-  all = unicode.char_indices(@full)
-    .filter(((index, char)) => not char.is_space() and not marks.any(mark => mark.covers(index)))
-  var ranges = List<(Size, Size)>(), at = 0
-  for part in parts {
-    start = all[at].0
-    at += without_spaces(part.text).size
-    (last, char) = all[at - 1]
-    ranges.push((start, last + char.utf8_size()))
-  }
-
-  ranges
-}
-
-fn without_spaces(text: Str) -> List<Char> { text.char_list().filter(char => not char.is_space()) }
-
-// The letters that a full name gives to its parts.
-fn visible_letters(full: Str) -> List<Char> {
-  visible.words(full).flat_map(word => word.char_list())
-}
-
-// Whether the full name's own spacing or accents are lost when it's written from these parts. That
-// can happen even to a tidy name, if a move leaves its letters in order, as it does in Jo JoJo.
-pub fn Name.has_other_spacing(self, parts: [Part]) -> Bool {
-  claim if spelling.tidy(@full) != @full { result }
-
-  if spelling.tidy(@full) != @full { return true }
-  var written = ""
-  for index, part in parts {
-    if index > 0 and not parts[index - 1].runs_into(part) { written.add(" ") }
-    written.add(part.text)
-  }
-
-  @is_written_order(parts) and between_gaps(written) != between_gaps(@with_only(parts))
-}
-
-// What lies between the text's spaces and hyphens.
-fn between_gaps(text: Str) -> List<Str> {
-  unicode.split_where(text, is_hyphen_or_space).filter(piece => not piece.is_empty())
-}
-
 spec fn Name.has_only_changed(self, earlier: Name, index: Size, part: Part) -> Bool {
   @has_replaced(earlier, index, 1, [part])
 }
@@ -647,7 +556,7 @@ pub fn Part.bare_form(self, typed: Str) -> Str {
   form
 }
 
-fn is_hyphen_or_space(char: Char) -> Bool { is_hyphen(char) or char.is_space() }
+pub fn is_hyphen_or_space(char: Char) -> Bool { is_hyphen(char) or char.is_space() }
 
 // What to start from when a system can't write the part as it is.
 pub fn Part.other_spelling(self) -> Text {

@@ -1,3 +1,4 @@
+import ./reading
 import ./samples { Mark, PartEdit, named, split_after, with_marks, without_positions }
 
 fn Name.texts(self) -> List<Text> { @parts.map(part => part.text) }
@@ -112,16 +113,15 @@ test "a half that's retyped as a word of its own is no longer a half" {
 // The parts are edited, and then the full name is retyped.
 data Round { edits: List<PartEdit>, typed: Text, marks: List<(u8, Mark)> }
 
-fn sorted_letters(text: Str) -> List<Char> {
-  text.char_list().filter(c => not c.is_space()).sorted()
-}
+fn without_spaces(text: Str) -> List<Char> { text.char_list().filter(char => not char.is_space()) }
 
 fn expect_letters_of(name: Name, full: Str) {
   expect name.full == full
   seen =
     unicode.words(full).filter(word => not word.chars.all(unicode.is_default_ignorable)).join("")
-  expect sorted_letters(name.texts().join("")) == sorted_letters(seen)
-  expect name.written_parts().flat_map(part => without_spaces(part.text)) == without_spaces(seen)
+  expect without_spaces(name.texts().join("")).sorted() == without_spaces(seen).sorted()
+  expect reading.written_parts(name).flat_map(part => without_spaces(part.text))
+    == without_spaces(seen)
 }
 
 test "the parts have just the full name's letters, whatever is done to them" (rounds: List<Round>) {
@@ -181,7 +181,7 @@ test "when a word is retyped, added or removed, what was said of a part goes to 
   for at in moves.first_items(min(2, owned.size - 1)) { name.swap_with_next(at % (owned.size - 1)) }
 
   // Nobody can see that like words have changed places.
-  if name.is_written_order(name.parts) { name = copy unmoved }
+  if reading.is_written_order(name, name.parts) { name = copy unmoved }
 
   // Each word of the new name, and where it was in the old.
   var words = List.filled_by(writing.size, at => (writing[at].word.text, Size.of(at)))

@@ -4,6 +4,7 @@
 // name a letter or take a space from it.
 import ./lists { positions }
 import ./name { Details, Name, PartDetails }
+import ./reading
 import ./visible { PlacedWord }
 
 // A word of a part. It's a word of the full name too, or what a split has left of one.
@@ -30,7 +31,7 @@ pub fn part_in_row(pieces: [Piece], row: [Size?]) -> Size? {
 // The name's pieces in the order of its parts, with their places in another full name.
 pub fn after_retyping(name: Name, full: Str) -> List<Piece> {
   (before, after) = (visible.placed_words(name.full), visible.placed_words(full))
-  is_in_order = name.is_written_order(name.parts)
+  is_in_order = reading.is_written_order(name, name.parts)
   earlier = pieces_of(name)
   halves = earlier.filter(piece => not before.any(word => piece.is_all_of(word)))
   var pieces = earlier.map(piece => Piece { ..piece, start: none })

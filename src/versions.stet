@@ -15,6 +15,7 @@ import ./lists { positions }
 import ./name {
   Cut, Name, Part, Role, are_side_by_side, halves_are_side_by_side, joined, run_together,
 }
+import ./reading
 import ./spelling { Tables }
 import ./visible
 import ./wording { in_capitals, only_spacing, other_order, spacing_too }

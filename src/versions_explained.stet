@@ -27,7 +27,7 @@ fn explain(text: Str, layout: Layout, slots: [Slot], name: Name, format: Format)
 
   if differences.is_empty() {
     if text != name.full { differences.push(only_spacing) }
-  } else if name.has_other_spacing(without_left_out(layout.parts, layout)) {
+  } else if reading.has_other_spacing(name, without_left_out(layout.parts, layout)) {
     differences.push(spacing_too)
   }
 
@@ -173,11 +173,11 @@ fn explain_spaces(layout: Layout) -> List<Text> {
 fn explain_order(layout: Layout, name: Name, format: Format) -> List<Text> {
   claim tells_order(result, layout, name, format)
 
-  if name.is_written_order(without_left_out(layout.parts, layout)) { return [] }
+  if reading.is_written_order(name, without_left_out(layout.parts, layout)) { return [] }
   family_first = "The family name is put first."
   kept = without_left_out(name.parts, layout)
   if arranged(kept, format) == kept { return [other_order] }
-  if name.is_written_order(kept) { [family_first] } else { [other_order, family_first] }
+  if reading.is_written_order(name, kept) { [family_first] } else { [other_order, family_first] }
 }
 
 fn without_left_out(parts: [Part], layout: Layout) -> List<Part> {

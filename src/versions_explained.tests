@@ -249,8 +249,9 @@ test "a word's pieces are spaced and told of by their places, whatever their let
 
   // A move that leaves the written letters in their order can be seen only in the spacing.
   is_in_order = [distinct, repeated].map(
-    customer => customer.is_written_order(
-      customer.parts.filter(part => part.choices.get("Letter") is not some(:left_out))
+    customer => reading.is_written_order(
+      customer,
+      customer.parts.filter(part => part.choices.get("Letter") is not some(:left_out)),
     )
   )
   if is_in_order[0] == is_in_order[1] {
