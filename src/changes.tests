@@ -1,5 +1,5 @@
 import ./documents { Document }
-import ./name { Role, Seam }
+import ./name { Role, SavedSeam }
 import ./samples { card, letter, mainframe, named }
 
 fn document(title: Str, shown: Str) -> Comparison {
@@ -48,7 +48,7 @@ test "a part's settings, choices and place are told" {
 }
 
 test "the way that a split is recorded is no change" {
-  expect told((edit it) => it.name.parts[0].seams = [Seam { number: 1, at: 0 }]).is_empty()
+  expect told((edit it) => it.name.parts[0].seams = [SavedSeam { number: 1, at: 0 }]).is_empty()
 }
 
 test "a change that can't be seen is pointed out" {

@@ -229,9 +229,9 @@ table Gap    | text: Str | is_odd: Bool {
 }
 
 // What comes after a word in the name and on the document, and whether it ends a part.
-data Seam { ours: Gap, theirs: Gap, ends_part: Bool }
+data Boundary { ours: Gap, theirs: Gap, ends_part: Bool }
 
-type Seams = List<Seam> where 1 <= it.size <= 3
+type Boundaries = List<Boundary> where 1 <= it.size <= 3
 
 fn with_gaps(words: [Known], gaps: [Str], comma: Str = "") -> Text {
   var text = copy words[0].text
@@ -239,24 +239,27 @@ fn with_gaps(words: [Known], gaps: [Str], comma: Str = "") -> Text {
   text
 }
 
-test "spacing is told just if it differs, wherever the name was split or joined" (seams: Seams) {
-  known = Known.all[..seams.size + 1]
-  var customer = named(with_gaps(known, seams.map(seam => seam.ours.text)))
-  for index, seam in seams {
-    if seam.ours is :nothing { split_after(edit customer, known[index].text) }
+test "spacing is told just if it differs, wherever the name was split or joined" (
+  boundaries: Boundaries,
+) {
+  known = Known.all[..boundaries.size + 1]
+  var customer = named(with_gaps(known, boundaries.map(boundary => boundary.ours.text)))
+  for index, boundary in boundaries {
+    if boundary.ours is :nothing { split_after(edit customer, known[index].text) }
   }
 
-  for index, seam in reverse seams {
-    if not seam.ends_part { customer.join_with_next(index) }
+  for index, boundary in reverse boundaries {
+    if not boundary.ends_part { customer.join_with_next(index) }
   }
 
-  theirs = seams.map(seam => seam.theirs.text)
+  theirs = boundaries.map(boundary => boundary.theirs.text)
   shown = with_gaps(known, theirs)
   expect tells_spacing(customer, unicode.upper(shown))
-    == seams.any(seam => seam.ours != seam.theirs)
+    == boundaries.any(boundary => boundary.ours != boundary.theirs)
 
   // Odd spacing that only one of them has is told in any order, and with commas.
-  if seams.any(seam => seam.ours.is_odd) != seams.any(seam => seam.theirs.is_odd) {
+  if boundaries.any(boundary => boundary.ours.is_odd)
+      != boundaries.any(boundary => boundary.theirs.is_odd) {
     expect tells_spacing(customer, with_gaps(known.reversed(), theirs))
     expect tells_spacing(customer, with_gaps(known, theirs, ","))
   }

@@ -5,7 +5,7 @@
 import unicode
 import ./fitting { Word, are_neighbors, line_of, size_of, spaced_size }
 import ./formats { Format, Separator }
-import ./name { Cut, Name, Part, are_seams_of, are_side_by_side, run_together }
+import ./name { Name, Part, Split, are_side_by_side, are_splits_of, run_together }
 import ./reading
 import ./spelling { Tables }
 import ./visible { can_be_seen }
@@ -77,24 +77,27 @@ pub spec fn is_rejoined(whole: Part, first: Part, second: Part, format: Format) 
   is_untouched(first, format)
     and is_untouched(second, format)
     and is_untouched(whole, format)
-    and (any cut in second.cuts { are_halves(first, cut) })
+    and (any split in second.splits { are_halves(first, split) })
     and whole.text == first.text + second.text
     and (whole.role is :other) == (first.role is :other and second.role is :other)
     and (format.after_family is none
       or every half in [first, second] { (half.role is :family) == (whole.role is :family) })
-    and are_seams_of(whole.seams, first, second, first.text.size)
-    and every cut in whole.cuts {
-      first.cuts.has(cut) or any earlier in second.cuts { cut.is_moved(earlier, first.text.size) }
-    }
+    and are_splits_of(whole.splits, first, second, first.text.size)
 }
 
 pub spec fn is_untouched(part: Part, format: Format) -> Bool {
   part.is_essential and not part.choices.has(format.title) and part.own_spelling.size == 0
 }
 
-// The part that has this cut begins at the hyphen with which `first` ends.
-pub spec fn are_halves(first: Part, cut: Cut) -> Bool {
-  cut.at == 0 and any end in first.cuts { end.at == first.text.size and end.number == cut.number }
+// The part that has this split begins at the hyphen with which `first` ends.
+pub spec fn are_halves(first: Part, split: Split) -> Bool {
+  split.hyphen.size > 0 and split.at == 0 and any end in first.splits {
+    end.hyphen.size > 0 and end.at == first.text.size and end.place == split.place
+  }
+}
+
+pub spec fn has_no_hyphen_split(part: Part) -> Bool {
+  every split in part.splits { split.hyphen.size == 0 }
 }
 
 // A choice is obeyed. Without one, only a part that isn't essential may be shortened or left out.
@@ -153,7 +156,7 @@ pub spec fn all_fit(words: [Word], name: Name, format: Format, tables: Tables) -
   parts = in_order(name.parts, format)
   words.size == parts.size
     and (every at, part in parts {
-      part.cuts.size == 0
+      has_no_hyphen_split(part)
         and is_as_asked(words[at], part, name.language, format, tables)
         and can_be_spelled(part, name.language, format, tables)
     })
@@ -225,8 +228,9 @@ pub spec fn may_come_before(
 
   gaps[at] == [' ']
     or (gaps[at] == [] and words[at - 1].size > 0 and run_together(parts[at - 1], parts[at]))
-    or any cut in parts[at].cuts {
-      joins(layout, at, cut) and gaps[at] == tables.spell_hyphen(cut.hyphen, name.language, format)
+    or any split in parts[at].splits {
+      joins(layout, at, split)
+        and gaps[at] == tables.spell_hyphen(split.hyphen, name.language, format)
     }
 }
 
@@ -277,10 +281,10 @@ pub spec fn keeps_words_apart(layout: Layout, name: Name, format: Format) -> Boo
   }
 }
 
-// The word before this one stands for the other half of that cut.
-pub spec fn joins(layout: Layout, at: Int, cut: Cut) -> Bool {
+// The word before this one stands for the other half of that split.
+pub spec fn joins(layout: Layout, at: Int, split: Split) -> Bool {
   any before in 0..at {
-    are_neighbors(layout.words, before, at) and are_halves(layout.parts[before], cut)
+    are_neighbors(layout.words, before, at) and are_halves(layout.parts[before], split)
   }
 }
 
@@ -303,22 +307,24 @@ pub spec fn tells_word(line: Str, part: Part, word: [Char]) -> Bool {
 // told, or else it's said to be left out.
 pub spec fn tells_hyphens(lines: [Text], layout: Layout) -> Bool {
   every part in layout.parts {
-    every cut in part.cuts {
-      not cut.is_first_half or tells_hyphen(lines, layout, part, cut)
+    every split in part.splits {
+      not follows_hyphen(split) or tells_hyphen(lines, layout, part, split)
     }
   }
 }
 
-pub spec fn tells_hyphen(lines: [Text], layout: Layout, part: Part, cut: Cut) -> Bool {
-  (any line in lines { tells_joiner(line, part, cut, none) }) or any at, gap in layout.gaps {
-    is_hyphen_at(layout, at, cut.number)
-      and (Text.from_chars(gap) == cut.hyphen
-        or any line in lines { tells_joiner(line, part, cut, Text.from_chars(gap)) })
+pub spec fn follows_hyphen(split: Split) -> Bool { split.is_first_half and split.hyphen.size > 0 }
+
+pub spec fn tells_hyphen(lines: [Text], layout: Layout, part: Part, split: Split) -> Bool {
+  (any line in lines { tells_joiner(line, part, split, none) }) or any at, gap in layout.gaps {
+    is_hyphen_at(layout, at, split.place)
+      and (Text.from_chars(gap) == split.hyphen
+        or any line in lines { tells_joiner(line, part, split, Text.from_chars(gap)) })
   }
 }
 
-pub spec fn tells_joiner(line: Str, part: Part, cut: Cut, joiner: Text?) -> Bool {
-  before = part.text.bytes.slice(0, cut.at - cut.hyphen.size) else return false
+pub spec fn tells_joiner(line: Str, part: Part, split: Split, joiner: Text?) -> Bool {
+  before = part.text.bytes.slice(0, split.at - split.hyphen.size) else return false
   start = "The hyphen after “" + before + "” is "
   match joiner {
     none => line == start + "left out."
@@ -328,9 +334,9 @@ pub spec fn tells_joiner(line: Str, part: Part, cut: Cut, joiner: Text?) -> Bool
   }
 }
 
-pub spec fn is_hyphen_at(layout: Layout, at: Int, number: Int) -> Bool {
+pub spec fn is_hyphen_at(layout: Layout, at: Int, place: Int) -> Bool {
   layout.parts.get(at) is some(second)
-    and any cut in second.cuts { cut.number == number and joins(layout, at, cut) }
+    and any split in second.splits { split.place == place and joins(layout, at, split) }
 }
 
 // Two parts that run together in the full name get no space in the version, or the customer is
@@ -399,7 +405,7 @@ pub spec fn may_go_untold(separator: Separator, layout: Layout, at: Int) -> Bool
 }
 
 spec fn share_a_split(first: Part, second: Part) -> Bool {
-  run_together(first, second) or any cut in second.cuts { are_halves(first, cut) }
+  run_together(first, second) or any split in second.splits { are_halves(first, split) }
 }
 
 // A word that can't be seen is in no part, so nothing else would tell of it.

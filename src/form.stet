@@ -3,7 +3,7 @@ import json { Json }
 import ./changes { Contents, Written }
 import ./documents { Document }
 import ./formats { Format }
-import ./name { Details, Name, Part }
+import ./name { Details, Name, PartDetails }
 import ./spelling { Tables }
 import ./versions { Obstacle, Version }
 
@@ -169,7 +169,7 @@ fn Form.details(self) -> Item {
     and (shown.full, shown.greeting, shown.language) == (@name.full, @name.greeting, @name.language)
     and shown.parts.size == @name.parts.size
     and every i, part in @name.parts {
-      identical(part, Part { ..shown.parts[i].placed(part.places), choices: part.choices })
+      PartDetails { ..shown.parts[i], choices: part.choices }.are_of(part)
     }
 
   :details(@name.details().without_choices())

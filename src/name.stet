@@ -34,8 +34,7 @@ pub data Part {
   // By the title of the format. A part that's joined, split or respelled in the full name has none.
   choices: Map<Text, Choice> = Map(),
   // In the order of the text.
-  cuts: List<Cut> = [],
-  seams: List<Seam> = [],
+  splits: List<Split> = [],
   // Where each byte of the text is in the full name, or none for a space that a join put there.
   places: List<Size?> = [],
 }
@@ -60,8 +59,7 @@ pub spec fn Part.is_from(self, full: Str) -> Bool {
     and (every at in 1..@places.size {
       if @places[at - 1] is some(before) and @places[at] is some(place) { before + 1 == place }
     })
-    and (every cut in @cuts { @is_place_of(cut.at, cut.number) })
-    and every seam in @seams { @is_place_of(seam.at, seam.number) }
+    and every split in @splits { @is_place_of(split.at, split.place) }
 }
 
 // Any letter that touches this position in the part touches that place in the full name.

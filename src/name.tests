@@ -61,8 +61,8 @@ test "a split on either side of a hyphen gives the same halves, which join again
   var name = copy whole
   split_after(edit name, each("Jean", "Jean{hyphen}"))
   expect name.texts() == ["Jean{hyphen}", "Paul", "Paul"]
-  expect name.parts[0].cut_before(name.parts[1])?.hyphen == hyphen
-  expect name.parts[0].cut_before(name.parts[2]) is none
+  expect name.parts[0].hyphen_before(name.parts[1])?.hyphen == hyphen
+  expect name.parts[0].hyphen_before(name.parts[2]) is none
   name.join_with_next(0)
   expect name == whole
 }
@@ -87,8 +87,8 @@ test "a hyphen with a space or nothing beside it is split like any other charact
   split_after(edit name, first)
   number = (full.find_bytes(first) else panic("it's there")) + first.size
   expect name.details().parts
-    .has(PartDetails { text: first, seams: [Seam { number, at: first.size }] })
-  expect name.details().parts.has(PartDetails { text: rest, seams: [Seam { number, at: 0 }] })
+    .has(PartDetails { text: first, seams: [SavedSeam { number, at: first.size }] })
+  expect name.details().parts.has(PartDetails { text: rest, seams: [SavedSeam { number, at: 0 }] })
 }
 
 test "the halves still know each other after one was joined to another part and split off again" {
@@ -292,7 +292,7 @@ test "a half that was joined to a word that's changed is still a half" {
   name.join_with_next(1)
   name.set_full("Jean-Paul Roy")
   expect name.texts() == ["Jean-", "Paul", "Roy"] and name.parts[0].role is :given
-  expect name.parts[0].cut_before(name.parts[1]) is not none
+  expect name.parts[0].hyphen_before(name.parts[1]) is not none
 }
 
 test "a repeated word starts again if one like it comes, a half reads the same or a part moves" {

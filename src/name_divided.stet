@@ -45,7 +45,7 @@ pub fn Name.restored(saved: Details) -> Name {
 
   for at, source in name.join_as(found) {
     index = source else continue
-    name.parts[at] = name.parts[at].with_settings_of(saved.parts[index].placed([]))
+    name.parts[at] = name.parts[at].with_settings_of(saved.parts[index].as_part())
   }
 
   name
@@ -53,10 +53,9 @@ pub fn Name.restored(saved: Details) -> Name {
 
 // It has the settings of an earlier part with the same text, or else it's essential and has none.
 spec fn Part.is_kept_or_new(self, earlier: [Part]) -> Bool {
-  said = Part { ..self, cuts: [], seams: [], places: [] }
-  identical(said, Part { text: @text, is_essential: true }) or any kept in earlier {
-    identical(said, Part { ..kept, cuts: [], seams: [], places: [] })
-  }
+  said = Part { ..self, splits: [], places: [] }
+  identical(said, Part { text: @text, is_essential: true })
+    or any kept in earlier { identical(said, Part { ..kept, splits: [], places: [] }) }
 }
 
 fn words_as_parts(full: Str) -> List<Part> {
@@ -69,7 +68,7 @@ fn words_as_parts(full: Str) -> List<Part> {
 }
 
 fn Part.with_settings_of(self, other: Part) -> Part {
-  Part { ..other, text: @text, cuts: @cuts, seams: @seams, places: @places }
+  Part { ..other, text: @text, splits: @splits, places: @places }
 }
 
 // Splits the full name's words wherever a piece begins inside one.

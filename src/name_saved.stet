@@ -17,9 +17,15 @@ pub data PartDetails {
   is_essential: Bool = true,
   own_spelling: Text = "",
   choices: Map<Text, Choice> = Map(),
-  cuts: List<Cut> = [],
-  seams: List<Seam> = [],
+  cuts: List<SavedCut> = [],
+  seams: List<SavedSeam> = [],
 }
+
+// A record lists the splits at hyphens as cuts, and the others as seams. `number` is the split's
+// place, except in older records, which just counted each kind. So it's read only to pair the
+// sides.
+pub data SavedCut { number: Int, hyphen: Text, is_first_half: Bool, at: Size }
+pub data SavedSeam { number: Int, at: Size }
 
 pub Details is Json
 
@@ -33,11 +39,11 @@ pub fn Name.details(self) -> Details {
 pub spec fn Details.are_of(self, name: Name) -> Bool {
   (@full, @greeting, @language) == (name.full, name.greeting, name.language)
     and @parts.size == name.parts.size
-    and every i, part in name.parts { identical(part, @parts[i].placed(part.places)) }
+    and every i, part in name.parts { @parts[i].are_of(part) }
 }
 
 pub fn Part.details(self) -> PartDetails {
-  claim identical(self, result.placed(@places))
+  claim result.are_of(self)
 
   PartDetails {
     text: @text,
@@ -45,21 +51,38 @@ pub fn Part.details(self) -> PartDetails {
     is_essential: @is_essential,
     own_spelling: @own_spelling,
     choices: @choices,
-    cuts: @cuts,
-    seams: @seams,
+    cuts: @splits.filter(split => split.is_at_hyphen()).map(split => SavedCut {
+      number: split.place,
+      hyphen: split.hyphen,
+      is_first_half: split.is_first_half,
+      at: split.at,
+    }),
+    seams: @splits
+      .filter(split => not split.is_at_hyphen())
+      .map(split => SavedSeam { number: split.place, at: split.at }),
   }
 }
 
-pub fn PartDetails.placed(self, places: [Size?]) -> Part {
+pub spec fn PartDetails.are_of(self, part: Part) -> Bool {
+  at_hyphens = part.splits.filter(split => split.hyphen.size > 0)
+  others = part.splits.filter(split => split.hyphen.size == 0)
+  identical(part, Part { ..@as_part(), splits: part.splits, places: part.places })
+    and (@cuts.size, @seams.size) == (at_hyphens.size, others.size)
+    and (every i, cut in @cuts {
+      Split { place, at, hyphen, is_first_half } = at_hyphens[i]
+      (cut.number, cut.at, cut.hyphen, cut.is_first_half) == (place, at, hyphen, is_first_half)
+    })
+    and every i, seam in @seams { seam.number == others[i].place and seam.at == others[i].at }
+}
+
+// It has the text and the settings, but isn't yet anywhere in a full name.
+fn PartDetails.as_part(self) -> Part {
   Part {
     text: @text,
     role: @role,
     is_essential: @is_essential,
     own_spelling: @own_spelling,
     choices: @choices,
-    cuts: @cuts,
-    seams: @seams,
-    places,
   }
 }
 

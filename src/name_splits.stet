@@ -1,50 +1,48 @@
 // Splits and joins a name's parts.
 part of name
 
-// One side of a hyphen at which the name was split. The two sides have the same number, since their
-// text can't tell one Paul of Jean-Paul Paul from the other.
-pub data Cut {
-  // The position of the split in the full name. Older records just counted their splits.
-  number: Int,
-  // It's in the text of the first half, whichever side of it the split was on.
+// One side of a place at which a word was split. Two parts are its two sides if they have the same
+// `place`, since their text can't tell one Paul of Jean-Paul Paul from the other.
+pub data Split {
+  // Its position in the full name.
+  place: Size,
+  // Its position in the part's text. That's at one end, unless the part has since been joined.
+  at: Size,
+  // It's empty unless the split is at a hyphen, which then stays in the text of the first half.
   hyphen: Text,
   is_first_half: Bool,
-  // The position in the part's text. It's at one end, unless the half was joined to another part.
-  at: Size,
 }
 
-// One side of any other place at which a word was split. Its fields are as in a Cut.
-pub data Seam { number: Int, at: Size }
+pub fn Split.is_at_hyphen(self) -> Bool { not @hyphen.is_empty() }
 
-pub spec fn Cut.is_moved(self, earlier: Cut, distance: Int) -> Bool {
+// Whether the part's text has the split's hyphen, just before `at`.
+pub fn Split.holds_hyphen(self) -> Bool { @is_first_half and @is_at_hyphen() }
+
+spec fn Split.is_shifted(self, earlier: Split, distance: Int) -> Bool {
   @at == earlier.at + distance
-    and @number == earlier.number
+    and @place == earlier.place
     and @hyphen == earlier.hyphen
     and @is_first_half == earlier.is_first_half
 }
 
-fn moved(cuts: [Cut], distance: Int) -> List<Cut> {
-  cuts.map(cut => Cut { ..cut, at: cut.at + distance })
-}
-
-spec fn Seam.is_moved(self, earlier: Seam, distance: Int) -> Bool {
-  @at == earlier.at + distance and @number == earlier.number
-}
-
-fn moved_seams(seams: [Seam], distance: Int) -> List<Seam> {
-  seams.map(seam => Seam { ..seam, at: seam.at + distance })
+fn shifted(splits: [Split], distance: Int) -> List<Split> {
+  splits.map(split => Split { ..split, at: split.at + distance })
 }
 
 // What a part's splits say
 
-pub fn Part.cut_at_start(self) -> read Cut? { @cuts.first_where(cut => cut.at == 0) }
+pub fn Part.hyphen_at_start(self) -> read Split? {
+  @splits.first_where(split => split.is_at_hyphen() and split.at == 0)
+}
 
-pub fn Part.cut_at_end(self) -> read Cut? { @cuts.first_where(cut => cut.at == @text.size) }
+fn Part.hyphen_at_end(self) -> read Split? {
+  @splits.first_where(split => split.is_at_hyphen() and split.at == @text.size)
+}
 
-// The cut between the two, if they're its halves in their written order.
-pub fn Part.cut_before(self, next: Part) -> Cut? {
-  cut = try @cut_at_end()
-  if cut.number == next.cut_at_start()?.number { cut } else { none }
+// The split between the two, if they're the halves of a hyphenated name in their written order.
+pub fn Part.hyphen_before(self, next: Part) -> Split? {
+  split = try @hyphen_at_end()
+  if split.place == next.hyphen_at_start()?.place { split } else { none }
 }
 
 // Whether a word was split between the two, anywhere but at a hyphen. Their letters can't say, as
@@ -52,20 +50,20 @@ pub fn Part.cut_before(self, next: Part) -> Cut? {
 pub fn Part.runs_into(self, next: Part) -> Bool {
   claim result == run_together(self, next)
 
-  @seam_before(next) is not none
+  @splits.any(end => not end.is_at_hyphen() and @meets(next, end))
 }
 
 pub spec fn run_together(first: Part, second: Part) -> Bool {
-  any end in first.seams {
-    end.at == first.text.size and second.seams.has(Seam { ..end, at: 0 })
+  any end in first.splits {
+    end.hyphen.size == 0
+      and end.at == first.text.size
+      and any start in second.splits { start.at == 0 and start.place == end.place }
   }
 }
 
-// The number of the seam between the two, if they're its pieces in their written order.
-fn Part.seam_before(self, next: Part) -> Int? {
-  @seams.first_where(
-    seam => seam.at == @text.size and next.seams.has(Seam { ..seam, at: 0 })
-  )?.number
+// Whether the part ends at this split of its own, and the next begins there.
+fn Part.meets(self, next: Part, end: Split) -> Bool {
+  end.at == @text.size and next.splits.any(start => start.at == 0 and start.place == end.place)
 }
 
 // The second begins just where the first ends in the full name, so there's no space between them.
@@ -77,9 +75,9 @@ pub spec fn are_side_by_side(first: Part, second: Part) -> Bool {
 
 pub proof fn halves_are_side_by_side(first: Part, second: Part, full: Str) {
   require first.is_from(full), second.is_from(full)
-  require any end in first.cuts {
+  require any end in first.splits {
     end.at == first.text.size
-      and any start in second.cuts { start.at == 0 and start.number == end.number }
+      and any start in second.splits { start.at == 0 and start.place == end.place }
   }
 
   claim are_side_by_side(first, second)
@@ -87,15 +85,18 @@ pub proof fn halves_are_side_by_side(first: Part, second: Part, full: Str) {
 
 // The text without the hyphens at which the name was split. Those belong to neither half.
 pub fn Part.bare_text(self) -> Text {
-  claim if every cut in @cuts { not cut.is_first_half } { result == @text }
+  claim if every split in @splits { not split.is_first_half or split.hyphen.size == 0 } {
+    result == @text
+  }
+
   claim result.size
-    == @text.size - @cuts.sum(cut => if cut.is_first_half { cut.hyphen.size } else { 0 })
+    == @text.size - @splits.sum(split => if split.is_first_half { split.hyphen.size } else { 0 })
 
   var bare = "", from = 0
-  for cut in @cuts {
-    if not cut.is_first_half { continue }
-    bare.add(@text[from..cut.at - cut.hyphen.size])
-    from = cut.at
+  for split in @splits {
+    if not split.holds_hyphen() { continue }
+    bare.add(@text[from..split.at - split.hyphen.size])
+    from = split.at
   }
 
   bare + @text[from..]
@@ -103,14 +104,14 @@ pub fn Part.bare_text(self) -> Text {
 
 // The customer may type a half with its hyphen or without, and it means the same.
 pub fn Part.bare_form(self, typed: Str) -> Str {
-  claim if @cuts.is_empty() { result == typed }
+  claim if every split in @splits { split.hyphen.size == 0 } { result == typed }
 
   var form = typed
-  if @cut_at_start() is not none {
+  if @hyphen_at_start() is not none {
     form = unicode.split_prefix_where(form, is_hyphen_or_space).1
   }
 
-  if @cut_at_end() is not none {
+  if @hyphen_at_end() is not none {
     form = unicode.split_suffix_where(form, is_hyphen_or_space).0
   }
 
@@ -152,42 +153,37 @@ fn Name.split_at(edit self, index: Size, at: Size) {
       and (old @parts)[index].is_split_into(@parts[index], @parts[index + 1]))
 
   part = @parts[index]
-  (hyphen, end) = part.hyphen_at(at) else ("", at)
+  (hyphen, end) = part.hyphen_touching(at) else ("", at)
   (before, rest) = (part.text[..end], part.text[end..].trim_start_chars(" "))
   start = part.text.size - rest.size
   if visible.is_blank(before) or visible.is_blank(rest) { return }
 
   // A mark stays with the word that it touches, even if that's joined to another.
   if [before, rest].any(half => unicode.words(half).any(visible.is_blank)) { return }
-  (some(_), some(number)) =
+  (some(_), some(place)) =
     (part.places[end - 1], part.places[start]) else panic("neither half has a space at the split")
   var first = Part {
     text: before,
     role: part.role,
     is_essential: part.is_essential,
-    cuts: part.cuts.filter(cut => cut.at <= end),
-    seams: part.seams.filter(seam => seam.at <= end),
+    splits: part.splits.filter(split => split.at <= end),
     places: part.places[..end],
   }
 
   var second = Part {
     ..first,
     text: rest,
-    cuts: moved(part.cuts.filter(cut => cut.at > end), -start),
-    seams: moved_seams(part.seams.filter(seam => seam.at > end), -start),
+    splits: shifted(part.splits.filter(split => split.at > end), -start),
     places: part.places[start..],
   }
 
-  if start == end and not hyphen.is_empty() {
-    first.cuts.push(Cut { number, hyphen, is_first_half: true, at: end })
-    second.cuts.insert(0, Cut { number, hyphen, is_first_half: false, at: 0 })
-    if part.own_spelling_of_halves(first) is some((of_first, of_second)) {
+  if start == end {
+    first.splits.push(Split { place, at: end, hyphen, is_first_half: true })
+    second.splits.insert(0, Split { place, at: 0, hyphen, is_first_half: false })
+    if not hyphen.is_empty() and part.own_spelling_of_halves(first) is some((of_first, of_second)) {
       first.own_spelling = of_first
       second.own_spelling = of_second
     }
-  } else if start == end {
-    first.seams.push(Seam { number, at: end })
-    second.seams.insert(0, Seam { number, at: 0 })
   }
 
   @parts[index] = first
@@ -195,14 +191,15 @@ fn Name.split_at(edit self, index: Size, at: Size) {
 }
 
 // Only spaces are lost. Neither half can be shortened unless the part could, or by an old choice.
-// A split inside a word leaves a cut or a seam, and one at a space adds no seam.
+// A split inside a word is recorded, and one at a space isn't.
 spec fn Part.is_split_into(self, first: Part, second: Part) -> Bool {
   @text.starts_with(first.text)
     and second.text == @text[first.text.size..].trim_start_chars(" ")
     and (if first.text.size + second.text.size == @text.size {
-      run_together(first, second) or any cut in first.cuts { cut.at == first.text.size }
+      run_together(first, second)
+        or any split in first.splits { split.hyphen.size > 0 and split.at == first.text.size }
     } else {
-      every seam in first.seams { @seams.has(seam) }
+      every split in first.splits { @splits.has(split) }
     })
     and every half in [first, second] {
       can_be_seen(half.text) and half.is_essential == @is_essential and half.choices.is_empty()
@@ -211,14 +208,14 @@ spec fn Part.is_split_into(self, first: Part, second: Part) -> Bool {
 
 // The hyphen that touches this position and where it ends, if it has no space beside it in the full
 // name. A doubled hyphen counts as one.
-fn Part.hyphen_at(self, at: Size) -> (Str, Size)? {
+fn Part.hyphen_touching(self, at: Size) -> (Str, Size)? {
   (before, _) = unicode.split_suffix_where(@text[..at], is_hyphen)
   (_, rest) = unicode.split_prefix_where(@text[at..], is_hyphen)
   end = @text.size - rest.size
   is_after_letter = before.char_list().last() is some(char) and not char.is_space()
   is_before_letter = rest.char_list().first() is some(char) and not char.is_space()
-  is_cut = @cuts.any(cut => cut.at == end)
-  if before.size == end or not (is_cut or (is_after_letter and is_before_letter)) { return none }
+  is_split = @splits.any(split => split.is_at_hyphen() and split.at == end)
+  if before.size == end or not (is_split or (is_after_letter and is_before_letter)) { return none }
   (@text[before.size..end], end)
 }
 
@@ -254,11 +251,11 @@ pub fn Name.join_with_next(edit self, index: Size) {
 
   // Only what was split apart is joined with no space.
   claim @parts[index].text == (old @parts)[index].text + " " + (old @parts)[index + 1].text
-    or (old @parts)[index].cut_before((old @parts)[index + 1]) is not none
+    or (old @parts)[index].hyphen_before((old @parts)[index + 1]) is not none
     or run_together((old @parts)[index], (old @parts)[index + 1])
 
   (first, second) = (@parts[index], @parts[index + 1])
-  is_attached = first.cut_before(second) is not none or first.runs_into(second)
+  is_attached = first.hyphen_before(second) is not none or first.runs_into(second)
   @parts[index] = joined(first, if is_attached { "" } else { " " }, second)
   _ = @parts.remove(index + 1)
 }
@@ -286,19 +283,11 @@ pub fn joined(first: Part, space: Str, second: Part) -> Part {
     }
   }
 
-  claim every cut in result.cuts {
-    first.cuts.has(cut)
-      or any earlier in second.cuts { cut.is_moved(earlier, first.text.size + space.size) }
-  }
-
-  claim are_seams_of(result.seams, first, second, first.text.size + space.size)
+  claim are_splits_of(result.splits, first, second, first.text.size + space.size)
   claim if first.own_spelling.is_empty() and second.own_spelling.is_empty() {
     result.own_spelling.is_empty()
   }
 
-  mended = first.cut_before(second)
-  var cuts = first.cuts + moved(second.cuts, first.text.size + space.size)
-  cuts.retain(cut => cut.number != mended?.number)
   has_spelling = not first.own_spelling.is_empty() or not second.own_spelling.is_empty()
   Part {
     text: "{first.text}{space}{second.text}",
@@ -307,12 +296,12 @@ pub fn joined(first: Part, space: Str, second: Part) -> Part {
       or second.is_essential
       or (first.role is :other) != (second.role is :other),
     own_spelling: if has_spelling {
-      "{first.other_spelling()}{mended?.hyphen else " "}{second.other_spelling()}"
+      between: Text = first.hyphen_before(second)?.hyphen else " "
+      "{first.other_spelling()}{between}{second.other_spelling()}"
     } else {
       ""
     },
-    cuts,
-    seams: joined_seams(first, second, first.text.size + space.size),
+    splits: joined_splits(first, second, first.text.size + space.size),
     places: first.places + List<Size?>.filled(space.size, none) + second.places,
   }
 }
@@ -323,24 +312,27 @@ table joined_role(first: Role, second: Role) -> Role {
   _                   | _      => first
 }
 
-fn joined_seams(first: Part, second: Part, distance: Int) -> List<Seam> {
-  claim are_seams_of(result, first, second, distance)
+// A split that's between the two is mended.
+fn joined_splits(first: Part, second: Part, distance: Int) -> List<Split> {
+  claim are_splits_of(result, first, second, distance)
 
-  mended = first.seam_before(second)
-  (first.seams + moved_seams(second.seams, distance)).filter(seam => seam.number != mended)
+  mended = first.splits.first_where(end => first.meets(second, end))?.place
+  var splits = first.splits + shifted(second.splits, distance)
+  splits.retain(split => split.place != mended)
+  splits
 }
 
-// No seam is made up, and none is lost unless both parts had it.
-pub spec fn are_seams_of(seams: [Seam], first: Part, second: Part, distance: Int) -> Bool {
-  (every seam in seams {
-    first.seams.has(seam) or any earlier in second.seams { seam.is_moved(earlier, distance) }
+// No split is made up, and none is lost unless both parts had it.
+pub spec fn are_splits_of(splits: [Split], first: Part, second: Part, distance: Int) -> Bool {
+  (every split in splits {
+    first.splits.has(split) or any earlier in second.splits { split.is_shifted(earlier, distance) }
   })
-    and (every seam in first.seams { seams.has(seam) or second.has_seam(seam.number) })
-    and every earlier in second.seams {
-      first.has_seam(earlier.number) or any seam in seams { seam.is_moved(earlier, distance) }
+    and (every split in first.splits { splits.has(split) or second.has_split(split.place) })
+    and every earlier in second.splits {
+      first.has_split(earlier.place) or any split in splits { split.is_shifted(earlier, distance) }
     }
 }
 
-spec fn Part.has_seam(self, number: Int) -> Bool {
-  any seam in @seams { seam.number == number }
+spec fn Part.has_split(self, place: Int) -> Bool {
+  any split in @splits { split.place == place }
 }

@@ -90,10 +90,11 @@ fn counterpart(texts: [Text], index: Size, words: [PlacedWord], can_count: Bool)
 }
 
 // A piece of a saved part, with the splits at its start and at its end.
-data SavedPiece { part: Size, text: Text, opening: Split?, closing: Split? }
+data SavedPiece { part: Size, text: Text, opening: SplitId?, closing: SplitId? }
 
-// Older records counted their cuts and their seams separately.
-type Split = cut(Int) | seam(Int)
+// What pairs the two sides of a saved split. Older records counted their cuts and their seams
+// separately.
+type SplitId = cut(Int) | seam(Int)
 
 // The visible pieces of a saved name, in the order of its parts. They have no places in the record,
 // and an older one may not have its splits either, so what the splits don't say goes by the
@@ -102,7 +103,8 @@ pub fn as_saved(details: Details) -> List<Piece> {
   var saved = List<SavedPiece>()
   for index, part in details.parts {
     for word in visible.all_words(part.text) {
-      (opening, closing) = (split_at(part, word.start), split_at(part, word.start + word.text.size))
+      (opening, closing) =
+        (split_id_at(part, word.start), split_id_at(part, word.start + word.text.size))
       saved.push(SavedPiece { part: index, text: word.text, opening, closing })
     }
   }
@@ -123,7 +125,7 @@ pub fn as_saved(details: Details) -> List<Piece> {
   pieces.filter(piece => not visible.is_blank(piece.text))
 }
 
-fn split_at(part: PartDetails, at: Size) -> Split? {
+fn split_id_at(part: PartDetails, at: Size) -> SplitId? {
   if part.cuts.first_where(cut => cut.at == at) is some(cut) { return :cut(cut.number) }
   :seam(try part.seams.first_where(seam => seam.at == at)?.number)
 }

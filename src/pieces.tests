@@ -1,5 +1,5 @@
 import json
-import ./name { Cut, Seam }
+import ./name { SavedCut, SavedSeam }
 import ./samples { Mark, PartEdit, named, tables, texts_for, with_marks }
 
 // Each part's own spelling is its position.
@@ -69,13 +69,13 @@ test "two words that an older record ran together start again" {
 }
 
 test "whatever a record says of its parts, they come back with just the full name's letters" (
-  drawn: List<(u8, List<Cut>, List<Seam>)>,
+  drawn: List<(u8, List<SavedCut>, List<SavedSeam>)>,
 ) {
   texts: List<Text> = ["Jo", "Ann", "JoAnn", "Jo Ann", "-", "Ann-", "", " ", "\u{200e}", "é"]
   parts = drawn.first_items(8).map(((text, cuts, seams)) => PartDetails {
     text: texts[text % texts.size],
-    cuts: cuts.map(cut => Cut { ..cut, number: cut.number % 2, at: cut.at % 4 }),
-    seams: seams.map(seam => Seam { number: seam.number % 2, at: seam.at % 4 }),
+    cuts: cuts.map(cut => SavedCut { ..cut, number: cut.number % 2, at: cut.at % 4 }),
+    seams: seams.map(seam => SavedSeam { number: seam.number % 2, at: seam.at % 4 }),
   })
 
   restored = Name.restored(Details { full: "Ann-Jo Jo JoAnn", parts })

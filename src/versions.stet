@@ -7,13 +7,13 @@ import ./faithful {
   is_laid_out, is_rejoined, is_untouched, may_come_before, may_stand_for, tells_capitals,
   tells_hyphen, tells_hyphens, tells_joiner, tells_marks, tells_order, tells_spaces, tells_spacing,
   tells_word, tells_words, has_one_family_end, is_family_end, is_separator, may_go_untold,
-  tells_separator, has_no_order, is_about_order, kept_of,
+  tells_separator, has_no_order, is_about_order, kept_of, follows_hyphen, has_no_hyphen_split,
 }
 import ./fitting { Link, Slot, Word, is_form_of, size_of }
 import ./formats { Format, Separator }
 import ./lists { positions }
 import ./name {
-  Cut, Name, Part, Role, are_side_by_side, halves_are_side_by_side, joined, run_together,
+  Name, Part, Role, Split, are_side_by_side, halves_are_side_by_side, joined, run_together,
 }
 import ./reading
 import ./spelling { Tables }
@@ -154,9 +154,9 @@ spec fn is_link_for(
   tables: Tables,
 ) -> Bool {
   link.after < earlier.size
-    and part.cut_at_start() is some(cut)
-    and are_halves(earlier[link.after], cut)
-    and link.joiner == tables.spell_hyphen(cut.hyphen, language, format)
+    and part.hyphen_at_start() is some(split)
+    and are_halves(earlier[link.after], split)
+    and link.joiner == tables.spell_hyphen(split.hyphen, language, format)
 }
 
 spec fn has_separators_of(slots: [Slot], parts: [Part], format: Format) -> Bool {
@@ -182,7 +182,7 @@ fn parts_to_write(name: Name, format: Format, tables: Tables) -> List<Part> {
   claim accounts_for(result, in_order(name.parts, format), format)
   claim every part in result { part.is_from(name.full) }
   claim format.after_family is none or has_family_first(result)
-  claim if every part in in_order(name.parts, format) { part.cuts.size == 0 } {
+  claim if every part in in_order(name.parts, format) { has_no_hyphen_split(part) } {
     identical(result, in_order(name.parts, format))
   }
 
@@ -200,11 +200,12 @@ fn parts_to_write(name: Name, format: Format, tables: Tables) -> List<Part> {
       at > 0 and (parts[parts.size - 1].role is :family) == (ordered[at - 1].role is :family)
     }
 
-    stays = not part.cuts.is_empty() and stays_as_it_is(part, name.language, format, tables)
+    stays = part.splits.any(split => split.is_at_hyphen())
+      and stays_as_it_is(part, name.language, format, tables)
     last = parts.size - 1
     if stays
         and does_last_stay
-        and parts[last].cut_before(part) is not none
+        and parts[last].hyphen_before(part) is not none
         and not are_set_apart(parts[last], part, format) {
       prove part.is_from(name.full)
       proof halves_are_side_by_side(parts[last], part, name.full)
@@ -258,7 +259,7 @@ fn spelled(part: Part, language: Str, format: Format, tables: Tables) -> Word {
 
 fn slots_for(parts: [Part], language: Str, format: Format, tables: Tables) -> List<Slot> {
   claim if every part in parts {
-    part.cuts.size == 0 and can_be_spelled(part, language, format, tables)
+    has_no_hyphen_split(part) and can_be_spelled(part, language, format, tables)
   } {
     succeeds
   }
@@ -295,9 +296,9 @@ fn link_for(earlier: [Part], part: Part, language: Str, format: Format, tables: 
       and is_link_for(link, earlier, part, language, format, tables)
   }
 
-  cut = try part.cut_at_start()
-  after = try earlier.find_last_where(first => first.cut_before(part) is not none)
-  joiner = tables.spell_hyphen(cut.hyphen, language, format)
+  split = try part.hyphen_at_start()
+  after = try earlier.find_last_where(first => first.hyphen_before(part) is not none)
+  joiner = tables.spell_hyphen(split.hyphen, language, format)
   if joiner.all(char => format.allows(char)) { return Link { after, joiner } }
 
   // A hyphen that no table covers waits for the customer, unless the separator takes its place.

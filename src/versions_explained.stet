@@ -45,8 +45,8 @@ spec fn links_halves(slots: [Slot], layout: Layout) -> Bool {
   slots.size == parts.size and every at, slot in slots {
     if slot.link is some(link) {
       link.after < at
-        and parts[at].cut_at_start() is some(cut)
-        and are_halves(parts[link.after], cut)
+        and parts[at].hyphen_at_start() is some(split)
+        and are_halves(parts[link.after], split)
     }
   }
 }
@@ -95,23 +95,23 @@ fn explain_hyphens(layout: Layout, slots: [Slot]) -> List<Text> {
   claim tells_hyphens(result, layout)
   claim has_no_order(result)
 
-  joiners = joiners_by_cut(layout, slots)
+  joiners = joiners_by_place(layout, slots)
   var differences = List<Text>()
   for index, part in layout.parts {
-    for at, cut in part.cuts {
+    for at, split in part.splits {
       invariant every done in layout.parts[..index] {
-        every each in done.cuts {
-          not each.is_first_half or tells_hyphen(differences, layout, done, each)
+        every each in done.splits {
+          not follows_hyphen(each) or tells_hyphen(differences, layout, done, each)
         }
       }
 
-      invariant every each in part.cuts[..at] {
-        not each.is_first_half or tells_hyphen(differences, layout, part, each)
+      invariant every each in part.splits[..at] {
+        not follows_hyphen(each) or tells_hyphen(differences, layout, part, each)
       }
 
-      joiner = joiners.get(cut.number)
-      if cut.is_first_half and joiner != cut.hyphen {
-        differences.push(explain_hyphen(part, cut, joiner))
+      joiner = joiners.get(split.place)
+      if split.holds_hyphen() and joiner != split.hyphen {
+        differences.push(explain_hyphen(part, split, joiner))
       }
     }
   }
@@ -119,12 +119,12 @@ fn explain_hyphens(layout: Layout, slots: [Slot]) -> List<Text> {
   differences
 }
 
-// What's written for each hyphen that still joins its halves, by the number of its cut.
-fn joiners_by_cut(layout: Layout, slots: [Slot]) -> Map<Int, Text> {
+// What's written for each hyphen that still joins its halves, by the place of its split.
+fn joiners_by_place(layout: Layout, slots: [Slot]) -> Map<Int, Text> {
   proved require links_halves(slots, layout)
-  claim every number, joiner in result {
+  claim every place, joiner in result {
     any at, gap in layout.gaps {
-      is_hyphen_at(layout, at, number) and joiner == Text.from_chars(gap)
+      is_hyphen_at(layout, at, place) and joiner == Text.from_chars(gap)
     }
   }
 
@@ -132,15 +132,15 @@ fn joiners_by_cut(layout: Layout, slots: [Slot]) -> Map<Int, Text> {
   for index, part in layout.parts {
     if fitting.used_link(slots[index], layout.words, index) is none { continue }
     if fitting.separator_before(slots, layout.words, index) is not none { continue }
-    cut = part.cut_at_start() else panic("only a second half has a link")
-    joiners[cut.number] = Text.from_chars(layout.gaps[index])
+    split = part.hyphen_at_start() else panic("only a second half has a link")
+    joiners[split.place] = Text.from_chars(layout.gaps[index])
   }
 
   joiners
 }
 
-fn explain_hyphen(part: Part, cut: Cut, joiner: Text?) -> Text {
-  claim tells_joiner(result, part, cut, joiner) and not is_about_order(result)
+fn explain_hyphen(part: Part, split: Split, joiner: Text?) -> Text {
+  claim tells_joiner(result, part, split, joiner) and not is_about_order(result)
 
   change: Text = match joiner {
     none => "is left out"
@@ -149,7 +149,7 @@ fn explain_hyphen(part: Part, cut: Cut, joiner: Text?) -> Text {
     some(text) => "is written “{text}”"
   }
 
-  "The hyphen after “{part.text[..cut.at - cut.hyphen.size]}” {change}."
+  "The hyphen after “{part.text[..split.at - split.hyphen.size]}” {change}."
 }
 
 // Tells of each space between two parts that run together in the full name.

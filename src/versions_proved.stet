@@ -61,7 +61,7 @@ proof fn splits_are_inside_words(parts: [Part], full: Str) {
   require every part in parts { part.is_from(full) }
   claim every first in parts {
     every second in parts {
-      if run_together(first, second) or any cut in second.cuts { are_halves(first, cut) } {
+      if run_together(first, second) or any split in second.splits { are_halves(first, split) } {
         are_side_by_side(first, second)
       }
     }

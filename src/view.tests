@@ -3,7 +3,7 @@ import ./desk { Desk, after_typing, all_accepted, saved_records, screen_after }
 import ./keyboard {
   backspace, ctrl_a, ctrl_c, ctrl_n, ctrl_u, delete, down, end, escape, f2, f5, left, paste, right,
 }
-import ./name { PartDetails, Seam }
+import ./name { PartDetails, SavedSeam }
 import ./samples { setup }
 
 with Fs, Disk, FileInfo, FileControl = FakeDisk.new()
@@ -84,8 +84,8 @@ test "parts are labeled, joined and moved by single keys" {
 
 test "a part is split, and given the customer's own spelling" {
   expect after_typing("欧阳修\r\rx{right}{right}\roOuyang\r").form.name.details().parts == [
-    PartDetails { text: "欧阳", own_spelling: "Ouyang", seams: [Seam { number: 6, at: 6 }] },
-    PartDetails { text: "修", seams: [Seam { number: 6, at: 0 }] },
+    PartDetails { text: "欧阳", own_spelling: "Ouyang", seams: [SavedSeam { number: 6, at: 6 }] },
+    PartDetails { text: "修", seams: [SavedSeam { number: 6, at: 0 }] },
   ]
 }
 
