@@ -245,39 +245,8 @@ pub fn Form.finish(self, setup: Setup) -> Record {
   comparisons = @documents.map(document => @compare(document, setup.tables))
   if not comparisons.all(each => @accepted.has(:document(each))) { fail NotAccepted {} }
 
-  var derived = List<Version>()
-  for at, format in setup.formats {
-    invariant derived.size == at and every i, version in derived {
-      @version_row(setup.formats[i], setup.tables) == :ready(:version(version))
-    }
-
-    :ready(:version(version)) = @version_row(format, setup.tables) else fail NotAccepted {}
-    if not @accepted.has(:version(version)) { fail NotAccepted {} }
-    derived.push(version)
-  }
-
-  prove if @rows(setup) returns rows {
-    every at in 1..=@documents.size { rows[at] == :ready(:document(comparisons[at - 1])) }
-  }
-
-  spec start = 1 + @documents.size
-  prove if @rows(setup) returns rows {
-    every at in start..start + derived.size { rows[at] == :ready(:version(derived[at - start])) }
-  }
-
-  prove every version in derived { @accepted.has(:version(version)) }
-  prove every each in comparisons { @accepted.has(:document(each)) }
-  prove if @rows(setup) returns rows {
-    every at in 1..start { @is_accepted(rows[at]) }
-  }
-
-  prove if @rows(setup) returns rows {
-    every at in start..start + derived.size { @is_accepted(rows[at]) }
-  }
-
-  prove if @rows(setup) returns rows {
-    every row in rows { @is_accepted(row) }
-  }
+  derived = @accepted_versions(setup)
+  proof every_row_is_accepted(self, setup)
 
   record = Record {
     name: @name.details(),
@@ -290,6 +259,63 @@ pub fn Form.finish(self, setup: Setup) -> Record {
 
   prove if @corrects is not none { identical(record.contents(), @contents(setup)) }
   record
+}
+
+// Fails unless every format has a version that the customer has accepted.
+fn Form.accepted_versions(self, setup: Setup) -> List<Version> {
+  claim succeeds
+    == every format in setup.formats { @is_accepted(@version_row(format, setup.tables)) }
+  claim if succeeds {
+    result.size == setup.formats.size and every i, version in result {
+      @version_row(setup.formats[i], setup.tables) == :ready(:version(version))
+    }
+  }
+
+  var derived = List<Version>()
+  for at, format in setup.formats {
+    invariant derived.size == at and every i, version in derived {
+      @version_row(setup.formats[i], setup.tables) == :ready(:version(version))
+    }
+
+    :ready(:version(version)) = @version_row(format, setup.tables) else fail NotAccepted {}
+    if not @accepted.has(:version(version)) { fail NotAccepted {} }
+    derived.push(version)
+  }
+
+  derived
+}
+
+// What `finish` checks, one kind at a time, is all that the review has.
+proof fn every_row_is_accepted(customer: Form, setup: Setup) {
+  require customer.accepted.has(customer.details())
+  require every document in customer.documents {
+    customer.accepted.has(:document(customer.compare(document, setup.tables)))
+  }
+
+  require every format in setup.formats {
+    customer.is_accepted(customer.version_row(format, setup.tables))
+  }
+
+  require if customer.corrects is some(original) {
+    customer.accepted.has(:changes(customer.changes_from(original.record, setup)))
+  }
+
+  claim if customer.rows(setup) returns rows {
+    every row in rows { customer.is_accepted(row) }
+  }
+
+  spec start = 1 + customer.documents.size
+  prove if customer.rows(setup) returns rows {
+    every at in 1..start {
+      rows[at] == :ready(:document(customer.compare(customer.documents[at - 1], setup.tables)))
+    }
+  }
+
+  prove if customer.rows(setup) returns rows {
+    every at in start..start + setup.formats.size {
+      rows[at] == customer.version_row(setup.formats[at - start], setup.tables)
+    }
+  }
 }
 
 spec fn is_note_of(lines: [Text], comparisons: [Comparison], derived: [Version]) -> Bool {

@@ -64,72 +64,16 @@ pub fn derive(name: Name, format: Format, tables: Tables) -> Version {
   parts = parts_to_write(name, format, tables)
   var slots = slots_for(parts, name.language, format, tables)
   keep_one_whole(edit slots, parts)
-  prove has_separators_of(slots, parts, format)
-  prove fitting.has_separators_first(slots)
-  prove every asked: List<Word> {
-    if all_fit(asked, name, format, tables) {
-      asked.size == slots.size
-        and every at, slot in slots { slot.link is none and slot.whole == asked[at] }
-    }
-  }
+  proof slots_are_as_asked(slots, parts, name, format, tables)
 
   words = fitting.fit(slots, format.max_length) catch e { fail Obstacle.too_long(e.excess) }
   gaps = closed_up(fitting.gaps(slots, words), format, parts, words)
   layout = Layout { parts, gaps, words }
-  prove every at in 0..slots.size { is_gap_for(layout, slots, at, format) }
-  prove every word in layout.words {
-    every char in word { format.allows(char) }
-  }
-
-  prove every gap in layout.gaps {
-    every char in gap { format.allows(char) }
-  } by {
-    gaps_can_be_written(layout, slots, format)
-  }
+  proof layout_is_faithful(layout, slots, name, format, tables)
 
   line = fitting.join(layout.words, layout.gaps)
-  prove every char in line { format.allows(char) }
   if line.is_empty() { fail Obstacle.nothing_left }
-
   text = Text.from_chars(line)
-  prove text.char_list() == line
-  prove every asked: List<Word> {
-    if all_fit(asked, name, format, tables) { asked == layout.words }
-  }
-
-  prove every at, part in layout.parts {
-    may_stand_for(layout.words[at], part, name.language, format, tables)
-  }
-
-  prove every at in 0..layout.parts.size { may_come_before(layout, at, name, format, tables) } by {
-    gap_is_faithful(layout, slots, at, name, format, tables)
-  }
-
-  prove is_laid_out(text, layout, name, format, tables)
-  proof words_stay_apart(layout, name, format, tables)
-  prove format.after_family is none or has_one_family_end(layout)
-  prove every at, part in layout.parts {
-    part.choices.get(format.title) is some(:left_out) or slots[at].whole.size > 0
-  }
-
-  prove any word in layout.words { word.size > 0 }
-  prove any slot in slots { slot.whole.size > 0 }
-  prove every at, part in layout.parts {
-    is_as_asked(slots[at].whole, part, name.language, format, tables)
-  }
-
-  prove every at, slot in slots {
-    if slot.is_fixed { layout.words[at] == slot.whole }
-  }
-
-  prove every at, part in layout.parts {
-    if slots[at].is_fixed {
-      is_as_asked(layout.words[at], part, name.language, format, tables)
-    }
-  }
-
-  prove keeps_a_name(layout, name, format, tables)
-
   differences = explain(text, layout, slots, name, format)
   prove is_faithful(text, differences, layout, name, format, tables)
   Version { format, text, differences }
@@ -359,17 +303,21 @@ fn keep_one_whole(edit slots: List<Slot>, parts: [Part]) {
     slots[i] == slot or slots[i] == Slot { ..slot, is_fixed: true }
   }
 
-  claim (every slot in slots { slot.whole.size == 0 }) or any at, kept in slots {
-    kept.is_fixed
-      and kept.whole.size > 0
-      and (parts[at].role is not :other
-        or every i, slot in slots { parts[i].role is :other or slot.whole.size == 0 })
-  }
+  claim has_one_whole(slots, parts)
 
   wanted = positions(slots).filter(at => not slots[at].whole.is_empty())
   surest = wanted.min_by(at => (parts[at].role is :other, not slots[at].is_fixed, slots[at].rank))
     else return
   slots[surest].is_fixed = true
+}
+
+spec fn has_one_whole(slots: [Slot], parts: [Part]) -> Bool {
+  (every slot in slots { slot.whole.size == 0 }) or any at, kept in slots {
+    kept.is_fixed
+      and kept.whole.size > 0
+      and (parts[at].role is not :other
+        or every i, slot in slots { parts[i].role is :other or slot.whole.size == 0 })
+  }
 }
 
 // Parts that have no space between them in the full name get none here, if both are unchanged. A
