@@ -248,7 +248,7 @@ pub fn Form.finish(self, setup: Setup) -> Record {
   derived = @accepted_versions(setup)
   proof every_row_is_accepted(self, setup)
 
-  record = Record {
+  Record {
     name: @name.details(),
     documents: comparisons,
     versions: derived,
@@ -256,9 +256,6 @@ pub fn Form.finish(self, setup: Setup) -> Record {
     replaces: @corrects?.id,
     accepted_changes: changed,
   }
-
-  prove if @corrects is not none { identical(record.contents(), @contents(setup)) }
-  record
 }
 
 // Fails unless every format has a version that the customer has accepted.

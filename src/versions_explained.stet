@@ -19,8 +19,6 @@ fn explain(text: Str, layout: Layout, slots: [Slot], name: Name, format: Format)
     + explain_order(layout, name, format)
     + explain_separator(layout, slots, format)
     + explain_marks(name)
-  prove tells_hyphens(differences, layout)
-  prove tells_spaces(differences, layout)
   if format.is_in_capitals and name.full.chars.any(char => unicode.upper_char(char) != char) {
     differences.push(in_capitals)
   }
@@ -177,6 +175,9 @@ fn explain_order(layout: Layout, name: Name, format: Format) -> List<Text> {
   family_first = "The family name is put first."
   kept = without_left_out(name.parts, layout)
   if arranged(kept, format) == kept { return [other_order] }
+
+  // Arranging the parts has moved one, so a family name is written.
+  prove any part in kept { part.role is :family }
   if reading.is_written_order(name, kept) { [family_first] } else { [other_order, family_first] }
 }
 

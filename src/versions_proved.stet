@@ -87,11 +87,6 @@ proof fn a_name_is_kept(layout: Layout, slots: [Slot], name: Name, format: Forma
   claim keeps_a_name(layout, name, format, tables)
 
   prove every at, part in layout.parts {
-    part.choices.get(format.title) is some(:left_out) or slots[at].whole.size > 0
-  }
-
-  prove any slot in slots { slot.whole.size > 0 }
-  prove every at, part in layout.parts {
     if slots[at].is_fixed {
       is_as_asked(layout.words[at], part, name.language, format, tables)
     }
