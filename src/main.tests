@@ -256,6 +256,20 @@ test "two terminals can edit a table at once, and the next start has both edits"
 
 // Saving
 
+test "the first record in README.md is made as it's shown there" with scenarios {
+  with_branch(() => {
+    app = start()
+    press(app, "María Fernanda García López\r\r", "Card             Too long")
+    press(app, "ge{down}me{down}f{down}f", "Older system     GARCIA LOPEZ MARIA")
+    expect screen(app).contains("Card             MARIA F GARCIA LOPEZ")
+    press(app, "3aPassport\rMaria García López\r", "• “María” is “Maria”, with different accents.")
+    expect screen(app).contains("• “Fernanda” doesn't appear.")
+    press(app, "4aaaaaas", "Saved as")
+    app.type_text(ctrl_q)
+    expect app.wait_for_exit(1s) == 0 and saved_names() == ["María Fernanda García López"]
+  })
+}
+
 test "a record is saved with its note, and the form is cleared" with scenarios {
   with_branch(() => {
     app = start()
