@@ -69,13 +69,14 @@ may share it. The first start fills it from defaults/.
   and a `max_length`. It may have `characters`, which lists all that the system takes and has to
   include a space, and `is_in_capitals` and `is_family_first`.
 
-A format with `is_family_first` may also have `after_family`, which is `", "`, `","` or `"/"`. That's
-written where the family names end, as in `GARCIA LOPEZ, MARIA`. If the format lists its
+A format with `is_family_first` may also have `after_family`, which is `", "`, `","` or `"/"`.
+That's written where the family names end, as in `GARCIA LOPEZ, MARIA`. If the format lists its
 `characters`, they have to include the comma or the slash.
 
 ## What's proved, and what's only tested
 `stet prove` **proves** these for every input, whenever the code finishes without crashing. It takes
-Stet's Unicode, JSON and file libraries on trust.
+Stet's Unicode, JSON and file libraries on trust. `stet prove --list-claims` lists the smaller
+claims too.
 
 - The full name is stored exactly as it's given. Editing its parts or making the record doesn't
   change it.
@@ -86,8 +87,9 @@ Stet's Unicode, JSON and file libraries on trust.
 - Each of the customer's choices is obeyed. Without one, an essential part is never shortened or
   left out, and a title or suffix is never cut to an initial. At least one part is whole, or as the
   customer chose. A spelling table or the customer's own spelling can still add or drop letters.
-- A name that can be spelled and has room is neither refused nor shortened, so one name is enough.
-  For a name that's split at a hyphen, this is only tested.
+- A name that can be spelled and fits, counting a space or `after_family` between its parts, is
+  neither refused nor shortened. So one name is enough. For a name that's split at a hyphen, this is
+  only tested.
 - A version or a document that isn't exactly the full name has at least one difference. A version's
   differences name each part that's respelled, shortened or left out. They tell of another order
   just if the letters of the parts that it writes come in another order.
@@ -99,7 +101,7 @@ Stet's Unicode, JSON and file libraries on trust.
 It's **checked on every call** that a part's spelling has only its format's characters. One that
 doesn't is refused, and it's proved from that check that no version has any other character.
 
-The rest is **only tested**, by `stet test --scripts`. That includes:
+These are **only tested**, by `stet test --scripts`:
 
 - The keys make the right edits, the screen shows all that's being accepted, and nothing is
   discarded or removed from a spelling table before asking.
@@ -125,7 +127,8 @@ Versions:
   `GROSS MANN`. The General table also puts one in `Gal·la`.
 - Choosing an initial for one part lets the form cut all the others that may be shortened, as in
   `M S`. And the customer can type any text for a part, even another name.
-- A pasted direction mark can make even a letter use the customer's own spelling of that word.
+- A pasted direction mark can put the customer's own spelling of that word even in the Letter
+  version.
 - A name's own comma or slash stays, and can be mistaken for `after_family`, as in `ANAND S/O KUMAR`
   or `KING,/MARTIN JR.`
 

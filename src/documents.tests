@@ -113,7 +113,7 @@ test "order is judged by the full name, even if parts were moved and then joined
   expect differences(moved, "Eva Ana Roy", tables()) == [reordered]
 }
 
-test "parts that still spell the full name are read where their letters are, wherever they came from" {
+test "moved parts that still spell the full name are read where their letters are" {
   var jo = named("Jo JoJo")
   jo.swap_with_next(0)
   expect differences(jo, "JOJOJO", tables()) == [

@@ -1,7 +1,8 @@
 // What a version owes to the name that it's derived from.
 //
 // The functions here are only for claims. They call nothing in versions.stet, so that a slip there
-// can't change them too. They do rest on spelling.stet and name.stet, which have their own claims.
+// can't change them too. They do rest on spelling.stet, name.stet and reading.stet, which have
+// their own claims.
 import unicode
 import ./fitting { Word, are_neighbors, line_of, size_of, spaced_size }
 import ./formats { Format, Separator }

@@ -64,8 +64,7 @@ pub fn written_parts(name: Name) -> List<Part> {
   if is_written_order(name, name.parts) { return name.parts }
   all = visible_letters(name.full)
   var left = name.parts.map(part => (without_spaces(part.text), part))
-  var ordered = List<Part>()
-  var at = 0
+  var ordered = List<Part>(), at = 0
 
   // The longest is tried first, since John would also match the start of Johnson.
   left.sort_by(((its, _)) => -its.size)
